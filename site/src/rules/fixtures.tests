@@ -1,0 +1,20 @@
+// A small trace for the rules' tests. Two requirements meet at D1, and T2 is S1's only test.
+//
+//     R1 ─┬─ D1 ─┬─ T1
+//     R2 ─┘      └─ S1 ── T2
+import ./trace { Item, Items, Link }
+
+pub fn small_items() -> Items {
+  var items = Items()
+  items["R1"] = Item { kind: :requirement, wording: "At most 25 mL" }
+  items["R2"] = Item { kind: :requirement, wording: "Alarm in 30 s" }
+  items["D1"] = Item { kind: :design, wording: "Dose screen", follows: ["R1", "R2"] }
+  items["S1"] = Item { kind: :safeguard, wording: "Hard stop", follows: ["D1"] }
+  items["T1"] = Item { kind: :test, wording: "Enter 26 mL", follows: ["D1"] }
+  items["T2"] = Item { kind: :test, wording: "Force the motor", follows: ["S1"] }
+  items
+}
+
+pub fn link(source: Str, target: Str) -> Link { Link { source, target } }
+
+pub fn arrows(links: [Link]) -> List<Text> { links.map(each => "{each.source}>{each.target}") }

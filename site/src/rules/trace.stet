@@ -1,0 +1,94 @@
+// The linked items, both as they were when the review began and as they are now.
+import json { Json }
+
+pub type Id = Text
+
+pub table Kind | label: Str    | plural: Str {
+  requirement  | "Requirement" | "Requirements"
+  design       | "Design"      | "Designs"
+  safeguard    | "Safeguard"   | "Safeguards"
+  test         | "Test"        | "Tests"
+}
+
+// `follows` names the items that this one depends on, so a change travels from those to this.
+pub data Item { kind: Kind, wording: Text, follows: List<Id> = [] }
+
+pub type Items = Map<Id, Item>
+
+// The target follows the source.
+pub data Link { source: Id, target: Id }
+
+pub type LinkState = kept | added | dropped
+
+// An item's wording then and now. It has none before it's added, or after it's removed.
+pub data Wording { id: Id, before: Text?, now: Text? }
+
+pub data Trace { before: Items = Map(), now: Items = Map() }
+
+pub Trace is Json
+pub Link is Json
+pub Wording is Json
+
+pub fn Wording.is_changed(self) -> Bool { @before != @now }
+
+pub fn Trace.wording(self, id: Str) -> Wording {
+  Wording { id, before: @before.get(id)?.wording, now: @now.get(id)?.wording }
+}
+
+// Whether the item was reworded, added or removed.
+pub fn Trace.is_changed(self, id: Str) -> Bool {
+  match (@before.get(id), @now.get(id)) {
+    (some(before), some(now)) => before.wording != now.wording
+    (none, none) => false
+    else => true
+  }
+}
+
+// The item as it is now, or else as it was before it was removed.
+pub fn Trace.item(self, id: Str) -> read Item? {
+  if @now.has(id) { @now.get(id) } else { @before.get(id) }
+}
+
+// Every item that there is or was, with the added ones last.
+pub fn Trace.ids(self) -> List<Id> {
+  @before.keys() + @now.keys().filter(id => not @before.has(id))
+}
+
+// Whether the item is still there, and is of this kind.
+pub fn Trace.is_a(self, id: Str, kind: Kind) -> Bool {
+  @now.get(id) is some(item) and item.kind == kind
+}
+
+pub fn lists(items: Items, link: Link) -> Bool {
+  items.get(link.target) is some(item) and item.follows.has(link.source)
+}
+
+// A dropped link still counts, so that nobody can get round a question by cutting its link. A link
+// to a removed item doesn't, since there's nothing left to ask about.
+pub fn Trace.has_link(self, link: Link) -> Bool {
+  @now.has(link.target) and (lists(@now, link) or lists(@before, link))
+}
+
+pub fn Trace.link_state(self, link: Link) -> LinkState {
+  if not lists(@now, link) { :dropped } else if lists(@before, link) { :kept } else { :added }
+}
+
+pub fn Trace.links_into(self, target: Str) -> List<Link> {
+  claim every link: Link {
+    result.has(link) == (link.target == target and @has_link(link))
+  }
+
+  item = @now.get(target) else return []
+  var sources = copy item.follows
+  if @before.get(target) is some(before) {
+    sources.append(before.follows.filter(source => not item.follows.has(source)))
+  }
+
+  sources.map(source => Link { source, target })
+}
+
+pub fn Trace.links(self) -> List<Link> {
+  claim every link: Link { result.has(link) == @has_link(link) }
+
+  @now.keys().flat_map(target => @links_into(target))
+}
