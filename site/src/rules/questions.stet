@@ -1,0 +1,98 @@
+// Which links a change has opened, and what the reviewer is shown for each one.
+import json { Json }
+import ./trace { Link, LinkState, Trace, Wording }
+
+pub table Ruling | label: Str {
+  unaffected     | "Unaffected"
+  needs_work     | "Needs work"
+}
+
+// An earlier link that was ruled to need work, and so carried a change toward this one.
+pub data Step { link: Link, source: Wording, reason: Text }
+
+// All that the reviewer is shown about one link. The trail runs from the edits down to the source.
+pub data Question {
+  link: Link,
+  state: LinkState,
+  source: Wording,
+  target: Wording,
+  trail: List<Step>,
+}
+
+// A verdict keeps the whole question that it answered, which is how it knows when it has lapsed.
+pub data Verdict { question: Question, ruling: Ruling, reason: Text, at: Moment }
+
+pub type Verdicts = Map<Link, Verdict>
+
+pub Verdict is Json
+
+pub fn has_ruling(verdicts: Verdicts, link: Link, ruling: Ruling) -> Bool {
+  verdicts.get(link) is some(verdict) and verdict.ruling == ruling
+}
+
+pub fn needs_work(trace: Trace, verdicts: Verdicts, id: Str) -> Bool {
+  trace.links_into(id).any(link => has_ruling(verdicts, link, :needs_work))
+}
+
+// A test that's reworded, or newly linked, may not check its safeguard at all. So that link is
+// asked about even though nothing came down to it.
+pub fn is_unproven_test(trace: Trace, link: Link) -> Bool {
+  trace.is_a(link.source, :safeguard)
+    and trace.is_a(link.target, :test)
+    and (trace.is_changed(link.target) or trace.link_state(link) == :added)
+}
+
+// An open link is one that has to have a verdict.
+pub fn is_open(trace: Trace, verdicts: Verdicts, link: Link) -> Bool {
+  trace.has_link(link)
+    and (trace.is_changed(link.source)
+      or needs_work(trace, verdicts, link.source)
+      or is_unproven_test(trace, link))
+}
+
+pub fn is_waiting(trace: Trace, verdicts: Verdicts, link: Link) -> Bool {
+  not verdicts.has(link) and is_open(trace, verdicts, link)
+}
+
+// The verdicts that say that this item needs work.
+pub fn findings(trace: Trace, verdicts: Verdicts, id: Str) -> List<Verdict> {
+  trace.links_into(id)
+    .filter_map(link => verdicts.get(link))
+    .filter(verdict => verdict.ruling == :needs_work)
+}
+
+// Each link that carried a change to this item, with its reason. A link comes after those that
+// opened it, and only once, however many paths it's on.
+fn reasons_behind(trace: Trace, verdicts: Verdicts, id: Str) -> Map<Link, Text> {
+  var reasons = Map<Link, Text>()
+  for finding in findings(trace, verdicts, id) {
+    for step in finding.question.trail { reasons[step.link] = step.reason }
+    reasons[finding.question.link] = finding.reason
+  }
+
+  reasons
+}
+
+pub fn ask(trace: Trace, verdicts: Verdicts, link: Link) -> Question {
+  Question {
+    link,
+    state: trace.link_state(link),
+    source: trace.wording(link.source),
+    target: trace.wording(link.target),
+    trail: reasons_behind(trace, verdicts, link.source).map((earlier, reason) => Step {
+      link: earlier,
+      source: trace.wording(earlier.source),
+      reason,
+    }),
+  }
+}
+
+// Every wording that's shown, from the top of the trail down to the target.
+pub fn Question.wordings(self) -> List<Wording> {
+  @trail.map(step => step.source) + [@source, @target]
+}
+
+// A verdict stands for as long as its link is open, and would be put in just the same words.
+pub fn stands(trace: Trace, verdicts: Verdicts, link: Link, verdict: Verdict) -> Bool {
+  is_open(trace, verdicts, link) and verdict.question == ask(trace, verdicts, link)
+}
