@@ -2,6 +2,8 @@
 //
 //     R1 ─┬─ D1 ─┬─ T1
 //     R2 ─┘      └─ S1 ── T2
+import ./questions { Ruling }
+import ./review { Review }
 import ./trace { Item, Items, Link }
 
 pub fn small_items() -> Items {
@@ -18,3 +20,33 @@ pub fn small_items() -> Items {
 pub fn link(source: Str, target: Str) -> Link { Link { source, target } }
 
 pub fn arrows(links: [Link]) -> List<Text> { links.map(each => "{each.source}>{each.target}") }
+
+// A review of the small trace in which these items have been reworded.
+pub fn review_of(ids: [Str]) -> Review {
+  var review = Review("Small", small_items())
+  for id in ids { reword(edit review, id, "{id}, reworded") }
+  review
+}
+
+pub fn reword(edit review: Review, id: Str, wording: Str) {
+  var items = copy review.trace.now
+  items[id].wording = wording
+  review.revise(items)
+}
+
+pub fn relink(edit review: Review, id: Str, take follows: List<Text>) {
+  var items = copy review.trace.now
+  items[id].follows = follows
+  review.revise(items)
+}
+
+pub fn remove(edit review: Review, id: Str) {
+  var items = copy review.trace.now
+  items.retain((other, _) => other != id)
+  review.revise(items)
+}
+
+pub fn rule(edit review: Review, source: Str, target: Str, ruling: Ruling) {
+  question = review.ask(link(source, target))
+  review.judge(question, ruling, "Because of {source}", Clock.now())
+}
