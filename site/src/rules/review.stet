@@ -2,8 +2,11 @@
 import json { Json }
 import unicode
 import ./lapses { Lapse, settle }
+import ./outcome { Status, is_complete }
 import ./questions { Question, Ruling, Verdict, Verdicts, stands }
 import ./trace { Items, Link, Trace }
+
+pub data Signature { name: Text, at: Moment }
 
 pub type Review {
   pub title: Text,
@@ -11,15 +14,18 @@ pub type Review {
   pub readonly verdicts: Verdicts,
   // The verdicts that no longer count, oldest first.
   pub readonly lapses: List<Lapse>,
+  pub readonly signature: Signature? = none,
 }
   claim every link, verdict in @verdicts { stands(@trace, @verdicts, link, verdict) }
   claim every _, verdict in @verdicts { has_its_reason(verdict.ruling, verdict.reason) }
+  claim if @signature is not none { is_complete(@trace, @verdicts) }
 
 pub Review is Json
 
 pub table Refusal | message: Str {
   out_of_date     | "This link changed while you were reading it. Please read it again."
   no_reason       | "Say what has to be done. It goes on the rework list."
+  incomplete      | "The review can't be signed off until nothing blocks it."
 }
 
 pub fn has_its_reason(ruling: Ruling, reason: Str) -> Bool {
@@ -34,11 +40,16 @@ pub fn Review.is_waiting(self, link: Link) -> Bool { questions.is_waiting(@trace
 
 pub fn Review.ask(self, link: Link) -> Question { questions.ask(@trace, @verdicts, link) }
 
+pub fn Review.status(self, id: Str) -> Status { outcome.status(@trace, @verdicts, id) }
+
 // Gives the items new wording or links. What they were when the review began is kept.
 pub fn Review.revise(edit self, take items: Items) {
   claim @trace.now == old items and identical(@trace.before, old @trace.before)
   claim every link, verdict in @verdicts { (old @verdicts).get(link) == verdict }
+  claim if @trace.now != old @trace.now { @signature is none }
 
+  if items == @trace.now { return }
+  @signature = none
   @trace.now = items
   @lapses.append(settle(@trace, edit @verdicts))
 }
@@ -56,6 +67,7 @@ pub fn Review.judge(edit self, seen: Question, ruling: Ruling, reason: Str, at: 
 
   if not @is_waiting(seen.link) or seen != @ask(seen.link) { fail Refusal.out_of_date }
   if not has_its_reason(ruling, reason) { fail Refusal.no_reason }
+  @signature = none
   @verdicts[seen.link] = Verdict { question: seen, ruling, reason, at }
   @lapses.append(settle(@trace, edit @verdicts))
 }
@@ -66,8 +78,19 @@ pub fn Review.withdraw(edit self, link: Link) {
   claim every other, verdict in @verdicts { (old @verdicts).get(other) == verdict }
 
   @lapses.push(Lapse { verdict: @verdicts.get(link) else return, cause: :withdrawn })
+  @signature = none
   @verdicts.retain((other, _) => other != link)
   @lapses.append(settle(@trace, edit @verdicts))
+}
+
+// Completes the review. Any later change takes the signature off again.
+pub fn Review.sign(edit self, signature: Signature) {
+  claim succeeds == is_complete(@trace, @verdicts)
+  claim if succeeds { @signature == signature } else { identical(self, old self) }
+  claim identical(@trace, old @trace) and identical(@verdicts, old @verdicts)
+
+  if not is_complete(@trace, @verdicts) { fail Refusal.incomplete }
+  @signature = signature
 }
 
 pub fn Review.latest_lapse(self, link: Link) -> Lapse? {
