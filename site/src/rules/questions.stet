@@ -74,6 +74,9 @@ fn reasons_behind(trace: Trace, verdicts: Verdicts, id: Str) -> Map<Link, Text> 
 }
 
 pub fn ask(trace: Trace, verdicts: Verdicts, link: Link) -> Question {
+  claim result.source == trace.wording(link.source) and result.target == trace.wording(link.target)
+  claim every step in result.trail { step.source == trace.wording(step.link.source) }
+
   Question {
     link,
     state: trace.link_state(link),

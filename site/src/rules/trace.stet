@@ -32,16 +32,16 @@ pub Wording is Json
 pub fn Wording.is_changed(self) -> Bool { @before != @now }
 
 pub fn Trace.wording(self, id: Str) -> Wording {
+  claim result.now == if @now.has(id) { some(@now[id].wording) } else { none }
+
   Wording { id, before: @before.get(id)?.wording, now: @now.get(id)?.wording }
 }
 
 // Whether the item was reworded, added or removed.
 pub fn Trace.is_changed(self, id: Str) -> Bool {
-  match (@before.get(id), @now.get(id)) {
-    (some(before), some(now)) => before.wording != now.wording
-    (none, none) => false
-    else => true
-  }
+  before = @before.get(id) else return @now.has(id)
+  now = @now.get(id) else return true
+  before.wording != now.wording
 }
 
 // The item as it is now, or else as it was before it was removed.

@@ -1,0 +1,125 @@
+// The brief's rules, proved of every review that can exist. They're stated on the stored items and
+// verdicts, so that they don't share a mistake with the functions that they check.
+import ./outcome { is_valid_test, untested_safeguards }
+import ./review { Review }
+import ./trace { Id, Items, Link }
+
+spec fn wording_in(items: Items, id: Id) -> Text? {
+  if items.has(id) { items[id].wording } else { none }
+}
+
+spec fn is_listed(items: Items, source: Id, target: Id) -> Bool {
+  items.has(target) and items[target].follows.has(source)
+}
+
+// The two are linked now, or were when the review began.
+spec fn are_linked(review: Review, source: Id, target: Id) -> Bool {
+  review.trace.now.has(target)
+    and (is_listed(review.trace.now, source, target)
+      or is_listed(review.trace.before, source, target))
+}
+
+spec fn is_edited(review: Review, id: Id) -> Bool {
+  wording_in(review.trace.before, id) != wording_in(review.trace.now, id)
+}
+
+spec fn is_for_rework(review: Review, id: Id) -> Bool {
+  any link, verdict in review.verdicts { link.target == id and verdict.ruling == :needs_work }
+}
+
+// An item counts as changed if it has been edited, or is going to be.
+spec fn is_changed(review: Review, id: Id) -> Bool {
+  is_edited(review, id) or is_for_rework(review, id)
+}
+
+spec fn is_ruled_unaffected(review: Review, source: Id, target: Id) -> Bool {
+  review.verdicts.get(Link { source, target }) is some(verdict) and verdict.ruling == :unaffected
+}
+
+spec fn is_kind(review: Review, id: Id, kind: trace.Kind) -> Bool {
+  review.trace.now.has(id) and review.trace.now[id].kind == kind
+}
+
+pub proof fn cleared_only_when_every_change_is_judged(review: Review, source: Id, target: Id) {
+  require are_linked(review, source, target) and is_changed(review, source)
+  claim if review.status(target) == :cleared { is_ruled_unaffected(review, source, target) }
+  claim review.status(target) is (:cleared | :waiting | :needs_work)
+
+  a_change_spreads_only_through_rework(review, source, target)
+  prove review.trace.links_into(target).has(Link { source, target })
+}
+
+pub proof fn a_verdict_covers_the_wording_seen(review: Review, link: Link) {
+  require review.verdicts.has(link)
+  require review.ask(link) returns _  // It only wouldn't if memory ran out.
+
+  spec seen = review.verdicts[link].question
+  claim seen.source.now == wording_in(review.trace.now, link.source)
+  claim seen.target.now == wording_in(review.trace.now, link.target)
+  claim every step in seen.trail {
+    step.source.now == wording_in(review.trace.now, step.link.source)
+  }
+}
+
+// A link is in the queue or judged just when its source has changed. The one exception is a
+// safeguard's link to a test that was edited or newly linked.
+pub proof fn a_change_spreads_only_through_rework(review: Review, source: Id, target: Id) {
+  spec link = Link { source, target }
+  spec is_new_evidence = is_kind(review, source, :safeguard)
+    and is_kind(review, target, :test)
+    and (is_edited(review, target) or not is_listed(review.trace.before, source, target))
+  claim (review.is_waiting(link) or review.verdicts.has(link))
+    == (are_linked(review, source, target) and (is_changed(review, source) or is_new_evidence))
+}
+
+// The test is linked now and needs no work. It was ruled unaffected by each changed item that links
+// to it, and by the safeguard too if the test or the link is new.
+spec fn vouches_for(review: Review, safeguard: Id, id: Id) -> Bool {
+  is_kind(review, id, :test)
+    and is_listed(review.trace.now, safeguard, id)
+    and not is_for_rework(review, id)
+    and (every source: Id {
+      if are_linked(review, source, id) and is_changed(review, source) {
+        is_ruled_unaffected(review, source, id)
+      }
+    })
+    and (is_ruled_unaffected(review, safeguard, id)
+      or (not is_edited(review, id) and is_listed(review.trace.before, safeguard, id)))
+}
+
+proof fn a_valid_test_vouches(review: Review, safeguard: Id, id: Id) {
+  require is_kind(review, safeguard, :safeguard)
+  require is_valid_test(review.trace, review.verdicts, safeguard, id)
+  claim vouches_for(review, safeguard, id)
+
+  a_change_spreads_only_through_rework(review, safeguard, id)
+  prove every source: Id {
+    if are_linked(review, source, id) and is_changed(review, source) {
+      is_ruled_unaffected(review, source, id)
+    }
+  } by {
+    a_change_spreads_only_through_rework(review, source, id)
+  }
+}
+
+pub proof fn an_untested_safeguard_blocks_completion(review: Review, safeguard: Id) {
+  require is_kind(review, safeguard, :safeguard)
+  require every id, _ in review.trace.now { not vouches_for(review, safeguard, id) }
+  claim review.signature is none
+  claim untested_safeguards(review.trace, review.verdicts).has(safeguard)
+
+  prove every id, _ in review.trace.now {
+    if is_valid_test(review.trace, review.verdicts, safeguard, id) {
+      vouches_for(review, safeguard, id)
+    }
+  } by {
+    a_valid_test_vouches(review, safeguard, id)
+  }
+}
+
+// The harm that the vendor fears is a signature on a review in which some change went unexamined.
+pub proof fn a_signed_review_has_no_loose_ends(review: Review, source: Id, target: Id) {
+  require review.signature is not none
+  require are_linked(review, source, target) and is_changed(review, source)
+  claim review.verdicts.has(Link { source, target })
+}
