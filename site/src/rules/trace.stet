@@ -31,6 +31,11 @@ pub Wording is Json
 
 pub fn Wording.is_changed(self) -> Bool { @before != @now }
 
+// What was done to an item that has changed.
+pub fn Wording.verb(self) -> Str {
+  if @before is none { "added" } else if @now is none { "removed" } else { "reworded" }
+}
+
 pub fn Trace.wording(self, id: Str) -> Wording {
   claim result.now == if @now.has(id) { some(@now[id].wording) } else { none }
 

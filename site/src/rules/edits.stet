@@ -1,0 +1,132 @@
+// Works out what the items would be after some rows were imported or typed in, and what's wrong
+// with those rows. Every change of wording on the page comes through here.
+import unicode
+import ./order { find_circle }
+import ./trace { Id, Item, Items, Kind, Trace }
+
+// A row that leaves out its kind or its links keeps those that the item has.
+pub data Row {
+  id: Id,
+  wording: Text,
+  kind: Kind? = none,
+  follows: List<Id>? = none,
+  line: Int? = none,
+}
+
+pub data Problem { message: Text, line: Int? = none }
+
+// The items are only fit to use if there are no problems.
+pub data Proposal { items: Items, problems: List<Problem> }
+
+// What becomes of the items that the rows don't mention.
+pub type Others = keep | remove
+
+pub fn Problem.words(self) -> Text {
+  if @line is some(line) { "Line {line}: {@message}" } else { @message }
+}
+
+// Otherwise "req-1" would quietly be added beside REQ-1, and reach nothing.
+pub fn tidy_id(typed: Str) -> Id { unicode.trim(typed).upper_ascii() }
+
+pub fn tidy_wording(typed: Str) -> Text { unicode.trim(typed).replace("\r\n", "\n") }
+
+// These come between the IDs in a list of links, so an ID can't have one.
+pub const id_separators = ascii_set(" \t\r\n,;|")
+
+table kind_by_prefix(prefix: Str) -> Kind? {
+  "REQ" or "SRS" or "SYS" or "URS" => :requirement
+  "DES" or "SDS" or "SDD"          => :design
+  "SG" or "RC" or "RCM"            => :safeguard
+  "TST" or "TEST" or "TC"          => :test
+  else                             => none
+}
+
+fn kind_of(trace: Trace, row: Row) -> Kind? {
+  if row.kind is not none { return row.kind }
+  if trace.item(row.id) is some(item) { return item.kind }
+  kind_by_prefix(row.id[..row.id.bytes.skip(0, letters)])
+}
+
+const letters = ascii_set_where(c => c is 'A'..='Z')
+
+fn item_from(trace: Trace, row: Row) -> Item fails Problem {
+  (id, line) = (row.id, row.line)
+  if id.is_empty() { fail Problem { line, message: "The ID is missing." } }
+  if id.bytes.find_in(id_separators) is not none {
+    fail Problem { line, message: "An ID can't have spaces, commas, semicolons or bars in it." }
+  }
+
+  if row.wording.is_empty() { fail Problem { line, message: "{id} has no wording." } }
+  kind = kind_of(trace, row) else fail Problem {
+    line,
+    message: "Say whether {id} is a requirement, a design, a safeguard or a test.",
+  }
+
+  // A safeguard that could be turned into something else would no longer need a test.
+  known = trace.item(id)
+    else return Item { kind, wording: row.wording, follows: row.follows else [] }
+  if known.kind != kind {
+    fail Problem { line, message: "{id} is a {known.kind.name}, and can't become a {kind.name}." }
+  }
+
+  Item { kind, wording: row.wording, follows: row.follows else known.follows }
+}
+
+fn link_problems(trace: Trace, row: Row) -> List<Problem> {
+  (row.follows else []).filter_map(source => {
+    above = trace.item(source) else return Problem {
+      line: row.line,
+      message: "{row.id} follows {source}, but there's no such item.",
+    }
+
+    if above.kind != :test or trace.is_a(row.id, :test) { return none }
+    Problem {
+      line: row.line,
+      message: "{row.id} can't follow the test {source}. Have {source} follow {row.id} instead.",
+    }
+  })
+}
+
+// An item that was added during the review leaves no trace when it goes, so nor do links to it.
+fn forget_vanished(before: Items, edit items: Items) {
+  known = Set.of(before.keys() + items.keys())
+  for _, edit item in items { item.follows.retain(source => known.has(source)) }
+}
+
+pub fn propose(trace: Trace, rows: [Row], others: Others = :keep) -> Proposal {
+  var next = Trace { before: trace.before, now: if others == :keep { trace.now } else { Map() } }
+  var problems = List<Problem>(), seen = Set<Id>()
+  for row in rows {
+    next.now[row.id] = item_from(trace, row) catch problem {
+      problems.push(problem)
+      continue
+    }
+
+    if seen.has(row.id) {
+      problems.push(Problem { line: row.line, message: "{row.id} is listed twice." })
+    }
+
+    seen.add(row.id)
+  }
+
+  // A row that was refused would make every link to it look broken too.
+  if problems.is_empty() { problems = rows.flat_map(row => link_problems(next, row)) }
+  forget_vanished(next.before, edit next.now)
+  if problems.is_empty() and find_circle(next) is some(circle) {
+    problems.push(Problem { message: circle_message(circle, trace.before.is_empty()) })
+  }
+
+  Proposal { items: next.now, problems }
+}
+
+fn circle_message(circle: [Id], is_new_review: Bool) -> Text {
+  note = if is_new_review { "" } else { " Links that were dropped in this review count too." }
+  "Links can't run in a circle: {circle.join(" follows ")}.{note}"
+}
+
+pub fn without(trace: Trace, id: Str) -> Items {
+  var items = copy trace.now
+  items.retain((other, _) => other != id)
+  forget_vanished(trace.before, edit items)
+  items
+}

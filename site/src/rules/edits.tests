@@ -1,0 +1,66 @@
+import ./changes { changes }
+import ./fixtures { small_items }
+
+fn small() -> Trace { Trace { before: small_items(), now: small_items() } }
+
+fn complaints(rows: [Row]) -> List<Text> {
+  propose(small(), rows).problems.map(each => each.words())
+}
+
+fn summary(items: Items) -> List<Text> {
+  changes(Trace { before: small_items(), now: items }).map(
+    change => "{change.wording.id} {change.verb()} +{change.linked.join(",")} -{change.unlinked.join(",")}"
+  )
+}
+
+test "a row changes just what it gives" {
+  proposal = propose(small(), [
+    Row { id: "D1", wording: "New screen" },
+    Row { id: "T1", wording: "Enter 26 mL", follows: ["R1"] },
+    Row { id: "TC-9", wording: "New test", follows: ["S1"] },
+  ])
+  expect proposal.problems.is_empty() and proposal.items["TC-9"].kind == :test
+  expect summary(proposal.items) == ["D1 reworded + -", "T1 relinked +R1 -D1", "TC-9 added +S1 -"]
+}
+
+test "the whole set removes what it leaves out" {
+  rows = ["R1", "R2", "D1", "S1", "T1"].map(id => Row { id, wording: small_items()[id].wording })
+  expect summary(propose(small(), rows, others: :remove).items) == ["T2 removed + -"]
+}
+
+test "each kind of bad row is explained" {
+  expect complaints([
+    Row { id: "", wording: "x", line: 2 },
+    Row { id: "R 3", wording: "x" },
+    Row { id: "R1", wording: "" },
+    Row { id: "X1", wording: "x" },
+    Row { id: "S1", wording: "x", kind: :design },
+    Row { id: "T1", wording: "x" },
+    Row { id: "T1", wording: "y", line: 9 },
+  ])
+    == [
+      "Line 2: The ID is missing.",
+      "An ID can't have spaces, commas, semicolons or bars in it.",
+      "R1 has no wording.",
+      "Say whether X1 is a requirement, a design, a safeguard or a test.",
+      "S1 is a safeguard, and can't become a design.",
+      "Line 9: T1 is listed twice.",
+    ]
+}
+
+test "links have to lead somewhere, and run toward the tests" {
+  expect complaints([Row { id: "S1", wording: "x", follows: ["D9", "T1"] }]) == [
+    "S1 follows D9, but there's no such item.",
+    "S1 can't follow the test T1. Have T1 follow S1 instead.",
+  ]
+  expect complaints([Row { id: "R1", wording: "x", follows: ["S1"] }])[0]
+    .starts_with("Links can't run in a circle: R1 follows S1 follows D1 follows R1.")
+}
+
+test "removing an item that was only added takes the links to it too" {
+  var trace = small()
+  trace.now["R3"] = Item { kind: :requirement, wording: "New" }
+  trace.now["D1"].follows.push("R3")
+  expect without(trace, "R3") == small_items()
+  expect without(trace, "R1")["D1"].follows == ["R1", "R2", "R3"]
+}
