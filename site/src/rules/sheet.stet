@@ -1,0 +1,168 @@
+// Reads and writes items as a table: cells copied from a spreadsheet, CSV, or a Markdown table.
+import csv
+import ./edits { Others, Problem, Proposal, Row, id_separators, propose, tidy_id, tidy_wording }
+import ./trace { Id, Items, Kind, Trace }
+
+type Column = id | kind | wording | follows | other
+
+table column_named(heading: Str) -> Column {
+  "id" or "key" or "item" or "item id" => :id
+  "kind" or "type" or "item type"      => :kind
+  "wording" or "new wording" or "text" or "description" => :wording
+  "follows" or "links" or "parent" or "parents" or "upstream" => :follows
+  "traces to" or "depends on" or "implements" or "verifies" => :follows
+  else                                 => :other
+}
+
+table kind_named(word: Str) -> Kind? {
+  "requirement" or "req"                  => :requirement
+  "design" or "specification"             => :design
+  "safeguard" or "risk control" or "control" or "mitigation" => :safeguard
+  "test" or "test case" or "verification" => :test
+  else                                    => none
+}
+
+pub data Sheet {
+  rows: List<Row> = [],
+  problems: List<Problem> = [],
+  ignored_columns: List<Text> = [],
+}
+
+// The first cell is an ID or its heading, and neither can have a separator in it. So the first one
+// in the text is the right one, however many commas the wording has.
+fn separator_of(text: Str) -> csv.Separator {
+  for byte in text.bytes {
+    match byte {
+      '\t' => return '\t'
+      '|' => return '|'
+      ';' => return ';'
+      ',' => return ','
+      else => {}
+    }
+  }
+
+  ','
+}
+
+// This is true of a blank row, and of the rule under a Markdown table's headings.
+fn is_filler(cells: [Text]) -> Bool {
+  cells.all(cell => cell.bytes.all(byte => byte is '-' | ':' | ' '))
+}
+
+fn read_ids(cell: Str) -> List<Id> {
+  var ids = Set<Id>()
+  var rest = cell
+  while not rest.is_empty() {
+    end = rest.bytes.find_in(id_separators) else rest.size
+    id = tidy_id(rest[..end])
+    if not is_filler([id]) { ids.add(id) }
+    rest = rest[min(end + 1, rest.size)..]
+  }
+
+  ids.keys()
+}
+
+fn read_row(columns: [Column], cells: [Text], line: Int) -> Row fails Problem {
+  if cells.size > columns.size and not is_filler(cells[columns.size..]) {
+    fail Problem {
+      line,
+      message: "There are more cells than columns. Put quotes round wording that has a comma.",
+    }
+  }
+
+  var row = Row { id: "", wording: "", line }
+  for index, column in columns {
+    cell = tidy_wording(csv.unescape_formula(cells.get(index) else ""))
+    match column {
+      :id => row.id = tidy_id(cell)
+      :wording => row.wording = cell
+      :follows => row.follows = read_ids("{(row.follows else []).join(" ")} {cell}")
+      :kind if not cell.is_empty() => row.kind = kind_named(cell.lower_ascii()) else fail Problem {
+        line,
+        message: "“{cell}” isn't a kind. Use requirement, design, safeguard or test.",
+      }
+      else => {}
+    }
+  }
+
+  row
+}
+
+// Returns none if the cells aren't headings. Only the links can be spread over several columns.
+fn read_headings(cells: [Text]) -> List<Column>? {
+  var columns = List<Column>()
+  for cell in cells {
+    column = column_named(cell.trim().lower_ascii())
+    columns.push(if column != :follows and columns.has(column) { :other } else { column })
+  }
+
+  if columns.has(:id) and columns.has(:wording) { columns } else { none }
+}
+
+fn usual_columns(count: Int) -> List<Column> {
+  if count <= 2 { [:id, :wording] } else { [:id, :kind, :wording, :follows] }
+}
+
+pub fn read_sheet(text: Str) -> Sheet {
+  separator = separator_of(text)
+  repaired =
+    csv.repair(text, separator, csv.Leniency { quotes: :allow_stray, trim_around_quotes: true })
+  var reader = csv.reader(repaired, separator)
+  var sheet = Sheet {}, columns = List<Column>()
+  loop {
+    has_row = reader.next() catch error {
+      sheet.problems.push(Problem {
+        line: error.line,
+        message: "This can't be read, as {error.kind.message()}.",
+      })
+
+      break
+    }
+
+    if not has_row { break }
+    if is_filler(reader.row) { continue }
+    if columns.is_empty() and read_headings(reader.row) is some(named) {
+      columns = named
+      for index, heading in reader.row {
+        if named[index] == :other and not heading.is_blank() {
+          sheet.ignored_columns.push(heading.trim())
+        }
+      }
+
+      continue
+    }
+
+    if columns.is_empty() { columns = usual_columns(reader.row.size) }
+    _ = sheet.rows.push(read_row(columns, reader.row, reader.line)) catch problem {
+      sheet.problems.push(problem)
+    }
+  }
+
+  sheet
+}
+
+// What the items would be if this sheet were imported.
+pub fn Sheet.propose(self, trace: Trace, others: Others = :keep) -> Proposal {
+  if not @problems.is_empty() { return Proposal { items: trace.now, problems: @problems } }
+  if @rows.is_empty() {
+    return Proposal {
+      items: trace.now,
+      problems: [Problem { message: "There are no items here." }],
+    }
+  }
+
+  propose(trace, @rows, others)
+}
+
+// The byte-order mark is for Excel, which would otherwise garble letters such as µ.
+pub fn write_csv(rows: [List<Text>]) -> Text {
+  var out = csv.Writer.for_people(',')
+  for row in rows { out.write_row(row) }
+  "\u{feff}{out.take_text()}"
+}
+
+pub fn write_items(items: Items) -> Text {
+  rows: List<List<Text>> =
+    items.map((id, item) => [id, item.kind.label, item.wording, item.follows.join(" ")])
+  write_csv([["ID", "Kind", "Wording", "Follows"]] + rows)
+}

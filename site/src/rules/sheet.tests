@@ -1,0 +1,53 @@
+import ./fixtures { small_items }
+
+fn summary(text: Str) -> List<Text> {
+  sheet = read_sheet(text)
+  sheet.problems.map(problem => problem.words()) + sheet.rows.map(row => {
+    "{row.id}/{row.kind?.name else "?"}/{row.wording}/{row.follows?.join("+") else "?"}"
+  })
+}
+
+test "cells from a spreadsheet are found by their headings" {
+  text = "Type\tOwner\tID\tText\tParent\tVerifies\nTest case\tAl\ttc-1\t Wait, then go \td1; d2\tS1, D1\n"
+  expect summary(text) == ["TC-1/test/Wait, then go/D1+D2+S1"]
+  expect read_sheet(text).ignored_columns == ["Owner"]
+}
+
+test "a Markdown table is read" {
+  text =
+    "| ID | Kind | Wording | Follows |\n|---|:-:|---|---|\n| S1 | Risk control | Stop, now | - |\n"
+  expect summary(text) == ["S1/safeguard/Stop, now/"]
+}
+
+test "headings can be left out" {
+  expect summary("R1\tOne, two, three, four") == ["R1/?/One, two, three, four/?"]
+  expect summary("R1,req,Top\nD1,design,\"A, b\",R1")
+    == ["R1/requirement/Top/", "D1/design/A, b/R1"]
+}
+
+test "quotes in the wording are kept" {
+  expect summary("R1\tA 5\" screen\nR2\t\"Start\" is green")
+    == ["R1/?/A 5\" screen/?", "R2/?/\"Start\" is green/?"]
+}
+
+test "wording that a comma would cut short is refused, with its line" {
+  expect summary("ID,Wording\n\nR1,Stop, unless it's safe")
+    == ["Line 3: There are more cells than columns. Put quotes round wording that has a comma."]
+  expect summary("R1,wish,Text")
+    == ["Line 1: “wish” isn't a kind. Use requirement, design, safeguard or test."]
+  expect summary("R1,\"Open") == ["Line 1: This can't be read, as a quote isn't closed."]
+}
+
+test "headings alone don't remove every item" {
+  trace = Trace { before: small_items(), now: small_items() }
+  expect read_sheet("ID,Wording").propose(trace, :remove).problems.size == 1
+}
+
+test "items that are written out read back the same" (wording: Text) {
+  var items = small_items()
+  items["R1"].wording = tidy_wording("={wording}.")
+  proposal = read_sheet(write_items(items)).propose(Trace {})
+  expect proposal.problems.is_empty() and proposal.items == items
+}
+
+test "no text makes the reader panic" (text: Text) { _ = read_sheet(text).propose(Trace {}) }
