@@ -1,0 +1,43 @@
+// Where the reviewer is in the queue, and the reasons that she has typed but not yet given.
+import ./desk
+import ./rules/edits { tidy_wording }
+import ./rules/order
+import ./rules/questions { Question, Ruling }
+import ./rules/review { Refusal }
+import ./rules/trace { Link }
+
+var chosen: Link? = none
+var postponed = List<Link>()
+var drafts = Map<Link, Text>()
+
+// The waiting links, with those that she has put off at the end.
+pub live queue: List<Link> = if desk.review is some(review) {
+  order.queue(review.trace, review.verdicts).sorted_by(link => @postponed.find(link) else -1)
+} else {
+  []
+}
+
+pub live current: Link? = if @chosen is some(link) and @queue.has(link) {
+  link
+} else {
+  @queue.first()
+}
+
+pub fn choose(link: Link) { @chosen = link }
+
+pub fn postpone(link: Link) {
+  @postponed.retain(other => other != link)
+  @postponed.push(link)
+  @chosen = none
+}
+
+pub fn draft(link: Link) -> Text { @drafts.get(link) else "" }
+
+pub fn set_draft(link: Link, reason: Str) { @drafts[link] = reason }
+
+pub fn judge(seen: Question, ruling: Ruling) fails Refusal {
+  desk.judge(seen, ruling, tidy_wording(draft(seen.link)))
+  @drafts.retain((link, _) => link != seen.link)
+  @postponed.retain(link => link != seen.link)
+  @chosen = none
+}

@@ -1,0 +1,80 @@
+import test_tabs { css, open_tab }
+import ./steps { flag, on_card, open_example, queued }
+
+with test_tabs
+
+test "the first link shows the change marked, and the item that follows it" {
+  tab = open_example()
+  expect queued(tab) == ["REQ-1 → DES-1", "REQ-1 → DES-2", "REQ-2 → DES-2", "REQ-2 → DES-3"]
+  expect on_card(tab) == ["REQ-1", "DES-1"]
+  expect tab.texts(css(".question del")) == ["25"]
+  expect tab.texts(css(".question ins")) == ["10", ", or to 2 mL for a child"]
+  expect tab.has_text(css(".target"), "The dose screen accepts a bolus of 0.1 to 25.0 mL")
+}
+
+test "unaffected opens nothing" {
+  tab = open_example()
+  tab.click("Unaffected")
+  expect queued(tab) == ["REQ-1 → DES-2", "REQ-2 → DES-2", "REQ-2 → DES-3"]
+}
+
+test "needs work opens the links that its button names, and they show its reason" {
+  tab = open_example()
+  expect tab.is_visible("Carries on to SG-1 and TST-1")
+  flag(tab, "Lower the limit")
+  expect queued(tab)[3..] == ["DES-1 → SG-1", "DES-1 → TST-1"]
+  expect tab.value("Reason") == ""
+  tab.click("DES-1 → SG-1")
+  expect on_card(tab) == ["REQ-1", "DES-1", "SG-1"]
+  expect tab.texts(css(".carried")) == ["DES-1 needs work: Lower the limit"]
+}
+
+test "needs work is refused without a reason" {
+  tab = open_example()
+  flag(tab, "  ")
+  expect tab.texts(css(".question [role=alert]"))
+    == ["Say what has to be done. It goes on the rework list."]
+  expect tab.is_focused("Reason") and queued(tab).size == 4
+}
+
+test "a double click judges one link" {
+  tab = open_example()
+  tab.double_click("Unaffected")
+  expect queued(tab).size == 3
+}
+
+test "a link that's put off goes to the back, and keeps its half-typed reason" {
+  tab = open_example()
+  tab.type("Reason", "Ask Ola")
+  tab.click("Later")
+  expect queued(tab).last() == "REQ-1 → DES-1" and tab.value("Reason") == ""
+  for _ in 0..3 { tab.click("Unaffected") }
+  expect on_card(tab) == ["REQ-1", "DES-1"] and tab.value("Reason") == "Ask Ola"
+}
+
+test "a second reason to rework an item brings back the links below it" {
+  tab = open_example()
+  tab.click("REQ-1 → DES-2")
+  flag(tab, "Finer steps")
+  tab.click("DES-2 → TST-3")
+  tab.type("Reason", "Same weight")
+  tab.click("Unaffected")
+  tab.click("REQ-2 → DES-2")
+  flag(tab, "Halt sooner")
+  tab.click("DES-2 → TST-3")
+  expect tab.has_text(
+    css(".asked-again"),
+    "“Unaffected” lapsed because a verdict above it changed.",
+  )
+  tab.click("Use that reason")
+  expect tab.value("Reason") == "Same weight"
+}
+
+test "verdicts outlast a reload, and two tabs add to the same review" {
+  first = open_example()
+  second = open_tab("/")
+  first.click("Unaffected")
+  second.click("Unaffected")
+  first.reload()
+  expect queued(first) == ["REQ-2 → DES-2", "REQ-2 → DES-3"] and queued(second) == queued(first)
+}

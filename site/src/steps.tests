@@ -1,0 +1,18 @@
+// The steps and readings that the page tests share.
+import test_tabs { BrowserTab, css, open_tab }
+
+pub fn open_example() -> BrowserTab {
+  tab = open_tab("/")
+  tab.click("Try the example")
+  tab
+}
+
+pub fn queued(tab: BrowserTab) -> List<Text> { tab.texts(css(".up-next li")) }
+
+// The IDs on the card, from the top of the trail down to the item in question.
+pub fn on_card(tab: BrowserTab) -> List<Text> { tab.texts(css(".passage .id")) }
+
+pub fn flag(tab: BrowserTab, reason: Str) {
+  tab.type("Reason", reason)
+  tab.click("Needs work")
+}

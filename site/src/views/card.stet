@@ -1,0 +1,129 @@
+// One link, put to the reviewer. The wording here is drawn from the Question that the verdict
+// keeps, so what she sees and what her verdict covers can't differ.
+import icons { Icon }
+import locale
+import ../agenda
+import ../rules/lapses { Lapse }
+import ../rules/questions { Question, Ruling, is_unproven_test }
+import ../rules/review { Refusal, Review }
+import ../rules/trace { Trace, Wording }
+import ./parts { KindIcon, Marked }
+
+fn heading(trace: Trace, question: Question) -> Text {
+  (source, target) = (question.link.source, question.link.target)
+  if is_unproven_test(trace, question.link) and question.state != :dropped {
+    return "Does {target} need work to check {source}?"
+  }
+
+  "Does this change reach {target}?"
+}
+
+// What a verdict of "needs work" would set off.
+fn consequence(trace: Trace, target: Str) -> Text {
+  followers = trace.links().filter(link => link.source == target).map(link => link.target)
+  if followers.is_empty() { return "Goes on the rework list" }
+  if followers.size > 3 { return "Carries on to {followers.size} items" }
+  "Carries on to {locale.list(followers)}"
+}
+
+pub view Card(review: Review, link: trace.Link) {
+  live question = review.ask(link)
+  var refusal: Refusal? = none
+
+  fn judge(ruling: Ruling) {
+    agenda.judge(@question, ruling) catch why {
+      @refusal = why
+      Window.focus("reason")
+      return
+    }
+
+    Window.focus("question")
+  }
+
+  <article class="question" aria-labelledby="question">
+    <header>
+      <h2 id="question" tabindex="-1">{heading(review.trace, @question)}</h2>
+      if agenda.queue.size > 1 {
+        <button class="ghost small" on.click={agenda.postpone(link)}>"Later"</button>
+      }
+    </header>
+    if review.latest_lapse(link) is some(lapse) { <AskedAgain lapse={lapse}/> }
+    <Chain trace={review.trace} question={@question}/>
+    <footer>
+      <textarea
+        id="reason"
+        rows="1"
+        aria-label="Reason"
+        placeholder="Your reason. It's optional unless the item needs work."
+        aria-invalid={@refusal == :no_reason}
+        value={agenda.draft(link)}
+        on.input={
+          agenda.set_draft(link, value)
+          @refusal = none
+        }
+      ></textarea>
+      if @refusal is some(why) { <p class="danger" role="alert">{why.message}</p> }
+      <button class="verdict unaffected" aria-label="Unaffected" on.click={judge(:unaffected)}>
+        <strong><Icon name={icons.check}/>"Unaffected"</strong>
+        <small>"It holds as it's worded"</small>
+      </button>
+      <button class="verdict needs_work" aria-label="Needs work" on.click={judge(:needs_work)}>
+        <strong><Icon name={icons.wrench}/>"Needs work"</strong>
+        <small>{consequence(review.trace, link.target)}</small>
+      </button>
+    </footer>
+  </article>
+}
+
+view AskedAgain(lapse: Lapse) {
+  live verdict = lapse.verdict
+
+  <p class="asked-again">
+    <Icon name={icons.history}/>
+    <span>
+      "Your verdict of “{@verdict.ruling.label}” lapsed because {lapse.cause.words()}."
+      if not @verdict.reason.is_empty() {
+        " You had written: " <q>{@verdict.reason}</q> " "
+        <button class="link" on.click={agenda.set_draft(@verdict.question.link, @verdict.reason)}>
+          "Use that reason"
+        </button>
+      }
+    </span>
+  </p>
+}
+
+view Chain(trace: Trace, question: Question) {
+  <div class="chain">
+    for step in question.trail key step.link {
+      <Passage trace={trace} wording={step.source} class="earlier"/>
+      <p class="joint carried"><b>"{step.link.target} needs work: "</b>{step.reason}</p>
+    }
+    <Passage
+      trace={trace}
+      wording={question.source}
+      class.earlier={not question.source.is_changed()}
+    />
+    <p class="joint asking">
+      match question.state {
+        :kept => "is followed by"
+        :added => "is newly followed by"
+        :dropped => "was followed by, until this link was dropped"
+      }
+    </p>
+    <Passage trace={trace} wording={question.target} class="target"/>
+  </div>
+}
+
+view Passage(trace: Trace, wording: Wording, ...section) {
+  kind = trace.item(wording.id)?.kind else return
+
+  <section class="passage" class.changed={wording.is_changed()} ...>
+    <header>
+      <KindIcon kind={kind}/>
+      <b class="id">{wording.id}</b>
+      <span>{kind.label}</span>
+      if wording.is_changed() { <span class="badge changed">{wording.verb()}</span> }
+    </header>
+    <Marked wording={wording}/>
+  </section>
+}

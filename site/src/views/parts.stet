@@ -1,0 +1,34 @@
+// The small pieces that every screen shows an item with.
+import icons { Icon }
+import extra/diff_view
+import extra/prose_diff
+import ../rules/trace { Kind, Link, Wording }
+
+pub view KindIcon(kind: Kind) {
+  match kind {
+    :requirement => <Icon name={icons.file_text}/>
+    :design => <Icon name={icons.drafting_compass}/>
+    :safeguard => <Icon name={icons.shield}/>
+    :test => <Icon name={icons.flask_conical}/>
+  }
+}
+
+pub fn arrow(link: Link) -> Text { "{link.source} → {link.target}" }
+
+fn paragraphs(text: Text?) -> List<prose_diff.Paragraph> {
+  prose_diff.from_text(text else return [])
+}
+
+// An item's wording, with whatever has changed in it marked.
+pub view Marked(wording: Wording) {
+  if wording.is_changed() {
+    <diff_view.Prose
+      class="wording"
+      before={paragraphs(wording.before)}
+      after={paragraphs(wording.now)}
+      whole_text
+    />
+  } else {
+    <p class="wording">{wording.now else ""}</p>
+  }
+}

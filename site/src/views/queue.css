@@ -1,0 +1,17 @@
+.queue {
+  display: grid;
+  grid-template-columns: minmax(0, 10fr) minmax(0, 11fr);
+  gap: 1.5rem;
+  align-items: start;
+}
+
+.up-next ol { display: flex; flex-wrap: wrap; gap: 0.4rem; margin: 0.5rem 0 0; padding: 0; list-style: none; }
+.up-next li { margin: 0; }
+
+.up-next [aria-pressed="true"] {
+  border-color: var(--warning-mark);
+  background: var(--warning-soft);
+  color: var(--warning);
+}
+
+@media (max-width: 60rem) { .queue { grid-template-columns: minmax(0, 1fr); } }
