@@ -17,6 +17,8 @@ h3 { font-size: 0.9rem; }
 
 .screen { max-width: 86rem; margin-inline: auto; padding: 1.25rem clamp(0.75rem, 2.5vw, 2rem) 3rem; }
 
+.panel { background: var(--card); border: 1px solid var(--border); border-radius: 14px; }
+
 /* Each status and ruling has one color, wherever it's shown. */
 .changed, .removed { --tone: var(--changed); --tone-soft: var(--changed-soft); }
 .waiting { --tone: var(--warning); --tone-soft: var(--warning-soft); }

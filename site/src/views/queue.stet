@@ -1,8 +1,11 @@
 // The screen where links are judged.
+import extra/zoomable { Zoomable }
 import ../agenda
+import ../rules/diagram { lay_out }
 import ../rules/review { Review }
 import ./card { Card }
 import ./parts { arrow }
+import ./reach { Reach }
 
 pub view Queue(review: Review) {
   <div class="queue">
@@ -13,8 +16,23 @@ pub view Queue(review: Review) {
         <h2 id="question" tabindex="-1">"No links are waiting"</h2>
       }
     </div>
-    <aside class="stack"><UpNext/></aside>
+    <aside class="stack"><Spread review={review}/><UpNext/></aside>
   </div>
+}
+
+view Spread(review: Review) {
+  live diagram = lay_out(review)
+
+  <section class="spread panel">
+    <Zoomable label="How far the change has spread" most={24.0}>
+      <Reach diagram={@diagram} current={agenda.current} class="fitted"/>
+    </Zoomable>
+    if @diagram.left_out > 0 {
+      <p class="muted">
+        "The map leaves out {@diagram.left_out.with_noun("item", "items")} that no change has reached."
+      </p>
+    }
+  </section>
 }
 
 view UpNext() {
