@@ -1,7 +1,8 @@
 // An invented infusion pump, for trying the page out.
+import ./rules/questions { Ruling }
 import ./rules/review { Review }
 import ./rules/sheet { read_sheet }
-import ./rules/trace { Trace }
+import ./rules/trace { Link, Trace }
 
 pub const items = """
   ID | Kind | Wording | Follows
@@ -35,5 +36,27 @@ const new_wording = """
 pub fn review() -> Review {
   var pump = Review("Infusion pump, release 2.4", read_sheet(items).propose(Trace {}).items)
   pump.revise(read_sheet(new_wording).propose(pump.trace).items)
+  pump
+}
+
+const first_verdicts: List<(Link, Ruling)> = [
+  (Link { source: "REQ-1", target: "DES-1" }, :needs_work),
+  (Link { source: "REQ-1", target: "DES-2" }, :unaffected),
+  (Link { source: "REQ-2", target: "DES-2" }, :unaffected),
+  (Link { source: "REQ-2", target: "DES-3" }, :needs_work),
+  (Link { source: "DES-1", target: "SG-1" }, :needs_work),
+  (Link { source: "DES-3", target: "SG-2" }, :unaffected),
+  (Link { source: "DES-1", target: "TST-1" }, :needs_work),
+]
+
+// The same review part of the way through, for the picture on the first screen.
+pub fn half_done() -> Review {
+  var pump = review()
+  for (link, ruling) in first_verdicts {
+    pump.judge(pump.ask(link), ruling, "For the picture", Moment.from_ms(0)) catch _ {
+      panic("each of these links is waiting when its turn comes")
+    }
+  }
+
   pump
 }
