@@ -1,13 +1,13 @@
 import site
 import ./desk
 import ./views/start { Start }
-import ./views/queue { Queue }
+import ./views/workbench { Workbench }
 
 const config = site.Config { base: "./" }
 
 view Page() {
   if desk.review is some(review) {
-    <main class="screen"><Queue review={review}/></main>
+    <Workbench review={review}/>
   } else {
     <Start/>
   }

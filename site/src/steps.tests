@@ -16,3 +16,5 @@ pub fn flag(tab: BrowserTab, reason: Str) {
   tab.type("Reason", reason)
   tab.click("Needs work")
 }
+
+pub fn go_to(tab: BrowserTab, screen: Str) { tab.click(css("[role=tab] span", text: screen)) }

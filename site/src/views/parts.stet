@@ -2,6 +2,7 @@
 import icons { Icon }
 import extra/diff_view
 import extra/prose_diff
+import ../rules/outcome { Status }
 import ../rules/trace { Kind, Link, Wording }
 
 pub view KindIcon(kind: Kind) {
@@ -12,6 +13,8 @@ pub view KindIcon(kind: Kind) {
     :test => <Icon name={icons.flask_conical}/>
   }
 }
+
+pub view StatusBadge(status: Status) { <span class="badge {status.name}">{status.label}</span> }
 
 pub fn arrow(link: Link) -> Text { "{link.source} → {link.target}" }
 

@@ -1,0 +1,21 @@
+import test_tabs { BrowserTab, css, wait }
+import ./steps { flag, go_to, open_example }
+
+with test_tabs
+
+fn column(tab: BrowserTab, number: Int) -> List<Text> {
+  tab.texts(css("tbody tr > :nth-child({number})"))
+}
+
+test "the table lists each item with its links and its status" {
+  tab = open_example()
+  flag(tab, "Lower the limit")
+  go_to(tab, "Items")
+  expect column(tab, 1).size == 19 and tab.texts(css("tbody del")) == ["25", "30"]
+  tab.type(css("input[type=search]"), "bolus")
+  wait(1s)
+  expect column(tab, 1) == ["REQ-1", "DES-1", "SG-1", "TST-1", "TST-3"]
+  expect column(tab, 2) == ["Requirement", "Design", "Safeguard", "Test", "Test"]
+  expect column(tab, 4)[1..] == ["REQ-1", "DES-1", "DES-1", "DES-2"]
+  expect column(tab, 5) == ["Changed", "Needs work", "Waiting", "Waiting", "Not reached"]
+}

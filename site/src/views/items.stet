@@ -1,0 +1,49 @@
+// Every item in the review, as a table.
+import fields
+import extra/data_table { DataTable }
+import ../rules/outcome { untested_safeguards }
+import ../rules/review { Review }
+import ./parts { Marked, StatusBadge }
+
+data Line is fields.Fields { id: Text, kind: Text, wording: Text, follows: Text, status: Text }
+
+fn lines(review: Review) -> List<Line> {
+  review.trace.ids().filter_map(id => {
+    item = try review.trace.item(id)
+    Line {
+      id,
+      kind: item.kind.label,
+      wording: item.wording,
+      follows: item.follows.join(", "),
+      status: review.status(id).label,
+    }
+  })
+}
+
+pub view ItemTable(review: Review) {
+  live columns = [
+    data_table.column("id", "ID"),
+    data_table.column("kind", "Kind", filter: true),
+    data_table.column("wording", "Wording", sortable: false, cell_class: "wrap"),
+    data_table.column("follows", "Follows", cell_class: "wrap"),
+    data_table.column("status", "Status", filter: true),
+  ]
+  live table = data_table.table(lines(review), line => line.id, @columns)
+  live untested = untested_safeguards(review.trace, review.verdicts)
+
+  <section class="panel items">
+    <DataTable table={@table} label="Items">
+      view cell(line, field) {
+        match field {
+          "id" => <b class="id">{line.id}</b>
+          "wording" => <Marked wording={review.trace.wording(line.id)}/>
+          "status" => {
+            <StatusBadge status={review.status(line.id)}/>
+            if @untested.has(line.id) { " " <span class="badge needs_work">"No valid test"</span> }
+          }
+          else => "{@table.cell_text(line, field)}"
+        }
+      }
+    </DataTable>
+  </section>
+}
