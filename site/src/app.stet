@@ -1,4 +1,6 @@
 import site
+import widgets/dialog
+import widgets/toasts
 import ./desk
 import ./views/start { Start }
 import ./views/workbench { Workbench }
@@ -11,4 +13,6 @@ view Page() {
   } else {
     <Start/>
   }
+  <dialog.ConfirmDialog/>
+  <toasts.ToastList/>
 }

@@ -1,6 +1,9 @@
 // The review that's open, which the browser keeps between visits.
 import json { Json }
 import storage
+import widgets/toasts
+import ./rules/edits { Others, Row, propose, without }
+import ./rules/trace { Link }
 import ./rules/questions { Question, Ruling }
 import ./rules/review { Refusal, Review }
 
@@ -22,3 +25,22 @@ pub fn judge(seen: Question, ruling: Ruling, reason: Str) fails Refusal {
   now = Clock.now()
   change(it => it.judge(seen, ruling, reason, now))
 }
+
+pub fn withdraw(link: Link) { change(it => it.withdraw(link)) }
+
+// The rows are applied to the newest saved review, so another tab's work isn't lost. Returns false,
+// and changes nothing, if they have a problem.
+pub fn apply(rows: [Row], others: Others = :keep) -> Bool {
+  change(it => {
+    proposal = propose(it.trace, rows, others)
+    if proposal.problems.first() is some(problem) { fail problem }
+    it.revise(proposal.items)
+  }) catch problem {
+    toasts.show(problem.words(), kind: :error)
+    return false
+  }
+
+  true
+}
+
+pub fn remove(id: Str) { change(it => it.revise(without(it.trace, id))) }

@@ -18,3 +18,16 @@ pub fn flag(tab: BrowserTab, reason: Str) {
 }
 
 pub fn go_to(tab: BrowserTab, screen: Str) { tab.click(css("[role=tab] span", text: screen)) }
+
+// Opens an item's dialog from the table, on whichever screen the test was.
+pub fn open_item(tab: BrowserTab, id: Str) {
+  go_to(tab, "Items")
+  tab.click("Edit {id}")
+}
+
+pub fn reword(tab: BrowserTab, id: Str, wording: Str) {
+  open_item(tab, id)
+  tab.type("Wording", wording)
+  tab.click("Save")
+  go_to(tab, "Queue")
+}

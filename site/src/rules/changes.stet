@@ -1,5 +1,7 @@
 // Lists what differs between two sets of items, for an import's preview and for the report.
-import ./trace { Id, Trace, Wording }
+import ./outcome { waiting_links }
+import ./review { Review }
+import ./trace { Id, Items, Trace, Wording }
 
 pub data Change { wording: Wording, linked: List<Id>, unlinked: List<Id> }
 
@@ -15,4 +17,23 @@ pub fn changes(trace: Trace) -> List<Change> {
     if not trace.is_changed(id) and linked.is_empty() and unlinked.is_empty() { return none }
     Change { wording: trace.wording(id), linked, unlinked }
   })
+}
+
+// What taking these items would do to the review, to tell the reviewer before she does it.
+pub fn forecast(review: Review, items: Items) -> Text {
+  var next = copy review
+  next.revise(items)
+  lapsed = next.lapses.size - review.lapses.size
+  opened = waiting_links(next.trace, next.verdicts).count(link => not review.is_waiting(link))
+  var sentences = List<Text>()
+  if lapsed > 0 {
+    sentences.push("{lapsed.with_noun("verdict", "verdicts")} will lapse.")
+  }
+
+  if opened > 0 {
+    sentences.push("{opened.with_noun("link", "links")} will join the queue.")
+  }
+
+  if review.signature != next.signature { sentences.push("The sign-off will be taken off.") }
+  sentences.join(" ")
 }

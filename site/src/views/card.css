@@ -43,6 +43,8 @@ h2 { font-size: 1.45rem; outline: none; }
   font-size: 0.82rem;
 }
 
+.passage :global(.edit) { margin-block: -0.3rem; margin-right: -0.5rem; color: var(--muted-foreground); }
+
 .joint {
   margin: 0 0 0 1.45rem;
   padding: 0.55rem 0 0.55rem 0.9rem;

@@ -7,7 +7,7 @@ import ../rules/lapses { Lapse }
 import ../rules/questions { Question, Ruling, is_unproven_test }
 import ../rules/review { Refusal, Review }
 import ../rules/trace { Trace, Wording }
-import ./parts { KindIcon, Marked }
+import ./parts { EditButton, KindIcon, Marked }
 
 fn heading(trace: Trace, question: Question) -> Text {
   (source, target) = (question.link.source, question.link.target)
@@ -123,6 +123,7 @@ view Passage(trace: Trace, wording: Wording, ...section) {
       <b class="id">{wording.id}</b>
       <span>{kind.label}</span>
       if wording.is_changed() { <span class="badge changed">{wording.verb()}</span> }
+      <EditButton id={wording.id}/>
     </header>
     <Marked wording={wording}/>
   </section>

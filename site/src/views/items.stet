@@ -1,9 +1,11 @@
 // Every item in the review, as a table.
 import fields
+import icons { Icon }
 import extra/data_table { DataTable }
+import ../place
 import ../rules/outcome { untested_safeguards }
 import ../rules/review { Review }
-import ./parts { Marked, StatusBadge }
+import ./parts { EditButton, Marked, StatusBadge }
 
 data Line is fields.Fields { id: Text, kind: Text, wording: Text, follows: Text, status: Text }
 
@@ -27,12 +29,16 @@ pub view ItemTable(review: Review) {
     data_table.column("wording", "Wording", sortable: false, cell_class: "wrap"),
     data_table.column("follows", "Follows", cell_class: "wrap"),
     data_table.column("status", "Status", filter: true),
+    data_table.actions_column("Actions", width: 88),
   ]
   live table = data_table.table(lines(review), line => line.id, @columns)
   live untested = untested_safeguards(review.trace, review.verdicts)
 
   <section class="panel items">
     <DataTable table={@table} label="Items">
+      view buttons() {
+        <button on.click={place.open(:new_item)}><Icon name={icons.plus}/>"Add an item"</button>
+      }
       view cell(line, field) {
         match field {
           "id" => <b class="id">{line.id}</b>
@@ -41,6 +47,7 @@ pub view ItemTable(review: Review) {
             <StatusBadge status={review.status(line.id)}/>
             if @untested.has(line.id) { " " <span class="badge needs_work">"No valid test"</span> }
           }
+          "actions" => <EditButton id={line.id}/>
           else => "{@table.cell_text(line, field)}"
         }
       }

@@ -2,6 +2,7 @@
 import icons { Icon }
 import extra/diff_view
 import extra/prose_diff
+import ../place
 import ../rules/outcome { Status }
 import ../rules/trace { Kind, Link, Wording }
 
@@ -15,6 +16,12 @@ pub view KindIcon(kind: Kind) {
 }
 
 pub view StatusBadge(status: Status) { <span class="badge {status.name}">{status.label}</span> }
+
+pub view EditButton(id: Str) {
+  <button class="ghost small end edit" aria-label="Edit {id}" on.click={place.open(:item(id))}>
+    <Icon name={icons.pencil}/>"Edit"
+  </button>
+}
 
 pub fn arrow(link: Link) -> Text { "{link.source} → {link.target}" }
 

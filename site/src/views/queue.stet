@@ -1,6 +1,7 @@
 // The screen where links are judged.
 import extra/zoomable { Zoomable }
 import ../agenda
+import ../place
 import ../rules/diagram { lay_out }
 import ../rules/review { Review }
 import ./card { Card }
@@ -25,7 +26,12 @@ view Spread(review: Review) {
 
   <section class="spread panel">
     <Zoomable label="How far the change has spread" most={24.0}>
-      <Reach diagram={@diagram} current={agenda.current} class="fitted"/>
+      <Reach
+        diagram={@diagram}
+        current={agenda.current}
+        class="fitted"
+        on.pick={place.open(:item(value))}
+      />
     </Zoomable>
     if @diagram.left_out > 0 {
       <p class="muted">

@@ -16,6 +16,8 @@
 .edge.dropped .line { stroke-dasharray: 1 5; stroke-linecap: round; }
 .edge.current .line { stroke-width: 3; animation: travel 0.9s linear infinite; }
 
+.node { cursor: pointer; }
+.node:hover > rect { stroke-width: 2; }
 .node > rect { fill: var(--tone-soft); stroke: var(--tone); transition: fill 0.3s, stroke 0.3s; }
 .node.not_reached > rect { fill: var(--card); stroke: color-mix(in oklab, var(--input) 55%, var(--card)); }
 .node.removed > rect { fill: var(--card); stroke-dasharray: 3 3; }

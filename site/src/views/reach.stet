@@ -15,7 +15,7 @@ fn caption(node: Node) -> Text {
   "{node.id}, {node.status.label}{if node.is_untested { ", no valid test" } else { "" }}"
 }
 
-pub view Reach(diagram: Diagram, current: Link? = none, ...svg) {
+pub view Reach(diagram: Diagram, current: Link? = none, on.pick: Id, ...svg) {
   <svg
     class="reach"
     viewBox="0 0 {diagram.width} {diagram.height}"
@@ -43,8 +43,11 @@ pub view Reach(diagram: Diagram, current: Link? = none, ...svg) {
         class="node {node.status.name}"
         class.current={current?.target == node.id}
         transform="translate({node.x} {node.y})"
-        role="img"
+        role="button"
+        tabindex="0"
         aria-label={caption(node)}
+        on.click={on.pick(node.id)}
+        on.keydown.enter.prevent={on.pick(node.id)}
       >
         <rect width={node_width} height={node_height} rx="8"/>
         <text class="name" x="11" y="17">{shortened(node.id)}</text>

@@ -4,6 +4,8 @@ import widgets/tabs
 import ../agenda
 import ../place { Screen }
 import ../rules/review { Review }
+import ../rules/trace { Item }
+import ./editor { Editor }
 import ./items { ItemTable }
 import ./queue { Queue }
 
@@ -36,4 +38,20 @@ pub view Workbench(review: Review) {
       }
     </tabs.Panel>
   </main>
+  if place.overlay is some(overlay) {
+    <OverlayFor key={overlay} review={review} overlay={overlay}/>
+  }
+}
+
+view OverlayFor(review: Review, overlay: place.Overlay) {
+  match overlay {
+    :item(id) => if review.trace.item(id) is some(item) {
+      <Editor review={review} id={id} start={item}/>
+    }
+    :new_item => <Editor
+      review={review}
+      id={none}
+      start={Item { kind: :requirement, wording: "" }}
+    />
+  }
 }

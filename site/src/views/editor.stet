@@ -1,0 +1,163 @@
+// The dialog in which one item is reworded, relinked, added or removed.
+import text_search
+import widgets/combobox
+import widgets/dialog
+import ../desk
+import ../place
+import ../rules/changes { forecast }
+import ../rules/edits { Problem, Row, propose, tidy_id, tidy_wording }
+import ../rules/review { Review }
+import ../rules/trace { Id, Item, Kind, Trace, Wording }
+import ./parts { KindIcon, Marked, StatusBadge, arrow }
+import ./paste { Problems }
+
+const most_suggestions = 30
+
+// `id` is none for an item that's being added, and `start` is what the fields begin with.
+pub view Editor(review: Review, id: Id?, start: Item) {
+  var typed_id = ""
+  var chosen_kind: Kind? = none
+  var draft = start
+  var shows_problems = false
+  live row = Row {
+    id: id else tidy_id(@typed_id),
+    wording: tidy_wording(@draft.wording),
+    kind: @chosen_kind,
+    follows: @draft.follows,
+  }
+
+  live proposal = propose(review.trace, [@row])
+  live problems = if id is none and review.trace.item(@row.id) is not none {
+    [Problem { message: "{@row.id} is already taken." }]
+  } else {
+    @proposal.problems
+  }
+
+  live original: Item? = review.trace.before.get(id else "")
+  live is_removed = id is some(known) and not review.trace.now.has(known)
+
+  fn save() {
+    @shows_problems = true
+    if @problems.is_empty() and desk.apply([@row]) { place.close() }
+  }
+
+  fn remove() {
+    desk.remove(@row.id)
+    place.close()
+  }
+
+  action leave() {
+    skip if running
+
+    is_untouched = @draft == start and @typed_id.is_empty()
+    if is_untouched
+        or await dialog.confirm(
+          "Discard what you've typed?",
+          accept: "Discard",
+          decline: "Keep editing",
+        ) {
+      place.close()
+    }
+  }
+
+  <dialog.Dialog class="wide-dialog" aria-labelledby="editor" on.close={leave()}>
+    <form on.submit={save()}>
+      <header>
+        if id is not none { <KindIcon kind={start.kind}/> }
+        <h2 id="editor">{id else "A new item"}</h2>
+        if id is some(known) { <StatusBadge status={review.status(known)}/> }
+      </header>
+      if id is none { <Identity id={edit @typed_id} kind={edit @chosen_kind}/> }
+      <label>
+        "Wording"
+        <textarea class="wording" autofocus={id is not none} value={edit @draft.wording}></textarea>
+      </label>
+      if @original is some(before) and before.wording != @row.wording {
+        <div class="comparison">
+          <small class="muted">"Compared with when the review began"</small>
+          <Marked wording={Wording { id: @row.id, before: before.wording, now: @row.wording }}/>
+        </div>
+      }
+      <Follows trace={review.trace} id={@row.id} follows={edit @draft.follows}/>
+      if id is some(known) { <VerdictsOn review={review} id={known}/> }
+      if @problems.is_empty() {
+        <p class="forecast" role="status">{forecast(review, @proposal.items)}</p>
+      } else if @shows_problems {
+        <Problems problems={@problems}/>
+      }
+      <footer>
+        if id is not none and not @is_removed {
+          <button type="button" class="ghost danger" on.click={remove()}>"Remove"</button>
+        }
+        if @original is some(before) and before != @draft {
+          <button type="button" class="ghost" on.click={@draft = before}>"Use the original"</button>
+        }
+        <button type="button" class="end" on.click={place.close()}>"Cancel"</button>
+        <button class="primary">
+          if @is_removed { "Restore" } else { "Save" }
+        </button>
+      </footer>
+    </form>
+  </dialog.Dialog>
+}
+
+view Identity(edit id: Text, edit kind: Kind?) {
+  <div class="identity">
+    <label>"ID" <input autofocus placeholder="TST-8" value={edit @id}/></label>
+    <label>
+      "Kind"
+      <select value={edit @kind}>
+        <option value="">"Go by the ID"</option>
+        for choice in Kind.all { <option value={choice.name}>{choice.label}</option> }
+      </select>
+    </label>
+  </div>
+}
+
+fn options(ids: [Id]) -> List<combobox.Option> {
+  ids.map(id => combobox.Option { value: id, label: id })
+}
+
+view Follows(trace: Trace, id: Str, edit follows: List<Id>) {
+  var search = ""
+  live matches = trace.now.keys().filter(
+    other => other != id and text_search.contains("{other} {trace.now[other].wording}", @search)
+  )
+
+  <div class="follows">
+    <label for="follows">"Follows"</label>
+    <combobox.MultiSelect
+      id="follows"
+      placeholder="Find an item that this one depends on"
+      chosen={options(@follows)}
+      options={options(@matches[..min(@matches.size, most_suggestions)])}
+      on.search={@search = value}
+      on.change={@follows = value.map(option => option.value)}
+    >
+      view row(option) {
+        <b class="id">{option.value}</b>
+        <span class="suggestion">{trace.now.get(option.value)?.wording else ""}</span>
+      }
+    </combobox.MultiSelect>
+  </div>
+}
+
+view VerdictsOn(review: Review, id: Str) {
+  <ul class="verdicts" tabindex="-1">
+    for link in review.trace.links_into(id) key link {
+      verdict = review.verdicts.get(link) else continue
+      <li>
+        <span class="badge {verdict.ruling.name}">{verdict.ruling.label}</span>
+        <span><b class="id">{arrow(link)}</b>" {verdict.reason}"</span>
+        <button
+          type="button"
+          class="link"
+          aria-label="Take back {arrow(link)}"
+          on.click={desk.withdraw(link)}
+        >
+          "Take back"
+        </button>
+      </li>
+    }
+  </ul>
+}
