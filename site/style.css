@@ -14,6 +14,7 @@ html, body { background: var(--paper); }
 
 h1, h2 { font-family: var(--font-serif); letter-spacing: -0.01em; }
 h3 { font-size: 0.9rem; }
+h1, h2, h3, p { margin: 0; }
 
 .screen { max-width: 86rem; margin-inline: auto; padding: 1.25rem clamp(0.75rem, 2.5vw, 2rem) 3rem; }
 
@@ -28,6 +29,9 @@ h3 { font-size: 0.9rem; }
 
 .badge { background: var(--tone-soft, var(--secondary)); color: var(--tone, inherit); }
 
+.change { margin-bottom: 0.15rem; }
+.change .badge { vertical-align: baseline; }
+
 .id { color: var(--foreground); font-weight: 650; white-space: nowrap; }
 
 .wording {
@@ -38,13 +42,14 @@ h3 { font-size: 0.9rem; }
 
 /* The comparison is made for long documents. Here it has to read as one sentence among others, and
    a struck-out number has to stay legible. */
-.wording .prose-toolbar { display: none; }
+.wording .prose-toolbar, .wording .prose-note { display: none; }
 .wording .prose-row { margin: 0; padding: 0; background: none; }
 .wording del { color: var(--destructive); background: var(--destructive-soft); text-decoration-thickness: 1px; }
 .wording ins { background: color-mix(in oklab, var(--success-mark) 22%, transparent); text-decoration-thickness: 1px; }
 
 .wide-dialog { width: min(42rem, 100vw - 1.5rem); max-width: none; }
 .wide-dialog form { display: grid; grid-template-columns: minmax(0, 1fr); gap: 0.9rem; max-width: none; }
+.wide-dialog h2 { font-size: 1.4rem; }
 .wide-dialog footer { flex-wrap: wrap; margin: 0; }
 
 .forecast { color: var(--warning); font-weight: 550; }

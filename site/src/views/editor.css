@@ -1,5 +1,5 @@
 header { display: flex; align-items: center; gap: 0.6rem; }
-header h2 { margin: 0; font-size: 1.4rem; overflow-wrap: anywhere; }
+header h2 { margin: 0; overflow-wrap: anywhere; }
 
 .identity { display: grid; grid-template-columns: 1fr 1fr; gap: 0.75rem; }
 .comparison { --wording-size: 1rem; padding: 0.5rem 0.75rem; border-radius: 8px; background: var(--muted); }

@@ -46,21 +46,11 @@ pub view Editor(review: Review, id: Id?, start: Item) {
     place.close()
   }
 
-  action leave() {
-    skip if running
-
-    is_untouched = @draft == start and @typed_id.is_empty()
-    if is_untouched
-        or await dialog.confirm(
-          "Discard what you've typed?",
-          accept: "Discard",
-          decline: "Keep editing",
-        ) {
-      place.close()
-    }
-  }
-
-  <dialog.Dialog class="wide-dialog" aria-labelledby="editor" on.close={leave()}>
+  <dialog.Dialog
+    class="wide-dialog"
+    aria-labelledby="editor"
+    on.close={place.close_after_asking(@draft != start or not @typed_id.is_empty())}
+  >
     <form on.submit={save()}>
       <header>
         if id is not none { <KindIcon kind={start.kind}/> }

@@ -3,6 +3,7 @@ import icons { Icon }
 import extra/diff_view
 import extra/prose_diff
 import ../place
+import ../rules/changes { Change }
 import ../rules/outcome { Status }
 import ../rules/trace { Kind, Link, Wording }
 
@@ -41,4 +42,15 @@ pub view Marked(wording: Wording) {
   } else {
     <p class="wording">{wording.now else ""}</p>
   }
+}
+
+pub view ChangeSummary(change: Change) {
+  <p class="change">
+    <b class="id">{change.wording.id}</b>
+    " "
+    <span class="badge changed">{change.verb()}</span>
+    if not change.linked.is_empty() { " Now follows {change.linked.join(", ")}." }
+    if not change.unlinked.is_empty() { " No longer follows {change.unlinked.join(", ")}." }
+  </p>
+  <Marked wording={change.wording}/>
 }

@@ -12,6 +12,8 @@ hgroup { display: flex; align-items: center; gap: 0.6rem; min-width: 0; margin: 
 hgroup :global(svg) { flex: none; width: 1.3rem; height: 1.3rem; }
 h1 { overflow: hidden; color: var(--foreground); font-size: 1.2rem; text-overflow: ellipsis; white-space: nowrap; }
 
+.tools { display: flex; gap: 0.25rem; justify-content: end; }
+
 .bar :global([role="tablist"]) { margin: 0; border: 0; box-shadow: none; }
 .bar :global([role="tab"]) { height: 3.4rem; font-size: 0.95rem; }
 .screen :global([role="tabpanel"]) { margin: 0; padding: 0; }

@@ -6,6 +6,7 @@ import ../place { Screen }
 import ../rules/review { Review }
 import ../rules/trace { Item }
 import ./editor { Editor }
+import ./importer { Importer }
 import ./items { ItemTable }
 import ./queue { Queue }
 
@@ -29,6 +30,11 @@ pub view Workbench(review: Review) {
         }
       }
     </tabs.Tabs>
+    <div class="tools">
+      <button aria-label="Import wording" on.click={place.open(:new_wording)}>
+        <Icon name={icons.file_diff}/><span class="wide-only">"Import wording"</span>
+      </button>
+    </div>
   </header>
   <main class="screen">
     <tabs.Panel id="screens">
@@ -48,6 +54,7 @@ view OverlayFor(review: Review, overlay: place.Overlay) {
     :item(id) => if review.trace.item(id) is some(item) {
       <Editor review={review} id={id} start={item}/>
     }
+    :new_wording => <Importer review={review}/>
     :new_item => <Editor
       review={review}
       id={none}

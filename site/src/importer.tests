@@ -1,0 +1,55 @@
+import test_tabs { BrowserTab, css }
+import ./example
+import ./steps { open_example, queued }
+
+with test_tabs
+
+fn paste_wording(tab: BrowserTab, text: Str) {
+  tab.click("Import wording")
+  tab.paste("New wording", text)
+}
+
+test "an import shows what differs from the present wording, and then queues it" {
+  tab = open_example()
+  tab.click("Unaffected")
+  paste_wording(tab, """
+    REQ-1\tThe pump shall limit a single bolus dose to 10 mL, or to 1 mL for a child.
+    REQ-3\tThe pump shall record every dose that it gives.
+    req-4\tThe pump shall run for six hours on its battery.
+    """)
+  expect tab.texts(css(".preview .change")) == ["REQ-1 reworded", "REQ-4 reworded"]
+  expect tab.texts(css(".preview del")) == ["2", "four"]
+    and tab.texts(css(".preview ins")) == ["1", "six"]
+  expect tab.texts(css(".forecast")) == ["1 verdict will lapse. 2 links will join the queue."]
+  tab.click("Import 2 changes")
+  expect queued(tab).size == 5 and queued(tab).last() == "REQ-4 → DES-5"
+}
+
+test "importing the same wording twice changes nothing" {
+  tab = open_example()
+  paste_wording(tab, "REQ-4,Six hours.")
+  tab.click("Import 1 change")
+  paste_wording(tab, "REQ-4,Six hours.")
+  expect tab.is_visible("This is the wording that the review already has.")
+    and tab.is_disabled("Import")
+}
+
+test "one bad row stops the whole import" {
+  tab = open_example()
+  paste_wording(tab, "ID,Kind,Wording\nREQ-4,,Six hours.\nSG-1,Design,Not a safeguard now.")
+  expect tab.texts(css(".problems li"))
+    == ["Line 3: SG-1 is a safeguard, and can't become a design."]
+  expect tab.is_disabled("Import")
+}
+
+test "the whole set removes and relinks, and its safeguards are left without tests" {
+  tab = open_example()
+  lines =
+    example.items.replace("| SG-2", "| DES-3").lines().filter(line => not line.starts_with("TST-7"))
+  paste_wording(tab, lines.join("\n"))
+  tab.click("This is the whole set, so remove any item that it leaves out")
+  expect tab.texts(css(".preview .change"))[2..]
+    == ["TST-5 relinked Now follows DES-3. No longer follows SG-2.", "TST-7 removed"]
+  tab.click("Import 4 changes")
+  expect tab.texts(css(".node:has(.untested) .name")) == ["SG-2", "SG-3"]
+}
