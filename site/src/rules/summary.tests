@@ -1,0 +1,28 @@
+import ./fixtures { relink, remove, review_of, rule }
+
+test "each edit's spread counts only the verdicts that it led to" {
+  var review = review_of(["R1", "R2"])
+  rule(edit review, "R1", "D1", :needs_work)
+  rule(edit review, "R2", "D1", :unaffected)
+  rule(edit review, "D1", "T1", :unaffected)
+  rule(edit review, "D1", "S1", :needs_work)
+  expect spreads(review)["R1"]
+    == Spread { reached: ["D1", "S1"], stopped_at: ["T1"], waiting: ["T2"] }
+  expect spreads(review)["R2"] == Spread { reached: [], stopped_at: ["D1"], waiting: [] }
+  expect rework_ids(review) == ["D1", "S1"]
+  expect reasons_for(review, "D1").map(verdict => verdict.reason) == ["Because of R1"]
+}
+
+test "a safeguard's coverage says what became of its test" {
+  var review = review_of([])
+  expect coverage(review, "S1") == Coverage { id: "S1", is_tested: true, tests: [("T2", :valid)] }
+  review = review_of(["S1"])
+  expect coverage(review, "S1").words() == "T2 is waiting for a verdict."
+  rule(edit review, "S1", "T2", :needs_work)
+  expect coverage(review, "S1").words() == "T2 needs work."
+  relink(edit review, "T2", [])
+  expect coverage(review, "S1").words() == "T2 is no longer linked to it."
+  remove(edit review, "T2")
+  expect coverage(review, "S1")
+    == Coverage { id: "S1", is_tested: false, tests: [("T2", :removed)] }
+}
