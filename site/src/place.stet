@@ -7,7 +7,7 @@ pub table Screen | label: Str {
   items          | "Items"
 }
 
-pub type Overlay = item(Id) | new_item | new_wording
+pub type Overlay = item(Id) | new_item | new_test(safeguard: Id) | new_wording
 
 pub var screen = Screen.queue
 pub var overlay: Overlay? = none

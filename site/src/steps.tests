@@ -31,3 +31,17 @@ pub fn reword(tab: BrowserTab, id: Str, wording: Str) {
   tab.click("Save")
   go_to(tab, "Queue")
 }
+
+pub fn figures(tab: BrowserTab) -> List<Text> { tab.texts(css(".figures dd")) }
+
+// Works through the example's queue. REQ-1's change runs down to SG-1's only test, and REQ-2's
+// stops after one design.
+pub fn judge_example(tab: BrowserTab) {
+  flag(tab, "Lower the limit")               // DES-1
+  for _ in 0..2 { tab.click("Unaffected") }  // DES-2, from each requirement
+  flag(tab, "Read more often")               // DES-3
+  flag(tab, "Cut it sooner")                 // SG-1
+  tab.type("Reason", "Still refused")
+  for _ in 0..3 { tab.click("Unaffected") }  // TST-1, SG-2 and TST-4
+  flag(tab, "Expect 11 mL")                  // TST-2
+}

@@ -16,7 +16,7 @@ const most_suggestions = 30
 // `id` is none for an item that's being added, and `start` is what the fields begin with.
 pub view Editor(review: Review, id: Id?, start: Item) {
   var typed_id = ""
-  var chosen_kind: Kind? = none
+  var chosen_kind: Kind? = if start.kind == :test { :test } else { none }
   var draft = start
   var shows_problems = false
   live row = Row {

@@ -5,6 +5,8 @@ import ../place
 import ../rules/diagram { lay_out }
 import ../rules/review { Review }
 import ./card { Card }
+import ./ending { Ending }
+import ./figures { Figures }
 import ./parts { arrow }
 import ./reach { Reach }
 
@@ -14,10 +16,10 @@ pub view Queue(review: Review) {
       if agenda.current is some(link) {
         <Card key={link} review={review} link={link}/>
       } else {
-        <h2 id="question" tabindex="-1">"No links are waiting"</h2>
+        <Ending review={review}/>
       }
     </div>
-    <aside class="stack"><Spread review={review}/><UpNext/></aside>
+    <aside class="stack"><Figures review={review}/><Spread review={review}/><UpNext/></aside>
   </div>
 }
 

@@ -55,6 +55,11 @@ view OverlayFor(review: Review, overlay: place.Overlay) {
       <Editor review={review} id={id} start={item}/>
     }
     :new_wording => <Importer review={review}/>
+    :new_test(safeguard) => <Editor
+      review={review}
+      id={none}
+      start={Item { kind: :test, wording: "", follows: [safeguard] }}
+    />
     :new_item => <Editor
       review={review}
       id={none}
