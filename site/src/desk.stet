@@ -5,7 +5,7 @@ import widgets/toasts
 import ./rules/edits { Others, Row, propose, without }
 import ./rules/trace { Link }
 import ./rules/questions { Question, Ruling }
-import ./rules/review { Refusal, Review }
+import ./rules/review { Refusal, Review, Signature }
 
 data Saved is Json { review: Review? = none }
 
@@ -44,3 +44,8 @@ pub fn apply(rows: [Row], others: Others = :keep) -> Bool {
 }
 
 pub fn remove(id: Str) { change(it => it.revise(without(it.trace, id))) }
+
+pub fn sign(name: Str) {
+  signature = Signature { name, at: Clock.now() }
+  change(it => it.sign(signature)) catch refusal { toasts.show(refusal.message, kind: :error) }
+}

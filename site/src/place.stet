@@ -5,6 +5,7 @@ import ./rules/trace { Id }
 pub table Screen | label: Str {
   queue          | "Queue"
   items          | "Items"
+  report         | "Report"
 }
 
 pub type Overlay = item(Id) | new_item | new_test(safeguard: Id) | new_wording

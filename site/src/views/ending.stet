@@ -35,6 +35,13 @@ pub view Ending(review: Review) {
           "{@rework.with_noun("item needs", "items need")} work."
         }
       </p>
+      <button class="primary" on.click={place.show(:report)}>
+        if review.signature is none {
+          "Read the report and sign off"
+        } else {
+          "Read the signed report"
+        }
+      </button>
     }
     <Blockers review={review} untested={@untested}/>
   </section>

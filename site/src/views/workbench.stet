@@ -1,6 +1,7 @@
 // The frame round an open review.
 import icons { Icon }
 import widgets/tabs
+import ./report { Report }
 import ../agenda
 import ../place { Screen }
 import ../rules/review { Review }
@@ -40,6 +41,7 @@ pub view Workbench(review: Review) {
     <tabs.Panel id="screens">
       match place.screen {
         :queue => <Queue review={review}/>
+        :report => <Report review={review}/>
         :items => <ItemTable review={review}/>
       }
     </tabs.Panel>

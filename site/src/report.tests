@@ -1,0 +1,69 @@
+import test_tabs { BrowserTab, css }
+import ./steps { flag, go_to, judge_example, open_example, open_item }
+
+with test_tabs
+
+fn signed() -> BrowserTab {
+  tab = open_example()
+  for _ in 0..4 { tab.click("Unaffected") }
+  tab.click("Read the report and sign off")
+  expect tab.is_disabled("Sign off")
+  tab.type("Your name", " Ines Vidal ")
+  tab.click("Sign off")
+  tab
+}
+
+test "the rework list gives each item's reasons, and where they came from" {
+  tab = open_example()
+  judge_example(tab)
+  go_to(tab, "Report")
+  expect tab.texts(css(".rework .id")) == ["DES-1", "DES-3", "SG-1", "TST-2"]
+  expect tab.texts(css(".reason span"))
+    == ["Lower the limit", "Read more often", "Cut it sooner", "Expect 11 mL"]
+  expect tab.texts(css(".reason small")) == [
+    "From REQ-1",
+    "From REQ-2",
+    "From DES-1, after the change to REQ-1",
+    "From SG-1, after the change to REQ-1",
+  ]
+  expect tab.texts(css(".spread")) == [
+    "Reached DES-1, SG-1, and TST-2. Stopped at DES-2 and TST-1.",
+    "Reached DES-3. Stopped at DES-2, SG-2, and TST-4.",
+  ]
+  expect tab.texts(css(".coverage span")) == [
+    "No valid test", "TST-2 needs work.", "Covered", "TST-5 is valid.", "Covered",
+    "TST-7 is valid.",
+  ]
+  expect tab.is_visible("SG-1 has no valid test.") and not tab.is_visible("Sign off")
+}
+
+test "an item with two reasons is listed once, and a draft says what's still to judge" {
+  tab = open_example()
+  tab.click("Unaffected")
+  flag(tab, "Finer steps")
+  flag(tab, "Halt sooner")
+  go_to(tab, "Report")
+  expect tab.texts(css(".rework .id")) == ["DES-2"]
+  expect tab.texts(css(".reason span")) == ["Finer steps", "Halt sooner"]
+  expect tab.texts(css(".spread"))[1] == "Reached DES-2. Still to judge: DES-3 and TST-3."
+  expect tab.is_visible("2 links are waiting for a verdict.") and not tab.is_visible("Sign off")
+}
+
+test "a signature outlasts a reload" {
+  tab = signed()
+  tab.reload()
+  tab.click("Read the signed report")
+  expect tab.has_text(css("#signature"), "Signed off by Ines Vidal on Mar 1, 2027")
+  expect tab.is_visible("No item is ruled to need work.")
+}
+
+test "an edit after signing warns, and then takes the signature off" {
+  tab = signed()
+  open_item(tab, "TST-6")
+  tab.type("Wording", "Give four doses.")
+  expect tab.texts(css(".forecast")) == ["The sign-off will be taken off."]
+  tab.click("Save")
+  go_to(tab, "Report")
+  expect tab.count(css("#signature")) == 0 and tab.is_visible("Sign off")
+  expect tab.texts(css(".spread")).last() == "Nothing follows it."
+}

@@ -1,0 +1,112 @@
+// The review's result, as a document: the rework list first, and then the evidence for it.
+import locale
+import ../rules/changes { changes }
+import ../rules/review { Review }
+import ../rules/summary { Spread, coverage, origins, reasons_for, rework_ids, safeguards, spreads }
+import ./figures { Figures }
+import ./parts { ChangeSummary, EditButton, KindIcon, Marked }
+import ./sign_off { SignOff }
+
+pub view Report(review: Review) {
+  <article class="panel report">
+    <header>
+      <hgroup><p>"Change impact review"</p><h2>{review.title}</h2></hgroup>
+    </header>
+    <Figures review={review}/>
+    <SignOff review={review}/>
+    <ReworkList review={review}/>
+    <Changes review={review}/>
+    <Safeguards review={review}/>
+  </article>
+}
+
+view ReworkList(review: Review) {
+  live ids = rework_ids(review)
+
+  <section>
+    <h3>"Rework list"</h3>
+    if @ids.is_empty() { <p class="muted">"No item is ruled to need work."</p> }
+    <ol class="entries rework">
+      for id in @ids { <Rework review={review} id={id}/> }
+    </ol>
+  </section>
+}
+
+view Rework(review: Review, id: Str) {
+  item = review.trace.now.get(id) else return
+
+  <li>
+    <div class="title">
+      <KindIcon kind={item.kind}/>
+      <b class="id">{id}</b>
+      <span>{item.kind.label}</span>
+      <EditButton id={id}/>
+    </div>
+    <Marked wording={review.trace.wording(id)}/>
+    for verdict in reasons_for(review, id) key verdict.question.link {
+      source = verdict.question.link.source
+      further_up = origins(verdict.question).filter(origin => origin != source)
+      <p class="reason">
+        <span>{verdict.reason}</span>
+        <small>
+          "From {source}"
+          if not further_up.is_empty() { ", after the change to {locale.list(further_up)}" }
+        </small>
+      </p>
+    }
+  </li>
+}
+
+fn spread_words(spread: Spread) -> Text {
+  parts = [
+    ("Reached", spread.reached),
+    ("Stopped at", spread.stopped_at),
+    ("Still to judge:", spread.waiting),
+  ].filter(((_, ids)) => not ids.is_empty())
+  if parts.is_empty() { return "Nothing follows it." }
+  parts.map(((lead, ids)) => "{lead} {locale.list(ids)}.").join(" ")
+}
+
+view Changes(review: Review) {
+  live listed = changes(review.trace)
+  live how_far = spreads(review)
+
+  <section>
+    <h3>"What changed, and how far it went"</h3>
+    if @listed.is_empty() {
+      <p class="muted">"Nothing has changed since the review began."</p>
+    }
+    <ul class="entries">
+      for change in @listed key change.wording.id {
+        <li>
+          <ChangeSummary change={change}/>
+          if @how_far.get(change.wording.id) is some(spread) {
+            <p class="spread">{spread_words(spread)}</p>
+          }
+        </li>
+      }
+    </ul>
+  </section>
+}
+
+view Safeguards(review: Review) {
+  live all = safeguards(review).map(id => coverage(review, id))
+
+  <section>
+    <h3>"Safeguards and their tests"</h3>
+    if @all.is_empty() { <p class="muted">"This review has no safeguards."</p> }
+    <ul class="coverage">
+      for covered in @all {
+        <li>
+          <b class="id">{covered.id}</b>
+          if covered.is_tested {
+            <span class="badge cleared">"Covered"</span>
+          } else {
+            <span class="badge needs_work">"No valid test"</span>
+          }
+          <span>{covered.words()}</span>
+        </li>
+      }
+    </ul>
+  </section>
+}

@@ -1,0 +1,63 @@
+// Says what keeps the review from being complete, or else takes the reviewer's signature.
+import icons { Icon }
+import locale
+import ../agenda
+import ../desk
+import ../place
+import ../rules/edits { tidy_wording }
+import ../rules/outcome { is_complete, untested_safeguards }
+import ../rules/review { Review }
+import ./blockers { Blockers }
+
+pub view SignOff(review: Review) {
+  if review.signature is some(signature) {
+    <p class="notice cleared" id="signature" tabindex="-1">
+      <Icon name={icons.badge_check}/>
+      <span>
+        <b>"Signed off by {signature.name}"</b>" on {locale.date_time(signature.at)}."
+      </span>
+    </p>
+  } else if is_complete(review.trace, review.verdicts) {
+    <SignatureForm/>
+  } else {
+    <div class="open-ends">
+      if not agenda.queue.is_empty() { <StillWaiting/> }
+      <Blockers review={review} untested={untested_safeguards(review.trace, review.verdicts)}/>
+      <small class="muted">
+        "This is a draft. It can't be signed off until these are settled."
+      </small>
+    </div>
+  }
+}
+
+view StillWaiting() {
+  <p class="notice waiting">
+    <Icon name={icons.hourglass}/>
+    <b>"{agenda.queue.size.with_noun("link is", "links are")} waiting for a verdict."</b>
+    <button class="small end" on.click={place.show(:queue)}>"Go to the queue"</button>
+  </p>
+}
+
+view SignatureForm() {
+  var name = ""
+  live tidy_name = tidy_wording(@name)
+
+  fn sign() {
+    if @tidy_name.is_empty() { return }
+    desk.sign(@tidy_name)
+    Window.focus("signature")
+  }
+
+  <form class="notice cleared" on.submit={sign()}>
+    <Icon name={icons.circle_check}/>
+    <b>"Not yet signed, and nothing blocks it."</b>
+    <input
+      class="end"
+      aria-label="Your name"
+      placeholder="Your name"
+      autocomplete="name"
+      value={edit @name}
+    />
+    <button class="primary" disabled={@tidy_name.is_empty()}>"Sign off"</button>
+  </form>
+}
