@@ -4,6 +4,7 @@
 
 :root {
   --font-serif: Charter, "Iowan Old Style", "Sitka Text", Cambria, Georgia, "Liberation Serif", serif;
+  --background: var(--card);
   --paper: light-dark(#f7f5f0, #141413);
   --changed: light-dark(#4f3fc0, #b3a8ff);
   --changed-soft: light-dark(#eeecff, #292548);

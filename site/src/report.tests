@@ -1,7 +1,10 @@
-import test_tabs { BrowserTab, css }
-import ./steps { flag, go_to, judge_example, open_example, open_item }
+import csv
+import test_tabs { BrowserTab, css, role }
+import ./steps { flag, go_to, judge_example, open_example, open_item, reword }
 
 with test_tabs
+
+fn downloaded_rows(tab: BrowserTab) -> List<List<Text>> { csv.rows(tab.downloads()[0].text(), ',') }
 
 fn signed() -> BrowserTab {
   tab = open_example()
@@ -66,4 +69,37 @@ test "an edit after signing warns, and then takes the signature off" {
   go_to(tab, "Report")
   expect tab.count(css("#signature")) == 0 and tab.is_visible("Sign off")
   expect tab.texts(css(".spread")).last() == "Nothing follows it."
+}
+
+test "the record keeps a lapsed verdict, with the wording that it saw" {
+  tab = open_example()
+  flag(tab, "Lower the limit")
+  tab.click("Unaffected")
+  reword(tab, "DES-1", "Up to 10 mL")
+  go_to(tab, "Report")
+  expect tab.texts(css(".history td b")) == ["REQ-1 → DES-1", "REQ-1 → DES-2"]
+  expect tab.texts(css(".history .badge")) == ["Needs work", "Unaffected"]
+  expect tab.is_visible("Lapsed because DES-1 changed") and tab.count(css(".lapsed")) == 1
+
+  tab.click(role(:button, "Verdicts"))
+  expect downloaded_rows(tab)[1][1..] == [
+    "REQ-1",
+    "DES-1",
+    "Needs work",
+    "Lower the limit",
+    "Lapsed because DES-1 changed",
+    "The pump shall limit a single bolus dose to 25 mL.",
+    "The pump shall limit a single bolus dose to 10 mL, or to 2 mL for a child.",
+    "The dose screen accepts a bolus of 0.1 to 25.0 mL, and asks the nurse to confirm it.",
+  ]
+}
+
+test "the downloaded rework list has a row for each reason, and says that it's a draft" {
+  tab = open_example()
+  judge_example(tab)
+  go_to(tab, "Report")
+  tab.click(role(:button, "Rework list"))
+  rows = downloaded_rows(tab)
+  expect rows.map(row => row[0]) == ["ID", "DES-1", "DES-3", "SG-1", "TST-2"]
+  expect rows[4][3..] == ["Expect 11 mL", "SG-1", "REQ-1", "Draft"]
 }

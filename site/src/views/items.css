@@ -1,1 +1,1 @@
-.items { --wording-size: 1rem; --background: var(--card); padding: 1rem; }
+.items { --wording-size: 1rem; padding: 1rem; }

@@ -1,6 +1,5 @@
 .report {
   --wording-size: 1.02rem;
-  --background: var(--card);
   display: grid;
   grid-template-columns: minmax(0, 1fr);
   gap: 1.6rem;

@@ -1,9 +1,13 @@
 // The review's result, as a document: the rework list first, and then the evidence for it.
+import browser
+import icons { Icon }
 import locale
 import ../rules/changes { changes }
+import ../rules/record { rework_csv, verdicts_csv }
 import ../rules/review { Review }
 import ../rules/summary { Spread, coverage, origins, reasons_for, rework_ids, safeguards, spreads }
 import ./figures { Figures }
+import ./history { History }
 import ./parts { ChangeSummary, EditButton, KindIcon, Marked }
 import ./sign_off { SignOff }
 
@@ -11,13 +15,31 @@ pub view Report(review: Review) {
   <article class="panel report">
     <header>
       <hgroup><p>"Change impact review"</p><h2>{review.title}</h2></hgroup>
+      <Copies review={review}/>
     </header>
     <Figures review={review}/>
     <SignOff review={review}/>
     <ReworkList review={review}/>
     <Changes review={review}/>
     <Safeguards review={review}/>
+    <section><h3>"Every verdict"</h3><History review={review}/></section>
   </article>
+}
+
+view Copies(review: Review) {
+  fn download(sheet: Str, name: Str) {
+    Files.download(File([sheet], "{review.title} - {name}.csv"))
+  }
+
+  <div class="row">
+    <button class="small" on.click={download(rework_csv(review), "rework")}>
+      <Icon name={icons.download}/>"Rework list"
+    </button>
+    <button class="small" on.click={download(verdicts_csv(review), "verdicts")}>
+      <Icon name={icons.download}/>"Verdicts"
+    </button>
+    <button class="small" on.click={Window.print()}><Icon name={icons.printer}/>"Print"</button>
+  </div>
 }
 
 view ReworkList(review: Review) {

@@ -1,0 +1,67 @@
+// The record of every verdict, standing or lapsed, and the sheets that can be downloaded.
+import ./lapses { Cause }
+import ./outcome { is_complete }
+import ./questions { Verdict }
+import ./review { Review }
+import ./sheet { write_csv }
+import ./summary { origins, reasons_for, rework_ids }
+
+pub data Entry { verdict: Verdict, lapse: Cause? }
+
+pub fn Entry.standing(self) -> Text {
+  if @lapse is some(cause) { "Lapsed because {cause.words()}" } else { "Stands" }
+}
+
+// The oldest comes first.
+pub fn entries(review: Review) -> List<Entry> {
+  lapsed = review.lapses.map(lapse => Entry { verdict: lapse.verdict, lapse: lapse.cause })
+  standing = review.verdicts.map((_, verdict) => Entry { verdict, lapse: none })
+  (lapsed + standing).sorted_by(entry => entry.verdict.at)
+}
+
+// This is on every row of the rework sheet, so that a draft can't be taken for the final list.
+fn stage(review: Review) -> Text {
+  if review.signature is some(signature) { return "Signed off by {signature.name}" }
+  if is_complete(review.trace, review.verdicts) { "Not yet signed" } else { "Draft" }
+}
+
+pub fn rework_csv(review: Review) -> Text {
+  stage_now = stage(review)
+  var rows: List<List<Text>> = [
+    ["ID", "Kind", "Wording", "Reason", "From", "After the change to", "Review"],
+  ]
+  for id in rework_ids(review) {
+    item = review.trace.now[id]
+    for verdict in reasons_for(review, id) {
+      (source, edits) = (verdict.question.link.source, origins(verdict.question).join(" "))
+      rows.push([id, item.kind.label, item.wording, verdict.reason, source, edits, stage_now])
+    }
+  }
+
+  write_csv(rows)
+}
+
+pub fn verdicts_csv(review: Review) -> Text {
+  var rows: List<List<Text>> = [
+    [
+      "When", "From", "To", "Verdict", "Reason", "Standing", "From, before", "From, as seen",
+      "To, as seen",
+    ],
+  ]
+  for entry in entries(review) {
+    (verdict, seen) = (entry.verdict, entry.verdict.question)
+    rows.push([
+      "{verdict.at}",
+      seen.link.source,
+      seen.link.target,
+      verdict.ruling.label,
+      verdict.reason,
+      entry.standing(),
+      seen.source.before else "",
+      seen.source.now else "",
+      seen.target.now else "",
+    ])
+  }
+
+  write_csv(rows)
+}
