@@ -10,6 +10,9 @@ var chosen: Link? = none
 var postponed = List<Link>()
 var drafts = Map<Link, Text>()
 
+// Why the last verdict wasn't taken.
+pub var refused: (Link, Refusal)? = none
+
 // The waiting links, with those that she has put off at the end.
 pub live queue: List<Link> = if desk.review is some(review) {
   order.queue(review.trace, review.verdicts).sorted_by(link => @postponed.find(link) else -1)
@@ -33,11 +36,21 @@ pub fn postpone(link: Link) {
 
 pub fn draft(link: Link) -> Text { @drafts.get(link) else "" }
 
-pub fn set_draft(link: Link, reason: Str) { @drafts[link] = reason }
+pub fn set_draft(link: Link, reason: Str) {
+  @drafts[link] = reason
+  @refused = none
+}
 
-pub fn judge(seen: Question, ruling: Ruling) fails Refusal {
-  desk.judge(seen, ruling, tidy_wording(draft(seen.link)))
+// Gives a verdict with the reason that she has typed. Returns false if it's refused.
+pub fn judge(seen: Question, ruling: Ruling) -> Bool {
+  desk.judge(seen, ruling, tidy_wording(draft(seen.link))) catch refusal {
+    @refused = (seen.link, refusal)
+    return false
+  }
+
+  @refused = none
   @drafts.retain((link, _) => link != seen.link)
   @postponed.retain(link => link != seen.link)
   @chosen = none
+  true
 }

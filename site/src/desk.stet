@@ -1,25 +1,52 @@
 // The review that's open, which the browser keeps between visits.
 import json { Json }
 import storage
+import extra/undo
 import widgets/toasts
 import ./rules/edits { Others, Row, propose, without }
-import ./rules/trace { Link }
 import ./rules/questions { Question, Ruling }
 import ./rules/review { Refusal, Review, Signature }
+import ./rules/trace { Link }
 
 data Saved is Json { review: Review? = none }
 
-live saved = storage.slot("review", Saved {}, area: :unsent)
+const most_undo_steps = 50
+
+var history = undo.History<Saved>.new(max_steps: most_undo_steps)
+
+// Undo would erase what another tab has done, so the history starts again after that.
+live saved = storage.slot("review", Saved {}, area: :unsent, on.outside_change: @history.clear())
 
 pub live review = @saved.value.review
+pub live can_undo = @history.can_undo()
+pub live can_redo = @history.can_redo()
 
 fn change<E>(make_change: pure fn(edit Review) fails E) fails E {
-  @saved.change(it => {
+  before = @saved.change(it => {
+    was = copy it
     if edit it.review is some(open) { make_change(edit open) }
+    was
   })
+
+  if before != @saved.value { @history.record(before) }
 }
 
-pub fn open(take next: Review?) { @saved.set(Saved { review: next }) }
+pub fn open(take next: Review?) {
+  @saved.set(Saved { review: next })
+  @history.clear()
+}
+
+pub fn step_back() {
+  @saved.read_again()
+  var value = copy @saved.value
+  if @history.undo(edit value) { @saved.set(value) }
+}
+
+pub fn step_forward() {
+  @saved.read_again()
+  var value = copy @saved.value
+  if @history.redo(edit value) { @saved.set(value) }
+}
 
 pub fn judge(seen: Question, ruling: Ruling, reason: Str) fails Refusal {
   now = Clock.now()

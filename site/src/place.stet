@@ -8,7 +8,7 @@ pub table Screen | label: Str {
   report         | "Report"
 }
 
-pub type Overlay = item(Id) | new_item | new_test(safeguard: Id) | new_wording
+pub type Overlay = item(Id) | new_item | new_test(safeguard: Id) | new_wording | keys
 
 pub var screen = Screen.queue
 pub var overlay: Overlay? = none

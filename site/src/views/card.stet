@@ -28,16 +28,10 @@ fn consequence(trace: Trace, target: Str) -> Text {
 
 pub view Card(review: Review, link: trace.Link) {
   live question = review.ask(link)
-  var refusal: Refusal? = none
+  live refusal: Refusal? = if agenda.refused is some((at, why)) and at == link { why } else { none }
 
   fn judge(ruling: Ruling) {
-    agenda.judge(@question, ruling) catch why {
-      @refusal = why
-      Window.focus("reason")
-      return
-    }
-
-    Window.focus("question")
+    Window.focus(if agenda.judge(@question, ruling) { "question" } else { "reason" })
   }
 
   <article class="question" aria-labelledby="question">
@@ -54,13 +48,11 @@ pub view Card(review: Review, link: trace.Link) {
         id="reason"
         rows="1"
         aria-label="Reason"
+        aria-describedby="question"
         placeholder="Your reason. It's optional unless the item needs work."
         aria-invalid={@refusal == :no_reason}
         value={agenda.draft(link)}
-        on.input={
-          agenda.set_draft(link, value)
-          @refusal = none
-        }
+        on.input={agenda.set_draft(link, value)}
       ></textarea>
       if @refusal is some(why) { <p class="danger" role="alert">{why.message}</p> }
       <button class="verdict unaffected" aria-label="Unaffected" on.click={judge(:unaffected)}>

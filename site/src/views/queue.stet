@@ -7,6 +7,7 @@ import ../rules/review { Review }
 import ./card { Card }
 import ./ending { Ending }
 import ./figures { Figures }
+import ./keys { VerdictKeys }
 import ./parts { arrow }
 import ./reach { Reach }
 
@@ -15,6 +16,7 @@ pub view Queue(review: Review) {
     <div class="stack">
       if agenda.current is some(link) {
         <Card key={link} review={review} link={link}/>
+        <VerdictKeys/>
       } else {
         <Ending review={review}/>
       }

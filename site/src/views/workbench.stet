@@ -3,12 +3,14 @@ import icons { Icon }
 import widgets/tabs
 import ./report { Report }
 import ../agenda
+import ../desk
 import ../place { Screen }
 import ../rules/review { Review }
 import ../rules/trace { Item }
 import ./editor { Editor }
 import ./importer { Importer }
 import ./items { ItemTable }
+import ./keys
 import ./queue { Queue }
 
 pub view Workbench(review: Review) {
@@ -32,6 +34,24 @@ pub view Workbench(review: Review) {
       }
     </tabs.Tabs>
     <div class="tools">
+      <button
+        class="ghost icon"
+        aria-label="Undo"
+        title="Undo"
+        disabled={not desk.can_undo}
+        on.click={desk.step_back()}
+      >
+        <Icon name={icons.undo_2}/>
+      </button>
+      <button
+        class="ghost icon"
+        aria-label="Redo"
+        title="Redo"
+        disabled={not desk.can_redo}
+        on.click={desk.step_forward()}
+      >
+        <Icon name={icons.redo_2}/>
+      </button>
       <button aria-label="Import wording" on.click={place.open(:new_wording)}>
         <Icon name={icons.file_diff}/><span class="wide-only">"Import wording"</span>
       </button>
@@ -62,6 +82,7 @@ view OverlayFor(review: Review, overlay: place.Overlay) {
       id={none}
       start={Item { kind: :test, wording: "", follows: [safeguard] }}
     />
+    :keys => <keys.KeySheet/>
     :new_item => <Editor
       review={review}
       id={none}
