@@ -54,3 +54,11 @@ pub fn judge(seen: Question, ruling: Ruling) -> Bool {
   @chosen = none
   true
 }
+
+// Another review may use the same IDs, and mustn't inherit these reasons.
+pub fn start_over() {
+  @chosen = none
+  @postponed = []
+  @drafts = Map()
+  @refused = none
+}

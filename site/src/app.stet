@@ -8,6 +8,9 @@ import ./views/workbench { Workbench }
 
 const config = site.Config { base: "./" }
 
+// A review may be days of work, and erasing it can't be undone.
+claim before desk.erase() { dialog.confirm returned true }
+
 view Page() {
   <div on.keydown={keys.press(event)}>
     if desk.review is some(review) { <Workbench review={review}/> } else { <Start/> }

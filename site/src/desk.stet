@@ -18,6 +18,7 @@ var history = undo.History<Saved>.new(max_steps: most_undo_steps)
 live saved = storage.slot("review", Saved {}, area: :unsent, on.outside_change: @history.clear())
 
 pub live review = @saved.value.review
+pub live is_unreadable = @saved.is_unreadable
 pub live can_undo = @history.can_undo()
 pub live can_redo = @history.can_redo()
 
@@ -31,8 +32,13 @@ fn change<E>(make_change: pure fn(edit Review) fails E) fails E {
   if before != @saved.value { @history.record(before) }
 }
 
-pub fn open(take next: Review?) {
+pub fn open(take next: Review) {
   @saved.set(Saved { review: next })
+  @history.clear()
+}
+
+pub fn erase() {
+  @saved.set(Saved {})
   @history.clear()
 }
 

@@ -9,7 +9,7 @@ import ./trace { Items, Link, Trace }
 pub data Signature { name: Text, at: Moment }
 
 pub type Review {
-  pub title: Text,
+  pub readonly title: Text,
   pub readonly trace: Trace,
   pub readonly verdicts: Verdicts,
   // The verdicts that no longer count, oldest first.

@@ -1,6 +1,7 @@
 // The first screen, where a review is begun.
 import icons { Icon }
 import locale
+import uploads
 import ../desk
 import ../example
 import ../rules/diagram { lay_out }
@@ -8,6 +9,7 @@ import ../rules/edits { Problem }
 import ../rules/review { Review }
 import ../rules/sheet { read_sheet }
 import ../rules/trace { Items, Kind, Trace }
+import ../session
 import ./paste { IgnoredColumns, PasteField, Problems }
 import ./reach { Reach }
 
@@ -27,10 +29,27 @@ pub view Start() {
         "Follow a changed requirement through its designs, safeguards and tests, one link at a time. "
         "It spreads only as far as you say it matters, and you end with a rework list that gives its reasons."
       </p>
-      <button class="primary" on.click={desk.open(example.review())}>
-        "Try the example"<Icon name={icons.arrow_right}/>
-      </button>
-      <small class="muted">"An infusion pump, with two requirements just tightened"</small>
+      <div class="row">
+        <button class="primary" on.click={session.begin(example.review())}>
+          "Try the example"<Icon name={icons.arrow_right}/>
+        </button>
+        <uploads.FileButton
+          class="ghost"
+          accept=".json"
+          multiple={false}
+          on.files={for file in value { session.open_file(file) }}
+        >
+          "Open a saved review"
+        </uploads.FileButton>
+      </div>
+      <small class="muted">
+        "The example is an infusion pump, with two requirements just tightened."
+      </small>
+      if desk.is_unreadable {
+        <p class="danger" role="alert">
+          "The review that this browser kept can't be read. Open a saved copy if you have one."
+        </p>
+      }
     </section>
     <figure class="panel" inert><Reach diagram={lay_out(example.half_done())}/></figure>
     <Promises/>
@@ -84,7 +103,7 @@ view OwnItems() {
 
   fn begin() {
     if not @problems.is_empty() { return }
-    desk.open(
+    session.begin(
       Review(if @title.is_blank() { "Change review" } else { @title.trim() }, @proposal.items)
     )
   }

@@ -1,12 +1,16 @@
 // The frame round an open review.
+import browser
 import icons { Icon }
+import widgets/menus
 import widgets/tabs
 import ./report { Report }
 import ../agenda
 import ../desk
 import ../place { Screen }
 import ../rules/review { Review }
+import ../rules/sheet { write_items }
 import ../rules/trace { Item }
+import ../session
 import ./editor { Editor }
 import ./importer { Importer }
 import ./items { ItemTable }
@@ -33,29 +37,7 @@ pub view Workbench(review: Review) {
         }
       }
     </tabs.Tabs>
-    <div class="tools">
-      <button
-        class="ghost icon"
-        aria-label="Undo"
-        title="Undo"
-        disabled={not desk.can_undo}
-        on.click={desk.step_back()}
-      >
-        <Icon name={icons.undo_2}/>
-      </button>
-      <button
-        class="ghost icon"
-        aria-label="Redo"
-        title="Redo"
-        disabled={not desk.can_redo}
-        on.click={desk.step_forward()}
-      >
-        <Icon name={icons.redo_2}/>
-      </button>
-      <button aria-label="Import wording" on.click={place.open(:new_wording)}>
-        <Icon name={icons.file_diff}/><span class="wide-only">"Import wording"</span>
-      </button>
-    </div>
+    <Tools review={review}/>
   </header>
   <main class="screen">
     <tabs.Panel id="screens">
@@ -69,6 +51,47 @@ pub view Workbench(review: Review) {
   if place.overlay is some(overlay) {
     <OverlayFor key={overlay} review={review} overlay={overlay}/>
   }
+}
+
+view Tools(review: Review) {
+  <div class="tools">
+    <button
+      class="ghost icon"
+      aria-label="Undo"
+      title="Undo"
+      disabled={not desk.can_undo}
+      on.click={desk.step_back()}
+    >
+      <Icon name={icons.undo_2}/>
+    </button>
+    <button
+      class="ghost icon"
+      aria-label="Redo"
+      title="Redo"
+      disabled={not desk.can_redo}
+      on.click={desk.step_forward()}
+    >
+      <Icon name={icons.redo_2}/>
+    </button>
+    <button aria-label="Import wording" on.click={place.open(:new_wording)}>
+      <Icon name={icons.file_diff}/><span class="wide-only">"Import wording"</span>
+    </button>
+    <menus.Menu class="ghost icon" aria-label="More">
+      view label() { <Icon name={icons.ellipsis}/> }
+      <menus.MenuItem on.click={session.save_file(review)}>
+        "Save the review to a file"
+      </menus.MenuItem>
+      <menus.MenuItem
+        on.click={Files.download(
+          File([write_items(review.trace.now)], "{review.title} - items.csv")
+        )}
+      >
+        "Download the items as CSV"
+      </menus.MenuItem>
+      <menus.MenuItem on.click={place.open(:keys)}>"Keyboard shortcuts"</menus.MenuItem>
+      <menus.MenuItem on.click={session.ask_to_close()}>"Start another review"</menus.MenuItem>
+    </menus.Menu>
+  </div>
 }
 
 view OverlayFor(review: Review, overlay: place.Overlay) {

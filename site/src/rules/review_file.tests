@@ -1,0 +1,31 @@
+import ./fixtures { relink, review_of, rule }
+import ./review { Signature }
+
+test "a signed review reads back, but not once a verdict is cut from under its signature" {
+  var review = review_of(["R1"])
+  unsigned = write_review(review)
+  rule(edit review, "R1", "D1", :unaffected)
+  review.sign(Signature { name: "Ines", at: Clock.now() })
+  expect read_review(write_review(review)) == review
+
+  forged = `{"signature":{"name":"Ines","at":"2027-01-01T00:00:00Z"},` + unsigned[1..]
+  expect read_review(unsigned) is not none and read_review(forged) is none
+  expect read_review(forged.replace("R1, reworded", "At most 25 mL")) is not none
+}
+
+test "links that an import would refuse are refused in a file" {
+  broken: List<List<Text>> = [["T1"], ["R9"], ["R2", "R2"]]
+  for follows in broken {
+    var review = review_of([])
+    relink(edit review, "R1", follows)
+    expect read_review(write_review(review)) is none
+  }
+}
+
+test "a safeguard can't become a design in a file" {
+  var review = review_of([])
+  var items = copy review.trace.now
+  items["S1"].kind = :design
+  review.revise(items)
+  expect read_review(write_review(review)) is none
+}

@@ -1,0 +1,44 @@
+// Opening, saving and closing a whole review.
+import browser
+import widgets/dialog
+import widgets/toasts
+import ./agenda
+import ./desk
+import ./place
+import ./rules/review { Review }
+import ./rules/review_file { read_review, write_review }
+
+pub fn begin(take review: Review) {
+  desk.open(review)
+  agenda.start_over()
+  place.close()
+  place.show(:queue)
+  Window.focus("question")
+}
+
+pub action open_file(file: File) {
+  restart if running
+
+  review = read_review(await Files.read_text(file) else "") else {
+    toasts.show("That isn't a saved review, or it has been altered.", kind: :error)
+    return
+  }
+
+  begin(review)
+}
+
+pub fn save_file(review: Review) {
+  Files.download(File([write_review(review)], "{review.title}.review.json"))
+}
+
+pub action ask_to_close() {
+  skip if running
+
+  is_sure = await dialog.confirm(
+    "Erase this review and start another?",
+    detail: "This browser keeps one review at a time. To come back to this one, save it to a file first.",
+    accept: "Erase it",
+    is_destructive: true,
+  )
+  if is_sure { desk.erase() }
+}

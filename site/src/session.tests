@@ -1,0 +1,87 @@
+import test_tabs { BrowserTab, css, open_tab }
+import ./steps { figures, go_to, judge_example, open_example }
+
+with test_tabs
+
+fn pick(tab: BrowserTab, choice: Str) {
+  tab.click("More")
+  tab.click(choice)
+}
+
+fn open_saved(tab: BrowserTab, contents: Str) {
+  tab.add_file("pump.json", "application/json", contents.bytes)
+  tab.type(css("input[accept='.json']"), "pump.json")
+}
+
+test "a saved file opens in another browser just as it was" {
+  tab = open_example()
+  judge_example(tab)
+  pick(tab, "Save the review to a file")
+  colleague = open_tab("/", browser: "colleague")
+  open_saved(colleague, tab.downloads()[0].text())
+  expect figures(colleague) == ["9 of 9", "4", "4", "2 of 3"]
+}
+
+test "a file whose wording was changed under its verdicts doesn't open" {
+  tab = open_example()
+  judge_example(tab)
+  pick(tab, "Save the review to a file")
+  colleague = open_tab("/", browser: "colleague")
+  open_saved(
+    colleague,
+    tab.downloads()[0].text().replace(`"wording":"Enter a bolus`, `"wording":"Skip a bolus`),
+  )
+  expect colleague.is_visible("That isn't a saved review, or it has been altered.")
+  expect colleague.is_visible("Try the example")
+}
+
+test "the downloaded items begin the next review" {
+  tab = open_example()
+  pick(tab, "Download the items as CSV")
+  pick(tab, "Start another review")
+  tab.click("Erase it")
+  tab.paste("Linked items", tab.downloads()[0].text())
+  tab.type("Name of the review", "Release 2.5")
+  tab.click("Start the review")
+  go_to(tab, "Items")
+  expect tab.is_visible("Release 2.5")
+  expect tab.is_visible("The pump shall sound an alarm within 15 seconds of a blocked line.")
+}
+
+test "starting another review asks first, and leaves nothing behind" {
+  tab = open_example()
+  tab.click("Unaffected")
+  tab.type("Reason", "Half typed")
+  go_to(tab, "Report")
+  pick(tab, "Start another review")
+  tab.click("Cancel")
+  expect figures(tab)[0] == "1 of 4"
+
+  pick(tab, "Start another review")
+  tab.click("Erase it")
+  tab.click("Try the example")
+  expect figures(tab)[0] == "0 of 4" and tab.is_disabled("Undo")
+  tab.click("Unaffected")
+  expect tab.value("Reason") == ""
+}
+
+test "a kept review that can't be read is reported" {
+  tab = open_tab("/")
+  tab.store(:unsent, "review", `{"review":7}`)
+  tab.reload()
+  expect tab.has_text(css(".pitch [role=alert]"), "can't be read")
+}
+
+test "a verdict that can't be saved isn't lost in silence" {
+  tab = open_example()
+  tab.set_storage_full(true)
+  tab.click("Unaffected")
+  expect tab.has_text(css("body"), "Your changes couldn't be saved on this device.")
+}
+
+test "no run of clicks and typing breaks the page" {
+  set_time_limit(120s)
+  tab = open_example()
+  judge_example(tab)
+  tab.run_random_steps(80)
+}
