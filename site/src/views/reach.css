@@ -14,7 +14,7 @@
 .quiet .line { stroke-width: 1.2; }
 .edge.waiting .line { stroke-dasharray: 5 4; }
 .edge.dropped .line { stroke-dasharray: 1 5; stroke-linecap: round; }
-.edge.current .line { stroke-width: 3; animation: travel 0.9s linear infinite; }
+.edge.current .line { stroke-width: 3; animation: travel 0.9s linear 4; }
 
 .node { cursor: pointer; }
 .node:hover > rect { stroke-width: 2; }

@@ -1,0 +1,71 @@
+<!doctype html>
+<meta charset="utf-8">
+<!-- test/large_review.py opens this, and it posts back what the page showed after each step. -->
+<iframe src="/" width="1280" height="800"></iframe>
+<script type="module">
+  const frame = document.querySelector("iframe");
+  const all = (selector) => [...frame.contentDocument.querySelectorAll(selector)];
+  const pause = () => new Promise((resolve) => setTimeout(resolve));
+
+  async function find(selector, text = "") {
+    for (let tries = 0; tries < 5000; tries++) {
+      const found = all(selector).find((it) => it.textContent.includes(text) && !it.disabled);
+      if (found) return found;
+      await pause();
+    }
+    throw new Error(`There's no ${selector} ${text}`);
+  }
+
+  async function click(text) {
+    (await find("button", text)).click();
+    await pause();
+  }
+
+  async function type(label, text) {
+    const field = await find(`[aria-label="${label}"]`);
+    field.value = text;
+    field.dispatchEvent(new Event("input", { bubbles: true }));
+    await pause();
+  }
+
+  const steps = [];
+  async function step(name, work) {
+    const began = performance.now();
+    await work();
+    const figures = all(".figures dd").map((it) => it.textContent);
+    steps.push({ name, ms: Math.round(performance.now() - began), figures });
+  }
+
+  const rows = (count, row) => Array.from({ length: count }, (_, n) => row(n)).join("\n");
+  const words = "The pump shall do what this sentence says, which is about as long as a real one.";
+  const family = (n) => [
+    `REQ-${n}||${words}|`,
+    `DES-${n}||${words}|REQ-${n}`,
+    `SG-${n}||${words}|DES-${n}`,
+    `TST-${n}||${words}|DES-${n}`,
+    `TC-${n}||${words}|SG-${n}`,
+  ].join("\n");
+
+  try {
+    await step("start", async () => {
+      await type("Linked items", rows(400, family));
+      await click("Start the review");
+    });
+    await step("import", async () => {
+      await click("Import wording");
+      await type("New wording", rows(50, (n) => `REQ-${n}|${words} Twice.`));
+      await click("Import 50 changes");
+    });
+    await step("judge 100 links", async () => {
+      for (let n = 0; n < 100; n++) {
+        await type("Reason", "It has to be done twice now.");
+        (await find(".verdict.needs_work")).click();
+        await pause();
+      }
+    });
+    await step("report", () => click("Report"));
+  } catch (error) {
+    steps.push({ name: error.message, ms: 0, figures: [] });
+  }
+  await fetch("/", { method: "POST", body: JSON.stringify(steps) });
+</script>

@@ -1,0 +1,73 @@
+#!/usr/bin/env python3
+"""Takes the built site through a review of 2,000 items in Chromium, and checks its figures.
+
+It prints how long each step took, but doesn't judge that, since machines differ.
+"""
+import functools
+import http.server
+import json
+import os
+import pathlib
+import queue
+import shutil
+import signal
+import subprocess
+import sys
+import tempfile
+import threading
+
+DRIVER = pathlib.Path(__file__).with_name("driver") / "large_review.html"
+
+# Fifty requirements are reworded, and each has one design. Ruling 50 designs and then 50 more items
+# to need work opens 100 links and then 25, and takes the tests away from 25 safeguards.
+EXPECTED = {
+    "start": ["0 of 0", "0", "0", "400 of 400"],
+    "import": ["0 of 50", "0", "0", "400 of 400"],
+    "judge 100 links": ["100 of 175", "0", "100", "375 of 400"],
+    "report": ["100 of 175", "0", "100", "375 of 400"],
+}
+
+results = queue.Queue()
+
+
+class Handler(http.server.SimpleHTTPRequestHandler):
+    def translate_path(self, path):
+        return str(DRIVER) if path == "/driver.html" else super().translate_path(path)
+
+    def do_POST(self):
+        results.put(json.loads(self.rfile.read(int(self.headers["Content-Length"]))))
+        self.send_response(204)
+        self.end_headers()
+
+    def log_message(self, *_):
+        pass
+
+
+def run_driver(chromium):
+    handler = functools.partial(Handler, directory=os.environ["SITE"])
+    server = http.server.ThreadingHTTPServer(("127.0.0.1", 0), handler)
+    threading.Thread(target=server.serve_forever, daemon=True).start()
+    address = f"http://127.0.0.1:{server.server_port}/driver.html"
+    with tempfile.TemporaryDirectory(ignore_cleanup_errors=True) as profile:
+        command = [chromium, "--headless", "--no-sandbox", f"--user-data-dir={profile}", address]
+        browser = subprocess.Popen(command, stderr=subprocess.DEVNULL, start_new_session=True)
+        try:
+            return results.get(timeout=240)
+        finally:
+            os.killpg(browser.pid, signal.SIGKILL)
+            browser.wait()
+
+
+def main():
+    chromium = os.environ.get("CHROME_PATH") or shutil.which("chromium")
+    if not chromium:
+        pathlib.Path(os.environ["SKIP_FILE"]).write_text("Chromium isn't installed.")
+        return
+    steps = run_driver(chromium)
+    for step in steps:
+        print(f"{step['name']}: {step['ms']} ms, {step['figures']}")
+    if {step["name"]: step["figures"] for step in steps} != EXPECTED:
+        sys.exit(f"The figures should have been {EXPECTED}")
+
+
+main()
