@@ -11,15 +11,17 @@ const row_height = 56
 const margin = 10
 const top = 38
 
-// With more items than this, the map leaves out those that no change has come to.
-const most_drawn_whole = 40
+// More items than this are too small to read without zooming.
+const most_drawn = 40
+
+pub type Scope = everything | involved | nearby
 
 // A quiet link is one that no change has opened.
 pub type Flow = quiet | waiting | unaffected | needs_work
 
 pub data Node { key id: Id, kind: Kind, status: Status, is_untested: Bool, x: Int, y: Int }
 pub data Edge { key link: Link, flow: Flow, state: LinkState, line: Text, head: Text }
-pub data Diagram { nodes: List<Node>, edges: List<Edge>, width: Int, height: Int, left_out: Int }
+pub data Diagram { nodes: List<Node>, edges: List<Edge>, width: Int, height: Int, scope: Scope }
 
 data Cell { column: Int, row: Int }
 
@@ -33,20 +35,29 @@ fn flow(review: Review, link: Link) -> Flow {
   if verdict.ruling == :needs_work { :needs_work } else { :unaffected }
 }
 
-fn kinds_to_draw(review: Review, untested: [Id]) -> Map<Id, Kind> {
+// The items that a change has come to, and the safeguards that block the review.
+fn involved(review: Review, untested: [Id]) -> List<Id> {
   trace = review.trace
-  ids = trace.ids()
   asking = Set.of(
     trace.links().filter(link => is_open(trace, review.verdicts, link)).map(link => link.source)
   )
-  drawn = ids.filter(id => {
-    ids.size <= most_drawn_whole
-      or review.status(id) != :not_reached
-      or asking.has(id)
-      or untested.has(id)
-  })
+  trace.ids().filter(id => review.status(id) != :not_reached or asking.has(id) or untested.has(id))
+}
 
-  Map.of(drawn, id => (id, trace.item(id)?.kind else panic("every id has an item")))
+// The items on this link's card, and those that follow them.
+fn around(review: Review, current: Link) -> List<Id> {
+  on_card = review.ask(current).wordings().map(wording => wording.id)
+  followers = review.trace.links().filter(link => on_card.has(link.source)).map(link => link.target)
+  review.trace.ids().filter(id => on_card.has(id) or followers.has(id))
+}
+
+// The map closes in as the review grows, so that it can still be read.
+fn ids_to_draw(review: Review, untested: [Id], current: Link?) -> (Scope, List<Id>) {
+  all = review.trace.ids()
+  if all.size <= most_drawn { return (:everything, all) }
+  reached = involved(review, untested)
+  if reached.size > most_drawn and current is some(link) { return (:nearby, around(review, link)) }
+  (:involved, reached)
 }
 
 // Each item hangs from the nearest one that it follows in an earlier column, which makes a forest.
@@ -113,10 +124,11 @@ fn route(from: Cell, to: Cell, taken: Set<Cell>) -> (Text, Text) {
   )
 }
 
-pub fn lay_out(review: Review) -> Diagram {
+pub fn lay_out(review: Review, current: Link? = none) -> Diagram {
   trace = review.trace
   untested = untested_safeguards(trace, review.verdicts)
-  kinds = kinds_to_draw(review, untested)
+  (scope, ids) = ids_to_draw(review, untested, current)
+  kinds = Map.of(ids, id => (id, trace.item(id)?.kind else panic("every id has an item")))
   below = branches(trace, kinds)
   var cells = Map<Id, Cell>(), rows = 0
   for root in below.get(none) else [] { rows = place(root, rows, kinds, below, edit cells) }
@@ -142,6 +154,6 @@ pub fn lay_out(review: Review) -> Diagram {
     edges: edges.sorted_by(edge => edge.flow != :quiet),
     width: column_left(Kind.all.size) - gap / 2,
     height: top + rows * row_height,
-    left_out: trace.ids().size - nodes.size,
+    scope,
   }
 }

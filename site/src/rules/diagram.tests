@@ -20,7 +20,7 @@ test "a line runs from its source to its target, and round an item that's in the
 
 test "every item is drawn, and none on top of another" (shape: List<(Kind, Pick, Pick)>) {
   var items = Items()
-  for index, (kind, first, second) in shape[..min(shape.size, most_drawn_whole)] {
+  for index, (kind, first, second) in shape[..min(shape.size, most_drawn)] {
     follows = [first, second].filter(pick => pick < index).map(pick => "I{pick}")
     items["I{index}"] = Item { kind, wording: "x", follows }
   }
@@ -40,5 +40,17 @@ test "a large trace is cut down to what the change has reached, and what blocks 
   reword(edit review, "R1", "At most 5 mL")
   rule(edit review, "R1", "D1", :unaffected)
   diagram = lay_out(review)
-  expect diagram.nodes.map(node => node.id) == ["R1", "D1", "S2"] and diagram.left_out == 44
+  expect diagram.nodes.map(node => node.id) == ["R1", "D1", "S2"] and diagram.scope == :involved
+}
+
+test "a large change is cut down to the link on the card, and what follows its items" {
+  var items = small_items()
+  for number in 0..40 {
+    items["X{number}"] = Item { kind: :design, wording: "Far away", follows: ["R2"] }
+  }
+
+  var review = Review("Large", items)
+  for id in ["R1", "R2"] { reword(edit review, id, "Reworded") }
+  diagram = lay_out(review, current: link("R1", "D1"))
+  expect diagram.nodes.map(node => node.id) == ["R1", "D1", "S1", "T1"] and diagram.scope == :nearby
 }

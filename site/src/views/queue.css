@@ -8,7 +8,17 @@
 .spread { padding: 0.75rem 0.5rem 0.75rem 1rem; }
 .spread .fitted { max-height: 64vh; padding-bottom: 2.25rem; }
 
-.up-next ol { display: flex; flex-wrap: wrap; gap: 0.4rem; margin: 0.5rem 0 0; padding: 0; list-style: none; }
+.up-next ol {
+  display: flex;
+  flex-wrap: wrap;
+  gap: 0.4rem;
+  max-height: 9rem;
+  margin: 0.25rem -0.25rem 0;
+  padding: 0.25rem;
+  overflow: auto;
+  list-style: none;
+}
+
 .up-next li { margin: 0; }
 
 .up-next [aria-pressed="true"] {

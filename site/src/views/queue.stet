@@ -26,7 +26,7 @@ pub view Queue(review: Review) {
 }
 
 view Spread(review: Review) {
-  live diagram = lay_out(review)
+  live diagram = lay_out(review, current: agenda.current)
 
   <section class="spread panel">
     <Zoomable label="How far the change has spread" most={24.0}>
@@ -37,9 +37,11 @@ view Spread(review: Review) {
         on.pick={place.open(:item(value))}
       />
     </Zoomable>
-    if @diagram.left_out > 0 {
-      <p class="muted">
-        "The map leaves out {@diagram.left_out.with_noun("item", "items")} that no change has reached."
+    match @diagram.scope {
+      :everything => {}
+      :involved => <p class="muted">"The map leaves out the items that no change has come to."</p>
+      :nearby => <p class="muted">
+        "This change is large, so the map shows just the items near this link."
       </p>
     }
   </section>
