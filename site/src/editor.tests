@@ -39,7 +39,7 @@ test "a removed item's followers are asked about, until it's restored" {
   tab = open_example()
   tab.click("DES-5, Not reached")
   tab.click("Remove")
-  expect queued(tab).last() == "DES-5 → SG-3"
+  expect tab.is_visible("DES-5 was removed.") and queued(tab).last() == "DES-5 → SG-3"
   tab.click("DES-5, Removed")
   tab.click("Restore")
   expect queued(tab).size == 4
@@ -97,4 +97,12 @@ test "wording that's changed in another tab lapses this tab's verdict" {
   tab.click("Unaffected")
   reword(open_tab("/"), "REQ-1", "No bolus at all.")
   expect tab.has_text(css(".asked-again"), "lapsed because REQ-1 changed")
+}
+
+test "an open dialog says when another tab has changed its item" {
+  tab = open_example()
+  tab.click("Edit DES-1")
+  expect tab.count(css(".overtaken")) == 0
+  reword(open_tab("/"), "DES-1", "Up to 10 mL.")
+  expect tab.texts(css(".overtaken q")) == ["Up to 10 mL."]
 }

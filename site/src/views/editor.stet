@@ -2,6 +2,7 @@
 import text_search
 import widgets/combobox
 import widgets/dialog
+import widgets/toasts
 import ../desk
 import ../place
 import ../rules/changes { forecast }
@@ -13,11 +14,12 @@ import ./paste { Problems }
 
 const most_suggestions = 30
 
-// `id` is none for an item that's being added, and `start` is what the fields begin with.
-pub view Editor(review: Review, id: Id?, start: Item) {
+// `id` is none for an item that's being added, and `saved` is what the fields begin with.
+pub view Editor(review: Review, id: Id?, saved: Item) {
   var typed_id = ""
-  var chosen_kind: Kind? = if start.kind == :test { :test } else { none }
-  var draft = start
+  var chosen_kind: Kind? = if saved.kind == :test { :test } else { none }
+  var start = saved
+  var draft = saved
   var shows_problems = false
   live row = Row {
     id: id else tidy_id(@typed_id),
@@ -43,20 +45,27 @@ pub view Editor(review: Review, id: Id?, start: Item) {
 
   fn remove() {
     desk.remove(@row.id)
+    toasts.show("{@row.id} was removed.")
     place.close()
   }
 
   <dialog.Dialog
     class="wide-dialog"
     aria-labelledby="editor"
-    on.close={place.close_after_asking(@draft != start or not @typed_id.is_empty())}
+    on.close={place.close_after_asking(@draft != @start or not @typed_id.is_empty())}
   >
     <form on.submit={save()}>
       <header>
-        if id is not none { <KindIcon kind={start.kind}/> }
+        if id is not none { <KindIcon kind={saved.kind}/> }
         <h2 id="editor">{id else "A new item"}</h2>
         if id is some(known) { <StatusBadge status={review.status(known)}/> }
       </header>
+      if saved != @start {
+        <p class="overtaken warning" role="alert">
+          "Another tab has changed this item, and saving would replace that. It now reads: "
+          <q>{saved.wording}</q>
+        </p>
+      }
       if id is none { <Identity id={edit @typed_id} kind={edit @chosen_kind}/> }
       <label>
         "Wording"

@@ -97,19 +97,19 @@ view Tools(review: Review) {
 view OverlayFor(review: Review, overlay: place.Overlay) {
   match overlay {
     :item(id) => if review.trace.item(id) is some(item) {
-      <Editor review={review} id={id} start={item}/>
+      <Editor review={review} id={id} saved={item}/>
     }
     :new_wording => <Importer review={review}/>
     :new_test(safeguard) => <Editor
       review={review}
       id={none}
-      start={Item { kind: :test, wording: "", follows: [safeguard] }}
+      saved={Item { kind: :test, wording: "", follows: [safeguard] }}
     />
     :keys => <keys.KeySheet/>
     :new_item => <Editor
       review={review}
       id={none}
-      start={Item { kind: :requirement, wording: "" }}
+      saved={Item { kind: :requirement, wording: "" }}
     />
   }
 }
