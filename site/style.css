@@ -11,7 +11,7 @@
   --lift: 0 1px 2px rgb(0 0 0 / 0.05), 0 8px 24px -12px rgb(0 0 0 / 0.16);
 }
 
-html, body { background: var(--paper); }
+@media screen { html, body { background: var(--paper); } }
 
 h1, h2 { font-family: var(--font-serif); letter-spacing: -0.01em; }
 h3 { font-size: 0.9rem; }

@@ -44,5 +44,5 @@ li { margin: 0; break-inside: avoid; }
 
 @media print {
   .report { max-width: none; padding: 0; border: 0; box-shadow: none; }
-  .report :global(button) { display: none; }
+  .report :global(button:not(th button)) { display: none; }
 }
