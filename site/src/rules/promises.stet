@@ -2,6 +2,7 @@
 // verdicts, so that they don't share a mistake with the functions that they check.
 import ./outcome { is_valid_test, untested_safeguards }
 import ./review { Review }
+import ./summary { rework_ids }
 import ./trace { Id, Items, Link }
 
 spec fn wording_in(items: Items, id: Id) -> Text? {
@@ -70,6 +71,13 @@ pub proof fn a_change_spreads_only_through_rework(review: Review, source: Id, ta
     and (is_edited(review, target) or not is_listed(review.trace.before, source, target))
   claim (review.is_waiting(link) or review.verdicts.has(link))
     == (are_linked(review, source, target) and (is_changed(review, source) or is_new_evidence))
+}
+
+pub proof fn the_rework_list_is_whole(review: Review, id: Id) {
+  claim rework_ids(review).has(id) == is_for_rework(review, id)
+  claim every _, verdict in review.verdicts {
+    verdict.ruling == :unaffected or verdict.reason != ""
+  }
 }
 
 // The test is linked now and needs no work. It was ruled unaffected by each changed item that links

@@ -74,6 +74,7 @@ pub fn Review.judge(edit self, seen: Question, ruling: Ruling, reason: Str, at: 
 
 // Takes a verdict back, along with those that rested on it.
 pub fn Review.withdraw(edit self, link: Link) {
+  claim if (old @verdicts).has(link) { @signature is none }
   claim not @verdicts.has(link) and identical(@trace, old @trace)
   claim every other, verdict in @verdicts { (old @verdicts).get(other) == verdict }
 
