@@ -1,5 +1,5 @@
 import test_tabs { BrowserTab, css, wait }
-import ./steps { flag, go_to, open_example }
+import ./steps { flag, go_to, judge_example, open_example }
 
 with test_tabs
 
@@ -18,4 +18,11 @@ test "the table lists each item with its links and its status" {
   expect column(tab, 2) == ["Requirement", "Design", "Safeguard", "Test", "Test"]
   expect column(tab, 4)[1..] == ["REQ-1", "DES-1", "DES-1", "DES-2"]
   expect column(tab, 5) == ["Changed", "Needs work", "Waiting", "Waiting", "Not reached"]
+}
+
+test "the table marks just the safeguard that has no valid test" {
+  tab = open_example()
+  judge_example(tab)
+  go_to(tab, "Items")
+  expect column(tab, 5)[9..12] == ["Needs work No valid test", "Cleared", "Not reached"]
 }

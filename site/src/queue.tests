@@ -1,5 +1,5 @@
 import test_tabs { css, open_tab }
-import ./steps { flag, on_card, open_example, queued }
+import ./steps { flag, on_card, open_example, queued, reword }
 
 with test_tabs
 
@@ -77,4 +77,17 @@ test "verdicts outlast a reload, and two tabs add to the same review" {
   second.click("Unaffected")
   first.reload()
   expect queued(first) == ["REQ-2 → DES-2", "REQ-2 → DES-3"] and queued(second) == queued(first)
+}
+
+test "the Queue tab counts the waiting links" {
+  tab = open_example()
+  flag(tab, "Lower the limit")
+  expect tab.texts(css("[role=tab] .badge")) == ["5"]
+}
+
+test "a link that comes back doesn't have its old reason typed in already" {
+  tab = open_example()
+  flag(tab, "Lower the limit")
+  reword(tab, "DES-1", "Up to 10 mL.")
+  expect on_card(tab) == ["REQ-1", "DES-1"] and tab.value("Reason") == ""
 }

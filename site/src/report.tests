@@ -1,10 +1,12 @@
 import csv
-import test_tabs { BrowserTab, css, role }
+import test_tabs { BrowserTab, css, role, wait }
 import ./steps { flag, go_to, judge_example, open_example, open_item, reword }
 
 with test_tabs
 
-fn downloaded_rows(tab: BrowserTab) -> List<List<Text>> { csv.rows(tab.downloads()[0].text(), ',') }
+fn downloaded_rows(tab: BrowserTab) -> List<List<Text>> {
+  csv.rows((tab.downloads().last() else panic("nothing was downloaded")).text(), ',')
+}
 
 fn signed() -> BrowserTab {
   tab = open_example()
@@ -102,4 +104,29 @@ test "the downloaded rework list has a row for each reason, and says that it's a
   rows = downloaded_rows(tab)
   expect rows.map(row => row[0]) == ["ID", "DES-1", "DES-3", "SG-1", "TST-2"]
   expect rows[4][3..] == ["Expect 11 mL", "SG-1", "REQ-1", "Draft"]
+}
+
+test "the record is in the order of the verdicts, whichever of them has lapsed" {
+  tab = open_example()
+  for _ in 0..2 {
+    tab.click("Unaffected")
+    wait(1m)
+  }
+
+  reword(tab, "DES-2", "Finer steps")
+  go_to(tab, "Report")
+  expect tab.texts(css(".history td b")) == ["REQ-1 → DES-1", "REQ-1 → DES-2"]
+}
+
+test "the downloaded rework list says whether it has been signed" {
+  tab = open_example()
+  flag(tab, "Lower the limit")
+  for _ in 0..5 { tab.click("Unaffected") }
+  go_to(tab, "Report")
+  tab.click(role(:button, "Rework list"))
+  expect downloaded_rows(tab)[1].last() == "Not yet signed"
+  tab.type("Your name", "Ines")
+  tab.click("Sign off")
+  tab.click(role(:button, "Rework list"))
+  expect downloaded_rows(tab)[1].last() == "Signed off by Ines"
 }

@@ -1,4 +1,5 @@
-import ./fixtures { relink, remove, review_of, rule }
+import ./fixtures { relink, remove, review_of, reword, rule, small_items }
+import ./trace { Item }
 
 test "each edit's spread counts only the verdicts that it led to" {
   var review = review_of(["R1", "R2"])
@@ -25,4 +26,13 @@ test "a safeguard's coverage says what became of its test" {
   remove(edit review, "T2")
   expect coverage(review, "S1")
     == Coverage { id: "S1", is_tested: false, tests: [("T2", :removed)] }
+}
+
+test "the rework list goes by kind, and not by the order of the rows" {
+  var items = small_items()
+  items["D2"] = Item { kind: :design, wording: "Listed last", follows: ["D1"] }
+  var review = Review("Late design", items)
+  reword(edit review, "D1", "New screen")
+  for id in ["T1", "D2"] { rule(edit review, "D1", id, :needs_work) }
+  expect rework_ids(review) == ["D2", "T1"]
 }
