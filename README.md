@@ -35,8 +35,8 @@ These are proved of every review, mostly in `site/src/rules/promises.stet`. An i
 - **An item is cleared only when every changed item that links to it has been judged,** and each
   verdict was *Unaffected*. A link that was dropped during the review still counts.
 - **A verdict covers the exact wording seen.** It stands only while both ends of its link, and each
-  item above them on its card, read as they did then. It's refused if they changed while the card
-  was open.
+  item above them on its card, read as they did then. One that's given on an out-of-date card is
+  refused.
 - **A safeguard with no valid test blocks sign-off,** even if no change came near it. A valid test
   is still linked, needs no work, and is ruled unaffected by each changed item that links to it. If
   the test was edited or newly linked, its link to the safeguard has to be ruled unaffected too.
@@ -45,7 +45,7 @@ These are proved of every review, mostly in `site/src/rules/promises.stet`. An i
 - **A signed review has a verdict on every link from a changed item.** Changing an item, or taking
   a verdict back, takes the signature off.
 - **The rework list has just the items that are ruled to need work,** and no reason is empty.
-- The menu's *Start another review* erases nothing until you've confirmed it.
+- The step that erases a review runs only after a yes in a confirmation dialog.
 
 The proofs are about calls that return, and say nothing of what's drawn. These are only tested:
 
