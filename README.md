@@ -33,7 +33,8 @@ These are proved of every review, mostly in `site/src/rules/promises.stet`. An i
 *changed* if it was reworded, added or removed, or is ruled to need work.
 
 - **An item is cleared only when every changed item that links to it has been judged,** and each
-  verdict was *Unaffected*. A link that was dropped during the review still counts.
+  verdict was *Unaffected*. The links that count are those that the item has now, and those that it
+  had when the review began, even if they've been dropped since.
 - **A verdict covers the exact wording seen.** It stands only while both ends of its link, and each
   item above them on its card, read as they did then. One that's given on an out-of-date card is
   refused.
@@ -63,8 +64,10 @@ The proofs are about calls that return, and say nothing of what's drawn. These a
   only test needs work, it has to be reworded or replaced, and then judged, first.
 - **A verdict also lapses** if its link is dropped or restored, or if a *Needs work* verdict above it
   is added or taken away. It doesn't come back with its wording, except by Undo.
-- **Removing a safeguard** lifts its need for a test. The report lists the removal, and the items
-  that followed it are asked about.
+- **A link or an item that was added during the review can be taken out again,** and leaves nothing
+  to judge. A verdict on it lapses, even *Needs work*, and only the record shows that it was there.
+- **Removing a safeguard** lifts its need for a test. If the review began with it, the report lists
+  the removal, and the items that followed it are asked about.
 - Links can't run in a circle, only a test can follow a test, and an item can't change its kind.
   IDs are put in capitals, and a missing kind is taken from a prefix such as REQ, DES, SG or TST.
 - **The record isn't tamper-proof.** A signature is a typed name, and Undo erases what it undoes. A

@@ -57,6 +57,16 @@ test "dropping a link lapses its verdict, and it's asked again" {
   expect causes(review) == ["the link changed"] and review.is_waiting(link("D1", "T1"))
 }
 
+test "a link that's added and then dropped leaves nothing to judge, but its verdict is recorded" {
+  var review = review_of(["R1"])
+  rule(edit review, "R1", "D1", :unaffected)
+  relink(edit review, "S1", ["D1", "R1"])
+  rule(edit review, "R1", "S1", :needs_work)
+  relink(edit review, "S1", ["D1"])
+  expect review.status("S1") == :not_reached and is_complete(review.trace, review.verdicts)
+  expect causes(review) == ["the link changed"] and review.lapses[0].verdict.ruling == :needs_work
+}
+
 test "a verdict is refused on wording that has since changed, a second time, or with no reason" {
   var review = review_of(["R1"])
   stale = review.ask(link("R1", "D1"))

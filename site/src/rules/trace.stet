@@ -68,8 +68,8 @@ pub fn lists(items: Items, link: Link) -> Bool {
   items.get(link.target) is some(item) and item.follows.has(link.source)
 }
 
-// A dropped link still counts, so that nobody can get round a question by cutting its link. A link
-// to a removed item doesn't, since there's nothing left to ask about.
+// A link that the review began with counts even once it's dropped, so that nobody can get round its
+// question by cutting it. One that was only added doesn't, and nor does a link to a removed item.
 pub fn Trace.has_link(self, link: Link) -> Bool {
   @now.has(link.target) and (lists(@now, link) or lists(@before, link))
 }
