@@ -68,6 +68,8 @@ The proofs are about calls that return, and say nothing of what's drawn. These a
   to judge. A verdict on it lapses, even *Needs work*, and only the record shows that it was there.
 - **Removing a safeguard** lifts its need for a test. If the review began with it, the report lists
   the removal, and the items that followed it are asked about.
+- **The order of an item's links means nothing,** so an import that only reorders them lapses no
+  verdict and leaves a signature on.
 - Links can't run in a circle, only a test can follow a test, and an item can't change its kind.
   IDs are put in capitals, and a missing kind is taken from a prefix such as REQ, DES, SG or TST.
 - **The record isn't tamper-proof.** A signature is a typed name, and Undo erases what it undoes. A

@@ -35,6 +35,18 @@ test "going back to the original wording closes an edit's links" {
   expect queued(tab) == ["REQ-2 → DES-2", "REQ-2 → DES-3"]
 }
 
+test "going back to the original links leaves no original to go back to" {
+  tab = open_example()
+  tab.click("Import wording")
+  tab.paste("New wording", "ID,Wording,Follows\nDES-2,Finer steps,REQ-2")
+  tab.click("Import 1 change")
+  open_item(tab, "DES-2")
+  tab.click("Use the original")
+  tab.click("Save")
+  open_item(tab, "DES-2")
+  expect tab.is_visible("Save") and not tab.is_visible("Use the original")
+}
+
 test "a removed item's followers are asked about, until it's restored" {
   tab = open_example()
   tab.click("DES-5, Not reached")

@@ -49,6 +49,12 @@ fn kind_of(trace: Trace, row: Row) -> Kind? {
 
 const letters = ascii_set_where(c => c is 'A'..='Z')
 
+// A card gives an item's reasons in the order of its links. So the links that stay keep their
+// order, or a sheet that only listed them differently would lapse the verdicts below.
+fn in_present_order(present: [Id], wanted: [Id]) -> List<Id> {
+  present.filter(source => wanted.has(source)) + wanted.filter(source => not present.has(source))
+}
+
 fn item_from(trace: Trace, row: Row) -> Item fails Problem {
   (id, line) = (row.id, row.line)
   if id.is_empty() { fail Problem { line, message: "The ID is missing." } }
@@ -69,7 +75,8 @@ fn item_from(trace: Trace, row: Row) -> Item fails Problem {
     fail Problem { line, message: "{id} is a {known.kind.name}, and can't become a {kind.name}." }
   }
 
-  Item { kind, wording: row.wording, follows: row.follows else known.follows }
+  follows = in_present_order(known.follows, row.follows else known.follows)
+  Item { kind, wording: row.wording, follows }
 }
 
 fn link_problems(trace: Trace, row: Row) -> List<Problem> {

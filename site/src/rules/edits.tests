@@ -1,5 +1,5 @@
 import ./changes { changes }
-import ./fixtures { small_items }
+import ./fixtures { review_of, rule, small_items }
 
 fn small() -> Trace { Trace { before: small_items(), now: small_items() } }
 
@@ -63,4 +63,19 @@ test "removing an item that was only added takes the links to it too" {
   trace.now["D1"].follows.push("R3")
   expect without(trace, "R3") == small_items()
   expect without(trace, "R1")["D1"].follows == ["R1", "R2", "R3"]
+}
+
+test "listing an item's links in another order lapses no verdict" {
+  var review = review_of(["R1", "R2"])
+  rule(edit review, "R1", "D1", :needs_work)
+  rule(edit review, "R2", "D1", :needs_work)
+  rule(edit review, "D1", "T1", :unaffected)
+  review.revise(
+    propose(review.trace, [
+      Row { id: "REQ-3", wording: "New" },
+      Row { id: "D1", wording: "Dose screen", follows: ["REQ-3", "R2", "R1"] },
+    ]).items
+  )
+  expect review.lapses.map(lapse => lapse.cause.words()) == []
+  expect review.trace.now["D1"].follows == ["R1", "R2", "REQ-3"]
 }

@@ -1,93 +1,207 @@
-// Compares a review with a plain model of the brief, through generated sessions. The model lapses
-// verdicts by walking down the links as things happen, where the real code compares questions.
+// Takes a review and the plain model through the same generated sessions, and compares them after
+// every move.
+import random { Rng }
+import ./edits { Others, Row, propose, without }
 import ./fixtures { link, reword, rule, small_items }
 import ./order { queue }
-import ./outcome { Status, is_complete }
+import ./outcome { is_complete, untested_safeguards }
+import ./plain { Given, Model }
 import ./questions { Ruling }
-import ./review { Review }
-import ./trace { Link }
+import ./record { entries }
+import ./review { Refusal, Review, Signature }
+import ./review_file { read_review, write_review }
+import ./summary { rework_ids }
+import ./trace { Id, Item, Items, Kind, Link }
+
+// Each verdict's reason is its number, by which the record is compared.
+data Pair { review: Review, model: Model, verdict_count: Int = 0 }
+
+fn Pair.new(items: Items) -> Pair {
+  Pair { review: Review("Model", items), model: Model { began: items, items } }
+}
+
+fn Pair.apply(edit self, rows: [Row], others: Others = :keep) {
+  proposal = propose(@review.trace, rows, others)
+  expect proposal.problems.is_empty() == @model.apply(rows, others)
+  if proposal.problems.is_empty() { @review.revise(proposal.items) }
+}
+
+fn Pair.remove(edit self, id: Str) {
+  @review.revise(without(@review.trace, id))
+  @model.remove(id)
+}
+
+fn Pair.judge(edit self, place: Int, ruling: Ruling) {
+  waiting = @model.waiting()
+  if waiting.is_empty() { return }
+  chosen = waiting[place % waiting.size]
+  @verdict_count += 1
+  @review.judge(@review.ask(chosen), ruling, "{@verdict_count}", Clock.now())
+  @model.judge(chosen, Given { ruling, reason: "{@verdict_count}" })
+}
+
+fn Pair.withdraw(edit self, link: Link) {
+  @review.withdraw(link)
+  @model.forget(link, is_by_hand: true)
+}
+
+fn Pair.sign(edit self) {
+  signature = Signature { name: "Ines", at: Clock.now() }
+  if @model.is_complete() {
+    @review.sign(signature)
+    @model.is_signed = true
+  } else {
+    expect @review.sign(signature) fails Refusal.incomplete
+  }
+}
+
+fn outline(items: Items) -> Items {
+  Map.of(items.keys(), id => (id, Item { ..items[id], follows: items[id].follows.sorted() }))
+}
+
+fn Pair.compare_items(self) {
+  (review, model) = (@review, @model)
+  expect review.trace.before == model.began and outline(review.trace.now) == outline(model.items)
+  ids = review.trace.ids()
+  expect ids.map(id => review.status(id)) == ids.map(id => model.status(id))
+  expect Set.of(rework_ids(review)) == Set.of(ids.filter(id => model.status(id) == :needs_work))
+  expect untested_safeguards(review.trace, review.verdicts).sorted() == model.untested().sorted()
+  expect is_complete(review.trace, review.verdicts) == model.is_complete()
+  expect (review.signature is not none) == model.is_signed
+}
+
+fn Pair.compare_queue(self) {
+  (queued, waiting) = (queue(@review.trace, @review.verdicts), @model.waiting())
+  expect queued.size == waiting.size and Set.of(queued) == Set.of(waiting)
+  for place, link in queued {
+    expect not queued[place..].any(later => later.target == link.source)
+    trail = @review.ask(link).trail
+    expect Set.of(trail.map(step => step.link)) == @model.trail(link.source)
+    for index, step in trail {
+      expect step.reason == @model.standing[step.link].reason
+      expect not trail[index..].any(later => later.link.target == step.link.source)
+    }
+  }
+}
+
+fn Pair.compare_record(self) {
+  standing = Map.of(@review.verdicts.values(), verdict => {
+    (verdict.question.link, Given { ruling: verdict.ruling, reason: verdict.reason })
+  })
+
+  expect standing == @model.standing
+  lapsed = @review.lapses.map(lapse => (lapse.verdict.reason, lapse.cause == :withdrawn))
+  expect lapsed.sorted() == @model.lapsed.sorted()
+  expect entries(@review).size == @verdict_count
+}
+
+fn Pair.compare(self) {
+  @compare_record()
+  @compare_items()
+  @compare_queue()
+}
+
+// So few IDs make the moves run into one another.
+const names: List<Id> = ["A", "B", "C", "D", "E", "F", "G", "H"]
+
+fn pick<T: Copy>(edit rng: Rng, choices: [T]) -> T { choices[rng.below(choices.size)] }
+
+// Up to seven items, listed in any order, and linked in any way that an import allows.
+fn any_items(edit rng: Rng) -> Items {
+  kinds = List
+    .filled_by(rng.between(1, 7), _ => pick(edit rng, Kind.all))
+    .sorted_by(kind => kind == :test)
+  var places = List.filled_by(kinds.size, place => place)
+  rng.shuffle(edit places)
+  Map.of(places, place => {
+    follows = rng.sample(names[..place], rng.below(4))
+    (names[place], Item { kind: kinds[place], wording: "First", follows })
+  })
+}
+
+table Turn   | weight: F64 {
+  reword     | 4.0
+  link       | 3.0
+  unlink     | 2.0
+  add        | 2.0
+  remove     | 1.0
+  restore    | 1.0
+  import_all | 1.0
+  pass       | 4.0
+  flag       | 12.0
+  withdraw   | 1.0
+  finish     | 1.0
+  sign       | 2.0
+}
+
+// A row may well be one that has to be refused, for its kind, its links or a circle.
+fn Pair.take_turn(edit self, edit rng: Rng, turn: Turn) {
+  (id, other) = (pick(edit rng, names), pick(edit rng, names))
+  any_wording = pick(edit rng, ["First", "Second", "Third"])
+  wording: Text = @model.items.get(id)?.wording else any_wording
+  other_sources = (@model.items.get(id)?.follows else []).filter(source => source != other)
+  match turn {
+    :reword => @apply([Row { id, wording: any_wording }])
+    :link => @apply([Row { id, wording, follows: other_sources + [other] }])
+    :unlink => @apply([Row { id, wording, follows: other_sources }])
+    :add => @apply([Row { id, wording, kind: pick(edit rng, Kind.all), follows: [other] }])
+    :remove => @remove(id)
+    :restore => if @model.began.get(id) is some(item) {
+      @apply([Row { id, wording: item.wording, follows: item.follows }])
+    }
+    :import_all => {
+      kept = @model.items.keys().filter(each => each != id and each != other)
+      rows = kept.map(each => Row { id: each, wording: @model.items[each].wording })
+      @apply(rows + [Row { id, wording: any_wording }], others: :remove)
+    }
+    :pass => @judge(rng.below(99), :unaffected)
+    :flag => @judge(rng.below(99), :needs_work)
+    :withdraw => @withdraw(rng.choice(@model.standing.keys()) else link(id, other))
+    :finish => {
+      for _ in @model.waiting() { @judge(0, :unaffected) }
+      @sign()
+    }
+    :sign => @sign()
+  }
+}
+
+test "any items, edited and judged in any order, agree with the plain model" (seed: u32) {
+  set_time_limit(120s)
+  var rng = random.new(seed)
+  var pair = Pair(any_items(edit rng))
+  for _ in 0..60 {
+    place = rng.weighted(Turn.all.map(turn => turn.weight)) else panic("the weights are positive")
+    pair.take_turn(edit rng, Turn.all[place])
+    pair.compare()
+  }
+
+  expect read_review(write_review(pair.review)) == pair.review
+}
 
 type Name = r1 | r2 | d1 | s1 | t1 | t2
 type Place = Int where 0 <= it < 4
 
 type Move = reword(Name, wording: Place) | judge(Place, Ruling) | flag_next | withdraw(Place)
 
-data Model { wordings: Map<Text, Text>, rulings: Map<Link, Ruling> = Map() }
-
-const links: List<Link> = [
-  link("R1", "D1"), link("R2", "D1"), link("D1", "S1"), link("D1", "T1"), link("S1", "T2"),
-]
-
-fn Model.is_edited(self, id: Str) -> Bool { @wordings[id] != small_items()[id].wording }
-
-fn Model.is_flagged(self, id: Str) -> Bool {
-  @rulings.any((each, ruling) => each.target == id and ruling == :needs_work)
+fn Pair.reword(edit self, name: Name, version: Int) {
+  id = name.name.upper_ascii()
+  @apply([Row { id, wording: small_items()[id].wording + "!".repeat(version) }])
 }
 
-fn Model.is_open(self, each: Link) -> Bool {
-  @is_edited(each.source) or @is_flagged(each.source) or (each.target == "T2" and @is_edited("T2"))
-}
-
-fn Model.waiting(self) -> List<Link> {
-  links.filter(each => @is_open(each) and not @rulings.has(each))
-}
-
-fn Model.forget(edit self, gone: Link) {
-  if @rulings.swap_remove(gone) == :needs_work { @forget_below(gone.target) }
-}
-
-fn Model.forget_below(edit self, id: Str) {
-  for each in links.filter(other => other.source == id) { @forget(each) }
-}
-
-fn Model.status(self, id: Str) -> Status {
-  if @is_flagged(id) { return :needs_work }
-  if @waiting().any(each => each.target == id) { return :waiting }
-  if @rulings.any((each, _) => each.target == id) { return :cleared }
-  if @is_edited(id) { :changed } else { :not_reached }
-}
-
-fn judge_both(edit review: Review, edit model: Model, place: Int, ruling: Ruling) {
-  waiting = model.waiting()
-  if waiting.is_empty() { return }
-  chosen = waiting[place % waiting.size]
-  rule(edit review, chosen.source, chosen.target, ruling)
-  model.rulings[chosen] = ruling
-  if ruling == :needs_work { model.forget_below(chosen.target) }
-}
-
-fn reword_both(edit review: Review, edit model: Model, id: Str, version: Int) {
-  wording = small_items()[id].wording + "!".repeat(version)
-  reword(edit review, id, wording)
-  if wording == model.wordings[id] { return }
-  model.wordings[id] = wording
-  for each in links.filter(other => other.source == id or other.target == id) { model.forget(each) }
-}
-
-test "a review agrees with the plain model after every move" (first: Name, moves: List<Move>) {
-  var review = Review("Model", small_items())
-  var model = Model {
-    wordings: Map.of(small_items().keys(), id => (id, small_items()[id].wording)),
-  }
-
-  reword_both(edit review, edit model, first.name.upper_ascii(), 1)
-
+// Here the queue's whole order is known, and a failure shrinks to a few moves.
+test "the small trace agrees with the plain model" (first: Name, moves: List<Move>) {
+  var pair = Pair(small_items())
+  pair.reword(first, 1)
   for move in moves {
     match move {
-      :reword(name, version) =>
-        reword_both(edit review, edit model, name.name.upper_ascii(), version)
-      :judge(place, ruling) => judge_both(edit review, edit model, place, ruling)
-      :flag_next => judge_both(edit review, edit model, 0, :needs_work)
-      :withdraw(place) => {
-        review.withdraw(links[place])
-        model.forget(links[place])
-      }
+      :reword(name, version) => pair.reword(name, version)
+      :judge(place, ruling) => pair.judge(place, ruling)
+      :flag_next => pair.judge(0, :needs_work)
+      :withdraw(place) => pair.withdraw(pair.model.links()[place])
     }
 
-    expect queue(review.trace, review.verdicts) == model.waiting()
-    for id, _ in model.wordings { expect review.status(id) == model.status(id) }
-    expect is_complete(review.trace, review.verdicts)
-      == (model.waiting().is_empty() and not model.is_flagged("T2"))
+    pair.compare()
+    expect queue(pair.review.trace, pair.review.verdicts) == pair.model.waiting()
   }
 }
 

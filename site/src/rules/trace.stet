@@ -29,6 +29,11 @@ pub Trace is Json
 pub Link is Json
 pub Wording is Json
 
+// The order of an item's links means nothing.
+pub fn Item.says_the_same_as(self, other: Item) -> Bool {
+  @wording == other.wording and Set.of(@follows) == Set.of(other.follows)
+}
+
 pub fn Wording.is_changed(self) -> Bool { @before != @now }
 
 // What was done to an item that has changed.

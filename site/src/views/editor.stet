@@ -88,7 +88,7 @@ pub view Editor(review: Review, id: Id?, saved: Item) {
         if id is not none and not @is_removed {
           <button type="button" class="ghost danger" on.click={remove()}>"Remove"</button>
         }
-        if @original is some(before) and before != @draft {
+        if @original is some(before) and not before.says_the_same_as(@draft) {
           <button type="button" class="ghost" on.click={@draft = before}>"Use the original"</button>
         }
         <button type="button" class="end" on.click={place.close()}>"Cancel"</button>
