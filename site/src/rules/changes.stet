@@ -1,7 +1,7 @@
 // Lists what differs between two sets of items, for an import's preview and for the report.
 import ./outcome { waiting_links }
 import ./review { Review }
-import ./trace { Id, Items, Trace, Wording }
+import ./trace { Id, Items, Trace, Wording, keeps_kinds }
 
 pub data Change { wording: Wording, linked: List<Id>, unlinked: List<Id> }
 
@@ -21,6 +21,8 @@ pub fn changes(trace: Trace) -> List<Change> {
 
 // What taking these items would do to the review, to tell the reviewer before she does it.
 pub fn forecast(review: Review, items: Items) -> Text {
+  require keeps_kinds(review.trace, items)
+
   var next = copy review
   next.revise(items)
   lapsed = next.lapses.size - review.lapses.size

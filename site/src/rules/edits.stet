@@ -2,7 +2,7 @@
 // with those rows. Every change of wording on the page comes through here.
 import unicode
 import ./order { find_circle }
-import ./trace { Id, Item, Items, Kind, Trace }
+import ./trace { Id, Item, Items, Kind, Trace, keeps_kind, keeps_kinds }
 
 // A row that leaves out its kind or its links keeps those that the item has.
 pub data Row {
@@ -56,6 +56,10 @@ fn in_present_order(present: [Id], wanted: [Id]) -> List<Id> {
 }
 
 fn item_from(trace: Trace, row: Row) -> Item fails Problem {
+  claim if succeeds {
+    keeps_kind(trace, row.id, result) and is_as_asked(trace, row, result)
+  }
+
   (id, line) = (row.id, row.line)
   if id.is_empty() { fail Problem { line, message: "The ID is missing." } }
   if id.bytes.find_in(id_separators) is not none {
@@ -96,14 +100,76 @@ fn link_problems(trace: Trace, row: Row) -> List<Problem> {
 
 // An item that was added during the review leaves no trace when it goes, so nor do links to it.
 fn forget_vanished(before: Items, edit items: Items) {
+  claim every id: Id { items.has(id) == (old items).has(id) }
+  claim every id, item in items { is_carried_over((old items)[id], item, before, old items) }
+
   known = Set.of(before.keys() + items.keys())
-  for _, edit item in items { item.follows.retain(source => known.has(source)) }
+  prove every id: Id { known.has(id) == (before.has(id) or items.has(id)) }
+  for _, edit item in items {
+    invariant every id: Id { items.has(id) == (old items).has(id) }
+    invariant every id, each in items {
+      if _rest.has(id) {
+        identical(each, (old items)[id])
+      } else {
+        is_carried_over((old items)[id], each, before, old items)
+      }
+    }
+
+    item.follows.retain(source => known.has(source))
+  }
 }
 
 pub fn propose(trace: Trace, rows: [Row], others: Others = :keep) -> Proposal {
+  spec items = result.items
+  spec is_fit = result.problems.is_empty()
+  claim keeps_kinds(trace, items)
+
+  // No item comes unasked, and none goes or changes unasked.
+  claim every id, _ in items {
+    is_named(rows, id) or (others == :keep and trace.now.has(id))
+  }
+
+  claim every id, was in trace.now {
+    if others == :keep and not is_named(rows, id) {
+      items.has(id) and is_carried_over(was, items[id], trace.before, items)
+    }
+  }
+
+  // Each row gets the wording and the links that it asks for.
+  claim every row in rows {
+    if is_fit { items.has(row.id) and items[row.id].wording == row.wording }
+  }
+
+  claim every row in rows {
+    every source: Id {
+      if is_fit {
+        items[row.id].follows.has(source)
+          == (asks_for_link(trace, row, source) and (trace.before.has(source) or items.has(source)))
+      }
+    }
+  }
+
   var next = Trace { before: trace.before, now: if others == :keep { trace.now } else { Map() } }
   var problems = List<Problem>(), seen = Set<Id>()
-  for row in rows {
+  for at, row in rows {
+    invariant identical(next.before, trace.before)
+    invariant keeps_kinds(trace, next.now)
+    invariant every id, _ in next.now {
+      is_named(rows, id) or (others == :keep and trace.now.has(id))
+    }
+
+    invariant every id, was in trace.now {
+      if others == :keep and not is_named(rows, id) {
+        next.now.has(id) and identical(next.now[id], was)
+      }
+    }
+
+    invariant if problems.is_empty() {
+      every done in rows[..at] {
+        seen.has(done.id) and next.now.has(done.id) and is_as_asked(trace, done, next.now[done.id])
+      }
+    }
+
     next.now[row.id] = item_from(trace, row) catch problem {
       problems.push(problem)
       continue
@@ -132,8 +198,41 @@ fn circle_message(circle: [Id], is_new_review: Bool) -> Text {
 }
 
 pub fn without(trace: Trace, id: Str) -> Items {
+  claim keeps_kinds(trace, result)
+  claim every other: Id { result.has(other) == (other != id and trace.now.has(other)) }
+  claim every other, item in result {
+    is_carried_over(trace.now[other], item, trace.before, result)
+  }
+
   var items = copy trace.now
   items.retain((other, _) => other != id)
   forget_vanished(trace.before, edit items)
   items
+}
+
+// The rest of this file is the words in which the claims above are written.
+
+spec fn is_named(rows: [Row], id: Id) -> Bool {
+  any row in rows { row.id == id }
+}
+
+// The row lists this link, or else gives no links and the item has it.
+spec fn asks_for_link(trace: Trace, row: Row, source: Id) -> Bool {
+  if row.follows is some(listed) { return listed.has(source) }
+  if trace.now.has(row.id) { return trace.now[row.id].follows.has(source) }
+  trace.before.has(row.id) and trace.before[row.id].follows.has(source)
+}
+
+spec fn is_as_asked(trace: Trace, row: Row, item: Item) -> Bool {
+  item.wording == row.wording and every source: Id {
+    item.follows.has(source) == asks_for_link(trace, row, source)
+  }
+}
+
+// The item is as it was, apart from its links to items that have left no trace.
+spec fn is_carried_over(was: Item, item: Item, before: Items, now: Items) -> Bool {
+  item.kind == was.kind and item.wording == was.wording and every source: Id {
+    item.follows.has(source)
+      == (was.follows.has(source) and (before.has(source) or now.has(source)))
+  }
 }

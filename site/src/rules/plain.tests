@@ -85,7 +85,9 @@ pub fn Model.judge(edit self, link: Link, given: Given) {
 
 fn Model.knows(self, id: Str) -> Bool { @items.has(id) or @began.has(id) }
 
-fn Model.item(self, id: Str) -> Item? { if @items.has(id) { @items[id] } else { @began.get(id) } }
+fn Model.item(self, id: Str) -> Item? {
+  if @items.has(id) { @items[id] } else { @began.get(id) }
+}
 
 // The model as it would be with these items, before any verdict has lapsed.
 fn Model.with_items(self, items: Items) -> Model {
@@ -98,8 +100,9 @@ fn Model.with_items(self, items: Items) -> Model {
 }
 
 fn Model.become(edit self, next: Model) {
-  edited = (@items.keys() + next.items.keys())
-    .filter(id => @items.get(id)?.wording != next.items.get(id)?.wording)
+  edited = (@items.keys() + next.items.keys()).filter(
+    id => @items.get(id)?.wording != next.items.get(id)?.wording
+  )
   (were, are) = (links_in(@items), links_in(next.items))
   relinked = (were + are).filter(link => were.has(link) != are.has(link))
   if not edited.is_empty() or not relinked.is_empty() { @is_signed = false }
@@ -135,9 +138,8 @@ pub fn Model.apply(edit self, rows: [Row], others: Others) -> Bool {
   next = @with_items(items)
   is_sound = Set.of(rows.map(row => row.id)).size == rows.size
     and rows.all(row => (row.follows else []).all(source => next.knows(source)))
-    and next.links().all(
-      link => next.item(link.source)?.kind != :test or next.is_a(link.target, :test)
-    )
+    and next.links()
+      .all(link => next.item(link.source)?.kind != :test or next.is_a(link.target, :test))
     and not has_circle(next.links())
   if is_sound { @become(next) }
   is_sound

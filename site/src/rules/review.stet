@@ -4,7 +4,7 @@ import unicode
 import ./lapses { Lapse, settle }
 import ./outcome { Status, is_complete }
 import ./questions { Question, Ruling, Verdict, Verdicts, stands }
-import ./trace { Items, Link, Trace }
+import ./trace { Items, Link, Trace, keeps_kinds }
 
 pub data Signature { name: Text, at: Moment }
 
@@ -19,6 +19,10 @@ pub type Review {
   claim every link, verdict in @verdicts { stands(@trace, @verdicts, link, verdict) }
   claim every _, verdict in @verdicts { has_its_reason(verdict.ruling, verdict.reason) }
   claim if @signature is not none { is_complete(@trace, @verdicts) }
+  // A safeguard that could be turned into something else would no longer need a test.
+  claim every id, item in @trace.now {
+    not @trace.before.has(id) or item.kind == @trace.before[id].kind
+  }
 
 pub Review is Json
 
@@ -44,6 +48,7 @@ pub fn Review.status(self, id: Str) -> Status { outcome.status(@trace, @verdicts
 
 // Gives the items new wording or links. What they were when the review began is kept.
 pub fn Review.revise(edit self, take items: Items) {
+  proved require keeps_kinds(@trace, items)
   claim @trace.now == old items and identical(@trace.before, old @trace.before)
   claim every link, verdict in @verdicts { (old @verdicts).get(link) == verdict }
   claim if @trace.now != old @trace.now { @signature is none }

@@ -19,7 +19,6 @@ pub fn read_review(text: Str) -> Review? {
   trace = review.trace
   is_sound = has_sound_links(trace, trace.before)
     and has_sound_links(trace, trace.now)
-    and trace.before.all((id, item) => trace.item(id)?.kind == item.kind)
     and find_circle(trace) is none
   if is_sound { review } else { none }
 }

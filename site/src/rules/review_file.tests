@@ -23,9 +23,8 @@ test "links that an import would refuse are refused in a file" {
 }
 
 test "a safeguard can't become a design in a file" {
-  var review = review_of([])
-  var items = copy review.trace.now
-  items["S1"].kind = :design
-  review.revise(items)
-  expect read_review(write_review(review)) is none
+  saved = write_review(review_of(["S1"]))
+  forged =
+    saved.replace(`"safeguard","wording":"S1, reworded"`, `"design","wording":"S1, reworded"`)
+  expect forged != saved and read_review(saved) is not none and read_review(forged) is none
 }

@@ -69,6 +69,16 @@ pub fn Trace.is_a(self, id: Str, kind: Kind) -> Bool {
   @now.get(id) is some(item) and item.kind == kind
 }
 
+pub fn keeps_kind(trace: Trace, id: Str, item: Item) -> Bool {
+  if trace.now.has(id) { return item.kind == trace.now[id].kind }
+  not trace.before.has(id) or item.kind == trace.before[id].kind
+}
+
+// Each of these items has the kind that it has now, or had before it was removed.
+pub fn keeps_kinds(trace: Trace, items: Items) -> Bool {
+  every id, item in items { keeps_kind(trace, id, item) }
+}
+
 pub fn lists(items: Items, link: Link) -> Bool {
   items.get(link.target) is some(item) and item.follows.has(link.source)
 }
