@@ -32,22 +32,58 @@ pub spec fn all_stand(trace: Trace, verdicts: Verdicts) -> Bool {
   every link, verdict in verdicts { stands(trace, verdicts, link, verdict) }
 }
 
+pub spec fn is_among(lapses: [Lapse], verdict: Verdict) -> Bool {
+  any lapse in lapses { lapse.verdict == verdict }
+}
+
 // One lapse can take away the ground from under another verdict, so this goes on until none falls.
 pub fn settle(trace: Trace, edit verdicts: Verdicts) -> List<Lapse> {
   claim all_stand(trace, verdicts)
   claim every link, verdict in verdicts { (old verdicts).get(link) == verdict }
   claim if all_stand(trace, old verdicts) { identical(verdicts, old verdicts) }
 
+  // Each verdict that goes is recorded, and nothing else is.
+  claim every link, verdict in old verdicts { verdicts.has(link) or is_among(result, verdict) }
+  claim verdicts.size + result.size == (old verdicts).size
+  claim every lapse in result { lapse.cause != :withdrawn }
+
   var lapses = List<Lapse>()
   loop {
-    var fallen = Set<Link>()
-    for link, verdict in verdicts {
-      if stands(trace, verdicts, link, verdict) { continue }
-      fallen.add(link)
-      lapses.push(Lapse { verdict, cause: cause_of_lapse(trace, verdict) })
+    invariant every link, verdict in verdicts { (old verdicts).get(link) == verdict }
+    invariant every link, verdict in old verdicts {
+      verdicts.has(link) or is_among(lapses, verdict)
     }
 
+    invariant verdicts.size + lapses.size == (old verdicts).size
+    invariant every lapse in lapses { lapse.cause != :withdrawn }
+
+    fallen = verdicts.filter((link, verdict) => not stands(trace, verdicts, link, verdict))
     if fallen.is_empty() { return lapses }
-    verdicts.retain((link, _) => not fallen.has(link))
+    proof count_same(
+      verdicts.entry_list(),
+      entry => fallen.has(entry.key),
+      entry => not stands(trace, verdicts, entry.key, entry.value),
+    )
+    lapses.append(take_out(trace, edit verdicts, fallen))
   }
+}
+
+fn take_out(trace: Trace, edit verdicts: Verdicts, fallen: Verdicts) -> List<Lapse> {
+  proved require fallen.size == verdicts.entry_list().count(entry => fallen.has(entry.key))
+  claim every link: Link {
+    identical(verdicts.get(link), if fallen.has(link) { none } else { (old verdicts).get(link) })
+  }
+
+  claim every _, verdict in fallen { is_among(result, verdict) }
+  claim verdicts.size + result.size == (old verdicts).size
+  claim every lapse in result { lapse.cause != :withdrawn }
+
+  prove verdicts.entry_list().count(entry => not fallen.has(entry.key)) + fallen.size
+    == verdicts.size
+  spec was = verdicts.entry_list()
+  verdicts.retain((link, _) => not fallen.has(link))
+  proof filter_is(was, entry => not fallen.has(entry.key))
+  prove identical(verdicts.entry_list(), was.filter(entry => not fallen.has(entry.key)))
+  prove verdicts.size == was.count(entry => not fallen.has(entry.key))
+  fallen.map((_, verdict) => Lapse { verdict, cause: cause_of_lapse(trace, verdict) })
 }

@@ -14,6 +14,14 @@ pub fn Entry.standing(self) -> Text {
 
 // The oldest comes first.
 pub fn entries(review: Review) -> List<Entry> {
+  claim result.size == review.verdicts.size + review.lapses.size
+  claim every _, verdict in review.verdicts { result.has(Entry { verdict, lapse: none }) }
+  claim every lapse in review.lapses {
+    result.has(Entry { verdict: lapse.verdict, lapse: lapse.cause })
+  }
+
+  claim every i in 1..result.size { result[i - 1].verdict.at <= result[i].verdict.at }
+
   lapsed = review.lapses.map(lapse => Entry { verdict: lapse.verdict, lapse: lapse.cause })
   standing = review.verdicts.map((_, verdict) => Entry { verdict, lapse: none })
   (lapsed + standing).sorted_by(entry => entry.verdict.at)

@@ -1,7 +1,7 @@
 // A review, and the only ways in which it can change.
 import json { Json }
 import unicode
-import ./lapses { Lapse, settle }
+import ./lapses { Lapse, is_among, settle }
 import ./outcome { Status, is_complete }
 import ./questions { Question, Ruling, Verdict, Verdicts, stands }
 import ./trace { Items, Link, Trace, keeps_kinds }
@@ -23,8 +23,20 @@ pub type Review {
   claim every id, item in @trace.now {
     not @trace.before.has(id) or item.kind == @trace.before[id].kind
   }
+  claim every method { keeps_the_record(old self, self) }
 
 pub Review is Json
+
+// The record is only ever added to, and a verdict that stops standing is added, word for word.
+pub spec fn keeps_the_record(was: Review, now: Review) -> Bool {
+  was.lapses.size <= now.lapses.size
+    and now.lapses[..was.lapses.size] == was.lapses
+    and every link, verdict in was.verdicts {
+      now.verdicts.get(link) == verdict or is_among(now.lapses[was.lapses.size..], verdict)
+    }
+}
+
+pub spec fn Review.record_size(self) -> Int { @verdicts.size + @lapses.size }
 
 pub table Refusal | message: Str {
   out_of_date     | "This link changed while you were reading it. Please read it again."
@@ -52,6 +64,7 @@ pub fn Review.revise(edit self, take items: Items) {
   claim @trace.now == old items and identical(@trace.before, old @trace.before)
   claim every link, verdict in @verdicts { (old @verdicts).get(link) == verdict }
   claim if @trace.now != old @trace.now { @signature is none }
+  claim @record_size() == old @record_size()
 
   if items == @trace.now { return }
   @signature = none
@@ -65,6 +78,7 @@ pub fn Review.judge(edit self, seen: Question, ruling: Ruling, reason: Str, at: 
   claim succeeds == (is_current and has_its_reason(ruling, reason))
   claim if fails { identical(self, old self) }
   claim identical(@trace, old @trace)
+  claim if succeeds { @record_size() == old @record_size() + 1 }
   claim every link, verdict in @verdicts {
     (old @verdicts).get(link) == verdict
       or verdict == Verdict { question: seen, ruling, reason, at }
@@ -82,10 +96,16 @@ pub fn Review.withdraw(edit self, link: Link) {
   claim if (old @verdicts).has(link) { @signature is none }
   claim not @verdicts.has(link) and identical(@trace, old @trace)
   claim every other, verdict in @verdicts { (old @verdicts).get(other) == verdict }
+  claim @record_size() == old @record_size()
+  claim if (old @verdicts).get(link) is some(verdict) {
+    @lapses.get((old @lapses).size) == Lapse { verdict, cause: :withdrawn }
+  }
 
   @lapses.push(Lapse { verdict: @verdicts.get(link) else return, cause: :withdrawn })
   @signature = none
+  prove @verdicts.entry_list().count(entry => entry.key == link) == 1
   @verdicts.retain((other, _) => other != link)
+  prove @verdicts.size == (old @verdicts).size - 1
   @lapses.append(settle(@trace, edit @verdicts))
 }
 
@@ -94,6 +114,7 @@ pub fn Review.sign(edit self, signature: Signature) {
   claim succeeds == is_complete(@trace, @verdicts)
   claim if succeeds { @signature == signature } else { identical(self, old self) }
   claim identical(@trace, old @trace) and identical(@verdicts, old @verdicts)
+  claim identical(@lapses, old @lapses)
 
   if not is_complete(@trace, @verdicts) { fail Refusal.incomplete }
   @signature = signature

@@ -1,0 +1,23 @@
+import csv
+import ./fixtures { link, relink, review_of, reword, rule }
+
+test "the downloaded record has every verdict on a link, however each of them went" {
+  var review = review_of(["R1"])
+  rule(edit review, "R1", "D1", :unaffected)
+  review.withdraw(link("R1", "D1"))
+  rule(edit review, "R1", "D1", :needs_work)
+  rule(edit review, "D1", "T1", :unaffected)
+  relink(edit review, "D1", ["R2"])
+  rule(edit review, "R1", "D1", :needs_work)
+  reword(edit review, "D1", "New screen")
+  rule(edit review, "R1", "D1", :unaffected)
+
+  rows = csv.rows(verdicts_csv(review), ',')
+  expect rows[1..].map(row => [row[1], row[2], row[3], row[5], row[8]].join(" | ")) == [
+    "R1 | D1 | Unaffected | Lapsed because you took it back | Dose screen",
+    "R1 | D1 | Needs work | Lapsed because the link changed | Dose screen",
+    "D1 | T1 | Unaffected | Lapsed because a verdict above it changed | Enter 26 mL",
+    "R1 | D1 | Needs work | Lapsed because D1 changed | Dose screen",
+    "R1 | D1 | Unaffected | Stands | New screen",
+  ]
+}
