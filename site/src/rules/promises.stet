@@ -1,9 +1,11 @@
 // The brief's rules, proved of every review that can exist. They're stated on the stored items and
 // verdicts, so that they don't share a mistake with the functions that they check.
 import ./outcome { is_valid_test, untested_safeguards }
+import ./questions { is_finding }
 import ./review { Review }
 import ./summary { rework_ids }
 import ./trace { Id, Items, Link }
+import ./trails { every_step_is_true, is_built_on, is_true_step, standing_verdicts_are_well_built }
 
 spec fn wording_in(items: Items, id: Id) -> Text? {
   if items.has(id) { items[id].wording } else { none }
@@ -62,6 +64,56 @@ pub proof fn a_verdict_covers_the_wording_seen(review: Review, link: Link) {
   }
 }
 
+spec fn is_ruled_to_need_work(review: Review, link: Link) -> Bool {
+  review.verdicts.get(link) is some(verdict) and verdict.ruling == :needs_work
+}
+
+// A card shows each verdict of Needs work against its source, each one against their sources, and
+// so on up. It shows no others, and each has the reason that was given.
+pub proof fn a_card_shows_what_led_to_it(review: Review, link: Link, above: Link) {
+  require review.ask(link) returns _
+
+  spec trail = review.ask(link).trail
+  spec leads_down = above.target == link.source
+    or any step in trail { step.link.source == above.target }
+  claim (any step in trail { step.link == above })
+    == (is_ruled_to_need_work(review, above) and leads_down)
+  claim every step in trail { review.verdicts.get(step.link)?.reason == step.reason }
+
+  standing_verdicts_are_well_built(review.trace, review.verdicts)
+  every_step_is_true(review.trace, review.verdicts, review.ask(link))
+  prove every step in trail {
+    if step.link.source == above.target and is_ruled_to_need_work(review, above) {
+      review.ask(link).has_step(above)
+    }
+  } by {
+    prove is_true_step(review.verdicts, review.ask(link), step.link, step.reason)
+    prove is_built_on(review.trace, review.verdicts, review.verdicts[step.link].question)
+    prove is_finding(review.trace, review.verdicts, above, step.link.source)
+    prove review.verdicts[above].carries(above)
+    prove review.verdicts[step.link].question.has_step(above)
+  }
+}
+
+// The harm would be a verdict that outlived the wording of an edit far above it. `path` is any run
+// of links by which a change came down to this one.
+pub proof fn a_verdict_covers_every_item_that_led_to_it(review: Review, link: Link, path: [Link]) {
+  require review.verdicts.has(link) and review.ask(link) returns _
+  require path.size > 0 and path[path.size - 1].target == link.source
+  require every i in 1..path.size { path[i - 1].target == path[i].source }
+  require every above in path { is_ruled_to_need_work(review, above) }
+  claim any step in review.verdicts[link].question.trail {
+    step.link == path[0] and step.source.now == wording_in(review.trace.now, path[0].source)
+  }
+
+  if path.size > 1 {
+    a_verdict_covers_every_item_that_led_to_it(review, link, path[1..])
+  }
+
+  a_card_shows_what_led_to_it(review, link, path[0])
+  a_verdict_covers_the_wording_seen(review, link)
+}
+
 // A link is in the queue or judged just when its source has changed. The one exception is a
 // safeguard's link to a test that was edited or newly linked.
 pub proof fn a_change_spreads_only_through_rework(review: Review, source: Id, target: Id) {
@@ -100,6 +152,8 @@ proof fn a_valid_test_vouches(review: Review, safeguard: Id, id: Id) {
   require is_valid_test(review.trace, review.verdicts, safeguard, id)
   claim vouches_for(review, safeguard, id)
 
+  the_rework_list_is_whole(review, id)
+  prove not is_for_rework(review, id)
   a_change_spreads_only_through_rework(review, safeguard, id)
   prove every source: Id {
     if are_linked(review, source, id) and is_changed(review, source) {

@@ -54,19 +54,73 @@ pub fn is_waiting(trace: Trace, verdicts: Verdicts, link: Link) -> Bool {
   not verdicts.has(link) and is_open(trace, verdicts, link)
 }
 
+pub spec fn is_finding(trace: Trace, verdicts: Verdicts, link: Link, id: Str) -> Bool {
+  link.target == id and trace.has_link(link) and has_ruling(verdicts, link, :needs_work)
+}
+
 // The verdicts that say that this item needs work.
 pub fn findings(trace: Trace, verdicts: Verdicts, id: Str) -> List<Verdict> {
+  claim every link, verdict in verdicts {
+    if is_finding(trace, verdicts, link, id) { result.has(verdict) }
+  }
+
+  claim every found in result {
+    any link, verdict in verdicts { is_finding(trace, verdicts, link, id) and verdict == found }
+  }
+
   trace.links_into(id)
     .filter_map(link => verdicts.get(link))
     .filter(verdict => verdict.ruling == :needs_work)
 }
 
-// Each link that carried a change to this item, with its reason. A link comes after those that
+pub fn Question.has_step(self, link: Link) -> Bool { @trail.any(step => step.link == link) }
+
+// The link is this verdict's own, or is on its trail.
+pub spec fn Verdict.carries(self, link: Link) -> Bool {
+  @question.link == link or @question.has_step(link)
+}
+
+pub spec fn Verdict.gives_reason(self, link: Link, reason: Text) -> Bool {
+  (@question.link == link and @reason == reason)
+    or any step in @question.trail { step.link == link and step.reason == reason }
+}
+
+// Each link that carried a change to these findings, with its reason. A link comes after those that
 // opened it, and only once, however many paths it's on.
-fn reasons_behind(trace: Trace, verdicts: Verdicts, id: Str) -> Map<Link, Text> {
+fn reasons_behind(found: [Verdict]) -> Map<Link, Text> {
+  claim every finding in found {
+    every link: Link {
+      if finding.carries(link) { result.has(link) }
+    }
+  }
+
+  claim every link, reason in result {
+    any finding in found { finding.gives_reason(link, reason) }
+  }
+
   var reasons = Map<Link, Text>()
-  for finding in findings(trace, verdicts, id) {
-    for step in finding.question.trail { reasons[step.link] = step.reason }
+  for at, finding in found {
+    invariant every done in found[..at] {
+      every link: Link {
+        if done.carries(link) { reasons.has(link) }
+      }
+    }
+
+    invariant every link, reason in reasons {
+      any each in found { each.gives_reason(link, reason) }
+    }
+
+    spec earlier = reasons
+    for place, step in finding.question.trail {
+      invariant every link, _ in earlier { reasons.has(link) }
+      invariant every done in finding.question.trail[..place] { reasons.has(done.link) }
+      invariant every link, reason in reasons {
+        any each in found { each.gives_reason(link, reason) }
+      }
+
+      reasons[step.link] = step.reason
+    }
+
     reasons[finding.question.link] = finding.reason
   }
 
@@ -76,13 +130,30 @@ fn reasons_behind(trace: Trace, verdicts: Verdicts, id: Str) -> Map<Link, Text> 
 pub fn ask(trace: Trace, verdicts: Verdicts, link: Link) -> Question {
   claim result.source == trace.wording(link.source) and result.target == trace.wording(link.target)
   claim every step in result.trail { step.source == trace.wording(step.link.source) }
+  claim result.link == link
+
+  // The trail is made of the verdicts that say that the source needs work, and of their trails.
+  claim every above, finding in verdicts {
+    every step: Link {
+      if is_finding(trace, verdicts, above, link.source) and finding.carries(step) {
+        result.has_step(step)
+      }
+    }
+  }
+
+  claim every step in result.trail {
+    any above, finding in verdicts {
+      is_finding(trace, verdicts, above, link.source)
+        and finding.gives_reason(step.link, step.reason)
+    }
+  }
 
   Question {
     link,
     state: trace.link_state(link),
     source: trace.wording(link.source),
     target: trace.wording(link.target),
-    trail: reasons_behind(trace, verdicts, link.source).map((earlier, reason) => Step {
+    trail: reasons_behind(findings(trace, verdicts, link.source)).map((earlier, reason) => Step {
       link: earlier,
       source: trace.wording(earlier.source),
       reason,

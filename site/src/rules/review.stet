@@ -5,6 +5,7 @@ import ./lapses { Lapse, is_among, settle }
 import ./outcome { Status, is_complete }
 import ./questions { Question, Ruling, Verdict, Verdicts, stands }
 import ./trace { Items, Link, Trace, keeps_kinds }
+import ./trails { every_step_is_true, standing_verdicts_are_well_built }
 
 pub data Signature { name: Text, at: Moment }
 
@@ -17,6 +18,8 @@ pub type Review {
   pub readonly signature: Signature? = none,
 }
   claim every link, verdict in @verdicts { stands(@trace, @verdicts, link, verdict) }
+  // Otherwise a circle of verdicts could hold one another up.
+  claim every link, verdict in @verdicts { not verdict.question.has_step(link) }
   claim every _, verdict in @verdicts { has_its_reason(verdict.ruling, verdict.reason) }
   claim if @signature is not none { is_complete(@trace, @verdicts) }
   // A safeguard that could be turned into something else would no longer need a test.
@@ -86,6 +89,8 @@ pub fn Review.judge(edit self, seen: Question, ruling: Ruling, reason: Str, at: 
 
   if not @is_waiting(seen.link) or seen != @ask(seen.link) { fail Refusal.out_of_date }
   if not has_its_reason(ruling, reason) { fail Refusal.no_reason }
+  proof standing_verdicts_are_well_built(@trace, @verdicts)
+  proof every_step_is_true(@trace, @verdicts, seen)
   @signature = none
   @verdicts[seen.link] = Verdict { question: seen, ruling, reason, at }
   @lapses.append(settle(@trace, edit @verdicts))

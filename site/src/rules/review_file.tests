@@ -1,6 +1,15 @@
 import ./fixtures { relink, review_of, rule }
 import ./review { Signature }
 
+const first_release: Str = embed "golden/first_release.review.json"
+
+// A verdict is read only if its card would be put the same way today. So a change to what's on a
+// card, or to its order, would leave the reviews that people have kept unreadable.
+test "a review that the first release saved still opens, with its verdicts and its signature" {
+  review = read_review(first_release) else panic("it was refused")
+  expect review.verdicts.size == 5 and review.lapses.size == 1 and review.signature?.name == "Ines"
+}
+
 test "a signed review reads back, but not once a verdict is cut from under its signature" {
   var review = review_of(["R1"])
   unsigned = write_review(review)

@@ -1,0 +1,108 @@
+// Lemmas about the trails of standing verdicts. None of this runs.
+import ./lapses { all_stand }
+import ./questions { Question, Verdicts, ask, has_ruling, is_finding }
+import ./trace { Id, Link, Trace }
+
+pub spec fn none_rests_on_itself(verdicts: Verdicts) -> Bool {
+  every link, verdict in verdicts { not verdict.question.has_step(link) }
+}
+
+// This gets smaller at each step up a trail, so a lemma can work down from the top.
+pub spec fn depth(verdicts: Verdicts, question: Question) -> Int {
+  verdicts.keys().count(link => question.has_step(link))
+}
+
+// The question's trail is made of the findings against its source, and of their trails.
+pub spec fn is_built_on(trace: Trace, verdicts: Verdicts, question: Question) -> Bool {
+  (every above, finding in verdicts {
+    every step: Link {
+      if is_finding(trace, verdicts, above, question.link.source) and finding.carries(step) {
+        question.has_step(step)
+      }
+    }
+  })
+    and every step in question.trail {
+      any above, finding in verdicts {
+        is_finding(trace, verdicts, above, question.link.source)
+          and finding.gives_reason(step.link, step.reason)
+      }
+    }
+}
+
+pub spec fn are_well_built(trace: Trace, verdicts: Verdicts) -> Bool {
+  every link, verdict in verdicts {
+    verdict.question.link == link
+      and trace.has_link(link)
+      and not verdict.question.has_step(link)
+      and is_built_on(trace, verdicts, verdict.question)
+  }
+}
+
+pub proof fn standing_verdicts_are_well_built(trace: Trace, verdicts: Verdicts) {
+  require all_stand(trace, verdicts) and none_rests_on_itself(verdicts)
+  claim are_well_built(trace, verdicts)
+}
+
+proof fn count_grows(links: [Link], less: Question, more: Question, extra: Link) {
+  require every link in links {
+    if less.has_step(link) { more.has_step(link) }
+  }
+
+  claim links.count(link => less.has_step(link)) <= links.count(link => more.has_step(link))
+  claim if links.has(extra) and more.has_step(extra) and not less.has_step(extra) {
+    links.count(link => less.has_step(link)) < links.count(link => more.has_step(link))
+  }
+
+  if links.size > 0 { count_grows(links[..links.size - 1], less, more, extra) }
+}
+
+pub proof fn a_finding_is_higher(
+  trace: Trace,
+  verdicts: Verdicts,
+  question: Question,
+  above: Link,
+) {
+  require are_well_built(trace, verdicts) and is_built_on(trace, verdicts, question)
+  require is_finding(trace, verdicts, above, question.link.source)
+  claim 0 <= depth(verdicts, verdicts[above].question) < depth(verdicts, question)
+
+  count_grows(verdicts.keys(), verdicts[above].question, question, above)
+}
+
+// The item is the question's source, or is above that on its card.
+pub spec fn comes_through(question: Question, id: Str) -> Bool {
+  question.link.source == id or any step in question.trail { step.link.source == id }
+}
+
+pub spec fn is_true_step(verdicts: Verdicts, question: Question, link: Link, reason: Text) -> Bool {
+  has_ruling(verdicts, link, :needs_work)
+    and verdicts[link].reason == reason
+    and comes_through(question, link.target)
+    and every higher: Link {
+      if verdicts[link].question.has_step(higher) { question.has_step(higher) }
+    }
+}
+
+// Each step is a standing verdict of Needs work that leads down to the question.
+pub proof fn every_step_is_true(trace: Trace, verdicts: Verdicts, question: Question) {
+  require are_well_built(trace, verdicts) and is_built_on(trace, verdicts, question)
+  claim every step in question.trail { is_true_step(verdicts, question, step.link, step.reason) }
+  decreases depth(verdicts, question)
+
+  prove every above, finding in verdicts {
+    if is_finding(trace, verdicts, above, question.link.source) {
+      is_true_step(verdicts, question, above, finding.reason)
+        and every step in finding.question.trail {
+          is_true_step(verdicts, question, step.link, step.reason)
+        }
+    }
+  } by {
+    a_finding_is_higher(trace, verdicts, question, above)
+    every_step_is_true(trace, verdicts, finding.question)
+    prove question.has_step(above)
+    prove every step in finding.question.trail { question.has_step(step.link) }
+    prove every id: Id {
+      if comes_through(finding.question, id) { comes_through(question, id) }
+    }
+  }
+}
