@@ -1,6 +1,7 @@
 // Takes away the verdicts that no longer stand, and records why.
 import json { Json }
-import ./questions { Verdict, Verdicts, stands }
+import ./grounds { has_same_findings, still_stands }
+import ./questions { Verdict, Verdicts, is_finding, stands }
 import ./trace { Id, Link, Trace }
 
 pub type Cause = reworded(Id) | relinked | reasons_changed | withdrawn
@@ -32,6 +33,19 @@ pub spec fn all_stand(trace: Trace, verdicts: Verdicts) -> Bool {
   every link, verdict in verdicts { stands(trace, verdicts, link, verdict) }
 }
 
+// It didn't stand, or else a finding against its source has gone.
+pub spec fn had_to_fall(trace: Trace, was: Verdicts, now: Verdicts, link: Link) -> Bool {
+  was.get(link) is some(verdict)
+    and stands(trace, was, link, verdict) returns _
+    and (not stands(trace, was, link, verdict) or any above, _ in was {
+      is_finding(trace, was, above, link.source) and not now.has(above)
+    })
+}
+
+pub spec fn none_falls_needlessly(trace: Trace, was: Verdicts, now: Verdicts) -> Bool {
+  every link, _ in was { now.has(link) or had_to_fall(trace, was, now, link) }
+}
+
 pub spec fn is_among(lapses: [Lapse], verdict: Verdict) -> Bool {
   any lapse in lapses { lapse.verdict == verdict }
 }
@@ -41,6 +55,7 @@ pub fn settle(trace: Trace, edit verdicts: Verdicts) -> List<Lapse> {
   claim all_stand(trace, verdicts)
   claim every link, verdict in verdicts { (old verdicts).get(link) == verdict }
   claim if all_stand(trace, old verdicts) { identical(verdicts, old verdicts) }
+  claim none_falls_needlessly(trace, old verdicts, verdicts)
 
   // Each verdict that goes is recorded, and nothing else is.
   claim every link, verdict in old verdicts { verdicts.has(link) or is_among(result, verdict) }
@@ -49,7 +64,12 @@ pub fn settle(trace: Trace, edit verdicts: Verdicts) -> List<Lapse> {
 
   var lapses = List<Lapse>()
   loop {
-    invariant every link, verdict in verdicts { (old verdicts).get(link) == verdict }
+    invariant every link, verdict in verdicts { identical((old verdicts).get(link), some(verdict)) }
+    invariant identical(verdicts, old verdicts) or every link, verdict in old verdicts {
+      stands(trace, old verdicts, link, verdict) returns _
+    }
+
+    invariant none_falls_needlessly(trace, old verdicts, verdicts)
     invariant every link, verdict in old verdicts {
       verdicts.has(link) or is_among(lapses, verdict)
     }
@@ -57,15 +77,36 @@ pub fn settle(trace: Trace, edit verdicts: Verdicts) -> List<Lapse> {
     invariant verdicts.size + lapses.size == (old verdicts).size
     invariant every lapse in lapses { lapse.cause != :withdrawn }
 
-    fallen = verdicts.filter((link, verdict) => not stands(trace, verdicts, link, verdict))
+    fallen = find_fallen(trace, verdicts)
     if fallen.is_empty() { return lapses }
-    proof count_same(
-      verdicts.entry_list(),
-      entry => fallen.has(entry.key),
-      entry => not stands(trace, verdicts, entry.key, entry.value),
-    )
+    prove every link, verdict in old verdicts {
+      stands(trace, old verdicts, link, verdict) returns _
+    }
+
+    prove every link, _ in fallen { had_to_fall(trace, old verdicts, verdicts, link) } by {
+      falls_for_a_reason(trace, old verdicts, verdicts, link)
+    }
+
     lapses.append(take_out(trace, edit verdicts, fallen))
   }
+}
+
+fn find_fallen(trace: Trace, verdicts: Verdicts) -> Verdicts {
+  claim every link, verdict in verdicts { stands(trace, verdicts, link, verdict) returns _ }
+  claim every link, verdict in verdicts {
+    result.has(link) != stands(trace, verdicts, link, verdict)
+  }
+
+  claim every link, verdict in result { identical(verdicts.get(link), some(verdict)) }
+  claim result.size == verdicts.entry_list().count(entry => result.has(entry.key))
+
+  fallen = verdicts.filter((link, verdict) => not stands(trace, verdicts, link, verdict))
+  proof count_same(
+    verdicts.entry_list(),
+    entry => fallen.has(entry.key),
+    entry => not stands(trace, verdicts, entry.key, entry.value),
+  )
+  fallen
 }
 
 fn take_out(trace: Trace, edit verdicts: Verdicts, fallen: Verdicts) -> List<Lapse> {
@@ -86,4 +127,15 @@ fn take_out(trace: Trace, edit verdicts: Verdicts, fallen: Verdicts) -> List<Lap
   prove identical(verdicts.entry_list(), was.filter(entry => not fallen.has(entry.key)))
   prove verdicts.size == was.count(entry => not fallen.has(entry.key))
   fallen.map((_, verdict) => Lapse { verdict, cause: cause_of_lapse(trace, verdict) })
+}
+
+proof fn falls_for_a_reason(trace: Trace, was: Verdicts, now: Verdicts, link: Link) {
+  require every other, verdict in now { identical(was.get(other), some(verdict)) }
+  require now.has(link) and not stands(trace, now, link, now[link])
+  require stands(trace, was, link, now[link]) returns _
+  claim had_to_fall(trace, was, now, link)
+
+  if stands(trace, was, link, now[link]) and has_same_findings(trace, was, now, link.source) {
+    still_stands(trace, was, trace, now, link, now[link])
+  }
 }

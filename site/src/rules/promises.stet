@@ -1,11 +1,13 @@
 // The brief's rules, proved of every review that can exist. They're stated on the stored items and
 // verdicts, so that they don't share a mistake with the functions that they check.
 import ./outcome { is_valid_test, untested_safeguards }
-import ./questions { is_finding }
 import ./review { Review }
 import ./summary { rework_ids }
 import ./trace { Id, Items, Link }
-import ./trails { every_step_is_true, is_built_on, is_true_step, standing_verdicts_are_well_built }
+import ./trails {
+  a_card_runs_downhill, every_step_is_true, runs_downhill, no_step_is_missing,
+  standing_verdicts_are_well_built,
+}
 
 spec fn wording_in(items: Items, id: Id) -> Text? {
   if items.has(id) { items[id].wording } else { none }
@@ -82,16 +84,8 @@ pub proof fn a_card_shows_what_led_to_it(review: Review, link: Link, above: Link
 
   standing_verdicts_are_well_built(review.trace, review.verdicts)
   every_step_is_true(review.trace, review.verdicts, review.ask(link))
-  prove every step in trail {
-    if step.link.source == above.target and is_ruled_to_need_work(review, above) {
-      review.ask(link).has_step(above)
-    }
-  } by {
-    prove is_true_step(review.verdicts, review.ask(link), step.link, step.reason)
-    prove is_built_on(review.trace, review.verdicts, review.verdicts[step.link].question)
-    prove is_finding(review.trace, review.verdicts, above, step.link.source)
-    prove review.verdicts[above].carries(above)
-    prove review.verdicts[step.link].question.has_step(above)
+  if is_ruled_to_need_work(review, above) and leads_down {
+    no_step_is_missing(review.trace, review.verdicts, review.ask(link), above)
   }
 }
 
@@ -112,6 +106,21 @@ pub proof fn a_verdict_covers_every_item_that_led_to_it(review: Review, link: Li
 
   a_card_shows_what_led_to_it(review, link, path[0])
   a_verdict_covers_the_wording_seen(review, link)
+}
+
+// So `Review.judge` keeps every verdict that it takes, as long as the links have no circle.
+pub proof fn only_a_circle_puts_an_item_above_itself(
+  review: Review,
+  link: Link,
+  places: Map<Id, Int>,
+) {
+  require review.is_waiting(link) and runs_downhill(review.trace, places)
+  claim not review.ask(link).comes_through(link.target)
+
+  standing_verdicts_are_well_built(review.trace, review.verdicts)
+  if review.ask(link).comes_through(link.target) {
+    a_card_runs_downhill(review.trace, review.verdicts, review.ask(link), places, link.target)
+  }
 }
 
 // A link is in the queue or judged just when its source has changed. The one exception is a

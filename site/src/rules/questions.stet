@@ -1,6 +1,6 @@
 // Which links a change has opened, and what the reviewer is shown for each one.
 import json { Json }
-import ./trace { Link, LinkState, Trace, Wording }
+import ./trace { Id, Link, LinkState, Trace, Wording }
 
 pub table Ruling | label: Str {
   unaffected     | "Unaffected"
@@ -74,6 +74,20 @@ pub fn findings(trace: Trace, verdicts: Verdicts, id: Str) -> List<Verdict> {
 }
 
 pub fn Question.has_step(self, link: Link) -> Bool { @trail.any(step => step.link == link) }
+
+// The item is the question's source, or is above that on its card.
+pub spec fn Question.comes_through(self, id: Id) -> Bool {
+  @link.source == id or any step in @trail { step.link.source == id }
+}
+
+pub spec fn Question.shows(self, id: Id) -> Bool { @link.target == id or @comes_through(id) }
+
+// No item on the card has been reworded, relinked or removed.
+pub spec fn Question.is_untouched(self, was: Trace, now: Trace) -> Bool {
+  identical(was.before, now.before) and every id: Id {
+    if @shows(id) { identical(was.now.get(id), now.now.get(id)) }
+  }
+}
 
 // The link is this verdict's own, or is on its trail.
 pub spec fn Verdict.carries(self, link: Link) -> Bool {

@@ -1,6 +1,7 @@
 // A review, and the only ways in which it can change.
 import json { Json }
 import unicode
+import ./grounds
 import ./lapses { Lapse, is_among, settle }
 import ./outcome { Status, is_complete }
 import ./questions { Question, Ruling, Verdict, Verdicts, stands }
@@ -66,13 +67,17 @@ pub fn Review.revise(edit self, take items: Items) {
   proved require keeps_kinds(@trace, items)
   claim @trace.now == old items and identical(@trace.before, old @trace.before)
   claim every link, verdict in @verdicts { (old @verdicts).get(link) == verdict }
-  claim if @trace.now != old @trace.now { @signature is none }
+  claim if @trace.now != old @trace.now { @signature is none } else { identical(self, old self) }
   claim @record_size() == old @record_size()
+  claim every link, verdict in old @verdicts {
+    if verdict.question.is_untouched(old @trace, @trace) { @verdicts.get(link) == verdict }
+  }
 
   if items == @trace.now { return }
   @signature = none
   @trace.now = items
   @lapses.append(settle(@trace, edit @verdicts))
+  proof grounds.an_edit_spares_other_cards(old @trace, @trace, old @verdicts, @verdicts)
 }
 
 // `seen` is the question that was on the reviewer's screen, which another tab may have overtaken.
@@ -87,21 +92,39 @@ pub fn Review.judge(edit self, seen: Question, ruling: Ruling, reason: Str, at: 
       or verdict == Verdict { question: seen, ruling, reason, at }
   }
 
+  // The verdict is kept, unless its target is above it on its own card, which takes a circle.
+  claim if succeeds and (ruling == :unaffected or not seen.comes_through(seen.link.target)) {
+    @verdicts.get(seen.link) == Verdict { question: seen, ruling, reason, at }
+  }
+
+  // So are the others, apart from those whose cards gain this one as a reason.
+  claim every link, verdict in old @verdicts {
+    if ruling == :unaffected or not verdict.question.comes_through(seen.link.target) {
+      @verdicts.get(link) == verdict
+    }
+  }
+
   if not @is_waiting(seen.link) or seen != @ask(seen.link) { fail Refusal.out_of_date }
   if not has_its_reason(ruling, reason) { fail Refusal.no_reason }
   proof standing_verdicts_are_well_built(@trace, @verdicts)
   proof every_step_is_true(@trace, @verdicts, seen)
   @signature = none
   @verdicts[seen.link] = Verdict { question: seen, ruling, reason, at }
+  spec changed = @verdicts
   @lapses.append(settle(@trace, edit @verdicts))
+  proof grounds.a_verdict_spares_other_cards(@trace, old @verdicts, changed, @verdicts, seen.link)
 }
 
 // Takes a verdict back, along with those that rested on it.
 pub fn Review.withdraw(edit self, link: Link) {
-  claim if (old @verdicts).has(link) { @signature is none }
+  claim if (old @verdicts).has(link) { @signature is none } else { identical(self, old self) }
   claim not @verdicts.has(link) and identical(@trace, old @trace)
   claim every other, verdict in @verdicts { (old @verdicts).get(other) == verdict }
   claim @record_size() == old @record_size()
+  claim every other, verdict in old @verdicts {
+    if other != link and not verdict.question.has_step(link) { @verdicts.get(other) == verdict }
+  }
+
   claim if (old @verdicts).get(link) is some(verdict) {
     @lapses.get((old @lapses).size) == Lapse { verdict, cause: :withdrawn }
   }
@@ -111,7 +134,9 @@ pub fn Review.withdraw(edit self, link: Link) {
   prove @verdicts.entry_list().count(entry => entry.key == link) == 1
   @verdicts.retain((other, _) => other != link)
   prove @verdicts.size == (old @verdicts).size - 1
+  spec changed = @verdicts
   @lapses.append(settle(@trace, edit @verdicts))
+  proof grounds.taking_back_spares_other_cards(@trace, old @verdicts, changed, @verdicts, link)
 }
 
 // Completes the review. Any later change takes the signature off again.

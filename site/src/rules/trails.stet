@@ -69,15 +69,10 @@ pub proof fn a_finding_is_higher(
   count_grows(verdicts.keys(), verdicts[above].question, question, above)
 }
 
-// The item is the question's source, or is above that on its card.
-pub spec fn comes_through(question: Question, id: Str) -> Bool {
-  question.link.source == id or any step in question.trail { step.link.source == id }
-}
-
 pub spec fn is_true_step(verdicts: Verdicts, question: Question, link: Link, reason: Text) -> Bool {
   has_ruling(verdicts, link, :needs_work)
     and verdicts[link].reason == reason
-    and comes_through(question, link.target)
+    and question.comes_through(link.target)
     and every higher: Link {
       if verdicts[link].question.has_step(higher) { question.has_step(higher) }
     }
@@ -102,7 +97,57 @@ pub proof fn every_step_is_true(trace: Trace, verdicts: Verdicts, question: Ques
     prove question.has_step(above)
     prove every step in finding.question.trail { question.has_step(step.link) }
     prove every id: Id {
-      if comes_through(finding.question, id) { comes_through(question, id) }
+      if finding.question.comes_through(id) { question.comes_through(id) }
     }
+  }
+}
+
+// Each verdict of Needs work against an item that the question comes through is on its trail.
+pub proof fn no_step_is_missing(trace: Trace, verdicts: Verdicts, question: Question, above: Link) {
+  require are_well_built(trace, verdicts) and is_built_on(trace, verdicts, question)
+  require has_ruling(verdicts, above, :needs_work) and question.comes_through(above.target)
+  claim question.has_step(above)
+
+  every_step_is_true(trace, verdicts, question)
+  prove verdicts[above].carries(above)
+  prove every step in question.trail {
+    if step.link.source == above.target { question.has_step(above) }
+  } by {
+    prove is_true_step(verdicts, question, step.link, step.reason)
+    prove is_built_on(trace, verdicts, verdicts[step.link].question)
+    prove is_finding(trace, verdicts, above, step.link.source)
+    prove verdicts[step.link].question.has_step(above)
+  }
+}
+
+// Every link runs from a lower number to a higher one, so none of them is in a circle.
+pub spec fn runs_downhill(trace: Trace, places: Map<Id, Int>) -> Bool {
+  every link: Link {
+    if trace.has_link(link) {
+      (places.get(link.source) else 0) < (places.get(link.target) else 0)
+    }
+  }
+}
+
+pub proof fn a_card_runs_downhill(
+  trace: Trace,
+  verdicts: Verdicts,
+  question: Question,
+  places: Map<Id, Int>,
+  id: Id,
+) {
+  require are_well_built(trace, verdicts) and is_built_on(trace, verdicts, question)
+  require runs_downhill(trace, places) and question.comes_through(id)
+  claim (places.get(id) else 0) <= (places.get(question.link.source) else 0)
+  decreases depth(verdicts, question)
+
+  prove every above, finding in verdicts {
+    if is_finding(trace, verdicts, above, question.link.source)
+        and finding.question.comes_through(id) {
+      (places.get(id) else 0) <= (places.get(question.link.source) else 0)
+    }
+  } by {
+    a_finding_is_higher(trace, verdicts, question, above)
+    a_card_runs_downhill(trace, verdicts, finding.question, places, id)
   }
 }

@@ -1,0 +1,189 @@
+// Lemmas that say what a verdict's standing depends on, and so what can't disturb it. None of this
+// runs.
+import ./lapses { all_stand, none_falls_needlessly }
+import ./trails {
+  a_finding_is_higher, are_well_built, depth, is_built_on, no_step_is_missing, none_rests_on_itself,
+  standing_verdicts_are_well_built,
+}
+import ./questions {
+  is_finding, Verdict, Verdicts, ask, findings, has_ruling, is_open, needs_work, stands,
+}
+import ./trace { Id, Link, Trace }
+
+pub spec fn has_same_findings(trace: Trace, was: Verdicts, now: Verdicts, id: Id) -> Bool {
+  every above: Link {
+    if above.target == id
+        and trace.has_link(above)
+        and (has_ruling(was, above, :needs_work) or has_ruling(now, above, :needs_work)) {
+      identical(was.get(above), now.get(above))
+    }
+  }
+}
+
+proof fn same_verdicts_are_found(links: [Link], was: Verdicts, now: Verdicts) {
+  require every above in links {
+    if has_ruling(was, above, :needs_work) or has_ruling(now, above, :needs_work) {
+      identical(was.get(above), now.get(above))
+    }
+  }
+
+  claim identical(
+    links.filter_map(link => was.get(link)).filter(verdict => verdict.ruling == :needs_work),
+    links.filter_map(link => now.get(link)).filter(verdict => verdict.ruling == :needs_work),
+  )
+
+  if links.size > 0 { same_verdicts_are_found(links[..links.size - 1], was, now) }
+}
+
+// Only the items on its card, and the findings against its source, bear on a verdict.
+pub proof fn still_stands(
+  was_trace: Trace,
+  was: Verdicts,
+  trace: Trace,
+  now: Verdicts,
+  link: Link,
+  verdict: Verdict,
+) {
+  require stands(was_trace, was, link, verdict)
+  require verdict.question.is_untouched(was_trace, trace)
+  require has_same_findings(was_trace, was, now, link.source)
+  claim stands(trace, now, link, verdict)
+
+  prove identical(was_trace.links_into(link.source), trace.links_into(link.source))
+
+  same_verdicts_are_found(trace.links_into(link.source), was, now)
+  prove identical(findings(was_trace, was, link.source), findings(trace, now, link.source))
+  prove needs_work(was_trace, was, link.source) == needs_work(trace, now, link.source)
+  prove is_open(trace, now, link)
+  prove ask(was_trace, was, link).trail.size == ask(trace, now, link).trail.size
+  prove every i in 0..verdict.question.trail.size {
+    ask(was_trace, was, link).trail[i] == ask(trace, now, link).trail[i]
+  }
+
+  prove ask(was_trace, was, link) == ask(trace, now, link)
+}
+
+// A change took a review from `was` to `changed`, and then `settled` is what was left standing.
+spec data Upset {
+  was_trace: Trace,
+  was: Verdicts,
+  trace: Trace,
+  changed: Verdicts,
+  settled: Verdicts,
+}
+
+spec fn Upset.is_settled(self) -> Bool {
+  all_stand(@was_trace, @was)
+    and none_rests_on_itself(@was)
+    and none_falls_needlessly(@trace, @changed, @settled)
+}
+
+spec fn Upset.spares(self, link: Link, verdict: Verdict) -> Bool {
+  stands(@was_trace, @was, link, verdict)
+    and identical(@changed.get(link), some(verdict))
+    and verdict.question.is_untouched(@was_trace, @trace)
+    and every id: Id {
+      if verdict.question.comes_through(id) { has_same_findings(@was_trace, @was, @changed, id) }
+    }
+}
+
+// A verdict that the change itself spares isn't brought down by what follows, since all that it
+// rests on is spared too.
+proof fn a_spared_verdict_lasts(upset: Upset, link: Link, verdict: Verdict) {
+  require upset.is_settled() and upset.spares(link, verdict)
+  claim upset.settled.has(link)
+  decreases depth(upset.was, verdict.question)
+
+  spec question = verdict.question
+  standing_verdicts_are_well_built(upset.was_trace, upset.was)
+  prove question.link == link and is_built_on(upset.was_trace, upset.was, question)
+  prove has_same_findings(upset.was_trace, upset.was, upset.changed, link.source)
+  still_stands(upset.was_trace, upset.was, upset.trace, upset.changed, link, verdict)
+  prove identical(upset.was_trace.now.get(link.source), upset.trace.now.get(link.source))
+  prove every above: Link {
+    if is_finding(upset.trace, upset.changed, above, link.source) { upset.settled.has(above) }
+  } by {
+    prove is_finding(upset.was_trace, upset.was, above, link.source)
+    spec finding = upset.was[above]
+    prove finding.carries(above)
+    prove question.has_step(above)
+    prove every step in finding.question.trail { question.has_step(step.link) }
+    prove every id: Id {
+      if finding.question.comes_through(id) { question.comes_through(id) }
+    }
+
+    prove every id: Id {
+      if finding.question.shows(id) { question.shows(id) }
+    }
+
+    prove finding.question.is_untouched(upset.was_trace, upset.trace)
+    a_finding_is_higher(upset.was_trace, upset.was, question, above)
+    prove upset.spares(above, finding)
+    a_spared_verdict_lasts(upset, above, finding)
+  }
+}
+
+pub proof fn an_edit_spares_other_cards(
+  was_trace: Trace,
+  trace: Trace,
+  was: Verdicts,
+  settled: Verdicts,
+) {
+  require all_stand(was_trace, was) and none_rests_on_itself(was)
+  require none_falls_needlessly(trace, was, settled)
+  claim every link, verdict in was {
+    if verdict.question.is_untouched(was_trace, trace) { settled.has(link) }
+  } by {
+    a_spared_verdict_lasts(Upset { was_trace, was, trace, changed: was, settled }, link, verdict)
+  }
+}
+
+pub proof fn a_verdict_spares_other_cards(
+  trace: Trace,
+  was: Verdicts,
+  changed: Verdicts,
+  settled: Verdicts,
+  link: Link,
+) {
+  require all_stand(trace, was) and none_rests_on_itself(was)
+  require not was.has(link) and changed.has(link) and stands(trace, was, link, changed[link])
+  require every other: Link {
+    other == link or identical(changed.get(other), was.get(other))
+  }
+
+  require none_falls_needlessly(trace, changed, settled)
+  claim every other, verdict in changed {
+    if changed[link].ruling == :unaffected or not verdict.question.comes_through(link.target) {
+      settled.has(other)
+    }
+  } by {
+    prove stands(trace, was, other, verdict)
+    a_spared_verdict_lasts(Upset { was_trace: trace, was, trace, changed, settled }, other, verdict)
+  }
+}
+
+pub proof fn taking_back_spares_other_cards(
+  trace: Trace,
+  was: Verdicts,
+  changed: Verdicts,
+  settled: Verdicts,
+  link: Link,
+) {
+  require all_stand(trace, was) and none_rests_on_itself(was)
+  require not changed.has(link)
+  require every other: Link {
+    other == link or identical(changed.get(other), was.get(other))
+  }
+
+  require none_falls_needlessly(trace, changed, settled)
+  claim every other, verdict in was {
+    if other != link and not verdict.question.has_step(link) { settled.has(other) }
+  } by {
+    standing_verdicts_are_well_built(trace, was)
+    if has_ruling(was, link, :needs_work) and verdict.question.comes_through(link.target) {
+      no_step_is_missing(trace, was, verdict.question, link)
+    }
+
+    a_spared_verdict_lasts(Upset { was_trace: trace, was, trace, changed, settled }, other, verdict)
+  }
+}
