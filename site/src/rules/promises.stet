@@ -1,6 +1,9 @@
 // The brief's rules, proved of every review that can exist. They're stated on the stored items and
 // verdicts, so that they don't share a mistake with the functions that they check.
-import ./outcome { is_valid_test, untested_safeguards }
+import ./outcome {
+  is_complete, is_untested_safeguard, is_valid_test, untested_safeguards, waiting_links,
+}
+import ./questions { needs_work }
 import ./review { Review }
 import ./summary { rework_ids }
 import ./trace { Id, Items, Link }
@@ -41,8 +44,21 @@ spec fn is_ruled_unaffected(review: Review, source: Id, target: Id) -> Bool {
   review.verdicts.get(Link { source, target }) is some(verdict) and verdict.ruling == :unaffected
 }
 
+spec fn is_ruled_to_need_work(review: Review, link: Link) -> Bool {
+  review.verdicts.get(link) is some(verdict) and verdict.ruling == :needs_work
+}
+
 spec fn is_kind(review: Review, id: Id, kind: trace.Kind) -> Bool {
   review.trace.now.has(id) and review.trace.now[id].kind == kind
+}
+
+// A link is asked about just when its source has changed. The one exception is a safeguard's link
+// to a test that was edited or newly linked.
+spec fn is_asked_about(review: Review, source: Id, target: Id) -> Bool {
+  is_new_evidence = is_kind(review, source, :safeguard)
+    and is_kind(review, target, :test)
+    and (is_edited(review, target) or not is_listed(review.trace.before, source, target))
+  are_linked(review, source, target) and (is_changed(review, source) or is_new_evidence)
 }
 
 pub proof fn cleared_only_when_every_change_is_judged(review: Review, source: Id, target: Id) {
@@ -54,11 +70,30 @@ pub proof fn cleared_only_when_every_change_is_judged(review: Review, source: Id
   prove review.trace.links_into(target).has(Link { source, target })
 }
 
+// A page that never cleared anything would keep that rule too.
+pub proof fn cleared_once_every_question_is_answered(review: Review, source: Id, target: Id) {
+  require is_asked_about(review, source, target)
+  require every other: Id {
+    if is_asked_about(review, other, target) { is_ruled_unaffected(review, other, target) }
+  }
+
+  claim review.status(target) == :cleared
+
+  a_change_spreads_only_through_rework(review, source, target)
+  prove review.trace.links_into(target).has(Link { source, target })
+  prove every link in review.trace.links_into(target) {
+    not review.is_waiting(link) and not is_ruled_to_need_work(review, link)
+  } by {
+    a_change_spreads_only_through_rework(review, link.source, target)
+  }
+}
+
 pub proof fn a_verdict_covers_the_wording_seen(review: Review, link: Link) {
   require review.verdicts.has(link)
-  require review.ask(link) returns _  // It only wouldn't if memory ran out.
 
   spec seen = review.verdicts[link].question
+  claim seen.link == link
+  claim seen.source.before == wording_in(review.trace.before, link.source)
   claim seen.source.now == wording_in(review.trace.now, link.source)
   claim seen.target.now == wording_in(review.trace.now, link.target)
   claim every step in seen.trail {
@@ -66,14 +101,10 @@ pub proof fn a_verdict_covers_the_wording_seen(review: Review, link: Link) {
   }
 }
 
-spec fn is_ruled_to_need_work(review: Review, link: Link) -> Bool {
-  review.verdicts.get(link) is some(verdict) and verdict.ruling == :needs_work
-}
-
 // A card shows each verdict of Needs work against its source, each one against their sources, and
 // so on up. It shows no others, and each has the reason that was given.
 pub proof fn a_card_shows_what_led_to_it(review: Review, link: Link, above: Link) {
-  require review.ask(link) returns _
+  require review.ask(link) returns _  // It only wouldn't if memory ran out.
 
   spec trail = review.ask(link).trail
   spec leads_down = above.target == link.source
@@ -92,7 +123,7 @@ pub proof fn a_card_shows_what_led_to_it(review: Review, link: Link, above: Link
 // The harm would be a verdict that outlived the wording of an edit far above it. `path` is any run
 // of links by which a change came down to this one.
 pub proof fn a_verdict_covers_every_item_that_led_to_it(review: Review, link: Link, path: [Link]) {
-  require review.verdicts.has(link) and review.ask(link) returns _
+  require review.verdicts.has(link)
   require path.size > 0 and path[path.size - 1].target == link.source
   require every i in 1..path.size { path[i - 1].target == path[i].source }
   require every above in path { is_ruled_to_need_work(review, above) }
@@ -123,15 +154,10 @@ pub proof fn only_a_circle_puts_an_item_above_itself(
   }
 }
 
-// A link is in the queue or judged just when its source has changed. The one exception is a
-// safeguard's link to a test that was edited or newly linked.
 pub proof fn a_change_spreads_only_through_rework(review: Review, source: Id, target: Id) {
   spec link = Link { source, target }
-  spec is_new_evidence = is_kind(review, source, :safeguard)
-    and is_kind(review, target, :test)
-    and (is_edited(review, target) or not is_listed(review.trace.before, source, target))
   claim (review.is_waiting(link) or review.verdicts.has(link))
-    == (are_linked(review, source, target) and (is_changed(review, source) or is_new_evidence))
+    == is_asked_about(review, source, target)
 }
 
 pub proof fn the_rework_list_is_whole(review: Review, id: Id) {
@@ -193,4 +219,46 @@ pub proof fn a_signed_review_has_no_loose_ends(review: Review, source: Id, targe
   require review.signature is not none
   require are_linked(review, source, target) and is_changed(review, source)
   claim review.verdicts.has(Link { source, target })
+}
+
+// And one that never let a review be signed would keep those. `Review.sign` takes any that's
+// complete.
+pub proof fn a_finished_review_can_be_signed(review: Review) {
+  require every link: Link {
+    if is_asked_about(review, link.source, link.target) { review.verdicts.has(link) }
+  }
+
+  require every safeguard: Id {
+    if is_kind(review, safeguard, :safeguard) {
+      any id, _ in review.trace.now { vouches_for(review, safeguard, id) }
+    }
+  }
+
+  claim is_complete(review.trace, review.verdicts)
+
+  prove every link: Link { not review.is_waiting(link) } by {
+    a_change_spreads_only_through_rework(review, link.source, link.target)
+  }
+
+  prove waiting_links(review.trace, review.verdicts).is_empty() by {
+    if waiting_links(review.trace, review.verdicts).first() is some(link) {
+      prove review.is_waiting(link)
+    }
+  }
+
+  prove every safeguard: Id {
+    not is_untested_safeguard(review.trace, review.verdicts, safeguard)
+  } by {
+    prove every id, _ in review.trace.now {
+      if vouches_for(review, safeguard, id) {
+        is_valid_test(review.trace, review.verdicts, safeguard, id)
+      }
+    } by {
+      prove not needs_work(review.trace, review.verdicts, id)
+    }
+  }
+
+  if untested_safeguards(review.trace, review.verdicts).first() is some(id) {
+    prove is_untested_safeguard(review.trace, review.verdicts, id)
+  }
 }
