@@ -3,7 +3,7 @@ import json { Json }
 import storage
 import extra/undo
 import widgets/toasts
-import ./rules/edits { Others, Row, propose, without }
+import ./rules/edits { Others, Row }
 import ./rules/questions { Question, Ruling }
 import ./rules/review { Refusal, Review, Signature }
 import ./rules/trace { Link }
@@ -64,11 +64,7 @@ pub fn withdraw(link: Link) { change(it => it.withdraw(link)) }
 // The rows are applied to the newest saved review, so another tab's work isn't lost. Returns false,
 // and changes nothing, if they have a problem.
 pub fn apply(rows: [Row], others: Others = :keep) -> Bool {
-  change(it => {
-    proposal = propose(it.trace, rows, others)
-    if proposal.problems.first() is some(problem) { fail problem }
-    it.revise(proposal.items)
-  }) catch problem {
+  change(it => it.apply(rows, others)) catch problem {
     toasts.show(problem.words(), kind: :error)
     return false
   }
@@ -76,7 +72,7 @@ pub fn apply(rows: [Row], others: Others = :keep) -> Bool {
   true
 }
 
-pub fn remove(id: Str) { change(it => it.revise(without(it.trace, id))) }
+pub fn remove(id: Str) { change(it => it.remove(id)) }
 
 pub fn sign(name: Str) {
   signature = Signature { name, at: Clock.now() }

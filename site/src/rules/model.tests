@@ -1,7 +1,7 @@
 // Takes a review and the plain model through the same generated sessions, and compares them after
 // every move.
 import random { Rng }
-import ./edits { Others, Row, propose, without }
+import ./edits { Others, Problem, Row }
 import ./fixtures { link, reword, rule, small_items }
 import ./order { queue }
 import ./outcome { is_complete, untested_safeguards }
@@ -21,13 +21,15 @@ fn Pair.new(items: Items) -> Pair {
 }
 
 fn Pair.apply(edit self, rows: [Row], others: Others = :keep) {
-  proposal = propose(@review.trace, rows, others)
-  expect proposal.problems.is_empty() == @model.apply(rows, others)
-  if proposal.problems.is_empty() { @review.revise(proposal.items) }
+  if @model.apply(rows, others) {
+    @review.apply(rows, others)
+  } else {
+    expect @review.apply(rows, others) fails Problem { .. }
+  }
 }
 
 fn Pair.remove(edit self, id: Str) {
-  @review.revise(without(@review.trace, id))
+  @review.remove(id)
   @model.remove(id)
 }
 

@@ -1,6 +1,7 @@
 // A review, and the only ways in which it can change.
 import json { Json }
 import unicode
+import ./edits { Others, Row, propose, without }
 import ./grounds
 import ./lapses { Lapse, is_among, settle }
 import ./outcome { Status, is_complete }
@@ -28,6 +29,7 @@ pub type Review {
     not @trace.before.has(id) or item.kind == @trace.before[id].kind
   }
   claim every method { keeps_the_record(old self, self) }
+  claim every method { identical(@trace.before, old @trace.before) }
 
 pub Review is Json
 
@@ -78,6 +80,23 @@ pub fn Review.revise(edit self, take items: Items) {
   @trace.now = items
   @lapses.append(settle(@trace, edit @verdicts))
   proof grounds.an_edit_spares_other_cards(old @trace, @trace, old @verdicts, @verdicts)
+}
+
+// Takes an edit or an import whole, or else fails with its first problem.
+pub fn Review.apply(edit self, rows: [Row], others: Others = :keep) {
+  spec proposed = propose(old @trace, rows, others)
+  claim succeeds == proposed.problems.is_empty()
+  claim if fails { identical(self, old self) } else { @trace.now == proposed.items }
+
+  proposal = propose(@trace, rows, others)
+  if proposal.problems.first() is some(problem) { fail problem }
+  @revise(proposal.items)
+}
+
+pub fn Review.remove(edit self, id: Str) {
+  claim @trace.now == without(old @trace, id)
+
+  @revise(without(@trace, id))
 }
 
 // `seen` is the question that was on the reviewer's screen, which another tab may have overtaken.
