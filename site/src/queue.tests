@@ -29,6 +29,25 @@ test "needs work opens the links that its button names, and they show its reason
   expect tab.texts(css(".carried")) == ["DES-1 needs work: Lower the limit"]
 }
 
+test "a card three links down draws all the wording that its verdict will cover" {
+  tab = open_example()
+  flag(tab, "Lower the limit")
+  tab.click("DES-1 → SG-1")
+  flag(tab, "Cut it sooner")
+  tab.click("SG-1 → TST-2")
+  expect on_card(tab) == ["REQ-1", "DES-1", "SG-1", "TST-2"]
+
+  // The struck-out 25 runs straight into the new 10.
+  expect tab.texts(css(".passage .wording")) == [
+    "The pump shall limit a single bolus dose to 2510 mL, or to 2 mL for a child.",
+    "The dose screen accepts a bolus of 0.1 to 25.0 mL, and asks the nurse to confirm it.",
+    "Against overdose, a second processor cuts the motor if a bolus passes 26 mL.",
+    "Force the motor to run on. It's cut before 26.5 mL has been delivered.",
+  ]
+  expect tab.texts(css(".carried"))
+    == ["DES-1 needs work: Lower the limit", "SG-1 needs work: Cut it sooner"]
+}
+
 test "needs work is refused without a reason" {
   tab = open_example()
   flag(tab, "  ")

@@ -21,3 +21,14 @@ test "the downloaded record has every verdict on a link, however each of them we
     "R1 | D1 | Unaffected | Stands | New screen",
   ]
 }
+
+test "a lapsed verdict is downloaded with its own time and wording, and not today's" {
+  var review = review_of(["R1"])
+  review.judge(review.ask(link("R1", "D1")), :needs_work, "Lower it", Moment.from_ms(86_400_000))
+  reword(edit review, "R1", "At most 5 mL")
+  reword(edit review, "D1", "New screen")
+  expect csv.rows(verdicts_csv(review), ',')[1] == [
+    "1970-01-02T00:00:00.000Z", "R1", "D1", "Needs work", "Lower it", "Lapsed because R1 changed",
+    "At most 25 mL", "R1, reworded", "Dose screen",
+  ]
+}

@@ -67,6 +67,15 @@ test "a link that's added and then dropped leaves nothing to judge, but its verd
   expect causes(review) == ["the link changed"] and review.lapses[0].verdict.ruling == :needs_work
 }
 
+test "a link that's asked a third time recalls its second verdict" {
+  var review = review_of(["R1"])
+  rule(edit review, "R1", "D1", :unaffected)
+  reword(edit review, "D1", "New screen")
+  rule(edit review, "R1", "D1", :needs_work)
+  reword(edit review, "R1", "At most 5 mL")
+  expect review.latest_lapse(link("R1", "D1"))?.verdict.ruling == :needs_work
+}
+
 test "a verdict is refused on wording that has since changed, a second time, or with no reason" {
   var review = review_of(["R1"])
   stale = review.ask(link("R1", "D1"))

@@ -1,4 +1,4 @@
-import ./fixtures { relink, review_of, rule }
+import ./fixtures { relink, review_of, rule, small_items }
 import ./review { Signature }
 
 const first_release: Str = embed "golden/first_release.review.json"
@@ -29,6 +29,14 @@ test "links that an import would refuse are refused in a file" {
     relink(edit review, "R1", follows)
     expect read_review(write_review(review)) is none
   }
+}
+
+test "so is a link to nothing among the items that the review began with" {
+  var items = small_items()
+  items["R1"].follows = ["R9"]
+  var review = Review("Broken", items)
+  review.revise(small_items())
+  expect read_review(write_review(review)) is none
 }
 
 test "a safeguard can't become a design in a file" {

@@ -16,6 +16,12 @@ pub fn rework_ids(review: Review) -> List<Id> {
 }
 
 pub fn reasons_for(review: Review, id: Str) -> List<Verdict> {
+  claim every link, verdict in review.verdicts {
+    result.has(verdict) == (link.target == id and verdict.ruling == :needs_work)
+  }
+
+  claim every verdict in result { review.verdicts.get(verdict.question.link) == verdict }
+
   findings(review.trace, review.verdicts, id)
 }
 
