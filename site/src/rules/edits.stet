@@ -152,11 +152,7 @@ pub fn propose(trace: Trace, rows: [Row], others: Others = :keep) -> Proposal {
   var next = Trace { before: trace.before, now: if others == :keep { trace.now } else { Map() } }
   var problems = List<Problem>(), seen = Set<Id>()
   for at, row in rows {
-    invariant identical(next.before, trace.before)
     invariant keeps_kinds(trace, next.now)
-    invariant every id, _ in next.now {
-      is_named(rows, id) or (others == :keep and trace.now.has(id))
-    }
 
     invariant every id, was in trace.now {
       if others == :keep and not is_named(rows, id) {

@@ -97,28 +97,21 @@ proof fn a_spared_verdict_lasts(upset: Upset, link: Link, verdict: Verdict) {
   spec question = verdict.question
   standing_verdicts_are_well_built(upset.was_trace, upset.was)
   prove question.link == link and is_built_on(upset.was_trace, upset.was, question)
-  prove has_same_findings(upset.was_trace, upset.was, upset.changed, link.source)
   still_stands(upset.was_trace, upset.was, upset.trace, upset.changed, link, verdict)
-  prove identical(upset.was_trace.now.get(link.source), upset.trace.now.get(link.source))
   prove every above: Link {
     if is_finding(upset.trace, upset.changed, above, link.source) { upset.settled.has(above) }
   } by {
     prove is_finding(upset.was_trace, upset.was, above, link.source)
     spec finding = upset.was[above]
-    prove finding.carries(above)
-    prove question.has_step(above)
     prove every step in finding.question.trail { question.has_step(step.link) }
     prove every id: Id {
       if finding.question.comes_through(id) { question.comes_through(id) }
     }
 
-    prove every id: Id {
-      if finding.question.shows(id) { question.shows(id) }
-    }
-
-    prove finding.question.is_untouched(upset.was_trace, upset.trace)
-    a_finding_is_higher(upset.was_trace, upset.was, question, above)
     prove upset.spares(above, finding)
+
+    // This is why the induction ends.
+    a_finding_is_higher(upset.was_trace, upset.was, question, above)
     a_spared_verdict_lasts(upset, above, finding)
   }
 }
@@ -157,7 +150,6 @@ pub proof fn a_verdict_spares_other_cards(
       settled.has(other)
     }
   } by {
-    prove stands(trace, was, other, verdict)
     a_spared_verdict_lasts(Upset { was_trace: trace, was, trace, changed, settled }, other, verdict)
   }
 }
@@ -179,7 +171,6 @@ pub proof fn taking_back_spares_other_cards(
   claim every other, verdict in was {
     if other != link and not verdict.question.has_step(link) { settled.has(other) }
   } by {
-    standing_verdicts_are_well_built(trace, was)
     if has_ruling(was, link, :needs_work) and verdict.question.comes_through(link.target) {
       no_step_is_missing(trace, was, verdict.question, link)
     }

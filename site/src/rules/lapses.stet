@@ -65,6 +65,8 @@ pub fn settle(trace: Trace, edit verdicts: Verdicts) -> List<Lapse> {
   var lapses = List<Lapse>()
   loop {
     invariant every link, verdict in verdicts { identical((old verdicts).get(link), some(verdict)) }
+
+    // A proof knows nothing of a call that might not return, and the first round made these.
     invariant identical(verdicts, old verdicts) or every link, verdict in old verdicts {
       stands(trace, old verdicts, link, verdict) returns _
     }
@@ -73,9 +75,6 @@ pub fn settle(trace: Trace, edit verdicts: Verdicts) -> List<Lapse> {
     invariant every link, verdict in old verdicts {
       verdicts.has(link) or is_among(lapses, verdict)
     }
-
-    invariant verdicts.size + lapses.size == (old verdicts).size
-    invariant every lapse in lapses { lapse.cause != :withdrawn }
 
     fallen = find_fallen(trace, verdicts)
     if fallen.is_empty() { return lapses }
@@ -100,16 +99,11 @@ fn find_fallen(trace: Trace, verdicts: Verdicts) -> Verdicts {
   claim every link, verdict in result { identical(verdicts.get(link), some(verdict)) }
   claim result.size == verdicts.entry_list().count(entry => result.has(entry.key))
 
-  fallen = verdicts.filter((link, verdict) => not stands(trace, verdicts, link, verdict))
-  proof count_same(
-    verdicts.entry_list(),
-    entry => fallen.has(entry.key),
-    entry => not stands(trace, verdicts, entry.key, entry.value),
-  )
-  fallen
+  verdicts.filter((link, verdict) => not stands(trace, verdicts, link, verdict))
 }
 
 fn take_out(trace: Trace, edit verdicts: Verdicts, fallen: Verdicts) -> List<Lapse> {
+  // That is, every fallen link has a verdict.
   proved require fallen.size == verdicts.entry_list().count(entry => fallen.has(entry.key))
   claim every link: Link {
     identical(verdicts.get(link), if fallen.has(link) { none } else { (old verdicts).get(link) })
@@ -119,13 +113,9 @@ fn take_out(trace: Trace, edit verdicts: Verdicts, fallen: Verdicts) -> List<Lap
   claim verdicts.size + result.size == (old verdicts).size
   claim every lapse in result { lapse.cause != :withdrawn }
 
-  prove verdicts.entry_list().count(entry => not fallen.has(entry.key)) + fallen.size
-    == verdicts.size
   spec was = verdicts.entry_list()
   verdicts.retain((link, _) => not fallen.has(link))
   proof filter_is(was, entry => not fallen.has(entry.key))
-  prove identical(verdicts.entry_list(), was.filter(entry => not fallen.has(entry.key)))
-  prove verdicts.size == was.count(entry => not fallen.has(entry.key))
   fallen.map((_, verdict) => Lapse { verdict, cause: cause_of_lapse(trace, verdict) })
 }
 

@@ -79,8 +79,6 @@ pub proof fn cleared_once_every_question_is_answered(review: Review, source: Id,
 
   claim review.status(target) == :cleared
 
-  a_change_spreads_only_through_rework(review, source, target)
-  prove review.trace.links_into(target).has(Link { source, target })
   prove every link in review.trace.links_into(target) {
     not review.is_waiting(link) and not is_ruled_to_need_work(review, link)
   } by {
@@ -113,7 +111,6 @@ pub proof fn a_card_shows_what_led_to_it(review: Review, link: Link, above: Link
     == (is_ruled_to_need_work(review, above) and leads_down)
   claim every step in trail { review.verdicts.get(step.link)?.reason == step.reason }
 
-  standing_verdicts_are_well_built(review.trace, review.verdicts)
   every_step_is_true(review.trace, review.verdicts, review.ask(link))
   if is_ruled_to_need_work(review, above) and leads_down {
     no_step_is_missing(review.trace, review.verdicts, review.ask(link), above)
@@ -136,7 +133,6 @@ pub proof fn a_verdict_covers_every_item_that_led_to_it(review: Review, link: Li
   }
 
   a_card_shows_what_led_to_it(review, link, path[0])
-  a_verdict_covers_the_wording_seen(review, link)
 }
 
 // So `Review.judge` keeps every verdict that it takes, as long as the links have no circle.
@@ -148,7 +144,6 @@ pub proof fn only_a_circle_puts_an_item_above_itself(
   require review.is_waiting(link) and runs_downhill(review.trace, places)
   claim not review.ask(link).comes_through(link.target)
 
-  standing_verdicts_are_well_built(review.trace, review.verdicts)
   if review.ask(link).comes_through(link.target) {
     a_card_runs_downhill(review.trace, review.verdicts, review.ask(link), places, link.target)
   }
@@ -236,9 +231,7 @@ pub proof fn a_finished_review_can_be_signed(review: Review) {
 
   claim is_complete(review.trace, review.verdicts)
 
-  prove every link: Link { not review.is_waiting(link) } by {
-    a_change_spreads_only_through_rework(review, link.source, link.target)
-  }
+  prove every link: Link { not review.is_waiting(link) }
 
   prove waiting_links(review.trace, review.verdicts).is_empty() by {
     if waiting_links(review.trace, review.verdicts).first() is some(link) {

@@ -120,10 +120,6 @@ fn reasons_behind(found: [Verdict]) -> Map<Link, Text> {
       }
     }
 
-    invariant every link, reason in reasons {
-      any each in found { each.gives_reason(link, reason) }
-    }
-
     spec earlier = reasons
     for place, step in finding.question.trail {
       invariant every link, _ in earlier { reasons.has(link) }

@@ -43,19 +43,6 @@ pub proof fn standing_verdicts_are_well_built(trace: Trace, verdicts: Verdicts) 
   claim are_well_built(trace, verdicts)
 }
 
-proof fn count_grows(links: [Link], less: Question, more: Question, extra: Link) {
-  require every link in links {
-    if less.has_step(link) { more.has_step(link) }
-  }
-
-  claim links.count(link => less.has_step(link)) <= links.count(link => more.has_step(link))
-  claim if links.has(extra) and more.has_step(extra) and not less.has_step(extra) {
-    links.count(link => less.has_step(link)) < links.count(link => more.has_step(link))
-  }
-
-  if links.size > 0 { count_grows(links[..links.size - 1], less, more, extra) }
-}
-
 pub proof fn a_finding_is_higher(
   trace: Trace,
   verdicts: Verdicts,
@@ -65,8 +52,6 @@ pub proof fn a_finding_is_higher(
   require are_well_built(trace, verdicts) and is_built_on(trace, verdicts, question)
   require is_finding(trace, verdicts, above, question.link.source)
   claim 0 <= depth(verdicts, verdicts[above].question) < depth(verdicts, question)
-
-  count_grows(verdicts.keys(), verdicts[above].question, question, above)
 }
 
 pub spec fn is_true_step(verdicts: Verdicts, question: Question, link: Link, reason: Text) -> Bool {
@@ -92,9 +77,9 @@ pub proof fn every_step_is_true(trace: Trace, verdicts: Verdicts, question: Ques
         }
     }
   } by {
+    // This is why the induction ends.
     a_finding_is_higher(trace, verdicts, question, above)
     every_step_is_true(trace, verdicts, finding.question)
-    prove question.has_step(above)
     prove every step in finding.question.trail { question.has_step(step.link) }
     prove every id: Id {
       if finding.question.comes_through(id) { question.comes_through(id) }
@@ -109,14 +94,10 @@ pub proof fn no_step_is_missing(trace: Trace, verdicts: Verdicts, question: Ques
   claim question.has_step(above)
 
   every_step_is_true(trace, verdicts, question)
-  prove verdicts[above].carries(above)
   prove every step in question.trail {
     if step.link.source == above.target { question.has_step(above) }
   } by {
-    prove is_true_step(verdicts, question, step.link, step.reason)
     prove is_built_on(trace, verdicts, verdicts[step.link].question)
-    prove is_finding(trace, verdicts, above, step.link.source)
-    prove verdicts[step.link].question.has_step(above)
   }
 }
 
@@ -147,6 +128,7 @@ pub proof fn a_card_runs_downhill(
       (places.get(id) else 0) <= (places.get(question.link.source) else 0)
     }
   } by {
+    // This is why the induction ends.
     a_finding_is_higher(trace, verdicts, question, above)
     a_card_runs_downhill(trace, verdicts, finding.question, places, id)
   }
