@@ -86,7 +86,11 @@ pub fn settle(trace: Trace, edit verdicts: Verdicts) -> List<Lapse> {
       falls_for_a_reason(trace, old verdicts, verdicts, link)
     }
 
+    spec standing = verdicts
     lapses.append(take_out(trace, edit verdicts, fallen))
+
+    // Without this the proof only just passes.
+    proof falls_stay_needed(trace, old verdicts, standing, verdicts)
   }
 }
 
@@ -128,4 +132,11 @@ proof fn falls_for_a_reason(trace: Trace, was: Verdicts, now: Verdicts, link: Li
   if stands(trace, was, link, now[link]) and has_same_findings(trace, was, now, link.source) {
     still_stands(trace, was, trace, now, link, now[link])
   }
+}
+
+proof fn falls_stay_needed(trace: Trace, was: Verdicts, now: Verdicts, later: Verdicts) {
+  require none_falls_needlessly(trace, was, now)
+  require every link, _ in later { now.has(link) }
+  require every link, _ in now { later.has(link) or had_to_fall(trace, was, now, link) }
+  claim none_falls_needlessly(trace, was, later)
 }

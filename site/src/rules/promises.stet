@@ -7,10 +7,7 @@ import ./questions { needs_work }
 import ./review { Review }
 import ./summary { rework_ids }
 import ./trace { Id, Items, Link }
-import ./trails {
-  a_card_runs_downhill, every_step_is_true, runs_downhill, no_step_is_missing,
-  standing_verdicts_are_well_built,
-}
+import ./trails { a_card_runs_downhill, every_step_is_true, no_step_is_missing, runs_downhill }
 
 spec fn wording_in(items: Items, id: Id) -> Text? {
   if items.has(id) { items[id].wording } else { none }
