@@ -29,32 +29,68 @@ it to a file. In a review of 2,000 items, a verdict took about 65 ms.
 
 ## The rules that it keeps
 
-These are proved of every review, mostly in `site/src/rules/promises.stet`. An item counts as
-*changed* if it was reworded, added or removed, or is ruled to need work.
+An item counts as *changed* if it was reworded, added or removed, compared with when the review
+began, or if it's ruled to need work. Its links are those that it has now, and those that it had
+when the review began, even if they've been dropped since.
+
+### Proved
+
+These hold of every review (`promises.stet`, in `site/src/rules`):
 
 - **An item is cleared only when every changed item that links to it has been judged,** and each
-  verdict was *Unaffected*. The links that count are those that the item has now, and those that it
-  had when the review began, even if they've been dropped since.
+  verdict was *Unaffected*. It is cleared once every link to it that's asked about is ruled so.
 - **A verdict covers the exact wording seen.** It stands only while both ends of its link, and each
-  item above them on its card, read as they did then. One that's given on an out-of-date card is
-  refused.
+  item above them on its card, read as they did then.
+- **A card has everything that led to it:** each verdict of *Needs work* against the item above,
+  each one against the items above those, and so on, with their reasons. It has no others.
 - **A safeguard with no valid test blocks sign-off,** even if no change came near it. A valid test
   is still linked, needs no work, and is ruled unaffected by each changed item that links to it. If
   the test was edited or newly linked, its link to the safeguard has to be ruled unaffected too.
 - **Only an edit or *Needs work* opens links.** A link is asked about just when the item above is
   changed, or when it runs from a safeguard to an edited or newly linked test.
-- **A signed review has a verdict on every link from a changed item.** Changing an item, or taking
-  a verdict back, takes the signature off.
-- **The rework list has just the items that are ruled to need work,** and no reason is empty.
-- The step that erases a review runs only after a yes in a confirmation dialog.
+- **A signed review has a verdict on every link from a changed item.** A review can be signed once
+  every link that's asked about has a verdict, and every safeguard has a valid test.
+- **The rework list has just the items that are ruled to need work,** each with all its reasons,
+  and no reason is empty.
 
-The proofs are about calls that return, and say nothing of what's drawn. These are only tested:
+These hold of every change to a review (`review.stet`, `edits.stet` and `record.stet`):
 
-- That a verdict lasts until something on its card changes, that an item does get cleared, and that
-  a finished review can be signed. Generated sessions are compared with a plain model for these.
-- Reading tables, the queue's order, the marked words, the map, the figures, the report and the
-  downloads.
+- **A verdict is refused just when** its link isn't waiting, its card is out of date, or it's *Needs
+  work* with no reason. Otherwise it's kept, provided that the links have no circle.
+- **A verdict lasts** until an item on its card is edited or removed, a new *Needs work* joins its
+  card, or it or a verdict on its card is taken back. A change to an item's list of links counts as
+  an edit here.
+- **The record loses nothing.** A verdict that lapses or is taken back goes into it once, word for
+  word, and is never changed after that. The report's list has every verdict, oldest first.
+- **An edit or an import does what its rows ask, or nothing if one has a problem.** Other items keep
+  their wording and links, and go only if it's marked as the whole set. Removing an item removes no
+  other. Links do go along with an item that was added during the review.
+- **No edit changes an item's kind,** or the items that the review began with.
+- **Changing an item, or taking a verdict back, takes the signature off.**
+
+On the page, the step that erases a review runs only after a yes in a confirmation dialog.
+
+The proofs are about calls that return, and say nothing of what's drawn or downloaded. Undo and
+opening a file put a whole review in place of another, so the rules about changes don't cover them.
+
+### Checked when it runs
+
+A review that's read from the browser or from a file is refused unless its verdicts fit their cards,
+its items have kept their kinds, and any signature is on a complete review. A file's links are
+checked too. The forecast in an edit's dialog checks that the edit keeps every kind.
+
+### Only tested
+
+- **Which rows have a problem,** apart from a change of kind. So it's only tested that circles are
+  kept out, and that a sound edit is accepted.
+- That a verdict outlasts a change to an item's other links, or to their order.
+- The order of the queue and of a card, and the cause that's given for a lapse.
+- Reading tables, the marked words, the map, the figures, the report and the downloads.
 - Undo, saving, two tabs at once, a phone's screen, printing, and a review of 2,000 items.
+
+`model.tests` compares a review with a plain model of these rules after every move. Its sessions
+begin with up to seven generated items, and reword, add, remove, restore, relink, import, judge,
+take back and sign.
 
 ## Where the brief is silent
 
@@ -65,7 +101,7 @@ The proofs are about calls that return, and say nothing of what's drawn. These a
 - **A verdict also lapses** if its link is dropped or restored, or if a *Needs work* verdict above it
   is added or taken away. It doesn't come back with its wording, except by Undo.
 - **A link or an item that was added during the review can be taken out again,** and leaves nothing
-  to judge. A verdict on it lapses, even *Needs work*, and only the record shows that it was there.
+  to judge. A verdict on it lapses, even *Needs work*, and only the record of that verdict remains.
 - **Removing a safeguard** lifts its need for a test. If the review began with it, the report lists
   the removal, and the items that followed it are asked about.
 - **The order of an item's links means nothing,** so an import that only reorders them lapses no
@@ -80,6 +116,7 @@ The proofs are about calls that return, and say nothing of what's drawn. These a
 | In `site/src` | |
 |-|-|
 | `rules/` | The rules, with no page in them. Begin at `trace`, `questions` and `review` |
+| `rules/trails`, `rules/grounds` | Lemmas that the claims rest on. None of it runs |
 | `desk`, `agenda`, `place`, `session` | The page's state |
 | `views/` | The screens, each with its styles |
 
