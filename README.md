@@ -82,7 +82,7 @@ checked too. The forecast in an edit's dialog checks that the edit keeps every k
 ### Only tested
 
 - **Which rows have a problem,** apart from a change of kind. So it's only tested that circles are
-  kept out, and that a sound edit is accepted.
+  kept out, and that a sound edit is accepted. So is taking a new item's kind from its prefix.
 - That a verdict outlasts a change to an item's other links, or to their order.
 - The order of the queue and of a card, and the cause that's given for a lapse.
 - Reading tables, the marked words, the map, the figures, the report and the downloads.

@@ -135,9 +135,13 @@ pub fn propose(trace: Trace, rows: [Row], others: Others = :keep) -> Proposal {
     }
   }
 
-  // Each row gets the wording and the links that it asks for.
+  // Each row gets the wording, the kind and the links that it asks for.
   claim every row in rows {
     if is_fit { items.has(row.id) and items[row.id].wording == row.wording }
+  }
+
+  claim every row in rows {
+    if is_fit and row.kind is some(kind) { items[row.id].kind == kind }
   }
 
   claim every row in rows {
@@ -220,7 +224,7 @@ spec fn asks_for_link(trace: Trace, row: Row, source: Id) -> Bool {
 }
 
 spec fn is_as_asked(trace: Trace, row: Row, item: Item) -> Bool {
-  item.wording == row.wording and every source: Id {
+  item.wording == row.wording and (row.kind is none or row.kind == item.kind) and every source: Id {
     item.follows.has(source) == asks_for_link(trace, row, source)
   }
 }

@@ -79,3 +79,18 @@ test "listing an item's links in another order lapses no verdict" {
   expect review.lapses.map(lapse => lapse.cause.words()) == []
   expect review.trace.now["D1"].follows == ["R1", "R2", "REQ-3"]
 }
+
+test "a new item that gives no kind takes it from its prefix" {
+  kinds = [
+    (Kind.requirement, "REQ SRS SYS URS"),
+    (:design, "DES SDS SDD"),
+    (:safeguard, "SG RC RCM"),
+    (:test, "TST TEST TC"),
+  ]
+  for (kind, prefixes) in kinds {
+    for prefix in prefixes.words() {
+      id = "{prefix}-9"
+      expect propose(small(), [Row { id, wording: "New" }]).items[id].kind == kind
+    }
+  }
+}

@@ -30,6 +30,16 @@ pub type Review {
   }
   claim every method { keeps_the_record(old self, self) }
   claim every method { identical(@trace.before, old @trace.before) }
+  claim every method {
+    if @trace.now != old @trace.now { @signature is none }
+  }
+  claim every method except [judge] { @record_size() == old @record_size() }
+  // Those two say for themselves which verdicts they leave standing.
+  claim every method except [judge, withdraw] {
+    every link, verdict in old @verdicts {
+      if verdict.question.is_untouched(old @trace, @trace) { @verdicts.get(link) == verdict }
+    }
+  }
 
 pub Review is Json
 
@@ -69,11 +79,7 @@ pub fn Review.revise(edit self, take items: Items) {
   proved require keeps_kinds(@trace, items)
   claim @trace.now == old items and identical(@trace.before, old @trace.before)
   claim every link, verdict in @verdicts { (old @verdicts).get(link) == verdict }
-  claim if @trace.now != old @trace.now { @signature is none } else { identical(self, old self) }
-  claim @record_size() == old @record_size()
-  claim every link, verdict in old @verdicts {
-    if verdict.question.is_untouched(old @trace, @trace) { @verdicts.get(link) == verdict }
-  }
+  claim if old items == old @trace.now { identical(self, old self) }
 
   if items == @trace.now { return }
   @signature = none
@@ -139,7 +145,6 @@ pub fn Review.withdraw(edit self, link: Link) {
   claim if (old @verdicts).has(link) { @signature is none } else { identical(self, old self) }
   claim not @verdicts.has(link) and identical(@trace, old @trace)
   claim every other, verdict in @verdicts { (old @verdicts).get(other) == verdict }
-  claim @record_size() == old @record_size()
   claim every other, verdict in old @verdicts {
     if other != link and not verdict.question.has_step(link) { @verdicts.get(other) == verdict }
   }
