@@ -38,6 +38,23 @@ test "wording that a comma would cut short is refused, with its line" {
   expect summary("R1,\"Open") == ["Line 1: This can't be read, as a quote isn't closed."]
 }
 
+test "a bar that's escaped in a Markdown table stays in the wording" {
+  expect summary("| ID | Wording |\n|-|-|\n| R1 | Low \\| high |\n| R2 | If \\|error\\| > 5 |")
+    == ["R1/?/Low | high/?", "R2/?/If |error| > 5/?"]
+}
+
+test "a row that spills into a column that isn't read is refused" {
+  expect summary("| ID | Wording |\n|-|-|\n| R1 | Alarm on low | high pressure |")
+    == ["Line 3: There are more cells than columns. Put quotes round wording that has a bar."]
+  expect summary("ID,Wording,Owner\nR1,At most 1,5 mL,")
+    == ["Line 2: There are more cells than columns. Put quotes round wording that has a comma."]
+}
+
+test "links under no heading aren't passed over in silence" {
+  expect read_sheet("ID\tWording\tFollows\t\nD1\tScreen\tR1\tR2").ignored_columns
+    == ["one with no heading"]
+}
+
 test "headings alone don't remove every item" {
   trace = Trace { before: small_items(), now: small_items() }
   expect read_sheet("ID,Wording").propose(trace, :remove).problems.size == 1
