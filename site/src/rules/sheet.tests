@@ -55,6 +55,56 @@ test "links under no heading aren't passed over in silence" {
     == ["one with no heading"]
 }
 
+table Style  | between: Str | edge: Str {
+  commas     | ","          | ""
+  semicolons | ";"          | ""
+  tabs       | "\t"         | ""
+  bars       | "|"          | ""
+  markdown   | "|"          | "|"
+}
+
+fn Style.line(self, cells: [Text]) -> Text { "{@edge}{cells.join(@between)}{@edge}\n" }
+
+fn Style.escape(self, cell: Str) -> Text {
+  if self == :markdown { cell.replace("|", "\\|") } else { "\"{cell}\"" }
+}
+
+table Extra | heading: Str | cell: Str {
+  kind      | "Kind"       | "Design"
+  follows   | "Follows"    | "R1"
+  owner     | "Owner"      | "Al"
+  unnamed   | ""           | "Al"
+}
+
+type PartCount = Int where 1 <= it <= 3
+
+test "in any table, wording is read whole, and is refused only for a separator that isn't escaped" (
+  style: Style,
+  extras: [(Extra, Bool); 3],
+  wording_at: u8,
+  parts: PartCount,
+  is_escaped: Bool,
+) {
+  wording = List.filled(parts, Text("low")).join(style.between)
+  var headings: List<Text> = ["ID"], cells: List<Text> = ["D1"]
+  for (extra, is_filled) in extras {
+    if headings.has(extra.heading) { continue }
+    headings.push(extra.heading)
+    cells.push(if is_filled { extra.cell } else { "" })
+  }
+
+  place = 1 + Int(wording_at) % headings.size
+  headings.insert(place, "Wording")
+  cells.insert(place, if is_escaped { style.escape(wording) } else { wording })
+  sheet = read_sheet(style.line(headings) + style.line(cells))
+  proposal = sheet.propose(Trace { before: small_items(), now: small_items() })
+  expect proposal.problems.is_empty() == (is_escaped or parts == 1)
+  if proposal.problems.is_empty() {
+    expect proposal.items["D1"].wording == wording
+    if cells.has("Al") { expect not sheet.ignored_columns.is_empty() }
+  }
+}
+
 test "headings alone don't remove every item" {
   trace = Trace { before: small_items(), now: small_items() }
   expect read_sheet("ID,Wording").propose(trace, :remove).problems.size == 1
