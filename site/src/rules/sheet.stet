@@ -3,7 +3,7 @@ import csv
 import ./edits { Others, Problem, Proposal, Row, id_separators, propose, tidy_id, tidy_wording }
 import ./trace { Id, Items, Kind, Trace }
 
-type Column = id | kind | wording | follows | other
+type Column = id | kind | wording | follows | other | unnamed
 
 table column_named(heading: Str) -> Column {
   "id" or "key" or "item" or "item id" => :id
@@ -11,6 +11,7 @@ table column_named(heading: Str) -> Column {
   "wording" or "new wording" or "text" or "description" => :wording
   "follows" or "links" or "parent" or "parents" or "upstream" => :follows
   "traces to" or "depends on" or "implements" or "verifies" => :follows
+  ""                                   => :unnamed
   else                                 => :other
 }
 
@@ -44,6 +45,19 @@ fn separator_of(text: Str) -> csv.Separator {
   ','
 }
 
+table separator_name(separator: csv.Separator) -> Str {
+  '\t' => "tab"
+  '|'  => "bar"
+  ';'  => "semicolon"
+  else => "comma"
+}
+
+// Markdown writes a bar in a cell as \|, which a CSV reader would split at. So it's read as \1, and
+// every other backslash as \0.
+fn hide_bars(text: Str) -> Text { text.replace(`\`, `\0`).replace(`\0|`, `\1`) }
+
+fn show_bars(cell: Str) -> Text { cell.replace(`\1`, "|").replace(`\0`, `\`) }
+
 // This is true of a blank row, and of the rule under a Markdown table's headings.
 fn is_filler(cells: [Text]) -> Bool {
   cells.all(cell => cell.bytes.all(byte => byte is '-' | ':' | ' '))
@@ -62,14 +76,18 @@ fn read_ids(cell: Str) -> List<Id> {
   ids.keys()
 }
 
-fn read_row(columns: [Column], cells: [Text], line: Int) -> Row fails Problem {
-  if cells.size > columns.size and not is_filler(cells[columns.size..]) {
-    fail Problem {
-      line,
-      message: "There are more cells than columns. Put quotes round wording that has a comma.",
-    }
+// The columns that aren't read, but have something in this row.
+fn passed_over(columns: [Column], cells: [Text]) -> Set<Column> {
+  var found = Set<Column>()
+  for index, cell in cells {
+    column = columns.get(index) else :unnamed
+    if column is (:other | :unnamed) and not is_filler([cell]) { found.add(column) }
   }
 
+  found
+}
+
+fn read_row(columns: [Column], cells: [Text], line: Int) -> Row fails Problem {
   var row = Row { id: "", wording: "", line }
   for index, column in columns {
     cell = tidy_wording(csv.unescape_formula(cells.get(index) else ""))
@@ -93,7 +111,8 @@ fn read_headings(cells: [Text]) -> List<Column>? {
   var columns = List<Column>()
   for cell in cells {
     column = column_named(cell.trim().lower_ascii())
-    columns.push(if column != :follows and columns.has(column) { :other } else { column })
+    is_repeat = column is not (:follows | :unnamed) and columns.has(column)
+    columns.push(if is_repeat { :other } else { column })
   }
 
   if columns.has(:id) and columns.has(:wording) { columns } else { none }
@@ -105,10 +124,11 @@ fn usual_columns(count: Int) -> List<Column> {
 
 pub fn read_sheet(text: Str) -> Sheet {
   separator = separator_of(text)
-  repaired =
-    csv.repair(text, separator, csv.Leniency { quotes: :allow_stray, trim_around_quotes: true })
+  has_bars = separator == '|'
+  leniency = csv.Leniency { quotes: :allow_stray, trim_around_quotes: true }
+  repaired = csv.repair(if has_bars { hide_bars(text) } else { text }, separator, leniency)
   var reader = csv.reader(repaired, separator)
-  var sheet = Sheet {}, columns = List<Column>()
+  var sheet = Sheet {}, columns = List<Column>(), has_unnamed_text = false
   loop {
     has_row = reader.next() catch error {
       sheet.problems.push(Problem {
@@ -120,24 +140,38 @@ pub fn read_sheet(text: Str) -> Sheet {
     }
 
     if not has_row { break }
-    if is_filler(reader.row) { continue }
-    if columns.is_empty() and read_headings(reader.row) is some(named) {
+    cells: List<Text> = reader.row.map(cell => if has_bars { show_bars(cell) } else { cell })
+    if is_filler(cells) { continue }
+    if columns.is_empty() and read_headings(cells) is some(named) {
       columns = named
-      for index, heading in reader.row {
-        if named[index] == :other and not heading.is_blank() {
-          sheet.ignored_columns.push(heading.trim())
-        }
+      for index, heading in cells {
+        if named[index] == :other { sheet.ignored_columns.push(heading.trim()) }
       }
 
       continue
     }
 
-    if columns.is_empty() { columns = usual_columns(reader.row.size) }
-    _ = sheet.rows.push(read_row(columns, reader.row, reader.line)) catch problem {
+    if columns.is_empty() { columns = usual_columns(cells.size) }
+    unread = passed_over(columns, cells)
+
+    // A separator in the wording makes the row too long, and pushes the rest into the next column.
+    if cells.size > columns.size and not unread.is_empty() {
+      advice = "Put quotes round wording that has a {separator_name(separator)}."
+      sheet.problems.push(Problem {
+        line: reader.line,
+        message: "There are more cells than columns. {advice}",
+      })
+
+      continue
+    }
+
+    if unread.has(:unnamed) { has_unnamed_text = true }
+    _ = sheet.rows.push(read_row(columns, cells, reader.line)) catch problem {
       sheet.problems.push(problem)
     }
   }
 
+  if has_unnamed_text { sheet.ignored_columns.push("one with no heading") }
   sheet
 }
 

@@ -43,6 +43,11 @@ test "a bar that's escaped in a Markdown table stays in the wording" {
     == ["R1/?/Low | high/?", "R2/?/If |error| > 5/?"]
 }
 
+test "any other backslash is kept" {
+  expect summary(`R1 | Log to C:\1\0\\ \| D:\`) == [`R1/?/Log to C:\1\0\\ | D:\/?`]
+  expect summary(`R1,Match a\|b`) == [`R1/?/Match a\|b/?`]
+}
+
 test "a row that spills into a column that isn't read is refused" {
   expect summary("| ID | Wording |\n|-|-|\n| R1 | Alarm on low | high pressure |")
     == ["Line 3: There are more cells than columns. Put quotes round wording that has a bar."]
