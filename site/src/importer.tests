@@ -34,6 +34,12 @@ test "importing the same wording twice changes nothing" {
     and tab.is_disabled("Import")
 }
 
+test "rows with a kind, no headings and no links keep the links that they have" {
+  tab = open_example()
+  paste_wording(tab, "SG-1 | Safeguard | The motor is cut at 11 mL.")
+  expect tab.texts(css(".preview .change")) == ["SG-1 reworded"]
+}
+
 test "one bad row stops the whole import" {
   tab = open_example()
   paste_wording(tab, "ID,Kind,Wording\nREQ-4,,Six hours.\nSG-1,Design,Not a safeguard now.")
