@@ -110,6 +110,33 @@ test "in any table, wording is read whole, and is refused only for a separator t
   }
 }
 
+type Width = Int where 2 <= it <= 4
+
+fn narrowed(width: Width, cells: [Text]) -> List<Text> {
+  if width == 2 { [cells[0], cells[2]] } else { copy cells[..width] }
+}
+
+test "a table changes links only if it has a column for them" (
+  style: Style,
+  width: Width,
+  has_headings: Bool,
+) {
+  var text = ""
+  if has_headings or style == :markdown {
+    text.add(style.line(narrowed(width, ["ID", "Kind", "Wording", "Follows"])))
+  }
+
+  for id, item in small_items() {
+    text.add(style.line(narrowed(width, [id, item.kind.name, "New", ""])))
+  }
+
+  proposal = read_sheet(text).propose(Trace { before: small_items(), now: small_items() })
+  expect proposal.problems.is_empty()
+  for id, item in small_items() {
+    expect proposal.items[id].follows == if width == 4 { [] } else { item.follows }
+  }
+}
+
 test "headings alone don't remove every item" {
   trace = Trace { before: small_items(), now: small_items() }
   expect read_sheet("ID,Wording").propose(trace, :remove).problems.size == 1
