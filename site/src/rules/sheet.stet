@@ -118,47 +118,53 @@ fn read_headings(cells: [Text]) -> List<Column>? {
   if columns.has(:id) and columns.has(:wording) { columns } else { none }
 }
 
-fn usual_columns(count: Int) -> List<Column> {
-  if count <= 2 { [:id, :wording] } else { [:id, :kind, :wording, :follows] }
+data Line { number: Int, cells: List<Text> }
+
+// The columns of a table that has no headings. An empty Follows column would drop every link, so
+// there's only one if some row has a cell for it.
+fn usual_columns(lines: [Line]) -> List<Column> {
+  if lines[0].cells.size <= 2 { return [:id, :wording] }
+  if lines.all(line => line.cells.size <= 3) { return [:id, :kind, :wording] }
+  [:id, :kind, :wording, :follows]
+}
+
+// Leaves out the lines that are only filler.
+fn read_lines(text: Str, separator: csv.Separator) -> List<Line> {
+  has_bars = separator == '|'
+  leniency = csv.Leniency { quotes: :allow_stray, trim_around_quotes: true }
+  repaired = csv.repair(if has_bars { hide_bars(text) } else { text }, separator, leniency)
+  var reader = csv.reader(repaired, separator), lines = List<Line>()
+  while reader.next() {
+    cells: List<Text> = reader.row.map(cell => if has_bars { show_bars(cell) } else { cell })
+    if not is_filler(cells) { lines.push(Line { number: reader.line, cells }) }
+  }
+
+  lines
 }
 
 pub fn read_sheet(text: Str) -> Sheet {
   separator = separator_of(text)
-  has_bars = separator == '|'
-  leniency = csv.Leniency { quotes: :allow_stray, trim_around_quotes: true }
-  repaired = csv.repair(if has_bars { hide_bars(text) } else { text }, separator, leniency)
-  var reader = csv.reader(repaired, separator)
-  var sheet = Sheet {}, columns = List<Column>(), has_unnamed_text = false
-  loop {
-    has_row = reader.next() catch error {
-      sheet.problems.push(Problem {
-        line: error.line,
-        message: "This can't be read, as {error.kind.message()}.",
-      })
+  lines = read_lines(text, separator) catch error {
+    message = "This can't be read, as {error.kind.message()}."
+    return Sheet { problems: [Problem { line: error.line, message }] }
+  }
 
-      break
-    }
+  first = lines.first() else return Sheet {}
+  headings = read_headings(first.cells)
+  columns = headings else usual_columns(lines)
+  var sheet = Sheet {}, has_unnamed_text = false
+  for index, column in columns {
+    if column == :other { sheet.ignored_columns.push(first.cells[index].trim()) }
+  }
 
-    if not has_row { break }
-    cells: List<Text> = reader.row.map(cell => if has_bars { show_bars(cell) } else { cell })
-    if is_filler(cells) { continue }
-    if columns.is_empty() and read_headings(cells) is some(named) {
-      columns = named
-      for index, heading in cells {
-        if named[index] == :other { sheet.ignored_columns.push(heading.trim()) }
-      }
-
-      continue
-    }
-
-    if columns.is_empty() { columns = usual_columns(cells.size) }
-    unread = passed_over(columns, cells)
+  for line in lines[if headings is none { 0 } else { 1 }..] {
+    unread = passed_over(columns, line.cells)
 
     // A separator in the wording makes the row too long, and pushes the rest into the next column.
-    if cells.size > columns.size and not unread.is_empty() {
+    if line.cells.size > columns.size and not unread.is_empty() {
       advice = "Put quotes round wording that has a {separator_name(separator)}."
       sheet.problems.push(Problem {
-        line: reader.line,
+        line: line.number,
         message: "There are more cells than columns. {advice}",
       })
 
@@ -166,7 +172,7 @@ pub fn read_sheet(text: Str) -> Sheet {
     }
 
     if unread.has(:unnamed) { has_unnamed_text = true }
-    _ = sheet.rows.push(read_row(columns, cells, reader.line)) catch problem {
+    _ = sheet.rows.push(read_row(columns, line.cells, line.number)) catch problem {
       sheet.problems.push(problem)
     }
   }
