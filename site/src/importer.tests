@@ -40,6 +40,14 @@ test "rows with a kind, no headings and no links keep the links that they have" 
   expect tab.texts(css(".preview .change")) == ["SG-1 reworded"]
 }
 
+test "an ID with a word processor's hyphen isn't added beside the item that it means" {
+  tab = open_example()
+  paste_wording(tab, "REQ\u{2011}4,Six hours.")
+  expect tab.texts(css(".problems li"))
+    == ["Line 1: REQ\u{2011}4 looks like REQ-4, but has other characters in it. Type it again."]
+  expect tab.is_disabled("Import")
+}
+
 test "one bad row stops the whole import" {
   tab = open_example()
   paste_wording(tab, "ID,Kind,Wording\nREQ-4,,Six hours.\nSG-1,Design,Not a safeguard now.")
