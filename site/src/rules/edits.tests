@@ -94,3 +94,39 @@ test "a new item that gives no kind takes it from its prefix" {
     }
   }
 }
+
+// What a word processor, a web page or another keyboard makes of a part of an ID.
+table Disguise        | plain: Str | other: Str {
+  hyphen              | "-"        | "\u{2010}"
+  non_breaking_hyphen | "-"        | "\u{2011}"
+  en_dash             | "-"        | "\u{2013}"
+  minus_sign          | "-"        | "\u{2212}"
+  soft_hyphen         | "Q"        | "Q\u{ad}"
+  zero_width_space    | "1"        | "\u{200b}1"
+  direction_mark      | "R"        | "\u{200e}R"
+  full_width          | "1"        | "\u{ff11}"
+  small_letter        | "Ä"        | "ä"
+  separate_accent     | "Ä"        | "A\u{308}"
+}
+
+fn requirement(id: Str) -> Row {
+  Row { id: tidy_id(id), wording: "Words", kind: :requirement }
+}
+
+test "no ID is added beside one that looks the same" (
+  first: Disguise,
+  more: List<Disguise>,
+  is_new_review: Bool,
+  others: Others,
+) {
+  plain = "REQ-Ä1"
+  var disguised: Text = plain.replace(first.plain, first.other)
+  for each in more { disguised = disguised.replace(each.plain, each.other) }
+  items = if is_new_review { Items() } else { propose(Trace {}, [requirement(plain)]).items }
+  trace = Trace { before: items, now: items }
+  rows: List<Row> = if is_new_review { [requirement(plain)] } else { [] }
+  expect propose(trace, rows + [requirement(disguised)], others).problems.size == 1
+  for id in ["REQ-A1", "REQ-Ä-1", "REQÄ1", "REQ-Ä01"] {
+    expect propose(trace, rows + [requirement(id)], others).problems.is_empty()
+  }
+}
