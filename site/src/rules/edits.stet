@@ -98,6 +98,37 @@ fn link_problems(trace: Trace, row: Row) -> List<Problem> {
   })
 }
 
+// Two IDs have the same look if they differ only in their dashes, in characters that aren't drawn,
+// or in how a letter is encoded.
+fn look_of(id: Str) -> Text {
+  var look = ""
+  for letter in unicode.nfkc(id).chars {
+    is_dash = letter == '\u{2212}' or unicode.category(letter) == :dash_punctuation
+    if not unicode.is_default_ignorable(letter) {
+      look.push_char(if is_dash { '-' } else { letter })
+    }
+  }
+
+  unicode.name_key(look)
+}
+
+// New wording under such an ID would be added beside the item that it means, and reach nothing.
+fn lookalike_problems(trace: Trace, rows: [Row]) -> List<Problem> {
+  added = rows.filter(row => trace.item(row.id) is none)
+  if added.is_empty() { return [] }
+  var ids_by_look = Map.of(trace.ids(), id => (look_of(id), id)), problems = List<Problem>()
+  for row in added {
+    first = ids_by_look.get_or_insert(look_of(row.id), row.id)
+    if first == row.id { continue }
+    problems.push(Problem {
+      line: row.line,
+      message: "{row.id} looks like {first}, but has other characters in it. Type it again.",
+    })
+  }
+
+  problems
+}
+
 // An item that was added during the review leaves no trace when it goes, so nor do links to it.
 fn forget_vanished(before: Items, edit items: Items) {
   claim every id: Id { items.has(id) == (old items).has(id) }
@@ -181,6 +212,8 @@ pub fn propose(trace: Trace, rows: [Row], others: Others = :keep) -> Proposal {
 
     seen.add(row.id)
   }
+
+  if problems.is_empty() { problems = lookalike_problems(trace, rows) }
 
   // A row that was refused would make every link to it look broken too.
   if problems.is_empty() { problems = rows.flat_map(row => link_problems(next, row)) }

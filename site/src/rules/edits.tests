@@ -130,3 +130,10 @@ test "no ID is added beside one that looks the same" (
     expect propose(trace, rows + [requirement(id)], others).problems.is_empty()
   }
 }
+
+test "items that look alike in a review that was saved earlier can still be edited" {
+  var items = small_items()
+  items["R\u{200b}1"] = items["R1"]
+  rows = ["R1", "R\u{200b}1", "R3"].map(id => requirement(id))
+  expect propose(Trace { before: items, now: items }, rows).problems.is_empty()
+}
