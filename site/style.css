@@ -42,8 +42,8 @@ h1, h2, h3, p { margin: 0; }
 }
 
 /* The comparison is made for long documents. Here it has to read as one sentence among others, and
-   a struck-out number has to stay legible. */
-.wording .prose-toolbar, .wording .prose-note { display: none; }
+   a struck-out number has to stay legible. A moved line keeps its note, which is its only mark. */
+.wording .prose-toolbar, .wording .prose-row:not([data-change^="moved"]) .prose-note { display: none; }
 .wording .prose-row { margin: 0; padding: 0; background: none; }
 .wording del { color: var(--destructive); background: var(--destructive-soft); text-decoration-thickness: 1px; }
 .wording ins { background: color-mix(in oklab, var(--success-mark) 22%, transparent); text-decoration-thickness: 1px; }
