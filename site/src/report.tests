@@ -62,6 +62,25 @@ test "a signature outlasts a reload" {
   expect tab.is_visible("No item is ruled to need work.")
 }
 
+test "a signature isn't put on a change that another tab made as she signed" {
+  tab = open_example()
+  for _ in 0..4 { tab.click("Unaffected") }
+  shown = tab.stored(:unsent, "review") else panic("the review is kept")
+  reword(tab, "TST-6", "Give no doses.")
+  changed = tab.stored(:unsent, "review") else panic("the review is kept")
+
+  tab.store(:unsent, "review", shown)
+  go_to(tab, "Report")
+  tab.type("Your name", "Ines")
+  tab.store(:unsent, "review", changed, is_heard: false)
+  tab.click("Sign off")
+  expect tab.count(css("#signature")) == 0
+  expect tab.is_visible("The review changed while you were reading it. Please read it again.")
+  expect tab.texts(css(".change")).last() == "TST-6 reworded"
+  tab.click("Sign off")
+  expect tab.count(css("#signature")) == 1
+}
+
 test "an edit after signing warns, and then takes the signature off" {
   tab = signed()
   open_item(tab, "TST-6")
