@@ -74,7 +74,9 @@ pub fn apply(rows: [Row], others: Others = :keep) -> Bool {
 
 pub fn remove(id: Str) { change(it => it.remove(id)) }
 
-pub fn sign(name: Str) {
+pub fn sign(seen: Review, name: Str) {
   signature = Signature { name, at: Clock.now() }
-  change(it => it.sign(signature)) catch refusal { toasts.show(refusal.message, kind: :error) }
+  change(it => it.sign(seen, signature)) catch refusal {
+    toasts.show(refusal.message, kind: :error)
+  }
 }

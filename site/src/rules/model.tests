@@ -50,10 +50,10 @@ fn Pair.withdraw(edit self, link: Link) {
 fn Pair.sign(edit self) {
   signature = Signature { name: "Ines", at: Clock.now() }
   if @model.is_complete() {
-    @review.sign(signature)
+    @review.sign(copy @review, signature)
     @model.is_signed = true
   } else {
-    expect @review.sign(signature) fails Refusal.incomplete
+    expect @review.sign(copy @review, signature) fails Refusal.incomplete
   }
 }
 

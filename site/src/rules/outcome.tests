@@ -3,7 +3,9 @@ import ./review { Refusal, Review, Signature }
 
 fn untested(review: Review) -> List<Text> { untested_safeguards(review.trace, review.verdicts) }
 
-fn sign(edit review: Review) { review.sign(Signature { name: "Ines", at: Clock.now() }) }
+fn sign(edit review: Review) {
+  review.sign(copy review, Signature { name: "Ines", at: Clock.now() })
+}
 
 test "an item is cleared only when both changes that link to it are judged" {
   var review = review_of(["R1", "R2"])

@@ -214,7 +214,7 @@ pub proof fn a_signed_review_has_no_loose_ends(review: Review, source: Id, targe
 }
 
 // And one that never let a review be signed would keep those. `Review.sign` takes any that's
-// complete.
+// complete, and is as she saw it.
 pub proof fn a_finished_review_can_be_signed(review: Review) {
   require every link: Link {
     if is_asked_about(review, link.source, link.target) { review.verdicts.has(link) }

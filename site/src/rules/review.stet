@@ -163,9 +163,10 @@ pub fn Review.withdraw(edit self, link: Link) {
   proof grounds.taking_back_spares_other_cards(@trace, old @verdicts, changed, @verdicts, link)
 }
 
-// Completes the review. Any later change takes the signature off again.
-pub fn Review.sign(edit self, signature: Signature) {
-  claim succeeds == is_complete(@trace, @verdicts)
+// Completes the review. `seen` is the review as her report showed it, which another tab may have
+// overtaken. Any later change takes the signature off again.
+pub fn Review.sign(edit self, seen: Review, signature: Signature) {
+  claim succeeds == (seen == old self and is_complete(@trace, @verdicts))
   claim if succeeds { @signature == signature } else { identical(self, old self) }
   claim identical(@trace, old @trace) and identical(@verdicts, old @verdicts)
   claim identical(@lapses, old @lapses)

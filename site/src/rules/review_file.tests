@@ -14,7 +14,7 @@ test "a signed review reads back, but not once a verdict is cut from under its s
   var review = review_of(["R1"])
   unsigned = write_review(review)
   rule(edit review, "R1", "D1", :unaffected)
-  review.sign(Signature { name: "Ines", at: Clock.now() })
+  review.sign(copy review, Signature { name: "Ines", at: Clock.now() })
   expect read_review(write_review(review)) == review
 
   forged = `{"signature":{"name":"Ines","at":"2027-01-01T00:00:00Z"},` + unsigned[1..]

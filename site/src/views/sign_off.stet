@@ -18,7 +18,7 @@ pub view SignOff(review: Review) {
       </span>
     </p>
   } else if is_complete(review.trace, review.verdicts) {
-    <SignatureForm/>
+    <SignatureForm review={review}/>
   } else {
     <div class="open-ends">
       if not agenda.queue.is_empty() { <StillWaiting/> }
@@ -38,13 +38,13 @@ view StillWaiting() {
   </p>
 }
 
-view SignatureForm() {
+view SignatureForm(review: Review) {
   var name = ""
   live tidy_name = tidy_wording(@name)
 
   fn sign() {
     if @tidy_name.is_empty() { return }
-    desk.sign(@tidy_name)
+    desk.sign(review, @tidy_name)
     Window.focus("signature")
   }
 
