@@ -57,6 +57,7 @@ pub spec fn Review.record_size(self) -> Int { @verdicts.size + @lapses.size }
 pub table Refusal | message: Str {
   out_of_date     | "This link changed while you were reading it. Please read it again."
   no_reason       | "Say what has to be done. It goes on the rework list."
+  overtaken | "The review changed while you were reading it. Please read it again."
   incomplete      | "The review can't be signed off until nothing blocks it."
 }
 
@@ -171,6 +172,7 @@ pub fn Review.sign(edit self, seen: Review, signature: Signature) {
   claim identical(@trace, old @trace) and identical(@verdicts, old @verdicts)
   claim identical(@lapses, old @lapses)
 
+  if seen != self { fail Refusal.overtaken }
   if not is_complete(@trace, @verdicts) { fail Refusal.incomplete }
   @signature = signature
 }
