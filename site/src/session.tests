@@ -72,6 +72,32 @@ test "a kept review that can't be read is reported" {
   expect tab.has_text(css(".pitch [role=alert]"), "can't be read")
 }
 
+test "a kept review that can't be read is replaced only after a yes, and can be saved first" {
+  tab = open_tab("/")
+  tab.store(:unsent, "review", `{"review":7}`)
+  tab.reload()
+  tab.click("Try the example")
+  expect tab.stored(:unsent, "review") == `{"review":7}`
+  tab.click("Cancel")
+  tab.click("Save what was kept")
+  expect tab.downloads()[0].text() == `{"review":7}`
+
+  tab.click("Try the example")
+  tab.click("Erase it")
+  expect figures(tab)[0] == "0 of 4" and tab.stored_keys(:unsent) == ["review"]
+}
+
+test "starting a review doesn't replace one that this tab hadn't heard of" {
+  other = open_example()
+  other.click("Unaffected")
+  tab = open_tab("/", browser: "second")
+  tab.store(:unsent, "review", other.stored(:unsent, "review") else "", is_heard: false)
+  tab.click("Try the example")
+  expect figures(tab)[0] == "1 of 4"
+  tab.click("Cancel")
+  expect figures(tab)[0] == "1 of 4"
+}
+
 test "a verdict that can't be saved isn't lost in silence" {
   tab = open_example()
   tab.set_storage_full(true)
