@@ -32,6 +32,13 @@ fn change<E>(make_change: pure fn(edit Review) fails E) fails E {
   if before != @saved.value { @history.record(before) }
 }
 
+// Whether the browser keeps a review, even one that can't be read or that another tab has just
+// begun.
+pub fn is_taken() -> Bool {
+  @saved.read_again()
+  @saved.is_unreadable or @saved.value.review is not none
+}
+
 pub fn open(take next: Review) {
   @saved.set(Saved { review: next })
   @history.clear()

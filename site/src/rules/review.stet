@@ -57,7 +57,7 @@ pub spec fn Review.record_size(self) -> Int { @verdicts.size + @lapses.size }
 pub table Refusal | message: Str {
   out_of_date     | "This link changed while you were reading it. Please read it again."
   no_reason       | "Say what has to be done. It goes on the rework list."
-  overtaken | "The review changed while you were reading it. Please read it again."
+  overtaken       | "The review changed while you were reading it. Please read it again."
   incomplete      | "The review can't be signed off until nothing blocks it."
 }
 
