@@ -10,12 +10,13 @@ import ./rules/trace { Link }
 
 data Saved is Json { review: Review? = none }
 
+const storage_key = "review"
 const most_undo_steps = 50
 
 var history = undo.History<Saved>.new(max_steps: most_undo_steps)
 
 // Undo would erase what another tab has done, so the history starts again after that.
-live saved = storage.slot("review", Saved {}, area: :unsent, on.outside_change: @history.clear())
+live saved = storage.slot(storage_key, Saved {}, area: :unsent, on.outside_change: @history.clear())
 
 pub live review = @saved.value.review
 pub live is_unreadable = @saved.is_unreadable
@@ -44,7 +45,12 @@ pub fn open(take next: Review) {
   @history.clear()
 }
 
+// The review as the browser keeps it, even if it can't be read.
+pub fn kept_text() -> Text? { Storage.get(:unsent, storage_key) }
+
 pub fn erase() {
+  // The slot would copy unreadable text to another key, and save nothing until there's room to.
+  _ = Storage.set(:unsent, storage_key, none)
   @saved.set(Saved {})
   @history.clear()
 }

@@ -8,7 +8,20 @@ import ./place
 import ./rules/review { Review }
 import ./rules/review_file { read_review, write_review }
 
-pub fn begin(take review: Review) {
+pub action begin(review: Review) {
+  skip if running
+
+  if desk.is_taken() {
+    is_sure = await dialog.confirm(
+      "Erase the review that this browser has kept?",
+      detail: "It keeps one review at a time. To come back to that one, save it to a file first.",
+      accept: "Erase it",
+      is_destructive: true,
+    )
+    if not is_sure { return }
+    desk.erase()
+  }
+
   desk.open(review)
   agenda.start_over()
   place.close()
@@ -29,6 +42,10 @@ pub action open_file(file: File) {
 
 pub fn save_file(review: Review) {
   Files.download(File([write_review(review)], "{review.title}.review.json"))
+}
+
+pub fn save_kept_text() {
+  Files.download(File([desk.kept_text() else return], "unread review.json"))
 }
 
 pub action ask_to_close() {

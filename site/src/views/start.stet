@@ -49,6 +49,7 @@ pub view Start() {
         <p class="danger" role="alert">
           "The review that this browser kept can't be read. Open a saved copy if you have one."
         </p>
+        <button class="small" on.click={session.save_kept_text()}>"Save what was kept"</button>
       }
     </section>
     <figure class="panel" inert><Reach diagram={lay_out(example.half_done())}/></figure>
