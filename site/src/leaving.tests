@@ -24,3 +24,46 @@ test "a reload asks first while a link that was put off has a half-typed reason"
   tab.click("Later")
   expect asks_at_reload(tab)
 }
+
+table Field   | label: Str {
+  first_items | "Linked items"
+  reason      | "Reason"
+  wording     | "Wording"
+  new_id      | "ID"
+  new_item    | "Wording"
+  new_wording | "New wording"
+}
+
+fn open_field(field: Field) -> BrowserTab {
+  if field == :first_items { return open_tab("/") }
+  tab = open_example()
+  match field {
+    :first_items | :reason => {}
+    :wording => tab.click("Edit DES-1")
+    :new_id | :new_item => {
+      go_to(tab, "Items")
+      tab.click("Add an item")
+    }
+    :new_wording => tab.click("Import wording")
+  }
+
+  tab
+}
+
+test "a reload asks first just when a field has typing in it" (field: Field, has_typed: Bool) {
+  tab = open_field(field)
+  if has_typed { tab.type(field.label, "Half a thou") }
+  expect asks_at_reload(tab) == has_typed
+}
+
+test "a reload doesn't ask about a reason that was given, or whose link has closed" {
+  tab = open_example()
+  tab.type("Reason", "Same screen")
+  tab.click("Unaffected")
+  tab.type("Reason", "Half a thou")
+  tab.click("Edit REQ-1")
+  tab.click("Use the original")
+  tab.click("Save")
+  tab.reload()
+  expect tab.browser_messages().is_empty()
+}
