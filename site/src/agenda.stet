@@ -26,6 +26,8 @@ pub live current: Link? = if @chosen is some(link) and @queue.has(link) {
   @queue.first()
 }
 
+pub live has_drafts = @drafts.any((link, reason) => not reason.is_blank() and @queue.has(link))
+
 pub fn choose(link: Link) { @chosen = link }
 
 pub fn postpone(link: Link) {

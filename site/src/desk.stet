@@ -20,6 +20,7 @@ live saved = storage.slot(storage_key, Saved {}, area: :unsent, on.outside_chang
 
 pub live review = @saved.value.review
 pub live is_unreadable = @saved.is_unreadable
+pub live is_unsaved = @saved.has_failed
 pub live can_undo = @history.can_undo()
 pub live can_redo = @history.can_redo()
 

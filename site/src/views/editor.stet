@@ -9,7 +9,7 @@ import ../rules/changes { forecast }
 import ../rules/edits { Problem, Row, propose, tidy_id, tidy_wording }
 import ../rules/review { Review }
 import ../rules/trace { Id, Item, Kind, Trace, Wording }
-import ./parts { KindIcon, Marked, StatusBadge, arrow }
+import ./parts { AskBeforeLeaving, KindIcon, Marked, StatusBadge, arrow }
 import ./paste { Problems }
 
 const most_suggestions = 30
@@ -37,6 +37,7 @@ pub view Editor(review: Review, id: Id?, saved: Item) {
 
   live original: Item? = review.trace.before.get(id else "")
   live is_removed = id is some(known) and not review.trace.now.has(known)
+  live has_typed = @draft != @start or not @typed_id.is_empty()
 
   fn save() {
     @shows_problems = true
@@ -49,10 +50,11 @@ pub view Editor(review: Review, id: Id?, saved: Item) {
     place.close()
   }
 
+  if @has_typed { <AskBeforeLeaving/> }
   <dialog.Dialog
     class="wide-dialog"
     aria-labelledby="editor"
-    on.close={place.close_after_asking(@draft != @start or not @typed_id.is_empty())}
+    on.close={place.close_after_asking(@has_typed)}
   >
     <form on.submit={save()}>
       <header>

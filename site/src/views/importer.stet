@@ -7,7 +7,7 @@ import ../rules/edits { Others }
 import ../rules/review { Review }
 import ../rules/sheet { read_sheet }
 import ../rules/trace { Trace }
-import ./parts { ChangeSummary }
+import ./parts { AskBeforeLeaving, ChangeSummary }
 import ./paste { IgnoredColumns, PasteField, Problems }
 
 const hint = """
@@ -50,6 +50,7 @@ pub view Importer(review: Review) {
         "This is the whole set, so remove any item that it leaves out"
       </label>
       if not @text.is_blank() {
+        <AskBeforeLeaving/>
         <Problems problems={@proposal.problems}/>
         <IgnoredColumns sheet={@sheet}/>
         if @proposal.problems.is_empty() {

@@ -1,5 +1,6 @@
 // The small pieces that every screen shows an item with.
 import icons { Icon }
+import router
 import extra/diff_view
 import extra/prose_diff
 import ../place
@@ -53,4 +54,11 @@ pub view ChangeSummary(change: Change) {
     if not change.unlinked.is_empty() { " No longer follows {change.unlinked.join(", ")}." }
   </p>
   <Marked wording={change.wording}/>
+}
+
+// While this is drawn, the browser asks before the page is closed or reloaded.
+pub view AskBeforeLeaving() {
+  task ask {
+    await router.ask_before_leaving("Leave, and lose what hasn't been saved?")
+  }
 }

@@ -10,6 +10,7 @@ import ../rules/review { Review }
 import ../rules/sheet { read_sheet }
 import ../rules/trace { Items, Kind, Trace }
 import ../session
+import ./parts { AskBeforeLeaving }
 import ./paste { IgnoredColumns, PasteField, Problems }
 import ./reach { Reach }
 
@@ -119,6 +120,7 @@ view OwnItems() {
     </hgroup>
     <PasteField text={edit @text} label="Linked items" placeholder={hint}/>
     if not @text.is_blank() {
+      <AskBeforeLeaving/>
       <Problems problems={@problems}/>
       if @problems.is_empty() { <p class="census success">{census(@proposal.items)}</p> }
       <IgnoredColumns sheet={@sheet}/>

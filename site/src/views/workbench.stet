@@ -15,6 +15,7 @@ import ./editor { Editor }
 import ./importer { Importer }
 import ./items { ItemTable }
 import ./keys
+import ./parts { AskBeforeLeaving }
 import ./queue { Queue }
 
 pub view Workbench(review: Review) {
@@ -51,6 +52,7 @@ pub view Workbench(review: Review) {
   if place.overlay is some(overlay) {
     <OverlayFor key={overlay} review={review} overlay={overlay}/>
   }
+  if desk.is_unsaved or agenda.has_drafts { <AskBeforeLeaving/> }
 }
 
 view Tools(review: Review) {
