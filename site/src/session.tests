@@ -65,6 +65,19 @@ test "starting another review asks first, and leaves nothing behind" {
   expect tab.value("Reason") == ""
 }
 
+fn restart_example(tab: BrowserTab) {
+  pick(tab, "Start another review")
+  tab.click("Erase it")
+  tab.click("Try the example")
+}
+
+test "a review that another tab begins doesn't inherit this tab's half-typed reason" {
+  tab = open_example()
+  tab.type("Reason", "About the last release")
+  restart_example(open_tab("/"))
+  expect tab.value("Reason") == ""
+}
+
 test "a kept review that can't be read is reported" {
   tab = open_tab("/")
   tab.store(:unsent, "review", `{"review":7}`)
