@@ -78,6 +78,24 @@ test "a review that another tab begins doesn't inherit this tab's half-typed rea
   expect tab.value("Reason") == ""
 }
 
+type Leftover = reason | put_off | chosen | refusal | report | dialog
+
+test "whatever a tab was doing, it shows a new review as a new tab would" {
+  tab = open_example()
+  match each(Leftover.all) {
+    :reason => tab.type("Reason", "Half typed")
+    :put_off => tab.click("Later")
+    :chosen => tab.click("REQ-2 → DES-3")
+    :refusal => tab.click("Needs work")
+    :report => go_to(tab, "Report")
+    :dialog => tab.click("Edit DES-1")
+  }
+
+  restart_example(open_tab("/"))
+  expect tab.texts(css("main, dialog")) == open_tab("/").texts(css("main, dialog"))
+  expect tab.value("Reason") == ""
+}
+
 test "a kept review that can't be read is reported" {
   tab = open_tab("/")
   tab.store(:unsent, "review", `{"review":7}`)
