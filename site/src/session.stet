@@ -8,6 +8,15 @@ import ./place
 import ./rules/review { Review }
 import ./rules/review_file { read_review, write_review }
 
+// Another tab may be the one that erases the review, or begins the next.
+task start_over {
+  restart on desk.review?.trace.before
+
+  agenda.start_over()
+  place.close()
+  place.show(:queue)
+}
+
 pub action begin(review: Review) {
   skip if running
 
@@ -23,9 +32,6 @@ pub action begin(review: Review) {
   }
 
   desk.open(review)
-  agenda.start_over()
-  place.close()
-  place.show(:queue)
   Window.focus("question")
 }
 
