@@ -9,7 +9,8 @@ fn asks_at_reload(tab: BrowserTab) -> Bool {
   tab.browser_messages() == ["Leave site?"]
 }
 
-test "a reload asks first while a verdict hasn't been saved" (has_room_again: Bool) {
+test "a reload asks first while a verdict hasn't been saved" {
+  has_room_again = each(false, true)
   tab = open_example()
   tab.set_storage_full(true)
   tab.click("Unaffected")
@@ -50,7 +51,8 @@ fn open_field(field: Field) -> BrowserTab {
   tab
 }
 
-test "a reload asks first just when a field has typing in it" (field: Field, has_typed: Bool) {
+test "a reload asks first just when a field has typing in it" {
+  (field, has_typed) = (each(Field.all), each(false, true))
   tab = open_field(field)
   if has_typed { tab.type(field.label, "Half a thou") }
   expect asks_at_reload(tab) == has_typed

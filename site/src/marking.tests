@@ -1,4 +1,3 @@
-import random
 import test_tabs { BrowserTab, css, open_tab }
 
 with test_tabs
@@ -10,40 +9,50 @@ const steps: List<Text> = [
   "Write each dose in a log book.",
 ]
 
-// Opens the card for a requirement whose lines have been changed.
-fn open_change(before: [Text], after: [Text]) -> BrowserTab {
+// Begins a review in which REQ-1 has these lines, and opens the dialog for its new wording.
+fn open_importer(before: [Text]) -> BrowserTab {
   tab = open_tab("/")
   tab.paste("Linked items", "REQ-1,,\"{before.join("\n")}\",\nDES-1,,Below,REQ-1")
   tab.click("Start the review")
   tab.click("Import wording")
-  tab.paste("New wording", "REQ-1,\"{after.join("\n")}\"")
-  tab.click("Import 1 change")
   tab
 }
 
+fn offer(tab: BrowserTab, after: [Text]) { tab.type("New wording", "REQ-1,\"{after.join("\n")}\"") }
+
 test "a step that's moved to the end is marked there" {
-  tab = open_change(steps, steps[1..] + [steps[0]])
+  tab = open_importer(steps)
+  offer(tab, steps[1..] + [steps[0]])
+  tab.click("Import 1 change")
   expect tab.texts(css(".question del")) == [steps[0]] and tab.is_visible("Moved to here")
+}
+
+// Every choice of one or more of these lines, in every order.
+fn arrangements(lines: [Text]) -> List<List<Text>> {
+  var all = List<List<Text>>()
+  for first in lines {
+    all.push([first])
+    for rest in arrangements(lines.filter(line => line != first)) { all.push([first] + rest) }
+  }
+
+  all
 }
 
 fn is_in_order_within(lines: [Text], wording: [Text]) -> Bool {
   lines == wording.filter(line => lines.has(line))
 }
 
-test "whatever is done to the lines, those with no mark are in both wordings, in the same order" (
-  seed: u32,
-) {
+test "whatever is done to the lines, those with no mark are in both wordings, in the same order" {
   set_time_limit(120s)
-  var rng = random.new(seed)
-  var before = rng.sample(steps, rng.between(1, steps.size))
-  var after = rng.sample(steps, rng.between(1, steps.size))
-  rng.shuffle(edit before)
-  rng.shuffle(edit after)
-  if before == after { return }
+  before = steps[..each(1..=steps.size)]
+  tab = open_importer(before)
+  for after in arrangements(steps).filter(lines => lines != before) {
+    offer(tab, after)
+    expect tab.count(css(".preview .prose-row")) >= after.size
 
-  // A note that shows is part of its row's text.
-  unmarked = open_change(before, after)
-    .texts(css(".question .prose-row:not(:has(ins, del))"))
-    .filter(line => steps.has(line))
-  expect is_in_order_within(unmarked, before) and is_in_order_within(unmarked, after)
+    // A note that shows is part of its row's text.
+    unmarked =
+      tab.texts(css(".preview .prose-row:not(:has(ins, del))")).filter(line => steps.has(line))
+    expect is_in_order_within(unmarked, before) and is_in_order_within(unmarked, after)
+  }
 }

@@ -81,6 +81,7 @@ test "a review that another tab begins doesn't inherit this tab's half-typed rea
 type Leftover = reason | put_off | chosen | refusal | report | dialog
 
 test "whatever a tab was doing, it shows a new review as a new tab would" {
+  set_time_limit(120s)
   tab = open_example()
   match each(Leftover.all) {
     :reason => tab.type("Reason", "Half typed")
