@@ -149,4 +149,10 @@ test "items that are written out read back the same" (wording: Text) {
   expect proposal.problems.is_empty() and proposal.items == items
 }
 
+test "wording with doubled carriage returns isn't changed by being written out and read again" {
+  items = read_sheet("REQ-1,\"Stop.\r\r\nWait.\"").propose(Trace {}).items
+  expect read_sheet(write_items(items)).propose(Trace {}).items == items
+  expect items["REQ-1"].wording == "Stop.\nWait."
+}
+
 test "no text makes the reader panic" (text: Text) { _ = read_sheet(text).propose(Trace {}) }
