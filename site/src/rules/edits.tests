@@ -137,3 +137,17 @@ test "items that look alike in a review that was saved earlier can still be edit
   rows = ["R1", "R\u{200b}1", "R3"].map(id => requirement(id))
   expect propose(Trace { before: items, now: items }, rows).problems.is_empty()
 }
+
+table Piece       | text: Str {
+  word            | "Stop"
+  space           | " "
+  hard_space      | "\u{a0}"
+  carriage_return | "\r"
+  line_feed       | "\n"
+}
+
+test "tidying wording a second time changes nothing, and no word is lost" (pieces: List<Piece>) {
+  tidy = tidy_wording(pieces.map(piece => piece.text).join(""))
+  expect tidy_wording(tidy) == tidy
+  expect tidy.split_text("Stop").list().size - 1 == pieces.count(piece => piece == :word)
+}
