@@ -28,7 +28,11 @@ pub fn Problem.words(self) -> Text {
 // Otherwise "req-1" would quietly be added beside REQ-1, and reach nothing.
 pub fn tidy_id(typed: Str) -> Id { unicode.trim(typed).upper_ascii() }
 
-pub fn tidy_wording(typed: Str) -> Text { unicode.trim(typed).replace("\r\n", "\n") }
+// Tidy wording has to stay as it is, or saving it again would count as a change.
+pub fn tidy_wording(typed: Str) -> Text {
+  lines = unicode.trim(typed).split('\n').list()
+  lines.map(line => unicode.split_suffix_where(line, letter => letter == '\r').0).join("\n")
+}
 
 // These come between the IDs in a list of links, so an ID can't have one.
 pub const id_separators = ascii_set(" \t\r\n,;|")
