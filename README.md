@@ -6,6 +6,27 @@ rework list with reasons. There's no server, and nothing leaves the browser.
 
 It's written in Stet, whose pages are experimental. It has only been tried in Chromium.
 
+## Questions for the owner
+
+Each of these lets a review be signed with something unjudged, and keeps every rule below. The brief
+doesn't settle them, so **please decide before a release.**
+
+1. **Should removing an item take a verdict?** Today the links into it go unjudged. Reword a
+   requirement and remove its only design, and the report says of the requirement "Nothing follows
+   it." Remove a safeguard that has no valid test, and it no longer blocks. If the review began with the
+   item, the report lists its removal, and what followed it is asked about. The alternative is to
+   ask about the links into a removed item too.
+2. **Should *Needs work* outlast its link?** A link or an item that was added during the review can
+   be taken out again. Its target then leaves the rework list, and only the lapsed verdict remains
+   in the record. The alternative is to ask about it as a dropped link, which changes the saved
+   format.
+3. **Should a change be checked against what's above it?** Rewording a design or a test, or moving
+   a safeguard to another design, asks nothing about the item that it follows. A safeguard's test is
+   the one exception. The alternative is to treat every link as that one is treated.
+4. **Does the record have to be an audit trail?** A signature is a typed name, a verdict doesn't say
+   who gave it, a signature that's taken off isn't recorded, and Undo erases what it undoes. A
+   carefully forged file would open. The alternative needs accounts, and so a server.
+
 ## Using it
 
 Run `stet run`, and open the address that it prints. **Try the example** starts you off with an
@@ -25,13 +46,14 @@ infusion pump. For a review of your own:
 4. **Sign off the report,** and print it or download it as CSV.
 
 The browser keeps one review, of up to about 5 MB, and says so if it can't save. The ⋯ menu saves
-it to a file. In a review of 2,000 items, a verdict took about 65 ms.
+it to a file. Typing that hasn't been saved isn't kept, but the browser asks before it's closed or
+reloaded over that, or over a failed save. In a review of 2,000 items, a verdict took about 65 ms.
 
 ## The rules that it keeps
 
 An item counts as *changed* if it was reworded, added or removed, compared with when the review
 began, or if it's ruled to need work. Its links are those that it has now, and those that it had
-when the review began, even if they've been dropped since.
+when the review began, even if they've been dropped since. A link to a removed item doesn't count.
 
 ### Proved
 
@@ -66,9 +88,12 @@ These hold of every change to a review (`review.stet`, `edits.stet` and `record.
   their wording and links, and go only if it's marked as the whole set. Removing an item removes no
   other. Links do go along with an item that was added during the review.
 - **No edit changes an item's kind,** or the items that the review began with.
-- **Changing an item, or taking a verdict back, takes the signature off.**
+- **A signature goes only on the review that was on her screen,** and is refused if that has since
+  changed. Changing an item, or taking a verdict back, takes the signature off.
 
-On the page, the step that erases a review runs only after a yes in a confirmation dialog.
+On the page, the step that erases a review runs only after a yes in a confirmation dialog. The step
+that opens one runs only after a yes, or after a check has found that the browser keeps none. That
+check is only tested, and so is handing a verdict or a signature what was really drawn.
 
 The proofs are about calls that return, and say nothing of what's drawn or downloaded. Undo and
 opening a file put a whole review in place of another, so the rules about changes don't cover them.
@@ -76,8 +101,10 @@ opening a file put a whole review in place of another, so the rules about change
 ### Checked when it runs
 
 A review that's read from the browser or from a file is refused unless its verdicts fit their cards,
-its items have kept their kinds, and any signature is on a complete review. A file's links are
-checked too. The forecast in an edit's dialog checks that the edit keeps every kind.
+its items have kept their kinds, and any signature is on a complete review. A file is also refused
+if its links repeat, lead nowhere or run in a circle. Nothing else that the page would refuse is
+looked for, such as a blank name, or a design that follows a test. The forecast in an edit's dialog
+checks that the edit keeps every kind.
 
 ### Only tested
 
@@ -86,7 +113,8 @@ checked too. The forecast in an edit's dialog checks that the edit keeps every k
 - That a verdict outlasts a change to an item's other links, or to their order.
 - The order of the queue and of a card, and the cause that's given for a lapse.
 - Reading tables, the marked words, the map, the figures, the report and the downloads.
-- Undo, saving, two tabs at once, a phone's screen, printing, and a review of 2,000 items.
+- Undo, saving, leaving the page, two tabs at once, a phone's screen, printing, and a review of
+  2,000 items.
 
 `model.tests` compares a review with a plain model of these rules after every move. Its sessions
 begin with up to seven generated items, and reword, add, remove, restore, relink, import, judge,
@@ -94,22 +122,20 @@ take back and sign.
 
 ## Where the brief is silent
 
-- **Changes travel one way,** from an item to those that follow it. Rewording a design doesn't ask
-  about the requirement above it. A safeguard's test is the one exception.
 - **A review can be signed with rework left,** since that list is its result. But if a safeguard's
   only test needs work, it has to be reworded or replaced, and then judged, first.
 - **A verdict also lapses** if its link is dropped or restored, or if a *Needs work* verdict above it
   is added or taken away. It doesn't come back with its wording, except by Undo.
-- **A link or an item that was added during the review can be taken out again,** and leaves nothing
-  to judge. A verdict on it lapses, even *Needs work*, and only the record of that verdict remains.
-- **Removing a safeguard** lifts its need for a test. If the review began with it, the report lists
-  the removal, and the items that followed it are asked about.
+- **A table with no column for links leaves them alone,** and an empty Follows cell drops them. Text
+  in a column that isn't read is warned of, or refused if its row is longer than the headings. In a
+  table of bars, `\|` is a bar in the wording.
 - **The order of an item's links means nothing,** so an import that only reorders them lapses no
   verdict and leaves a signature on.
 - Links can't run in a circle, only a test can follow a test, and an item can't change its kind.
   IDs are put in capitals, and a missing kind is taken from a prefix such as REQ, DES, SG or TST.
-- **The record isn't tamper-proof.** A signature is a typed name, and Undo erases what it undoes. A
-  saved file that breaks the rules won't open, but a careful forgery would.
+- **A new ID is refused if it only looks like another,** by a dash, an unseen character or the way a
+  letter is encoded. Lookalike letters from another alphabet aren't noticed.
+- **A kept review that can't be read** can be saved to a file as it is, for a programmer to mend.
 
 ## The code
 

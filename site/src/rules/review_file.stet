@@ -13,7 +13,7 @@ fn has_sound_links(trace: Trace, items: Items) -> Bool {
   })
 }
 
-// Reading a Review tests the claims on its type. The rest is what an import would have refused.
+// Reading a Review tests the claims on its type. The rest is that its links can be followed.
 pub fn read_review(text: Str) -> Review? {
   review = try json.try_decode<Review>(text)
   trace = review.trace

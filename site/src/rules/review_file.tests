@@ -22,7 +22,7 @@ test "a signed review reads back, but not once a verdict is cut from under its s
   expect read_review(forged.replace("R1, reworded", "At most 25 mL")) is not none
 }
 
-test "links that an import would refuse are refused in a file" {
+test "links that repeat, lead nowhere or run in a circle are refused in a file" {
   broken: List<List<Text>> = [["T1"], ["R9"], ["R2", "R2"]]
   for follows in broken {
     var review = review_of([])
