@@ -8,14 +8,14 @@ It's written in Stet, whose pages are experimental. It has only been tried in Ch
 
 ## Questions for the owner
 
-Each of these lets a review be signed with something unjudged, and keeps every rule below. The brief
-doesn't settle them, so **please decide before a release.**
+Each of these keeps every rule below, but weakens what a signed review shows. The brief doesn't
+settle them, so **please decide before a release.**
 
 1. **Should removing an item take a verdict?** Today the links into it go unjudged. Reword a
    requirement and remove its only design, and the report says of the requirement "Nothing follows
-   it." Remove a safeguard that has no valid test, and it no longer blocks. If the review began with the
-   item, the report lists its removal, and what followed it is asked about. The alternative is to
-   ask about the links into a removed item too.
+   it." Remove a safeguard that has no valid test, and it no longer blocks. If the review began with
+   the item, the report lists its removal, and what followed it is asked about. The alternative is
+   to ask about the links into a removed item too.
 2. **Should *Needs work* outlast its link?** A link or an item that was added during the review can
    be taken out again. Its target then leaves the rework list, and only the lapsed verdict remains
    in the record. The alternative is to ask about it as a dropped link, which changes the saved
