@@ -7,6 +7,22 @@ pub fn open_example() -> BrowserTab {
   tab
 }
 
+// A heading, and then four items, each of which follows the one before.
+pub const chain: List<Text> = [
+  "ID    | Kind        | Wording                             | Follows",
+  "REQ-1 | Requirement | A bolus is at most 25 mL.           |",
+  "DES-1 | Design      | The screen accepts up to 25 mL.     | REQ-1",
+  "SG-1  | Safeguard   | The motor is cut at 26 mL.          | DES-1",
+  "TST-1 | Test        | Force the motor on. It's cut there. | SG-1",
+]
+
+pub fn begin_with(lines: [Text]) -> BrowserTab {
+  tab = open_tab("/")
+  tab.paste("Linked items", lines.join("\n"))
+  tab.click("Start the review")
+  tab
+}
+
 pub fn queued(tab: BrowserTab) -> List<Text> { tab.texts(css(".up-next li")) }
 
 // The IDs on the card, from the top of the trail down to the item in question.
@@ -29,6 +45,12 @@ pub fn reword(tab: BrowserTab, id: Str, wording: Str) {
   open_item(tab, id)
   tab.type("Wording", wording)
   tab.click("Save")
+  go_to(tab, "Queue")
+}
+
+pub fn remove(tab: BrowserTab, id: Str) {
+  open_item(tab, id)
+  tab.click("Remove")
   go_to(tab, "Queue")
 }
 

@@ -1,0 +1,86 @@
+import test_tabs { BrowserTab, css }
+import ./steps { begin_with, chain, figures, flag, go_to, queued, remove, reword }
+
+with test_tabs
+
+// Goes to the report, and looks for the button.
+fn can_sign(tab: BrowserTab) -> Bool {
+  go_to(tab, "Report")
+  tab.is_visible("Sign off")
+}
+
+// Returns the forecast.
+fn import_whole_set(tab: BrowserTab, lines: [Text]) -> List<Text> {
+  tab.click("Import wording")
+  tab.paste("New wording", lines.join("\n"))
+  tab.click("This is the whole set, so remove any item that it leaves out")
+  forecast = tab.texts(css(".forecast"))
+  tab.click(css("dialog .primary"))
+  forecast
+}
+
+test "removing a safeguard doesn't get round the removal of its only test" {
+  tab = begin_with(chain)
+  remove(tab, "TST-1")
+  remove(tab, "SG-1")
+  expect not can_sign(tab)
+}
+
+test "a removed test takes a verdict, and isn't cleared or valid after it" {
+  tab = begin_with(chain)
+  remove(tab, "TST-1")
+  expect queued(tab) == ["SG-1 → TST-1"]
+  tab.click("Unaffected")
+  expect figures(tab) == ["1 of 1", "0", "0", "0 of 1"] and not can_sign(tab)
+}
+
+test "a safeguard that an import leaves out is counted until its loss is accepted" {
+  tab = begin_with(chain)
+  expect import_whole_set(tab, chain[..3]) == ["2 links will join the queue."]
+  expect queued(tab) == ["DES-1 → SG-1", "SG-1 → TST-1"] and figures(tab)[3] == "0 of 1"
+  for _ in 0..2 { tab.click("Unaffected") }
+  expect figures(tab) == ["2 of 2", "0", "0", "0 of 0"] and can_sign(tab)
+  expect tab.texts(css(".change")) == ["SG-1 removed", "TST-1 removed"]
+  expect tab.texts(css(".history td b")) == ["DES-1 → SG-1", "SG-1 → TST-1"]
+}
+
+test "a removed safeguard that needs work blocks sign-off until it's restored" {
+  tab = begin_with(chain)
+  _ = import_whole_set(tab, chain[..3])
+  flag(tab, "Keep the cut-off")
+  tab.click("Unaffected")
+  expect figures(tab) == ["2 of 2", "0", "1", "0 of 1"] and not can_sign(tab)
+
+  expect import_whole_set(tab, chain) == ["2 verdicts will lapse."]
+  expect queued(tab).is_empty() and figures(tab) == ["0 of 0", "0", "0", "1 of 1"]
+  expect can_sign(tab) and tab.count(css(".lapsed")) == 2 and tab.count(css(".rework li")) == 0
+}
+
+test "a reworded requirement's only design takes a verdict when it's removed" {
+  tab = begin_with(chain[..3])
+  reword(tab, "REQ-1", "A bolus is at most 10 mL.")
+  remove(tab, "DES-1")
+  expect queued(tab) == ["REQ-1 → DES-1"]
+  flag(tab, "Design the new limit")
+  expect figures(tab) == ["1 of 1", "0", "1", "0 of 0"] and can_sign(tab)
+  expect tab.texts(css(".spread"))[0] == "Reached DES-1."
+}
+
+test "a safeguard that's moved is asked about through the link that it dropped" {
+  tab = begin_with(chain)
+  tab.click("Import wording")
+  tab.paste(
+    "New wording",
+    """
+      DES-2 | Design    | The pump refuses more than 25 mL. | REQ-1
+      SG-1  | Safeguard | The motor is cut at 26 mL.        | DES-2
+      """,
+  )
+  tab.click("Import 2 changes")
+  expect queued(tab).sorted() == ["DES-1 → SG-1", "DES-2 → SG-1"]
+  tab.click(each("DES-1 → SG-1", "DES-2 → SG-1"))
+  tab.click("Unaffected")
+  expect tab.is_visible("SG-1, Waiting")
+  tab.click("Unaffected")
+  expect tab.is_visible("SG-1, Cleared")
+}
