@@ -66,8 +66,8 @@ fn Pair.compare_items(self) {
   expect review.trace.before == model.began and outline(review.trace.now) == outline(model.items)
   ids = review.trace.ids()
   expect ids.map(id => review.status(id)) == ids.map(id => model.status(id))
-  expect Set.of(rework_ids(review)) == Set.of(ids.filter(id => model.status(id) == :needs_work))
-  expect untested_safeguards(review.trace, review.verdicts).sorted() == model.untested().sorted()
+  expect Set.of(rework_ids(review)) == Set.of(ids.filter(id => not model.flags(id).is_empty()))
+  expect untested_safeguards(review.trace, review.verdicts).sorted() == model.uncovered().sorted()
   expect is_complete(review.trace, review.verdicts) == model.is_complete()
   expect (review.signature is not none) == model.is_signed
 }

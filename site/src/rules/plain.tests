@@ -21,7 +21,7 @@ fn links_in(items: Items) -> List<Link> {
 }
 
 pub fn Model.links(self) -> List<Link> {
-  Set.of(links_in(@began) + links_in(@items)).keys().filter(link => @items.has(link.target))
+  Set.of(links_in(@began) + links_in(@items)).keys()
 }
 
 fn Model.is_edited(self, id: Str) -> Bool { @began.get(id)?.wording != @items.get(id)?.wording }
@@ -29,7 +29,7 @@ fn Model.is_edited(self, id: Str) -> Bool { @began.get(id)?.wording != @items.ge
 fn Model.is_a(self, id: Str, kind: Kind) -> Bool { @items.get(id)?.kind == kind }
 
 // The links that are ruled to need work, and lead to this item.
-fn Model.flags(self, id: Str) -> List<Link> {
+pub fn Model.flags(self, id: Str) -> List<Link> {
   @standing.keys().filter(link => link.target == id and @standing[link].ruling == :needs_work)
 }
 
@@ -39,6 +39,7 @@ pub fn Model.trail(self, id: Str) -> Set<Link> {
 }
 
 fn Model.is_open(self, link: Link) -> Bool {
+  if not links_in(@items).has(link) { return true }
   if @is_edited(link.source) or not @flags(link.source).is_empty() { return true }
   @is_a(link.source, :safeguard)
     and @is_a(link.target, :test)
@@ -57,15 +58,19 @@ pub fn Model.status(self, id: Str) -> Status {
   if @is_edited(id) { :changed } else { :not_reached }
 }
 
-pub fn Model.untested(self) -> List<Id> {
+pub fn Model.uncovered(self) -> List<Id> {
   tested = links_in(@items)
     .filter(link => @is_a(link.target, :test))
     .filter(link => @status(link.target) is (:cleared | :not_reached))
     .map(link => link.source)
-  @items.keys().filter(id => @is_a(id, :safeguard) and not tested.has(id))
+  missed = links_in(@began)
+    .filter(link => not @items.has(link.target) and @began[link.target].kind == :safeguard)
+    .filter(link => @standing.get(link)?.ruling != :unaffected)
+    .map(link => link.target)
+  @items.keys().filter(id => @is_a(id, :safeguard) and not tested.has(id)) + Set.of(missed).keys()
 }
 
-pub fn Model.is_complete(self) -> Bool { @waiting().is_empty() and @untested().is_empty() }
+pub fn Model.is_complete(self) -> Bool { @waiting().is_empty() and @uncovered().is_empty() }
 
 pub fn Model.forget(edit self, link: Link, is_by_hand: Bool = false) {
   given = @standing.swap_remove(link) else return
@@ -139,7 +144,7 @@ pub fn Model.apply(edit self, rows: [Row], others: Others) -> Bool {
   is_sound = Set.of(rows.map(row => row.id)).size == rows.size
     and rows.all(row => (row.follows else []).all(source => next.knows(source)))
     and next.links()
-      .all(link => next.item(link.source)?.kind != :test or next.is_a(link.target, :test))
+      .all(link => next.item(link.source)?.kind != :test or next.item(link.target)?.kind == :test)
     and not has_circle(next.links())
   if is_sound { @become(next) }
   is_sound

@@ -28,6 +28,10 @@ spec fn is_edited(review: Review, id: Id) -> Bool {
   wording_in(review.trace.before, id) != wording_in(review.trace.now, id)
 }
 
+spec fn is_removed(review: Review, id: Id) -> Bool {
+  review.trace.before.has(id) and not review.trace.now.has(id)
+}
+
 spec fn is_for_rework(review: Review, id: Id) -> Bool {
   any link, verdict in review.verdicts { link.target == id and verdict.ruling == :needs_work }
 }
@@ -211,6 +215,22 @@ pub proof fn a_signed_review_has_no_loose_ends(review: Review, source: Id, targe
   require review.signature is not none
   require are_linked(review, source, target) and is_changed(review, source)
   claim review.verdicts.has(Link { source, target })
+}
+
+// Or on one from which something was taken out with nobody deciding so.
+pub proof fn a_signed_review_has_judged_every_loss(review: Review, source: Id, target: Id) {
+  require review.signature is not none and is_listed(review.trace.before, source, target)
+  require is_removed(review, source)
+    or is_removed(review, target)
+    or not is_listed(review.trace.now, source, target)
+  claim review.verdicts.has(Link { source, target })
+}
+
+pub proof fn a_removed_safeguard_blocks_completion(review: Review, source: Id, safeguard: Id) {
+  require is_removed(review, safeguard) and review.trace.before[safeguard].kind == :safeguard
+  require is_listed(review.trace.before, source, safeguard)
+  require not is_ruled_unaffected(review, source, safeguard)
+  claim review.signature is none
 }
 
 // And one that never let a review be signed would keep those. `Review.sign` takes any that's
