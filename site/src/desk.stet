@@ -8,7 +8,8 @@ import ./rules/questions { Question, Ruling }
 import ./rules/review { Refusal, Review, Signature }
 import ./rules/trace { Link }
 
-data Saved is Json { review: Review? = none }
+data Saved { review: Review? = none }
+Saved is Json { is_saved = true }
 
 const storage_key = "review"
 const most_undo_steps = 50

@@ -1,6 +1,6 @@
 import test_tabs { css, open_tab }
 import ./example
-import ./steps { figures, judge_example, on_card, open_example, open_item, go_to }
+import ./steps { figures, judge_example, on_card, open_example, remove }
 
 with test_tabs
 
@@ -53,9 +53,8 @@ test "a new test unblocks a safeguard once it's judged" {
 test "removing a safeguard's only test blocks the end, though no change came near it" {
   tab = open_example()
   for _ in 0..4 { tab.click("Unaffected") }
-  open_item(tab, "TST-7")
-  tab.click("Remove")
-  go_to(tab, "Queue")
+  remove(tab, "TST-7")
+  tab.click("Unaffected")
   expect tab.texts(css(".blockers p")) == ["SG-3 has no valid test. TST-7 was removed."]
   tab.click("Restore TST-7")
   tab.click("Restore")

@@ -1,7 +1,7 @@
 // Lists what differs between two sets of items, for an import's preview and for the report.
 import ./outcome { waiting_links }
 import ./review { Review }
-import ./trace { Id, Items, Trace, Wording, keeps_kinds }
+import ./trace { Id, Items, Link, Trace, Wording, keeps_kinds }
 
 pub data Change { wording: Wording, linked: List<Id>, unlinked: List<Id> }
 
@@ -11,7 +11,8 @@ pub fn Change.verb(self) -> Str {
 
 pub fn changes(trace: Trace) -> List<Change> {
   trace.ids().filter_map(id => {
-    links = trace.links_into(id)
+    // That an item was removed says all that there is to say of its links.
+    links: List<Link> = if trace.is_removed(id) { [] } else { trace.links_into(id) }
     linked = links.filter(link => trace.link_state(link) == :added).map(link => link.source)
     unlinked = links.filter(link => trace.link_state(link) == :dropped).map(link => link.source)
     if not trace.is_changed(id) and linked.is_empty() and unlinked.is_empty() { return none }

@@ -1,5 +1,5 @@
 // Lays out the map: a column for each kind of item, and a line for each link.
-import ./outcome { Status, untested_safeguards }
+import ./outcome { Status, uncovered_safeguards }
 import ./questions { is_open }
 import ./review { Review }
 import ./trace { Id, Kind, Link, LinkState, Trace }
@@ -126,7 +126,7 @@ fn route(from: Cell, to: Cell, taken: Set<Cell>) -> (Text, Text) {
 
 pub fn lay_out(review: Review, current: Link? = none) -> Diagram {
   trace = review.trace
-  untested = untested_safeguards(trace, review.verdicts)
+  untested = uncovered_safeguards(trace, review.verdicts)
   (scope, ids) = ids_to_draw(review, untested, current)
   kinds = Map.of(ids, id => (id, trace.item(id)?.kind else panic("every id has an item")))
   below = branches(trace, kinds)

@@ -230,7 +230,8 @@ pub fn propose(trace: Trace, rows: [Row], others: Others = :keep) -> Proposal {
 }
 
 fn circle_message(circle: [Id], is_new_review: Bool) -> Text {
-  note = if is_new_review { "" } else { " Links that were dropped in this review count too." }
+  lost = " Links that were dropped in this review count too, as do those of removed items."
+  note = if is_new_review { "" } else { lost }
   "Links can't run in a circle: {circle.join(" follows ")}.{note}"
 }
 

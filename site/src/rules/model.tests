@@ -4,7 +4,7 @@ import random { Rng }
 import ./edits { Others, Problem, Row }
 import ./fixtures { link, reword, rule, small_items }
 import ./order { queue }
-import ./outcome { is_complete, untested_safeguards }
+import ./outcome { is_complete, uncovered_safeguards }
 import ./plain { Given, Model }
 import ./questions { Ruling }
 import ./record { entries }
@@ -67,7 +67,7 @@ fn Pair.compare_items(self) {
   ids = review.trace.ids()
   expect ids.map(id => review.status(id)) == ids.map(id => model.status(id))
   expect Set.of(rework_ids(review)) == Set.of(ids.filter(id => not model.flags(id).is_empty()))
-  expect untested_safeguards(review.trace, review.verdicts).sorted() == model.uncovered().sorted()
+  expect uncovered_safeguards(review.trace, review.verdicts).sorted() == model.uncovered().sorted()
   expect is_complete(review.trace, review.verdicts) == model.is_complete()
   expect (review.signature is not none) == model.is_signed
 }

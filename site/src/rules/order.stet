@@ -34,13 +34,13 @@ pub fn places(trace: Trace) -> Map<Id, Int> {
 // Returns a circle of items in which each follows the next, with its first repeated at the end.
 pub fn find_circle(trace: Trace) -> List<Id>? {
   placed = places(trace)
-  var id = try trace.now.keys().first_where(each => not placed.has(each))
+  var id = try trace.present_then_removed().first_where(each => not placed.has(each))
   var path = List<Id>()
   loop {
     if path.find(id) is some(start) { return path[start..] + [id] }
     path.push(id)
     above = trace.links_into(id)
-        .first_where(link => trace.now.has(link.source) and not placed.has(link.source))
+        .first_where(link => trace.item(link.source) is not none and not placed.has(link.source))
       else panic("an item with no place follows another that has none")
     id = above.source
   }

@@ -1,5 +1,5 @@
 // Where each item stands, and whether the review can be completed.
-import ./questions { Verdicts, is_open, is_waiting, needs_work }
+import ./questions { Verdicts, has_ruling, is_open, is_waiting, needs_work }
 import ./trace { Id, Link, Trace, lists }
 
 pub table Status | label: Str {
@@ -38,14 +38,25 @@ pub fn is_untested_safeguard(trace: Trace, verdicts: Verdicts, id: Str) -> Bool 
     and not trace.now.any((other, _) => is_valid_test(trace, verdicts, id, other))
 }
 
-// This takes in every safeguard, whether or not a change came near it.
-pub fn untested_safeguards(trace: Trace, verdicts: Verdicts) -> List<Id> {
-  claim every id: Id { result.has(id) == is_untested_safeguard(trace, verdicts, id) }
+// The safeguard was removed, and some link into it isn't ruled to accept that.
+pub fn is_missed_safeguard(trace: Trace, verdicts: Verdicts, id: Str) -> Bool {
+  trace.is_removed(id)
+    and trace.before[id].kind == :safeguard
+    and trace.links_into(id).any(link => not has_ruling(verdicts, link, :unaffected))
+}
 
-  trace.now.keys().filter(id => is_untested_safeguard(trace, verdicts, id))
+pub fn is_uncovered(trace: Trace, verdicts: Verdicts, id: Str) -> Bool {
+  is_untested_safeguard(trace, verdicts, id) or is_missed_safeguard(trace, verdicts, id)
+}
+
+// This takes in every safeguard, whether or not a change came near it.
+pub fn uncovered_safeguards(trace: Trace, verdicts: Verdicts) -> List<Id> {
+  claim every id: Id { result.has(id) == is_uncovered(trace, verdicts, id) }
+
+  trace.present_then_removed().filter(id => is_uncovered(trace, verdicts, id))
 }
 
 // A review can be complete and have rework to do. That list is its result.
 pub fn is_complete(trace: Trace, verdicts: Verdicts) -> Bool {
-  waiting_links(trace, verdicts).is_empty() and untested_safeguards(trace, verdicts).is_empty()
+  waiting_links(trace, verdicts).is_empty() and uncovered_safeguards(trace, verdicts).is_empty()
 }

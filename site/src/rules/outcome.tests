@@ -1,7 +1,9 @@
 import ./fixtures { link, relink, remove, review_of, reword, rule, small_items }
+import ./questions { Ruling }
 import ./review { Refusal, Review, Signature }
+import ./trace { Item }
 
-fn untested(review: Review) -> List<Text> { untested_safeguards(review.trace, review.verdicts) }
+fn uncovered(review: Review) -> List<Text> { uncovered_safeguards(review.trace, review.verdicts) }
 
 fn sign(edit review: Review) {
   review.sign(copy review, Signature { name: "Ines", at: Clock.now() })
@@ -24,7 +26,7 @@ test "one verdict of needs work outweighs one of unaffected" {
 
 test "a safeguard blocks completion until its test is reworked and judged again" {
   var review = review_of(["S1"])
-  expect untested(review) == ["S1"]
+  expect uncovered(review) == ["S1"]
   rule(edit review, "S1", "T2", :needs_work)
   expect sign(edit review) fails Refusal.incomplete
   reword(edit review, "T2", "Force the motor harder")
@@ -36,14 +38,14 @@ test "a safeguard blocks completion until its test is reworked and judged again"
 test "removing or unlinking a safeguard's only test blocks completion" (is_removed: Bool) {
   var review = review_of([])
   if is_removed { remove(edit review, "T2") } else { relink(edit review, "T2", []) }
-  expect untested(review) == ["S1"]
+  expect uncovered(review) == ["S1"]
   expect sign(edit review) fails Refusal.incomplete
 }
 
 test "a safeguard that never had a test blocks, though no change came near it" {
   var items = small_items()
   items["T2"].kind = :design
-  expect untested(Review("No test", items)) == ["S1"]
+  expect uncovered(Review("No test", items)) == ["S1"]
 }
 
 test "a test that needs work for another item's sake isn't valid for its safeguard" {
@@ -52,16 +54,16 @@ test "a test that needs work for another item's sake isn't valid for its safegua
   var review = Review("Shared test", items)
   reword(edit review, "R1", "At most 5 mL")
   rule(edit review, "R1", "T2", :needs_work)
-  expect untested(review) == ["S1"]
+  expect uncovered(review) == ["S1"]
 }
 
 test "a newly linked test counts once it's judged, and one valid test is enough" {
   var review = review_of(["S1"])
   rule(edit review, "S1", "T2", :needs_work)
   relink(edit review, "T1", ["D1", "S1"])
-  expect untested(review) == ["S1"]
+  expect uncovered(review) == ["S1"]
   rule(edit review, "S1", "T1", :unaffected)
-  expect untested(review).is_empty()
+  expect uncovered(review).is_empty()
 }
 
 test "any change after signing takes the signature off" (is_withdrawn: Bool) {
@@ -74,4 +76,27 @@ test "any change after signing takes the signature off" (is_withdrawn: Bool) {
 
   if is_withdrawn { review.withdraw(link("R1", "D1")) } else { reword(edit review, "T1", "New") }
   expect review.signature is none
+}
+
+test "a removed safeguard blocks until every link into it is ruled unaffected" {
+  var items = small_items()
+  items["S1"].follows.push("R1")
+  var review = Review("Two links in", items)
+  remove(edit review, "S1")
+  (first, second) = (each(Ruling.all), each(Ruling.all))
+  rule(edit review, "D1", "S1", first)
+  expect uncovered(review) == ["S1"]
+  rule(edit review, "R1", "S1", second)
+  rule(edit review, "S1", "T2", :unaffected)
+  expect review.status("S1") == :removed
+  expect is_complete(review.trace, review.verdicts)
+    == (first == :unaffected and second == :unaffected)
+}
+
+test "an item with no links is removed with no verdict, even if it's a safeguard" {
+  var items = small_items()
+  items["S2"] = Item { kind: :safeguard, wording: "Never linked" }
+  var review = Review("Unlinked", items)
+  remove(edit review, "S2")
+  sign(edit review)
 }

@@ -20,9 +20,7 @@ fn links_in(items: Items) -> List<Link> {
   items.keys().flat_map(target => items[target].follows.map(source => Link { source, target }))
 }
 
-pub fn Model.links(self) -> List<Link> {
-  Set.of(links_in(@began) + links_in(@items)).keys()
-}
+pub fn Model.links(self) -> List<Link> { Set.of(links_in(@began) + links_in(@items)).keys() }
 
 fn Model.is_edited(self, id: Str) -> Bool { @began.get(id)?.wording != @items.get(id)?.wording }
 

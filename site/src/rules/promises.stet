@@ -1,7 +1,8 @@
 // The brief's rules, proved of every review that can exist. They're stated on the stored items and
 // verdicts, so that they don't share a mistake with the functions that they check.
 import ./outcome {
-  is_complete, is_untested_safeguard, is_valid_test, untested_safeguards, waiting_links,
+  is_complete, is_uncovered, is_untested_safeguard, is_valid_test, uncovered_safeguards,
+  waiting_links,
 }
 import ./questions { needs_work }
 import ./review { Review }
@@ -19,9 +20,12 @@ spec fn is_listed(items: Items, source: Id, target: Id) -> Bool {
 
 // The two are linked now, or were when the review began.
 spec fn are_linked(review: Review, source: Id, target: Id) -> Bool {
-  review.trace.now.has(target)
-    and (is_listed(review.trace.now, source, target)
-      or is_listed(review.trace.before, source, target))
+  is_listed(review.trace.now, source, target) or is_listed(review.trace.before, source, target)
+}
+
+// The link was dropped, or went with its target.
+spec fn is_gone(review: Review, source: Id, target: Id) -> Bool {
+  is_listed(review.trace.before, source, target) and not is_listed(review.trace.now, source, target)
 }
 
 spec fn is_edited(review: Review, id: Id) -> Bool {
@@ -30,6 +34,10 @@ spec fn is_edited(review: Review, id: Id) -> Bool {
 
 spec fn is_removed(review: Review, id: Id) -> Bool {
   review.trace.before.has(id) and not review.trace.now.has(id)
+}
+
+spec fn is_removed_safeguard(review: Review, id: Id) -> Bool {
+  is_removed(review, id) and review.trace.before[id].kind == :safeguard
 }
 
 spec fn is_for_rework(review: Review, id: Id) -> Bool {
@@ -53,27 +61,35 @@ spec fn is_kind(review: Review, id: Id, kind: trace.Kind) -> Bool {
   review.trace.now.has(id) and review.trace.now[id].kind == kind
 }
 
-// A link is asked about just when its source has changed. The one exception is a safeguard's link
-// to a test that was edited or newly linked.
+// A link is asked about just when its source has changed, or it's gone. The one exception is a
+// safeguard's link to a test that was edited or newly linked.
 spec fn is_asked_about(review: Review, source: Id, target: Id) -> Bool {
   is_new_evidence = is_kind(review, source, :safeguard)
     and is_kind(review, target, :test)
     and (is_edited(review, target) or not is_listed(review.trace.before, source, target))
-  are_linked(review, source, target) and (is_changed(review, source) or is_new_evidence)
+  are_linked(review, source, target)
+    and (is_changed(review, source) or is_gone(review, source, target) or is_new_evidence)
 }
 
 pub proof fn cleared_only_when_every_change_is_judged(review: Review, source: Id, target: Id) {
-  require are_linked(review, source, target) and is_changed(review, source)
+  require are_linked(review, source, target)
+  require is_changed(review, source) or is_gone(review, source, target)
   claim if review.status(target) == :cleared { is_ruled_unaffected(review, source, target) }
-  claim review.status(target) is (:cleared | :waiting | :needs_work)
+  claim is_removed(review, target) or review.status(target) is (:cleared | :waiting | :needs_work)
 
   a_change_spreads_only_through_rework(review, source, target)
   prove review.trace.links_into(target).has(Link { source, target })
 }
 
+pub proof fn a_removed_item_counts_for_nothing(review: Review, safeguard: Id, id: Id) {
+  require is_removed(review, id)
+  claim review.status(id) == :removed
+  claim not is_valid_test(review.trace, review.verdicts, safeguard, id)
+}
+
 // A page that never cleared anything would keep that rule too.
 pub proof fn cleared_once_every_question_is_answered(review: Review, source: Id, target: Id) {
-  require is_asked_about(review, source, target)
+  require is_asked_about(review, source, target) and not is_removed(review, target)
   require every other: Id {
     if is_asked_about(review, other, target) { is_ruled_unaffected(review, other, target) }
   }
@@ -94,6 +110,7 @@ pub proof fn a_verdict_covers_the_wording_seen(review: Review, link: Link) {
   claim seen.link == link
   claim seen.source.before == wording_in(review.trace.before, link.source)
   claim seen.source.now == wording_in(review.trace.now, link.source)
+  claim seen.target.before == wording_in(review.trace.before, link.target)
   claim seen.target.now == wording_in(review.trace.now, link.target)
   claim every step in seen.trail {
     step.source.now == wording_in(review.trace.now, step.link.source)
@@ -164,13 +181,14 @@ pub proof fn the_rework_list_is_whole(review: Review, id: Id) {
 }
 
 // The test is linked now and needs no work. It was ruled unaffected by each changed item that links
-// to it, and by the safeguard too if the test or the link is new.
+// to it and each link that it has lost, and by the safeguard too if the test or the link is new.
 spec fn vouches_for(review: Review, safeguard: Id, id: Id) -> Bool {
   is_kind(review, id, :test)
     and is_listed(review.trace.now, safeguard, id)
     and not is_for_rework(review, id)
     and (every source: Id {
-      if are_linked(review, source, id) and is_changed(review, source) {
+      if are_linked(review, source, id)
+          and (is_changed(review, source) or is_gone(review, source, id)) {
         is_ruled_unaffected(review, source, id)
       }
     })
@@ -187,7 +205,8 @@ proof fn a_valid_test_vouches(review: Review, safeguard: Id, id: Id) {
   prove not is_for_rework(review, id)
   a_change_spreads_only_through_rework(review, safeguard, id)
   prove every source: Id {
-    if are_linked(review, source, id) and is_changed(review, source) {
+    if are_linked(review, source, id)
+        and (is_changed(review, source) or is_gone(review, source, id)) {
       is_ruled_unaffected(review, source, id)
     }
   } by {
@@ -199,7 +218,7 @@ pub proof fn an_untested_safeguard_blocks_completion(review: Review, safeguard: 
   require is_kind(review, safeguard, :safeguard)
   require every id, _ in review.trace.now { not vouches_for(review, safeguard, id) }
   claim review.signature is none
-  claim untested_safeguards(review.trace, review.verdicts).has(safeguard)
+  claim uncovered_safeguards(review.trace, review.verdicts).has(safeguard)
 
   prove every id, _ in review.trace.now {
     if is_valid_test(review.trace, review.verdicts, safeguard, id) {
@@ -227,10 +246,11 @@ pub proof fn a_signed_review_has_judged_every_loss(review: Review, source: Id, t
 }
 
 pub proof fn a_removed_safeguard_blocks_completion(review: Review, source: Id, safeguard: Id) {
-  require is_removed(review, safeguard) and review.trace.before[safeguard].kind == :safeguard
+  require is_removed_safeguard(review, safeguard)
   require is_listed(review.trace.before, source, safeguard)
   require not is_ruled_unaffected(review, source, safeguard)
   claim review.signature is none
+  claim uncovered_safeguards(review.trace, review.verdicts).has(safeguard)
 }
 
 // And one that never let a review be signed would keep those. `Review.sign` takes any that's
@@ -243,6 +263,12 @@ pub proof fn a_finished_review_can_be_signed(review: Review) {
   require every safeguard: Id {
     if is_kind(review, safeguard, :safeguard) {
       any id, _ in review.trace.now { vouches_for(review, safeguard, id) }
+    }
+  }
+
+  require every link: Link {
+    if is_removed_safeguard(review, link.target) and are_linked(review, link.source, link.target) {
+      is_ruled_unaffected(review, link.source, link.target)
     }
   }
 
@@ -268,7 +294,7 @@ pub proof fn a_finished_review_can_be_signed(review: Review) {
     }
   }
 
-  if untested_safeguards(review.trace, review.verdicts).first() is some(id) {
-    prove is_untested_safeguard(review.trace, review.verdicts, id)
+  if uncovered_safeguards(review.trace, review.verdicts).first() is some(id) {
+    prove is_uncovered(review.trace, review.verdicts, id)
   }
 }

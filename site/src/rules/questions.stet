@@ -47,6 +47,7 @@ pub fn is_open(trace: Trace, verdicts: Verdicts, link: Link) -> Bool {
   trace.has_link(link)
     and (trace.is_changed(link.source)
       or needs_work(trace, verdicts, link.source)
+      or trace.is_lost(link)
       or is_unproven_test(trace, link))
 }
 

@@ -39,7 +39,7 @@ pub fn rework_csv(review: Review) -> Text {
     ["ID", "Kind", "Wording", "Reason", "From", "After the change to", "Review"],
   ]
   for id in rework_ids(review) {
-    item = review.trace.now[id]
+    item = review.trace.item(id) else panic("every id has an item")
     for verdict in reasons_for(review, id) {
       (source, edits) = (verdict.question.link.source, origins(verdict.question).join(" "))
       rows.push([id, item.kind.label, item.wording, verdict.reason, source, edits, stage_now])

@@ -4,7 +4,7 @@ import unicode
 import ./edits { Others, Row, propose, without }
 import ./grounds
 import ./lapses { Lapse, is_among, settle }
-import ./outcome { Status, is_complete }
+import ./outcome { Status, is_complete, waiting_links }
 import ./questions { Question, Ruling, Verdict, Verdicts, stands }
 import ./trace { Items, Link, Trace, keeps_kinds }
 import ./trails { every_step_is_true, standing_verdicts_are_well_built }
@@ -18,6 +18,9 @@ pub type Review {
   // The verdicts that no longer count, oldest first.
   pub readonly lapses: List<Lapse>,
   pub readonly signature: Signature? = none,
+  // One that was given before lost links took a verdict, and came off as the review was opened.
+  // It's kept until the review is signed again, so that the page can say what became of it.
+  pub readonly outdated_signature: Signature? = none,
 }
   claim every link, verdict in @verdicts { stands(@trace, @verdicts, link, verdict) }
   // Otherwise a circle of verdicts could hold one another up.
@@ -41,7 +44,48 @@ pub type Review {
     }
   }
 
-pub Review is Json
+pub Review is Json {
+  is_saved = true
+  version = 2
+
+  fn upgrade(take old: ReviewV1) -> Review { upgraded(old) }
+}
+
+// A review that was saved before lost links took a verdict.
+type ReviewV1 {
+  title: Text,
+  trace: Trace,
+  verdicts: Verdicts,
+  lapses: List<Lapse>,
+  signature: Signature? = none,
+}
+  claim every link, verdict in @verdicts { stands(@trace, @verdicts, link, verdict) }
+  claim every link, verdict in @verdicts { not verdict.question.has_step(link) }
+  claim every _, verdict in @verdicts { has_its_reason(verdict.ruling, verdict.reason) }
+  claim if @signature is not none {
+    is_complete(@trace, @verdicts)
+      or waiting_links(@trace, @verdicts).any(link => @trace.is_lost(link))
+  }
+  claim every id, item in @trace.now {
+    not @trace.before.has(id) or item.kind == @trace.before[id].kind
+  }
+
+pub ReviewV1 is Json
+
+fn upgraded(take was: ReviewV1) -> Review {
+  claim identical(result.verdicts, old was.verdicts) and identical(result.lapses, old was.lapses)
+  claim identical(result.trace, old was.trace) and result.title == old was.title
+  claim (result.signature, result.outdated_signature)
+    == if is_complete(result.trace, result.verdicts) {
+      (old was.signature, none)
+    } else {
+      (none, old was.signature)
+    }
+
+  ReviewV1 { title, trace, verdicts, lapses, signature } = take was
+  if is_complete(trace, verdicts) { return Review { title, trace, verdicts, lapses, signature } }
+  Review { title, trace, verdicts, lapses, outdated_signature: signature }
+}
 
 // The record is only ever added to, and a verdict that stops standing is added, word for word.
 pub spec fn keeps_the_record(was: Review, now: Review) -> Bool {
@@ -175,6 +219,7 @@ pub fn Review.sign(edit self, seen: Review, signature: Signature) {
   if seen != self { fail Refusal.overtaken }
   if not is_complete(@trace, @verdicts) { fail Refusal.incomplete }
   @signature = signature
+  @outdated_signature = none
 }
 
 pub fn Review.latest_lapse(self, link: Link) -> Lapse? {

@@ -1,13 +1,50 @@
-import ./fixtures { relink, review_of, rule, small_items }
+import ./fixtures { link, relink, review_of, rule, small_items }
 import ./review { Signature }
 
 const first_release: Str = embed "golden/first_release.review.json"
+
+// These two were saved before lost links took a verdict.
+const over_a_removal: Str = embed "golden/signed_over_a_removal.review.json"
+const after_a_rewording: Str = embed "golden/signed_after_a_rewording.review.json"
 
 // A verdict is read only if its card would be put the same way today. So a change to what's on a
 // card, or to its order, would leave the reviews that people have kept unreadable.
 test "a review that the first release saved still opens, with its verdicts and its signature" {
   review = read_review(first_release) else panic("it was refused")
   expect review.verdicts.size == 5 and review.lapses.size == 1 and review.signature?.name == "Ines"
+}
+
+test "an older review loses its signature only if a lost link now waits" {
+  unsigned = read_review(over_a_removal) else panic("it was refused")
+  expect unsigned.signature is none and unsigned.outdated_signature?.name == "Ines"
+  expect read_review(write_review(unsigned)) == unsigned
+
+  signed = read_review(after_a_rewording) else panic("it was refused")
+  expect signed.signature?.name == "Ines" and signed.outdated_signature is none
+  expect signed.verdicts.size == 1
+}
+
+test "an older review keeps its verdicts and its record when it loses its signature" {
+  was = read_review(first_release) else panic("it was refused")
+  extra = `"T9":{"kind":"test","wording":"Since removed","follows":["R1"]},`
+  review = read_review(first_release.replace(`"before":{`, `"before":{` + extra))
+    else panic("it was refused")
+  expect review.signature is none and review.is_waiting(link("R1", "T9"))
+  expect review.verdicts == was.verdicts and review.lapses == was.lapses
+}
+
+test "an older review is refused if it was altered, or its links now make a circle" {
+  expect read_review(after_a_rewording.replace(`"wording":"The screen`, `"wording":"A screen`))
+    is none
+  expect read_review(after_a_rewording.replace(`"verdicts"`, `"verdicts":[],"cut"`)) is none
+
+  // SG-1 was removed, so the link from DES-1 into it didn't count.
+  expect read_review(over_a_removal.replace(`["REQ-1"]}}}`, `["REQ-1","SG-1"]}}}`)) is none
+}
+
+test "a review that's saved today can't be signed over a lost link by hand" {
+  saved = write_review(read_review(over_a_removal) else panic("it was refused"))
+  expect read_review(saved.replace("outdated_signature", "signature")) is none
 }
 
 test "a signed review reads back, but not once a verdict is cut from under its signature" {

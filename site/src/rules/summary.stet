@@ -1,5 +1,5 @@
 // The lists and figures that a review comes down to.
-import ./outcome { is_untested_safeguard, is_valid_test, waiting_links }
+import ./outcome { is_missed_safeguard, is_uncovered, is_valid_test, waiting_links }
 import ./questions { Question, Verdict, findings, needs_work }
 import ./review { Review }
 import ./trace { Id, Link, lists }
@@ -10,9 +10,9 @@ pub fn rework_ids(review: Review) -> List<Id> {
     result.has(id) == needs_work(review.trace, review.verdicts, id)
   }
 
-  review.trace.now.keys()
+  review.trace.present_then_removed()
     .filter(id => needs_work(review.trace, review.verdicts, id))
-    .sorted_by(id => Int(review.trace.now[id].kind))
+    .sorted_by(id => Int(review.trace.item(id)?.kind else panic("every id has an item")))
 }
 
 pub fn reasons_for(review: Review, id: Str) -> List<Verdict> {
@@ -84,11 +84,7 @@ pub fn coverage(review: Review, safeguard: Str) -> Coverage {
     if is_linked and trace.item(id)?.kind == :test { (id, evidence(review, link)) } else { none }
   })
 
-  Coverage {
-    id: safeguard,
-    is_tested: not is_untested_safeguard(trace, review.verdicts, safeguard),
-    tests,
-  }
+  Coverage { id: safeguard, is_tested: not is_uncovered(trace, review.verdicts, safeguard), tests }
 }
 
 pub fn Coverage.words(self) -> Text {
@@ -96,6 +92,9 @@ pub fn Coverage.words(self) -> Text {
   @tests.map(((id, state)) => "{id} {state.words}.").join(" ")
 }
 
+// A removed safeguard counts until its loss is accepted.
 pub fn safeguards(review: Review) -> List<Id> {
-  review.trace.now.keys().filter(id => review.trace.is_a(id, :safeguard))
+  review.trace.present_then_removed().filter(id => {
+    review.trace.is_a(id, :safeguard) or is_missed_safeguard(review.trace, review.verdicts, id)
+  })
 }

@@ -54,6 +54,8 @@ pub fn Trace.is_changed(self, id: Str) -> Bool {
   before.wording != now.wording
 }
 
+pub fn Trace.is_removed(self, id: Str) -> Bool { not @now.has(id) and @before.has(id) }
+
 // The item as it is now, or else as it was before it was removed.
 pub fn Trace.item(self, id: Str) -> read Item? {
   if @now.has(id) { @now.get(id) } else { @before.get(id) }
@@ -62,6 +64,13 @@ pub fn Trace.item(self, id: Str) -> read Item? {
 // Every item that there is or was, with the added ones last.
 pub fn Trace.ids(self) -> List<Id> {
   @before.keys() + @now.keys().filter(id => not @before.has(id))
+}
+
+// The same items in the order that they have now, with the removed ones last.
+pub fn Trace.present_then_removed(self) -> List<Id> {
+  claim every id: Id { result.has(id) == (@now.has(id) or @before.has(id)) }
+
+  @now.keys() + @before.keys().filter(id => not @now.has(id))
 }
 
 // Whether the item is still there, and is of this kind.
@@ -83,11 +92,12 @@ pub fn lists(items: Items, link: Link) -> Bool {
   items.get(link.target) is some(item) and item.follows.has(link.source)
 }
 
-// A link that the review began with counts even once it's dropped, so that nobody can get round its
-// question by cutting it. One that was only added doesn't, and nor does a link to a removed item.
-pub fn Trace.has_link(self, link: Link) -> Bool {
-  @now.has(link.target) and (lists(@now, link) or lists(@before, link))
-}
+// A link that the review began with counts even once it's lost, so that nobody can get round its
+// question by cutting it. One that was only added doesn't.
+pub fn Trace.has_link(self, link: Link) -> Bool { lists(@now, link) or lists(@before, link) }
+
+// The review began with this link, and it has been dropped, or its target has been removed.
+pub fn Trace.is_lost(self, link: Link) -> Bool { not lists(@now, link) and lists(@before, link) }
 
 pub fn Trace.link_state(self, link: Link) -> LinkState {
   if not lists(@now, link) { :dropped } else if lists(@before, link) { :kept } else { :added }
@@ -98,7 +108,7 @@ pub fn Trace.links_into(self, target: Str) -> List<Link> {
     result.has(link) == (link.target == target and @has_link(link))
   }
 
-  item = @now.get(target) else return []
+  item = @item(target) else return []
   var sources = copy item.follows
   if @before.get(target) is some(before) {
     sources.append(before.follows.filter(source => not item.follows.has(source)))
@@ -110,5 +120,5 @@ pub fn Trace.links_into(self, target: Str) -> List<Link> {
 pub fn Trace.links(self) -> List<Link> {
   claim every link: Link { result.has(link) == @has_link(link) }
 
-  @now.keys().flat_map(target => @links_into(target))
+  @present_then_removed().flat_map(target => @links_into(target))
 }

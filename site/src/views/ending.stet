@@ -1,13 +1,13 @@
 // What takes the card's place when no link is waiting.
 import ../place
 import ../rules/changes { changes }
-import ../rules/outcome { untested_safeguards }
+import ../rules/outcome { uncovered_safeguards }
 import ../rules/review { Review }
 import ../rules/summary { rework_ids }
 import ./blockers { Blockers }
 
 pub view Ending(review: Review) {
-  live untested = untested_safeguards(review.trace, review.verdicts)
+  live untested = uncovered_safeguards(review.trace, review.verdicts)
   live rework = rework_ids(review).size
 
   <section class="panel ending">

@@ -1,6 +1,6 @@
 // The four figures that say how far along a review is.
 import ../agenda
-import ../rules/outcome { untested_safeguards }
+import ../rules/outcome { uncovered_safeguards }
 import ../rules/review { Review }
 import ../rules/summary { rework_ids, safeguards }
 
@@ -9,7 +9,7 @@ pub view Figures(review: Review) {
   live cleared = review.trace.now.count((id, _) => review.status(id) == :cleared)
   live rework = rework_ids(review).size
   live safeguard_count = safeguards(review).size
-  live untested = untested_safeguards(review.trace, review.verdicts).size
+  live untested = uncovered_safeguards(review.trace, review.verdicts).size
 
   <dl class="figures">
     <div class.waiting={not agenda.queue.is_empty()}>

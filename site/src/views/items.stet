@@ -3,7 +3,7 @@ import fields
 import icons { Icon }
 import extra/data_table { DataTable }
 import ../place
-import ../rules/outcome { untested_safeguards }
+import ../rules/outcome { uncovered_safeguards }
 import ../rules/review { Review }
 import ./parts { EditButton, Marked, StatusBadge }
 
@@ -32,7 +32,7 @@ pub view ItemTable(review: Review) {
     data_table.actions_column("Actions", width: 88),
   ]
   live table = data_table.table(lines(review), line => line.id, @columns)
-  live untested = untested_safeguards(review.trace, review.verdicts)
+  live untested = uncovered_safeguards(review.trace, review.verdicts)
 
   <section class="panel items">
     <DataTable table={@table} label="Items">

@@ -55,7 +55,7 @@ view ReworkList(review: Review) {
 }
 
 view Rework(review: Review, id: Str) {
-  item = review.trace.now.get(id) else return
+  item = review.trace.item(id) else return
 
   <li>
     <div class="title">

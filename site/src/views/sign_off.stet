@@ -5,7 +5,7 @@ import ../agenda
 import ../desk
 import ../place
 import ../rules/edits { tidy_wording }
-import ../rules/outcome { is_complete, untested_safeguards }
+import ../rules/outcome { is_complete, uncovered_safeguards }
 import ../rules/review { Review }
 import ./blockers { Blockers }
 
@@ -22,7 +22,7 @@ pub view SignOff(review: Review) {
   } else {
     <div class="open-ends">
       if not agenda.queue.is_empty() { <StillWaiting/> }
-      <Blockers review={review} untested={untested_safeguards(review.trace, review.verdicts)}/>
+      <Blockers review={review} untested={uncovered_safeguards(review.trace, review.verdicts)}/>
       <small class="muted">
         "This is a draft. It can't be signed off until these are settled."
       </small>
