@@ -1,5 +1,5 @@
 import test_tabs { BrowserTab, css, open_tab }
-import ./steps { figures, go_to, judge_example, open_example }
+import ./steps { figures, go_to, judge_example, open_example, queued }
 
 with test_tabs
 
@@ -11,6 +11,47 @@ fn pick(tab: BrowserTab, choice: Str) {
 fn open_saved(tab: BrowserTab, contents: Str) {
   tab.add_file("pump.json", "application/json", contents.bytes)
   tab.type(css("input[accept='.json']"), "pump.json")
+}
+
+// These two were saved before lost links took a verdict.
+const over_a_removal: Str = embed "rules/golden/signed_over_a_removal.review.json"
+const after_a_rewording: Str = embed "rules/golden/signed_after_a_rewording.review.json"
+
+type Source = file | browser
+
+fn open_from(source: Source, review: Str) -> BrowserTab {
+  tab = open_tab("/")
+  match source {
+    :file => open_saved(tab, review)
+    :browser => {
+      tab.store(:unsent, "review", `{"review":` + review + "}")
+      tab.reload()
+    }
+  }
+
+  tab
+}
+
+test "a review that was signed over a removal opens unsigned, and says why until it's signed" {
+  tab = open_from(each(Source.all), over_a_removal)
+  expect queued(tab) == ["DES-1 → SG-1", "SG-1 → TST-1"]
+  expect tab.has_text(css(".outdated"), "Ines signed it on Mar 1, 2027")
+  expect tab.has_text(css(".outdated"), "Those now take one, so the signature was taken off.")
+
+  for _ in 0..2 { tab.click("Unaffected") }
+  tab.reload()
+  tab.click("Read the report and sign off")
+  expect tab.count(css("#signature")) == 0 and tab.count(css(".outdated")) == 1
+  tab.type("Your name", "Ola")
+  tab.click("Sign off")
+  expect tab.count(css("#signature")) == 1 and tab.count(css(".outdated")) == 0
+}
+
+test "an older review that has lost no link opens signed, with its verdict" {
+  tab = open_from(each(Source.all), after_a_rewording)
+  tab.click("Read the signed report")
+  expect tab.has_text(css("#signature"), "Signed off by Ines") and tab.count(css(".outdated")) == 0
+  expect tab.texts(css(".history td b")) == ["REQ-1 → DES-1"] and figures(tab)[0] == "1 of 1"
 }
 
 test "a saved file opens in another browser just as it was" {

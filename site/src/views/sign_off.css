@@ -17,6 +17,7 @@
 .notice > b, .notice > span { flex: 1 1 12rem; }
 .notice b { color: var(--tone); }
 .notice .small { background: var(--card); }
+.outdated { margin-bottom: 1.25rem; }
 input { width: 12rem; }
 
 @media print { input { display: none; } }

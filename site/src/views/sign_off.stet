@@ -30,6 +30,19 @@ pub view SignOff(review: Review) {
   }
 }
 
+pub view OutdatedSignature(review: Review) {
+  signature = review.outdated_signature else return
+
+  <p class="notice waiting outdated">
+    <Icon name={icons.history}/>
+    <span>
+      <b>"This review has to be signed again."</b>
+      " {signature.name} signed it on {locale.date_time(signature.at)}, with no verdict on a removed item or a dropped link. "
+      "Those now take one, so the signature was taken off."
+    </span>
+  </p>
+}
+
 view StillWaiting() {
   <p class="notice waiting">
     <Icon name={icons.hourglass}/>

@@ -17,6 +17,7 @@ import ./items { ItemTable }
 import ./keys
 import ./parts { AskBeforeLeaving }
 import ./queue { Queue }
+import ./sign_off { OutdatedSignature }
 
 pub view Workbench(review: Review) {
   <header class="bar">
@@ -41,6 +42,7 @@ pub view Workbench(review: Review) {
     <Tools review={review}/>
   </header>
   <main class="screen">
+    <OutdatedSignature review={review}/>
     <tabs.Panel id="screens">
       match place.screen {
         :queue => <Queue review={review}/>
