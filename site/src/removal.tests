@@ -78,9 +78,37 @@ test "a safeguard that's moved is asked about through the link that it dropped" 
   )
   tab.click("Import 2 changes")
   expect queued(tab).sorted() == ["DES-1 → SG-1", "DES-2 → SG-1"]
+  expect tab.count(css(".loss")) == 0
+  tab.click("DES-1 → SG-1")
+  expect tab.texts(css(".loss")) == ["The link from DES-1 to SG-1 was dropped."]
+  expect tab.is_visible("It holds without this link")
   tab.click(each("DES-1 → SG-1", "DES-2 → SG-1"))
   tab.click("Unaffected")
   expect tab.is_visible("SG-1, Waiting")
   tab.click("Unaffected")
   expect tab.is_visible("SG-1, Cleared")
+}
+
+test "a card shows both wordings, and says that its item was removed" {
+  tab = begin_with(chain[..3])
+  reword(tab, "REQ-1", "A bolus is at most 10 mL.")
+  remove(tab, "DES-1")
+  expect tab.is_visible("Does removing DES-1 leave work to do?")
+    and tab.is_visible("Accepts its removal")
+  expect tab.texts(css(".loss")) == ["DES-1 was removed."]
+  expect tab.texts(css(".passage .badge")) == ["reworded", "removed"]
+  expect tab.texts(css(".question del")) == ["25", "The screen accepts up to 25 mL."]
+  expect tab.texts(css(".question ins")) == ["10"]
+}
+
+test "a removed safeguard's card says how its block is lifted" {
+  tab = begin_with(chain)
+  _ = import_whole_set(tab, chain[..3])
+  expect tab.texts(css(".loss")) == [
+    "SG-1 was removed. A removed safeguard blocks sign-off until every link into it is ruled Unaffected.",
+  ]
+  tab.click("Unaffected")
+  expect tab.texts(css(".loss")) == ["SG-1 and TST-1 were both removed."]
+  expect tab.texts(css(".passage .wording"))
+    == ["The motor is cut at 26 mL.", "Force the motor on. It's cut there."]
 }

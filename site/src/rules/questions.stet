@@ -177,6 +177,19 @@ pub fn Question.wordings(self) -> List<Wording> {
   @trail.map(step => step.source) + [@source, @target]
 }
 
+// Says which end of the link was removed, or that the link was dropped.
+pub fn Question.loss(self) -> Text? {
+  (source, target) = (@link.source, @link.target)
+  match (@source.is_removed(), @target.is_removed(), @state) {
+    (true, true, _) => "{source} and {target} were both removed."
+    (false, true, _) => "{target} was removed."
+    (true, false, :dropped) => "{source} was removed, and {target} no longer follows it."
+    (true, false, _) => "{source} was removed."
+    (false, false, :dropped) => "The link from {source} to {target} was dropped."
+    (false, false, _) => none
+  }
+}
+
 // A verdict stands for as long as its link is open, and would be put in just the same words.
 pub fn stands(trace: Trace, verdicts: Verdicts, link: Link, verdict: Verdict) -> Bool {
   is_open(trace, verdicts, link) and verdict.question == ask(trace, verdicts, link)

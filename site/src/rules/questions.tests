@@ -49,3 +49,12 @@ test "a question shows each edit and each reason that led to it" {
   expect question.wordings().map(wording => wording.id) == ["R1", "D1", "S1", "T2"]
   expect question.trail[0].source.now == "At most 25 mL, reworded"
 }
+
+test "a question says whether an item still follows one that was removed" {
+  var trace = reworded([])
+  trace.now.retain((id, _) => id != "D1")
+  trace.now["T1"].follows = []
+  expect ask(trace, Map(), link("D1", "S1")).loss() == "D1 was removed."
+  expect ask(trace, Map(), link("D1", "T1")).loss()
+    == "D1 was removed, and T1 no longer follows it."
+}

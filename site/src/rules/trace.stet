@@ -36,6 +36,8 @@ pub fn Item.says_the_same_as(self, other: Item) -> Bool {
 
 pub fn Wording.is_changed(self) -> Bool { @before != @now }
 
+pub fn Wording.is_removed(self) -> Bool { @now is none }
+
 // What was done to an item that has changed.
 pub fn Wording.verb(self) -> Str {
   if @before is none { "added" } else if @now is none { "removed" } else { "reworded" }

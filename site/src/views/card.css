@@ -15,17 +15,17 @@
 
 h2 { font-size: 1.45rem; outline: none; }
 
-.asked-again {
+.asked-again, .loss {
   display: flex;
   gap: 0.6rem;
   margin: 0.75rem 1.25rem 0;
   padding: 0.6rem 0.75rem;
   border-radius: 8px;
-  background: var(--warning-soft);
+  background: var(--tone-soft);
   overflow-wrap: anywhere;
 }
 
-.asked-again :global(svg) { flex: none; margin-top: 0.15rem; color: var(--warning); }
+.asked-again :global(svg), .loss :global(svg) { flex: none; margin-top: 0.15rem; color: var(--tone); }
 
 .chain { padding: 0.9rem 1.25rem 1.1rem; animation: arrive 0.25s ease-out; }
 

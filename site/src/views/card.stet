@@ -11,11 +11,18 @@ import ./parts { EditButton, KindIcon, Marked }
 
 fn heading(trace: Trace, question: Question) -> Text {
   (source, target) = (question.link.source, question.link.target)
+  if question.target.is_removed() { return "Does removing {target} leave work to do?" }
   if is_unproven_test(trace, question.link) and question.state != :dropped {
     return "Does {target} need work to check {source}?"
   }
 
   "Does this change reach {target}?"
+}
+
+// What a verdict of "unaffected" would say.
+fn acceptance(question: Question) -> Str {
+  if question.target.is_removed() { return "Accepts its removal" }
+  if question.state == :dropped { "It holds without this link" } else { "It holds as it's worded" }
 }
 
 // What a verdict of "needs work" would set off.
@@ -42,6 +49,7 @@ pub view Card(review: Review, link: trace.Link) {
       }
     </header>
     if review.latest_lapse(link) is some(lapse) { <AskedAgain lapse={lapse}/> }
+    <Loss trace={review.trace} question={@question}/>
     <Chain trace={review.trace} question={@question}/>
     <footer>
       <textarea
@@ -57,7 +65,7 @@ pub view Card(review: Review, link: trace.Link) {
       if @refusal is some(why) { <p class="danger" role="alert">{why.message}</p> }
       <button class="verdict unaffected" aria-label="Unaffected" on.click={judge(:unaffected)}>
         <strong><Icon name={icons.check}/>"Unaffected"</strong>
-        <small>"It holds as it's worded"</small>
+        <small>{acceptance(@question)}</small>
       </button>
       <button class="verdict needs_work" aria-label="Needs work" on.click={judge(:needs_work)}>
         <strong><Icon name={icons.wrench}/>"Needs work"</strong>
@@ -70,7 +78,7 @@ pub view Card(review: Review, link: trace.Link) {
 view AskedAgain(lapse: Lapse) {
   live verdict = lapse.verdict
 
-  <p class="asked-again">
+  <p class="asked-again waiting">
     <Icon name={icons.history}/>
     <span>
       "Your verdict of “{@verdict.ruling.label}” lapsed because {lapse.cause.words()}."
@@ -79,6 +87,20 @@ view AskedAgain(lapse: Lapse) {
         <button class="link" on.click={agenda.set_draft(@verdict.question.link, @verdict.reason)}>
           "Use that reason"
         </button>
+      }
+    </span>
+  </p>
+}
+
+view Loss(trace: Trace, question: Question) {
+  loss = question.loss() else return
+
+  <p class="loss removed">
+    <Icon name={icons.unlink}/>
+    <span>
+      <b>{loss}</b>
+      if question.target.is_removed() and trace.item(question.link.target)?.kind == :safeguard {
+        " A removed safeguard blocks sign-off until every link into it is ruled Unaffected."
       }
     </span>
   </p>
@@ -99,6 +121,7 @@ view Chain(trace: Trace, question: Question) {
       match question.state {
         :kept => "is followed by"
         :added => "is newly followed by"
+        :dropped if question.target.is_removed() => "was followed by"
         :dropped => "was followed by, until this link was dropped"
       }
     </p>
