@@ -1,4 +1,4 @@
-import test_tabs { BrowserTab, css }
+import test_tabs { BrowserTab, css, role }
 import ./steps { begin_with, chain, figures, flag, go_to, queued, remove, reword }
 
 with test_tabs
@@ -111,4 +111,43 @@ test "a removed safeguard's card says how its block is lifted" {
   expect tab.texts(css(".loss")) == ["SG-1 and TST-1 were both removed."]
   expect tab.texts(css(".passage .wording"))
     == ["The motor is cut at 26 mL.", "Force the motor on. It's cut there."]
+}
+
+// SG-1 and TST-1 were removed, and she wants SG-1 kept.
+fn with_safeguard_missed() -> BrowserTab {
+  tab = begin_with(chain)
+  _ = import_whole_set(tab, chain[..3])
+  flag(tab, "Keep the cut-off")
+  tab.click("Unaffected")
+  tab
+}
+
+test "every screen marks a removed safeguard that still blocks" {
+  tab = with_safeguard_missed()
+  block = "SG-1 was removed. To lift the block, restore it, or rule every link into it Unaffected."
+  expect tab.texts(css(".ending p")) == [block]
+  expect tab.is_visible("SG-1, Removed, not covered") and tab.is_visible("TST-1, Removed")
+  expect tab.is_visible(role(:img, "DES-1 → SG-1, needs work"))
+  expect tab.is_visible(role(:img, "SG-1 → TST-1, unaffected"))
+  go_to(tab, "Items")
+  expect tab.texts(css("tbody tr > :nth-child(5)"))[2..] == ["Removed Not covered", "Removed"]
+  go_to(tab, "Report")
+  expect tab.texts(css(".blockers p")) == [block]
+  expect tab.texts(css(".coverage span"))
+    == ["Not covered", "It was removed, and its loss hasn't been accepted."]
+}
+
+test "the block is lifted by taking the verdict back, and accepting the loss" {
+  tab = with_safeguard_missed()
+  tab.click("Take back Needs work on DES-1 → SG-1")
+  for _ in 0..2 { tab.click("Unaffected") }
+  expect tab.is_visible("SG-1, Removed") and can_sign(tab) and tab.count(css(".coverage li")) == 0
+}
+
+test "or by restoring the safeguard, which then needs its test" {
+  tab = with_safeguard_missed()
+  tab.click("Restore SG-1")
+  tab.click("Restore")
+  tab.click("Unaffected")
+  expect tab.texts(css(".blockers p")) == ["SG-1 has no valid test. TST-1 was removed."]
 }

@@ -19,7 +19,7 @@ pub type Scope = everything | involved | nearby
 // A quiet link is one that no change has opened.
 pub type Flow = quiet | waiting | unaffected | needs_work
 
-pub data Node { key id: Id, kind: Kind, status: Status, is_untested: Bool, x: Int, y: Int }
+pub data Node { key id: Id, kind: Kind, status: Status, is_uncovered: Bool, x: Int, y: Int }
 pub data Edge { key link: Link, flow: Flow, state: LinkState, line: Text, head: Text }
 pub data Diagram { nodes: List<Node>, edges: List<Edge>, width: Int, height: Int, scope: Scope }
 
@@ -36,12 +36,12 @@ fn flow(review: Review, link: Link) -> Flow {
 }
 
 // The items that a change has come to, and the safeguards that block the review.
-fn involved(review: Review, untested: [Id]) -> List<Id> {
+fn involved(review: Review, uncovered: [Id]) -> List<Id> {
   trace = review.trace
   asking = Set.of(
     trace.links().filter(link => is_open(trace, review.verdicts, link)).map(link => link.source)
   )
-  trace.ids().filter(id => review.status(id) != :not_reached or asking.has(id) or untested.has(id))
+  trace.ids().filter(id => review.status(id) != :not_reached or asking.has(id) or uncovered.has(id))
 }
 
 // The items on this link's card, and those that follow them.
@@ -52,10 +52,10 @@ fn around(review: Review, current: Link) -> List<Id> {
 }
 
 // The map closes in as the review grows, so that it can still be read.
-fn ids_to_draw(review: Review, untested: [Id], current: Link?) -> (Scope, List<Id>) {
+fn ids_to_draw(review: Review, uncovered: [Id], current: Link?) -> (Scope, List<Id>) {
   all = review.trace.ids()
   if all.size <= most_drawn { return (:everything, all) }
-  reached = involved(review, untested)
+  reached = involved(review, uncovered)
   if reached.size > most_drawn and current is some(link) { return (:nearby, around(review, link)) }
   (:involved, reached)
 }
@@ -126,8 +126,8 @@ fn route(from: Cell, to: Cell, taken: Set<Cell>) -> (Text, Text) {
 
 pub fn lay_out(review: Review, current: Link? = none) -> Diagram {
   trace = review.trace
-  untested = uncovered_safeguards(trace, review.verdicts)
-  (scope, ids) = ids_to_draw(review, untested, current)
+  uncovered = uncovered_safeguards(trace, review.verdicts)
+  (scope, ids) = ids_to_draw(review, uncovered, current)
   kinds = Map.of(ids, id => (id, trace.item(id)?.kind else panic("every id has an item")))
   below = branches(trace, kinds)
   var cells = Map<Id, Cell>(), rows = 0
@@ -138,7 +138,7 @@ pub fn lay_out(review: Review, current: Link? = none) -> Diagram {
     id,
     kind,
     status: review.status(id),
-    is_untested: untested.has(id),
+    is_uncovered: uncovered.has(id),
     x: column_left(cells[id].column),
     y: row_middle(cells[id].row) - node_height / 2,
   })

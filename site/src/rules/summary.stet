@@ -67,7 +67,7 @@ pub table Evidence | words: Str {
 }
 
 // A safeguard, and what has become of each test that it has or had.
-pub data Coverage { key id: Id, is_tested: Bool, tests: List<(Id, Evidence)> }
+pub data Coverage { key id: Id, is_covered: Bool, tests: List<(Id, Evidence)> }
 
 fn evidence(review: Review, link: Link) -> Evidence {
   if is_valid_test(review.trace, review.verdicts, link.source, link.target) { return :valid }
@@ -84,7 +84,7 @@ pub fn coverage(review: Review, safeguard: Str) -> Coverage {
     if is_linked and trace.item(id)?.kind == :test { (id, evidence(review, link)) } else { none }
   })
 
-  Coverage { id: safeguard, is_tested: not is_uncovered(trace, review.verdicts, safeguard), tests }
+  Coverage { id: safeguard, is_covered: not is_uncovered(trace, review.verdicts, safeguard), tests }
 }
 
 pub fn Coverage.words(self) -> Text {

@@ -16,7 +16,7 @@ test "each edit's spread counts only the verdicts that it led to" {
 
 test "a safeguard's coverage says what became of its test" {
   var review = review_of([])
-  expect coverage(review, "S1") == Coverage { id: "S1", is_tested: true, tests: [("T2", :valid)] }
+  expect coverage(review, "S1") == Coverage { id: "S1", is_covered: true, tests: [("T2", :valid)] }
   review = review_of(["S1"])
   expect coverage(review, "S1").words() == "T2 is waiting for a verdict."
   rule(edit review, "S1", "T2", :needs_work)
@@ -25,7 +25,7 @@ test "a safeguard's coverage says what became of its test" {
   expect coverage(review, "S1").words() == "T2 is no longer linked to it."
   remove(edit review, "T2")
   expect coverage(review, "S1")
-    == Coverage { id: "S1", is_tested: false, tests: [("T2", :removed)] }
+    == Coverage { id: "S1", is_covered: false, tests: [("T2", :removed)] }
 }
 
 test "the rework list goes by kind, and not by the order of the rows" {

@@ -1,24 +1,48 @@
-// The safeguards that have no valid test, each with the ways to give it one.
+// The safeguards that block sign-off, each with the ways to lift its block.
 import icons { Icon }
+import ../desk
 import ../place
 import ../rules/review { Review }
-import ../rules/summary { Coverage, coverage }
+import ../rules/summary { Coverage, coverage, reasons_for }
 import ../rules/trace { Id }
+import ./parts { arrow }
 
 const most_shown = 10
 
-pub view Blockers(review: Review, untested: [Id]) {
-  if untested.is_empty() { return }
+pub view Blockers(review: Review, uncovered: [Id]) {
+  if uncovered.is_empty() { return }
 
   <ul class="blockers">
-    for id in untested[..min(untested.size, most_shown)] {
-      <Blocker covered={coverage(review, id)}/>
+    for id in uncovered[..min(uncovered.size, most_shown)] {
+      if review.trace.is_removed(id) {
+        <Removed review={review} id={id}/>
+      } else {
+        <Untested covered={coverage(review, id)}/>
+      }
     }
-    if untested.size > most_shown { <li>"And {untested.size - most_shown} more."</li> }
+    if uncovered.size > most_shown { <li>"And {uncovered.size - most_shown} more."</li> }
   </ul>
 }
 
-view Blocker(covered: Coverage) {
+view Removed(review: Review, id: Str) {
+  <li>
+    <Icon name={icons.shield_alert}/>
+    <p>
+      <b>"{id} was removed."</b>
+      " To lift the block, restore it, or rule every link into it Unaffected."
+    </p>
+    <div class="row">
+      <button class="small" on.click={place.open(:item(id))}>"Restore {id}"</button>
+      for link in reasons_for(review, id).map(verdict => verdict.question.link) key link {
+        <button class="small" on.click={desk.withdraw(link)}>
+          "Take back Needs work on {arrow(link)}"
+        </button>
+      }
+    </div>
+  </li>
+}
+
+view Untested(covered: Coverage) {
   <li>
     <Icon name={icons.shield_alert}/>
     <p><b>"{covered.id} has no valid test."</b>" {covered.words()}"</p>

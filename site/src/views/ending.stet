@@ -7,7 +7,7 @@ import ../rules/summary { rework_ids }
 import ./blockers { Blockers }
 
 pub view Ending(review: Review) {
-  live untested = uncovered_safeguards(review.trace, review.verdicts)
+  live uncovered = uncovered_safeguards(review.trace, review.verdicts)
   live rework = rework_ids(review).size
 
   <section class="panel ending">
@@ -20,11 +20,13 @@ pub view Ending(review: Review) {
         <button class="primary" on.click={place.open(:new_wording)}>"Import new wording"</button>
         <button on.click={place.show(:items)}>"Pick an item to edit"</button>
       </div>
-    } else if not @untested.is_empty() {
+    } else if not @uncovered.is_empty() {
       <h2 id="question" tabindex="-1">"The queue is empty, but you can't sign off yet"</h2>
-      <p>
-        "Every safeguard needs a valid test. One that you rework or add will come up here for a verdict."
-      </p>
+      if @uncovered.any(id => not review.trace.is_removed(id)) {
+        <p>
+          "Every safeguard needs a valid test. One that you rework or add will come up here for a verdict."
+        </p>
+      }
     } else {
       <h2 id="question" tabindex="-1">"The change goes no further"</h2>
       <p>
@@ -43,6 +45,6 @@ pub view Ending(review: Review) {
         }
       </button>
     }
-    <Blockers review={review} untested={@untested}/>
+    <Blockers review={review} uncovered={@uncovered}/>
   </section>
 }

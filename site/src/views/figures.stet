@@ -9,7 +9,7 @@ pub view Figures(review: Review) {
   live cleared = review.trace.now.count((id, _) => review.status(id) == :cleared)
   live rework = rework_ids(review).size
   live safeguard_count = safeguards(review).size
-  live untested = uncovered_safeguards(review.trace, review.verdicts).size
+  live uncovered = uncovered_safeguards(review.trace, review.verdicts).size
 
   <dl class="figures">
     <div class.waiting={not agenda.queue.is_empty()}>
@@ -18,9 +18,9 @@ pub view Figures(review: Review) {
     </div>
     <div class.cleared={@cleared > 0}><dt>"Items cleared"</dt><dd>{@cleared}</dd></div>
     <div class.needs_work={@rework > 0}><dt>"Items for rework"</dt><dd>{@rework}</dd></div>
-    <div class.needs_work={@untested > 0}>
+    <div class.needs_work={@uncovered > 0}>
       <dt>"Safeguards covered"</dt>
-      <dd>"{@safeguard_count - @untested} of {@safeguard_count}"</dd>
+      <dd>"{@safeguard_count - @uncovered} of {@safeguard_count}"</dd>
     </div>
   </dl>
 }

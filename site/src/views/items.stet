@@ -5,7 +5,7 @@ import extra/data_table { DataTable }
 import ../place
 import ../rules/outcome { uncovered_safeguards }
 import ../rules/review { Review }
-import ./parts { EditButton, Marked, StatusBadge }
+import ./parts { EditButton, Marked, StatusBadge, shortfall }
 
 data Line is fields.Fields { id: Text, kind: Text, wording: Text, follows: Text, status: Text }
 
@@ -32,7 +32,7 @@ pub view ItemTable(review: Review) {
     data_table.actions_column("Actions", width: 88),
   ]
   live table = data_table.table(lines(review), line => line.id, @columns)
-  live untested = uncovered_safeguards(review.trace, review.verdicts)
+  live uncovered = uncovered_safeguards(review.trace, review.verdicts)
 
   <section class="panel items">
     <DataTable table={@table} label="Items">
@@ -44,8 +44,9 @@ pub view ItemTable(review: Review) {
           "id" => <b class="id">{line.id}</b>
           "wording" => <Marked wording={review.trace.wording(line.id)}/>
           "status" => {
-            <StatusBadge status={review.status(line.id)}/>
-            if @untested.has(line.id) { " " <span class="badge needs_work">"No valid test"</span> }
+            status = review.status(line.id)
+            <StatusBadge status={status}/>
+            if @uncovered.has(line.id) { " " <span class="badge needs_work">{shortfall(status)}</span> }
           }
           "actions" => <EditButton id={line.id}/>
           else => "{@table.cell_text(line, field)}"

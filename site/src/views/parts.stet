@@ -19,6 +19,11 @@ pub view KindIcon(kind: Kind) {
 
 pub view StatusBadge(status: Status) { <span class="badge {status.name}">{status.label}</span> }
 
+// Why a safeguard with this status blocks sign-off.
+pub fn shortfall(status: Status) -> Str {
+  if status == :removed { "Not covered" } else { "No valid test" }
+}
+
 pub view EditButton(id: Str) {
   <button class="ghost small end edit" aria-label="Edit {id}" on.click={place.open(:item(id))}>
     <Icon name={icons.pencil}/>"Edit"

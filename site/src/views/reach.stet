@@ -1,7 +1,7 @@
 // The map of how far the change has spread.
 import ../rules/diagram { Diagram, Node, column_left, node_height, node_width }
 import ../rules/trace { Id, Kind, Link }
-import ./parts { arrow }
+import ./parts { arrow, shortfall }
 
 const most_id_letters = 13
 
@@ -12,7 +12,8 @@ fn shortened(id: Str) -> Text {
 }
 
 fn caption(node: Node) -> Text {
-  "{node.id}, {node.status.label}{if node.is_untested { ", no valid test" } else { "" }}"
+  note = if node.is_uncovered { ", {shortfall(node.status).lower_ascii()}" } else { "" }
+  "{node.id}, {node.status.label}{note}"
 }
 
 pub view Reach(diagram: Diagram, current: Link? = none, on.pick: Id, ...svg) {
@@ -52,15 +53,15 @@ pub view Reach(diagram: Diagram, current: Link? = none, on.pick: Id, ...svg) {
         <rect width={node_width} height={node_height} rx="8"/>
         <text class="name" x="11" y="17">{shortened(node.id)}</text>
         <text class="standing" x="11" y="31">{node.status.label}</text>
-        if node.is_untested { <Untested/> }
+        if node.is_uncovered { <Shortfall label={shortfall(node.status)}/> }
       </g>
     }
   </svg>
 }
 
-view Untested() {
+view Shortfall(label: Str) {
   <g class="untested" transform="translate({node_width - 68} -9)">
     <rect width="74" height="15" rx="7.5"/>
-    <text x="37" y="11">"No valid test"</text>
+    <text x="37" y="11">{label}</text>
   </g>
 }

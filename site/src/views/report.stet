@@ -8,7 +8,7 @@ import ../rules/review { Review }
 import ../rules/summary { Spread, coverage, origins, reasons_for, rework_ids, safeguards, spreads }
 import ./figures { Figures }
 import ./history { History }
-import ./parts { ChangeSummary, EditButton, KindIcon, Marked }
+import ./parts { ChangeSummary, EditButton, KindIcon, Marked, shortfall }
 import ./sign_off { SignOff }
 
 pub view Report(review: Review) {
@@ -121,12 +121,16 @@ view Safeguards(review: Review) {
       for covered in @all {
         <li>
           <b class="id">{covered.id}</b>
-          if covered.is_tested {
+          if covered.is_covered {
             <span class="badge cleared">"Covered"</span>
           } else {
-            <span class="badge needs_work">"No valid test"</span>
+            <span class="badge needs_work">{shortfall(review.status(covered.id))}</span>
           }
-          <span>{covered.words()}</span>
+          if review.trace.is_removed(covered.id) {
+            <span>"It was removed, and its loss hasn't been accepted."</span>
+          } else {
+            <span>{covered.words()}</span>
+          }
         </li>
       }
     </ul>

@@ -22,7 +22,7 @@ pub view SignOff(review: Review) {
   } else {
     <div class="open-ends">
       if not agenda.queue.is_empty() { <StillWaiting/> }
-      <Blockers review={review} untested={uncovered_safeguards(review.trace, review.verdicts)}/>
+      <Blockers review={review} uncovered={uncovered_safeguards(review.trace, review.verdicts)}/>
       <small class="muted">
         "This is a draft. It can't be signed off until these are settled."
       </small>
