@@ -1,5 +1,5 @@
 import test_tabs { BrowserTab, css, role }
-import ./steps { begin_with, chain, figures, flag, go_to, queued, remove, reword }
+import ./steps { begin_with, chain, downloaded_rows, figures, flag, go_to, queued, remove, reword }
 
 with test_tabs
 
@@ -41,6 +41,8 @@ test "a safeguard that an import leaves out is counted until its loss is accepte
   for _ in 0..2 { tab.click("Unaffected") }
   expect figures(tab) == ["2 of 2", "0", "0", "0 of 0"] and can_sign(tab)
   expect tab.texts(css(".change")) == ["SG-1 removed", "TST-1 removed"]
+  expect tab.texts(css(".lost"))
+    == ["Lost the link DES-1 → SG-1: Unaffected", "Lost the link SG-1 → TST-1: Unaffected"]
   expect tab.texts(css(".history td b")) == ["DES-1 → SG-1", "SG-1 → TST-1"]
 }
 
@@ -150,4 +152,41 @@ test "or by restoring the safeguard, which then needs its test" {
   tab.click("Restore")
   tab.click("Unaffected")
   expect tab.texts(css(".blockers p")) == ["SG-1 has no valid test. TST-1 was removed."]
+}
+
+test "the rework list and the downloads have a removed item, marked, with its wording" {
+  tab = with_safeguard_missed()
+  go_to(tab, "Report")
+  expect tab.texts(css(".rework .id, .rework .badge, .rework .wording"))
+    == ["SG-1", "Removed", "The motor is cut at 26 mL."]
+  expect tab.texts(css(".reason > *")) == ["Keep the cut-off", "From DES-1. SG-1 was removed."]
+
+  tab.click(role(:button, "Rework list"))
+  expect downloaded_rows(tab)[1..].map(row => row.join(" | ")) == [
+    "SG-1 | Safeguard (removed) | The motor is cut at 26 mL. | Keep the cut-off | DES-1 | SG-1 | Draft",
+  ]
+  tab.click(role(:button, "Verdicts"))
+  expect downloaded_rows(tab).map(row => row[8..].join(" | ")) == [
+    "To, as seen | To, before | Loss",
+    " | The motor is cut at 26 mL. | SG-1 was removed.",
+    " | Force the motor on. It's cut there. | SG-1 and TST-1 were both removed.",
+  ]
+}
+
+test "the report follows a dropped link's change down, once it's ruled to need work" {
+  tab = begin_with(chain)
+  tab.click("Import wording")
+  tab.paste("New wording", "ID,Wording,Follows\nDES-1,The screen accepts up to 25 mL.,")
+  tab.click("Import 1 change")
+  go_to(tab, "Report")
+  expect tab.texts(css(".lost, .spread")) == ["Lost the link REQ-1 → DES-1: Waiting"]
+
+  go_to(tab, "Queue")
+  flag(tab, "Find it a requirement")
+  flag(tab, "Check the limit")
+  go_to(tab, "Report")
+  expect tab.texts(css(".lost, .spread"))
+    == ["Lost the link REQ-1 → DES-1: Needs work", "Reached SG-1. Still to judge: TST-1."]
+  expect tab.texts(css(".reason small"))
+    == ["From REQ-1. The link from REQ-1 to DES-1 was dropped.", "From DES-1"]
 }

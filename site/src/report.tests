@@ -1,12 +1,7 @@
-import csv
 import test_tabs { BrowserTab, css, role, wait }
-import ./steps { flag, go_to, judge_example, open_example, open_item, reword }
+import ./steps { downloaded_rows, flag, go_to, judge_example, open_example, open_item, reword }
 
 with test_tabs
-
-fn downloaded_rows(tab: BrowserTab) -> List<List<Text>> {
-  csv.rows((tab.downloads().last() else panic("nothing was downloaded")).text(), ',')
-}
 
 fn signed() -> BrowserTab {
   tab = open_example()
@@ -112,6 +107,8 @@ test "the record keeps a lapsed verdict, with the wording that it saw" {
     "The pump shall limit a single bolus dose to 25 mL.",
     "The pump shall limit a single bolus dose to 10 mL, or to 2 mL for a child.",
     "The dose screen accepts a bolus of 0.1 to 25.0 mL, and asks the nurse to confirm it.",
+    "The dose screen accepts a bolus of 0.1 to 25.0 mL, and asks the nurse to confirm it.",
+    "",
   ]
 }
 

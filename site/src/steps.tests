@@ -1,4 +1,5 @@
 // The steps and readings that the page tests share.
+import csv
 import test_tabs { BrowserTab, css, open_tab }
 
 pub fn open_example() -> BrowserTab {
@@ -55,6 +56,10 @@ pub fn remove(tab: BrowserTab, id: Str) {
 }
 
 pub fn figures(tab: BrowserTab) -> List<Text> { tab.texts(css(".figures dd")) }
+
+pub fn downloaded_rows(tab: BrowserTab) -> List<List<Text>> {
+  csv.rows((tab.downloads().last() else panic("nothing was downloaded")).text(), ',')
+}
 
 // Works through the example's queue. REQ-1's change runs down to SG-1's only test, and REQ-2's
 // stops after one design.

@@ -10,7 +10,7 @@ import ./questions { Ruling }
 import ./record { entries }
 import ./review { Refusal, Review, Signature }
 import ./review_file { read_review, write_review }
-import ./summary { rework_ids }
+import ./summary { rework_ids, spreads }
 import ./trace { Id, Item, Items, Kind, Link }
 
 // Each verdict's reason is its number, by which the record is compared.
@@ -97,10 +97,19 @@ fn Pair.compare_record(self) {
   expect entries(@review).size == @verdict_count
 }
 
+// The report says that nothing follows an item whose spread is empty.
+fn Pair.compare_spreads(self) {
+  for id, spread in spreads(@review) {
+    named = spread.reached + spread.stopped_at + spread.waiting
+    expect @model.links().all(link => link.source != id or named.has(link.target))
+  }
+}
+
 fn Pair.compare(self) {
   @compare_record()
   @compare_items()
   @compare_queue()
+  @compare_spreads()
 }
 
 // So few IDs make the moves run into one another.

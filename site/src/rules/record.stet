@@ -40,9 +40,11 @@ pub fn rework_csv(review: Review) -> Text {
   ]
   for id in rework_ids(review) {
     item = review.trace.item(id) else panic("every id has an item")
+    kind = "{item.kind.label}{if review.trace.is_removed(id) { " (removed)" } else { "" }}"
     for verdict in reasons_for(review, id) {
-      (source, edits) = (verdict.question.link.source, origins(verdict.question).join(" "))
-      rows.push([id, item.kind.label, item.wording, verdict.reason, source, edits, stage_now])
+      (source, edits) =
+        (verdict.question.link.source, origins(review.trace, verdict.question).join(" "))
+      rows.push([id, kind, item.wording, verdict.reason, source, edits, stage_now])
     }
   }
 
@@ -53,7 +55,7 @@ pub fn verdicts_csv(review: Review) -> Text {
   var rows: List<List<Text>> = [
     [
       "When", "From", "To", "Verdict", "Reason", "Standing", "From, before", "From, as seen",
-      "To, as seen",
+      "To, as seen", "To, before", "Loss",
     ],
   ]
   for entry in entries(review) {
@@ -68,6 +70,8 @@ pub fn verdicts_csv(review: Review) -> Text {
       seen.source.before else "",
       seen.source.now else "",
       seen.target.now else "",
+      seen.target.before else "",
+      seen.loss() else "",
     ])
   }
 

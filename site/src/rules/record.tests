@@ -29,6 +29,6 @@ test "a lapsed verdict is downloaded with its own time and wording, and not toda
   reword(edit review, "D1", "New screen")
   expect csv.rows(verdicts_csv(review), ',')[1] == [
     "1970-01-02T00:00:00.000Z", "R1", "D1", "Needs work", "Lower it", "Lapsed because R1 changed",
-    "At most 25 mL", "R1, reworded", "Dose screen",
+    "At most 25 mL", "R1, reworded", "Dose screen", "Dose screen", "",
   ]
 }

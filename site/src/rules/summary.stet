@@ -1,8 +1,8 @@
 // The lists and figures that a review comes down to.
 import ./outcome { is_missed_safeguard, is_uncovered, is_valid_test, waiting_links }
-import ./questions { Question, Verdict, findings, needs_work }
+import ./questions { Question, Ruling, Verdict, findings, needs_work }
 import ./review { Review }
-import ./trace { Id, Link, lists }
+import ./trace { Id, Link, Trace, lists }
 
 // The items that need work, with requirements first and tests last.
 pub fn rework_ids(review: Review) -> List<Id> {
@@ -25,35 +25,56 @@ pub fn reasons_for(review: Review, id: Str) -> List<Verdict> {
   findings(review.trace, review.verdicts, id)
 }
 
-// The edited items whose changes led to this question.
-pub fn origins(question: Question) -> List<Id> {
-  above = question.trail.map(step => step.source) + [question.source]
-  Set.of(above.filter(wording => wording.is_changed()).map(wording => wording.id)).keys()
+// The items whose edits led to this question. An item that has lost a link is one.
+pub fn origins(trace: Trace, question: Question) -> List<Id> {
+  var found = Set<Id>()
+  for link in question.trail.map(step => step.link) + [question.link] {
+    if trace.is_changed(link.source) { found.add(link.source) }
+    if trace.is_lost(link) { found.add(link.target) }
+  }
+
+  found.keys()
 }
 
 // How far one edit got: the items that it reached, those where it stopped, and those yet to be
 // asked.
 pub data Spread { reached: List<Id>, stopped_at: List<Id>, waiting: List<Id> }
 
-fn targets(questions: [Question], origin: Str) -> List<Id> {
-  Set.of(
-    questions
-      .filter(question => origins(question).has(origin))
-      .map(question => question.link.target)
-  ).keys()
+// The other items that each edit has led these questions to.
+fn targets_by_origin(trace: Trace, questions: [Question]) -> Map<Id, Set<Id>> {
+  var targets = Map<Id, Set<Id>>()
+  for question in questions {
+    target = question.link.target
+    for origin in origins(trace, question) {
+      if origin != target { targets.get_or_insert(origin, Set()).add(target) }
+    }
+  }
+
+  targets
+}
+
+fn questions_ruled(review: Review, ruling: Ruling) -> List<Question> {
+  review.verdicts.values()
+    .filter(verdict => verdict.ruling == ruling)
+    .map(verdict => verdict.question)
+}
+
+// Losing a link is a change that goes on down only if it's ruled to need work.
+fn is_spreading(review: Review, id: Str) -> Bool {
+  review.trace.is_changed(id)
+    or reasons_for(review, id).any(verdict => review.trace.is_lost(verdict.question.link))
 }
 
 pub fn spreads(review: Review) -> Map<Id, Spread> {
-  verdicts = review.verdicts.values()
-  flagged =
-    verdicts.filter(verdict => verdict.ruling == :needs_work).map(verdict => verdict.question)
-  passed =
-    verdicts.filter(verdict => verdict.ruling == :unaffected).map(verdict => verdict.question)
-  unasked = waiting_links(review.trace, review.verdicts).map(link => review.ask(link))
-  Map.of(review.trace.ids().filter(id => review.trace.is_changed(id)), id => {
-    (reached, waiting) = (targets(flagged, id), targets(unasked, id))
-    stopped_at =
-      targets(passed, id).filter(target => not reached.has(target) and not waiting.has(target))
+  (trace, verdicts) = (review.trace, review.verdicts)
+  flagged = targets_by_origin(trace, questions_ruled(review, :needs_work))
+  passed = targets_by_origin(trace, questions_ruled(review, :unaffected))
+  unasked = targets_by_origin(trace, waiting_links(trace, verdicts).map(link => review.ask(link)))
+  Map.of(trace.ids().filter(id => is_spreading(review, id)), id => {
+    (reached, waiting) = (flagged.get(id)?.keys() else [], unasked.get(id)?.keys() else [])
+    stopped_at = (passed.get(id)?.keys() else []).filter(
+      target => not reached.has(target) and not waiting.has(target)
+    )
     (id, Spread { reached, stopped_at, waiting })
   })
 }

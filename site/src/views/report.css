@@ -36,8 +36,8 @@ li { margin: 0; break-inside: avoid; }
 }
 
 .reason span { font-weight: 600; white-space: pre-wrap; }
-.reason small, .spread { color: var(--muted-foreground); }
-.spread { margin-top: 0.35rem; }
+.reason small, .spread, .lost { color: var(--muted-foreground); }
+.spread, .lost { margin-top: 0.35rem; }
 
 .coverage { display: grid; grid-template-columns: auto auto minmax(0, 1fr); gap: 0.5rem 0.9rem; }
 .coverage li { display: grid; grid-column: 1 / -1; grid-template-columns: subgrid; align-items: baseline; justify-items: start; }

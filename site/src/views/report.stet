@@ -8,7 +8,7 @@ import ../rules/review { Review }
 import ../rules/summary { Spread, coverage, origins, reasons_for, rework_ids, safeguards, spreads }
 import ./figures { Figures }
 import ./history { History }
-import ./parts { ChangeSummary, EditButton, KindIcon, Marked, shortfall }
+import ./parts { ChangeSummary, EditButton, KindIcon, Marked, StatusBadge, arrow, shortfall }
 import ./sign_off { SignOff }
 
 pub view Report(review: Review) {
@@ -62,17 +62,19 @@ view Rework(review: Review, id: Str) {
       <KindIcon kind={item.kind}/>
       <b class="id">{id}</b>
       <span>{item.kind.label}</span>
+      if review.trace.is_removed(id) { <StatusBadge status={:removed}/> }
       <EditButton id={id}/>
     </div>
     <Marked wording={review.trace.wording(id)}/>
     for verdict in reasons_for(review, id) key verdict.question.link {
       source = verdict.question.link.source
-      further_up = origins(verdict.question).filter(origin => origin != source)
+      further_up = origins(review.trace, verdict.question).filter(origin => origin != source and origin != id)
       <p class="reason">
         <span>{verdict.reason}</span>
         <small>
           "From {source}"
           if not further_up.is_empty() { ", after the change to {locale.list(further_up)}" }
+          if verdict.question.loss() is some(loss) { ". {loss}" }
         </small>
       </p>
     }
@@ -102,6 +104,7 @@ view Changes(review: Review) {
       for change in @listed key change.wording.id {
         <li>
           <ChangeSummary change={change}/>
+          <LostLinks review={review} id={change.wording.id}/>
           if @how_far.get(change.wording.id) is some(spread) {
             <p class="spread">{spread_words(spread)}</p>
           }
@@ -109,6 +112,19 @@ view Changes(review: Review) {
       }
     </ul>
   </section>
+}
+
+view LostLinks(review: Review, id: Str) {
+  for link in review.trace.links_into(id).filter(each => review.trace.is_lost(each)) key link {
+    <p class="lost">
+      "Lost the link {arrow(link)}: "
+      if review.verdicts.get(link) is some(verdict) {
+        <span class="badge {verdict.ruling.name}">{verdict.ruling.label}</span>
+      } else {
+        <StatusBadge status={:waiting}/>
+      }
+    </p>
+  }
 }
 
 view Safeguards(review: Review) {
