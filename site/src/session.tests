@@ -1,5 +1,5 @@
 import test_tabs { BrowserTab, css, open_tab }
-import ./steps { figures, go_to, judge_example, open_example, queued }
+import ./steps { chain, figures, go_to, judge_example, open_example, queued }
 
 with test_tabs
 
@@ -169,6 +169,19 @@ test "starting a review doesn't replace one that this tab hadn't heard of" {
   expect figures(tab)[0] == "1 of 4"
   tab.click("Cancel")
   expect figures(tab)[0] == "1 of 4"
+}
+
+test "the example replaces pasted items only after a yes" {
+  tab = open_tab("/")
+  tab.paste("Linked items", chain.join("\n"))
+  tab.click("Try the example")
+  expect tab.stored(:unsent, "review") is none
+  tab.click("Keep them")
+  expect tab.value("Linked items") == chain.join("\n") and tab.stored(:unsent, "review") is none
+
+  tab.click("Try the example")
+  tab.click("Discard")
+  expect figures(tab)[0] == "0 of 4"
 }
 
 test "a verdict that can't be saved isn't lost in silence" {
