@@ -184,6 +184,42 @@ test "the example replaces pasted items only after a yes" {
   expect figures(tab)[0] == "0 of 4"
 }
 
+type Opener = example | saved_file | own_items
+
+fn open_by(tab: BrowserTab, opener: Opener) {
+  match opener {
+    :example => tab.click("Try the example")
+    :saved_file => open_saved(tab, after_a_rewording)
+    :own_items => tab.click("Start the review")
+  }
+}
+
+test "opening a review asks about each thing that it would lose, and any no loses nothing" {
+  set_time_limit(120s)
+  (opener, is_kept) = (each(Opener.all), each(false, true))
+  pasted = if opener == :own_items or each(false, true) { chain.join("\n") } else { " " }
+  tab = open_tab("/")
+  if is_kept { tab.store(:unsent, "review", `{"review":7}`) }
+  kept = tab.stored(:unsent, "review")
+  tab.paste("Linked items", pasted)
+  tab.type("Name of the review", "Release 2.5")
+
+  var answers = List<(Text, Text)>()
+  if opener != :own_items and not pasted.is_blank() { answers.push(("Discard", "Keep them")) }
+  if is_kept { answers.push(("Erase it", "Cancel")) }
+  for place, (_, no) in answers {
+    open_by(tab, opener)
+    for (yes, _) in answers[..place] { tab.click(yes) }
+    tab.click(no)
+    expect tab.value("Linked items") == pasted and tab.value("Name of the review") == "Release 2.5"
+    expect tab.stored(:unsent, "review") == kept
+  }
+
+  open_by(tab, opener)
+  for (yes, _) in answers { tab.click(yes) }
+  expect tab.count(css("dialog")) == 0 and figures(tab).size == 4
+}
+
 test "a verdict that can't be saved isn't lost in silence" {
   tab = open_example()
   tab.set_storage_full(true)
