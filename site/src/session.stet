@@ -35,15 +35,14 @@ pub action begin(review: Review) {
   Window.focus("question")
 }
 
-pub action open_file(file: File) {
-  restart if running
-
-  review = read_review(await Files.read_text(file) else "") else {
+// Tells her if the file is refused.
+pub fn read_file(file: File) -> Review? {
+  review = read_review(await Files.read_text(file) else "")
+  if review is none {
     toasts.show("That isn't a saved review, or it has been altered.", kind: :error)
-    return
   }
 
-  begin(review)
+  review
 }
 
 pub fn save_file(review: Review) {

@@ -2,6 +2,7 @@
 import icons { Icon }
 import locale
 import uploads
+import widgets/dialog
 import ../desk
 import ../example
 import ../rules/diagram { lay_out }
@@ -23,6 +24,29 @@ const hint = """
   """
 
 pub view Start() {
+  var pasted = ""
+
+  // Begins a review that isn't made of the pasted items, and so loses them.
+  action begin_instead(review: Review) {
+    skip if running
+
+    if @pasted.is_blank()
+        or await dialog.confirm(
+          "Discard the items that you've pasted?",
+          accept: "Discard",
+          decline: "Keep them",
+          is_destructive: true,
+        ) {
+      session.begin(review)
+    }
+  }
+
+  action open_file(file: File) {
+    restart if running
+
+    begin_instead(await session.read_file(file) else return)
+  }
+
   <main class="screen start">
     <section class="pitch">
       <h1>"Does this change reach?"</h1>
@@ -31,14 +55,14 @@ pub view Start() {
         "It spreads only as far as you say it matters, and you end with a rework list that gives its reasons."
       </p>
       <div class="row">
-        <button class="primary" on.click={session.begin(example.review())}>
+        <button class="primary" on.click={begin_instead(example.review())}>
           "Try the example"<Icon name={icons.arrow_right}/>
         </button>
         <uploads.FileButton
           class="ghost"
           accept=".json"
           multiple={false}
-          on.files={for file in value { session.open_file(file) }}
+          on.files={for file in value { open_file(file) }}
         >
           "Open a saved review"
         </uploads.FileButton>
@@ -55,7 +79,7 @@ pub view Start() {
     </section>
     <figure class="panel" inert><Reach diagram={lay_out(example.half_done())}/></figure>
     <Promises/>
-    <OwnItems/>
+    <OwnItems text={edit @pasted}/>
   </main>
 }
 
@@ -86,9 +110,8 @@ fn census(items: Items) -> Text {
   "{locale.list(kinds)}, with {link_count(items).with_noun("link", "links")}."
 }
 
-view OwnItems() {
+view OwnItems(edit text: Text) {
   var title = ""
-  var text = ""
   live sheet = read_sheet(@text)
   live proposal = @sheet.propose(Trace {})
 
