@@ -1,5 +1,5 @@
 import test_tabs { BrowserTab, css, open_tab }
-import ./steps { chain, figures, go_to, judge_example, open_example, queued }
+import ./steps { begin_with, chain, figures, go_to, judge_example, open_example, queued, reword }
 
 with test_tabs
 
@@ -143,6 +143,21 @@ test "a kept review that can't be read is reported" {
   tab.store(:unsent, "review", `{"review":7}`)
   tab.reload()
   expect tab.has_text(css(".pitch [role=alert]"), "can't be read")
+}
+
+test "a kept review whose links run in a circle can't be read" {
+  tab = begin_with(["DES-1,,One,", "DES-2,,Two,DES-1", "DES-3,,Three,DES-2"])
+  reword(tab, "DES-1", "New")
+  circular = (tab.stored(:unsent, "review") else panic("the review is kept")).replace(
+    `"New","follows":[]`,
+    `"New","follows":["DES-3"]`,
+  )
+  tab.store(:unsent, "review", circular)
+  tab.reload()
+  expect tab.count(css(".question")) == 0
+  expect tab.has_text(css(".pitch [role=alert]"), "can't be read")
+  tab.click("Save what was kept")
+  expect tab.downloads()[0].text() == circular
 }
 
 test "a kept review that can't be read is replaced only after a yes, and can be saved first" {
