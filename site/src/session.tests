@@ -1,4 +1,6 @@
+import json
 import test_tabs { BrowserTab, css, open_tab }
+import ./rules/trace { Item, Items, Trace }
 import ./steps { begin_with, chain, figures, go_to, judge_example, open_example, queued, reword }
 
 with test_tabs
@@ -17,18 +19,16 @@ fn open_saved(tab: BrowserTab, contents: Str) {
 const over_a_removal: Str = embed "rules/golden/signed_over_a_removal.review.json"
 const after_a_rewording: Str = embed "rules/golden/signed_after_a_rewording.review.json"
 
-type Source = file | browser
+type Source = file | browser | other_tab
 
 fn open_from(source: Source, review: Str) -> BrowserTab {
   tab = open_tab("/")
   match source {
     :file => open_saved(tab, review)
-    :browser => {
-      tab.store(:unsent, "review", `{"review":` + review + "}")
-      tab.reload()
-    }
+    :browser | :other_tab => tab.store(:unsent, "review", `{"review":` + review + "}")
   }
 
+  if source == :browser { tab.reload() }
   tab
 }
 
@@ -158,6 +158,35 @@ test "a kept review whose links run in a circle can't be read" {
   expect tab.has_text(css(".pitch [role=alert]"), "can't be read")
   tab.click("Save what was kept")
   expect tab.downloads()[0].text() == circular
+}
+
+// Designs with the IDs A, B and C. "A BA" is A, and B following A.
+table Links         | before: Str | now: Str   | is_sound: Bool {
+  straight          | "A BA CB"   | "A BA CB"  | true
+  moved_and_removed | "A BA CB"   | "A CA"     | true
+  loop_on_itself    | "A BA"      | "AA BA"    | false
+  circle_now        | "A BA CB"   | "AC BA CB" | false
+  circle_before     | "AB BA C"   | "C"        | false
+  through_a_dropped | "A BA"      | "AB B"     | false
+  through_a_removed | "A BA CB"   | "AC CB"    | false
+  repeated          | "A BA"      | "A BAA"    | false
+  leading_nowhere   | "A BA"      | "A BC"     | false
+}
+
+fn designs(outline: Str) -> Items {
+  Map.of(outline.words().list(), word => {
+    ids: List<Text> = word.chars.list().map(letter => "{letter}")
+    (ids[0], Item { kind: :design, wording: "Words", follows: ids[1..] })
+  })
+}
+
+test "wherever a review comes from, it opens just when its links can be followed" {
+  set_time_limit(120s)
+  links = each(Links.all)
+  items = json.encode(Trace { before: designs(links.before), now: designs(links.now) })
+  tab = open_from(each(Source.all), `{"title":"T","verdicts":[],"lapses":[],"trace":` + items + "}")
+  expect tab.is_visible("Import wording") == links.is_sound
+  expect tab.is_visible("Try the example") != links.is_sound
 }
 
 test "a kept review that can't be read is replaced only after a yes, and can be saved first" {
