@@ -6,6 +6,7 @@ import widgets/toasts
 import ./rules/edits { Others, Row }
 import ./rules/questions { Question, Ruling }
 import ./rules/review { Refusal, Review, Signature }
+import ./rules/review_file { can_be_followed }
 import ./rules/trace { Link }
 
 data Saved { review: Review? = none }
@@ -16,8 +17,13 @@ const most_undo_steps = 50
 
 var history = undo.History<Saved>.new(max_steps: most_undo_steps)
 
+fn read_saved(text: Str) -> Saved? {
+  kept = try json.try_decode<Saved>(text)
+  if kept.review is some(open) and not can_be_followed(open.trace) { none } else { kept }
+}
+
 // Undo would erase what another tab has done, so the history starts again after that.
-live saved = storage.slot(storage_key, Saved {}, area: :unsent, on.outside_change: @history.clear())
+live saved = storage.slot(storage_key, Saved {}, from_text: read_saved, area: :unsent, on.outside_change: @history.clear())
 
 pub live review = @saved.value.review
 pub live is_unreadable = @saved.is_unreadable

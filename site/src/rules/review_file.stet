@@ -14,11 +14,13 @@ fn has_sound_links(trace: Trace, items: Items) -> Bool {
 }
 
 // Reading a Review tests the claims on its type. The rest is that its links can be followed.
-pub fn read_review(text: Str) -> Review? {
-  review = try json.try_decode<Review>(text)
-  trace = review.trace
-  is_sound = has_sound_links(trace, trace.before)
+pub fn can_be_followed(trace: Trace) -> Bool {
+  has_sound_links(trace, trace.before)
     and has_sound_links(trace, trace.now)
     and find_circle(trace) is none
-  if is_sound { review } else { none }
+}
+
+pub fn read_review(text: Str) -> Review? {
+  review = try json.try_decode<Review>(text)
+  if can_be_followed(review.trace) { review } else { none }
 }
