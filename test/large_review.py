@@ -19,12 +19,16 @@ import threading
 DRIVER = pathlib.Path(__file__).with_name("driver") / "large_review.html"
 
 # Fifty requirements are reworded, and each has one design. Ruling 50 designs and then 50 more items
-# to need work opens 100 links and then 25, and takes the tests away from 25 safeguards.
+# to need work opens 100 links and then 25, and takes the tests away from 25 safeguards. The
+# removed items had 800 links, and 200 of them are safeguards.
 EXPECTED = {
     "start": ["0 of 0", "0", "0", "400 of 400"],
     "import": ["0 of 50", "0", "0", "400 of 400"],
     "judge 100 links": ["100 of 175", "0", "100", "375 of 400"],
     "report": ["100 of 175", "0", "100", "375 of 400"],
+    "remove 1,000 items": ["100 of 975", "0", "100", "175 of 400"],
+    "accept 20 losses": ["120 of 975", "0", "100", "175 of 400"],
+    "report the losses": ["120 of 975", "0", "100", "175 of 400"],
 }
 
 results = queue.Queue()

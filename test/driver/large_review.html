@@ -38,8 +38,8 @@
 
   const rows = (count, row) => Array.from({ length: count }, (_, n) => row(n)).join("\n");
   const words = "The pump shall do what this sentence says, which is about as long as a real one.";
-  const family = (n) => [
-    `REQ-${n}||${words}|`,
+  const family = (n, requirement = words) => [
+    `REQ-${n}||${requirement}|`,
     `DES-${n}||${words}|REQ-${n}`,
     `SG-${n}||${words}|DES-${n}`,
     `TST-${n}||${words}|DES-${n}`,
@@ -64,6 +64,16 @@
       }
     });
     await step("report", () => click("Report"));
+    await step("remove 1,000 items", async () => {
+      await click("Import wording");
+      await type("New wording", rows(200, (n) => family(n, n < 50 ? `${words} Twice.` : words)));
+      (await find("dialog [type=checkbox]")).click();
+      await click("Import 1,000 changes");
+    });
+    await step("accept 20 losses", async () => {
+      for (let n = 0; n < 20; n++) await click("Accepts its removal");
+    });
+    await step("report the losses", () => click("Report"));
   } catch (error) {
     steps.push({ name: error.message, ms: 0, figures: [] });
   }
