@@ -146,7 +146,13 @@ test "the block is lifted by taking the verdict back, and accepting the loss" {
   expect tab.is_visible("SG-1, Removed") and can_sign(tab) and tab.count(css(".coverage li")) == 0
 }
 
-test "or by restoring the safeguard, which then needs its test" {
+test "a removed safeguard's buttons fit a phone" {
+  tab = with_safeguard_missed()
+  tab.resize(360, 740)
+  expect not tab.overflows_horizontally(css(".blockers li"))
+}
+
+test "the block is lifted by restoring the safeguard, which then needs its test" {
   tab = with_safeguard_missed()
   tab.click("Restore SG-1")
   tab.click("Restore")

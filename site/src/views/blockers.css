@@ -13,6 +13,6 @@ li {
 li > :global(svg) { width: 1.25rem; height: 1.25rem; color: var(--destructive); }
 b { color: var(--destructive); }
 .row { grid-column: 2; }
-button { background: var(--card); }
+button { max-width: 100%; height: auto; min-height: 1.875rem; background: var(--card); text-align: start; white-space: normal; }
 
 @media print { .row { display: none; } }
