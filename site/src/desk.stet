@@ -23,7 +23,13 @@ fn read_saved(text: Str) -> Saved? {
 }
 
 // Undo would erase what another tab has done, so the history starts again after that.
-live saved = storage.slot(storage_key, Saved {}, from_text: read_saved, area: :unsent, on.outside_change: @history.clear())
+live saved = storage.slot(
+  storage_key,
+  Saved {},
+  from_text: read_saved,
+  area: :unsent,
+  on.outside_change: @history.clear(),
+)
 
 pub live review = @saved.value.review
 pub live is_unreadable = @saved.is_unreadable

@@ -46,7 +46,9 @@ pub view ItemTable(review: Review) {
           "status" => {
             status = review.status(line.id)
             <StatusBadge status={status}/>
-            if @uncovered.has(line.id) { " " <span class="badge needs_work">{shortfall(status)}</span> }
+            if @uncovered.has(line.id) {
+              " " <span class="badge needs_work">{shortfall(status)}</span>
+            }
           }
           "actions" => <EditButton id={line.id}/>
           else => "{@table.cell_text(line, field)}"

@@ -68,7 +68,8 @@ view Rework(review: Review, id: Str) {
     <Marked wording={review.trace.wording(id)}/>
     for verdict in reasons_for(review, id) key verdict.question.link {
       source = verdict.question.link.source
-      further_up = origins(review.trace, verdict.question).filter(origin => origin != source and origin != id)
+      further_up =
+        origins(review.trace, verdict.question).filter(origin => origin != source and origin != id)
       <p class="reason">
         <span>{verdict.reason}</span>
         <small>
