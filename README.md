@@ -6,26 +6,23 @@ rework list with reasons. There's no server, and nothing leaves the browser.
 
 It's written in Stet, whose pages are experimental. It has only been tried in Chromium.
 
-## Questions for the owner
+## What a signed review does and doesn't show
 
-Each of these keeps every rule below, but weakens what a signed review shows. The brief doesn't
-settle them, so **please decide before a release.**
-
-1. **Should removing an item take a verdict?** Today the links into it go unjudged. Reword a
-   requirement and remove its only design, and the report says of the requirement "Nothing follows
-   it." Remove a safeguard that has no valid test, and it no longer blocks. If the review began with
-   the item, the report lists its removal, and what followed it is asked about. The alternative is
-   to ask about the links into a removed item too.
-2. **Should *Needs work* outlast its link?** A link or an item that was added during the review can
-   be taken out again. Its target then leaves the rework list, and only the lapsed verdict remains
-   in the record. The alternative is to ask about it as a dropped link, which changes the saved
-   format.
-3. **Should a change be checked against what's above it?** Rewording a design or a test, or moving
-   a safeguard to another design, asks nothing about the item that it follows. A safeguard's test is
-   the one exception. The alternative is to treat every link as that one is treated.
-4. **Does the record have to be an audit trail?** A signature is a typed name, a verdict doesn't say
-   who gave it, a signature that's taken off isn't recorded, and Undo erases what it undoes. A
-   carefully forged file would open. The alternative needs accounts, and so a server.
+- **Whatever it began with and has lost was judged.** A link is *lost* if it's dropped, or if the
+  item below it is removed. It waits for a verdict, even if the item above is unchanged or was
+  removed too. *Unaffected* accepts the loss. *Needs work* puts the lower item on the rework list,
+  marked as removed if it is.
+- **An item with no links at all is removed with no verdict.** The report only lists its removal.
+  A removed safeguard is held by the links into it, so one that followed nothing doesn't block,
+  though the links to its tests still wait for verdicts.
+- **A link or an item that was added during the review can be taken out again,** unasked.
+  Any verdict that it had stays in the record as lapsed, and no longer puts anything on the rework
+  list.
+- **A change travels down.** Rewording an item asks nothing about what's above it, apart from a
+  safeguard's test. A safeguard that's moved is asked about through the link that it dropped.
+- **The record isn't an audit trail, and a signature is only a typed name.** There are no accounts.
+  A verdict doesn't say who gave it, a signature that's taken off isn't recorded, and Undo erases
+  what it undoes. A carefully forged file would open.
 
 ## Using it
 
@@ -47,31 +44,44 @@ infusion pump. For a review of your own:
 
 The browser keeps one review, of up to about 5 MB, and says so if it can't save. The ⋯ menu saves
 it to a file. Typing that hasn't been saved isn't kept, but the browser asks before it's closed or
-reloaded over that, or over a failed save. In a review of 2,000 items, a verdict took about 65 ms.
+reloaded over that, or over a failed save. The page asks before the example or a saved review
+replaces pasted items. **Typing may still be lost when another tab starts, erases or changes the
+review,** and a file that's loaded into a field replaces what was in it. In a review of 2,000 items,
+a verdict took about 65 ms.
+
+A review that was saved before lost links took a verdict opens with all its verdicts and its record.
+If it was signed and now has a link waiting, it opens unsigned, and says why until it's signed
+again. It's refused if the links of its removed items now make a circle. An older copy of this page
+can't read what this one saves.
 
 ## The rules that it keeps
 
 An item counts as *changed* if it was reworded, added or removed, compared with when the review
 began, or if it's ruled to need work. Its links are those that it has now, and those that it had
-when the review began, even if they've been dropped since. A link to a removed item doesn't count.
+when the review began, even if they've been lost since.
 
 ### Proved
 
 These hold of every review (`promises.stet`, in `site/src/rules`):
 
-- **An item is cleared only when every changed item that links to it has been judged,** and each
-  verdict was *Unaffected*. It is cleared once every link to it that's asked about is ruled so.
+- **An item is cleared only when every changed item that links to it has been judged,** along with
+  each link to it that's lost, and each verdict was *Unaffected*. It is cleared once every link to
+  it that's asked about is ruled so. A removed item is never cleared, and is never a valid test.
 - **A verdict covers the exact wording seen.** It stands only while both ends of its link, and each
   item above them on its card, read as they did then.
 - **A card has everything that led to it:** each verdict of *Needs work* against the item above,
   each one against the items above those, and so on, with their reasons. It has no others.
 - **A safeguard with no valid test blocks sign-off,** even if no change came near it. A valid test
-  is still linked, needs no work, and is ruled unaffected by each changed item that links to it. If
-  the test was edited or newly linked, its link to the safeguard has to be ruled unaffected too.
+  is still linked, needs no work, and is ruled unaffected by each changed item that links to it and
+  on each link to it that's lost. If the test was edited or newly linked, its link to the safeguard
+  has to be ruled unaffected too.
+- **A removed safeguard blocks sign-off** until every link into it that the review began with is
+  ruled *Unaffected*.
 - **Only an edit or *Needs work* opens links.** A link is asked about just when the item above is
-  changed, or when it runs from a safeguard to an edited or newly linked test.
-- **A signed review has a verdict on every link from a changed item.** A review can be signed once
-  every link that's asked about has a verdict, and every safeguard has a valid test.
+  changed, when it's lost, or when it runs from a safeguard to an edited or newly linked test.
+- **A signed review has a verdict on every link from a changed item, and on every lost link.** A
+  review can be signed once every link that's asked about has a verdict, every safeguard has a valid
+  test, and no removed safeguard blocks it.
 - **The rework list has just the items that are ruled to need work,** each with all its reasons,
   and no reason is empty.
 
@@ -91,6 +101,10 @@ These hold of every change to a review (`review.stet`, `edits.stet` and `record.
 - **A signature goes only on the review that was on her screen,** and is refused if that has since
   changed. Changing an item, or taking a verdict back, takes the signature off.
 
+**Bringing an older review up to date keeps every verdict, the record and the items.** Its signature
+stays just when the review is still complete. That the older page's text is read as it was written
+is only tested.
+
 On the page, the step that erases a review runs only after a yes in a confirmation dialog. The step
 that opens one runs only after a yes, or after a check has found that the browser keeps none. That
 check is only tested, and so is handing a verdict or a signature what was really drawn.
@@ -101,10 +115,10 @@ opening a file put a whole review in place of another, so the rules about change
 ### Checked when it runs
 
 A review that's read from the browser or from a file is refused unless its verdicts fit their cards,
-its items have kept their kinds, and any signature is on a complete review. A file is also refused
-if its links repeat, lead nowhere or run in a circle. Nothing else that the page would refuse is
-looked for, such as a blank name, or a design that follows a test. The forecast in an edit's dialog
-checks that the edit keeps every kind.
+its items have kept their kinds, and any signature is on a complete review. (An older one with a
+lost link waiting opens unsigned instead.) It's also refused if its links repeat, lead nowhere or
+run in a circle. Nothing else that the page would refuse is looked for, such as a blank name, or a
+design that follows a test. The forecast in an edit's dialog checks that the edit keeps every kind.
 
 ### Only tested
 
@@ -113,8 +127,8 @@ checks that the edit keeps every kind.
 - That a verdict outlasts a change to an item's other links, or to their order.
 - The order of the queue and of a card, and the cause that's given for a lapse.
 - Reading tables, the marked words, the map, the figures, the report and the downloads.
-- Undo, saving, leaving the page, two tabs at once, a phone's screen, printing, and a review of
-  2,000 items.
+- Undo, saving, leaving the page, asking before pasted items are replaced, two tabs at once, a
+  phone's screen, printing, and a review of 2,000 items.
 
 `model.tests` compares a review with a plain model of these rules after every move. Its sessions
 begin with up to seven generated items, and reword, add, remove, restore, relink, import, judge,
@@ -131,8 +145,12 @@ take back and sign.
   table of bars, `\|` is a bar in the wording.
 - **The order of an item's links means nothing,** so an import that only reorders them lapses no
   verdict and leaves a signature on.
-- Links can't run in a circle, only a test can follow a test, and an item can't change its kind.
-  IDs are put in capitals, and a missing kind is taken from a prefix such as REQ, DES, SG or TST.
+- Links can't run in a circle, even by way of a lost one. Only a test can follow a test, and an item
+  can't change its kind. IDs are put in capitals, and a missing kind is taken from a prefix such as
+  REQ, DES, SG or TST.
+- **A removed safeguard counts as not covered** while it blocks sign-off, and then leaves the count.
+- **The downloads mark what's lost.** A removed item's kind is given as "Safeguard (removed)" on the
+  rework list, and the verdicts have a column that says what was removed or dropped.
 - **A new ID is refused if it only looks like another,** by a dash, an unseen character or the way a
   letter is encoded. Lookalike letters from another alphabet aren't noticed.
 - **A kept review that can't be read** can be saved to a file as it is, for a programmer to mend.
