@@ -12,12 +12,14 @@ It's written in Stet, whose pages are experimental. It has only been tried in Ch
   item below it is removed. It waits for a verdict, even if the item above is unchanged or was
   removed too. *Unaffected* accepts the loss. *Needs work* puts the lower item on the rework list,
   marked as removed if it is.
+- **Every finding was followed up, or is still on the rework list.** None is left To check, though
+  some may be Open.
 - **An item with no links at all is removed with no verdict.** The report only lists its removal.
   A removed safeguard is held by the links into it, so one that followed nothing doesn't block,
   though the links to its tests still wait for verdicts.
 - **A link or an item that was added during the review can be taken out again,** unasked.
-  Any verdict that it had stays in the record as lapsed, and no longer puts anything on the rework
-  list.
+  Any verdict that it had stays in the record as lapsed. Its finding is listed as Taken out, and
+  puts nothing on the rework list.
 - **A change travels down.** Rewording an item asks nothing about what's above it, apart from a
   safeguard's test. A safeguard that's moved is asked about through the link that it dropped.
 - **The record isn't an audit trail, and a signature is only a typed name.** There are no accounts.
@@ -40,7 +42,8 @@ infusion pump. For a review of your own:
 2. **Edit an item, or import new wording.** Both say beforehand how many verdicts will lapse.
 3. **Work the queue.** Rule each link *Unaffected* (Ctrl+.) or *Needs work* (Ctrl+Enter), which
    takes a reason and opens the links below that item. A map shows how far the change has got.
-4. **Sign off the report,** and print it or download it as CSV.
+4. **Do the rework, and check it.** Each link that needed work comes back, as Findings says below.
+5. **Sign off the report,** and print it or download it as CSV.
 
 The browser keeps one review, of up to about 5 MB, and says so if it can't save. The ⋯ menu saves
 it to a file. Typing that hasn't been saved isn't kept, but the browser asks before it's closed or
@@ -49,10 +52,38 @@ replaces pasted items. **Typing may still be lost when another tab starts, erase
 review,** and a file that's loaded into a field replaces what was in it. In a review of 2,000 items,
 a verdict took about 65 ms.
 
-A review that was saved before lost links took a verdict opens with all its verdicts and its record.
-If it was signed and now has a link waiting, it opens unsigned, and says why until it's signed
-again. It's refused if the links of its removed items now make a circle. An older copy of this page
-can't read what this one saves.
+A review that an earlier version saved opens with all its verdicts and its record, and gets its
+findings from that record. An *Unaffected* that stands in it closes its link's finding, as Done or
+Not needed, even with no reason. If it was signed and now has a lost link waiting or a finding To
+check, it opens unsigned, and says why until it's signed again. It's refused if the links of its
+removed items now make a circle. An older copy of this page can't read what this one saves.
+
+## Findings
+
+*Needs work* raises a **finding** on its link. A link has one at most, whose reason is the latest
+given. The verdict may lapse, but the finding stays.
+
+| State | When |
+|-|-|
+| Open | *Needs work* stands on its link |
+| To check | No verdict stands there |
+| Done, Not needed | That verdict stands there |
+| Taken out | Its link was added during the review, and has gone again. If it returns, it's To check |
+
+- **A finding that's To check keeps its link in the queue,** and so blocks sign-off, but opens no
+  other link. Its card adds the reason, and what has changed in the lower item since the latest
+  *Needs work*.
+- **The card offers *Done*** if the lower item's wording, or whether it or the link is there,
+  differs from then. Otherwise it offers *Not needed*, which takes a reason. Both take the place and
+  the key of *Unaffected*, and count as that everywhere else on this page.
+- ***Still needs work*** is *Needs work*, and keeps the reason unless she types another.
+- **A *Needs work* that's taken back** stays in the record, but is no part of the finding. If it was
+  the only one, the finding goes.
+- **The rework list** has the items with a finding that's Open or To check. The report and the
+  Findings download list every finding.
+- **A change has *reached* an item** if it led to any verdict of a finding there that's Open, To
+  check or Done, and then isn't said to have stopped there.
+- **A cleared item with a Done finding reads "Reworked",** and still counts as cleared.
 
 ## The rules that it keeps
 
