@@ -2,15 +2,15 @@
 // runs.
 import ./lapses { all_stand, none_falls_needlessly }
 import ./trails {
-  a_finding_is_higher, are_well_built, depth, is_built_on, no_step_is_missing, none_rests_on_itself,
+  a_flag_is_higher, are_well_built, depth, is_built_on, no_step_is_missing, none_rests_on_itself,
   standing_verdicts_are_well_built,
 }
 import ./questions {
-  is_finding, Verdict, Verdicts, ask, findings, has_ruling, is_open, needs_work, stands,
+  is_flag, Verdict, Verdicts, ask, flags, has_ruling, is_open, needs_work, stands,
 }
 import ./trace { Id, Link, Trace }
 
-pub spec fn has_same_findings(trace: Trace, was: Verdicts, now: Verdicts, id: Id) -> Bool {
+pub spec fn has_same_flags(trace: Trace, was: Verdicts, now: Verdicts, id: Id) -> Bool {
   every above: Link {
     if above.target == id
         and trace.has_link(above)
@@ -35,7 +35,7 @@ proof fn same_verdicts_are_found(links: [Link], was: Verdicts, now: Verdicts) {
   if links.size > 0 { same_verdicts_are_found(links[..links.size - 1], was, now) }
 }
 
-// Only the items on its card, and the findings against its source, bear on a verdict.
+// Only the items on its card, and the flags against its source, bear on a verdict.
 pub proof fn still_stands(
   was_trace: Trace,
   was: Verdicts,
@@ -46,13 +46,13 @@ pub proof fn still_stands(
 ) {
   require stands(was_trace, was, link, verdict)
   require verdict.question.is_untouched(was_trace, trace)
-  require has_same_findings(was_trace, was, now, link.source)
+  require has_same_flags(was_trace, was, now, link.source)
   claim stands(trace, now, link, verdict)
 
   prove identical(was_trace.links_into(link.source), trace.links_into(link.source))
 
   same_verdicts_are_found(trace.links_into(link.source), was, now)
-  prove identical(findings(was_trace, was, link.source), findings(trace, now, link.source))
+  prove identical(flags(was_trace, was, link.source), flags(trace, now, link.source))
   prove needs_work(was_trace, was, link.source) == needs_work(trace, now, link.source)
   prove is_open(trace, now, link)
   prove ask(was_trace, was, link).trail.size == ask(trace, now, link).trail.size
@@ -83,7 +83,7 @@ spec fn Upset.spares(self, link: Link, verdict: Verdict) -> Bool {
     and identical(@changed.get(link), some(verdict))
     and verdict.question.is_untouched(@was_trace, @trace)
     and every id: Id {
-      if verdict.question.comes_through(id) { has_same_findings(@was_trace, @was, @changed, id) }
+      if verdict.question.comes_through(id) { has_same_flags(@was_trace, @was, @changed, id) }
     }
 }
 
@@ -99,20 +99,20 @@ proof fn a_spared_verdict_lasts(upset: Upset, link: Link, verdict: Verdict) {
   prove question.link == link and is_built_on(upset.was_trace, upset.was, question)
   still_stands(upset.was_trace, upset.was, upset.trace, upset.changed, link, verdict)
   prove every above: Link {
-    if is_finding(upset.trace, upset.changed, above, link.source) { upset.settled.has(above) }
+    if is_flag(upset.trace, upset.changed, above, link.source) { upset.settled.has(above) }
   } by {
-    prove is_finding(upset.was_trace, upset.was, above, link.source)
-    spec finding = upset.was[above]
-    prove every step in finding.question.trail { question.has_step(step.link) }
+    prove is_flag(upset.was_trace, upset.was, above, link.source)
+    spec flag = upset.was[above]
+    prove every step in flag.question.trail { question.has_step(step.link) }
     prove every id: Id {
-      if finding.question.comes_through(id) { question.comes_through(id) }
+      if flag.question.comes_through(id) { question.comes_through(id) }
     }
 
-    prove upset.spares(above, finding)
+    prove upset.spares(above, flag)
 
     // This is why the induction ends.
-    a_finding_is_higher(upset.was_trace, upset.was, question, above)
-    a_spared_verdict_lasts(upset, above, finding)
+    a_flag_is_higher(upset.was_trace, upset.was, question, above)
+    a_spared_verdict_lasts(upset, above, flag)
   }
 }
 

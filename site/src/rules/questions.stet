@@ -55,18 +55,18 @@ pub fn is_waiting(trace: Trace, verdicts: Verdicts, link: Link) -> Bool {
   not verdicts.has(link) and is_open(trace, verdicts, link)
 }
 
-pub spec fn is_finding(trace: Trace, verdicts: Verdicts, link: Link, id: Str) -> Bool {
+pub spec fn is_flag(trace: Trace, verdicts: Verdicts, link: Link, id: Str) -> Bool {
   link.target == id and trace.has_link(link) and has_ruling(verdicts, link, :needs_work)
 }
 
-// The verdicts that say that this item needs work.
-pub fn findings(trace: Trace, verdicts: Verdicts, id: Str) -> List<Verdict> {
+// A flag is a standing verdict of Needs work. These are the ones against this item.
+pub fn flags(trace: Trace, verdicts: Verdicts, id: Str) -> List<Verdict> {
   claim every link, verdict in verdicts {
-    if is_finding(trace, verdicts, link, id) { result.has(verdict) }
+    if is_flag(trace, verdicts, link, id) { result.has(verdict) }
   }
 
   claim every found in result {
-    any link, verdict in verdicts { is_finding(trace, verdicts, link, id) and verdict == found }
+    any link, verdict in verdicts { is_flag(trace, verdicts, link, id) and verdict == found }
   }
 
   trace.links_into(id)
@@ -100,21 +100,21 @@ pub spec fn Verdict.gives_reason(self, link: Link, reason: Text) -> Bool {
     or any step in @question.trail { step.link == link and step.reason == reason }
 }
 
-// Each link that carried a change to these findings, with its reason. A link comes after those that
+// Each link that carried a change to these flags, with its reason. A link comes after those that
 // opened it, and only once, however many paths it's on.
 fn reasons_behind(found: [Verdict]) -> Map<Link, Text> {
-  claim every finding in found {
+  claim every flag in found {
     every link: Link {
-      if finding.carries(link) { result.has(link) }
+      if flag.carries(link) { result.has(link) }
     }
   }
 
   claim every link, reason in result {
-    any finding in found { finding.gives_reason(link, reason) }
+    any flag in found { flag.gives_reason(link, reason) }
   }
 
   var reasons = Map<Link, Text>()
-  for at, finding in found {
+  for at, flag in found {
     invariant every done in found[..at] {
       every link: Link {
         if done.carries(link) { reasons.has(link) }
@@ -122,9 +122,9 @@ fn reasons_behind(found: [Verdict]) -> Map<Link, Text> {
     }
 
     spec earlier = reasons
-    for place, step in finding.question.trail {
+    for place, step in flag.question.trail {
       invariant every link, _ in earlier { reasons.has(link) }
-      invariant every done in finding.question.trail[..place] { reasons.has(done.link) }
+      invariant every done in flag.question.trail[..place] { reasons.has(done.link) }
       invariant every link, reason in reasons {
         any each in found { each.gives_reason(link, reason) }
       }
@@ -132,7 +132,7 @@ fn reasons_behind(found: [Verdict]) -> Map<Link, Text> {
       reasons[step.link] = step.reason
     }
 
-    reasons[finding.question.link] = finding.reason
+    reasons[flag.question.link] = flag.reason
   }
 
   reasons
@@ -144,18 +144,17 @@ pub fn ask(trace: Trace, verdicts: Verdicts, link: Link) -> Question {
   claim result.link == link
 
   // The trail is made of the verdicts that say that the source needs work, and of their trails.
-  claim every above, finding in verdicts {
+  claim every above, flag in verdicts {
     every step: Link {
-      if is_finding(trace, verdicts, above, link.source) and finding.carries(step) {
+      if is_flag(trace, verdicts, above, link.source) and flag.carries(step) {
         result.has_step(step)
       }
     }
   }
 
   claim every step in result.trail {
-    any above, finding in verdicts {
-      is_finding(trace, verdicts, above, link.source)
-        and finding.gives_reason(step.link, step.reason)
+    any above, flag in verdicts {
+      is_flag(trace, verdicts, above, link.source) and flag.gives_reason(step.link, step.reason)
     }
   }
 
@@ -164,7 +163,7 @@ pub fn ask(trace: Trace, verdicts: Verdicts, link: Link) -> Question {
     state: trace.link_state(link),
     source: trace.wording(link.source),
     target: trace.wording(link.target),
-    trail: reasons_behind(findings(trace, verdicts, link.source)).map((earlier, reason) => Step {
+    trail: reasons_behind(flags(trace, verdicts, link.source)).map((earlier, reason) => Step {
       link: earlier,
       source: trace.wording(earlier.source),
       reason,

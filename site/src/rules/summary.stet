@@ -1,6 +1,6 @@
 // The lists and figures that a review comes down to.
 import ./outcome { is_missed_safeguard, is_uncovered, is_valid_test, waiting_links }
-import ./questions { Question, Ruling, Verdict, findings, needs_work }
+import ./questions { Question, Ruling, Verdict, flags, needs_work }
 import ./review { Review }
 import ./trace { Id, Link, Trace, lists }
 
@@ -22,7 +22,7 @@ pub fn reasons_for(review: Review, id: Str) -> List<Verdict> {
 
   claim every verdict in result { review.verdicts.get(verdict.question.link) == verdict }
 
-  findings(review.trace, review.verdicts, id)
+  flags(review.trace, review.verdicts, id)
 }
 
 // The items whose edits led to this question. An item that has lost a link is one.

@@ -1,6 +1,6 @@
 // Lemmas about the trails of standing verdicts. None of this runs.
 import ./lapses { all_stand }
-import ./questions { Question, Verdicts, ask, has_ruling, is_finding }
+import ./questions { Question, Verdicts, ask, has_ruling, is_flag }
 import ./trace { Id, Link, Trace }
 
 pub spec fn none_rests_on_itself(verdicts: Verdicts) -> Bool {
@@ -12,19 +12,19 @@ pub spec fn depth(verdicts: Verdicts, question: Question) -> Int {
   verdicts.keys().count(link => question.has_step(link))
 }
 
-// The question's trail is made of the findings against its source, and of their trails.
+// The question's trail is made of the flags against its source, and of their trails.
 pub spec fn is_built_on(trace: Trace, verdicts: Verdicts, question: Question) -> Bool {
-  (every above, finding in verdicts {
+  (every above, flag in verdicts {
     every step: Link {
-      if is_finding(trace, verdicts, above, question.link.source) and finding.carries(step) {
+      if is_flag(trace, verdicts, above, question.link.source) and flag.carries(step) {
         question.has_step(step)
       }
     }
   })
     and every step in question.trail {
-      any above, finding in verdicts {
-        is_finding(trace, verdicts, above, question.link.source)
-          and finding.gives_reason(step.link, step.reason)
+      any above, flag in verdicts {
+        is_flag(trace, verdicts, above, question.link.source)
+          and flag.gives_reason(step.link, step.reason)
       }
     }
 }
@@ -43,14 +43,9 @@ pub proof fn standing_verdicts_are_well_built(trace: Trace, verdicts: Verdicts) 
   claim are_well_built(trace, verdicts)
 }
 
-pub proof fn a_finding_is_higher(
-  trace: Trace,
-  verdicts: Verdicts,
-  question: Question,
-  above: Link,
-) {
+pub proof fn a_flag_is_higher(trace: Trace, verdicts: Verdicts, question: Question, above: Link) {
   require are_well_built(trace, verdicts) and is_built_on(trace, verdicts, question)
-  require is_finding(trace, verdicts, above, question.link.source)
+  require is_flag(trace, verdicts, above, question.link.source)
   claim 0 <= depth(verdicts, verdicts[above].question) < depth(verdicts, question)
 }
 
@@ -69,20 +64,19 @@ pub proof fn every_step_is_true(trace: Trace, verdicts: Verdicts, question: Ques
   claim every step in question.trail { is_true_step(verdicts, question, step.link, step.reason) }
   decreases depth(verdicts, question)
 
-  prove every above, finding in verdicts {
-    if is_finding(trace, verdicts, above, question.link.source) {
-      is_true_step(verdicts, question, above, finding.reason)
-        and every step in finding.question.trail {
-          is_true_step(verdicts, question, step.link, step.reason)
-        }
+  prove every above, flag in verdicts {
+    if is_flag(trace, verdicts, above, question.link.source) {
+      is_true_step(verdicts, question, above, flag.reason) and every step in flag.question.trail {
+        is_true_step(verdicts, question, step.link, step.reason)
+      }
     }
   } by {
     // This is why the induction ends.
-    a_finding_is_higher(trace, verdicts, question, above)
-    every_step_is_true(trace, verdicts, finding.question)
-    prove every step in finding.question.trail { question.has_step(step.link) }
+    a_flag_is_higher(trace, verdicts, question, above)
+    every_step_is_true(trace, verdicts, flag.question)
+    prove every step in flag.question.trail { question.has_step(step.link) }
     prove every id: Id {
-      if finding.question.comes_through(id) { question.comes_through(id) }
+      if flag.question.comes_through(id) { question.comes_through(id) }
     }
   }
 }
@@ -122,14 +116,13 @@ pub proof fn a_card_runs_downhill(
   claim (places.get(id) else 0) <= (places.get(question.link.source) else 0)
   decreases depth(verdicts, question)
 
-  prove every above, finding in verdicts {
-    if is_finding(trace, verdicts, above, question.link.source)
-        and finding.question.comes_through(id) {
+  prove every above, flag in verdicts {
+    if is_flag(trace, verdicts, above, question.link.source) and flag.question.comes_through(id) {
       (places.get(id) else 0) <= (places.get(question.link.source) else 0)
     }
   } by {
     // This is why the induction ends.
-    a_finding_is_higher(trace, verdicts, question, above)
-    a_card_runs_downhill(trace, verdicts, finding.question, places, id)
+    a_flag_is_higher(trace, verdicts, question, above)
+    a_card_runs_downhill(trace, verdicts, flag.question, places, id)
   }
 }
