@@ -5,12 +5,12 @@ import ./edits { Others, Problem, Row }
 import ./fixtures { link, reword, rule, small_items }
 import ./order { queue }
 import ./outcome { is_complete, uncovered_safeguards }
-import ./plain { Given, Model }
+import ./plain { Given, Model, Raised }
 import ./questions { Ruling }
 import ./record { entries }
 import ./review { Refusal, Review, Signature }
 import ./review_file { read_review, write_review }
-import ./summary { rework_ids, spreads }
+import ./summary { all_findings, rework_ids, spreads }
 import ./trace { Id, Item, Items, Kind, Link }
 
 // Each verdict's reason is its number, by which the record is compared.
@@ -97,6 +97,19 @@ fn Pair.compare_record(self) {
   expect entries(@review).size == @verdict_count
 }
 
+fn Pair.compare_findings(self) {
+  found = all_findings(@review)
+  expect found.size == @model.findings.size
+  for finding in found {
+    expect finding.state == @model.state(finding.link)
+    expect @model.findings[finding.link] == finding.raised.map(verdict => Raised {
+      reason: verdict.reason,
+      wording: verdict.question.target.now,
+      was_linked: verdict.question.state != :dropped,
+    })
+  }
+}
+
 // The report says that nothing follows an item whose spread is empty.
 fn Pair.compare_spreads(self) {
   for id, spread in spreads(@review) {
@@ -109,6 +122,7 @@ fn Pair.compare(self) {
   @compare_record()
   @compare_items()
   @compare_queue()
+  @compare_findings()
   @compare_spreads()
 }
 

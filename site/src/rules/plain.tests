@@ -1,11 +1,15 @@
 // A plain model of README.md's rules, which calls none of the real code. It lapses verdicts by
 // walking down the links as things happen, where the real code compares questions.
 import ./edits { Others, Row }
+import ./findings { State }
 import ./outcome { Status }
 import ./questions { Ruling }
 import ./trace { Id, Item, Items, Kind, Link }
 
 pub data Given { ruling: Ruling, reason: Text }
+
+// A Needs work, with the lower item's wording then, and whether the link was there.
+pub data Raised { reason: Text, wording: Text?, was_linked: Bool }
 
 pub data Model {
   began: Items,
@@ -14,6 +18,7 @@ pub data Model {
   // The reason of each verdict that has gone, and whether it was taken back by hand.
   lapsed: List<(Text, Bool)> = [],
   is_signed: Bool = false,
+  findings: Map<Link, List<Raised>> = Map(),
 }
 
 fn links_in(items: Items) -> List<Link> {
@@ -42,6 +47,20 @@ fn Model.is_open(self, link: Link) -> Bool {
   @is_a(link.source, :safeguard)
     and @is_a(link.target, :test)
     and (@is_edited(link.target) or not links_in(@began).has(link))
+}
+
+fn Model.has_moved_on(self, link: Link) -> Bool {
+  latest = @findings[link].last() else panic("a finding has a reason")
+  latest.wording != @items.get(link.target)?.wording
+    or latest.was_linked != links_in(@items).has(link)
+}
+
+pub fn Model.state(self, link: Link) -> State? {
+  if not @findings.has(link) { return none }
+  if not @links().has(link) { return :taken_out }
+  given = @standing.get(link) else return :to_check
+  if given.ruling == :needs_work { return :open }
+  if @has_moved_on(link) { :done } else { :not_needed }
 }
 
 pub fn Model.waiting(self) -> List<Link> {
@@ -74,7 +93,10 @@ pub fn Model.forget(edit self, link: Link, is_by_hand: Bool = false) {
   given = @standing.swap_remove(link) else return
   @is_signed = false
   @lapsed.push((given.reason, is_by_hand))
-  if given.ruling == :needs_work { @forget_below(link.target) }
+  if given.ruling != :needs_work { return }
+  if is_by_hand { _ = @findings[link].pop() }
+  @findings.retain((_, raised) => not raised.is_empty())
+  @forget_below(link.target)
 }
 
 fn Model.forget_below(edit self, id: Str) {
@@ -83,7 +105,10 @@ fn Model.forget_below(edit self, id: Str) {
 
 pub fn Model.judge(edit self, link: Link, given: Given) {
   @standing[link] = given
-  if given.ruling == :needs_work { @forget_below(link.target) }
+  if given.ruling != :needs_work { return }
+  (wording, was_linked) = (@items.get(link.target)?.wording, links_in(@items).has(link))
+  @findings.get_or_insert(link, []).push(Raised { reason: given.reason, wording, was_linked })
+  @forget_below(link.target)
 }
 
 fn Model.knows(self, id: Str) -> Bool { @items.has(id) or @began.has(id) }

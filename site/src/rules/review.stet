@@ -2,6 +2,7 @@
 import json { Json }
 import unicode
 import ./edits { Others, Row, propose, without }
+import ./findings { Finding, finding_on }
 import ./grounds
 import ./lapses { Lapse, is_among, settle }
 import ./outcome { Status, is_complete, waiting_links }
@@ -118,6 +119,8 @@ pub fn Review.is_waiting(self, link: Link) -> Bool { questions.is_waiting(@trace
 pub fn Review.ask(self, link: Link) -> Question { questions.ask(@trace, @verdicts, link) }
 
 pub fn Review.status(self, id: Str) -> Status { outcome.status(@trace, @verdicts, id) }
+
+pub fn Review.finding(self, link: Link) -> Finding? { finding_on(@trace, @verdicts, @lapses, link) }
 
 // Gives the items new wording or links. What they were when the review began is kept.
 pub fn Review.revise(edit self, take items: Items) {

@@ -1,8 +1,23 @@
 // The lists and figures that a review comes down to.
+import ./findings { Finding, outlasting }
+import ./order { places }
 import ./outcome { is_missed_safeguard, is_uncovered, is_valid_test, waiting_links }
 import ./questions { Question, Ruling, Verdict, flags, needs_work }
 import ./review { Review }
 import ./trace { Id, Link, Trace, lists }
+
+// Every finding, from the top of the trace down.
+pub fn all_findings(review: Review) -> List<Finding> {
+  var links = outlasting(review.lapses)
+  for link, verdict in review.verdicts {
+    if verdict.ruling == :needs_work { links.add(link) }
+  }
+
+  placed = places(review.trace)
+  links.keys()
+    .sorted_by(link => placed.get(link.target) else placed.size)
+    .filter_map(link => review.finding(link))
+}
 
 // The items that need work, with requirements first and tests last.
 pub fn rework_ids(review: Review) -> List<Id> {

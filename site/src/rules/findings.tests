@@ -1,0 +1,68 @@
+import ./fixtures { link, relink, remove, review_of, reword, rule }
+import ./review { Review }
+
+fn state(review: Review, source: Str, target: Str) -> State? {
+  review.finding(link(source, target))?.state
+}
+
+// R1's change is ruled to need work at D1, and then at S1.
+fn flagged() -> Review {
+  var review = review_of(["R1"])
+  rule(edit review, "R1", "D1", :needs_work)
+  rule(edit review, "D1", "S1", :needs_work)
+  review
+}
+
+test "a finding is open while its verdict stands, and to check once that lapses" {
+  var review = flagged()
+  rule(edit review, "D1", "T1", :unaffected)
+  expect state(review, "R1", "D1") == :open and state(review, "D1", "T1") is none
+  reword(edit review, "D1", "New screen")
+  expect state(review, "R1", "D1") == :to_check and state(review, "D1", "S1") == :to_check
+  expect state(review, "D1", "T1") is none
+}
+
+test "a Needs work that's taken back leaves no finding, but those beneath it stay" {
+  var review = flagged()
+  review.withdraw(link("R1", "D1"))
+  expect state(review, "R1", "D1") is none and state(review, "D1", "S1") == :to_check
+}
+
+type Work = reworded | removed | unlinked | put_back | other_link | source_reworded
+
+test "only a difference in the lower item or the link closes a finding as Done" {
+  var review = flagged()
+  work = each(Work.all)
+  reword(edit review, "R1", "At most 5 mL")
+  match work {
+    :reworded | :put_back => reword(edit review, "D1", "New screen")
+    :removed => remove(edit review, "D1")
+    :unlinked => relink(edit review, "D1", ["R2"])
+    :other_link => relink(edit review, "D1", ["R1"])
+    :source_reworded => {}
+  }
+
+  if work == :put_back { reword(edit review, "D1", "Dose screen") }
+  rule(edit review, "R1", "D1", :unaffected)
+  expect state(review, "R1", "D1")
+    == if work is (:reworded | :removed | :unlinked) { :done } else { :not_needed }
+}
+
+test "work is measured from the latest Needs work, and not from the first" {
+  var review = flagged()
+  reword(edit review, "D1", "New screen")
+  rule(edit review, "R1", "D1", :needs_work)
+  reword(edit review, "R1", "At most 5 mL")
+  rule(edit review, "R1", "D1", :unaffected)
+  expect state(review, "R1", "D1") == :not_needed
+}
+
+test "a finding on an added link is taken out with it, and to check when it returns" {
+  var review = review_of(["R1"])
+  relink(edit review, "S1", ["D1", "R1"])
+  rule(edit review, "R1", "S1", :needs_work)
+  relink(edit review, "S1", ["D1"])
+  expect state(review, "R1", "S1") == :taken_out
+  relink(edit review, "S1", ["D1", "R1"])
+  expect state(review, "R1", "S1") == :to_check
+}
