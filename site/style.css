@@ -25,7 +25,7 @@ h1, h2, h3, p { margin: 0; }
 .changed, .removed { --tone: var(--changed); --tone-soft: var(--changed-soft); }
 .waiting { --tone: var(--warning); --tone-soft: var(--warning-soft); }
 .needs_work { --tone: var(--destructive); --tone-soft: var(--destructive-soft); }
-.cleared, .unaffected { --tone: var(--success); --tone-soft: var(--success-soft); }
+.cleared, .unaffected, .done, .not_needed { --tone: var(--success); --tone-soft: var(--success-soft); }
 .not_reached { --tone: var(--muted-foreground); --tone-soft: var(--secondary); }
 
 .badge { background: var(--tone-soft, var(--secondary)); color: var(--tone, inherit); }

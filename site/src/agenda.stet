@@ -1,8 +1,9 @@
 // Where the reviewer is in the queue, and the reasons that she has typed but not yet given.
 import ./desk
 import ./rules/edits { tidy_wording }
+import ./rules/findings { reason_to_give }
 import ./rules/order
-import ./rules/questions { Question, Ruling }
+import ./rules/questions { Question, Ruling, Verdict }
 import ./rules/review { Refusal }
 import ./rules/trace { Link }
 
@@ -44,8 +45,9 @@ pub fn set_draft(link: Link, reason: Str) {
 }
 
 // Gives a verdict with the reason that she has typed. Returns false if it's refused.
-pub fn judge(seen: Question, ruling: Ruling) -> Bool {
-  desk.judge(seen, ruling, tidy_wording(draft(seen.link))) catch refusal {
+pub fn judge(seen: Question, recalled: Verdict?, ruling: Ruling) -> Bool {
+  reason = reason_to_give(ruling, tidy_wording(draft(seen.link)), recalled)
+  desk.judge(seen, recalled, ruling, reason) catch refusal {
     @refused = (seen.link, refusal)
     return false
   }

@@ -4,7 +4,7 @@ import storage
 import extra/undo
 import widgets/toasts
 import ./rules/edits { Others, Row }
-import ./rules/questions { Question, Ruling }
+import ./rules/questions { Question, Ruling, Verdict }
 import ./rules/review { Refusal, Review, Signature }
 import ./rules/review_file { can_be_followed }
 import ./rules/trace { Link }
@@ -81,9 +81,9 @@ pub fn step_forward() {
   if @history.redo(edit value) { @saved.set(value) }
 }
 
-pub fn judge(seen: Question, ruling: Ruling, reason: Str) fails Refusal {
+pub fn judge(seen: Question, recalled: Verdict?, ruling: Ruling, reason: Str) fails Refusal {
   now = Clock.now()
-  change(it => it.judge(seen, ruling, reason, now))
+  change(it => it.judge(seen, ruling, reason, now, recalled))
 }
 
 pub fn withdraw(link: Link) { change(it => it.withdraw(link)) }

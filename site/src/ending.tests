@@ -33,7 +33,7 @@ test "a safeguard whose test needs work blocks the end, until that's reworked an
   tab.type("Wording", "Force the motor to run on. It's cut before 11 mL.")
   tab.click("Save")
   expect on_card(tab) == ["REQ-1", "DES-1", "SG-1", "TST-2"] and figures(tab)[3] == "2 of 3"
-  tab.click("Unaffected")
+  tab.click("Done")
   expect tab.has_text(css(".ending"), "3 items need work.")
     and figures(tab) == ["9 of 9", "5", "3", "3 of 3"]
 }

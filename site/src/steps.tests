@@ -55,6 +55,25 @@ pub fn remove(tab: BrowserTab, id: Str) {
   go_to(tab, "Queue")
 }
 
+pub fn take_back(tab: BrowserTab, source: Str, target: Str) {
+  open_item(tab, target)
+  tab.click("Take back {source} → {target}")
+  tab.click("Cancel")
+  go_to(tab, "Queue")
+}
+
+// The same four items, with a test that has a limit of its own.
+pub const limits: List<Text> =
+  chain[..4] + ["TST-1 | Test | Force the motor on. It's cut by 26.5 mL. | SG-1"]
+
+// REQ-1 is tightened, and each item below it is ruled to need work.
+pub fn first_pass() -> BrowserTab {
+  tab = begin_with(limits)
+  reword(tab, "REQ-1", "A bolus is at most 10 mL.")
+  for reason in ["Accept 10 mL", "Cut at 11 mL", "Check 11.5 mL"] { flag(tab, reason) }
+  tab
+}
+
 pub fn figures(tab: BrowserTab) -> List<Text> { tab.texts(css(".figures dd")) }
 
 pub fn downloaded_rows(tab: BrowserTab) -> List<List<Text>> {

@@ -1,6 +1,6 @@
 // Needs work raises a finding on its link. It's read from the record, and so outlasts that verdict.
 import ./lapses { Lapse }
-import ./questions { Question, Verdict, Verdicts }
+import ./questions { Question, Ruling, Verdict, Verdicts }
 import ./trace { Link, Trace }
 
 pub table State | label: Str {
@@ -35,9 +35,44 @@ fn lapsed_flags(lapses: [Lapse], link: Link) -> List<Verdict> {
     .map(lapse => lapse.verdict)
 }
 
+// The Needs work that a waiting link's card recalls.
+pub fn latest_flag(lapses: [Lapse], link: Link) -> Verdict? { lapsed_flags(lapses, link).last() }
+
 // Whether the lower item's wording, or whether it or the link is there, differs between the two.
 fn shows_work(then: Question, now: Question) -> Bool {
   then.target.now != now.target.now or (then.state == :dropped) != (now.state == :dropped)
+}
+
+// Says what those differences are.
+pub fn work_since(then: Question, now: Question) -> Text {
+  (source, target) = (now.link.source, now.link.target)
+  if not shows_work(then, now) { return "Nothing has changed in {target} since then." }
+  if now.target.is_removed() { return "{target} has been removed since then." }
+  var sentences = List<Text>()
+  if then.target.is_removed() {
+    sentences.push("{target} is back.")
+  } else if then.target.now != now.target.now {
+    sentences.push("{target} has been reworded since then.")
+  }
+
+  if then.state != now.state {
+    fate = if now.state == :dropped { "has been dropped" } else { "is back" }
+    sentences.push("Its link from {source} {fate}.")
+  }
+
+  sentences.join(" ")
+}
+
+// The one verdict that a card offers beside Needs work.
+pub fn passing_ruling(question: Question, recalled: Verdict?) -> Ruling {
+  flag = recalled else return :unaffected
+  if shows_work(flag.question, question) { :done } else { :not_needed }
+}
+
+// Still needs work keeps the finding's reason, unless she has typed another.
+pub fn reason_to_give(ruling: Ruling, typed: Str, recalled: Verdict?) -> Text {
+  if ruling == :needs_work and typed.is_empty() and recalled is some(flag) { return flag.reason }
+  typed
 }
 
 pub fn finding_on(trace: Trace, verdicts: Verdicts, lapses: [Lapse], link: Link) -> Finding? {

@@ -1,5 +1,5 @@
 import ./fixtures { link, relink, remove, review_of, reword, rule }
-import ./review { Review }
+import ./review { Refusal, Review }
 
 fn state(review: Review, source: Str, target: Str) -> State? {
   review.finding(link(source, target))?.state
@@ -43,9 +43,16 @@ test "only a difference in the lower item or the link closes a finding as Done" 
   }
 
   if work == :put_back { reword(edit review, "D1", "Dose screen") }
-  rule(edit review, "R1", "D1", :unaffected)
-  expect state(review, "R1", "D1")
-    == if work is (:reworded | :removed | :unlinked) { :done } else { :not_needed }
+  (offered, other): (Ruling, Ruling) = if work is (:reworded | :removed | :unlinked) {
+    (:done, :not_needed)
+  } else {
+    (:not_needed, :done)
+  }
+
+  expect rule(edit review, "R1", "D1", other) fails Refusal.out_of_date
+  expect rule(edit review, "R1", "D1", :unaffected) fails Refusal.out_of_date
+  rule(edit review, "R1", "D1", offered)
+  expect state(review, "R1", "D1")?.label == offered.label
 }
 
 test "work is measured from the latest Needs work, and not from the first" {
@@ -53,7 +60,7 @@ test "work is measured from the latest Needs work, and not from the first" {
   reword(edit review, "D1", "New screen")
   rule(edit review, "R1", "D1", :needs_work)
   reword(edit review, "R1", "At most 5 mL")
-  rule(edit review, "R1", "D1", :unaffected)
+  rule(edit review, "R1", "D1", :not_needed)
   expect state(review, "R1", "D1") == :not_needed
 }
 
@@ -65,4 +72,33 @@ test "a finding on an added link is taken out with it, and to check when it retu
   expect state(review, "R1", "S1") == :taken_out
   relink(edit review, "S1", ["D1", "R1"])
   expect state(review, "R1", "S1") == :to_check
+}
+
+test "a verdict is refused if the finding on its card has changed, though the wording hasn't" {
+  var review = flagged()
+  reword(edit review, "D1", "New screen")
+  (seen, recalled) = (review.ask(link("R1", "D1")), review.recall(link("R1", "D1")))
+  reword(edit review, "D1", "Newer screen")
+  rule(edit review, "R1", "D1", :needs_work)
+  reword(edit review, "D1", "New screen")
+  expect review.ask(link("R1", "D1")) == seen
+  expect review.judge(seen, :done, "", Clock.now(), recalled) fails Refusal.out_of_date
+}
+
+test "a card says each thing that has been done since the latest Needs work" {
+  var review = flagged()
+  before = review.ask(link("R1", "D1"))
+  relink(edit review, "D1", ["R2"])
+  unlinked = review.ask(link("R1", "D1"))
+  reword(edit review, "D1", "New screen")
+  both = review.ask(link("R1", "D1"))
+  remove(edit review, "D1")
+  removed = review.ask(link("R1", "D1"))
+
+  expect work_since(before, before) == "Nothing has changed in D1 since then."
+  expect work_since(before, unlinked) == "Its link from R1 has been dropped."
+  expect work_since(unlinked, both) == "D1 has been reworded since then."
+  expect work_since(both, before) == "D1 has been reworded since then. Its link from R1 is back."
+  expect work_since(before, removed) == "D1 has been removed since then."
+  expect work_since(removed, unlinked) == "D1 is back."
 }

@@ -17,6 +17,9 @@ pub fn small_items() -> Items {
   items
 }
 
+// The verdicts that a link with no finding can be given.
+pub const first_rulings: List<Ruling> = [:unaffected, :needs_work]
+
 pub fn link(source: Str, target: Str) -> Link { Link { source, target } }
 
 pub fn arrows(links: [Link]) -> List<Text> { links.map(each => "{each.source}>{each.target}") }
@@ -47,6 +50,6 @@ pub fn remove(edit review: Review, id: Str) {
 }
 
 pub fn rule(edit review: Review, source: Str, target: Str, ruling: Ruling) {
-  question = review.ask(link(source, target))
-  review.judge(question, ruling, "Because of {source}", Clock.now())
+  (question, recalled) = (review.ask(link(source, target)), review.recall(link(source, target)))
+  review.judge(question, ruling, "Because of {source}", Clock.now(), recalled)
 }

@@ -146,7 +146,7 @@ pub proof fn a_verdict_spares_other_cards(
 
   require none_falls_needlessly(trace, changed, settled)
   claim every other, verdict in changed {
-    if changed[link].ruling == :unaffected or not verdict.question.comes_through(link.target) {
+    if changed[link].ruling != :needs_work or not verdict.question.comes_through(link.target) {
       settled.has(other)
     }
   } by {

@@ -33,12 +33,18 @@ fn Pair.remove(edit self, id: Str) {
   @model.remove(id)
 }
 
-fn Pair.judge(edit self, place: Int, ruling: Ruling) {
+fn Pair.judge(edit self, place: Int, is_flag: Bool) {
   waiting = @model.waiting()
   if waiting.is_empty() { return }
   chosen = waiting[place % waiting.size]
+  (seen, recalled) = (@review.ask(chosen), @review.recall(chosen))
+  for other in Ruling.all.filter(each => each != :needs_work and each != @model.passing(chosen)) {
+    expect @review.judge(seen, other, "No", Clock.now(), recalled) fails Refusal.out_of_date
+  }
+
+  ruling: Ruling = if is_flag { :needs_work } else { @model.passing(chosen) }
   @verdict_count += 1
-  @review.judge(@review.ask(chosen), ruling, "{@verdict_count}", Clock.now())
+  @review.judge(seen, ruling, "{@verdict_count}", Clock.now(), recalled)
   @model.judge(chosen, Given { ruling, reason: "{@verdict_count}" })
 }
 
@@ -179,11 +185,11 @@ fn Pair.take_turn(edit self, edit rng: Rng, turn: Turn) {
       rows = kept.map(each => Row { id: each, wording: @model.items[each].wording })
       @apply(rows + [Row { id, wording: any_wording }], others: :remove)
     }
-    :pass => @judge(rng.below(99), :unaffected)
-    :flag => @judge(rng.below(99), :needs_work)
+    :pass => @judge(rng.below(99), is_flag: false)
+    :flag => @judge(rng.below(99), is_flag: true)
     :withdraw => @withdraw(rng.choice(@model.standing.keys()) else link(id, other))
     :finish => {
-      for _ in @model.waiting() { @judge(0, :unaffected) }
+      for _ in @model.waiting() { @judge(0, is_flag: false) }
       @sign()
     }
     :sign => @sign()
@@ -206,7 +212,7 @@ test "any items, edited and judged in any order, agree with the plain model" (se
 type Name = r1 | r2 | d1 | s1 | t1 | t2
 type Place = Int where 0 <= it < 4
 
-type Move = reword(Name, wording: Place) | judge(Place, Ruling) | flag_next | withdraw(Place)
+type Move = reword(Name, wording: Place) | judge(Place, is_flag: Bool) | flag_next | withdraw(Place)
 
 fn Pair.reword(edit self, name: Name, version: Int) {
   id = name.name.upper_ascii()
@@ -220,8 +226,8 @@ test "the small trace agrees with the plain model" (first: Name, moves: List<Mov
   for move in moves {
     match move {
       :reword(name, version) => pair.reword(name, version)
-      :judge(place, ruling) => pair.judge(place, ruling)
-      :flag_next => pair.judge(0, :needs_work)
+      :judge(place, is_flag) => pair.judge(place, is_flag)
+      :flag_next => pair.judge(0, is_flag: true)
       :withdraw(place) => pair.withdraw(pair.model.links()[place])
     }
 
@@ -230,15 +236,12 @@ test "the small trace agrees with the plain model" (first: Name, moves: List<Mov
   }
 }
 
-test "working down the queue asks each link at most once" (
-  edited: List<Name>,
-  rulings: [Ruling; 5],
-) {
+test "working down the queue asks each link at most once" (edited: List<Name>, flags: [Bool; 5]) {
   var review = Review("Model", small_items())
   for name in edited { reword(edit review, name.name.upper_ascii(), "Reworded") }
-  for ruling in rulings {
+  for is_flag in flags {
     next = queue(review.trace, review.verdicts).first() else break
-    rule(edit review, next.source, next.target, ruling)
+    rule(edit review, next.source, next.target, if is_flag { :needs_work } else { :unaffected })
   }
 
   expect queue(review.trace, review.verdicts).is_empty() and review.lapses.is_empty()

@@ -1,5 +1,5 @@
 // Where each item stands, and whether the review can be completed.
-import ./questions { Verdicts, has_ruling, is_open, is_waiting, needs_work }
+import ./questions { Verdicts, is_open, is_passed, is_waiting, needs_work }
 import ./trace { Id, Link, Trace, lists }
 
 pub table Status | label: Str {
@@ -42,7 +42,7 @@ pub fn is_untested_safeguard(trace: Trace, verdicts: Verdicts, id: Str) -> Bool 
 pub fn is_missed_safeguard(trace: Trace, verdicts: Verdicts, id: Str) -> Bool {
   trace.is_removed(id)
     and trace.before[id].kind == :safeguard
-    and trace.links_into(id).any(link => not has_ruling(verdicts, link, :unaffected))
+    and trace.links_into(id).any(link => not is_passed(verdicts, link))
 }
 
 pub fn is_uncovered(trace: Trace, verdicts: Verdicts, id: Str) -> Bool {

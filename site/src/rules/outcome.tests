@@ -1,5 +1,4 @@
-import ./fixtures { link, relink, remove, review_of, reword, rule, small_items }
-import ./questions { Ruling }
+import ./fixtures { first_rulings, link, relink, remove, review_of, reword, rule, small_items }
 import ./review { Refusal, Review, Signature }
 import ./trace { Item }
 
@@ -31,7 +30,7 @@ test "a safeguard blocks completion until its test is reworked and judged again"
   expect sign(edit review) fails Refusal.incomplete
   reword(edit review, "T2", "Force the motor harder")
   expect sign(edit review) fails Refusal.incomplete
-  rule(edit review, "S1", "T2", :unaffected)
+  rule(edit review, "S1", "T2", :done)
   sign(edit review)
 }
 
@@ -83,7 +82,7 @@ test "a removed safeguard blocks until every link into it is ruled unaffected" {
   items["S1"].follows.push("R1")
   var review = Review("Two links in", items)
   remove(edit review, "S1")
-  (first, second) = (each(Ruling.all), each(Ruling.all))
+  (first, second) = (each(first_rulings), each(first_rulings))
   rule(edit review, "D1", "S1", first)
   expect uncovered(review) == ["S1"]
   rule(edit review, "R1", "S1", second)

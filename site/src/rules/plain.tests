@@ -63,6 +63,12 @@ pub fn Model.state(self, link: Link) -> State? {
   if @has_moved_on(link) { :done } else { :not_needed }
 }
 
+// The verdict that's offered beside Needs work.
+pub fn Model.passing(self, link: Link) -> Ruling {
+  if not @findings.has(link) { return :unaffected }
+  if @has_moved_on(link) { :done } else { :not_needed }
+}
+
 pub fn Model.waiting(self) -> List<Link> {
   @links().filter(link => @is_open(link) and not @standing.has(link))
 }
@@ -82,7 +88,7 @@ pub fn Model.uncovered(self) -> List<Id> {
     .map(link => link.source)
   missed = links_in(@began)
     .filter(link => not @items.has(link.target) and @began[link.target].kind == :safeguard)
-    .filter(link => @standing.get(link)?.ruling != :unaffected)
+    .filter(link => not @standing.has(link) or @standing[link].ruling == :needs_work)
     .map(link => link.target)
   @items.keys().filter(id => @is_a(id, :safeguard) and not tested.has(id)) + Set.of(missed).keys()
 }

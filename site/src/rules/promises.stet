@@ -49,8 +49,10 @@ spec fn is_changed(review: Review, id: Id) -> Bool {
   is_edited(review, id) or is_for_rework(review, id)
 }
 
+// Done and Not needed count as Unaffected.
 spec fn is_ruled_unaffected(review: Review, source: Id, target: Id) -> Bool {
-  review.verdicts.get(Link { source, target }) is some(verdict) and verdict.ruling == :unaffected
+  review.verdicts.get(Link { source, target }) is some(verdict)
+    and verdict.ruling is (:unaffected | :done | :not_needed)
 }
 
 spec fn is_ruled_to_need_work(review: Review, link: Link) -> Bool {
@@ -176,7 +178,7 @@ pub proof fn a_change_spreads_only_through_rework(review: Review, source: Id, ta
 pub proof fn the_rework_list_is_whole(review: Review, id: Id) {
   claim rework_ids(review).has(id) == is_for_rework(review, id)
   claim every _, verdict in review.verdicts {
-    verdict.ruling == :unaffected or verdict.reason != ""
+    verdict.ruling is (:unaffected | :done) or verdict.reason != ""
   }
 }
 

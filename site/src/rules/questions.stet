@@ -2,9 +2,12 @@
 import json { Json }
 import ./trace { Id, Link, LinkState, Trace, Wording }
 
+// Done and Not needed close a finding. In every other rule they count as Unaffected.
 pub table Ruling | label: Str {
   unaffected     | "Unaffected"
   needs_work     | "Needs work"
+  done           | "Done"
+  not_needed     | "Not needed"
 }
 
 // An earlier link that was ruled to need work, and so carried a change toward this one.
@@ -28,6 +31,11 @@ pub Verdict is Json
 
 pub fn has_ruling(verdicts: Verdicts, link: Link, ruling: Ruling) -> Bool {
   verdicts.get(link) is some(verdict) and verdict.ruling == ruling
+}
+
+// The link is ruled Unaffected, Done or Not needed.
+pub fn is_passed(verdicts: Verdicts, link: Link) -> Bool {
+  verdicts.get(link) is some(verdict) and verdict.ruling != :needs_work
 }
 
 pub fn needs_work(trace: Trace, verdicts: Verdicts, id: Str) -> Bool {

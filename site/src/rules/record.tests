@@ -10,7 +10,7 @@ test "the downloaded record has every verdict on a link, however each of them we
   relink(edit review, "D1", ["R2"])
   rule(edit review, "R1", "D1", :needs_work)
   reword(edit review, "D1", "New screen")
-  rule(edit review, "R1", "D1", :unaffected)
+  rule(edit review, "R1", "D1", :done)
 
   rows = csv.rows(verdicts_csv(review), ',')
   expect rows[1..].map(row => [row[1], row[2], row[3], row[5], row[8]].join(" | ")) == [
@@ -18,7 +18,7 @@ test "the downloaded record has every verdict on a link, however each of them we
     "R1 | D1 | Needs work | Lapsed because the link changed | Dose screen",
     "D1 | T1 | Unaffected | Lapsed because a verdict above it changed | Enter 26 mL",
     "R1 | D1 | Needs work | Lapsed because D1 changed | Dose screen",
-    "R1 | D1 | Unaffected | Stands | New screen",
+    "R1 | D1 | Done | Stands | New screen",
   ]
 }
 

@@ -2,7 +2,7 @@
 import json { Json }
 import unicode
 import ./edits { Others, Row, propose, without }
-import ./findings { Finding, finding_on }
+import ./findings { Finding, finding_on, latest_flag, passing_ruling }
 import ./grounds
 import ./lapses { Lapse, is_among, settle }
 import ./outcome { Status, is_complete, waiting_links }
@@ -102,12 +102,13 @@ pub spec fn Review.record_size(self) -> Int { @verdicts.size + @lapses.size }
 pub table Refusal | message: Str {
   out_of_date     | "This link changed while you were reading it. Please read it again."
   no_reason       | "Say what has to be done. It goes on the rework list."
+  unexplained     | "Say why the work isn't needed. It goes in the report."
   overtaken       | "The review changed while you were reading it. Please read it again."
   incomplete      | "The review can't be signed off until nothing blocks it."
 }
 
 pub fn has_its_reason(ruling: Ruling, reason: Str) -> Bool {
-  ruling == :unaffected or not unicode.trim(reason).is_empty()
+  ruling is (:unaffected | :done) or not unicode.trim(reason).is_empty()
 }
 
 pub fn Review.new(title: Str, items: Items) -> Review {
@@ -117,6 +118,8 @@ pub fn Review.new(title: Str, items: Items) -> Review {
 pub fn Review.is_waiting(self, link: Link) -> Bool { questions.is_waiting(@trace, @verdicts, link) }
 
 pub fn Review.ask(self, link: Link) -> Question { questions.ask(@trace, @verdicts, link) }
+
+pub fn Review.recall(self, link: Link) -> Verdict? { latest_flag(@lapses, link) }
 
 pub fn Review.status(self, id: Str) -> Status { outcome.status(@trace, @verdicts, id) }
 
@@ -153,10 +156,21 @@ pub fn Review.remove(edit self, id: Str) {
   @revise(without(@trace, id))
 }
 
-// `seen` is the question that was on the reviewer's screen, which another tab may have overtaken.
-pub fn Review.judge(edit self, seen: Question, ruling: Ruling, reason: Str, at: Moment) {
-  spec is_current = old @is_waiting(seen.link) and seen == old @ask(seen.link)
-  claim succeeds == (is_current and has_its_reason(ruling, reason))
+// `seen` and `recalled` are the question and the finding that were on the reviewer's screen, which
+// another tab may have overtaken.
+pub fn Review.judge(
+  edit self,
+  seen: Question,
+  ruling: Ruling,
+  reason: Str,
+  at: Moment,
+  recalled: Verdict? = none,
+) {
+  spec is_current = old @is_waiting(seen.link)
+    and seen == old @ask(seen.link)
+    and recalled == old @recall(seen.link)
+  spec is_offered = ruling == :needs_work or ruling == passing_ruling(seen, recalled)
+  claim succeeds == (is_current and is_offered and has_its_reason(ruling, reason))
   claim if fails { identical(self, old self) }
   claim identical(@trace, old @trace)
   claim if succeeds { @record_size() == old @record_size() + 1 }
@@ -166,19 +180,24 @@ pub fn Review.judge(edit self, seen: Question, ruling: Ruling, reason: Str, at: 
   }
 
   // The verdict is kept, unless its target is above it on its own card, which takes a circle.
-  claim if succeeds and (ruling == :unaffected or not seen.comes_through(seen.link.target)) {
+  claim if succeeds and (ruling != :needs_work or not seen.comes_through(seen.link.target)) {
     @verdicts.get(seen.link) == Verdict { question: seen, ruling, reason, at }
   }
 
   // So are the others, apart from those whose cards gain this one as a reason.
   claim every link, verdict in old @verdicts {
-    if ruling == :unaffected or not verdict.question.comes_through(seen.link.target) {
+    if ruling != :needs_work or not verdict.question.comes_through(seen.link.target) {
       @verdicts.get(link) == verdict
     }
   }
 
   if not @is_waiting(seen.link) or seen != @ask(seen.link) { fail Refusal.out_of_date }
-  if not has_its_reason(ruling, reason) { fail Refusal.no_reason }
+  if recalled != @recall(seen.link) { fail Refusal.out_of_date }
+  if ruling != :needs_work and ruling != passing_ruling(seen, recalled) { fail Refusal.out_of_date }
+  if not has_its_reason(ruling, reason) {
+    fail if ruling == :needs_work { Refusal.no_reason } else { Refusal.unexplained }
+  }
+
   proof standing_verdicts_are_well_built(@trace, @verdicts)
   proof every_step_is_true(@trace, @verdicts, seen)
   @signature = none

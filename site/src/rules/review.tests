@@ -1,4 +1,4 @@
-import ./fixtures { arrows, link, relink, review_of, reword, rule }
+import ./fixtures { arrows, first_rulings, link, relink, review_of, reword, rule }
 
 // R1's change has been followed to the bottom.
 fn followed() -> Review {
@@ -34,7 +34,8 @@ test "a lapsed verdict doesn't come back with its wording" {
   expect review.is_waiting(link("D1", "T1"))
 }
 
-test "a second change that reaches an item reopens the links below it" (ruling: Ruling) {
+test "a second change that reaches an item reopens the links below it" {
+  ruling = each(first_rulings)
   var review = followed()
   reword(edit review, "R2", "Alarm in 10 s")
   expect standing(review).size == 4

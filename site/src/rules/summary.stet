@@ -2,7 +2,7 @@
 import ./findings { Finding, outlasting }
 import ./order { places }
 import ./outcome { is_missed_safeguard, is_uncovered, is_valid_test, waiting_links }
-import ./questions { Question, Ruling, Verdict, flags, needs_work }
+import ./questions { Question, Verdict, flags, needs_work }
 import ./review { Review }
 import ./trace { Id, Link, Trace, lists }
 
@@ -68,9 +68,9 @@ fn targets_by_origin(trace: Trace, questions: [Question]) -> Map<Id, Set<Id>> {
   targets
 }
 
-fn questions_ruled(review: Review, ruling: Ruling) -> List<Question> {
+fn questions_ruled(review: Review, is_flag: Bool) -> List<Question> {
   review.verdicts.values()
-    .filter(verdict => verdict.ruling == ruling)
+    .filter(verdict => (verdict.ruling == :needs_work) == is_flag)
     .map(verdict => verdict.question)
 }
 
@@ -82,8 +82,8 @@ fn is_spreading(review: Review, id: Str) -> Bool {
 
 pub fn spreads(review: Review) -> Map<Id, Spread> {
   (trace, verdicts) = (review.trace, review.verdicts)
-  flagged = targets_by_origin(trace, questions_ruled(review, :needs_work))
-  passed = targets_by_origin(trace, questions_ruled(review, :unaffected))
+  flagged = targets_by_origin(trace, questions_ruled(review, true))
+  passed = targets_by_origin(trace, questions_ruled(review, false))
   unasked = targets_by_origin(trace, waiting_links(trace, verdicts).map(link => review.ask(link)))
   Map.of(trace.ids().filter(id => is_spreading(review, id)), id => {
     (reached, waiting) = (flagged.get(id)?.keys() else [], unasked.get(id)?.keys() else [])

@@ -55,6 +55,21 @@ h2 { font-size: 1.45rem; outline: none; }
 .joint b { color: var(--destructive); font-weight: 600; }
 .joint.asking { border-left: 2px dashed var(--warning-mark); color: var(--muted-foreground); }
 
+.to-check {
+  --wording-size: 0.98rem;
+  display: grid;
+  grid-template-columns: minmax(0, 1fr);
+  gap: 0.25rem;
+  margin: 0 1.25rem 1.1rem;
+  padding-left: 0.9rem;
+  border-left: 2px solid var(--warning-mark);
+  overflow-wrap: anywhere;
+}
+
+.to-check h3 { color: var(--warning); font-size: 0.82rem; }
+.asked-for { font-weight: 600; white-space: pre-wrap; }
+.since { color: var(--muted-foreground); }
+
 .question > footer {
   display: grid;
   grid-template-columns: 1fr 1fr;

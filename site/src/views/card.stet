@@ -3,8 +3,9 @@
 import icons { Icon }
 import locale
 import ../agenda
+import ../rules/findings { passing_ruling, work_since }
 import ../rules/lapses { Lapse }
-import ../rules/questions { Question, Ruling, is_unproven_test }
+import ../rules/questions { Question, Ruling, Verdict, is_unproven_test }
 import ../rules/review { Refusal, Review }
 import ../rules/trace { Trace, Wording }
 import ./parts { EditButton, KindIcon, Marked }
@@ -19,8 +20,19 @@ fn heading(trace: Trace, question: Question) -> Text {
   "Does this change reach {target}?"
 }
 
-// What a verdict of "unaffected" would say.
-fn acceptance(question: Question) -> Str {
+pub fn flag_label(recalled: Verdict?) -> Str {
+  if recalled is none { "Needs work" } else { "Still needs work" }
+}
+
+table reason_hint(offered: Ruling) -> Str {
+  :done       => "Your reason. Still needs work keeps the last if this is blank."
+  :not_needed => "Your reason. Not needed takes one."
+  else        => "Your reason. It's optional unless the item needs work."
+}
+
+// What the verdict that lets the item pass would say.
+fn acceptance(question: Question, ruling: Ruling) -> Str {
+  if ruling == :not_needed { return "Closes the finding with no work" }
   if question.target.is_removed() { return "Accepts its removal" }
   if question.state == :dropped { "It holds without this link" } else { "It holds as it's worded" }
 }
@@ -35,10 +47,12 @@ fn consequence(trace: Trace, target: Str) -> Text {
 
 pub view Card(review: Review, link: trace.Link) {
   live question = review.ask(link)
+  live recalled = review.recall(link)
+  live passing = passing_ruling(@question, @recalled)
   live refusal: Refusal? = if agenda.refused is some((at, why)) and at == link { why } else { none }
 
   fn judge(ruling: Ruling) {
-    Window.focus(if agenda.judge(@question, ruling) { "question" } else { "reason" })
+    Window.focus(if agenda.judge(@question, @recalled, ruling) { "question" } else { "reason" })
   }
 
   <article class="question" aria-labelledby="question">
@@ -49,26 +63,31 @@ pub view Card(review: Review, link: trace.Link) {
       }
     </header>
     if review.latest_lapse(link) is some(lapse) { <AskedAgain lapse={lapse}/> }
-    <Loss trace={review.trace} question={@question}/>
+    <Loss trace={review.trace} question={@question} passing={@passing}/>
     <Chain trace={review.trace} question={@question}/>
+    if @recalled is some(flag) { <ToCheck flag={flag} question={@question}/> }
     <footer>
       <textarea
         id="reason"
         rows="1"
         aria-label="Reason"
         aria-describedby="question"
-        placeholder="Your reason. It's optional unless the item needs work."
-        aria-invalid={@refusal == :no_reason}
+        placeholder={reason_hint(@passing)}
+        aria-invalid={@refusal == :no_reason or @refusal == :unexplained}
         value={agenda.draft(link)}
         on.input={agenda.set_draft(link, value)}
       ></textarea>
       if @refusal is some(why) { <p class="danger" role="alert">{why.message}</p> }
-      <button class="verdict unaffected" aria-label="Unaffected" on.click={judge(:unaffected)}>
-        <strong><Icon name={icons.check}/>"Unaffected"</strong>
-        <small>{acceptance(@question)}</small>
+      <button class="verdict unaffected" aria-label={@passing.label} on.click={judge(@passing)}>
+        <strong><Icon name={icons.check}/>{@passing.label}</strong>
+        <small>{acceptance(@question, @passing)}</small>
       </button>
-      <button class="verdict needs_work" aria-label="Needs work" on.click={judge(:needs_work)}>
-        <strong><Icon name={icons.wrench}/>"Needs work"</strong>
+      <button
+        class="verdict needs_work"
+        aria-label={flag_label(@recalled)}
+        on.click={judge(:needs_work)}
+      >
+        <strong><Icon name={icons.wrench}/>{flag_label(@recalled)}</strong>
         <small>{consequence(review.trace, link.target)}</small>
       </button>
     </footer>
@@ -92,7 +111,7 @@ view AskedAgain(lapse: Lapse) {
   </p>
 }
 
-view Loss(trace: Trace, question: Question) {
+view Loss(trace: Trace, question: Question, passing: Ruling) {
   loss = question.loss() else return
 
   <p class="loss removed">
@@ -101,9 +120,26 @@ view Loss(trace: Trace, question: Question) {
       <b>{loss}</b>
       if question.target.is_removed() and trace.item(question.link.target)?.kind == :safeguard {
         " A removed safeguard blocks sign-off until every link into it is ruled Unaffected."
+        if passing != :unaffected { " {passing.label} counts as that." }
       }
     </span>
   </p>
+}
+
+// The finding that's to be checked, and what has been done since its latest Needs work.
+view ToCheck(flag: Verdict, question: Question) {
+  live since = Wording {
+    id: question.link.target,
+    before: flag.question.target.now,
+    now: question.target.now,
+  }
+
+  <section class="to-check">
+    <h3>"The finding to check"</h3>
+    <p class="asked-for">{flag.reason}</p>
+    <p class="since">{work_since(flag.question, question)}</p>
+    if @since.is_changed() { <Marked wording={@since}/> }
+  </section>
 }
 
 view Chain(trace: Trace, question: Question) {

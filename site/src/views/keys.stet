@@ -4,15 +4,18 @@ import widgets/shortcuts { Command }
 import ../agenda
 import ../desk
 import ../place
-import ../rules/questions { Ruling }
+import ../rules/findings { passing_ruling }
+import ../rules/review { Review }
+import ../rules/trace { Link }
+import ./card { flag_label }
 
-type Action = judge(Ruling) | undo | redo | help
+type Action = pass | flag | undo | redo | help
 
 // A verdict takes a chord. With a plain letter, a reason that was typed outside its field would
 // rule on links that she hadn't read.
 const commands: List<Command<Action>> = [
-  Command { id: :judge(:unaffected), label: "Unaffected", keys: "mod+." },
-  Command { id: :judge(:needs_work), label: "Needs work", keys: "mod+enter" },
+  Command { id: :pass, label: "Unaffected, Done or Not needed", keys: "mod+." },
+  Command { id: :flag, label: "Needs work, or Still needs work", keys: "mod+enter" },
   Command { id: :undo, label: "Undo", keys: "mod+z" },
   Command { id: :redo, label: "Redo", keys: "mod+shift+z" },
   Command { id: :help, label: "Show these keys", keys: "?" },
@@ -23,24 +26,33 @@ var listener = shortcuts.Listener()
 pub fn press(key: KeyEvent) {
   if desk.review is none { return }
   match @listener.press(key, commands) else return {
-    :judge(ruling) => if not key.repeat { judge(ruling) }
+    :pass => if not key.repeat { judge(is_flag: false) }
+    :flag => if not key.repeat { judge(is_flag: true) }
     :undo => desk.step_back()
     :redo => desk.step_forward()
     :help => place.open(:keys)
   }
 }
 
-fn judge(ruling: Ruling) {
+fn judge(is_flag: Bool) {
   if place.screen != :queue { return }
-  seen = (desk.review else return).ask(agenda.current else return)
-  _ = agenda.judge(seen, ruling)
+  (review, link) = (desk.review else return, agenda.current else return)
+  (seen, recalled) = (review.ask(link), review.recall(link))
+  _ = agenda.judge(
+    seen,
+    recalled,
+    if is_flag { :needs_work } else { passing_ruling(seen, recalled) },
+  )
   Window.focus(if agenda.current is none { "question" } else { "reason" })
 }
 
-pub view VerdictKeys() {
+pub view VerdictKeys(review: Review, link: Link) {
+  live recalled = review.recall(link)
+  live labels = [passing_ruling(review.ask(link), @recalled).label, flag_label(@recalled)]
+
   <p class="muted wide-only keys">
-    for command in commands[..2] key command.label {
-      <span><shortcuts.KeyCaps keys={command.keys}/>" {command.label}"</span>
+    for index, command in commands[..2] key command.label {
+      <span><shortcuts.KeyCaps keys={command.keys}/>" {@labels[index]}"</span>
     }
   </p>
 }

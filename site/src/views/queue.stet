@@ -16,7 +16,7 @@ pub view Queue(review: Review) {
     <div class="stack">
       if agenda.current is some(link) {
         <Card key={link} review={review} link={link}/>
-        <VerdictKeys/>
+        <VerdictKeys review={review} link={link}/>
       } else {
         <Ending review={review}/>
       }

@@ -1,0 +1,58 @@
+import test_tabs { BrowserTab, css }
+import ./steps { figures, first_pass, flag, go_to, queued, reword, take_back }
+
+with test_tabs
+
+fn offered(tab: BrowserTab) -> List<Text> { tab.texts(css(".verdict strong")) }
+
+fn to_check(tab: BrowserTab) -> List<Text> { tab.texts(css(".asked-for, .since")) }
+
+// The first pass, and then the design is reworked.
+fn reworked() -> BrowserTab {
+  tab = first_pass()
+  reword(tab, "DES-1", "The screen accepts up to 10 mL.")
+  tab
+}
+
+test "a card marks what was done since the latest Needs work, and offers Done only for that" {
+  tab = reworked()
+  expect to_check(tab) == ["Accept 10 mL", "DES-1 has been reworded since then."]
+  expect tab.texts(css(".to-check del, .to-check ins")) == ["25", "10"]
+  expect offered(tab) == ["Done", "Still needs work"]
+  tab.click("DES-1 → SG-1")
+  expect to_check(tab) == ["Cut at 11 mL", "Nothing has changed in SG-1 since then."]
+  expect offered(tab) == ["Not needed", "Still needs work"]
+}
+
+test "Still needs work keeps the reason unless she types another" {
+  tab = reworked()
+  tab.type("Reason", "Accept 5 mL")
+  tab.click("Still needs work")
+  tab.type("Reason", " ")
+  tab.click("Still needs work")
+  expect tab.texts(css(".carried"))
+    == ["DES-1 needs work: Accept 5 mL", "SG-1 needs work: Cut at 11 mL"]
+
+  reword(tab, "DES-1", "The screen accepts up to 5 mL.")
+  expect to_check(tab)[0] == "Accept 5 mL"
+  expect tab.texts(css(".to-check del, .to-check ins")) == ["10", "5"]
+}
+
+test "Done and Not needed share Unaffected's key, and the record names them" {
+  tab = reworked()
+  expect tab.has_text(css(".keys"), "Done") and tab.has_text(css(".keys"), "Still needs work")
+  for _ in 0..2 { tab.press("ctrl+.") }
+  expect tab.texts(css(".question [role=alert]"))
+    == ["Say why the work isn't needed. It goes in the report."]
+  tab.type("Reason", "26 mL is still safe")
+  tab.press("ctrl+.")
+  go_to(tab, "Report")
+  expect tab.texts(css(".history .badge:not(.lapsed)")) == ["Done", "Not needed"]
+}
+
+test "a Done that's taken back leaves its finding to check" {
+  tab = reworked()
+  tab.click("Done")
+  take_back(tab, "REQ-1", "DES-1")
+  expect to_check(tab)[0] == "Accept 10 mL" and offered(tab)[0] == "Done"
+}
