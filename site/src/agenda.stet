@@ -16,7 +16,7 @@ pub var refused: (Link, Refusal)? = none
 
 // The waiting links, with those that she has put off at the end.
 pub live queue: List<Link> = if desk.review is some(review) {
-  order.queue(review.trace, review.verdicts).sorted_by(link => @postponed.find(link) else -1)
+  order.queue(review).sorted_by(link => @postponed.find(link) else -1)
 } else {
   []
 }

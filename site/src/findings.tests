@@ -1,5 +1,5 @@
 import test_tabs { BrowserTab, css }
-import ./steps { figures, first_pass, flag, go_to, queued, reword, take_back }
+import ./steps { can_sign, figures, first_pass, go_to, queued, reword, take_back }
 
 with test_tabs
 
@@ -55,4 +55,19 @@ test "a Done that's taken back leaves its finding to check" {
   tab.click("Done")
   take_back(tab, "REQ-1", "DES-1")
   expect to_check(tab)[0] == "Accept 10 mL" and offered(tab)[0] == "Done"
+}
+
+test "a finding keeps its link in the queue when the change no longer comes to it" {
+  tab = reworked()
+  tab.click("Done")
+  tab.click("Not needed")
+  expect figures(tab)[0] == "1 of 3" and tab.is_focused("Reason")
+  tab.type("Reason", "26 mL is still safe")
+  tab.click("Not needed")
+  expect queued(tab) == ["SG-1 → TST-1"] and not can_sign(tab)
+
+  go_to(tab, "Queue")
+  tab.type("Reason", "The cut-off stays")
+  tab.click("Not needed")
+  expect figures(tab) == ["3 of 3", "3", "0", "1 of 1"] and can_sign(tab)
 }

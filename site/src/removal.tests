@@ -1,13 +1,9 @@
 import test_tabs { BrowserTab, css, role }
-import ./steps { begin_with, chain, downloaded_rows, figures, flag, go_to, queued, remove, reword }
+import ./steps {
+  begin_with, can_sign, chain, downloaded_rows, figures, flag, go_to, queued, remove, reword,
+}
 
 with test_tabs
-
-// Goes to the report, and looks for the button.
-fn can_sign(tab: BrowserTab) -> Bool {
-  go_to(tab, "Report")
-  tab.is_visible("Sign off")
-}
 
 // Returns the forecast.
 fn import_whole_set(tab: BrowserTab, lines: [Text]) -> List<Text> {
@@ -46,15 +42,20 @@ test "a safeguard that an import leaves out is counted until its loss is accepte
   expect tab.texts(css(".history td b")) == ["DES-1 → SG-1", "SG-1 → TST-1"]
 }
 
-test "a removed safeguard that needs work blocks sign-off until it's restored" {
+test "a removed safeguard that needs work blocks sign-off until it's restored and checked" {
   tab = begin_with(chain)
   _ = import_whole_set(tab, chain[..3])
   flag(tab, "Keep the cut-off")
   tab.click("Unaffected")
   expect figures(tab) == ["2 of 2", "0", "1", "0 of 1"] and not can_sign(tab)
 
-  expect import_whole_set(tab, chain) == ["2 verdicts will lapse."]
-  expect queued(tab).is_empty() and figures(tab) == ["0 of 0", "0", "0", "1 of 1"]
+  expect import_whole_set(tab, chain) == ["2 verdicts will lapse. 1 link will join the queue."]
+  expect queued(tab) == ["DES-1 → SG-1"] and not can_sign(tab)
+  go_to(tab, "Queue")
+  expect tab.texts(css(".asked-for, .since")) == ["Keep the cut-off", "SG-1 is back."]
+  tab.click("Done")
+  expect tab.is_visible("The change goes no further")
+  expect figures(tab) == ["1 of 1", "1", "0", "1 of 1"]
   expect can_sign(tab) and tab.count(css(".lapsed")) == 2 and tab.count(css(".rework li")) == 0
 }
 
@@ -156,6 +157,7 @@ test "the block is lifted by restoring the safeguard, which then needs its test"
   tab = with_safeguard_missed()
   tab.click("Restore SG-1")
   tab.click("Restore")
+  tab.click("Done")
   tab.click("Unaffected")
   expect tab.texts(css(".blockers p")) == ["SG-1 has no valid test. TST-1 was removed."]
 }

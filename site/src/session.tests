@@ -19,6 +19,9 @@ fn open_saved(tab: BrowserTab, contents: Str) {
 const over_a_removal: Str = embed "rules/golden/signed_over_a_removal.review.json"
 const after_a_rewording: Str = embed "rules/golden/signed_after_a_rewording.review.json"
 
+// And this one before a finding outlasted its verdict.
+const over_a_finding: Str = embed "rules/golden/signed_over_a_finding.review.json"
+
 type Source = file | browser | other_tab
 
 fn open_from(source: Source, review: Str) -> BrowserTab {
@@ -45,6 +48,31 @@ test "a review that was signed over a removal opens unsigned, and says why until
   tab.type("Your name", "Ola")
   tab.click("Sign off")
   expect tab.count(css("#signature")) == 1 and tab.count(css(".outdated")) == 0
+}
+
+test "a review that was signed over a finding opens unsigned, and the same when it's saved again" {
+  set_time_limit(120s)
+  tab = open_from(each(Source.all), over_a_finding)
+  pick(tab, "Save the review to a file")
+  colleague = open_tab("/", browser: "colleague")
+  open_saved(colleague, tab.downloads()[0].text())
+  for opened in [tab, colleague] {
+    expect queued(opened) == ["SG-1 → TST-1"]
+    expect opened.has_text(css(".outdated"), "with a finding that was never checked.")
+    go_to(opened, "Report")
+    expect opened.count(css("#signature")) == 0
+    expect opened.texts(css(".history .badge"))
+      == ["Needs work", "Needs work", "Needs work", "Unaffected", "Unaffected"]
+  }
+}
+
+test "a review that was signed over a removal and a finding gives both reasons" {
+  first_version = over_a_finding
+    .replace(`"stet_version":2,`, "")
+    .replace(`"before":{`, `"before":{"T9":{"kind":"test","wording":"Gone","follows":["SG-1"]},`)
+  tab = open_from(:file, first_version)
+  expect tab.has_text(css(".outdated"), "with no verdict on a removed item or a dropped link.")
+  expect tab.has_text(css(".outdated"), "It was also saved with a finding still to check.")
 }
 
 test "an older review that has lost no link opens signed, with its verdict" {

@@ -76,6 +76,12 @@ pub fn first_pass() -> BrowserTab {
 
 pub fn figures(tab: BrowserTab) -> List<Text> { tab.texts(css(".figures dd")) }
 
+// Goes to the report, and looks for the button.
+pub fn can_sign(tab: BrowserTab) -> Bool {
+  go_to(tab, "Report")
+  tab.is_visible("Sign off")
+}
+
 pub fn downloaded_rows(tab: BrowserTab) -> List<List<Text>> {
   csv.rows((tab.downloads().last() else panic("nothing was downloaded")).text(), ',')
 }

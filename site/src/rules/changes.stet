@@ -1,5 +1,4 @@
 // Lists what differs between two sets of items, for an import's preview and for the report.
-import ./outcome { waiting_links }
 import ./review { Review }
 import ./trace { Id, Items, Link, Trace, Wording, keeps_kinds }
 
@@ -27,7 +26,7 @@ pub fn forecast(review: Review, items: Items) -> Text {
   var next = copy review
   next.revise(items)
   lapsed = next.lapses.size - review.lapses.size
-  opened = waiting_links(next.trace, next.verdicts).count(link => not review.is_waiting(link))
+  opened = next.waiting_links().count(link => not review.is_waiting(link))
   var sentences = List<Text>()
   if lapsed > 0 {
     sentences.push("{lapsed.with_noun("verdict", "verdicts")} will lapse.")

@@ -1,6 +1,5 @@
 // Lays out the map: a column for each kind of item, and a line for each link.
 import ./outcome { Status, uncovered_safeguards }
-import ./questions { is_open }
 import ./review { Review }
 import ./trace { Id, Kind, Link, LinkState, Trace }
 
@@ -38,9 +37,8 @@ fn flow(review: Review, link: Link) -> Flow {
 // The items that a change has come to, and the safeguards that block the review.
 fn involved(review: Review, uncovered: [Id]) -> List<Id> {
   trace = review.trace
-  asking = Set.of(
-    trace.links().filter(link => is_open(trace, review.verdicts, link)).map(link => link.source)
-  )
+  asking =
+    Set.of(trace.links().filter(link => flow(review, link) != :quiet).map(link => link.source))
   trace.ids().filter(id => review.status(id) != :not_reached or asking.has(id) or uncovered.has(id))
 }
 
@@ -126,7 +124,7 @@ fn route(from: Cell, to: Cell, taken: Set<Cell>) -> (Text, Text) {
 
 pub fn lay_out(review: Review, current: Link? = none) -> Diagram {
   trace = review.trace
-  uncovered = uncovered_safeguards(trace, review.verdicts)
+  uncovered = review.uncovered_safeguards()
   (scope, ids) = ids_to_draw(review, uncovered, current)
   kinds = Map.of(ids, id => (id, trace.item(id)?.kind else panic("every id has an item")))
   below = branches(trace, kinds)

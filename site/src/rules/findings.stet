@@ -25,7 +25,7 @@ fn keeps_finding(lapse: Lapse) -> Bool {
 }
 
 // The links whose findings have outlasted a Needs work.
-pub fn outlasting(lapses: [Lapse]) -> Set<Link> {
+pub fn remembered_links(lapses: [Lapse]) -> Set<Link> {
   Set.of(lapses.filter(keeps_finding).map(lapse => lapse.verdict.question.link))
 }
 
@@ -48,13 +48,9 @@ pub fn work_since(then: Question, now: Question) -> Text {
   (source, target) = (now.link.source, now.link.target)
   if not shows_work(then, now) { return "Nothing has changed in {target} since then." }
   if now.target.is_removed() { return "{target} has been removed since then." }
+  if then.target.is_removed() { return "{target} is back." }
   var sentences = List<Text>()
-  if then.target.is_removed() {
-    sentences.push("{target} is back.")
-  } else if then.target.now != now.target.now {
-    sentences.push("{target} has been reworded since then.")
-  }
-
+  if then.target.now != now.target.now { sentences.push("{target} has been reworded since then.") }
   if then.state != now.state {
     fate = if now.state == :dropped { "has been dropped" } else { "is back" }
     sentences.push("Its link from {source} {fate}.")

@@ -102,3 +102,12 @@ test "a card says each thing that has been done since the latest Needs work" {
   expect work_since(before, removed) == "D1 has been removed since then."
   expect work_since(removed, unlinked) == "D1 is back."
 }
+
+test "a finding to check opens no other link, until it's ruled to need work still" {
+  var review = flagged()
+  reword(edit review, "R1", "At most 25 mL")
+  expect review.waiting_links() == [link("R1", "D1"), link("D1", "S1")]
+  expect review.status("S1") == :waiting and not review.is_complete()
+  rule(edit review, "D1", "S1", :needs_work)
+  expect review.waiting_links() == [link("R1", "D1"), link("S1", "T2")]
+}

@@ -53,8 +53,6 @@ pub proof fn still_stands(
 
   same_verdicts_are_found(trace.links_into(link.source), was, now)
   prove identical(flags(was_trace, was, link.source), flags(trace, now, link.source))
-  prove needs_work(was_trace, was, link.source) == needs_work(trace, now, link.source)
-  prove is_open(trace, now, link)
   prove ask(was_trace, was, link).trail.size == ask(trace, now, link).trail.size
   prove every i in 0..verdict.question.trail.size {
     ask(was_trace, was, link).trail[i] == ask(trace, now, link).trail[i]

@@ -73,13 +73,13 @@ fn Pair.compare_items(self) {
   ids = review.trace.ids()
   expect ids.map(id => review.status(id)) == ids.map(id => model.status(id))
   expect Set.of(rework_ids(review)) == Set.of(ids.filter(id => not model.flags(id).is_empty()))
-  expect uncovered_safeguards(review.trace, review.verdicts).sorted() == model.uncovered().sorted()
-  expect is_complete(review.trace, review.verdicts) == model.is_complete()
+  expect review.uncovered_safeguards().sorted() == model.uncovered().sorted()
+  expect review.is_complete() == model.is_complete()
   expect (review.signature is not none) == model.is_signed
 }
 
 fn Pair.compare_queue(self) {
-  (queued, waiting) = (queue(@review.trace, @review.verdicts), @model.waiting())
+  (queued, waiting) = (queue(@review), @model.waiting())
   expect queued.size == waiting.size and Set.of(queued) == Set.of(waiting)
   for place, link in queued {
     expect not queued[place..].any(later => later.target == link.source)
@@ -232,7 +232,7 @@ test "the small trace agrees with the plain model" (first: Name, moves: List<Mov
     }
 
     pair.compare()
-    expect queue(pair.review.trace, pair.review.verdicts) == pair.model.waiting()
+    expect queue(pair.review) == pair.model.waiting()
   }
 }
 
@@ -240,9 +240,9 @@ test "working down the queue asks each link at most once" (edited: List<Name>, f
   var review = Review("Model", small_items())
   for name in edited { reword(edit review, name.name.upper_ascii(), "Reworded") }
   for is_flag in flags {
-    next = queue(review.trace, review.verdicts).first() else break
+    next = queue(review).first() else break
     rule(edit review, next.source, next.target, if is_flag { :needs_work } else { :unaffected })
   }
 
-  expect queue(review.trace, review.verdicts).is_empty() and review.lapses.is_empty()
+  expect queue(review).is_empty() and review.lapses.is_empty()
 }

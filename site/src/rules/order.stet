@@ -1,6 +1,5 @@
 // Puts items in order from the top of the trace down, which is the order of the queue.
-import ./outcome { waiting_links }
-import ./questions { Verdicts }
+import ./review { Review }
 import ./trace { Id, Link, Trace }
 
 // Each item's place in an order where it comes after all that it follows. An item that's in a
@@ -48,9 +47,9 @@ pub fn find_circle(trace: Trace) -> List<Id>? {
 
 // The links into an item come before the links out of it. Otherwise she'd judge a link, and then be
 // asked again when a second change arrived above it.
-pub fn queue(trace: Trace, verdicts: Verdicts) -> List<Link> {
-  claim is_permutation(result, waiting_links(trace, verdicts))
+pub fn queue(review: Review) -> List<Link> {
+  claim is_permutation(result, review.waiting_links())
 
-  placed = places(trace)
-  waiting_links(trace, verdicts).sorted_by(link => placed.get(link.target) else placed.size)
+  placed = places(review.trace)
+  review.waiting_links().sorted_by(link => placed.get(link.target) else placed.size)
 }

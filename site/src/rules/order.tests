@@ -3,9 +3,9 @@ import ./review { Review }
 
 test "the links into an item are asked before those out of it" {
   var review = review_of(["S1", "D1", "R2"])
-  expect arrows(queue(review.trace, review.verdicts)) == ["R2>D1", "D1>S1", "D1>T1", "S1>T2"]
+  expect arrows(queue(review)) == ["R2>D1", "D1>S1", "D1>T1", "S1>T2"]
   rule(edit review, "D1", "S1", :unaffected)
-  expect arrows(queue(review.trace, review.verdicts)) == ["R2>D1", "D1>T1", "S1>T2"]
+  expect arrows(queue(review)) == ["R2>D1", "D1>T1", "S1>T2"]
 }
 
 test "a circle is found, without the items that only hang from it" {

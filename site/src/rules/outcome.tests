@@ -2,7 +2,7 @@ import ./fixtures { first_rulings, link, relink, remove, review_of, reword, rule
 import ./review { Refusal, Review, Signature }
 import ./trace { Item }
 
-fn uncovered(review: Review) -> List<Text> { uncovered_safeguards(review.trace, review.verdicts) }
+fn uncovered(review: Review) -> List<Text> { review.uncovered_safeguards() }
 
 fn sign(edit review: Review) {
   review.sign(copy review, Signature { name: "Ines", at: Clock.now() })
@@ -88,8 +88,7 @@ test "a removed safeguard blocks until every link into it is ruled unaffected" {
   rule(edit review, "R1", "S1", second)
   rule(edit review, "S1", "T2", :unaffected)
   expect review.status("S1") == :removed
-  expect is_complete(review.trace, review.verdicts)
-    == (first == :unaffected and second == :unaffected)
+  expect review.is_complete() == (first == :unaffected and second == :unaffected)
 }
 
 test "an item with no links is removed with no verdict, even if it's a safeguard" {

@@ -70,7 +70,7 @@ pub fn Model.passing(self, link: Link) -> Ruling {
 }
 
 pub fn Model.waiting(self) -> List<Link> {
-  @links().filter(link => @is_open(link) and not @standing.has(link))
+  @links().filter(link => (@is_open(link) or @findings.has(link)) and not @standing.has(link))
 }
 
 pub fn Model.status(self, id: Str) -> Status {

@@ -86,7 +86,7 @@ pub proof fn cleared_only_when_every_change_is_judged(review: Review, source: Id
 pub proof fn a_removed_item_counts_for_nothing(review: Review, safeguard: Id, id: Id) {
   require is_removed(review, id)
   claim review.status(id) == :removed
-  claim not is_valid_test(review.trace, review.verdicts, safeguard, id)
+  claim not is_valid_test(review.trace, review.verdicts, review.remembered, safeguard, id)
 }
 
 // A page that never cleared anything would keep that rule too.
@@ -200,7 +200,7 @@ spec fn vouches_for(review: Review, safeguard: Id, id: Id) -> Bool {
 
 proof fn a_valid_test_vouches(review: Review, safeguard: Id, id: Id) {
   require is_kind(review, safeguard, :safeguard)
-  require is_valid_test(review.trace, review.verdicts, safeguard, id)
+  require is_valid_test(review.trace, review.verdicts, review.remembered, safeguard, id)
   claim vouches_for(review, safeguard, id)
 
   the_rework_list_is_whole(review, id)
@@ -220,10 +220,10 @@ pub proof fn an_untested_safeguard_blocks_completion(review: Review, safeguard: 
   require is_kind(review, safeguard, :safeguard)
   require every id, _ in review.trace.now { not vouches_for(review, safeguard, id) }
   claim review.signature is none
-  claim uncovered_safeguards(review.trace, review.verdicts).has(safeguard)
+  claim review.uncovered_safeguards().has(safeguard)
 
   prove every id, _ in review.trace.now {
-    if is_valid_test(review.trace, review.verdicts, safeguard, id) {
+    if is_valid_test(review.trace, review.verdicts, review.remembered, safeguard, id) {
       vouches_for(review, safeguard, id)
     }
   } by {
@@ -252,7 +252,7 @@ pub proof fn a_removed_safeguard_blocks_completion(review: Review, source: Id, s
   require is_listed(review.trace.before, source, safeguard)
   require not is_ruled_unaffected(review, source, safeguard)
   claim review.signature is none
-  claim uncovered_safeguards(review.trace, review.verdicts).has(safeguard)
+  claim review.uncovered_safeguards().has(safeguard)
 }
 
 // And one that never let a review be signed would keep those. `Review.sign` takes any that's
@@ -274,29 +274,27 @@ pub proof fn a_finished_review_can_be_signed(review: Review) {
     }
   }
 
-  claim is_complete(review.trace, review.verdicts)
+  claim review.is_complete()
 
   prove every link: Link { not review.is_waiting(link) }
 
-  prove waiting_links(review.trace, review.verdicts).is_empty() by {
-    if waiting_links(review.trace, review.verdicts).first() is some(link) {
-      prove review.is_waiting(link)
-    }
+  prove review.waiting_links().is_empty() by {
+    if review.waiting_links().first() is some(link) { prove review.is_waiting(link) }
   }
 
   prove every safeguard: Id {
-    not is_untested_safeguard(review.trace, review.verdicts, safeguard)
+    not is_untested_safeguard(review.trace, review.verdicts, review.remembered, safeguard)
   } by {
     prove every id, _ in review.trace.now {
       if vouches_for(review, safeguard, id) {
-        is_valid_test(review.trace, review.verdicts, safeguard, id)
+        is_valid_test(review.trace, review.verdicts, review.remembered, safeguard, id)
       }
     } by {
       prove not needs_work(review.trace, review.verdicts, id)
     }
   }
 
-  if uncovered_safeguards(review.trace, review.verdicts).first() is some(id) {
-    prove is_uncovered(review.trace, review.verdicts, id)
+  if review.uncovered_safeguards().first() is some(id) {
+    prove is_uncovered(review.trace, review.verdicts, review.remembered, id)
   }
 }

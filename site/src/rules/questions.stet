@@ -50,7 +50,7 @@ pub fn is_unproven_test(trace: Trace, link: Link) -> Bool {
     and (trace.is_changed(link.target) or trace.link_state(link) == :added)
 }
 
-// An open link is one that has to have a verdict.
+// An open link is one that a change has come to.
 pub fn is_open(trace: Trace, verdicts: Verdicts, link: Link) -> Bool {
   trace.has_link(link)
     and (trace.is_changed(link.source)
@@ -59,8 +59,13 @@ pub fn is_open(trace: Trace, verdicts: Verdicts, link: Link) -> Bool {
       or is_unproven_test(trace, link))
 }
 
-pub fn is_waiting(trace: Trace, verdicts: Verdicts, link: Link) -> Bool {
-  not verdicts.has(link) and is_open(trace, verdicts, link)
+// An open link has to have a verdict, and so does one that's remembered for its finding.
+pub fn is_asked(trace: Trace, verdicts: Verdicts, remembered: Set<Link>, link: Link) -> Bool {
+  is_open(trace, verdicts, link) or (remembered.has(link) and trace.has_link(link))
+}
+
+pub fn is_waiting(trace: Trace, verdicts: Verdicts, remembered: Set<Link>, link: Link) -> Bool {
+  not verdicts.has(link) and is_asked(trace, verdicts, remembered, link)
 }
 
 pub spec fn is_flag(trace: Trace, verdicts: Verdicts, link: Link, id: Str) -> Bool {
@@ -197,7 +202,7 @@ pub fn Question.loss(self) -> Text? {
   }
 }
 
-// A verdict stands for as long as its link is open, and would be put in just the same words.
+// A verdict stands for as long as its link counts, and would be put in just the same words.
 pub fn stands(trace: Trace, verdicts: Verdicts, link: Link, verdict: Verdict) -> Bool {
-  is_open(trace, verdicts, link) and verdict.question == ask(trace, verdicts, link)
+  trace.has_link(link) and verdict.question == ask(trace, verdicts, link)
 }

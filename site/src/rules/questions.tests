@@ -12,7 +12,7 @@ fn rule(trace: Trace, edit verdicts: Verdicts, on: Link, ruling: Ruling, reason:
 }
 
 fn waiting(trace: Trace, verdicts: Verdicts) -> List<Text> {
-  arrows(trace.links().filter(each => is_waiting(trace, verdicts, each)))
+  arrows(trace.links().filter(each => is_waiting(trace, verdicts, Set(), each)))
 }
 
 test "an edit opens its own links, and no others" {

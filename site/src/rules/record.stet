@@ -1,6 +1,5 @@
 // The record of every verdict, standing or lapsed, and the sheets that can be downloaded.
 import ./lapses { Cause }
-import ./outcome { is_complete }
 import ./questions { Verdict }
 import ./review { Review }
 import ./sheet { write_csv }
@@ -30,7 +29,7 @@ pub fn entries(review: Review) -> List<Entry> {
 // This is on every row of the rework sheet, so that a draft can't be taken for the final list.
 fn stage(review: Review) -> Text {
   if review.signature is some(signature) { return "Signed off by {signature.name}" }
-  if is_complete(review.trace, review.verdicts) { "Not yet signed" } else { "Draft" }
+  if review.is_complete() { "Not yet signed" } else { "Draft" }
 }
 
 pub fn rework_csv(review: Review) -> Text {

@@ -2,15 +2,18 @@
 import json { Json }
 import unicode
 import ./edits { Others, Row, propose, without }
-import ./findings { Finding, finding_on, latest_flag, passing_ruling }
+import ./findings { Finding, finding_on, latest_flag, passing_ruling, remembered_links }
 import ./grounds
 import ./lapses { Lapse, is_among, settle }
 import ./outcome { Status, is_complete, waiting_links }
-import ./questions { Question, Ruling, Verdict, Verdicts, stands }
-import ./trace { Items, Link, Trace, keeps_kinds }
+import ./questions { Question, Ruling, Verdict, Verdicts, is_asked, is_open, stands }
+import ./trace { Id, Items, Link, Trace, keeps_kinds }
 import ./trails { every_step_is_true, standing_verdicts_are_well_built }
 
 pub data Signature { name: Text, at: Moment }
+
+// What an earlier version let a review be signed over.
+pub type Oversight = lost_link | finding | both
 
 pub type Review {
   pub readonly title: Text,
@@ -18,16 +21,22 @@ pub type Review {
   pub readonly verdicts: Verdicts,
   // The verdicts that no longer count, oldest first.
   pub readonly lapses: List<Lapse>,
+  // The links on which a Needs work has lapsed, so that the queue needn't search the record.
+  pub readonly remembered: Set<Link>,
   pub readonly signature: Signature? = none,
-  // One that was given before lost links took a verdict, and came off as the review was opened.
+  // One that was given under an earlier version's rules, and came off as the review was opened.
   // It's kept until the review is signed again, so that the page can say what became of it.
   pub readonly outdated_signature: Signature? = none,
+  pub readonly oversight: Oversight? = none,
 }
+  claim @remembered == remembered_links(@lapses)
   claim every link, verdict in @verdicts { stands(@trace, @verdicts, link, verdict) }
+  claim every link, _ in @verdicts { is_asked(@trace, @verdicts, @remembered, link) }
   // Otherwise a circle of verdicts could hold one another up.
   claim every link, verdict in @verdicts { not verdict.question.has_step(link) }
   claim every _, verdict in @verdicts { has_its_reason(verdict.ruling, verdict.reason) }
-  claim if @signature is not none { is_complete(@trace, @verdicts) }
+  claim every lapse in @lapses { has_its_reason(lapse.verdict.ruling, lapse.verdict.reason) }
+  claim if @signature is not none { is_complete(@trace, @verdicts, @remembered) }
   // A safeguard that could be turned into something else would no longer need a test.
   claim every id, item in @trace.now {
     not @trace.before.has(id) or item.kind == @trace.before[id].kind
@@ -47,9 +56,70 @@ pub type Review {
 
 pub Review is Json {
   is_saved = true
+  version = 3
+
+  fn upgrade(take old: ReviewV2) -> Review { with_findings(old) }
+}
+
+// A review that was saved before a finding outlasted its verdict.
+type ReviewV2 {
+  title: Text,
+  trace: Trace,
+  verdicts: Verdicts,
+  lapses: List<Lapse>,
+  signature: Signature? = none,
+  outdated_signature: Signature? = none,
+}
+  claim every link, verdict in @verdicts { stands(@trace, @verdicts, link, verdict) }
+  claim every link, _ in @verdicts { is_open(@trace, @verdicts, link) }
+  claim every link, verdict in @verdicts { not verdict.question.has_step(link) }
+  claim every _, verdict in @verdicts { has_its_reason(verdict.ruling, verdict.reason) }
+  claim every lapse in @lapses { has_its_reason(lapse.verdict.ruling, lapse.verdict.reason) }
+  claim if @signature is not none { is_complete(@trace, @verdicts, Set()) }
+  claim every id, item in @trace.now {
+    not @trace.before.has(id) or item.kind == @trace.before[id].kind
+  }
+
+pub ReviewV2 is Json {
   version = 2
 
-  fn upgrade(take old: ReviewV1) -> Review { upgraded(old) }
+  fn upgrade(take old: ReviewV1) -> ReviewV2 { upgraded(old) }
+}
+
+fn with_findings(take was: ReviewV2) -> Review {
+  claim identical(result.verdicts, old was.verdicts) and identical(result.lapses, old was.lapses)
+  claim identical(result.trace, old was.trace) and result.title == old was.title
+  claim if old was.signature is none or result.is_complete() {
+    result.signature == old was.signature
+      and result.outdated_signature == old was.outdated_signature
+  } else {
+    result.signature is none and result.outdated_signature == old was.signature
+  }
+
+  ReviewV2 { title, trace, verdicts, lapses, signature, outdated_signature } = take was
+  remembered = remembered_links(lapses)
+  if signature is not none and not is_complete(trace, verdicts, remembered) {
+    return Review {
+      title,
+      trace,
+      verdicts,
+      lapses,
+      remembered,
+      outdated_signature: signature,
+      oversight: :finding,
+    }
+  }
+
+  is_unchecked = remembered.keys().any(link => trace.has_link(link) and not verdicts.has(link))
+  oversight: Oversight? = if outdated_signature is none {
+    none
+  } else if is_unchecked {
+    :both
+  } else {
+    :lost_link
+  }
+
+  Review { title, trace, verdicts, lapses, remembered, signature, outdated_signature, oversight }
 }
 
 // A review that was saved before lost links took a verdict.
@@ -61,11 +131,13 @@ type ReviewV1 {
   signature: Signature? = none,
 }
   claim every link, verdict in @verdicts { stands(@trace, @verdicts, link, verdict) }
+  claim every link, _ in @verdicts { is_open(@trace, @verdicts, link) }
   claim every link, verdict in @verdicts { not verdict.question.has_step(link) }
   claim every _, verdict in @verdicts { has_its_reason(verdict.ruling, verdict.reason) }
+  claim every lapse in @lapses { has_its_reason(lapse.verdict.ruling, lapse.verdict.reason) }
   claim if @signature is not none {
-    is_complete(@trace, @verdicts)
-      or waiting_links(@trace, @verdicts).any(link => @trace.is_lost(link))
+    is_complete(@trace, @verdicts, Set())
+      or waiting_links(@trace, @verdicts, Set()).any(link => @trace.is_lost(link))
   }
   claim every id, item in @trace.now {
     not @trace.before.has(id) or item.kind == @trace.before[id].kind
@@ -73,19 +145,22 @@ type ReviewV1 {
 
 pub ReviewV1 is Json
 
-fn upgraded(take was: ReviewV1) -> Review {
+fn upgraded(take was: ReviewV1) -> ReviewV2 {
   claim identical(result.verdicts, old was.verdicts) and identical(result.lapses, old was.lapses)
   claim identical(result.trace, old was.trace) and result.title == old was.title
   claim (result.signature, result.outdated_signature)
-    == if is_complete(result.trace, result.verdicts) {
+    == if is_complete(result.trace, result.verdicts, Set()) {
       (old was.signature, none)
     } else {
       (none, old was.signature)
     }
 
   ReviewV1 { title, trace, verdicts, lapses, signature } = take was
-  if is_complete(trace, verdicts) { return Review { title, trace, verdicts, lapses, signature } }
-  Review { title, trace, verdicts, lapses, outdated_signature: signature }
+  if is_complete(trace, verdicts, Set()) {
+    return ReviewV2 { title, trace, verdicts, lapses, signature }
+  }
+
+  ReviewV2 { title, trace, verdicts, lapses, outdated_signature: signature }
 }
 
 // The record is only ever added to, and a verdict that stops standing is added, word for word.
@@ -112,16 +187,34 @@ pub fn has_its_reason(ruling: Ruling, reason: Str) -> Bool {
 }
 
 pub fn Review.new(title: Str, items: Items) -> Review {
-  Review { title, trace: Trace { before: items, now: items }, verdicts: Map(), lapses: [] }
+  Review {
+    title,
+    trace: Trace { before: items, now: items },
+    verdicts: Map(),
+    lapses: [],
+    remembered: Set(),
+  }
 }
 
-pub fn Review.is_waiting(self, link: Link) -> Bool { questions.is_waiting(@trace, @verdicts, link) }
+pub fn Review.is_waiting(self, link: Link) -> Bool {
+  questions.is_waiting(@trace, @verdicts, @remembered, link)
+}
+
+pub fn Review.waiting_links(self) -> List<Link> {
+  outcome.waiting_links(@trace, @verdicts, @remembered)
+}
 
 pub fn Review.ask(self, link: Link) -> Question { questions.ask(@trace, @verdicts, link) }
 
 pub fn Review.recall(self, link: Link) -> Verdict? { latest_flag(@lapses, link) }
 
-pub fn Review.status(self, id: Str) -> Status { outcome.status(@trace, @verdicts, id) }
+pub fn Review.status(self, id: Str) -> Status { outcome.status(@trace, @verdicts, @remembered, id) }
+
+pub fn Review.uncovered_safeguards(self) -> List<Id> {
+  outcome.uncovered_safeguards(@trace, @verdicts, @remembered)
+}
+
+pub fn Review.is_complete(self) -> Bool { outcome.is_complete(@trace, @verdicts, @remembered) }
 
 pub fn Review.finding(self, link: Link) -> Finding? { finding_on(@trace, @verdicts, @lapses, link) }
 
@@ -136,6 +229,7 @@ pub fn Review.revise(edit self, take items: Items) {
   @signature = none
   @trace.now = items
   @lapses.append(settle(@trace, edit @verdicts))
+  @remembered = remembered_links(@lapses)
   proof grounds.an_edit_spares_other_cards(old @trace, @trace, old @verdicts, @verdicts)
 }
 
@@ -204,6 +298,7 @@ pub fn Review.judge(
   @verdicts[seen.link] = Verdict { question: seen, ruling, reason, at }
   spec changed = @verdicts
   @lapses.append(settle(@trace, edit @verdicts))
+  @remembered = remembered_links(@lapses)
   proof grounds.a_verdict_spares_other_cards(@trace, old @verdicts, changed, @verdicts, seen.link)
 }
 
@@ -227,21 +322,23 @@ pub fn Review.withdraw(edit self, link: Link) {
   prove @verdicts.size == (old @verdicts).size - 1
   spec changed = @verdicts
   @lapses.append(settle(@trace, edit @verdicts))
+  @remembered = remembered_links(@lapses)
   proof grounds.taking_back_spares_other_cards(@trace, old @verdicts, changed, @verdicts, link)
 }
 
 // Completes the review. `seen` is the review as her report showed it, which another tab may have
 // overtaken. Any later change takes the signature off again.
 pub fn Review.sign(edit self, seen: Review, signature: Signature) {
-  claim succeeds == (seen == old self and is_complete(@trace, @verdicts))
+  claim succeeds == (seen == old self and @is_complete())
   claim if succeeds { @signature == signature } else { identical(self, old self) }
   claim identical(@trace, old @trace) and identical(@verdicts, old @verdicts)
   claim identical(@lapses, old @lapses)
 
   if seen != self { fail Refusal.overtaken }
-  if not is_complete(@trace, @verdicts) { fail Refusal.incomplete }
+  if not @is_complete() { fail Refusal.incomplete }
   @signature = signature
   @outdated_signature = none
+  @oversight = none
 }
 
 pub fn Review.latest_lapse(self, link: Link) -> Lapse? {

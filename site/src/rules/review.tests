@@ -64,7 +64,7 @@ test "a link that's added and then dropped leaves nothing to judge, but its verd
   relink(edit review, "S1", ["D1", "R1"])
   rule(edit review, "R1", "S1", :needs_work)
   relink(edit review, "S1", ["D1"])
-  expect review.status("S1") == :not_reached and is_complete(review.trace, review.verdicts)
+  expect review.status("S1") == :not_reached and review.is_complete()
   expect causes(review) == ["the link changed"] and review.lapses[0].verdict.ruling == :needs_work
 }
 

@@ -1,4 +1,4 @@
-import ./fixtures { link, relink, review_of, rule, small_items }
+import ./fixtures { link, relink, review_of, reword, rule, small_items }
 import ./review { Signature }
 
 const first_release: Str = embed "golden/first_release.review.json"
@@ -6,6 +6,9 @@ const first_release: Str = embed "golden/first_release.review.json"
 // These two were saved before lost links took a verdict.
 const over_a_removal: Str = embed "golden/signed_over_a_removal.review.json"
 const after_a_rewording: Str = embed "golden/signed_after_a_rewording.review.json"
+
+// And this one before a finding outlasted its verdict.
+const over_a_finding: Str = embed "golden/signed_over_a_finding.review.json"
 
 // A verdict is read only if its card would be put the same way today. So a change to what's on a
 // card, or to its order, would leave the reviews that people have kept unreadable.
@@ -81,4 +84,30 @@ test "a safeguard can't become a design in a file" {
   forged =
     saved.replace(`"safeguard","wording":"S1, reworded"`, `"design","wording":"S1, reworded"`)
   expect forged != saved and read_review(saved) is not none and read_review(forged) is none
+}
+
+test "an older review gets its findings from its record, and keeps its verdicts as they were" {
+  review = read_review(over_a_finding) else panic("it was refused")
+  links = [link("REQ-1", "DES-1"), link("DES-1", "SG-1"), link("SG-1", "TST-1")]
+  expect links.filter_map(each => review.finding(each)?.state) == [:done, :not_needed, :to_check]
+  expect review.verdicts.map((_, verdict) => (verdict.ruling.label, verdict.reason))
+    == [("Unaffected", ""), ("Unaffected", "")]
+  expect review.lapses.size == 3 and review.signature is none and review.oversight == :finding
+  expect read_review(write_review(review)) == review
+
+  signed = read_review(first_release) else panic("it was refused")
+  expect signed.finding(link("D1", "T1"))?.state == :done and signed.oversight is none
+}
+
+test "a Needs work that was taken back in an older review is no finding" {
+  taken_back = over_a_finding.replace(`"cause":{"reworded":"DES-1"}}],`, `"cause":"withdrawn"}],`)
+  review = read_review(taken_back) else panic("it was refused")
+  expect review.finding(link("SG-1", "TST-1")) is none and review.signature?.name == "Ines"
+}
+
+test "a review that's saved today can't be signed over a finding by hand" {
+  saved = write_review(read_review(over_a_finding) else panic("it was refused"))
+  signed = saved.replace("outdated_signature", "signature")
+  forgotten = signed.replace(`,{"source":"SG-1","target":"TST-1"}]`, "]")
+  expect forgotten != signed and read_review(signed) is none and read_review(forgotten) is none
 }

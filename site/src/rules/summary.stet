@@ -1,5 +1,5 @@
 // The lists and figures that a review comes down to.
-import ./findings { Finding, outlasting }
+import ./findings { Finding }
 import ./order { places }
 import ./outcome { is_missed_safeguard, is_uncovered, is_valid_test, waiting_links }
 import ./questions { Question, Verdict, flags, needs_work }
@@ -8,7 +8,7 @@ import ./trace { Id, Link, Trace, lists }
 
 // Every finding, from the top of the trace down.
 pub fn all_findings(review: Review) -> List<Finding> {
-  var links = outlasting(review.lapses)
+  var links = copy review.remembered
   for link, verdict in review.verdicts {
     if verdict.ruling == :needs_work { links.add(link) }
   }
@@ -81,10 +81,10 @@ fn is_spreading(review: Review, id: Str) -> Bool {
 }
 
 pub fn spreads(review: Review) -> Map<Id, Spread> {
-  (trace, verdicts) = (review.trace, review.verdicts)
+  trace = review.trace
   flagged = targets_by_origin(trace, questions_ruled(review, true))
   passed = targets_by_origin(trace, questions_ruled(review, false))
-  unasked = targets_by_origin(trace, waiting_links(trace, verdicts).map(link => review.ask(link)))
+  unasked = targets_by_origin(trace, review.waiting_links().map(link => review.ask(link)))
   Map.of(trace.ids().filter(id => is_spreading(review, id)), id => {
     (reached, waiting) = (flagged.get(id)?.keys() else [], unasked.get(id)?.keys() else [])
     stopped_at = (passed.get(id)?.keys() else []).filter(
@@ -106,7 +106,10 @@ pub table Evidence | words: Str {
 pub data Coverage { key id: Id, is_covered: Bool, tests: List<(Id, Evidence)> }
 
 fn evidence(review: Review, link: Link) -> Evidence {
-  if is_valid_test(review.trace, review.verdicts, link.source, link.target) { return :valid }
+  if is_valid_test(review.trace, review.verdicts, review.remembered, link.source, link.target) {
+    return :valid
+  }
+
   if not review.trace.now.has(link.target) { return :removed }
   if not lists(review.trace.now, link) { return :unlinked }
   if review.status(link.target) == :needs_work { :needs_work } else { :waiting }
@@ -120,7 +123,11 @@ pub fn coverage(review: Review, safeguard: Str) -> Coverage {
     if is_linked and trace.item(id)?.kind == :test { (id, evidence(review, link)) } else { none }
   })
 
-  Coverage { id: safeguard, is_covered: not is_uncovered(trace, review.verdicts, safeguard), tests }
+  Coverage {
+    id: safeguard,
+    is_covered: not is_uncovered(trace, review.verdicts, review.remembered, safeguard),
+    tests,
+  }
 }
 
 pub fn Coverage.words(self) -> Text {

@@ -1,17 +1,16 @@
 // What takes the card's place when no link is waiting.
 import ../place
 import ../rules/changes { changes }
-import ../rules/outcome { uncovered_safeguards }
 import ../rules/review { Review }
 import ../rules/summary { rework_ids }
 import ./blockers { Blockers }
 
 pub view Ending(review: Review) {
-  live uncovered = uncovered_safeguards(review.trace, review.verdicts)
+  live uncovered = review.uncovered_safeguards()
   live rework = rework_ids(review).size
 
   <section class="panel ending">
-    if changes(review.trace).is_empty() {
+    if changes(review.trace).is_empty() and review.verdicts.is_empty() {
       <h2 id="question" tabindex="-1">"What has changed?"</h2>
       <p>
         "Reword an item, or import new wording. Each link that the change could reach then comes up here."

@@ -1,6 +1,5 @@
 // The four figures that say how far along a review is.
 import ../agenda
-import ../rules/outcome { uncovered_safeguards }
 import ../rules/review { Review }
 import ../rules/summary { rework_ids, safeguards }
 
@@ -9,7 +8,7 @@ pub view Figures(review: Review) {
   live cleared = review.trace.now.count((id, _) => review.status(id) == :cleared)
   live rework = rework_ids(review).size
   live safeguard_count = safeguards(review).size
-  live uncovered = uncovered_safeguards(review.trace, review.verdicts).size
+  live uncovered = review.uncovered_safeguards().size
 
   <dl class="figures">
     <div class.waiting={not agenda.queue.is_empty()}>

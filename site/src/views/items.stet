@@ -3,7 +3,6 @@ import fields
 import icons { Icon }
 import extra/data_table { DataTable }
 import ../place
-import ../rules/outcome { uncovered_safeguards }
 import ../rules/review { Review }
 import ./parts { EditButton, Marked, StatusBadge, shortfall }
 
@@ -32,7 +31,7 @@ pub view ItemTable(review: Review) {
     data_table.actions_column("Actions", width: 88),
   ]
   live table = data_table.table(lines(review), line => line.id, @columns)
-  live uncovered = uncovered_safeguards(review.trace, review.verdicts)
+  live uncovered = review.uncovered_safeguards()
 
   <section class="panel items">
     <DataTable table={@table} label="Items">

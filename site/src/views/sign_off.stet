@@ -5,7 +5,6 @@ import ../agenda
 import ../desk
 import ../place
 import ../rules/edits { tidy_wording }
-import ../rules/outcome { is_complete, uncovered_safeguards }
 import ../rules/review { Review }
 import ./blockers { Blockers }
 
@@ -17,12 +16,12 @@ pub view SignOff(review: Review) {
         <b>"Signed off by {signature.name}"</b>" on {locale.date_time(signature.at)}."
       </span>
     </p>
-  } else if is_complete(review.trace, review.verdicts) {
+  } else if review.is_complete() {
     <SignatureForm review={review}/>
   } else {
     <div class="open-ends">
       if not agenda.queue.is_empty() { <StillWaiting/> }
-      <Blockers review={review} uncovered={uncovered_safeguards(review.trace, review.verdicts)}/>
+      <Blockers review={review} uncovered={review.uncovered_safeguards()}/>
       <small class="muted">
         "This is a draft. It can't be signed off until these are settled."
       </small>
@@ -37,8 +36,14 @@ pub view OutdatedSignature(review: Review) {
     <Icon name={icons.history}/>
     <span>
       <b>"This review has to be signed again."</b>
-      " {signature.name} signed it on {locale.date_time(signature.at)}, with no verdict on a removed item or a dropped link. "
-      "Those now take one, so the signature was taken off."
+      " {signature.name} signed it on {locale.date_time(signature.at)}, "
+      if review.oversight == :finding {
+        "with a finding that was never checked. Each one now has to be, so the signature was taken off."
+      } else {
+        "with no verdict on a removed item or a dropped link. "
+        "Those now take one, so the signature was taken off."
+      }
+      if review.oversight == :both { " It was also saved with a finding still to check." }
     </span>
   </p>
 }
