@@ -23,10 +23,10 @@ h1, h2, h3, p { margin: 0; }
 
 /* Each status and ruling has one color, wherever it's shown. */
 .changed, .removed { --tone: var(--changed); --tone-soft: var(--changed-soft); }
-.waiting { --tone: var(--warning); --tone-soft: var(--warning-soft); }
-.needs_work { --tone: var(--destructive); --tone-soft: var(--destructive-soft); }
+.waiting, .to_check { --tone: var(--warning); --tone-soft: var(--warning-soft); }
+.needs_work, .state.open { --tone: var(--destructive); --tone-soft: var(--destructive-soft); }
 .cleared, .unaffected, .done, .not_needed { --tone: var(--success); --tone-soft: var(--success-soft); }
-.not_reached { --tone: var(--muted-foreground); --tone-soft: var(--secondary); }
+.not_reached, .taken_out { --tone: var(--muted-foreground); --tone-soft: var(--secondary); }
 
 .badge { background: var(--tone-soft, var(--secondary)); color: var(--tone, inherit); }
 

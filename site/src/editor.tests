@@ -10,7 +10,8 @@ test "rewording a judged item says what will lapse, and then brings its link bac
   tab.click("Unaffected")
   open_item(tab, "DES-1")
   tab.type("Wording", "The dose screen accepts 0.1 to 10.0 mL.")
-  expect tab.texts(css(".forecast")) == ["2 verdicts will lapse. 2 links will join the queue."]
+  expect tab.texts(css(".forecast"))
+    == ["2 verdicts will lapse. 2 links will join the queue. 1 finding will become To check."]
   tab.click("Save")
   go_to(tab, "Queue")
   expect on_card(tab) == ["REQ-1", "DES-1"] and queued(tab).size == 6

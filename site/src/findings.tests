@@ -1,5 +1,7 @@
-import test_tabs { BrowserTab, css }
-import ./steps { can_sign, figures, first_pass, go_to, queued, reword, take_back }
+import test_tabs { BrowserTab, css, role }
+import ./steps {
+  can_sign, downloaded_rows, figures, first_pass, go_to, open_item, queued, reword, take_back,
+}
 
 with test_tabs
 
@@ -64,10 +66,38 @@ test "a finding keeps its link in the queue when the change no longer comes to i
   expect figures(tab)[0] == "1 of 3" and tab.is_focused("Reason")
   tab.type("Reason", "26 mL is still safe")
   tab.click("Not needed")
-  expect queued(tab) == ["SG-1 → TST-1"] and not can_sign(tab)
+  expect queued(tab) == ["SG-1 → TST-1"] and figures(tab) == ["2 of 3", "2", "1", "0 of 1"]
+  expect not can_sign(tab)
 
   go_to(tab, "Queue")
   tab.type("Reason", "The cut-off stays")
   tab.click("Not needed")
   expect figures(tab) == ["3 of 3", "3", "0", "1 of 1"] and can_sign(tab)
+}
+
+test "doing the rework keeps the rework list, with every finding to check" {
+  tab = first_pass()
+  open_item(tab, "DES-1")
+  tab.type("Wording", "The screen accepts up to 10 mL.")
+  expect tab.texts(css(".forecast"))
+    == ["3 verdicts will lapse. 3 links will join the queue. 3 findings will become To check."]
+  tab.click("Save")
+  go_to(tab, "Queue")
+  expect queued(tab) == ["REQ-1 → DES-1", "DES-1 → SG-1", "SG-1 → TST-1"]
+  expect figures(tab) == ["0 of 3", "0", "3", "0 of 1"]
+  tab.click("SG-1 → TST-1")
+  expect offered(tab)[0] == "Not needed"
+
+  go_to(tab, "Report")
+  expect tab.texts(css(".rework .id, .rework .reason span, .rework .state")) == [
+    "DES-1", "Accept 10 mL", "To check", "SG-1", "Cut at 11 mL", "To check", "TST-1",
+    "Check 11.5 mL", "To check",
+  ]
+  tab.click(role(:button, "Rework list"))
+  expect downloaded_rows(tab).map(row => ([row[0]] + row[3..]).join(" | ")) == [
+    "ID | Reason | From | After the change to | Review | State",
+    "DES-1 | Accept 10 mL | REQ-1 | REQ-1 | Draft | To check",
+    "SG-1 | Cut at 11 mL | DES-1 | REQ-1 | Draft | To check",
+    "TST-1 | Check 11.5 mL | SG-1 | REQ-1 | Draft | To check",
+  ]
 }

@@ -49,7 +49,9 @@ test "a removed safeguard that needs work blocks sign-off until it's restored an
   tab.click("Unaffected")
   expect figures(tab) == ["2 of 2", "0", "1", "0 of 1"] and not can_sign(tab)
 
-  expect import_whole_set(tab, chain) == ["2 verdicts will lapse. 1 link will join the queue."]
+  expect import_whole_set(tab, chain)
+    == ["2 verdicts will lapse. 1 link will join the queue. 1 finding will become To check."]
+  expect figures(tab) == ["0 of 1", "0", "1", "1 of 1"]
   expect queued(tab) == ["DES-1 → SG-1"] and not can_sign(tab)
   go_to(tab, "Queue")
   expect tab.texts(css(".asked-for, .since")) == ["Keep the cut-off", "SG-1 is back."]
@@ -166,12 +168,12 @@ test "the rework list and the downloads have a removed item, marked, with its wo
   tab = with_safeguard_missed()
   go_to(tab, "Report")
   expect tab.texts(css(".rework .id, .rework .badge, .rework .wording"))
-    == ["SG-1", "Removed", "The motor is cut at 26 mL."]
+    == ["SG-1", "Removed", "The motor is cut at 26 mL.", "Open"]
   expect tab.texts(css(".reason > *")) == ["Keep the cut-off", "From DES-1. SG-1 was removed."]
 
   tab.click(role(:button, "Rework list"))
   expect downloaded_rows(tab)[1..].map(row => row.join(" | ")) == [
-    "SG-1 | Safeguard (removed) | The motor is cut at 26 mL. | Keep the cut-off | DES-1 | SG-1 | Draft",
+    "SG-1 | Safeguard (removed) | The motor is cut at 26 mL. | Keep the cut-off | DES-1 | SG-1 | Draft | Open",
   ]
   tab.click(role(:button, "Verdicts"))
   expect downloaded_rows(tab).map(row => row[8..].join(" | ")) == [

@@ -119,7 +119,7 @@ test "the downloaded rework list has a row for each reason, and says that it's a
   tab.click(role(:button, "Rework list"))
   rows = downloaded_rows(tab)
   expect rows.map(row => row[0]) == ["ID", "DES-1", "DES-3", "SG-1", "TST-2"]
-  expect rows[4][3..] == ["Expect 11 mL", "SG-1", "REQ-1", "Draft"]
+  expect rows[4][3..] == ["Expect 11 mL", "SG-1", "REQ-1", "Draft", "Open"]
 }
 
 test "the record is in the order of the verdicts, whichever of them has lapsed" {
@@ -140,9 +140,9 @@ test "the downloaded rework list says whether it has been signed" {
   for _ in 0..5 { tab.click("Unaffected") }
   go_to(tab, "Report")
   tab.click(role(:button, "Rework list"))
-  expect downloaded_rows(tab)[1].last() == "Not yet signed"
+  expect downloaded_rows(tab)[1][6..] == ["Not yet signed", "Open"]
   tab.type("Your name", "Ines")
   tab.click("Sign off")
   tab.click(role(:button, "Rework list"))
-  expect downloaded_rows(tab)[1].last() == "Signed off by Ines"
+  expect downloaded_rows(tab)[1][6..] == ["Signed off by Ines", "Open"]
 }

@@ -57,7 +57,7 @@ test "a review that was signed over a finding opens unsigned, and the same when 
   colleague = open_tab("/", browser: "colleague")
   open_saved(colleague, tab.downloads()[0].text())
   for opened in [tab, colleague] {
-    expect queued(opened) == ["SG-1 → TST-1"]
+    expect queued(opened) == ["SG-1 → TST-1"] and figures(opened) == ["2 of 3", "2", "1", "0 of 1"]
     expect opened.has_text(css(".outdated"), "with a finding that was never checked.")
     go_to(opened, "Report")
     expect opened.count(css("#signature")) == 0

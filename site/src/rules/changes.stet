@@ -27,6 +27,8 @@ pub fn forecast(review: Review, items: Items) -> Text {
   next.revise(items)
   lapsed = next.lapses.size - review.lapses.size
   opened = next.waiting_links().count(link => not review.is_waiting(link))
+  to_check =
+    next.remembered.keys().count(link => next.is_to_check(link) and not review.is_to_check(link))
   var sentences = List<Text>()
   if lapsed > 0 {
     sentences.push("{lapsed.with_noun("verdict", "verdicts")} will lapse.")
@@ -34,6 +36,10 @@ pub fn forecast(review: Review, items: Items) -> Text {
 
   if opened > 0 {
     sentences.push("{opened.with_noun("link", "links")} will join the queue.")
+  }
+
+  if to_check > 0 {
+    sentences.push("{to_check.with_noun("finding", "findings")} will become To check.")
   }
 
   if review.signature != next.signature { sentences.push("The sign-off will be taken off.") }

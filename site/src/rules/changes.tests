@@ -17,3 +17,14 @@ test "a forecast doesn't count the verdicts that have lapsed already" {
   expect forecast(review, review.trace.now) == ""
   expect forecast(review, next.trace.now) == "1 verdict will lapse. 3 links will join the queue."
 }
+
+test "a forecast counts a finding that comes back, and not one that's to check already" {
+  var review = review_of(["R1"])
+  rule(edit review, "R1", "D1", :needs_work)
+  relink(edit review, "T1", ["D1", "R1"])
+  rule(edit review, "R1", "T1", :needs_work)
+  reword(edit review, "R1", "At most 5 mL")
+  linked = copy review.trace.now
+  relink(edit review, "T1", ["D1"])
+  expect forecast(review, linked) == "1 link will join the queue. 1 finding will become To check."
+}

@@ -72,7 +72,8 @@ fn Pair.compare_items(self) {
   expect review.trace.before == model.began and outline(review.trace.now) == outline(model.items)
   ids = review.trace.ids()
   expect ids.map(id => review.status(id)) == ids.map(id => model.status(id))
-  expect Set.of(rework_ids(review)) == Set.of(ids.filter(id => not model.flags(id).is_empty()))
+  outstanding = model.links().filter(link => model.state(link) is some(:open | :to_check))
+  expect Set.of(rework_ids(review)) == Set.of(outstanding.map(link => link.target))
   expect review.uncovered_safeguards().sorted() == model.uncovered().sorted()
   expect review.is_complete() == model.is_complete()
   expect (review.signature is not none) == model.is_signed

@@ -3,7 +3,7 @@ import ./lapses { Cause }
 import ./questions { Verdict }
 import ./review { Review }
 import ./sheet { write_csv }
-import ./summary { origins, reasons_for, rework_ids }
+import ./summary { origins, rework_ids, rework_on }
 
 pub data Entry { verdict: Verdict, lapse: Cause? }
 
@@ -35,15 +35,24 @@ fn stage(review: Review) -> Text {
 pub fn rework_csv(review: Review) -> Text {
   stage_now = stage(review)
   var rows: List<List<Text>> = [
-    ["ID", "Kind", "Wording", "Reason", "From", "After the change to", "Review"],
+    ["ID", "Kind", "Wording", "Reason", "From", "After the change to", "Review", "State"],
   ]
   for id in rework_ids(review) {
     item = review.trace.item(id) else panic("every id has an item")
     kind = "{item.kind.label}{if review.trace.is_removed(id) { " (removed)" } else { "" }}"
-    for verdict in reasons_for(review, id) {
-      (source, edits) =
-        (verdict.question.link.source, origins(review.trace, verdict.question).join(" "))
-      rows.push([id, kind, item.wording, verdict.reason, source, edits, stage_now])
+    for finding in rework_on(review, id) {
+      (latest, source) = (finding.latest(), finding.link.source)
+      edits = origins(review, latest).join(" ")
+      rows.push([
+        id,
+        kind,
+        item.wording,
+        latest.reason,
+        source,
+        edits,
+        stage_now,
+        finding.state.label,
+      ])
     }
   }
 

@@ -200,6 +200,8 @@ pub fn Review.is_waiting(self, link: Link) -> Bool {
   questions.is_waiting(@trace, @verdicts, @remembered, link)
 }
 
+pub fn Review.is_to_check(self, link: Link) -> Bool { @remembered.has(link) and @is_waiting(link) }
+
 pub fn Review.waiting_links(self) -> List<Link> {
   outcome.waiting_links(@trace, @verdicts, @remembered)
 }

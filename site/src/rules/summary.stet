@@ -2,7 +2,7 @@
 import ./findings { Finding }
 import ./order { places }
 import ./outcome { is_missed_safeguard, is_uncovered, is_valid_test, waiting_links }
-import ./questions { Question, Verdict, flags, needs_work }
+import ./questions { Question, Verdict, flags, has_ruling }
 import ./review { Review }
 import ./trace { Id, Link, Trace, lists }
 
@@ -19,15 +19,27 @@ pub fn all_findings(review: Review) -> List<Finding> {
     .filter_map(link => review.finding(link))
 }
 
-// The items that need work, with requirements first and tests last.
+// The link has a finding that's Open or To check.
+pub fn is_outstanding(review: Review, link: Link) -> Bool {
+  has_ruling(review.verdicts, link, :needs_work) or review.is_to_check(link)
+}
+
+// The items with such a finding, with requirements first and tests last.
 pub fn rework_ids(review: Review) -> List<Id> {
   claim every id: Id {
-    result.has(id) == needs_work(review.trace, review.verdicts, id)
+    result.has(id) == any link: Link { link.target == id and is_outstanding(review, link) }
   }
 
   review.trace.present_then_removed()
-    .filter(id => needs_work(review.trace, review.verdicts, id))
+    .filter(id => review.trace.links_into(id).any(link => is_outstanding(review, link)))
     .sorted_by(id => Int(review.trace.item(id)?.kind else panic("every id has an item")))
+}
+
+// The findings that put this item on the rework list.
+pub fn rework_on(review: Review, id: Str) -> List<Finding> {
+  review.trace.links_into(id)
+    .filter_map(link => review.finding(link))
+    .filter(finding => finding.state is (:open | :to_check))
 }
 
 pub fn reasons_for(review: Review, id: Str) -> List<Verdict> {
@@ -40,15 +52,36 @@ pub fn reasons_for(review: Review, id: Str) -> List<Verdict> {
   flags(review.trace, review.verdicts, id)
 }
 
-// The items whose edits led to this question. An item that has lost a link is one.
-pub fn origins(trace: Trace, question: Question) -> List<Id> {
+// The items whose edits led to this question. An item that had lost a link is one.
+fn origins_of(question: Question, was_lost: fn(Link) -> Bool) -> List<Id> {
   var found = Set<Id>()
-  for link in question.trail.map(step => step.link) + [question.link] {
-    if trace.is_changed(link.source) { found.add(link.source) }
-    if trace.is_lost(link) { found.add(link.target) }
+  for step in question.trail {
+    if step.source.is_changed() { found.add(step.link.source) }
+    if was_lost(step.link) { found.add(step.link.target) }
   }
 
+  if question.source.is_changed() { found.add(question.link.source) }
+  if question.state == :dropped { found.add(question.link.target) }
   found.keys()
+}
+
+// A step doesn't say whether its link was lost, but the verdict that it showed does.
+fn was_lost(review: Review, link: Link, at: Moment) -> Bool {
+  if review.verdicts.get(link) is some(flag) and flag.at <= at {
+    return flag.question.state == :dropped
+  }
+
+  review.lapses.last_where(lapse => lapse.verdict.question.link == link and lapse.verdict.at <= at)
+      is some(shown)
+    and shown.verdict.question.state == :dropped
+}
+
+// An edit that came after a verdict didn't lead to it, so one that has lapsed goes by what it saw.
+pub fn origins(review: Review, verdict: Verdict) -> List<Id> {
+  stands = review.verdicts.get(verdict.question.link) == verdict
+  origins_of(verdict.question, link => {
+    if stands { review.trace.is_lost(link) } else { was_lost(review, link, verdict.at) }
+  })
 }
 
 // How far one edit got: the items that it reached, those where it stopped, and those yet to be
@@ -60,7 +93,7 @@ fn targets_by_origin(trace: Trace, questions: [Question]) -> Map<Id, Set<Id>> {
   var targets = Map<Id, Set<Id>>()
   for question in questions {
     target = question.link.target
-    for origin in origins(trace, question) {
+    for origin in origins_of(question, link => trace.is_lost(link)) {
       if origin != target { targets.get_or_insert(origin, Set()).add(target) }
     }
   }

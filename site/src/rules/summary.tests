@@ -1,4 +1,5 @@
-import ./fixtures { relink, remove, review_of, reword, rule, small_items }
+import tasks
+import ./fixtures { link, relink, remove, review_of, reword, rule, small_items }
 import ./trace { Item }
 
 test "each edit's spread counts only the verdicts that it led to" {
@@ -35,4 +36,20 @@ test "the rework list goes by kind, and not by the order of the rows" {
   reword(edit review, "D1", "New screen")
   for id in ["T1", "D2"] { rule(edit review, "D1", id, :needs_work) }
   expect rework_ids(review) == ["D2", "T1"]
+}
+
+test "a lapsed verdict came from the edits that it saw, and not from later ones" {
+  var review = review_of(["R1"])
+  was_dropped = each(false, true)
+  if was_dropped { relink(edit review, "D1", ["R2"]) }
+  rule(edit review, "R1", "D1", :needs_work)
+  rule(edit review, "D1", "S1", :needs_work)
+  lower = copy review.verdicts[link("D1", "S1")]
+
+  _ = tasks.sleep(1m)
+  relink(edit review, "D1", if was_dropped { ["R1", "R2"] } else { ["R2"] })
+  reword(edit review, "D1", "New screen")
+  rule(edit review, "R1", "D1", :needs_work)
+  expected: List<Id> = if was_dropped { ["R1", "D1"] } else { ["R1"] }
+  expect origins(review, lower) == expected
 }

@@ -5,6 +5,7 @@ import extra/diff_view
 import extra/prose_diff
 import ../place
 import ../rules/changes { Change }
+import ../rules/findings { State }
 import ../rules/outcome { Status }
 import ../rules/trace { Kind, Link, Wording }
 
@@ -18,6 +19,8 @@ pub view KindIcon(kind: Kind) {
 }
 
 pub view StatusBadge(status: Status) { <span class="badge {status.name}">{status.label}</span> }
+
+pub view StateBadge(state: State) { <span class="badge state {state.name}">{state.label}</span> }
 
 // Why a safeguard with this status blocks sign-off.
 pub fn shortfall(status: Status) -> Str {

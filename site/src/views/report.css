@@ -27,6 +27,9 @@ li { margin: 0; break-inside: avoid; }
 
 .title { display: flex; gap: 0.45rem; align-items: center; color: var(--muted-foreground); font-size: 0.85rem; }
 
+.outstanding { display: flex; gap: 0.75rem; align-items: baseline; justify-content: space-between; }
+.outstanding > :global(.badge) { flex: none; }
+
 .reason {
   display: grid;
   margin-top: 0.5rem;

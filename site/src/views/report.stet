@@ -5,10 +5,10 @@ import locale
 import ../rules/changes { changes }
 import ../rules/record { rework_csv, verdicts_csv }
 import ../rules/review { Review }
-import ../rules/summary { Spread, coverage, origins, reasons_for, rework_ids, safeguards, spreads }
+import ../rules/summary { Spread, coverage, origins, rework_ids, rework_on, safeguards, spreads }
 import ./figures { Figures }
 import ./history { History }
-import ./parts { ChangeSummary, EditButton, KindIcon, Marked, StatusBadge, arrow, shortfall }
+import ./parts { ChangeSummary, EditButton, KindIcon, Marked, StateBadge, StatusBadge, arrow, shortfall }
 import ./sign_off { SignOff }
 
 pub view Report(review: Review) {
@@ -66,18 +66,20 @@ view Rework(review: Review, id: Str) {
       <EditButton id={id}/>
     </div>
     <Marked wording={review.trace.wording(id)}/>
-    for verdict in reasons_for(review, id) key verdict.question.link {
-      source = verdict.question.link.source
-      further_up =
-        origins(review.trace, verdict.question).filter(origin => origin != source and origin != id)
-      <p class="reason">
-        <span>{verdict.reason}</span>
-        <small>
-          "From {source}"
-          if not further_up.is_empty() { ", after the change to {locale.list(further_up)}" }
-          if verdict.question.loss() is some(loss) { ". {loss}" }
-        </small>
-      </p>
+    for finding in rework_on(review, id) {
+      (verdict, source) = (finding.latest(), finding.link.source)
+      further_up = origins(review, verdict).filter(origin => origin != source and origin != id)
+      <div class="outstanding">
+        <p class="reason">
+          <span>{verdict.reason}</span>
+          <small>
+            "From {source}"
+            if not further_up.is_empty() { ", after the change to {locale.list(further_up)}" }
+            if review.ask(finding.link).loss() is some(loss) { ". {loss}" }
+          </small>
+        </p>
+        <StateBadge state={finding.state}/>
+      </div>
     }
   </li>
 }
