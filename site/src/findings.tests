@@ -1,6 +1,7 @@
-import test_tabs { BrowserTab, css, role }
+import test_tabs { BrowserTab, css, role, wait }
 import ./steps {
-  can_sign, downloaded_rows, figures, first_pass, go_to, open_item, queued, reword, take_back,
+  begin_with, can_sign, downloaded_rows, figures, first_pass, flag, go_to, limits, open_item,
+  queued, remove, reword, take_back,
 }
 
 with test_tabs
@@ -100,4 +101,118 @@ test "doing the rework keeps the rework list, with every finding to check" {
     "SG-1 | Cut at 11 mL | DES-1 | REQ-1 | Draft | To check",
     "TST-1 | Check 11.5 mL | SG-1 | REQ-1 | Draft | To check",
   ]
+}
+
+// Goes to the report, and reads each finding's link and state.
+fn listed(tab: BrowserTab) -> List<Text> {
+  go_to(tab, "Report")
+  tab.texts(css(".findings li > p"))
+}
+
+// The design is checked, and then the safeguard and its test are reworked and checked too.
+fn all_done() -> BrowserTab {
+  tab = reworked()
+  wait(1m)
+  tab.click("Done")
+  for _ in 0..2 { tab.click("Still needs work") }
+  expect figures(tab) == ["3 of 3", "1", "2", "0 of 1"]
+  go_to(tab, "Report")
+  expect tab.texts(css(".reason span, .rework .state"))
+    == ["Cut at 11 mL", "Open", "Check 11.5 mL", "Open"]
+
+  tab.click("Import wording")
+  tab.paste(
+    "New wording",
+    "SG-1 | The motor is cut at 11 mL.\nTST-1 | Force the motor on. It's cut by 11.5 mL.",
+  )
+  tab.click("Import 2 changes")
+  wait(1m)
+  tab.click("Done")
+  tab.type("Reason", "Read it through")
+  tab.click("Done")
+  tab
+}
+
+test "the report and its download show what was found, what was done, and the check" {
+  tab = all_done()
+  expect figures(tab) == ["3 of 3", "3", "0", "1 of 1"] and can_sign(tab)
+  expect listed(tab) == ["REQ-1 → DES-1 Done", "DES-1 → SG-1 Done", "SG-1 → TST-1 Done"]
+  expect tab.texts(css(".findings .wording"))[..4] == [
+    "The screen accepts up to 25 mL.", "The screen accepts up to 10 mL.",
+    "The motor is cut at 26 mL.", "The motor is cut at 11 mL.",
+  ]
+  expect tab.texts(css(".findings li:last-child dl > *")) == [
+    "Needs work",
+    "Check 11.5 mL Mar 1, 2027, 9:00 AM",
+    "Needs work",
+    "Check 11.5 mL Mar 1, 2027, 9:01 AM",
+    "When first raised",
+    "Force the motor on. It's cut by 26.5 mL.",
+    "Now",
+    "Force the motor on. It's cut by 11.5 mL.",
+    "Done",
+    "Read it through Mar 1, 2027, 9:02 AM",
+  ]
+
+  tab.click(role(:button, "Findings"))
+  expect downloaded_rows(tab).map(row => (row[..3] + row[4..8]).join(" | ")) == [
+    "From | To | State | To, when first raised | To, now | Closing verdict | Closing reason",
+    "REQ-1 | DES-1 | Done | The screen accepts up to 25 mL. | The screen accepts up to 10 mL. | Done | ",
+    "DES-1 | SG-1 | Done | The motor is cut at 26 mL. | The motor is cut at 11 mL. | Done | ",
+    "SG-1 | TST-1 | Done | Force the motor on. It's cut by 26.5 mL. | Force the motor on. It's cut by 11.5 mL. | Done | Read it through",
+  ]
+}
+
+test "work that's undone after signing is to check again, and can't be called Done" {
+  tab = all_done()
+  go_to(tab, "Report")
+  tab.type("Your name", "Ines")
+  tab.click("Sign off")
+  reword(tab, "TST-1", "Force the motor on. It's cut by 26.5 mL.")
+  expect figures(tab) == ["2 of 3", "2", "1", "0 of 1"] and to_check(tab)[0] == "Check 11.5 mL"
+  expect offered(tab) == ["Not needed", "Still needs work"]
+  expect listed(tab)[2] == "SG-1 → TST-1 To check" and tab.count(css("#signature")) == 0
+}
+
+test "taking back a link's only Needs work ends its finding, and leaves those beneath to check" {
+  tab = first_pass()
+  take_back(tab, "REQ-1", "DES-1")
+  expect offered(tab) == ["Unaffected", "Needs work"] and to_check(tab).is_empty()
+  tab.click("Unaffected")
+  expect figures(tab) == ["1 of 3", "1", "2", "0 of 1"]
+  expect listed(tab) == ["DES-1 → SG-1 To check", "SG-1 → TST-1 To check"]
+}
+
+test "taking back a second Needs work leaves the finding as the first one had it" {
+  tab = first_pass()
+  reword(tab, "DES-1", "The screen accepts up to 12 mL.")
+  tab.type("Reason", "12 is too much")
+  tab.click("Still needs work")
+  reasons = css(".findings li:first-child .given")
+  expect listed(tab).size == 3 and tab.texts(reasons) == ["Accept 10 mL", "12 is too much"]
+  expect tab.texts(css(".reason span"))[0] == "12 is too much"
+
+  take_back(tab, "REQ-1", "DES-1")
+  expect to_check(tab)[0] == "Accept 10 mL" and offered(tab)[0] == "Done"
+  expect listed(tab)[0] == "REQ-1 → DES-1 To check" and tab.texts(reasons) == ["Accept 10 mL"]
+}
+
+fn add_second_test(tab: BrowserTab) {
+  tab.click("Import wording")
+  tab.paste("New wording", "TST-2 | Test | Try it. | SG-1")
+  tab.click("Import 1 change")
+}
+
+test "a finding on an added test is taken out with it, and is to check if it's added again" {
+  tab = begin_with(limits)
+  add_second_test(tab)
+  flag(tab, "Too vague")
+  remove(tab, "TST-2")
+  expect queued(tab).is_empty() and can_sign(tab) and tab.count(css(".rework li")) == 0
+  expect listed(tab) == ["SG-1 → TST-2 Taken out"]
+  expect tab.texts(css(".findings dd")) == ["Too vague Mar 1, 2027, 9:00 AM", "Try it.", "Removed"]
+
+  add_second_test(tab)
+  expect offered(tab)[0] == "Not needed" and figures(tab) == ["0 of 1", "0", "1", "1 of 1"]
+  expect listed(tab) == ["SG-1 → TST-2 To check"]
 }

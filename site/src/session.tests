@@ -61,6 +61,7 @@ test "a review that was signed over a finding opens unsigned, and the same when 
     expect opened.has_text(css(".outdated"), "with a finding that was never checked.")
     go_to(opened, "Report")
     expect opened.count(css("#signature")) == 0
+    expect opened.texts(css(".findings .state")) == ["Done", "Not needed", "To check"]
     expect opened.texts(css(".history .badge"))
       == ["Needs work", "Needs work", "Needs work", "Unaffected", "Unaffected"]
   }

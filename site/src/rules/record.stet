@@ -3,7 +3,7 @@ import ./lapses { Cause }
 import ./questions { Verdict }
 import ./review { Review }
 import ./sheet { write_csv }
-import ./summary { origins, rework_ids, rework_on }
+import ./summary { all_findings, origins, rework_ids, rework_on }
 
 pub data Entry { verdict: Verdict, lapse: Cause? }
 
@@ -54,6 +54,34 @@ pub fn rework_csv(review: Review) -> Text {
         finding.state.label,
       ])
     }
+  }
+
+  write_csv(rows)
+}
+
+// A wording is left blank if the item wasn't there.
+pub fn findings_csv(review: Review) -> Text {
+  var rows: List<List<Text>> = [
+    [
+      "From", "To", "State", "Reasons", "To, when first raised", "To, now", "Closing verdict",
+      "Closing reason", "Closed",
+    ],
+  ]
+  for finding in all_findings(review) {
+    closing: List<Text> = match finding.closing {
+      some(verdict) => [verdict.ruling.label, verdict.reason, "{verdict.at}"]
+      none => ["", "", ""]
+    }
+
+    found: List<Text> = [
+      finding.link.source,
+      finding.link.target,
+      finding.state.label,
+      finding.raised.map(flag => "{flag.at} {flag.reason}").join("\n"),
+      finding.first().question.target.now else "",
+      review.trace.wording(finding.link.target).now else "",
+    ]
+    rows.push(found + closing)
   }
 
   write_csv(rows)

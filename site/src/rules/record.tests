@@ -1,5 +1,6 @@
 import csv
 import ./fixtures { link, relink, review_of, reword, rule }
+import ./questions { Ruling }
 
 test "the downloaded record has every verdict on a link, however each of them went" {
   var review = review_of(["R1"])
@@ -30,5 +31,35 @@ test "a lapsed verdict is downloaded with its own time and wording, and not toda
   expect csv.rows(verdicts_csv(review), ',')[1] == [
     "1970-01-02T00:00:00.000Z", "R1", "D1", "Needs work", "Lower it", "Lapsed because R1 changed",
     "At most 25 mL", "R1, reworded", "Dose screen", "Dose screen", "",
+  ]
+}
+
+test "a finding is downloaded with each reason and its time, and its first and present wording" {
+  var review = review_of(["R1"])
+  on = link("R1", "D1")
+  steps: List<(Ruling, Text)> = [(:needs_work, "Lower it"), (:needs_work, "More"), (:done, "Seen")]
+  for day, (ruling, reason) in steps {
+    reword(edit review, "D1", "Screen {day}")
+    review.judge(
+      review.ask(on),
+      ruling,
+      reason,
+      Moment.from_ms(day * 86_400_000),
+      review.recall(on),
+    )
+  }
+
+  expect csv.rows(findings_csv(review), ',')[1..] == [
+    [
+      "R1",
+      "D1",
+      "Done",
+      "1970-01-01T00:00:00.000Z Lower it\n1970-01-02T00:00:00.000Z More",
+      "Screen 0",
+      "Screen 2",
+      "Done",
+      "Seen",
+      "1970-01-03T00:00:00.000Z",
+    ],
   ]
 }

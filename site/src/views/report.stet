@@ -3,10 +3,11 @@ import browser
 import icons { Icon }
 import locale
 import ../rules/changes { changes }
-import ../rules/record { rework_csv, verdicts_csv }
+import ../rules/record { findings_csv, rework_csv, verdicts_csv }
 import ../rules/review { Review }
 import ../rules/summary { Spread, coverage, origins, rework_ids, rework_on, safeguards, spreads }
 import ./figures { Figures }
+import ./follow_up { FollowUp }
 import ./history { History }
 import ./parts { ChangeSummary, EditButton, KindIcon, Marked, StateBadge, StatusBadge, arrow, shortfall }
 import ./sign_off { SignOff }
@@ -20,6 +21,7 @@ pub view Report(review: Review) {
     <Figures review={review}/>
     <SignOff review={review}/>
     <ReworkList review={review}/>
+    <section><h3>"Every finding"</h3><FollowUp review={review}/></section>
     <Changes review={review}/>
     <Safeguards review={review}/>
     <section><h3>"Every verdict"</h3><History review={review}/></section>
@@ -34,6 +36,9 @@ view Copies(review: Review) {
   <div class="row">
     <button class="small" on.click={download(rework_csv(review), "rework")}>
       <Icon name={icons.download}/>"Rework list"
+    </button>
+    <button class="small" on.click={download(findings_csv(review), "findings")}>
+      <Icon name={icons.download}/>"Findings"
     </button>
     <button class="small" on.click={download(verdicts_csv(review), "verdicts")}>
       <Icon name={icons.download}/>"Verdicts"
