@@ -10,6 +10,9 @@ fn offered(tab: BrowserTab) -> List<Text> { tab.texts(css(".verdict strong")) }
 
 fn to_check(tab: BrowserTab) -> List<Text> { tab.texts(css(".asked-for, .since")) }
 
+// What each item reads on the map.
+fn statuses(tab: BrowserTab) -> List<Text> { tab.texts(css(".node .standing")) }
+
 // The first pass, and then the design is reworked.
 fn reworked() -> BrowserTab {
   tab = first_pass()
@@ -73,7 +76,9 @@ test "a finding keeps its link in the queue when the change no longer comes to i
   go_to(tab, "Queue")
   tab.type("Reason", "The cut-off stays")
   tab.click("Not needed")
+  expect statuses(tab) == ["Changed", "Reworked", "Cleared", "Cleared"]
   expect figures(tab) == ["3 of 3", "3", "0", "1 of 1"] and can_sign(tab)
+  expect tab.texts(css(".spread")) == ["Reached DES-1.", "Stopped at SG-1."]
 }
 
 test "doing the rework keeps the rework list, with every finding to check" {
@@ -160,6 +165,21 @@ test "the report and its download show what was found, what was done, and the ch
     "REQ-1 | DES-1 | Done | The screen accepts up to 25 mL. | The screen accepts up to 10 mL. | Done | ",
     "DES-1 | SG-1 | Done | The motor is cut at 26 mL. | The motor is cut at 11 mL. | Done | ",
     "SG-1 | TST-1 | Done | Force the motor on. It's cut by 26.5 mL. | Force the motor on. It's cut by 11.5 mL. | Done | Read it through",
+  ]
+}
+
+test "reworked items say so, and the change that reached them didn't stop there" {
+  tab = all_done()
+  expect statuses(tab) == ["Changed", "Reworked", "Reworked", "Reworked"]
+  go_to(tab, "Items")
+  expect tab.texts(css("tbody tr > :nth-child(5)"))
+    == ["Changed", "Reworked", "Reworked", "Reworked"]
+  go_to(tab, "Report")
+  expect tab.texts(css(".spread")) == [
+    "Reached DES-1, SG-1, and TST-1.",
+    "Reached SG-1 and TST-1.",
+    "Reached TST-1.",
+    "Nothing follows it.",
   ]
 }
 

@@ -1,6 +1,7 @@
 // Lays out the map: a column for each kind of item, and a line for each link.
 import ./outcome { Status, uncovered_safeguards }
 import ./review { Review }
+import ./summary { status_label }
 import ./trace { Id, Kind, Link, LinkState, Trace }
 
 pub const node_width = 116
@@ -18,7 +19,16 @@ pub type Scope = everything | involved | nearby
 // A quiet link is one that no change has opened.
 pub type Flow = quiet | waiting | unaffected | needs_work
 
-pub data Node { key id: Id, kind: Kind, status: Status, is_uncovered: Bool, x: Int, y: Int }
+pub data Node {
+  key id: Id,
+  kind: Kind,
+  status: Status,
+  label: Text,
+  is_uncovered: Bool,
+  x: Int,
+  y: Int,
+}
+
 pub data Edge { key link: Link, flow: Flow, state: LinkState, line: Text, head: Text }
 pub data Diagram { nodes: List<Node>, edges: List<Edge>, width: Int, height: Int, scope: Scope }
 
@@ -136,6 +146,7 @@ pub fn lay_out(review: Review, current: Link? = none) -> Diagram {
     id,
     kind,
     status: review.status(id),
+    label: status_label(review, id),
     is_uncovered: uncovered.has(id),
     x: column_left(cells[id].column),
     y: row_middle(cells[id].row) - node_height / 2,

@@ -19,6 +19,10 @@ pub fn Finding.first(self) -> Verdict { @raised[0] }
 
 pub fn Finding.latest(self) -> Verdict { @raised[@raised.size - 1] }
 
+pub fn Finding.verdicts(self) -> List<Verdict> {
+  if @closing is some(closing) { @raised + [closing] } else { @raised }
+}
+
 // A Needs work that she took back is no part of a finding.
 fn keeps_finding(lapse: Lapse) -> Bool {
   lapse.verdict.ruling == :needs_work and lapse.cause != :withdrawn

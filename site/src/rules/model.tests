@@ -10,7 +10,7 @@ import ./questions { Ruling }
 import ./record { entries }
 import ./review { Refusal, Review, Signature }
 import ./review_file { read_review, write_review }
-import ./summary { all_findings, rework_ids, spreads }
+import ./summary { all_findings, rework_ids, spreads, status_label }
 import ./trace { Id, Item, Items, Kind, Link }
 
 // Each verdict's reason is its number, by which the record is compared.
@@ -44,7 +44,7 @@ fn Pair.judge(edit self, place: Int, is_flag: Bool) {
 
   ruling: Ruling = if is_flag { :needs_work } else { @model.passing(chosen) }
   @verdict_count += 1
-  @review.judge(seen, ruling, "{@verdict_count}", Clock.now(), recalled)
+  @review.judge(seen, ruling, "{@verdict_count}", Moment.from_ms(@verdict_count), recalled)
   @model.judge(chosen, Given { ruling, reason: "{@verdict_count}" })
 }
 
@@ -72,6 +72,7 @@ fn Pair.compare_items(self) {
   expect review.trace.before == model.began and outline(review.trace.now) == outline(model.items)
   ids = review.trace.ids()
   expect ids.map(id => review.status(id)) == ids.map(id => model.status(id))
+  expect ids.all(id => (status_label(review, id) == "Reworked") == model.is_reworked(id))
   outstanding = model.links().filter(link => model.state(link) is some(:open | :to_check))
   expect Set.of(rework_ids(review)) == Set.of(outstanding.map(link => link.target))
   expect review.uncovered_safeguards().sorted() == model.uncovered().sorted()
@@ -119,9 +120,16 @@ fn Pair.compare_findings(self) {
 
 // The report says that nothing follows an item whose spread is empty.
 fn Pair.compare_spreads(self) {
-  for id, spread in spreads(@review) {
+  all = spreads(@review)
+  expect @review.trace.ids().all(id => Set.of(all.get(id)?.reached else []) == @model.reached(id))
+  for id, spread in all {
+    expect not spread.stopped_at.any(target => spread.reached.has(target))
     named = spread.reached + spread.stopped_at + spread.waiting
-    expect @model.links().all(link => link.source != id or named.has(link.target))
+    if @model.is_spreading(id) {
+      expect @model.links().all(link => link.source != id or named.has(link.target))
+    } else {
+      expect not spread.reached.is_empty()
+    }
   }
 }
 

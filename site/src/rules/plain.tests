@@ -19,6 +19,8 @@ pub data Model {
   lapsed: List<(Text, Bool)> = [],
   is_signed: Bool = false,
   findings: Map<Link, List<Raised>> = Map(),
+  // For each verdict's reason, the items whose changes had led to it when it was given.
+  origins: Map<Text, List<Id>> = Map(),
 }
 
 fn links_in(items: Items) -> List<Link> {
@@ -81,6 +83,28 @@ pub fn Model.status(self, id: Str) -> Status {
   if @is_edited(id) { :changed } else { :not_reached }
 }
 
+pub fn Model.is_reworked(self, id: Str) -> Bool {
+  @status(id) == :cleared and @links().any(link => link.target == id and @state(link) == :done)
+}
+
+// The other items that this one's change has reached.
+pub fn Model.reached(self, id: Id) -> Set<Id> {
+  var reached = Set<Id>()
+  for link, raised in @findings {
+    if link.target == id or @state(link) is not some(:open | :to_check | :done) { continue }
+    var reasons = raised.map(each => each.reason)
+    if @standing.get(link) is some(given) { reasons.push(given.reason) }
+    if reasons.any(reason => @origins[reason].has(id)) { reached.add(link.target) }
+  }
+
+  reached
+}
+
+// The item is edited, or has lost a link that's ruled to need work.
+pub fn Model.is_spreading(self, id: Str) -> Bool {
+  @is_edited(id) or @flags(id).any(link => not links_in(@items).has(link))
+}
+
 pub fn Model.uncovered(self) -> List<Id> {
   tested = links_in(@items)
     .filter(link => @is_a(link.target, :test))
@@ -110,6 +134,9 @@ fn Model.forget_below(edit self, id: Str) {
 }
 
 pub fn Model.judge(edit self, link: Link, given: Given) {
+  path = @trail(link.source).keys() + [link]
+  @origins[given.reason] = path.map(step => step.source).filter(id => @is_edited(id))
+    + path.filter(step => not links_in(@items).has(step)).map(step => step.target)
   @standing[link] = given
   if given.ruling != :needs_work { return }
   (wording, was_linked) = (@items.get(link.target)?.wording, links_in(@items).has(link))

@@ -101,9 +101,23 @@ fn targets_by_origin(trace: Trace, questions: [Question]) -> Map<Id, Set<Id>> {
   targets
 }
 
-fn questions_ruled(review: Review, is_flag: Bool) -> List<Question> {
+// The other items at which each edit has led to a verdict of a finding that wasn't dismissed.
+fn reached_by_origin(review: Review) -> Map<Id, Set<Id>> {
+  var reached = Map<Id, Set<Id>>()
+  for finding in all_findings(review) {
+    if finding.state is (:not_needed | :taken_out) { continue }
+    target = finding.link.target
+    for origin in finding.verdicts().flat_map(verdict => origins(review, verdict)) {
+      if origin != target { reached.get_or_insert(origin, Set()).add(target) }
+    }
+  }
+
+  reached
+}
+
+fn questions_passed(review: Review) -> List<Question> {
   review.verdicts.values()
-    .filter(verdict => (verdict.ruling == :needs_work) == is_flag)
+    .filter(verdict => verdict.ruling != :needs_work)
     .map(verdict => verdict.question)
 }
 
@@ -115,16 +129,25 @@ fn is_spreading(review: Review, id: Str) -> Bool {
 
 pub fn spreads(review: Review) -> Map<Id, Spread> {
   trace = review.trace
-  flagged = targets_by_origin(trace, questions_ruled(review, true))
-  passed = targets_by_origin(trace, questions_ruled(review, false))
+  flagged = reached_by_origin(review)
+  passed = targets_by_origin(trace, questions_passed(review))
   unasked = targets_by_origin(trace, review.waiting_links().map(link => review.ask(link)))
-  Map.of(trace.ids().filter(id => is_spreading(review, id)), id => {
+  Map.of(trace.ids().filter(id => flagged.has(id) or is_spreading(review, id)), id => {
     (reached, waiting) = (flagged.get(id)?.keys() else [], unasked.get(id)?.keys() else [])
     stopped_at = (passed.get(id)?.keys() else []).filter(
       target => not reached.has(target) and not waiting.has(target)
     )
     (id, Spread { reached, stopped_at, waiting })
   })
+}
+
+// An item that was reworked still counts as cleared, and only reads differently.
+pub fn status_label(review: Review, id: Str) -> Text {
+  status = review.status(id)
+  is_reworked = status == :cleared
+    and review.trace.links_into(id)
+      .any(link => review.remembered.has(link) and review.finding(link)?.state == :done)
+  if is_reworked { "Reworked" } else { status.label }
 }
 
 pub table Evidence | words: Str {

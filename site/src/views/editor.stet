@@ -9,7 +9,7 @@ import ../rules/changes { forecast }
 import ../rules/edits { Problem, Row, propose, tidy_id, tidy_wording }
 import ../rules/review { Review }
 import ../rules/trace { Id, Item, Kind, Trace, Wording }
-import ./parts { AskBeforeLeaving, KindIcon, Marked, StatusBadge, arrow }
+import ./parts { AskBeforeLeaving, ItemBadge, KindIcon, Marked, arrow }
 import ./paste { Problems }
 
 const most_suggestions = 30
@@ -60,7 +60,7 @@ pub view Editor(review: Review, id: Id?, saved: Item) {
       <header>
         if id is not none { <KindIcon kind={saved.kind}/> }
         <h2 id="editor">{id else "A new item"}</h2>
-        if id is some(known) { <StatusBadge status={review.status(known)}/> }
+        if id is some(known) { <ItemBadge review={review} id={known}/> }
       </header>
       if saved != @start {
         <p class="overtaken warning" role="alert">

@@ -4,7 +4,8 @@ import icons { Icon }
 import extra/data_table { DataTable }
 import ../place
 import ../rules/review { Review }
-import ./parts { EditButton, Marked, StatusBadge, shortfall }
+import ../rules/summary { status_label }
+import ./parts { EditButton, ItemBadge, Marked, shortfall }
 
 data Line is fields.Fields { id: Text, kind: Text, wording: Text, follows: Text, status: Text }
 
@@ -16,7 +17,7 @@ fn lines(review: Review) -> List<Line> {
       kind: item.kind.label,
       wording: item.wording,
       follows: item.follows.join(", "),
-      status: review.status(id).label,
+      status: status_label(review, id),
     }
   })
 }
@@ -43,10 +44,9 @@ pub view ItemTable(review: Review) {
           "id" => <b class="id">{line.id}</b>
           "wording" => <Marked wording={review.trace.wording(line.id)}/>
           "status" => {
-            status = review.status(line.id)
-            <StatusBadge status={status}/>
+            <ItemBadge review={review} id={line.id}/>
             if @uncovered.has(line.id) {
-              " " <span class="badge needs_work">{shortfall(status)}</span>
+              " " <span class="badge needs_work">{shortfall(review.status(line.id))}</span>
             }
           }
           "actions" => <EditButton id={line.id}/>

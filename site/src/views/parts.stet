@@ -7,6 +7,8 @@ import ../place
 import ../rules/changes { Change }
 import ../rules/findings { State }
 import ../rules/outcome { Status }
+import ../rules/review { Review }
+import ../rules/summary { status_label }
 import ../rules/trace { Kind, Link, Wording }
 
 pub view KindIcon(kind: Kind) {
@@ -19,6 +21,10 @@ pub view KindIcon(kind: Kind) {
 }
 
 pub view StatusBadge(status: Status) { <span class="badge {status.name}">{status.label}</span> }
+
+pub view ItemBadge(review: Review, id: Str) {
+  <span class="badge {review.status(id).name}">{status_label(review, id)}</span>
+}
 
 pub view StateBadge(state: State) { <span class="badge state {state.name}">{state.label}</span> }
 

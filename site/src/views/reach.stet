@@ -13,7 +13,7 @@ fn shortened(id: Str) -> Text {
 
 fn caption(node: Node) -> Text {
   note = if node.is_uncovered { ", {shortfall(node.status).lower_ascii()}" } else { "" }
-  "{node.id}, {node.status.label}{note}"
+  "{node.id}, {node.label}{note}"
 }
 
 pub view Reach(diagram: Diagram, current: Link? = none, on.pick: Id, ...svg) {
@@ -52,7 +52,7 @@ pub view Reach(diagram: Diagram, current: Link? = none, on.pick: Id, ...svg) {
       >
         <rect width={node_width} height={node_height} rx="8"/>
         <text class="name" x="11" y="17">{shortened(node.id)}</text>
-        <text class="standing" x="11" y="31">{node.status.label}</text>
+        <text class="standing" x="11" y="31">{node.label}</text>
         if node.is_uncovered { <Shortfall label={shortfall(node.status)}/> }
       </g>
     }
