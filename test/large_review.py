@@ -20,7 +20,8 @@ DRIVER = pathlib.Path(__file__).with_name("driver") / "large_review.html"
 
 # Fifty requirements are reworded, and each has one design. Ruling 50 designs and then 50 more items
 # to need work opens 100 links and then 25, and takes the tests away from 25 safeguards. The
-# removed items had 800 links, and 200 of them are safeguards.
+# removed items had 800 links, and 200 of them are safeguards. Then 200 designs and 100 items below
+# them get findings, which all become To check when those designs are reworded.
 EXPECTED = {
     "start": ["0 of 0", "0", "0", "400 of 400"],
     "import": ["0 of 50", "0", "0", "400 of 400"],
@@ -29,6 +30,11 @@ EXPECTED = {
     "remove 1,000 items": ["100 of 975", "0", "100", "175 of 400"],
     "accept 20 losses": ["120 of 975", "0", "100", "175 of 400"],
     "report the losses": ["120 of 975", "0", "100", "175 of 400"],
+    "restore them, and reword 200": ["0 of 250", "0", "100", "400 of 400"],
+    "judge 300 links": ["300 of 650", "0", "300", "350 of 400"],
+    "rework 200 designs": ["0 of 600", "0", "300", "400 of 400"],
+    "check 100 findings": ["100 of 600", "100", "200", "400 of 400"],
+    "report the findings": ["100 of 600", "100", "200", "400 of 400"],
 }
 
 results = queue.Queue()

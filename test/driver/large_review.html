@@ -28,6 +28,14 @@
     await pause();
   }
 
+  async function flag(count) {
+    for (let n = 0; n < count; n++) {
+      await type("Reason", "It has to be done twice now.");
+      (await find(".verdict.needs_work")).click();
+      await pause();
+    }
+  }
+
   const steps = [];
   async function step(name, work) {
     const began = performance.now();
@@ -56,13 +64,7 @@
       await type("New wording", rows(50, (n) => `REQ-${n}|${words} Twice.`));
       await click("Import 50 changes");
     });
-    await step("judge 100 links", async () => {
-      for (let n = 0; n < 100; n++) {
-        await type("Reason", "It has to be done twice now.");
-        (await find(".verdict.needs_work")).click();
-        await pause();
-      }
-    });
+    await step("judge 100 links", () => flag(100));
     await step("report", () => click("Report"));
     await step("remove 1,000 items", async () => {
       await click("Import wording");
@@ -74,6 +76,24 @@
       for (let n = 0; n < 20; n++) await click("Accepts its removal");
     });
     await step("report the losses", () => click("Report"));
+    await step("restore them, and reword 200", async () => {
+      await click("Import wording");
+      await type("New wording", rows(400, (n) => family(n, n < 200 ? `${words} Again.` : words)));
+      await click("Import 1,200 changes");
+    });
+    await step("judge 300 links", () => flag(300));
+    await step("rework 200 designs", async () => {
+      await click("Import wording");
+      await type("New wording", rows(200, (n) => `DES-${n}|${words} Again.`));
+      await click("Import 200 changes");
+    });
+    await step("check 100 findings", async () => {
+      for (let n = 0; n < 100; n++) {
+        (await find(".verdict.unaffected")).click();
+        await pause();
+      }
+    });
+    await step("report the findings", () => click("Report"));
   } catch (error) {
     steps.push({ name: error.message, ms: 0, figures: [] });
   }
