@@ -1,6 +1,6 @@
 // Needs work raises a finding on its link. It's read from the record, and so outlasts that verdict.
 import ./lapses { Lapse }
-import ./questions { Question, Ruling, Verdict, Verdicts }
+import ./questions { Question, Ruling, Verdict, Verdicts, has_ruling }
 import ./trace { Link, Trace }
 
 pub table State | label: Str {
@@ -30,10 +30,19 @@ fn keeps_finding(lapse: Lapse) -> Bool {
 
 // The links whose findings have outlasted a Needs work.
 pub fn remembered_links(lapses: [Lapse]) -> Set<Link> {
+  claim every link: Link { result.has(link) == has_lapsed_flag(lapses, link) }
+
   Set.of(lapses.filter(keeps_finding).map(lapse => lapse.verdict.question.link))
 }
 
 fn lapsed_flags(lapses: [Lapse], link: Link) -> List<Verdict> {
+  claim every verdict: Verdict { result.has(verdict) == has_lapsed(lapses, link, verdict) }
+
+  claim result.is_empty() == not has_lapsed_flag(lapses, link)
+  claim every i in 0..lapses.size {
+    if is_latest(lapses, link, i) { result.last() == lapses[i].verdict }
+  }
+
   lapses
     .filter(lapse => keeps_finding(lapse) and lapse.verdict.question.link == link)
     .map(lapse => lapse.verdict)
@@ -76,6 +85,33 @@ pub fn reason_to_give(ruling: Ruling, typed: Str, recalled: Verdict?) -> Text {
 }
 
 pub fn finding_on(trace: Trace, verdicts: Verdicts, lapses: [Lapse], link: Link) -> Finding? {
+  spec is_flagged = has_ruling(verdicts, link, :needs_work)
+  claim (result is not none) == (is_flagged or has_lapsed_flag(lapses, link))
+  claim if result is some(finding) {
+    finding.link == link
+      and (finding.state == :open) == is_flagged
+      and (finding.state == :to_check) == (trace.has_link(link) and not verdicts.has(link))
+      and (finding.state is (:to_check | :taken_out)) == not verdicts.has(link)
+  }
+
+  // It has each Needs work on its link that wasn't taken back, and ends with the latest.
+  claim if result is some(finding) {
+    every verdict: Verdict {
+      finding.raised.has(verdict)
+        == ((is_flagged and verdicts[link] == verdict) or has_lapsed(lapses, link, verdict))
+    }
+  }
+
+  claim if result is some(finding) and is_flagged { finding.latest() == verdicts[link] }
+  claim every i in 0..lapses.size {
+    if result is some(finding) and not is_flagged and is_latest(lapses, link, i) {
+      finding.latest() == lapses[i].verdict
+        and (finding.state == :done)
+          == (verdicts.has(link)
+            and shows_work(lapses[i].verdict.question, verdicts[link].question))
+    }
+  }
+
   raised = lapsed_flags(lapses, link)
   standing: read Verdict? = verdicts.get(link)
   if standing is some(flag) and flag.ruling == :needs_work {
@@ -89,4 +125,24 @@ pub fn finding_on(trace: Trace, verdicts: Verdicts, lapses: [Lapse], link: Link)
   }
 
   Finding { link, state, raised, closing: standing }
+}
+
+// The rest of this file is the words in which the claims above are written.
+
+spec fn is_part(lapse: Lapse, link: Link) -> Bool {
+  keeps_finding(lapse) and lapse.verdict.question.link == link
+}
+
+pub spec fn has_lapsed_flag(lapses: [Lapse], link: Link) -> Bool {
+  any lapse in lapses { is_part(lapse, link) }
+}
+
+spec fn has_lapsed(lapses: [Lapse], link: Link, verdict: Verdict) -> Bool {
+  any lapse in lapses { is_part(lapse, link) and lapse.verdict == verdict }
+}
+
+spec fn is_latest(lapses: [Lapse], link: Link, at: Int) -> Bool {
+  0 <= at < lapses.size
+    and is_part(lapses[at], link)
+    and every later in at + 1..lapses.size { not is_part(lapses[later], link) }
 }

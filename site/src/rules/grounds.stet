@@ -1,6 +1,7 @@
 // Lemmas that say what a verdict's standing depends on, and so what can't disturb it. None of this
 // runs.
-import ./lapses { all_stand, none_falls_needlessly }
+import ./findings { has_lapsed_flag }
+import ./lapses { Lapse, all_come_from, all_stand, is_among, none_falls_needlessly }
 import ./trails {
   a_flag_is_higher, are_well_built, depth, is_built_on, no_step_is_missing, none_rests_on_itself,
   standing_verdicts_are_well_built,
@@ -8,7 +9,7 @@ import ./trails {
 import ./questions {
   is_flag, Verdict, Verdicts, ask, flags, has_ruling, is_open, needs_work, stands,
 }
-import ./trace { Id, Link, Trace }
+import ./trace { Id, Link, Trace, keeps_kinds }
 
 pub spec fn has_same_flags(trace: Trace, was: Verdicts, now: Verdicts, id: Id) -> Bool {
   every above: Link {
@@ -174,5 +175,80 @@ pub proof fn taking_back_spares_other_cards(
     }
 
     a_spared_verdict_lasts(Upset { was_trace: trace, was, trace, changed, settled }, other, verdict)
+  }
+}
+
+// A card shows all that could open its link.
+proof fn the_same_card_is_as_open(
+  was_trace: Trace,
+  was: Verdicts,
+  trace: Trace,
+  now: Verdicts,
+  link: Link,
+) {
+  require was_trace.has_link(link) and trace.has_link(link) and keeps_kinds(was_trace, trace.now)
+  require ask(was_trace, was, link) == ask(trace, now, link)
+  claim is_open(was_trace, was, link) == is_open(trace, now, link)
+
+  a_flag_leaves_a_trail(was_trace, was, link)
+  a_flag_leaves_a_trail(trace, now, link)
+  prove was_trace.is_changed(link.source) == trace.is_changed(link.source)
+  prove was_trace.is_changed(link.target) == trace.is_changed(link.target)
+}
+
+proof fn a_flag_leaves_a_trail(trace: Trace, verdicts: Verdicts, link: Link) {
+  require ask(trace, verdicts, link) returns _
+  claim needs_work(trace, verdicts, link.source) == (ask(trace, verdicts, link).trail.size > 0)
+
+  if needs_work(trace, verdicts, link.source) {
+    prove any above, flag in verdicts {
+      is_flag(trace, verdicts, above, link.source)
+        and ask(trace, verdicts, link).has_step(flag.question.link)
+    }
+  }
+}
+
+// So a verdict that's left standing is on a link that's as open as it was. `answered` is what was
+// there to be left, which is `was` with any new verdict.
+pub proof fn standing_links_stay_open(
+  was_trace: Trace,
+  was: Verdicts,
+  answered: Verdicts,
+  trace: Trace,
+  settled: Verdicts,
+) {
+  require keeps_kinds(was_trace, trace.now) and all_stand(trace, settled)
+  require every link, verdict in answered { stands(was_trace, was, link, verdict) }
+  require every link, verdict in settled { answered.get(link) == verdict }
+  claim every link, _ in settled {
+    is_open(was_trace, was, link) == is_open(trace, settled, link)
+  } by {
+    the_same_card_is_as_open(was_trace, was, trace, settled, link)
+  }
+}
+
+// A Needs work that lapses only moves into the record, so the same links have findings.
+pub proof fn lapsing_keeps_findings(
+  was: Verdicts,
+  settled: Verdicts,
+  earlier: [Lapse],
+  record: [Lapse],
+) {
+  require earlier.size <= record.size and record[..earlier.size] == earlier
+  require every link, verdict in was { verdict.question.link == link }
+  require every link, verdict in settled { was.get(link) == verdict }
+  require every link, verdict in was {
+    settled.has(link) or is_among(record[earlier.size..], verdict)
+  }
+
+  require all_come_from(record[earlier.size..], was)
+  require every lapse in record[earlier.size..] { lapse.cause != :withdrawn }
+  claim every link: Link {
+    if has_lapsed_flag(earlier, link) { has_lapsed_flag(record, link) }
+  }
+
+  claim every link: Link {
+    (has_ruling(was, link, :needs_work) or has_lapsed_flag(earlier, link))
+      == (has_ruling(settled, link, :needs_work) or has_lapsed_flag(record, link))
   }
 }

@@ -50,6 +50,12 @@ pub spec fn is_among(lapses: [Lapse], verdict: Verdict) -> Bool {
   any lapse in lapses { lapse.verdict == verdict }
 }
 
+pub spec fn all_come_from(lapses: [Lapse], verdicts: Verdicts) -> Bool {
+  every lapse in lapses {
+    any _, verdict in verdicts { lapse.verdict == verdict }
+  }
+}
+
 // One lapse can take away the ground from under another verdict, so this goes on until none falls.
 pub fn settle(trace: Trace, edit verdicts: Verdicts) -> List<Lapse> {
   claim all_stand(trace, verdicts)
@@ -59,6 +65,7 @@ pub fn settle(trace: Trace, edit verdicts: Verdicts) -> List<Lapse> {
 
   // Each verdict that goes is recorded, and nothing else is.
   claim every link, verdict in old verdicts { verdicts.has(link) or is_among(result, verdict) }
+  claim all_come_from(result, old verdicts)
   claim verdicts.size + result.size == (old verdicts).size
   claim every lapse in result { lapse.cause != :withdrawn }
 
@@ -72,6 +79,7 @@ pub fn settle(trace: Trace, edit verdicts: Verdicts) -> List<Lapse> {
     }
 
     invariant none_falls_needlessly(trace, old verdicts, verdicts)
+    invariant all_come_from(lapses, old verdicts)
     invariant every link, verdict in old verdicts {
       verdicts.has(link) or is_among(lapses, verdict)
     }
@@ -114,6 +122,7 @@ fn take_out(trace: Trace, edit verdicts: Verdicts, fallen: Verdicts) -> List<Lap
   }
 
   claim every _, verdict in fallen { is_among(result, verdict) }
+  claim all_come_from(result, fallen)
   claim verdicts.size + result.size == (old verdicts).size
   claim every lapse in result { lapse.cause != :withdrawn }
 

@@ -1,5 +1,7 @@
 // The brief's rules, proved of every review that can exist. They're stated on the stored items and
 // verdicts, so that they don't share a mistake with the functions that they check.
+import ./findings { passing_ruling }
+import ./lapses { Lapse }
 import ./outcome {
   is_complete, is_uncovered, is_untested_safeguard, is_valid_test, uncovered_safeguards,
   waiting_links,
@@ -63,14 +65,34 @@ spec fn is_kind(review: Review, id: Id, kind: trace.Kind) -> Bool {
   review.trace.now.has(id) and review.trace.now[id].kind == kind
 }
 
-// A link is asked about just when its source has changed, or it's gone. The one exception is a
-// safeguard's link to a test that was edited or newly linked.
+// A Needs work on this link that lapsed, and that she didn't take back.
+spec fn raises(lapse: Lapse, link: Link) -> Bool {
+  lapse.verdict.question.link == link
+    and lapse.verdict.ruling == :needs_work
+    and lapse.cause != :withdrawn
+}
+
+spec fn was_found(review: Review, link: Link) -> Bool {
+  any lapse in review.lapses { raises(lapse, link) }
+}
+
+spec fn is_to_check(review: Review, link: Link) -> Bool {
+  was_found(review, link)
+    and are_linked(review, link.source, link.target)
+    and not review.verdicts.has(link)
+}
+
+// A link is asked about just when its source has changed, or it's gone, or a Needs work has lapsed
+// on it. The one exception is a safeguard's link to a test that was edited or newly linked.
 spec fn is_asked_about(review: Review, source: Id, target: Id) -> Bool {
   is_new_evidence = is_kind(review, source, :safeguard)
     and is_kind(review, target, :test)
     and (is_edited(review, target) or not is_listed(review.trace.before, source, target))
   are_linked(review, source, target)
-    and (is_changed(review, source) or is_gone(review, source, target) or is_new_evidence)
+    and (is_changed(review, source)
+      or is_gone(review, source, target)
+      or was_found(review, Link { source, target })
+      or is_new_evidence)
 }
 
 pub proof fn cleared_only_when_every_change_is_judged(review: Review, source: Id, target: Id) {
@@ -176,18 +198,26 @@ pub proof fn a_change_spreads_only_through_rework(review: Review, source: Id, ta
 }
 
 pub proof fn the_rework_list_is_whole(review: Review, id: Id) {
-  claim rework_ids(review).has(id) == is_for_rework(review, id)
+  claim rework_ids(review).has(id)
+    == (is_for_rework(review, id)
+      or any link: Link { link.target == id and is_to_check(review, link) })
   claim every _, verdict in review.verdicts {
     verdict.ruling is (:unaffected | :done) or verdict.reason != ""
   }
+
+  claim every lapse in review.lapses {
+    lapse.verdict.ruling is (:unaffected | :done) or lapse.verdict.reason != ""
+  }
 }
 
-// The test is linked now and needs no work. It was ruled unaffected by each changed item that links
-// to it and each link that it has lost, and by the safeguard too if the test or the link is new.
+// The test is linked now, needs no work, and has no finding to check. It was ruled unaffected by
+// each changed item that links to it and each link that it has lost, and by the safeguard too if
+// the test or the link is new.
 spec fn vouches_for(review: Review, safeguard: Id, id: Id) -> Bool {
   is_kind(review, id, :test)
     and is_listed(review.trace.now, safeguard, id)
     and not is_for_rework(review, id)
+    and (every source: Id { not is_to_check(review, Link { source, target: id }) })
     and (every source: Id {
       if are_linked(review, source, id)
           and (is_changed(review, source) or is_gone(review, source, id)) {
@@ -203,8 +233,8 @@ proof fn a_valid_test_vouches(review: Review, safeguard: Id, id: Id) {
   require is_valid_test(review.trace, review.verdicts, review.remembered, safeguard, id)
   claim vouches_for(review, safeguard, id)
 
-  the_rework_list_is_whole(review, id)
   prove not is_for_rework(review, id)
+
   a_change_spreads_only_through_rework(review, safeguard, id)
   prove every source: Id {
     if are_linked(review, source, id)
@@ -229,6 +259,55 @@ pub proof fn an_untested_safeguard_blocks_completion(review: Review, safeguard: 
   } by {
     a_valid_test_vouches(review, safeguard, id)
   }
+}
+
+// A finding has the state that README.md gives it, and there's one just where the record has a
+// Needs work that wasn't taken back.
+pub proof fn a_finding_has_its_state(review: Review, link: Link) {
+  require review.finding(link) returns _  // It only wouldn't if memory ran out.
+
+  spec state = review.finding(link)?.state
+  claim (state is not none) == (is_ruled_to_need_work(review, link) or was_found(review, link))
+  claim (state is not none) == review.has_finding(link)
+  claim (state == :open) == is_ruled_to_need_work(review, link)
+  claim (state == :to_check) == is_to_check(review, link)
+  claim (state is some(:done | :not_needed))
+    == (was_found(review, link) and is_ruled_unaffected(review, link.source, link.target))
+  claim (state == :taken_out)
+    == (was_found(review, link) and not are_linked(review, link.source, link.target))
+}
+
+// The harm would be work that's called done when nothing was. `latest` is the place in the record
+// of the link's latest Needs work.
+pub proof fn done_only_when_something_was_done(review: Review, link: Link, latest: Int) {
+  require review.finding(link) returns _
+  require 0 <= latest < review.lapses.size and raises(review.lapses[latest], link)
+  require every i in latest + 1..review.lapses.size { not raises(review.lapses[i], link) }
+
+  spec then = review.lapses[latest].verdict.question
+  spec wording = wording_in(review.trace.now, link.target)
+  spec differs = then.target.now != wording
+    or (then.state != :dropped) != is_listed(review.trace.now, link.source, link.target)
+  claim (review.finding(link)?.state == :done)
+    == (differs and is_ruled_unaffected(review, link.source, link.target))
+  claim if review.finding(link)?.state == :done {
+    review.verdicts[link].question.target.now == wording
+  }
+
+  // And that's what the card offers.
+  claim passing_ruling(review.ask(link), review.recall(link))
+    == if differs { :done } else { :not_needed }
+}
+
+pub proof fn a_finding_to_check_blocks_completion(review: Review, link: Link) {
+  require is_to_check(review, link)
+  claim review.signature is none and review.is_waiting(link)
+  claim review.status(link.target) != :cleared
+}
+
+pub proof fn a_test_with_a_finding_covers_nothing(review: Review, safeguard: Id, link: Link) {
+  require is_ruled_to_need_work(review, link) or is_to_check(review, link)
+  claim not is_valid_test(review.trace, review.verdicts, review.remembered, safeguard, link.target)
 }
 
 // The harm that the vendor fears is a signature on a review in which some change went unexamined.

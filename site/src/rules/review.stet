@@ -2,11 +2,13 @@
 import json { Json }
 import unicode
 import ./edits { Others, Row, propose, without }
-import ./findings { Finding, finding_on, latest_flag, passing_ruling, remembered_links }
+import ./findings {
+  Finding, finding_on, has_lapsed_flag, latest_flag, passing_ruling, remembered_links,
+}
 import ./grounds
 import ./lapses { Lapse, is_among, settle }
 import ./outcome { Status, is_complete, waiting_links }
-import ./questions { Question, Ruling, Verdict, Verdicts, is_asked, is_open, stands }
+import ./questions { Question, Ruling, Verdict, Verdicts, has_ruling, is_asked, is_open, stands }
 import ./trace { Id, Items, Link, Trace, keeps_kinds }
 import ./trails { every_step_is_true, standing_verdicts_are_well_built }
 
@@ -29,7 +31,7 @@ pub type Review {
   pub readonly outdated_signature: Signature? = none,
   pub readonly oversight: Oversight? = none,
 }
-  claim @remembered == remembered_links(@lapses)
+  claim known_links(@lapses) is some(links) and links == @remembered
   claim every link, verdict in @verdicts { stands(@trace, @verdicts, link, verdict) }
   claim every link, _ in @verdicts { is_asked(@trace, @verdicts, @remembered, link) }
   // Otherwise a circle of verdicts could hold one another up.
@@ -47,12 +49,21 @@ pub type Review {
     if @trace.now != old @trace.now { @signature is none }
   }
   claim every method except [judge] { @record_size() == old @record_size() }
+  // No edit, import or verdict makes a finding disappear.
+  claim every method except [withdraw] {
+    every link: Link {
+      if (old self).has_finding(link) { @has_finding(link) }
+    }
+  }
   // Those two say for themselves which verdicts they leave standing.
   claim every method except [judge, withdraw] {
     every link, verdict in old @verdicts {
       if verdict.question.is_untouched(old @trace, @trace) { @verdicts.get(link) == verdict }
     }
   }
+
+// A proof knows nothing of a call that might not return, but it can tell from `some` that this did.
+fn known_links(lapses: [Lapse]) -> Set<Link>? { remembered_links(lapses) }
 
 pub Review is Json {
   is_saved = true
@@ -172,6 +183,11 @@ pub spec fn keeps_the_record(was: Review, now: Review) -> Bool {
     }
 }
 
+// The record has a Needs work on this link that wasn't taken back.
+pub spec fn Review.has_finding(self, link: Link) -> Bool {
+  has_ruling(@verdicts, link, :needs_work) or @remembered.has(link)
+}
+
 pub spec fn Review.record_size(self) -> Int { @verdicts.size + @lapses.size }
 
 pub table Refusal | message: Str {
@@ -192,7 +208,7 @@ pub fn Review.new(title: Str, items: Items) -> Review {
     trace: Trace { before: items, now: items },
     verdicts: Map(),
     lapses: [],
-    remembered: Set(),
+    remembered: remembered_links([]),
   }
 }
 
@@ -233,6 +249,14 @@ pub fn Review.revise(edit self, take items: Items) {
   @lapses.append(settle(@trace, edit @verdicts))
   @remembered = remembered_links(@lapses)
   proof grounds.an_edit_spares_other_cards(old @trace, @trace, old @verdicts, @verdicts)
+  proof grounds.standing_links_stay_open(
+    old @trace,
+    old @verdicts,
+    old @verdicts,
+    @trace,
+    @verdicts,
+  )
+  proof grounds.lapsing_keeps_findings(old @verdicts, @verdicts, old @lapses, @lapses)
 }
 
 // Takes an edit or an import whole, or else fails with its first problem.
@@ -302,6 +326,10 @@ pub fn Review.judge(
   @lapses.append(settle(@trace, edit @verdicts))
   @remembered = remembered_links(@lapses)
   proof grounds.a_verdict_spares_other_cards(@trace, old @verdicts, changed, @verdicts, seen.link)
+  proof grounds.standing_links_stay_open(@trace, old @verdicts, changed, @trace, @verdicts)
+  proof grounds.lapsing_keeps_findings(changed, @verdicts, old @lapses, @lapses)
+  prove every link in old @remembered { @remembered.has(link) }
+  prove every link, _ in changed { is_asked(@trace, old @verdicts, old @remembered, link) }
 }
 
 // Takes a verdict back, along with those that rested on it.
@@ -313,6 +341,12 @@ pub fn Review.withdraw(edit self, link: Link) {
     if other != link and not verdict.question.has_step(link) { @verdicts.get(other) == verdict }
   }
 
+  // Only this link's finding can go, and it does unless it has an earlier Needs work.
+  claim @has_finding(link) == (old @remembered).has(link)
+  claim every other: Link {
+    other == link or @has_finding(other) == (old self).has_finding(other)
+  }
+
   claim if (old @verdicts).get(link) is some(verdict) {
     @lapses.get((old @lapses).size) == Lapse { verdict, cause: :withdrawn }
   }
@@ -322,10 +356,26 @@ pub fn Review.withdraw(edit self, link: Link) {
   prove @verdicts.entry_list().count(entry => entry.key == link) == 1
   @verdicts.retain((other, _) => other != link)
   prove @verdicts.size == (old @verdicts).size - 1
+  spec recorded = @lapses
+  prove every other: Link {
+    has_lapsed_flag(recorded, other) == has_lapsed_flag(old @lapses, other)
+  }
+
   spec changed = @verdicts
   @lapses.append(settle(@trace, edit @verdicts))
   @remembered = remembered_links(@lapses)
   proof grounds.taking_back_spares_other_cards(@trace, old @verdicts, changed, @verdicts, link)
+  proof grounds.standing_links_stay_open(@trace, old @verdicts, changed, @trace, @verdicts)
+  proof grounds.lapsing_keeps_findings(changed, @verdicts, recorded, @lapses)
+  prove every other: Link {
+    (old @remembered).has(other) == has_lapsed_flag(recorded, other)
+  }
+
+  prove every other: Link { @remembered.has(other) == has_lapsed_flag(@lapses, other) }
+  prove every other, _ in @verdicts { is_asked(@trace, @verdicts, @remembered, other) } by {
+    prove is_asked(@trace, old @verdicts, old @remembered, other)
+    prove is_open(@trace, old @verdicts, other) == is_open(@trace, @verdicts, other)
+  }
 }
 
 // Completes the review. `seen` is the review as her report showed it, which another tab may have

@@ -8,15 +8,24 @@ import ./trace { Id, Link, Trace, lists }
 
 // Every finding, from the top of the trace down.
 pub fn all_findings(review: Review) -> List<Finding> {
-  var links = copy review.remembered
-  for link, verdict in review.verdicts {
-    if verdict.ruling == :needs_work { links.add(link) }
+  claim every link: Link {
+    if review.has_finding(link) {
+      any finding in result { finding.link == link }
+    }
   }
 
+  first_raised = review.verdicts.keys().filter(
+    link => has_ruling(review.verdicts, link, :needs_work) and not review.remembered.has(link)
+  )
   placed = places(review.trace)
-  links.keys()
-    .sorted_by(link => placed.get(link.target) else placed.size)
-    .filter_map(link => review.finding(link))
+  links = (review.remembered.keys() + first_raised).sorted_by(
+    link => placed.get(link.target) else placed.size
+  )
+  prove every link: Link {
+    if review.has_finding(link) { links.has(link) }
+  }
+
+  links.filter_map(link => review.finding(link))
 }
 
 // The link has a finding that's Open or To check.
@@ -37,6 +46,18 @@ pub fn rework_ids(review: Review) -> List<Id> {
 
 // The findings that put this item on the rework list.
 pub fn rework_on(review: Review, id: Str) -> List<Finding> {
+  claim every link: Link {
+    if link.target == id and is_outstanding(review, link) {
+      any finding in result { finding.link == link }
+    }
+  }
+
+  claim every finding in result {
+    finding.link.target == id and is_outstanding(review, finding.link)
+  }
+
+  claim every finding in result { review.finding(finding.link) == finding }
+
   review.trace.links_into(id)
     .filter_map(link => review.finding(link))
     .filter(finding => finding.state is (:open | :to_check))

@@ -39,5 +39,9 @@ view Given(verdict: Verdict) {
 
 view Worded(label: Str, wording: Text?) {
   <dt>{label}</dt>
-  if wording is some(text) { <dd class="wording">{text}</dd> } else { <dd class="muted">"Removed"</dd> }
+  if wording is some(text) {
+    <dd class="wording">{text}</dd>
+  } else {
+    <dd class="muted">"Removed"</dd>
+  }
 }

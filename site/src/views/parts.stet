@@ -26,7 +26,9 @@ pub view ItemBadge(review: Review, id: Str) {
   <span class="badge {review.status(id).name}">{status_label(review, id)}</span>
 }
 
-pub view StateBadge(state: State) { <span class="badge state {state.name}">{state.label}</span> }
+pub view StateBadge(state: State) {
+  <span class="badge state {state.name}">{state.label}</span>
+}
 
 // Why a safeguard with this status blocks sign-off.
 pub fn shortfall(status: Status) -> Str {

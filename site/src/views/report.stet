@@ -9,7 +9,9 @@ import ../rules/summary { Spread, coverage, origins, rework_ids, rework_on, safe
 import ./figures { Figures }
 import ./follow_up { FollowUp }
 import ./history { History }
-import ./parts { ChangeSummary, EditButton, KindIcon, Marked, StateBadge, StatusBadge, arrow, shortfall }
+import ./parts {
+  ChangeSummary, EditButton, KindIcon, Marked, StateBadge, StatusBadge, arrow, shortfall,
+}
 import ./sign_off { SignOff }
 
 pub view Report(review: Review) {
