@@ -107,8 +107,6 @@ proof fn a_spared_verdict_lasts(upset: Upset, link: Link, verdict: Verdict) {
       if flag.question.comes_through(id) { question.comes_through(id) }
     }
 
-    prove upset.spares(above, flag)
-
     // This is why the induction ends.
     a_flag_is_higher(upset.was_trace, upset.was, question, above)
     a_spared_verdict_lasts(upset, above, flag)
