@@ -74,6 +74,7 @@ test "a finding keeps its link in the queue when the change no longer comes to i
   expect not can_sign(tab)
 
   go_to(tab, "Queue")
+  expect tab.texts(css("#question")) == ["Does TST-1 still need work?"]
   tab.type("Reason", "The cut-off stays")
   tab.click("Not needed")
   expect statuses(tab) == ["Changed", "Reworked", "Cleared", "Cleared"]

@@ -1,5 +1,5 @@
 import test_tabs { BrowserTab, css, open_tab }
-import ./steps { go_to, judge_example, open_example }
+import ./steps { go_to, judge_example, open_example, reword }
 
 with test_tabs
 
@@ -17,6 +17,9 @@ test "every screen fits a phone" {
     go_to(tab, screen)
     expect fits(tab)
   }
+
+  reword(tab, "DES-1", "The dose screen accepts up to 10 mL.")
+  expect tab.is_visible("Still needs work") and fits(tab)
 }
 
 test "a printed draft says that it's one, and has no controls" {

@@ -5,13 +5,14 @@ import locale
 import ../agenda
 import ../rules/findings { passing_ruling, work_since }
 import ../rules/lapses { Lapse }
-import ../rules/questions { Question, Ruling, Verdict, is_unproven_test }
+import ../rules/questions { Question, Ruling, Verdict, is_open, is_unproven_test }
 import ../rules/review { Refusal, Review }
 import ../rules/trace { Trace, Wording }
 import ./parts { EditButton, KindIcon, Marked }
 
-fn heading(trace: Trace, question: Question) -> Text {
-  (source, target) = (question.link.source, question.link.target)
+fn heading(review: Review, question: Question) -> Text {
+  (trace, source, target) = (review.trace, question.link.source, question.link.target)
+  if not is_open(trace, review.verdicts, question.link) { return "Does {target} still need work?" }
   if question.target.is_removed() { return "Does removing {target} leave work to do?" }
   if is_unproven_test(trace, question.link) and question.state != :dropped {
     return "Does {target} need work to check {source}?"
@@ -57,7 +58,7 @@ pub view Card(review: Review, link: trace.Link) {
 
   <article class="question" aria-labelledby="question">
     <header>
-      <h2 id="question" tabindex="-1">{heading(review.trace, @question)}</h2>
+      <h2 id="question" tabindex="-1">{heading(review, @question)}</h2>
       if agenda.queue.size > 1 {
         <button class="ghost small" on.click={agenda.postpone(link)}>"Later"</button>
       }
