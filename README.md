@@ -39,10 +39,11 @@ infusion pump. For a review of your own:
        SG-1  | Safeguard   | The motor is cut at 26 mL.          | REQ-1
        TST-1 | Test        | Force the motor on. It's cut there. | SG-1
 
-2. **Edit an item, or import new wording.** Both say beforehand how many verdicts will lapse.
+2. **Edit an item, or import new wording.** Both say beforehand how many verdicts will lapse, and
+   how many findings will become To check.
 3. **Work the queue.** Rule each link *Unaffected* (Ctrl+.) or *Needs work* (Ctrl+Enter), which
    takes a reason and opens the links below that item. A map shows how far the change has got.
-4. **Do the rework, and check it.** Each link that needed work comes back, as Findings says below.
+4. **Do the rework, and check it.** Each link that needed work comes back, as Findings below says.
 5. **Sign off the report,** and print it or download it as CSV.
 
 The browser keeps one review, of up to about 5 MB, and says so if it can't save. The ⋯ menu saves
@@ -50,7 +51,7 @@ it to a file. Typing that hasn't been saved isn't kept, but the browser asks bef
 reloaded over that, or over a failed save. The page asks before the example or a saved review
 replaces pasted items. **Typing may still be lost when another tab starts, erases or changes the
 review,** and a file that's loaded into a field replaces what was in it. In a review of 2,000 items,
-a verdict took about 65 ms.
+a verdict took about 70 ms, about 80 ms with 300 findings, and up to 185 ms with 1,600.
 
 A review that an earlier version saved opens with all its verdicts and its record, and gets its
 findings from that record. An *Unaffected* that stands in it closes its link's finding, as Done or
@@ -75,7 +76,7 @@ given. The verdict may lapse, but the finding stays.
   *Needs work*.
 - **The card offers *Done*** if the lower item's wording, or whether it or the link is there,
   differs from then. Otherwise it offers *Not needed*, which takes a reason. Both take the place and
-  the key of *Unaffected*, and count as that everywhere else on this page.
+  the key of *Unaffected*, and count as that in every other rule here.
 - ***Still needs work*** is *Needs work*, and keeps the reason unless she types another.
 - **A *Needs work* that's taken back** stays in the record, but is no part of the finding. If it was
   the only one, the finding goes.
@@ -103,23 +104,33 @@ These hold of every review (`promises.stet`, in `site/src/rules`):
 - **A card has everything that led to it:** each verdict of *Needs work* against the item above,
   each one against the items above those, and so on, with their reasons. It has no others.
 - **A safeguard with no valid test blocks sign-off,** even if no change came near it. A valid test
-  is still linked, needs no work, and is ruled unaffected by each changed item that links to it and
-  on each link to it that's lost. If the test was edited or newly linked, its link to the safeguard
-  has to be ruled unaffected too.
+  is still linked, has no finding that's Open or To check, and is ruled unaffected by each changed
+  item that links to it and on each link to it that's lost. If the test was edited or newly linked,
+  its link to the safeguard has to be ruled unaffected too.
 - **A removed safeguard blocks sign-off** until every link into it that the review began with is
   ruled *Unaffected*.
 - **Only an edit or *Needs work* opens links.** A link is asked about just when the item above is
-  changed, when it's lost, or when it runs from a safeguard to an edited or newly linked test.
+  changed, when it's lost, when it has a finding, or when it runs from a safeguard to an edited or
+  newly linked test.
 - **A signed review has a verdict on every link from a changed item, and on every lost link.** A
   review can be signed once every link that's asked about has a verdict, every safeguard has a valid
   test, and no removed safeguard blocks it.
-- **The rework list has just the items that are ruled to need work,** each with all its reasons,
-  and no reason is empty.
+- **A link has a finding just when it has a *Needs work* that wasn't taken back.** The finding has
+  each of those, and the state that the table above gives. The report's list leaves none out.
+- **A review can't be signed while a finding is To check,** and that finding's item isn't cleared.
+- **A finding is Done only by a verdict on the present wording,** and only if its lower item or its
+  link differs from its latest *Needs work*. That's also just when its card's verdict is *Done*, and
+  not *Not needed*.
+- **The rework list has just the items with a finding that's Open or To check,** each with all of
+  those findings. No *Needs work* or *Not needed* has an empty reason.
 
 These hold of every change to a review (`review.stet`, `edits.stet` and `record.stet`):
 
-- **A verdict is refused just when** its link isn't waiting, its card is out of date, or it's *Needs
-  work* with no reason. Otherwise it's kept, provided that the links have no circle.
+- **A verdict is refused just when** its link isn't waiting, its card or the finding on it is out of
+  date, the card doesn't offer it, or it's *Needs work* or *Not needed* with no reason. Otherwise
+  it's kept, provided that the links have no circle.
+- **No edit, import or verdict makes a finding disappear.** Taking a verdict back ends only its own
+  link's finding, and only if that has no earlier *Needs work*.
 - **A verdict lasts** until an item on its card is edited or removed, a new *Needs work* joins its
   card, or it or a verdict on its card is taken back. A change to an item's list of links counts as
   an edit here.
@@ -145,11 +156,12 @@ opening a file put a whole review in place of another, so the rules about change
 
 ### Checked when it runs
 
-A review that's read from the browser or from a file is refused unless its verdicts fit their cards,
-its items have kept their kinds, and any signature is on a complete review. (An older one with a
-lost link waiting opens unsigned instead.) It's also refused if its links repeat, lead nowhere or
-run in a circle. Nothing else that the page would refuse is looked for, such as a blank name, or a
-design that follows a test. The forecast in an edit's dialog checks that the edit keeps every kind.
+A review that's read from the browser or from a file is refused unless its verdicts fit their cards
+and have their reasons, its findings fit its record, its items have kept their kinds, and any
+signature is on a complete review. (An older one with a lost link waiting or a finding To check
+opens unsigned instead.) It's also refused if its links repeat, lead nowhere or run in a circle.
+Nothing else that the page would refuse is looked for, such as a blank name, or a design that
+follows a test. The forecast in an edit's dialog checks that the edit keeps every kind.
 
 ### Only tested
 
@@ -157,6 +169,8 @@ design that follows a test. The forecast in an edit's dialog checks that the edi
   kept out, and that a sound edit is accepted. So is taking a new item's kind from its prefix.
 - That a verdict outlasts a change to an item's other links, or to their order.
 - The order of the queue and of a card, and the cause that's given for a lapse.
+- That *Still needs work* keeps the reason, which items a change has reached, which read "Reworked",
+  and the forecast.
 - Reading tables, the marked words, the map, the figures, the report and the downloads.
 - Undo, saving, leaving the page, asking before pasted items are replaced, two tabs at once, a
   phone's screen, printing, and a review of 2,000 items.
@@ -179,6 +193,13 @@ take back and sign.
 - Links can't run in a circle, even by way of a lost one. Only a test can follow a test, and an item
   can't change its kind. IDs are put in capitals, and a missing kind is taken from a prefix such as
   REQ, DES, SG or TST.
+- **A finding's verdicts** are each *Needs work* in it, and the closing verdict that stands. A
+  change led to one only if it had been made by then. For a lost link further up, that goes by the
+  verdicts' times. A change that's since been put back isn't in the report, though its findings are.
+- **A finding lists *Still needs work* as another reason,** with its own time, even if the words are
+  the same. An older *Unaffected* that closes a finding is still named *Unaffected*.
+- **The Findings download has a row for each finding,** with its reasons on lines of one cell. A
+  wording is blank there if the item was removed.
 - **A removed safeguard counts as not covered** while it blocks sign-off, and then leaves the count.
 - **The downloads mark what's lost.** A removed item's kind is given as "Safeguard (removed)" on the
   rework list, and the verdicts have a column that says what was removed or dropped.
@@ -190,7 +211,7 @@ take back and sign.
 
 | In `site/src` | |
 |-|-|
-| `rules/` | The rules, with no page in them. Begin at `trace`, `questions` and `review` |
+| `rules/` | The rules, with no page in them. Begin at `trace`, `questions`, `findings` and `review` |
 | `rules/trails`, `rules/grounds` | Lemmas that the claims rest on. None of it runs |
 | `desk`, `agenda`, `place`, `session` | The page's state |
 | `views/` | The screens, each with its styles |
@@ -200,4 +221,5 @@ take back and sign.
 
 It uses Stet's look, data table, prose comparison, zoomable frame, undo, uploads, icons, dialogs,
 toasts, tabs, menus, shortcuts and multi-select. It leaves out `tree_view`, since an item can follow
-several others, and `panes`, since the card and the map stack on a narrow screen.
+several others, and `panes`, since the card and the map stack on a narrow screen. The findings are a
+list and not a data table, since each has several reasons and wordings, and all have to print.
