@@ -43,6 +43,7 @@ infusion pump. For a review of your own:
    how many findings will become To check.
 3. **Work the queue.** Rule each link *Unaffected* (Ctrl+.) or *Needs work* (Ctrl+Enter), which
    takes a reason and opens the links below that item. A map shows how far the change has got.
+   **All 3 unaffected…** passes the rest of an item's links in one go.
 4. **Do the rework, and check it.** Each link that needed work comes back, as Findings below says.
 5. **Sign off the report,** and print it or download it as CSV.
 
@@ -85,6 +86,26 @@ given. The verdict may lapse, but the finding stays.
 - **A change has *reached* an item** if it led to any verdict of a finding there that's Open, To
   check or Done, and then isn't said to have stopped there.
 - **A cleared item with a Done finding reads "Reworked",** and still counts as cleared.
+
+## Passing links in one go
+
+When two or more links from a card's upper item are waiting for *Unaffected* or *Needs work*, the
+card has a button such as **All 3 unaffected…**, with no key. It counts the card's own link, and
+those put off with *Later*. Its dialog shows the upper item and what led to it, and then each lower
+item, in the queue's order. The reason is optional, and begins as what she had typed on the card.
+
+- **Rule all 3 Unaffected** gives each an ordinary verdict, with that reason and the same time. Each
+  lapses or is taken back by itself, and one Undo takes back the whole press.
+- **A press gives all of its verdicts, or none.** It never replaces a verdict that stands, and never
+  judges a link from another item.
+- **A link whose finding is To check is left out,** and isn't counted, even if it's the card's own.
+  *Unaffected* isn't offered there, and one press shouldn't take work off the rework list. The dialog
+  names those links, and each is still answered on its card.
+- **A lost link is counted.** The dialog says what was removed or dropped, since *Unaffected* accepts
+  that.
+- **Cancel** changes nothing, and the card keeps her typing. A press discards what she had typed on
+  the cards that it judges.
+- **If another tab changes the links,** the dialog shows them as they now are, and says so.
 
 ## The rules that it keeps
 
