@@ -48,6 +48,25 @@ fn Pair.judge(edit self, place: Int, is_flag: Bool) {
   @model.judge(chosen, Given { ruling, reason: "{@verdict_count}" })
 }
 
+// The verdicts of one press share a reason, which is the number of the first.
+fn Pair.pass_all(edit self, place: Int) {
+  waiting = @model.waiting()
+  if waiting.is_empty() { return }
+  source = waiting[place % waiting.size].source
+  (reason, at) = ("{@verdict_count + 1}", Moment.from_ms(@verdict_count + 1))
+  passed = @model.pass_all(source, reason)
+  expect @model.links()
+    .all(each => each.source != source or @review.is_passable(each) == passed.has(each))
+
+  seen = passed.map(each => @review.ask(each))
+  for other in @model.links().filter(each => not passed.has(each)) {
+    expect @review.pass_all(source, seen + [@review.ask(other)], "No", at) fails Refusal.overtaken
+  }
+
+  if not seen.is_empty() { @review.pass_all(source, seen, reason, at) }
+  @verdict_count += passed.size
+}
+
 fn Pair.withdraw(edit self, link: Link) {
   @review.withdraw(link)
   @model.forget(link, is_by_hand: true)
@@ -168,6 +187,7 @@ table Turn   | weight: F64 {
   restore    | 1.0
   import_all | 1.0
   pass       | 4.0
+  pass_all   | 2.0
   flag       | 12.0
   withdraw   | 1.0
   finish     | 1.0
@@ -195,6 +215,7 @@ fn Pair.take_turn(edit self, edit rng: Rng, turn: Turn) {
       @apply(rows + [Row { id, wording: any_wording }], others: :remove)
     }
     :pass => @judge(rng.below(99), is_flag: false)
+    :pass_all => @pass_all(rng.below(99))
     :flag => @judge(rng.below(99), is_flag: true)
     :withdraw => @withdraw(rng.choice(@model.standing.keys()) else link(id, other))
     :finish => {
@@ -221,7 +242,12 @@ test "any items, edited and judged in any order, agree with the plain model" (se
 type Name = r1 | r2 | d1 | s1 | t1 | t2
 type Place = Int where 0 <= it < 4
 
-type Move = reword(Name, wording: Place) | judge(Place, is_flag: Bool) | flag_next | withdraw(Place)
+type Move =
+  | reword(Name, wording: Place)
+  | judge(Place, is_flag: Bool)
+  | flag_next
+  | pass_all(Place)
+  | withdraw(Place)
 
 fn Pair.reword(edit self, name: Name, version: Int) {
   id = name.name.upper_ascii()
@@ -237,6 +263,7 @@ test "the small trace agrees with the plain model" (first: Name, moves: List<Mov
       :reword(name, version) => pair.reword(name, version)
       :judge(place, is_flag) => pair.judge(place, is_flag)
       :flag_next => pair.judge(0, is_flag: true)
+      :pass_all(place) => pair.pass_all(place)
       :withdraw(place) => pair.withdraw(pair.model.links()[place])
     }
 

@@ -144,6 +144,13 @@ pub fn Model.judge(edit self, link: Link, given: Given) {
   @forget_below(link.target)
 }
 
+// Rules each waiting link from the item Unaffected, unless it has a finding. Returns those links.
+pub fn Model.pass_all(edit self, source: Str, reason: Str) -> List<Link> {
+  links = @waiting().filter(link => link.source == source and not @findings.has(link))
+  for link in links { @judge(link, Given { ruling: :unaffected, reason }) }
+  links
+}
+
 fn Model.knows(self, id: Str) -> Bool { @items.has(id) or @began.has(id) }
 
 fn Model.item(self, id: Str) -> Item? {

@@ -48,7 +48,7 @@ pub type Review {
   claim every method {
     if @trace.now != old @trace.now { @signature is none }
   }
-  claim every method except [judge] { @record_size() == old @record_size() }
+  claim every method except [judge, pass_all] { @record_size() == old @record_size() }
   // No edit, import or verdict makes a finding disappear.
   claim every method except [withdraw] {
     every link: Link {
@@ -218,6 +218,11 @@ pub fn Review.is_waiting(self, link: Link) -> Bool {
 
 pub fn Review.is_to_check(self, link: Link) -> Bool { @remembered.has(link) and @is_waiting(link) }
 
+// The link's card offers Unaffected, which it doesn't once there's a finding to check.
+pub fn Review.is_passable(self, link: Link) -> Bool {
+  @is_waiting(link) and not @remembered.has(link)
+}
+
 pub fn Review.waiting_links(self) -> List<Link> {
   outcome.waiting_links(@trace, @verdicts, @remembered)
 }
@@ -330,6 +335,23 @@ pub fn Review.judge(
   proof grounds.lapsing_keeps_findings(changed, @verdicts, old @lapses, @lapses)
   prove every link in old @remembered { @remembered.has(link) }
   prove every link, _ in changed { is_asked(@trace, old @verdicts, old @remembered, link) }
+}
+
+// Rules several links from one item Unaffected. `seen` has the questions that were on the
+// reviewer's screen. That verdict makes no other lapse, so there's nothing to settle.
+pub fn Review.pass_all(edit self, source: Str, seen: [Question], reason: Str, at: Moment) {
+  if seen.is_empty() { fail Refusal.overtaken }
+  for question in seen {
+    link = question.link
+    if link.source != source or not @is_passable(link) or question != @ask(link) {
+      fail Refusal.overtaken
+    }
+  }
+
+  @signature = none
+  for question in seen {
+    @verdicts[question.link] = Verdict { question, ruling: :unaffected, reason, at }
+  }
 }
 
 // Takes a verdict back, along with those that rested on it.

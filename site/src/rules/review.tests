@@ -90,6 +90,46 @@ test "a verdict is refused on wording that has since changed, a second time, or 
   expect rule(edit review, "D1", "T1", :unaffected) fails Refusal.out_of_date
 }
 
+// D1 needs work, so its links to S1 and T1 wait. These are their questions.
+fn at_the_fork() -> (Review, List<Question>) {
+  var review = review_of(["R1"])
+  rule(edit review, "R1", "D1", :needs_work)
+  seen = [review.ask(link("D1", "S1")), review.ask(link("D1", "T1"))]
+  (review, seen)
+}
+
+test "passing links in one go is the same as passing each on its card" {
+  (start, seen) = at_the_fork()
+  var together = copy start, apart = copy start
+  now = Clock.now()
+  together.pass_all("D1", seen, "Same screen", now)
+  for question in seen { apart.judge(question, :unaffected, "Same screen", now) }
+  expect together == apart and together.is_complete()
+}
+
+type Overtaking = reworded | reworded_above | passed | flagged | found | closed
+
+test "a press gives no verdict if any of its links has been overtaken" {
+  (start, seen) = at_the_fork()
+  var review = copy start
+  match each(Overtaking.all) {
+    :reworded => reword(edit review, "T1", "Enter 21 mL")
+    :reworded_above => reword(edit review, "R1", "At most 5 mL")
+    :passed => rule(edit review, "D1", "T1", :unaffected)
+    :flagged => rule(edit review, "D1", "T1", :needs_work)
+    :closed => review.withdraw(link("R1", "D1"))
+    :found => {
+      rule(edit review, "D1", "T1", :needs_work)
+      for wording in ["Enter 21 mL", "Enter 26 mL"] { reword(edit review, "T1", wording) }
+      expect review.ask(link("D1", "T1")) == seen[1]
+    }
+  }
+
+  was = copy review
+  expect review.pass_all("D1", seen, "", Clock.now()) fails Refusal.overtaken
+  expect review == was
+}
+
 test "a saved review reads back, unless its wording was changed under a verdict" {
   saved = json.encode(followed())
   expect json.try_decode<Review>(saved) == followed()
