@@ -4,7 +4,7 @@ import ./rules/edits { tidy_wording }
 import ./rules/findings { reason_to_give }
 import ./rules/order
 import ./rules/questions { Question, Ruling, Verdict }
-import ./rules/review { Refusal }
+import ./rules/review { Refusal, Review }
 import ./rules/trace { Link }
 
 var chosen: Link? = none
@@ -52,11 +52,25 @@ pub fn judge(seen: Question, recalled: Verdict?, ruling: Ruling) -> Bool {
     return false
   }
 
-  @refused = none
-  @drafts.retain((link, _) => link != seen.link)
-  @postponed.retain(link => link != seen.link)
-  @chosen = none
+  move_on(Set.of([seen.link]))
   true
+}
+
+// The links from this item that one press would rule Unaffected, in the queue's order.
+pub fn passable(review: Review, source: Str) -> List<Link> {
+  @queue.filter(link => link.source == source and review.is_passable(link))
+}
+
+pub fn pass_all(source: Str, seen: [Question], typed: Str) fails Refusal {
+  desk.pass_all(source, seen, tidy_wording(typed))
+  move_on(Set.of(seen.map(question => question.link)))
+}
+
+fn move_on(judged: Set<Link>) {
+  @refused = none
+  @drafts.retain((link, _) => not judged.has(link))
+  @postponed.retain(link => not judged.has(link))
+  @chosen = none
 }
 
 // Another review may use the same IDs, and mustn't inherit these reasons.

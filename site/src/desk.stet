@@ -86,6 +86,11 @@ pub fn judge(seen: Question, recalled: Verdict?, ruling: Ruling, reason: Str) fa
   change(it => it.judge(seen, ruling, reason, now, recalled))
 }
 
+pub fn pass_all(source: Str, seen: [Question], reason: Str) fails Refusal {
+  now = Clock.now()
+  change(it => it.pass_all(source, seen, reason, now))
+}
+
 pub fn withdraw(link: Link) { change(it => it.withdraw(link)) }
 
 // The rows are applied to the newest saved review, so another tab's work isn't lost. Returns false,

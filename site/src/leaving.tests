@@ -29,6 +29,7 @@ test "a reload asks first while a link that was put off has a half-typed reason"
 table Field   | label: Str {
   first_items | "Linked items"
   reason      | "Reason"
+  pass_all    | "Reason for them all"
   wording     | "Wording"
   new_id      | "ID"
   new_item    | "Wording"
@@ -40,6 +41,7 @@ fn open_field(field: Field) -> BrowserTab {
   tab = open_example()
   match field {
     :first_items | :reason => {}
+    :pass_all => tab.click("All 2 unaffected…")
     :wording => tab.click("Edit DES-1")
     :new_id | :new_item => {
       go_to(tab, "Items")

@@ -1,6 +1,6 @@
 // Which screen is showing, and what's open over it.
 import widgets/dialog
-import ./rules/trace { Id }
+import ./rules/trace { Id, Link }
 
 pub table Screen | label: Str {
   queue          | "Queue"
@@ -8,7 +8,7 @@ pub table Screen | label: Str {
   report         | "Report"
 }
 
-pub type Overlay = item(Id) | new_item | new_test(safeguard: Id) | new_wording | keys
+pub type Overlay = item(Id) | new_item | new_test(safeguard: Id) | new_wording | pass_all(card: Link) | keys
 
 pub var screen = Screen.queue
 pub var overlay: Overlay? = none

@@ -3,6 +3,7 @@
 import icons { Icon }
 import locale
 import ../agenda
+import ../place
 import ../rules/findings { passing_ruling, work_since }
 import ../rules/lapses { Lapse }
 import ../rules/questions { Question, Ruling, Verdict, is_open, is_unproven_test }
@@ -50,6 +51,7 @@ pub view Card(review: Review, link: trace.Link) {
   live question = review.ask(link)
   live recalled = review.recall(link)
   live passing = passing_ruling(@question, @recalled)
+  live passable_count = agenda.passable(review, link.source).size
   live refusal: Refusal? = if agenda.refused is some((at, why)) and at == link { why } else { none }
 
   fn judge(ruling: Ruling) {
@@ -91,6 +93,11 @@ pub view Card(review: Review, link: trace.Link) {
         <strong><Icon name={icons.wrench}/>{flag_label(@recalled)}</strong>
         <small>{consequence(review.trace, link.target)}</small>
       </button>
+      if @passable_count > 1 {
+        <button class="ghost small pass-all" on.click={place.open(:pass_all(link))}>
+          "All {@passable_count.with_commas()} unaffected…"
+        </button>
+      }
     </footer>
   </article>
 }
@@ -145,15 +152,7 @@ view ToCheck(flag: Verdict, question: Question) {
 
 view Chain(trace: Trace, question: Question) {
   <div class="chain">
-    for step in question.trail key step.link {
-      <Passage trace={trace} wording={step.source} class="earlier"/>
-      <p class="joint carried"><b>"{step.link.target} needs work: "</b>{step.reason}</p>
-    }
-    <Passage
-      trace={trace}
-      wording={question.source}
-      class.earlier={not question.source.is_changed()}
-    />
+    <Origin trace={trace} question={question}/>
     <p class="joint asking">
       match question.state {
         :kept => "is followed by"
@@ -166,7 +165,21 @@ view Chain(trace: Trace, question: Question) {
   </div>
 }
 
-view Passage(trace: Trace, wording: Wording, ...section) {
+// The upper item, and what led to it.
+pub view Origin(trace: Trace, question: Question, is_editable: Bool = true) {
+  for step in question.trail key step.link {
+    <Passage trace={trace} wording={step.source} is_editable={is_editable} class="earlier"/>
+    <p class="joint carried"><b>"{step.link.target} needs work: "</b>{step.reason}</p>
+  }
+  <Passage
+    trace={trace}
+    wording={question.source}
+    is_editable={is_editable}
+    class.earlier={not question.source.is_changed()}
+  />
+}
+
+pub view Passage(trace: Trace, wording: Wording, is_editable: Bool = true, ...section) {
   kind = trace.item(wording.id)?.kind else return
 
   <section class="passage" class.changed={wording.is_changed()} ...>
@@ -175,7 +188,7 @@ view Passage(trace: Trace, wording: Wording, ...section) {
       <b class="id">{wording.id}</b>
       <span>{kind.label}</span>
       if wording.is_changed() { <span class="badge changed">{wording.verb()}</span> }
-      <EditButton id={wording.id}/>
+      if is_editable { <EditButton id={wording.id}/> }
     </header>
     <Marked wording={wording}/>
   </section>

@@ -16,6 +16,7 @@ import ./importer { Importer }
 import ./items { ItemTable }
 import ./keys
 import ./parts { AskBeforeLeaving }
+import ./pass_all { PassAll }
 import ./queue { Queue }
 import ./sign_off { OutdatedSignature }
 
@@ -109,6 +110,7 @@ view OverlayFor(review: Review, overlay: place.Overlay) {
       id={none}
       saved={Item { kind: :test, wording: "", follows: [safeguard] }}
     />
+    :pass_all(card) => <PassAll review={review} card={card}/>
     :keys => <keys.KeySheet/>
     :new_item => <Editor
       review={review}

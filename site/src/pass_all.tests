@@ -1,0 +1,154 @@
+import test_tabs { BrowserTab, css, role, wait }
+import ./steps { begin_with, can_sign, downloaded_rows, figures, flag, queued, reword, take_back }
+
+with test_tabs
+
+const pump: List<Text> = [
+  "ID    | Kind        | Wording                              | Follows",
+  "REQ-1 | Requirement | A bolus is at most 25 mL.            |",
+  "REQ-2 | Requirement | Every dose is logged.                |",
+  "DES-1 | Design      | The screen accepts up to 25 mL.      | REQ-1",
+  "DES-2 | Design      | The motor moves in steps of 0.05 mL. | REQ-1",
+  "DES-3 | Design      | The log has each bolus.              | REQ-1, REQ-2",
+  "SG-1  | Safeguard   | The motor is cut at 26 mL.           | DES-1",
+  "TST-1 | Test        | Enter 25.1 mL. It's refused.         | DES-1",
+  "TST-2 | Test        | Force the motor on. It's cut.        | SG-1",
+]
+
+const reason_field = "Reason for them all"
+
+fn offered(tab: BrowserTab) -> List<Text> { tab.texts(css(".pass-all")) }
+
+// The lower items in the dialog.
+fn listed(tab: BrowserTab) -> List<Text> { tab.texts(css("dialog li .id")) }
+
+fn respelled() -> BrowserTab {
+  tab = begin_with(pump)
+  reword(tab, "REQ-1", "A bolus is no more than 25 mL.")
+  tab
+}
+
+fn all_passed() -> BrowserTab {
+  tab = respelled()
+  tab.click("All 3 unaffected…")
+  tab.type(reason_field, " Same limit ")
+  tab.click("Rule all 3 Unaffected")
+  tab
+}
+
+// DES-1 needs work, and the other two designs wait.
+fn tightened() -> BrowserTab {
+  tab = begin_with(pump)
+  reword(tab, "REQ-1", "A bolus is at most 10 mL.")
+  flag(tab, "Accept 10 mL")
+  tab
+}
+
+test "the dialog marks the change, and lists each lower item's ID, kind and wording" {
+  tab = respelled()
+  tab.click("All 3 unaffected…")
+  expect tab.texts(css("dialog del")) == ["at most"]
+  expect tab.texts(css("dialog ins")) == ["no more than"]
+  expect tab.texts(css("dialog li header > :not(svg), dialog li .wording")) == [
+    "DES-1", "Design", "The screen accepts up to 25 mL.",
+    "DES-2", "Design", "The motor moves in steps of 0.05 mL.",
+    "DES-3", "Design", "The log has each bolus.",
+  ]
+}
+
+test "a press gives each link a verdict of its own, with one reason and one time" {
+  tab = all_passed()
+  expect figures(tab) == ["3 of 3", "3", "0", "1 of 1"] and tab.is_focused(css("#question"))
+  expect can_sign(tab) and tab.count(css(".history tbody tr")) == 3
+  expect tab.texts(css(".spread")) == ["Stopped at DES-1, DES-2, and DES-3."]
+  tab.click(role(:button, "Verdicts"))
+  rows = downloaded_rows(tab)[1..]
+  expect rows.map(row => row[1..6].join(" | ")) == [
+    "REQ-1 | DES-1 | Unaffected | Same limit | Stands",
+    "REQ-1 | DES-2 | Unaffected | Same limit | Stands",
+    "REQ-1 | DES-3 | Unaffected | Same limit | Stands",
+  ]
+  expect rows.all(row => row[0] == rows[0][0])
+}
+
+test "one Undo takes back the whole press, and one Redo brings it back" {
+  tab = all_passed()
+  tab.click("Undo")
+  expect figures(tab) == ["0 of 3", "0", "0", "1 of 1"]
+  expect tab.texts(css(".question ins")) == ["no more than"]
+  tab.click("Redo")
+  expect figures(tab) == ["3 of 3", "3", "0", "1 of 1"]
+}
+
+test "each verdict of a press is taken back, or lapses, by itself" {
+  tab = all_passed()
+  take_back(tab, "REQ-1", "DES-2")
+  expect figures(tab) == ["2 of 3", "2", "0", "1 of 1"] and offered(tab).is_empty()
+  reword(tab, "DES-3", "The log has each bolus and its time.")
+  expect figures(tab) == ["1 of 3", "1", "0", "1 of 1"] and offered(tab) == ["All 2 unaffected…"]
+}
+
+test "a press leaves a Needs work standing, and the links that it opened waiting" {
+  tab = tightened()
+  tab.click("All 2 unaffected…")
+  expect listed(tab) == ["DES-2", "DES-3"]
+  tab.click("Rule all 2 Unaffected")
+  expect figures(tab) == ["3 of 5", "2", "1", "1 of 1"] and tab.is_focused(css("#question"))
+  expect queued(tab) == ["DES-1 → SG-1", "DES-1 → TST-1"]
+  expect not can_sign(tab) and tab.texts(css(".rework .id")) == ["DES-1"]
+}
+
+test "further down, the dialog shows what led there, and its verdicts lapse with that" {
+  tab = tightened()
+  tab.click("All 2 unaffected…")
+  tab.click("Rule all 2 Unaffected")
+  wait(1s)
+  tab.click("All 2 unaffected…")
+  expect tab.texts(css("dialog .id")) == ["REQ-1", "DES-1", "SG-1", "TST-1"]
+  expect listed(tab) == ["SG-1", "TST-1"]
+  expect tab.texts(css("dialog del, dialog ins, dialog .carried"))
+    == ["25", "10", "DES-1 needs work: Accept 10 mL"]
+  tab.click("Rule all 2 Unaffected")
+  expect figures(tab) == ["5 of 5", "4", "1", "1 of 1"]
+  take_back(tab, "REQ-1", "DES-1")
+  expect figures(tab) == ["2 of 3", "2", "0", "1 of 1"]
+}
+
+test "a press takes in the links that were put off, and none from another item" {
+  tab = respelled()
+  reword(tab, "REQ-2", "Each dose is logged.")
+  tab.click("Later")
+  tab.type("Reason", "Same limit")
+  tab.click("All 3 unaffected…")
+  expect listed(tab) == ["DES-2", "DES-3", "DES-1"] and tab.value(reason_field) == "Same limit"
+  tab.type(reason_field, "A second thought")
+  tab.click("Cancel")
+  expect queued(tab).size == 4 and tab.value("Reason") == "Same limit"
+
+  tab.click("All 3 unaffected…")
+  expect tab.value(reason_field) == "Same limit"
+  tab.click("Rule all 3 Unaffected")
+  expect figures(tab) == ["3 of 4", "2", "0", "1 of 1"] and queued(tab) == ["REQ-2 → DES-3"]
+  expect tab.texts(css(".node .standing")).count(status => status == "Waiting") == 1
+
+  // The links come back in their own order, with nothing typed.
+  tab.click("Undo")
+  expect queued(tab)[..2] == ["REQ-1 → DES-1", "REQ-1 → DES-2"]
+  tab.click("REQ-1 → DES-2")
+  expect tab.value("Reason") == ""
+}
+
+test "the keys judge nothing behind the dialog, and Escape asks before it loses a reason" {
+  tab = respelled()
+  tab.click("All 3 unaffected…")
+  tab.press("ctrl+.")
+  tab.press("enter")
+  tab.press("escape")
+  expect listed(tab).is_empty() and queued(tab).size == 3
+
+  tab.click("All 3 unaffected…")
+  tab.type(reason_field, "Same limit")
+  tab.press("escape")
+  tab.click("Keep editing")
+  expect tab.value(reason_field) == "Same limit"
+}
