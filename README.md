@@ -100,7 +100,7 @@ item, in the queue's order. The reason is optional, and begins as what she had t
   judges a link from another item.
 - **A link whose finding is To check is left out,** and isn't counted, even if it's the card's own.
   *Unaffected* isn't offered there, and one press shouldn't take work off the rework list. The dialog
-  names those links, and each is still answered on its card.
+  says so, and each is still answered on its card.
 - **A lost link is counted.** The dialog says what was removed or dropped, since *Unaffected* accepts
   that.
 - **Cancel** changes nothing, and the card keeps her typing. A press discards what she had typed on

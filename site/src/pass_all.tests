@@ -1,5 +1,7 @@
-import test_tabs { BrowserTab, css, role, wait }
-import ./steps { begin_with, can_sign, downloaded_rows, figures, flag, queued, reword, take_back }
+import test_tabs { BrowserTab, css, open_tab, role, wait }
+import ./steps {
+  begin_with, can_sign, downloaded_rows, figures, flag, queued, remove, reword, take_back,
+}
 
 with test_tabs
 
@@ -151,4 +153,99 @@ test "the keys judge nothing behind the dialog, and Escape asks before it loses 
   tab.press("escape")
   tab.click("Keep editing")
   expect tab.value(reason_field) == "Same limit"
+}
+
+test "a finding to check is left out of a press, and stays on the rework list" {
+  (is_reworked, card) = (each(false, true), each("REQ-1 → DES-1", "REQ-1 → DES-2"))
+  tab = tightened()
+  if is_reworked {
+    reword(tab, "DES-1", "The screen accepts up to 10 mL.")
+  } else {
+    reword(tab, "REQ-1", "A bolus is no more than 10 mL.")
+  }
+
+  tab.type("Reason", "Ask Ola")
+  tab.click(card)
+  tab.click("All 2 unaffected…")
+  expect listed(tab) == ["DES-2", "DES-3"]
+  expect tab.texts(css(".left-out"))
+    == ["This leaves out DES-1. A finding that's To check is answered on its own card."]
+  tab.click("Rule all 2 Unaffected")
+  expect queued(tab)[0] == "REQ-1 → DES-1" and tab.value("Reason") == "Ask Ola"
+  expect not can_sign(tab)
+    and tab.texts(css(".rework .id, .rework .state")) == ["DES-1", "To check"]
+}
+
+test "there's no button if findings leave only one link to pass" {
+  tab = tightened()
+  flag(tab, "Finer steps")
+  reword(tab, "REQ-1", "A bolus is no more than 10 mL.")
+  expect queued(tab).size == 3
+  for link in queued(tab) {
+    tab.click(link)
+    expect offered(tab).is_empty()
+  }
+}
+
+test "the dialog shows what has become of each link, since a press accepts that" {
+  tab = begin_with(pump)
+  remove(tab, "SG-1")
+  tab.click("Import wording")
+  tab.paste(
+    "New wording",
+    """
+      ID    | Kind   | Wording                         | Follows
+      DES-1 | Design | The screen accepts up to 10 mL. | REQ-1
+      TST-1 | Test   | Enter 10.1 mL. It's refused.    |
+      TST-2 | Test   | Force the motor on. It's cut.   | DES-1
+      """,
+  )
+  tab.click("Import 3 changes")
+  expect queued(tab)[..3] == ["DES-1 → TST-1", "DES-1 → SG-1", "DES-1 → TST-2"]
+  tab.click("All 3 unaffected…")
+  expect listed(tab) == ["TST-1", "SG-1", "TST-2"]
+  expect tab.texts(css("dialog li .badge, dialog li ins")) == ["reworded", "10.1", "removed"]
+  expect tab.texts(css("dialog li > p")) == [
+    "The link from DES-1 to TST-1 was dropped.",
+    "SG-1 was removed. A removed safeguard blocks sign-off until every link into it is ruled Unaffected.",
+    "It newly follows DES-1.",
+  ]
+  tab.click("Rule all 3 Unaffected")
+  expect queued(tab) == ["SG-1 → TST-2"] and figures(tab)[3] == "0 of 0"
+}
+
+fn alerts(tab: BrowserTab) -> List<Text> { tab.texts(css("dialog [role=alert]")) }
+
+test "the dialog follows another tab's verdicts, and says so" {
+  tab = respelled()
+  tab.click("All 3 unaffected…")
+  expect alerts(tab).is_empty()
+  other = open_tab("/")
+  flag(other, "Say it the same way")
+  expect listed(tab) == ["DES-2", "DES-3"]
+  expect alerts(tab) == ["Another tab has changed these links. Please read them again."]
+
+  other.click("All 2 unaffected…")
+  other.click("Rule all 2 Unaffected")
+  expect listed(tab).is_empty() and tab.is_disabled("Rule Unaffected")
+}
+
+test "a press gives no verdict if this tab hadn't heard of a change to one of its links" {
+  is_judged = each(false, true)
+  other = respelled()
+  tab = open_tab("/", browser: "second")
+  tab.store(:unsent, "review", other.stored(:unsent, "review") else "")
+  tab.click("All 3 unaffected…")
+  tab.type(reason_field, "Same limit")
+  other.click("REQ-1 → DES-3")
+  if is_judged { flag(other, "Log the limit") } else { reword(other, "DES-3", "The log is full.") }
+  newer = other.stored(:unsent, "review") else ""
+  tab.store(:unsent, "review", newer, is_heard: false)
+
+  tab.click("Rule all 3 Unaffected")
+  expect tab.stored(:unsent, "review") == newer and tab.value(reason_field) == "Same limit"
+  expect alerts(tab)
+    == ["Another tab has changed these links. Please read them again. Your press gave no verdicts."]
+  tab.click("Rule all {if is_judged { 2 } else { 3 }} Unaffected")
+  expect figures(tab)[..3] == if is_judged { ["3 of 3", "2", "1"] } else { ["3 of 3", "3", "0"] }
 }

@@ -119,7 +119,7 @@ view AskedAgain(lapse: Lapse) {
   </p>
 }
 
-view Loss(trace: Trace, question: Question, passing: Ruling) {
+pub view Loss(trace: Trace, question: Question, passing: Ruling) {
   loss = question.loss() else return
 
   <p class="loss removed">
