@@ -1,5 +1,5 @@
 import test_tabs { BrowserTab, css, open_tab }
-import ./steps { go_to, judge_example, open_example, reword }
+import ./steps { begin_with, figures, go_to, judge_example, open_example, reword }
 
 with test_tabs
 
@@ -20,6 +20,24 @@ test "every screen fits a phone" {
 
   reword(tab, "DES-1", "The dose screen accepts up to 10 mL.")
   expect tab.is_visible("Still needs work") and fits(tab)
+}
+
+test "on a phone, the dialog's reason and buttons stay in reach below hundreds of links" {
+  set_time_limit(120s)
+  designs = List.filled_by(200, n => "DES-{n} | Design | It takes the dose as it's given. | REQ-1")
+  tab = begin_with(["REQ-1 | Requirement | A bolus is at most 25 mL. |"] + designs)
+  reword(tab, "REQ-1", "A bolus is no more than 25 mL.")
+  tab.resize(360, 740)
+  tab.click("All 200 unaffected…")
+  tab.type("Reason for them all", "The limit is the same. ".repeat(40))
+  expect tab.count(css("dialog li")) == 200 and not tab.overflows_horizontally(css(".links"))
+  for part in ["h2", "textarea", ".end", ".primary"] {
+    box = tab.bounding_box(css("dialog {part}"))
+    expect box.x >= 0 and box.y >= 0 and box.x + box.width <= 360 and box.y + box.height <= 740
+  }
+
+  tab.click("Rule all 200 Unaffected")
+  expect figures(tab)[0] == "200 of 200"
 }
 
 test "a printed draft says that it's one, and has no controls" {

@@ -99,7 +99,7 @@ footer > textarea { min-height: 2.5rem; background: var(--card); }
 .verdict strong { display: flex; align-items: center; justify-content: center; gap: 0.4rem; font-size: 1.02rem; }
 .verdict small { color: inherit; font-weight: 400; }
 
-.pass-all { grid-column: 1 / -1; justify-self: start; color: var(--muted-foreground); }
+.pass-all { grid-column: 1 / -1; justify-self: start; }
 
 @keyframes arrive { from { opacity: 0; translate: 0 6px; } }
 @media (prefers-reduced-motion: reduce) { .chain { animation: none; } }

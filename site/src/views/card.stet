@@ -95,7 +95,7 @@ pub view Card(review: Review, link: trace.Link) {
       </button>
       if @passable_count > 1 {
         <button class="ghost small pass-all" on.click={place.open(:pass_all(link))}>
-          "All {@passable_count.with_commas()} unaffected…"
+          <Icon name={icons.list_checks}/>"All {@passable_count.with_commas()} unaffected…"
         </button>
       }
     </footer>

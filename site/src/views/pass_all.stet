@@ -33,7 +33,7 @@ pub view PassAll(review: Review, card: Link) {
     aria-labelledby="pass-all"
     on.close={place.close_after_asking(@has_typed)}
   >
-    <form on.submit={pass()}>
+    <form class="pinned" on.submit={pass()}>
       <h2 id="pass-all">"Are these all unaffected?"</h2>
       <div class="links" role="group" aria-label="The links from {card.source}" tabindex="0">
         <Origin trace={review.trace} question={review.ask(card)} is_editable={false}/>
