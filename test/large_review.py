@@ -1,5 +1,5 @@
 #!/usr/bin/env python3
-"""Takes the built site through a review of 2,000 items in Chromium, and checks its figures.
+"""Takes the built site through two reviews of 2,000 items in Chromium, and checks their figures.
 
 It prints how long each step took, but doesn't judge that, since machines differ.
 """
@@ -22,7 +22,7 @@ DRIVER = pathlib.Path(__file__).with_name("driver") / "large_review.html"
 # to need work opens 100 links and then 25, and takes the tests away from 25 safeguards. The
 # removed items had 800 links, and 200 of them are safeguards. Then 200 designs and 100 items below
 # them get findings, which all become To check when those designs are reworded.
-EXPECTED = {
+CARD_BY_CARD = {
     "start": ["0 of 0", "0", "0", "400 of 400"],
     "import": ["0 of 50", "0", "0", "400 of 400"],
     "judge 100 links": ["100 of 175", "0", "100", "375 of 400"],
@@ -35,6 +35,14 @@ EXPECTED = {
     "rework 200 designs": ["0 of 600", "0", "300", "400 of 400"],
     "check 100 findings": ["100 of 600", "100", "200", "400 of 400"],
     "report the findings": ["100 of 600", "100", "200", "400 of 400"],
+}
+
+# Here all 400 designs follow one requirement, and one press passes them.
+IN_ONE_GO = {
+    "reword one requirement": ["0 of 400", "0", "0", "400 of 400"],
+    "list its 400 links": ["0 of 400", "0", "0", "400 of 400"],
+    "pass them all": ["400 of 400", "400", "0", "400 of 400"],
+    "reload": ["400 of 400", "400", "0", "400 of 400"],
 }
 
 results = queue.Queue()
@@ -53,11 +61,11 @@ class Handler(http.server.SimpleHTTPRequestHandler):
         pass
 
 
-def run_driver(chromium):
+def run_driver(chromium, session):
     handler = functools.partial(Handler, directory=os.environ["SITE"])
     server = http.server.ThreadingHTTPServer(("127.0.0.1", 0), handler)
     threading.Thread(target=server.serve_forever, daemon=True).start()
-    address = f"http://127.0.0.1:{server.server_port}/driver.html"
+    address = f"http://127.0.0.1:{server.server_port}/driver.html#{session}"
     with tempfile.TemporaryDirectory(ignore_cleanup_errors=True) as profile:
         command = [chromium, "--headless", "--no-sandbox", f"--user-data-dir={profile}", address]
         browser = subprocess.Popen(command, stderr=subprocess.DEVNULL, start_new_session=True)
@@ -73,11 +81,12 @@ def main():
     if not chromium:
         pathlib.Path(os.environ["SKIP_FILE"]).write_text("Chromium isn't installed.")
         return
-    steps = run_driver(chromium)
-    for step in steps:
-        print(f"{step['name']}: {step['ms']} ms, {step['figures']}")
-    if {step["name"]: step["figures"] for step in steps} != EXPECTED:
-        sys.exit(f"The figures should have been {EXPECTED}")
+    for session, expected in [("cardByCard", CARD_BY_CARD), ("inOneGo", IN_ONE_GO)]:
+        steps = run_driver(chromium, session)
+        for step in steps:
+            print(f"{step['name']}: {step['ms']} ms, {step['figures']}")
+        if {step["name"]: step["figures"] for step in steps} != expected:
+            sys.exit(f"The figures should have been {expected}")
 
 
 main()

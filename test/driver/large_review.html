@@ -54,7 +54,7 @@
     `TC-${n}||${words}|SG-${n}`,
   ].join("\n");
 
-  try {
+  async function cardByCard() {
     await step("start", async () => {
       await type("Linked items", rows(400, family));
       await click("Start the review");
@@ -94,6 +94,30 @@
       }
     });
     await step("report the findings", () => click("Report"));
+  }
+
+  async function inOneGo() {
+    await step("reword one requirement", async () => {
+      await type("Linked items", rows(400, family).replaceAll(/\|REQ-\d+/g, "|REQ-0"));
+      await click("Start the review");
+      await click("Import wording");
+      await type("New wording", `REQ-0|${words} Twice.`);
+      await click("Import 1 change");
+    });
+    await step("list its 400 links", async () => {
+      await click("All 400 unaffected…");
+      await find("dialog li", "DES-399");
+    });
+    await step("pass them all", () => click("Rule all 400 Unaffected"));
+    await step("reload", async () => {
+      frame.contentWindow.location.reload();
+      await new Promise((resolve) => frame.addEventListener("load", resolve));
+      await find(".figures dd");
+    });
+  }
+
+  try {
+    await { cardByCard, inOneGo }[location.hash.slice(1)]();
   } catch (error) {
     steps.push({ name: error.message, ms: 0, figures: [] });
   }
