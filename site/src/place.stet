@@ -8,7 +8,13 @@ pub table Screen | label: Str {
   report         | "Report"
 }
 
-pub type Overlay = item(Id) | new_item | new_test(safeguard: Id) | new_wording | pass_all(card: Link) | keys
+pub type Overlay =
+  | item(Id)
+  | new_item
+  | new_test(safeguard: Id)
+  | new_wording
+  | pass_all(card: Link)
+  | keys
 
 pub var screen = Screen.queue
 pub var overlay: Overlay? = none

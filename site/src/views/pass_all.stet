@@ -60,7 +60,11 @@ pub view PassAll(review: Review, card: Link) {
       <footer>
         <button type="button" class="end" on.click={place.close()}>"Cancel"</button>
         <button class="primary" disabled={@seen.is_empty()}>
-          if @seen.size > 1 { "Rule all {@seen.size.with_commas()} Unaffected" } else { "Rule Unaffected" }
+          if @seen.size > 1 {
+            "Rule all {@seen.size.with_commas()} Unaffected"
+          } else {
+            "Rule Unaffected"
+          }
         </button>
       </footer>
     </form>
@@ -71,8 +75,14 @@ view LeftOut(review: Review, source: Str) {
   targets = agenda.queue
     .filter(link => link.source == source and review.is_to_check(link))
     .map(link => link.target)
+
   if targets.is_empty() { return }
-  named: Text = if targets.size > 3 { "{targets.size.with_commas()} items" } else { locale.list(targets) }
+
+  named: Text = if targets.size > 3 {
+    "{targets.size.with_commas()} items"
+  } else {
+    locale.list(targets)
+  }
 
   <p class="left-out">
     "This leaves out {named}. A finding that's To check is answered on its own card."
@@ -83,6 +93,8 @@ view Follower(trace: Trace, question: Question) {
   <li>
     <Passage trace={trace} wording={question.target} is_editable={false} class="earlier"/>
     <Loss trace={trace} question={question} passing={:unaffected}/>
-    if question.state == :added { <p class="newly muted">"It newly follows {question.link.source}."</p> }
+    if question.state == :added {
+      <p class="newly muted">"It newly follows {question.link.source}."</p>
+    }
   </li>
 }
