@@ -151,6 +151,27 @@ pub proof fn a_verdict_spares_other_cards(
   }
 }
 
+// Only a flag bears on another verdict, so adding any number of the other kinds lapses none.
+pub proof fn passing_spares_every_card(
+  trace: Trace,
+  was: Verdicts,
+  changed: Verdicts,
+  settled: Verdicts,
+) {
+  require all_stand(trace, was) and none_rests_on_itself(was)
+  require every link, verdict in changed { stands(trace, was, link, verdict) }
+  require every link: Link {
+    if has_ruling(was, link, :needs_work) or has_ruling(changed, link, :needs_work) {
+      identical(was.get(link), changed.get(link))
+    }
+  }
+
+  require none_falls_needlessly(trace, changed, settled)
+  claim every link, verdict in changed { settled.has(link) } by {
+    a_spared_verdict_lasts(Upset { was_trace: trace, was, trace, changed, settled }, link, verdict)
+  }
+}
+
 pub proof fn taking_back_spares_other_cards(
   trace: Trace,
   was: Verdicts,

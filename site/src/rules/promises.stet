@@ -299,6 +299,19 @@ pub proof fn done_only_when_something_was_done(review: Review, link: Link, lates
     == if differs { :done } else { :not_needed }
 }
 
+// So `Review.pass_all` gives no verdict that the link's own card wouldn't offer.
+pub proof fn a_press_takes_the_links_that_offer_unaffected(review: Review, link: Link) {
+  claim review.is_passable(link)
+    == (is_asked_about(review, link.source, link.target)
+      and not review.verdicts.has(link)
+      and not was_found(review, link))
+  claim if review.is_passable(link) {
+    passing_ruling(review.ask(link), review.recall(link)) == :unaffected
+  }
+
+  a_change_spreads_only_through_rework(review, link.source, link.target)
+}
+
 pub proof fn a_finding_to_check_blocks_completion(review: Review, link: Link) {
   require is_to_check(review, link)
   claim review.signature is none and review.is_waiting(link)

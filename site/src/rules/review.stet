@@ -338,19 +338,99 @@ pub fn Review.judge(
 }
 
 // Rules several links from one item Unaffected. `seen` has the questions that were on the
-// reviewer's screen. That verdict makes no other lapse, so there's nothing to settle.
+// reviewer's screen.
 pub fn Review.pass_all(edit self, source: Str, seen: [Question], reason: Str, at: Moment) {
+  spec is_current = every question in seen {
+    question.link.source == source
+      and (old self).is_passable(question.link)
+      and question == (old self).ask(question.link)
+  }
+
+  claim succeeds == (not seen.is_empty() and is_current)
+  claim identical(@trace, old @trace) and identical(@lapses, old @lapses)
+
+  // It gives all of its verdicts, or none.
+  claim if fails {
+    identical(self, old self)
+  } else {
+    every question in seen {
+      @verdicts.get(question.link) == Verdict { question, ruling: :unaffected, reason, at }
+    }
+  }
+
+  // It replaces no verdict, and judges only the links that she saw, which are all from this item.
+  claim every link, verdict in old @verdicts { @verdicts.get(link) == verdict }
+  claim every link, _ in @verdicts {
+    (old @verdicts).has(link)
+      or (link.source == source and any question in seen { question.link == link })
+  }
+
+  // The harm would be work that left the rework list with nobody checking it.
+  claim every link: Link {
+    if (old self).is_to_check(link) { @is_to_check(link) }
+  }
+
   if seen.is_empty() { fail Refusal.overtaken }
-  for question in seen {
+  for place, question in seen {
+    invariant every done in seen[..place] {
+      done.link.source == source and @is_passable(done.link) and done == @ask(done.link)
+    }
+
+    // A proof knows nothing of a call that might not return.
+    invariant every done in seen[..place] {
+      @is_passable(done.link) returns _ and @ask(done.link) returns _
+    }
+
     link = question.link
     if link.source != source or not @is_passable(link) or question != @ask(link) {
       fail Refusal.overtaken
     }
   }
 
+  proof standing_verdicts_are_well_built(@trace, @verdicts)
+  prove every question in seen { not question.has_step(question.link) } by {
+    every_step_is_true(@trace, @verdicts, question)
+  }
+
   @signature = none
-  for question in seen {
-    @verdicts[question.link] = Verdict { question, ruling: :unaffected, reason, at }
+  add_passes(edit @verdicts, seen, reason, at)
+  spec changed = @verdicts
+  @lapses.append(settle(@trace, edit @verdicts))
+  proof grounds.passing_spares_every_card(@trace, old @verdicts, changed, @verdicts)
+  proof grounds.standing_links_stay_open(@trace, old @verdicts, changed, @trace, @verdicts)
+  prove @verdicts == changed
+  prove @verdicts.size == changed.size
+  prove identical(@lapses, old @lapses)
+  prove every link, _ in @verdicts { is_asked(@trace, old @verdicts, @remembered, link) }
+}
+
+fn add_passes(edit verdicts: Verdicts, seen: [Question], reason: Str, at: Moment) {
+  claim has_passes(old verdicts, verdicts, seen, reason, at)
+
+  for place, question in seen {
+    invariant has_passes(old verdicts, verdicts, seen[..place], reason, at)
+
+    verdicts[question.link] = Verdict { question, ruling: :unaffected, reason, at }
+  }
+}
+
+// Each link that was seen is now ruled Unaffected, and the others are as they were.
+spec fn has_passes(
+  was: Verdicts,
+  now: Verdicts,
+  seen: [Question],
+  reason: Str,
+  at: Moment,
+) -> Bool {
+  every link: Link {
+    if any question in seen { question.link == link } {
+      any question in seen {
+        question.link == link
+          and now.get(link) == Verdict { question, ruling: :unaffected, reason, at }
+      }
+    } else {
+      identical(now.get(link), was.get(link))
+    }
   }
 }
 
