@@ -387,7 +387,6 @@ pub fn Review.pass_all(edit self, source: Str, seen: [Question], reason: Str, at
     }
   }
 
-  proof standing_verdicts_are_well_built(@trace, @verdicts)
   prove every question in seen { not question.has_step(question.link) } by {
     every_step_is_true(@trace, @verdicts, question)
   }
@@ -399,7 +398,6 @@ pub fn Review.pass_all(edit self, source: Str, seen: [Question], reason: Str, at
   proof grounds.passing_spares_every_card(@trace, old @verdicts, changed, @verdicts)
   proof grounds.standing_links_stay_open(@trace, old @verdicts, changed, @trace, @verdicts)
   prove @verdicts == changed
-  prove @verdicts.size == changed.size
   prove identical(@lapses, old @lapses)
   prove every link, _ in @verdicts { is_asked(@trace, old @verdicts, @remembered, link) }
 }
