@@ -52,7 +52,8 @@ it to a file. Typing that hasn't been saved isn't kept, but the browser asks bef
 reloaded over that, or over a failed save. The page asks before the example or a saved review
 replaces pasted items. **Typing may still be lost when another tab starts, erases or changes the
 review,** and a file that's loaded into a field replaces what was in it. In a review of 2,000 items,
-a verdict took about 70 ms, about 80 ms with 300 findings, and up to 185 ms with 1,600.
+a verdict took about 70 ms, about 80 ms with 300 findings, and up to 185 ms with 1,600. Passing
+400 links in one go took about 0.2 s, and 1,999 about 0.6 s.
 
 A review that an earlier version saved opens with all its verdicts and its record, and gets its
 findings from that record. An *Unaffected* that stands in it closes its link's finding, as Done or
@@ -99,10 +100,10 @@ item, in the queue's order. The reason is optional, and begins as what she had t
 - **A press gives all of its verdicts, or none.** It never replaces a verdict that stands, and never
   judges a link from another item.
 - **A link whose finding is To check is left out,** and isn't counted, even if it's the card's own.
-  *Unaffected* isn't offered there, and one press shouldn't take work off the rework list. The dialog
-  says so, and each is still answered on its card.
-- **A lost link is counted.** The dialog says what was removed or dropped, since *Unaffected* accepts
-  that.
+  *Unaffected* isn't offered there, and one press shouldn't take work off the rework list. The
+  dialog says so, and each is still answered on its card.
+- **A lost link is counted.** The dialog says what was removed or dropped, since *Unaffected*
+  accepts that.
 - **Cancel** changes nothing, and the card keeps her typing. A press discards what she had typed on
   the cards that it judges.
 - **If another tab changes the links,** the dialog shows them as they now are, and says so.
@@ -150,6 +151,9 @@ These hold of every change to a review (`review.stet`, `edits.stet` and `record.
 - **A verdict is refused just when** its link isn't waiting, its card or the finding on it is out of
   date, the card doesn't offer it, or it's *Needs work* or *Not needed* with no reason. Otherwise
   it's kept, provided that the links have no circle.
+- **Passing links in one go gives all of its verdicts, or none.** It's refused just when it has no
+  links, or one of them is from another item, isn't waiting, has a finding or is out of date. It
+  replaces no verdict, judges no other link, and leaves each finding that's To check as it was.
 - **No edit, import or verdict makes a finding disappear.** Taking a verdict back ends only its own
   link's finding, and only if that has no earlier *Needs work*.
 - **A verdict lasts** until an item on its card is edited or removed, a new *Needs work* joins its
@@ -189,6 +193,7 @@ follows a test. The forecast in an edit's dialog checks that the edit keeps ever
 - **Which rows have a problem,** apart from a change of kind. So it's only tested that circles are
   kept out, and that a sound edit is accepted. So is taking a new item's kind from its prefix.
 - That a verdict outlasts a change to an item's other links, or to their order.
+- Which links the **All 3 unaffected…** button counts, and its dialog lists.
 - The order of the queue and of a card, and the cause that's given for a lapse.
 - That *Still needs work* keeps the reason, which items a change has reached, which read "Reworked",
   and the forecast.
@@ -198,7 +203,7 @@ follows a test. The forecast in an edit's dialog checks that the edit keeps ever
 
 `model.tests` compares a review with a plain model of these rules after every move. Its sessions
 begin with up to seven generated items, and reword, add, remove, restore, relink, import, judge,
-take back and sign.
+pass in one go, take back and sign.
 
 ## Where the brief is silent
 
@@ -243,4 +248,6 @@ take back and sign.
 It uses Stet's look, data table, prose comparison, zoomable frame, undo, uploads, icons, dialogs,
 toasts, tabs, menus, shortcuts and multi-select. It leaves out `tree_view`, since an item can follow
 several others, and `panes`, since the card and the map stack on a narrow screen. The findings are a
-list and not a data table, since each has several reasons and wordings, and all have to print.
+list and not a data table, since each has several reasons and wordings, and all have to print. The
+links to pass in one go are a list too, drawn as on a card, since sorting, a search or pages would
+lose the queue's order or hide links that the press judges.
