@@ -111,42 +111,50 @@ item, in the queue's order. The reason is optional, and begins as what she had t
 ## The rules that it keeps
 
 An item counts as *changed* if it was reworded, added or removed, compared with when the review
-began, or if it's ruled to need work. Its links are those that it has now, and those that it had
-when the review began, even if they've been lost since.
+began, or while a *Needs work* stands against it. Its links are those that it has now, and those
+that it had when the review began, even if they've been lost since. *Done* and *Not needed* count as
+*Unaffected*.
 
 ### Proved
 
+The proofs are about the review as the page holds it. **Reading a pasted table is only tested,** so
+no rule here protects an item or a link that was misread. What's drawn, printed or downloaded is
+only tested too, and so is that a verdict or a signature goes with what was really on her screen.
+Nothing is proved about speed, or about a step that crashes.
+
 These hold of every review (`promises.stet`, in `site/src/rules`):
 
-- **An item is cleared only when every changed item that links to it has been judged,** along with
-  each link to it that's lost, and each verdict was *Unaffected*. It is cleared once every link to
-  it that's asked about is ruled so. A removed item is never cleared, and is never a valid test.
+- **An item is cleared only when every link to it from a changed item is ruled *Unaffected*,** and
+  so is every lost link to it. It is cleared once all the links to it that are asked about are ruled
+  so. A removed item is never cleared, and is never a valid test.
 - **A verdict covers the exact wording seen.** It stands only while both ends of its link, and each
   item above them on its card, read as they did then.
 - **A card has everything that led to it:** each verdict of *Needs work* against the item above,
   each one against the items above those, and so on, with their reasons. It has no others.
 - **A safeguard with no valid test blocks sign-off,** even if no change came near it. A valid test
-  is still linked, has no finding that's Open or To check, and is ruled unaffected by each changed
-  item that links to it and on each link to it that's lost. If the test was edited or newly linked,
-  its link to the safeguard has to be ruled unaffected too.
+  still follows the safeguard, and has no finding that's Open or To check. Each link to it that's
+  lost, or is from a changed item, is ruled *Unaffected*. If the test was reworded, or newly linked
+  to the safeguard, that link has to be ruled *Unaffected* too.
 - **A removed safeguard blocks sign-off** until every link into it that the review began with is
-  ruled *Unaffected*.
+  ruled *Unaffected*. So one that followed nothing doesn't block, even if it had no test.
 - **Only an edit or *Needs work* opens links.** A link is asked about just when the item above is
-  changed, when it's lost, when it has a finding, or when it runs from a safeguard to an edited or
-  newly linked test.
+  changed, when it's lost, when it has a finding, or when it runs from a safeguard to a reworded or
+  newly linked test. Any other new link from an unchanged item isn't asked about.
 - **A signed review has a verdict on every link from a changed item, and on every lost link.** A
   review can be signed once every link that's asked about has a verdict, every safeguard has a valid
   test, and no removed safeguard blocks it.
 - **A link has a finding just when it has a *Needs work* that wasn't taken back.** The finding has
-  each of those, and the state that the table above gives. The report's list leaves none out.
+  each of those, and the state that the table under Findings gives. The list that's made for the
+  report leaves none out.
 - **A review can't be signed while a finding is To check,** and that finding's item isn't cleared.
-- **A finding is Done only by a verdict on the present wording,** and only if its lower item or its
-  link differs from its latest *Needs work*. That's also just when its card's verdict is *Done*, and
-  not *Not needed*.
+- **A finding is Done only by a verdict on the present wording,** and only if something differs from
+  its latest *Needs work*: the lower item's wording, or whether it or the link is there. Any
+  difference will do, even an extra space. With none, the verdict to close it is *Not needed*.
 - **The rework list has just the items with a finding that's Open or To check,** each with all of
   those findings. No *Needs work* or *Not needed* has an empty reason.
 
-These hold of every change to a review (`review.stet`, `edits.stet` and `record.stet`):
+These hold of every change to a review (`review.stet`, `edits.stet` and `record.stet`). They don't
+cover Undo, Redo or opening a file, which put a whole review in place of another.
 
 - **A verdict is refused just when** its link isn't waiting, its card or the finding on it is out of
   date, the card doesn't offer it, or it's *Needs work* or *Not needed* with no reason. Otherwise
@@ -154,17 +162,19 @@ These hold of every change to a review (`review.stet`, `edits.stet` and `record.
 - **Passing links in one go gives all of its verdicts, or none.** It's refused just when it has no
   links, or one of them is from another item, isn't waiting, has a finding or is out of date. It
   replaces no verdict, judges no other link, and leaves each finding that's To check as it was.
-- **No edit, import or verdict makes a finding disappear.** Taking a verdict back ends only its own
-  link's finding, and only if that has no earlier *Needs work*.
-- **A verdict lasts** until an item on its card is edited or removed, a new *Needs work* joins its
-  card, or it or a verdict on its card is taken back. A change to an item's list of links counts as
-  an edit here.
+- **No edit, import or verdict makes a finding disappear,** though one can become Taken out, and so
+  leave the rework list unchecked. Taking a verdict back ends only its own link's finding, and only
+  if that has no earlier *Needs work*.
+- **A verdict lasts** at least until an item on its card is reworded, relinked or removed, a new
+  *Needs work* joins its card, or it or a verdict on its card is taken back.
 - **The record loses nothing.** A verdict that lapses or is taken back goes into it once, word for
-  word, and is never changed after that. The report's list has every verdict, oldest first.
+  word, and is never changed after that. The list that's made for the report has every verdict,
+  oldest first.
 - **An edit or an import does what its rows ask, or nothing if one has a problem.** Other items keep
-  their wording and links, and go only if it's marked as the whole set. Removing an item removes no
-  other. Links do go along with an item that was added during the review.
-- **No edit changes an item's kind,** or the items that the review began with.
+  their wording and links, and go only if the import is marked as the whole set. Removing an item
+  removes no other. If that item was added during the review, the links from it go too.
+- **No edit changes an item's kind,** or the copy of the items that's kept from when the review
+  began. An added item can still be removed, and then added again as another kind.
 - **A signature goes only on the review that was on her screen,** and is refused if that has since
   changed. Changing an item, or taking a verdict back, takes the signature off.
 
@@ -172,12 +182,9 @@ These hold of every change to a review (`review.stet`, `edits.stet` and `record.
 stays just when the review is still complete. That the older page's text is read as it was written
 is only tested.
 
-On the page, the step that erases a review runs only after a yes in a confirmation dialog. The step
-that opens one runs only after a yes, or after a check has found that the browser keeps none. That
-check is only tested, and so is handing a verdict or a signature what was really drawn.
-
-The proofs are about calls that return, and say nothing of what's drawn or downloaded. Undo and
-opening a file put a whole review in place of another, so the rules about changes don't cover them.
+**A review is erased only after a yes in a dialog.** Another is opened only after a yes, or after a
+check has found that the browser keeps none. That check is only tested, and so is that the dialog
+asks the right question.
 
 ### Checked when it runs
 
