@@ -98,3 +98,87 @@ README.md names most of these, and each could hurt a user.
   back as it was when the review began.
 - **Should the items download be able to start the next review?** Remove REQ-2, accept the loss, and
   download the items. That file is refused: "DES-3 follows REQ-2, but there's no such item."
+
+## 2027-01-09, a second review, of efa1e8e
+
+The code is the same as above. This looks where that review didn't, and doesn't repeat what it
+found. Everything here was seen in the released page, in Chromium.
+
+**Tried, and found right:** 176 random reviews made in four older builds of the page (08e49a8,
+4431a93, 82eb5ab and 3d19f9d), each opened from the browser and from its file. All kept every
+verdict, and each signature stayed or was explained. Also taps, double taps and swipes on an
+emulated phone, killing the browser after a verdict and after erasing, going Back after another
+tab's verdict, reopening a 21 MB file, pasting cells with a picture of them on the clipboard,
+rewording all of 2,000 items at once, a chain of 3,000 items, and a wording of 8,000 words. A real
+phone and other browsers weren't tried.
+
+### Bugs, worst first
+
+**1. After a failed save, Undo erases what another tab has saved, even a whole other review.**
+
+1. In tab A, start with one requirement and 1,999 designs that follow it, each of 240 characters.
+   Reword the requirement, and pass all 1,999 links in one go.
+2. Reword it again, rule one link *Unaffected*, and pass the rest. The page says that it couldn't
+   save.
+3. Open tab B, and rule a link *Needs work*. That's saved.
+4. Go back to tab A, and press Undo.
+
+- *Right:* B's verdict is kept, as it is when A's saves have worked. README.md has a review erased
+  "only after a yes in a dialog", and says that only typing may be lost to another tab.
+- *Seen:* the verdict and its finding are gone from both tabs and from the browser's storage, with
+  no notice. B's Undo is disabled. If B instead starts another review in step 3 and works on it, A
+  goes on showing the old one, and its Undo puts that in place of B's whole review, unasked.
+
+**2. An ID that's typed into Follows is thrown away on Save, with no warning.** With the ticket's
+table, edit DES-2, type `REQ-2` in Follows, and press Tab. The field still reads REQ-2. Press Save,
+and then reword REQ-2.
+
+- *Right:* DES-2 follows REQ-2, or the dialog stays open and says that it has to be picked. SPEC.md
+  has every changed requirement followed to its consequences.
+- *Seen:* the dialog closes as if it had saved, and there's no link. Only REQ-2 → DES-3 is asked
+  about, and the review can be signed with DES-2 "Not reached". In **Add an item**, typing
+  `REQ-1, REQ-2` there, as in a table, and pressing Enter saves an item with no links.
+
+**3. Of two files that are dropped together, the second is left out, with no warning.** Drop both of
+these on "Or bring your own items". Start the review, reword REQ-1, and rule its link *Unaffected*.
+
+    ID,Kind,Wording,Follows
+    REQ-1,Requirement,A bolus is at most 25 mL.,
+    DES-1,Design,The screen accepts 25 mL.,REQ-1
+
+    ID,Kind,Wording,Follows
+    SG-1,Safeguard,The motor is cut at 26 mL.,REQ-1
+
+- *Right:* both are read, or the page says that it took only one. SG-1 has no test, so SPEC.md has
+  it block sign-off.
+- *Seen:* the first file fills the field, and the count under it is the only sign. The report says
+  "This review has no safeguards.", and the review can be signed. The field does say "drop one here".
+
+**4. Typing a whole ID in Follows and pressing Enter can link another item.** Start with REQ-12 down
+to REQ-1, newest first, and a DES-1 that follows REQ-5. Edit DES-1, type `REQ-1` in Follows, and
+press Enter.
+
+- *Right:* REQ-1 is added, since that's its exact ID.
+- *Seen:* REQ-12 is added, though its tag shows that before she saves. With REQ-120 down to REQ-1,
+  typing `REQ-1` brings up 30 other items, and REQ-1 isn't among them.
+
+### For the owner to decide
+
+- **Should a "Traces to" column be read as Follows?** In many trace tables it points down. With the
+  headings `ID | Wording | Traces to`, and DES-1 in REQ-1's row, the link is taken backwards with no
+  warning. Rewording REQ-1 then opens nothing, the report says "Nothing follows it.", and the review
+  can be signed. README.md doesn't name that heading.
+- **Should a small review be able to fill the browser?** Take 40 requirements, one design that
+  follows them all, and 150 tests of it, each of 25 words. Reword the 40, rule each *Needs work*, and
+  pass the tests. That takes 2.8 MB. Reword one again and do the same, and the save fails, at 191
+  items. README.md's "about 5 MB" and its figures for 2,000 items suggest far more room.
+- **Should Ctrl+Z undo a verdict that was given by its key?** Straight after Ctrl+. it does nothing,
+  since the caret is in the next card's empty reason, so a slip stands. It works after a click.
+- **Should Remove say what it will undo?** An edit says beforehand what will lapse, and that the
+  sign-off will come off. In a signed review, removing REQ-1 lapsed its three verdicts and took the
+  signature off in one press, with no such warning. Undo is still offered.
+- **Should the downloads add apostrophes to wording?** "-20 °C storage" is given as
+  "'-20 °C storage", and so is each line of a list that begins with "-", even under "as seen". That
+  keeps a spreadsheet from running it, and the page reads it back rightly, but README.md doesn't say
+  so. A cell that's wholly in quotes, such as `"OCCLUSION"`, also loses them when it's pasted, even
+  in a table of bars.
