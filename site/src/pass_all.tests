@@ -1,21 +1,9 @@
 import test_tabs { BrowserTab, css, open_tab, role, wait }
 import ./steps {
-  begin_with, can_sign, downloaded_rows, figures, flag, queued, remove, reword, take_back,
+  begin_with, can_sign, downloaded_rows, figures, flag, pump, queued, remove, reword, take_back,
 }
 
 with test_tabs
-
-const pump: List<Text> = [
-  "ID    | Kind        | Wording                              | Follows",
-  "REQ-1 | Requirement | A bolus is at most 25 mL.            |",
-  "REQ-2 | Requirement | Every dose is logged.                |",
-  "DES-1 | Design      | The screen accepts up to 25 mL.      | REQ-1",
-  "DES-2 | Design      | The motor moves in steps of 0.05 mL. | REQ-1",
-  "DES-3 | Design      | The log has each bolus.              | REQ-1, REQ-2",
-  "SG-1  | Safeguard   | The motor is cut at 26 mL.           | DES-1",
-  "TST-1 | Test        | Enter 25.1 mL. It's refused.         | DES-1",
-  "TST-2 | Test        | Force the motor on. It's cut.        | SG-1",
-]
 
 const reason_field = "Reason for them all"
 

@@ -17,6 +17,18 @@ pub const chain: List<Text> = [
   "TST-1 | Test        | Force the motor on. It's cut there. | SG-1",
 ]
 
+pub const pump: List<Text> = [
+  "ID    | Kind        | Wording                              | Follows",
+  "REQ-1 | Requirement | A bolus is at most 25 mL.            |",
+  "REQ-2 | Requirement | Every dose is logged.                |",
+  "DES-1 | Design      | The screen accepts up to 25 mL.      | REQ-1",
+  "DES-2 | Design      | The motor moves in steps of 0.05 mL. | REQ-1",
+  "DES-3 | Design      | The log has each bolus.              | REQ-1, REQ-2",
+  "SG-1  | Safeguard   | The motor is cut at 26 mL.           | DES-1",
+  "TST-1 | Test        | Enter 25.1 mL. It's refused.         | DES-1",
+  "TST-2 | Test        | Force the motor on. It's cut.        | SG-1",
+]
+
 pub fn begin_with(lines: [Text]) -> BrowserTab {
   tab = open_tab("/")
   tab.paste("Linked items", lines.join("\n"))

@@ -1,0 +1,71 @@
+// Typing in the Follows field of an item's dialog.
+import test_tabs { BrowserTab, css }
+import ./rules/review_file { read_review }
+import ./steps { begin_with, figures, go_to, open_item, pump, queued, reword }
+
+with test_tabs
+
+const field = "#follows"
+
+// The item's links as the browser keeps them, or none if it doesn't keep the item.
+fn saved_links(tab: BrowserTab, id: Str) -> List<Text>? {
+  kept = tab.stored(:unsent, "review") else panic("the review is kept")
+  review = read_review(kept[`{"review":`.size..kept.size - 1]) else panic("it can be read")
+  review.trace.now.get(id)?.follows
+}
+
+fn is_told(tab: BrowserTab, typed: Str) -> Bool {
+  tab.texts(css("dialog .problems li")).any(problem => problem.contains("“{typed}”"))
+}
+
+// A design that follows REQ-5, and then REQ-120 down to REQ-1.
+fn newest_first() -> BrowserTab {
+  begin_with(["DES-1,,The screen,REQ-5"] + List.filled_by(120, n => "REQ-{120 - n},,A rule,"))
+}
+
+test "an ID that's left in Follows stops Save, until Enter adds it" {
+  tab = begin_with(pump)
+  open_item(tab, "DES-2")
+  tab.type(css(field), "REQ-2")
+  tab.press("tab")
+  tab.click("Save")
+  expect is_told(tab, "REQ-2") and saved_links(tab, "DES-2") == ["REQ-1"]
+
+  tab.press_in(css(field), "enter")
+  expect tab.is_focused(css(field)) and tab.value(css(field)) == ""
+  tab.click("Save")
+  expect saved_links(tab, "DES-2") == ["REQ-1", "REQ-2"]
+  reword(tab, "REQ-2", "Each dose is logged.")
+  expect queued(tab) == ["REQ-2 → DES-2", "REQ-2 → DES-3"]
+  expect figures(tab) == ["0 of 2", "0", "0", "1 of 1"]
+}
+
+test "Enter adds all of several IDs, or none if one is no item's" {
+  tab = begin_with(pump)
+  go_to(tab, "Items")
+  tab.click("Add an item")
+  tab.type("ID", "DES-4")
+  tab.type("Wording", "The log screen.")
+  tab.type(css(field), "REQ-1, REQ-9")
+  tab.press("enter")
+  expect is_told(tab, "REQ-1, REQ-9") and saved_links(tab, "DES-4") is none
+  expect not tab.is_visible("Remove REQ-1")
+
+  tab.type(css(field), "REQ-1, REQ-2")
+  tab.press("enter")
+  expect tab.is_visible("Remove REQ-1")
+  tab.click("Save")
+  expect saved_links(tab, "DES-4") == ["REQ-1", "REQ-2"]
+}
+
+test "Enter on a whole ID adds that item, and Enter on another suggestion adds that one" {
+  set_time_limit(120s)
+  has_moved = each(false, true)
+  tab = newest_first()
+  open_item(tab, "DES-1")
+  tab.type(css(field), "REQ-1")
+  if has_moved { tab.press("down") }
+  tab.press("enter")
+  tab.click("Save")
+  expect saved_links(tab, "DES-1") == ["REQ-5", if has_moved { "REQ-120" } else { "REQ-1" }]
+}
