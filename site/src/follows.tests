@@ -1,7 +1,7 @@
 // Typing in the Follows field of an item's dialog.
 import test_tabs { BrowserTab, css }
 import ./rules/review_file { read_review }
-import ./steps { begin_with, figures, go_to, open_item, pump, queued, reword }
+import ./steps { begin_with, figures, go_to, open_item, pump, queued, remove, reword }
 
 with test_tabs
 
@@ -68,4 +68,41 @@ test "Enter on a whole ID adds that item, and Enter on another suggestion adds t
   tab.press("enter")
   tab.click("Save")
   expect saved_links(tab, "DES-1") == ["REQ-5", if has_moved { "REQ-120" } else { "REQ-1" }]
+}
+
+// Each ID here begins one that's listed before it, and so would be suggested first.
+const shadowed: List<Text> = [
+  "REQ-10,,Ten,", "REQ-20,,Twenty,", "REQ-30,,Thirty,", "DES-10,,Unlike REQ-2,", "REQ-1,,One,",
+  "REQ-2,,Two,", "REQ-3,,Three,", "DES-1,,The screen,REQ-1",
+]
+
+// What's typed for DES-1 once REQ-3 has been removed, and what it follows if Enter can take that.
+table Typed | text: Str             | links: Str? {
+  one       | "REQ-2"               | "REQ-1 REQ-2"
+  several   | " req-2;REQ-10 REQ-1" | "REQ-1 REQ-2 REQ-10"
+  linked    | "REQ-1"               | "REQ-1"
+  removed   | "REQ-3"               | "REQ-1 REQ-3"
+  itself    | "DES-1"               | none
+  unknown   | "REQ-2, REQ-9"        | none
+}
+
+type Ending = save | enter | enter_with_the_list_closed
+
+test "whatever is typed in Follows, exactly that is saved, or nothing is and she's told" {
+  set_time_limit(120s)
+  (typed, ending) = (each(Typed.all), each(Ending.all))
+  tab = begin_with(shadowed)
+  remove(tab, "REQ-3")
+  open_item(tab, "DES-1")
+  tab.type("Wording", "A new screen")
+  kept = tab.stored(:unsent, "review")
+  tab.type(css(field), typed.text)
+  if ending != :enter { tab.press("tab") }
+  if ending != :save { tab.press_in(css(field), "enter") }
+  tab.click("Save")
+  if ending != :save and typed.links is some(links) {
+    expect tab.count(css("dialog")) == 0 and saved_links(tab, "DES-1")?.join(" ") == links
+  } else {
+    expect tab.count(css("dialog .problems li")) == 1 and tab.stored(:unsent, "review") == kept
+  }
 }

@@ -31,6 +31,7 @@ table Field   | label: Str {
   reason      | "Reason"
   pass_all    | "Reason for them all"
   wording     | "Wording"
+  follows     | "Follows"
   new_id      | "ID"
   new_item    | "Wording"
   new_wording | "New wording"
@@ -42,7 +43,7 @@ fn open_field(field: Field) -> BrowserTab {
   match field {
     :first_items | :reason => {}
     :pass_all => tab.click("All 2 unaffected…")
-    :wording => tab.click("Edit DES-1")
+    :wording | :follows => tab.click("Edit DES-1")
     :new_id | :new_item => {
       go_to(tab, "Items")
       tab.click("Add an item")
