@@ -61,6 +61,13 @@ Not needed, even with no reason. If it was signed and now has a lost link waitin
 check, it opens unsigned, and says why until it's signed again. It's refused if the links of its
 removed items now make a circle. An older copy of this page can't read what this one saves.
 
+## Typing links
+
+**While text is left in an item's Follows field, Save saves nothing, and says why.** Enter on whole
+IDs, one or several, adds exactly those, unless she has moved to another suggestion. A removed item's
+ID counts, as it does in a table. Any other text is a search, where Enter picks the marked
+suggestion if there is one.
+
 ## Findings
 
 *Needs work* raises a **finding** on its link. A link has one at most, whose reason is the latest

@@ -49,11 +49,11 @@ test "Enter adds all of several IDs, or none if one is no item's" {
   tab.type(css(field), "REQ-1, REQ-9")
   tab.press("enter")
   expect is_told(tab, "REQ-1, REQ-9") and saved_links(tab, "DES-4") is none
-  expect not tab.is_visible("Remove REQ-1")
+  expect not tab.is_visible("Remove: REQ-1")
 
   tab.type(css(field), "REQ-1, REQ-2")
   tab.press("enter")
-  expect tab.is_visible("Remove REQ-1")
+  expect tab.is_visible("Remove: REQ-1")
   tab.click("Save")
   expect saved_links(tab, "DES-4") == ["REQ-1", "REQ-2"]
 }

@@ -63,7 +63,7 @@ fn is_filler(cells: [Text]) -> Bool {
   cells.all(cell => cell.bytes.all(byte => byte is '-' | ':' | ' '))
 }
 
-fn read_ids(cell: Str) -> List<Id> {
+pub fn read_ids(cell: Str) -> List<Id> {
   var ids = Set<Id>()
   var rest = cell
   while not rest.is_empty() {

@@ -8,6 +8,7 @@ import ../place
 import ../rules/changes { forecast }
 import ../rules/edits { Problem, Row, propose, tidy_id, tidy_wording }
 import ../rules/review { Review }
+import ../rules/sheet { read_ids }
 import ../rules/trace { Id, Item, Kind, Trace, Wording }
 import ./parts { AskBeforeLeaving, ItemBadge, KindIcon, Marked, arrow }
 import ./paste { Problems }
@@ -20,6 +21,7 @@ pub view Editor(review: Review, id: Id?, saved: Item) {
   var chosen_kind: Kind? = if saved.kind == :test { :test } else { none }
   var start = saved
   var draft = saved
+  var search = ""
   var shows_problems = false
   live row = Row {
     id: id else tidy_id(@typed_id),
@@ -35,13 +37,14 @@ pub view Editor(review: Review, id: Id?, saved: Item) {
     @proposal.problems
   }
 
+  live obstacles = @problems + left_in_follows(@search)
   live original: Item? = review.trace.before.get(id else "")
   live is_removed = id is some(known) and not review.trace.now.has(known)
-  live has_typed = @draft != @start or not @typed_id.is_empty()
+  live has_typed = @draft != @start or not @typed_id.is_empty() or not @search.is_blank()
 
   fn save() {
     @shows_problems = true
-    if @problems.is_empty() and desk.apply([@row]) { place.close() }
+    if @obstacles.is_empty() and desk.apply([@row]) { place.close() }
   }
 
   fn remove() {
@@ -79,13 +82,12 @@ pub view Editor(review: Review, id: Id?, saved: Item) {
           <Marked wording={Wording { id: @row.id, before: before.wording, now: @row.wording }}/>
         </div>
       }
-      <Follows trace={review.trace} id={@row.id} follows={edit @draft.follows}/>
+      <Follows trace={review.trace} id={@row.id} follows={edit @draft.follows} search={edit @search}/>
       if id is some(known) { <VerdictsOn review={review} id={known}/> }
       if @problems.is_empty() {
         <p class="forecast" role="status">{forecast(review, @proposal.items)}</p>
-      } else if @shows_problems {
-        <Problems problems={@problems}/>
       }
+      if @shows_problems { <Problems problems={@obstacles}/> }
       <footer>
         if id is not none and not @is_removed {
           <button type="button" class="ghost danger" on.click={remove()}>"Remove"</button>
@@ -119,25 +121,70 @@ fn options(ids: [Id]) -> List<combobox.Option> {
   ids.map(id => combobox.Option { value: id, label: id })
 }
 
-view Follows(trace: Trace, id: Str, edit follows: List<Id>) {
-  var search = ""
-  live matches = trace.now.keys().filter(
-    other => other != id and text_search.contains("{other} {trace.now[other].wording}", @search)
-  )
+fn left_in_follows(typed: Str) -> List<Problem> {
+  if typed.is_blank() { return [] }
+  advice = "Press Enter there on the IDs of items in this review, pick a suggestion, or clear it."
+  [Problem { message: "“{typed.trim()}” in Follows isn't a link yet. {advice}" }]
+}
 
-  <div class="follows">
+// The IDs that were typed, or none of them unless each is an item's.
+fn whole_ids(trace: Trace, typed: Str) -> List<Id> {
+  ids = read_ids(typed)
+  if ids.all(id => trace.item(id) is not none) { ids } else { [] }
+}
+
+// The value of the suggestion that stands for the whole IDs in its label. It's no item's ID, so the
+// list doesn't leave it out when that item is already chosen.
+const as_typed = ""
+
+view Follows(trace: Trace, id: Str, edit follows: List<Id>, edit search: Text) {
+  var times_cleared = 0
+  live typed = whole_ids(trace, @search)
+  live matches = trace.now.keys().filter(other => {
+    other != id
+      and not @typed.has(other)
+      and text_search.contains("{other} {trace.now[other].wording}", @search)
+  })
+
+  // Enter picks the first suggestion, unless she has moved to another.
+  live first: List<combobox.Option> = if @typed.is_empty() {
+    []
+  } else {
+    [combobox.Option { value: as_typed, label: @typed.join(", ") }]
+  }
+
+  fn choose(chosen: [combobox.Option]) {
+    ids: List<Id> = chosen.flat_map(option => {
+      if option.value == as_typed { read_ids(option.label) } else { [option.value] }
+    })
+
+    @follows = Set.of(ids).keys()
+  }
+
+  // Enter only gets this far while the list is closed. A new key empties the field.
+  fn enter(key: KeyEvent) {
+    if @typed.is_empty() or not key.in_text_field { return }
+    key.prevent_default()
+    choose(options(@follows) + @first)
+    @search = ""
+    @times_cleared += 1
+    Window.focus("follows")
+  }
+
+  <div class="follows" on.keydown.enter={enter(event)}>
     <label for="follows">"Follows"</label>
     <combobox.MultiSelect
+      key={@times_cleared}
       id="follows"
       placeholder="Find an item that this one depends on"
       chosen={options(@follows)}
-      options={options(@matches[..min(@matches.size, most_suggestions)])}
+      options={@first + options(@matches[..min(@matches.size, most_suggestions)])}
       on.search={@search = value}
-      on.change={@follows = value.map(option => option.value)}
+      on.change={choose(value)}
     >
       view row(option) {
-        <b class="id">{option.value}</b>
-        <span class="suggestion">{trace.now.get(option.value)?.wording else ""}</span>
+        <b class="id">{option.label}</b>
+        <span class="suggestion">{trace.now.get(option.label)?.wording else ""}</span>
       }
     </combobox.MultiSelect>
   </div>
