@@ -1,4 +1,4 @@
-import test_tabs { BrowserTab, css }
+import test_tabs { BrowserTab, css, open_tab }
 import ./example
 import ./steps { open_example, queued }
 
@@ -46,6 +46,19 @@ test "an ID with a word processor's hyphen isn't added beside the item that it m
   expect tab.texts(css(".problems li"))
     == ["Line 1: REQ\u{2011}4 looks like REQ-4, but has other characters in it. Type it again."]
   expect tab.is_disabled("Import")
+}
+
+test "a quote that takes in other rows stops an import, and a new review" {
+  table_text = "REQ-1||Warn.|\nDES-1||\"Low|REQ-1\nSG-1||Buzz.|REQ-1\nDES-2||At least 5\"|REQ-1"
+  (tab, fresh) = (open_example(), open_tab("/", browser: "fresh"))
+  paste_wording(tab, table_text)
+  fresh.paste("Linked items", table_text)
+  expect tab.is_disabled("Import") and fresh.is_disabled("Start the review")
+  for shown in [tab, fresh] {
+    expect shown.texts(css(".problems li")) == [
+      "Line 2: A quoted cell that begins here has both a line break and a bar, so it may have taken in other rows. Close its quote, or take the bar out.",
+    ]
+  }
 }
 
 test "one bad row stops the whole import" {

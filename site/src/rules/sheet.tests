@@ -38,6 +38,36 @@ test "wording that a comma would cut short is refused, with its line" {
   expect summary("R1,\"Open") == ["Line 1: This can't be read, as a quote isn't closed."]
 }
 
+const low_battery = """
+  | ID    | Kind        | Wording                       | Follows |
+  |-------|-------------|-------------------------------|---------|
+  | REQ-1 | Requirement | Warn of a low battery.        |         |
+  | DES-1 | Design      | "Low battery is shown at 10%. | REQ-1   |
+  | SG-1  | Safeguard   | A buzzer sounds.              | REQ-1   |
+  | DES-2 | Design      | The screen is at least 5"     | REQ-1   |
+  """
+
+fn refused_lines(text: Str) -> List<Int?> { read_sheet(text).problems.map(problem => problem.line) }
+
+test "a quote that takes in the rows below it is refused where it begins" {
+  with_tabs = low_battery.lines().filter(line => not line.contains("--")).join("\n")
+  expect refused_lines(low_battery) == [4] and refused_lines(with_tabs.replace("|", "\t")) == [3]
+  expect summary(low_battery.replace("Low battery", `Low battery"`)) == [
+    "REQ-1/requirement/Warn of a low battery./",
+    `DES-1/design/"Low battery" is shown at 10%./REQ-1`,
+    "SG-1/safeguard/A buzzer sounds./REQ-1",
+    `DES-2/design/The screen is at least 5"/REQ-1`,
+  ]
+}
+
+test "a quoted cell may have a line break or the separator, and in CSV both" {
+  expect summary("R1\t\"One,\nor | two\"\nR2\t\"Low\thigh\"")
+    == ["R1/?/One,\nor | two/?", "R2/?/Low\thigh/?"]
+  expect summary("R1|\"One\nor \\| two\"") == ["R1/?/One\nor | two/?"]
+  expect summary("R1,\"One,\ntwo\"") == ["R1/?/One,\ntwo/?"]
+  expect summary("R1;\"One;\ntwo\"") == ["R1/?/One;\ntwo/?"]
+}
+
 test "a bar that's escaped in a Markdown table stays in the wording" {
   expect summary("| ID | Wording |\n|-|-|\n| R1 | Low \\| high |\n| R2 | If \\|error\\| > 5 |")
     == ["R1/?/Low | high/?", "R2/?/If |error| > 5/?"]
