@@ -140,6 +140,45 @@ test "in any table, wording is read whole, and is refused only for a separator t
   }
 }
 
+table Quoting | cell: Str {
+  plain       | "Low"
+  quoted      | `"Low"`
+  first_word  | `"Low" shows`
+  inches      | `A 5" screen`
+  ends_in_one | `At least 5"`
+  two_lines   | "\"Low\nbattery\""
+  left_open   | `"Low`
+}
+
+table LineEnd | text: Str {
+  unix        | "\n"
+  windows     | "\r\n"
+  old_mac     | "\r"
+}
+
+test "with bars or tabs, every row is read, or the first quote that's left open is named" (
+  rows: [(Bool, Quoting); 4],
+  line_end: LineEnd,
+) {
+  style = each(Style.tabs, Style.bars, Style.markdown)
+  var lines: List<Text> = [style.line(["ID", "Notes", "Wording", "Follows"])]
+  var line = 1, left_open_at = List<Int?>()
+  for index, (has_long_note, quoting) in rows {
+    note = if has_long_note { Quoting.two_lines } else { Quoting.plain }
+    lines.push(style.line(["R{index}", note.cell, quoting.cell, "R9"]))
+    line += note.cell.lines().size
+    if quoting == :left_open { left_open_at.push(line) }
+    line += quoting.cell.lines().size - 1
+  }
+
+  text = lines.map(written => written[..written.size - 1]).join(line_end.text)
+  if left_open_at.is_empty() {
+    expect read_sheet(text).rows.map(row => row.id) == ["R0", "R1", "R2", "R3"]
+  } else {
+    expect refused_lines(text) == left_open_at[..1]
+  }
+}
+
 type Width = Int where 2 <= it <= 4
 
 fn narrowed(width: Width, cells: [Text]) -> List<Text> {
