@@ -61,6 +61,13 @@ Not needed, even with no reason. If it was signed and now has a lost link waitin
 check, it opens unsigned, and says why until it's signed again. It's refused if the links of its
 removed items now make a circle. An older copy of this page can't read what this one saves.
 
+## Reading tables
+
+- **With bars or tabs, a quoted cell can't hold both a line break and that separator,** since it may
+  have taken in other rows. It's refused at the line where it begins. `\|` isn't a separator.
+  **CSV has no such check,** with commas or semicolons. There a quote that's left open can still
+  make the rows down to the next quote part of one wording.
+
 ## Typing links
 
 **While text is left in an item's Follows field, Save saves nothing, and says why.** Enter on whole

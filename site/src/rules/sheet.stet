@@ -128,11 +128,42 @@ fn usual_columns(lines: [Line]) -> List<Column> {
   [:id, :kind, :wording, :follows]
 }
 
+// A quote that's left open runs on to the next one, and takes in the rows between them. The text is
+// strict CSV, where each quote opens or closes a stretch, and a doubled one does both.
+fn check_quotes(text: Str, separator: csv.Separator) fails Problem {
+  var line = 1, cell_line = 1
+  var is_quoted = false, has_break = false, has_separator = false
+  for byte in text.bytes {
+    if byte == '\n' { line += 1 }
+    if byte == '"' {
+      is_quoted = not is_quoted
+    } else if is_quoted {
+      if byte is ('\n' | '\r') { has_break = true }
+      if byte == separator { has_separator = true }
+    } else {
+      (cell_line, has_break, has_separator) = (line, false, false)
+    }
+
+    if has_break and has_separator {
+      name = separator_name(separator)
+      fault = "A quoted cell that begins here has both a line break and a {name}"
+      advice = "Close its quote, or take the {name} out."
+      fail Problem {
+        line: cell_line,
+        message: "{fault}, so it may have taken in other rows. {advice}",
+      }
+    }
+  }
+}
+
 // Leaves out the lines that are only filler.
 fn read_lines(text: Str, separator: csv.Separator) -> List<Line> {
   has_bars = separator == '|'
   leniency = csv.Leniency { quotes: :allow_stray, trim_around_quotes: true }
   repaired = csv.repair(if has_bars { hide_bars(text) } else { text }, separator, leniency)
+
+  // In CSV, such a cell is usually just prose with a comma in it.
+  if separator is ('|' | '\t') { check_quotes(repaired, separator) }
   var reader = csv.reader(repaired, separator), lines = List<Line>()
   while reader.next() {
     cells: List<Text> = reader.row.map(cell => if has_bars { show_bars(cell) } else { cell })
@@ -144,9 +175,16 @@ fn read_lines(text: Str, separator: csv.Separator) -> List<Line> {
 
 pub fn read_sheet(text: Str) -> Sheet {
   separator = separator_of(text)
-  lines = read_lines(text, separator) catch error {
-    message = "This can't be read, as {error.kind.message()}."
-    return Sheet { problems: [Problem { line: error.line, message }] }
+  lines = read_lines(text, separator) catch failure {
+    problem = match failure {
+      Problem(found) => found
+      csv.ParseError(error) => Problem {
+        line: error.line,
+        message: "This can't be read, as {error.kind.message()}.",
+      }
+    }
+
+    return Sheet { problems: [problem] }
   }
 
   first = lines.first() else return Sheet {}
