@@ -68,6 +68,28 @@ test "a quoted cell may have a line break or the separator, and in CSV both" {
   expect summary("R1;\"One;\ntwo\"") == ["R1/?/One;\ntwo/?"]
 }
 
+const three_rules = "ID\tWording\tFollows\tVerifies\nREQ-1\tOne\nREQ-2\tTwo\nREQ-3\tThree\n"
+
+// What DES-1 follows with these cells for its links, or why it's refused.
+fn links_from(cells: Str) -> Text {
+  proposal = read_sheet("{three_rules}DES-1\tThe screen\t{cells}").propose(Trace {})
+  proposal.problems.first()?.words() else proposal.items["DES-1"].follows.join("+")
+}
+
+test "a range of links is refused, with its line" {
+  mark = each("-", "--", ":")
+  expect links_from("REQ-1 {mark} REQ-3")
+    == "Line 5: “{mark}” after REQ-1 may mean a range. List each ID instead."
+}
+
+test links_from {
+  "REQ-1 REQ-3"          => "REQ-1+REQ-3"
+  "\"- REQ-1\n- REQ-3\"" => "REQ-1+REQ-3"
+  "REQ-1\t-"             => "REQ-1"
+  "REQ-1\t- REQ-3"       => "REQ-1+REQ-3"
+  "-"                    => ""
+}
+
 test "a bar that's escaped in a Markdown table stays in the wording" {
   expect summary("| ID | Wording |\n|-|-|\n| R1 | Low \\| high |\n| R2 | If \\|error\\| > 5 |")
     == ["R1/?/Low | high/?", "R2/?/If |error| > 5/?"]
