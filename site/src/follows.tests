@@ -83,6 +83,7 @@ table Typed | text: Str             | links: Str? {
   linked    | "REQ-1"               | "REQ-1"
   removed   | "REQ-3"               | "REQ-1 REQ-3"
   itself    | "DES-1"               | none
+  range     | "REQ-1 - REQ-10"      | none
   unknown   | "REQ-2, REQ-9"        | none
 }
 

@@ -201,6 +201,41 @@ test "with bars or tabs, every row is read, or the first quote that's left open 
   }
 }
 
+table Word | text: Str | is_id: Bool {
+  first    | "REQ-1"   | true
+  last     | "REQ-3"   | true
+  dash     | "-"       | false
+  dashes   | "--"      | false
+  colon    | ":"       | false
+}
+
+table Gap   | text: Str {
+  space     | " "
+  comma     | ", "
+  semicolon | ";"
+}
+
+type LinkLines = List<List<Word>> where it.size <= 3
+
+test "a cell of links is read whole, unless a mark comes after an ID on one of its lines" (
+  lines: LinkLines,
+  gap: Gap,
+  line_end: LineEnd,
+) {
+  cell = lines.map(words => words.map(word => Text(word.text)).join(gap.text)).join(line_end.text)
+  found = links_from("\"{cell}\"")
+  if lines.all(words => words == words.sorted_by(word => word.is_id)) {
+    ids: List<Text> = lines.flat_map(words => words.filter(word => word.is_id)).map(id => id.text)
+    expect found == Set.of(ids).keys().join("+")
+  } else {
+    expect found.starts_with("Line 5: ") and found.ends_with("List each ID instead.")
+  }
+}
+
+test "a word processor's dash gets the same advice" {
+  expect links_from("REQ-1 {each("–", "—", "\u{2212}")} REQ-3").ends_with("List each ID instead.")
+}
+
 type Width = Int where 2 <= it <= 4
 
 fn narrowed(width: Width, cells: [Text]) -> List<Text> {
