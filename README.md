@@ -67,6 +67,8 @@ removed items now make a circle. An older copy of this page can't read what this
   have taken in other rows. It's refused at the line where it begins. `\|` isn't a separator.
   **CSV has no such check,** with commas or semicolons. There a quote that's left open can still
   make the rows down to the next quote part of one wording.
+- **A range of links is refused,** as are any dashes or colons that stand alone after an ID on the
+  same line of a cell. Before a line's IDs, a hyphen is a bullet, and by itself it means no links.
 
 ## Typing links
 

@@ -102,14 +102,17 @@ fn link_problems(trace: Trace, row: Row) -> List<Problem> {
   })
 }
 
+pub fn is_dash(letter: Char) -> Bool {
+  letter == '\u{2212}' or unicode.category(letter) == :dash_punctuation
+}
+
 // Two IDs have the same look if they differ only in their dashes, in characters that aren't drawn,
 // or in how a letter is encoded.
 fn look_of(id: Str) -> Text {
   var look = ""
   for letter in unicode.nfkc(id).chars {
-    is_dash = letter == '\u{2212}' or unicode.category(letter) == :dash_punctuation
     if not unicode.is_default_ignorable(letter) {
-      look.push_char(if is_dash { '-' } else { letter })
+      look.push_char(if is_dash(letter) { '-' } else { letter })
     }
   }
 

@@ -1,6 +1,8 @@
 // Reads and writes items as a table: cells copied from a spreadsheet, CSV, or a Markdown table.
 import csv
-import ./edits { Others, Problem, Proposal, Row, id_separators, propose, tidy_id, tidy_wording }
+import ./edits {
+  Others, Problem, Proposal, Row, id_separators, is_dash, propose, tidy_id, tidy_wording,
+}
 import ./trace { Id, Items, Kind, Trace }
 
 type Column = id | kind | wording | follows | other | unnamed
@@ -63,13 +65,24 @@ fn is_filler(cells: [Text]) -> Bool {
   cells.all(cell => cell.bytes.all(byte => byte is '-' | ':' | ' '))
 }
 
-pub fn read_ids(cell: Str) -> List<Id> {
-  var ids = Set<Id>()
+// A dash is a bullet before the IDs on its line. After one it may stand for the IDs in between.
+pub fn read_ids(cell: Str, line: Int? = none) -> List<Id> fails Problem {
+  var ids = Set<Id>(), last_on_line: Id? = none
   var rest = cell
   while not rest.is_empty() {
     end = rest.bytes.find_in(id_separators) else rest.size
-    id = tidy_id(rest[..end])
-    if not is_filler([id]) { ids.add(id) }
+    word = tidy_id(rest[..end])
+    is_mark = not word.is_empty() and word.chars.all(letter => letter == ':' or is_dash(letter))
+    if is_mark and last_on_line is some(id) {
+      fail Problem { line, message: "“{word}” after {id} may mean a range. List each ID instead." }
+    }
+
+    if not is_filler([word]) {
+      ids.add(word)
+      last_on_line = word
+    }
+
+    if rest.bytes.get(end) is some('\n' | '\r') { last_on_line = none }
     rest = rest[min(end + 1, rest.size)..]
   }
 
@@ -94,7 +107,7 @@ fn read_row(columns: [Column], cells: [Text], line: Int) -> Row fails Problem {
     match column {
       :id => row.id = tidy_id(cell)
       :wording => row.wording = cell
-      :follows => row.follows = read_ids("{(row.follows else []).join(" ")} {cell}")
+      :follows => row.follows = Set.of((row.follows else []) + read_ids(cell, line)).keys()
       :kind if not cell.is_empty() => row.kind = kind_named(cell.lower_ascii()) else fail Problem {
         line,
         message: "“{cell}” isn't a kind. Use requirement, design, safeguard or test.",

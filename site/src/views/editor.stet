@@ -123,13 +123,14 @@ fn options(ids: [Id]) -> List<combobox.Option> {
 
 fn left_in_follows(typed: Str) -> List<Problem> {
   if typed.is_blank() { return [] }
-  advice = "Press Enter there on the IDs of items in this review, pick a suggestion, or clear it."
+  var advice = "Press Enter there on the IDs of items in this review, pick a suggestion, or clear it."
+  _ = read_ids(typed) catch range { advice = range.message }
   [Problem { message: "“{typed.trim()}” in Follows isn't a link yet. {advice}" }]
 }
 
 // The IDs that were typed, or none of them unless each is an item's.
 fn whole_ids(trace: Trace, typed: Str) -> List<Id> {
-  ids = read_ids(typed)
+  ids = read_ids(typed) catch _ { return [] }
   if ids.all(id => trace.item(id) is not none) { ids } else { [] }
 }
 
@@ -155,7 +156,7 @@ view Follows(trace: Trace, id: Str, edit follows: List<Id>, edit search: Text) {
 
   fn choose(chosen: [combobox.Option]) {
     ids: List<Id> = chosen.flat_map(option => {
-      if option.value == as_typed { read_ids(option.label) } else { [option.value] }
+      if option.value == as_typed { whole_ids(trace, option.label) } else { [option.value] }
     })
 
     @follows = Set.of(ids).keys()
