@@ -1,14 +1,9 @@
 import json
 import test_tabs { BrowserTab, css, open_tab }
 import ./rules/trace { Item, Items, Trace }
-import ./steps { begin_with, chain, figures, go_to, judge_example, open_example, queued, reword }
+import ./steps { begin_with, chain, figures, go_to, judge_example, open_example, pick, queued, restart_example, reword }
 
 with test_tabs
-
-fn pick(tab: BrowserTab, choice: Str) {
-  tab.click("More")
-  tab.click(choice)
-}
 
 fn open_saved(tab: BrowserTab, contents: Str) {
   tab.add_file("pump.json", "application/json", contents.bytes)
@@ -133,12 +128,6 @@ test "starting another review asks first, and leaves nothing behind" {
   expect figures(tab)[0] == "0 of 4" and tab.is_disabled("Undo")
   tab.click("Unaffected")
   expect tab.value("Reason") == ""
-}
-
-fn restart_example(tab: BrowserTab) {
-  pick(tab, "Start another review")
-  tab.click("Erase it")
-  tab.click("Try the example")
 }
 
 test "a review that another tab begins doesn't inherit this tab's half-typed reason" {

@@ -48,6 +48,17 @@ pub fn flag(tab: BrowserTab, reason: Str) {
 
 pub fn go_to(tab: BrowserTab, screen: Str) { tab.click(css("[role=tab] span", text: screen)) }
 
+pub fn pick(tab: BrowserTab, choice: Str) {
+  tab.click("More")
+  tab.click(choice)
+}
+
+pub fn restart_example(tab: BrowserTab) {
+  pick(tab, "Start another review")
+  tab.click("Erase it")
+  tab.click("Try the example")
+}
+
 // Opens an item's dialog from the table, on whichever screen the test was.
 pub fn open_item(tab: BrowserTab, id: Str) {
   go_to(tab, "Items")
