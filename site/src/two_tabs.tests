@@ -1,6 +1,6 @@
 // What a tab may do to another's work once its own save has failed.
 import test_tabs { BrowserTab, css, open_tab }
-import ./steps { begin_with, figures, flag, pump, restart_example, reword }
+import ./steps { begin_with, figures, flag, go_to, open_item, pick, pump, restart_example, reword }
 
 with test_tabs
 
@@ -49,4 +49,131 @@ test "if no other tab has saved, Undo takes back the press unasked" {
   before = kept(tab)
   tab.click("Undo")
   expect not is_asking(tab) and figures(tab)[0] == "1 of 3" and kept(tab) == before
+}
+
+// Each way to change a review, and the links judged once it's been done in `about_to`'s review.
+table Change     | judged: Str? {
+  undo           | "0 of 3"
+  undo_by_key    | "0 of 3"
+  redo           | "2 of 3"
+  verdict        | "2 of 3"
+  verdict_by_key | "2 of 3"
+  pass_all       | "3 of 3"
+  edit_item      | "0 of 3"
+  import_wording | "1 of 4"
+  remove_item    | "1 of 4"
+  take_back      | "0 of 3"
+  sign           | "3 of 3"
+  erase          | none
+  open           | "0 of 4"
+}
+
+// A tab whose save has failed, and which is one press away from this change.
+fn about_to(change: Change) -> BrowserTab {
+  tab = begin_with(pump)
+  reword(tab, "REQ-1", "A bolus is at most 10 mL.")
+  tab.set_storage_full(true)
+  for _ in 0..2 { tab.click("Unaffected") }
+  tab.click("Undo")
+  match change {
+    :undo | :undo_by_key | :redo => {}
+    :verdict | :verdict_by_key => tab.type("Reason", "Same steps")
+    :pass_all => tab.click("All 2 unaffected…")
+    :edit_item => {
+      open_item(tab, "DES-1")
+      tab.type("Wording", "Up to 10 mL.")
+    }
+    :import_wording => {
+      tab.click("Import wording")
+      tab.paste("New wording", "REQ-2,Each dose is logged.")
+    }
+    :remove_item => open_item(tab, "TST-1")
+    :take_back => open_item(tab, "DES-1")
+    :sign => {
+      for _ in 0..2 { tab.click("Unaffected") }
+      go_to(tab, "Report")
+      tab.type("Your name", "Ines")
+    }
+    :erase | :open => pick(tab, "Start another review")
+  }
+
+  if change == :open { tab.click("Erase it") }
+  tab.set_storage_full(false)
+  tab
+}
+
+fn make(tab: BrowserTab, change: Change) {
+  match change {
+    :undo => tab.click("Undo")
+    :undo_by_key => tab.press_in("Undo", "ctrl+z")
+    :redo => tab.click("Redo")
+    :verdict => tab.click("Unaffected")
+    :verdict_by_key => tab.press_in("Reason", "ctrl+.")
+    :pass_all => tab.click("Rule all 2 Unaffected")
+    :edit_item => tab.click("Save")
+    :import_wording => tab.click("Import 1 change")
+    :remove_item => tab.click("Remove")
+    :take_back => tab.click("Take back REQ-1 → DES-1")
+    :sign => tab.click("Sign off")
+    :erase => tab.click("Erase it")
+    :open => tab.click("Try the example")
+  }
+}
+
+test "every change asks first, a no leaves both tabs as they were, and a yes makes the change" {
+  set_time_limit(120s)
+  change = each(Change.all)
+  (tab, other) = (about_to(change), open_tab("/"))
+  if change == :open { other.click("Try the example") }
+  flag(other, "Accept 10 mL")
+  (theirs, mine) = (kept(other), tab.screen())
+  make(tab, change)
+  expect kept(other) == theirs and is_asking(tab)
+  tab.click("Keep it")
+  if change == :erase { pick(tab, "Start another review") }
+  expect kept(other) == theirs and tab.screen() == mine
+
+  make(tab, change)
+  tab.click("Replace it")
+  fresh = open_tab("/")
+  expect kept(other) != theirs and figures(fresh).first() == change.judged
+  expect tab.count(css("dialog")) == if change == :take_back { 1 } else { 0 }
+}
+
+type Step = reword | undo | redo | reload
+
+data Turn { is_second_tab: Bool, step: Step, is_full: Bool, says_yes: Bool }
+
+test "whatever two tabs do, neither saves over what it hasn't shown, except after a yes" (
+  turns: [Turn; 12],
+) {
+  set_time_limit(120s)
+  (tabs, watcher) = ([begin_with(pump), open_tab("/")], open_tab("/"))
+
+  // The saved texts that each tab has shown, or has been allowed to replace.
+  var known = [Set<Text?>(), Set<Text?>()]
+  for number, turn in turns {
+    who = if turn.is_second_tab { 1 } else { 0 }
+    (tab, before) = (tabs[who], kept(watcher))
+    if tab.texts(css("main")) == watcher.texts(css("main")) { known[who].add(before) }
+    tab.set_storage_full(turn.is_full)
+    match turn.step {
+      :reword => {
+        tab.click("Import wording")
+        tab.paste("New wording", "REQ-1,Wording {number}")
+        tab.click("Import 1 change")
+      }
+      :undo => tab.press_in("More", "ctrl+z")
+      :redo => tab.press_in("More", "ctrl+shift+z")
+      :reload => tab.reload()
+    }
+
+    if is_asking(tab) {
+      tab.click(if turn.says_yes { "Replace it" } else { "Keep it" })
+      if turn.says_yes { known[who].add(before) }
+      if not turn.says_yes and turn.step == :reword { tab.click("Cancel") }
+    }
+
+    expect kept(tab) == before or known[who].has(before)
+  }
 }
