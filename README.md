@@ -77,6 +77,18 @@ IDs, one or several, adds exactly those, unless she has moved to another suggest
 ID counts, as it does in a table. Any other text is a search, where Enter picks the marked
 suggestion if there is one.
 
+## Two tabs
+
+Tabs share the one review, and each shows what another saves, until a save of its own fails. From
+then it shows its own review. **If another tab has saved since, every change asks first,** in a
+dialog that says what would be lost. That includes Undo, Redo, erasing and opening a review.
+
+- *Keep it* changes nothing in either tab, and keeps her typing. Reloading then shows the other
+  tab's review, and loses what this one couldn't save.
+- *Replace it* makes the change, and saves this tab's review. If that fails too, the yes holds until
+  the other tab saves again. If the other saves while the dialog is open, it asks again.
+- Nothing is asked if the other tab only erased the review.
+
 ## Findings
 
 *Needs work* raises a **finding** on its link. A link has one at most, whose reason is the latest
@@ -201,6 +213,10 @@ is only tested.
 **A review is erased only after a yes in a dialog.** Another is opened only after a yes, or after a
 check has found that the browser keeps none. That check is only tested, and so is that the dialog
 asks the right question.
+
+**No change is saved, Undo and Redo included, without a check for another tab's work that this one
+hasn't heard of,** which found none, or else a yes to replacing it. The check itself is only tested,
+and so is what the dialog says, and that it asks again after a further save.
 
 ### Checked when it runs
 

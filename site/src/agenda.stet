@@ -44,16 +44,16 @@ pub fn set_draft(link: Link, reason: Str) {
   @refused = none
 }
 
-// Gives a verdict with the reason that she has typed. Returns false if it's refused.
+// Gives a verdict with the reason that she has typed. Returns false if it isn't given.
 pub fn judge(seen: Question, recalled: Verdict?, ruling: Ruling) -> Bool {
   reason = reason_to_give(ruling, tidy_wording(draft(seen.link)), recalled)
-  desk.judge(seen, recalled, ruling, reason) catch refusal {
+  is_given = await desk.judge(seen, recalled, ruling, reason) catch refusal {
     @refused = (seen.link, refusal)
     return false
   }
 
-  move_on(Set.of([seen.link]))
-  true
+  if is_given { move_on(Set.of([seen.link])) }
+  is_given
 }
 
 // The links from this item that one press would rule Unaffected, in the queue's order.
@@ -61,9 +61,10 @@ pub fn passable(review: Review, source: Str) -> List<Link> {
   @queue.filter(link => link.source == source and review.is_passable(link))
 }
 
-pub fn pass_all(source: Str, seen: [Question], typed: Str) fails Refusal {
-  desk.pass_all(source, seen, tidy_wording(typed))
-  move_on(Set.of(seen.map(question => question.link)))
+pub fn pass_all(source: Str, seen: [Question], typed: Str) -> Bool fails Refusal {
+  are_given = await desk.pass_all(source, seen, tidy_wording(typed))
+  if are_given { move_on(Set.of(seen.map(question => question.link))) }
+  are_given
 }
 
 fn move_on(judged: Set<Link>) {

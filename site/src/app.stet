@@ -14,8 +14,15 @@ claim before desk.erase() { dialog.confirm returned true }
 // Nor may another be put in its place.
 claim before desk.open(_) { desk.is_taken returned false or dialog.confirm returned true }
 
+// Nor may any change replace what another tab has saved, and this one hasn't heard of.
+claim before desk.save(_) {
+  desk.unheard_text returned none or dialog.confirm(title: desk.replace_question) returned true
+}
+
+claim never uses Storage.set except [desk.save, desk.erase]
+
 view Page() {
-  <div on.keydown={keys.press(event)}>
+  <div on.keydown={await keys.press(event)}>
     if desk.review is some(review) { <Workbench review={review}/> } else { <Start/> }
     <dialog.ConfirmDialog/>
     <toasts.ToastList/>

@@ -28,10 +28,10 @@ pub action begin(review: Review) {
       is_destructive: true,
     )
     if not is_sure { return }
-    desk.erase()
+    await desk.erase()
   }
 
-  desk.open(review)
+  await desk.open(review)
   Window.focus("question")
 }
 
@@ -62,5 +62,5 @@ pub action ask_to_close() {
     accept: "Erase it",
     is_destructive: true,
   )
-  if is_sure { desk.erase() }
+  if is_sure { await desk.erase() }
 }

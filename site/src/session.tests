@@ -1,7 +1,10 @@
 import json
 import test_tabs { BrowserTab, css, open_tab }
 import ./rules/trace { Item, Items, Trace }
-import ./steps { begin_with, chain, figures, go_to, judge_example, open_example, pick, queued, restart_example, reword }
+import ./steps {
+  begin_with, chain, figures, go_to, judge_example, open_example, pick, queued, restart_example,
+  reword,
+}
 
 with test_tabs
 

@@ -1,4 +1,5 @@
 // What a tab may do to another's work once its own save has failed.
+import random
 import test_tabs { BrowserTab, css, open_tab }
 import ./steps { begin_with, figures, flag, go_to, open_item, pick, pump, restart_example, reword }
 
@@ -6,7 +7,7 @@ with test_tabs
 
 fn kept(tab: BrowserTab) -> Text? { tab.stored(:unsent, "review") }
 
-fn is_asking(tab: BrowserTab) -> Bool { tab.is_visible("Erase what another tab has saved?") }
+fn is_asking(tab: BrowserTab) -> Bool { tab.is_visible("Replace what another tab has saved?") }
 
 // One of three links is judged in the browser's copy, and all three in this tab's.
 fn with_unsaved_press() -> BrowserTab {
@@ -51,6 +52,39 @@ test "if no other tab has saved, Undo takes back the press unasked" {
   expect not is_asking(tab) and figures(tab)[0] == "1 of 3" and kept(tab) == before
 }
 
+test "a yes covers only what the dialog said" {
+  (tab, other) = (with_unsaved_press(), open_tab("/"))
+  flag(other, "Finer steps")
+  tab.click("Undo")
+  reword(other, "REQ-2", "Each dose is logged.")
+  theirs = kept(other)
+  tab.click("Replace it")
+  expect kept(other) == theirs
+  expect tab.has_text(css("dialog"), "the verdict on REQ-1 → DES-2 and the change to REQ-2.")
+}
+
+test "nothing is asked if the other tab only erased the review" {
+  (tab, other) = (with_unsaved_press(), open_tab("/"))
+  pick(other, "Start another review")
+  other.click("Erase it")
+  tab.click("Undo")
+  expect not is_asking(tab) and figures(other)[0] == "1 of 3"
+}
+
+test "a tab that missed another's save builds on it, and can't undo past it" {
+  tab = begin_with(pump)
+  reword(tab, "REQ-1", "A bolus is at most 10 mL.")
+  tab.click("Unaffected")
+  judged = kept(tab)
+  tab.click("Undo")
+  tab.store(:unsent, "review", judged, is_heard: false)
+  tab.click("REQ-1 → DES-2")
+  tab.click("Unaffected")
+  expect figures(tab)[0] == "2 of 3"
+  tab.click("Undo")
+  expect figures(tab)[0] == "1 of 3" and tab.is_disabled("Undo")
+}
+
 // Each way to change a review, and the links judged once it's been done in `about_to`'s review.
 table Change     | judged: Str? {
   undo           | "0 of 3"
@@ -59,7 +93,7 @@ table Change     | judged: Str? {
   verdict        | "2 of 3"
   verdict_by_key | "2 of 3"
   pass_all       | "3 of 3"
-  edit_item      | "0 of 3"
+  edit_item      | "0 of 5"
   import_wording | "1 of 4"
   remove_item    | "1 of 4"
   take_back      | "0 of 3"
@@ -142,22 +176,21 @@ test "every change asks first, a no leaves both tabs as they were, and a yes mak
 
 type Step = reword | undo | redo | reload
 
-data Turn { is_second_tab: Bool, step: Step, is_full: Bool, says_yes: Bool }
+const mix: List<Step> = [:reword, :reword, :reword, :undo, :undo, :redo, :reload]
 
-test "whatever two tabs do, neither saves over what it hasn't shown, except after a yes" (
-  turns: [Turn; 12],
-) {
+test "whatever two tabs do, neither saves over what it hasn't shown, except after a yes" {
   set_time_limit(120s)
+  var dice = random.new(each(1..=6))
   (tabs, watcher) = ([begin_with(pump), open_tab("/")], open_tab("/"))
 
   // The saved texts that each tab has shown, or has been allowed to replace.
   var known = [Set<Text?>(), Set<Text?>()]
-  for number, turn in turns {
-    who = if turn.is_second_tab { 1 } else { 0 }
+  for number in 0..24 {
+    (who, step, says_yes) = (dice.below(2), mix[dice.below(mix.size)], dice.below(3) == 0)
     (tab, before) = (tabs[who], kept(watcher))
     if tab.texts(css("main")) == watcher.texts(css("main")) { known[who].add(before) }
-    tab.set_storage_full(turn.is_full)
-    match turn.step {
+    tab.set_storage_full(dice.below(3) == 0)
+    match step {
       :reword => {
         tab.click("Import wording")
         tab.paste("New wording", "REQ-1,Wording {number}")
@@ -169,9 +202,9 @@ test "whatever two tabs do, neither saves over what it hasn't shown, except afte
     }
 
     if is_asking(tab) {
-      tab.click(if turn.says_yes { "Replace it" } else { "Keep it" })
-      if turn.says_yes { known[who].add(before) }
-      if not turn.says_yes and turn.step == :reword { tab.click("Cancel") }
+      tab.click(if says_yes { "Replace it" } else { "Keep it" })
+      if says_yes { known[who].add(before) }
+      if not says_yes and step == :reword { tab.click("Cancel") }
     }
 
     expect kept(tab) == before or known[who].has(before)

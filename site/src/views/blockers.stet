@@ -34,7 +34,7 @@ view Removed(review: Review, id: Str) {
     <div class="row">
       <button class="small" on.click={place.open(:item(id))}>"Restore {id}"</button>
       for link in reasons_for(review, id).map(verdict => verdict.question.link) key link {
-        <button class="small" on.click={desk.withdraw(link)}>
+        <button class="small" on.click={await desk.withdraw(link)}>
           "Take back Needs work on {arrow(link)}"
         </button>
       }

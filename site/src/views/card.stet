@@ -55,7 +55,8 @@ pub view Card(review: Review, link: trace.Link) {
   live refusal: Refusal? = if agenda.refused is some((at, why)) and at == link { why } else { none }
 
   fn judge(ruling: Ruling) {
-    Window.focus(if agenda.judge(@question, @recalled, ruling) { "question" } else { "reason" })
+    is_given = await agenda.judge(@question, @recalled, ruling)
+    Window.focus(if is_given { "question" } else { "reason" })
   }
 
   <article class="question" aria-labelledby="question">
@@ -81,14 +82,18 @@ pub view Card(review: Review, link: trace.Link) {
         on.input={agenda.set_draft(link, value)}
       ></textarea>
       if @refusal is some(why) { <p class="danger" role="alert">{why.message}</p> }
-      <button class="verdict unaffected" aria-label={@passing.label} on.click={judge(@passing)}>
+      <button
+        class="verdict unaffected"
+        aria-label={@passing.label}
+        on.click={await judge(@passing)}
+      >
         <strong><Icon name={icons.check}/>{@passing.label}</strong>
         <small>{acceptance(@question, @passing)}</small>
       </button>
       <button
         class="verdict needs_work"
         aria-label={flag_label(@recalled)}
-        on.click={judge(:needs_work)}
+        on.click={await judge(:needs_work)}
       >
         <strong><Icon name={icons.wrench}/>{flag_label(@recalled)}</strong>
         <small>{consequence(review.trace, link.target)}</small>

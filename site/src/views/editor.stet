@@ -44,11 +44,11 @@ pub view Editor(review: Review, id: Id?, saved: Item) {
 
   fn save() {
     @shows_problems = true
-    if @obstacles.is_empty() and desk.apply([@row]) { place.close() }
+    if @obstacles.is_empty() and await desk.apply([@row]) { place.close() }
   }
 
   fn remove() {
-    desk.remove(@row.id)
+    if not await desk.remove(@row.id) { return }
     toasts.show("{@row.id} was removed.")
     place.close()
   }
@@ -59,7 +59,7 @@ pub view Editor(review: Review, id: Id?, saved: Item) {
     aria-labelledby="editor"
     on.close={place.close_after_asking(@has_typed)}
   >
-    <form on.submit={save()}>
+    <form on.submit={await save()}>
       <header>
         if id is not none { <KindIcon kind={saved.kind}/> }
         <h2 id="editor">{id else "A new item"}</h2>
@@ -82,7 +82,12 @@ pub view Editor(review: Review, id: Id?, saved: Item) {
           <Marked wording={Wording { id: @row.id, before: before.wording, now: @row.wording }}/>
         </div>
       }
-      <Follows trace={review.trace} id={@row.id} follows={edit @draft.follows} search={edit @search}/>
+      <Follows
+        trace={review.trace}
+        id={@row.id}
+        follows={edit @draft.follows}
+        search={edit @search}
+      />
       if id is some(known) { <VerdictsOn review={review} id={known}/> }
       if @problems.is_empty() {
         <p class="forecast" role="status">{forecast(review, @proposal.items)}</p>
@@ -90,7 +95,7 @@ pub view Editor(review: Review, id: Id?, saved: Item) {
       if @shows_problems { <Problems problems={@obstacles}/> }
       <footer>
         if id is not none and not @is_removed {
-          <button type="button" class="ghost danger" on.click={remove()}>"Remove"</button>
+          <button type="button" class="ghost danger" on.click={await remove()}>"Remove"</button>
         }
         if @original is some(before) and not before.says_the_same_as(@draft) {
           <button type="button" class="ghost" on.click={@draft = before}>"Use the original"</button>
@@ -123,7 +128,8 @@ fn options(ids: [Id]) -> List<combobox.Option> {
 
 fn left_in_follows(typed: Str) -> List<Problem> {
   if typed.is_blank() { return [] }
-  var advice = "Press Enter there on the IDs of items in this review, pick a suggestion, or clear it."
+  var advice =
+    "Press Enter there on the IDs of items in this review, pick a suggestion, or clear it."
   _ = read_ids(typed) catch range { advice = range.message }
   [Problem { message: "“{typed.trim()}” in Follows isn't a link yet. {advice}" }]
 }
@@ -202,7 +208,7 @@ view VerdictsOn(review: Review, id: Str) {
           type="button"
           class="link"
           aria-label="Take back {arrow(link)}"
-          on.click={desk.withdraw(link)}
+          on.click={await desk.withdraw(link)}
         >
           "Take back"
         </button>

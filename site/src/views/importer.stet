@@ -27,7 +27,7 @@ pub view Importer(review: Review) {
   live is_ready = @proposal.problems.is_empty() and not @differences.is_empty()
 
   fn take_it() {
-    if not @is_ready or not desk.apply(@sheet.rows, @others) { return }
+    if not @is_ready or not await desk.apply(@sheet.rows, @others) { return }
     place.close()
     place.show(:queue)
   }
@@ -37,7 +37,7 @@ pub view Importer(review: Review) {
     aria-labelledby="importer"
     on.close={place.close_after_asking(not @text.is_blank())}
   >
-    <form on.submit={take_it()}>
+    <form on.submit={await take_it()}>
       <hgroup>
         <h2 id="importer">"Import new wording"</h2>
         <p>

@@ -23,13 +23,16 @@ const commands: List<Command<Action>> = [
 
 var listener = shortcuts.Listener()
 
+// This is apart from `press` so that proving when the page saves needn't look into the shortcuts.
+fn action_for(key: KeyEvent) -> Action? { @listener.press(key, commands) }
+
 pub fn press(key: KeyEvent) {
   if desk.review is none { return }
-  match @listener.press(key, commands) else return {
-    :pass => if not key.repeat { judge(is_flag: false) }
-    :flag => if not key.repeat { judge(is_flag: true) }
-    :undo => desk.step_back()
-    :redo => desk.step_forward()
+  match action_for(key) else return {
+    :pass => if not key.repeat { await judge(is_flag: false) }
+    :flag => if not key.repeat { await judge(is_flag: true) }
+    :undo => await desk.step_back()
+    :redo => await desk.step_forward()
     :help => place.open(:keys)
   }
 }
@@ -38,7 +41,7 @@ fn judge(is_flag: Bool) {
   if place.screen != :queue { return }
   (review, link) = (desk.review else return, agenda.current else return)
   (seen, recalled) = (review.ask(link), review.recall(link))
-  _ = agenda.judge(
+  _ = await agenda.judge(
     seen,
     recalled,
     if is_flag { :needs_work } else { passing_ruling(seen, recalled) },

@@ -18,11 +18,12 @@ pub view PassAll(review: Review, card: Link) {
   live has_typed = @reason != agenda.draft(card)
 
   fn pass() {
-    agenda.pass_all(card.source, @seen, @reason) catch _ {
+    are_given = await agenda.pass_all(card.source, @seen, @reason) catch _ {
       @was_refused = true
       return
     }
 
+    if not are_given { return }
     place.close()
     Window.focus("question")
   }
@@ -33,7 +34,7 @@ pub view PassAll(review: Review, card: Link) {
     aria-labelledby="pass-all"
     on.close={place.close_after_asking(@has_typed)}
   >
-    <form class="pinned" on.submit={pass()}>
+    <form class="pinned" on.submit={await pass()}>
       <h2 id="pass-all">"Are these all unaffected?"</h2>
       <div class="links" role="group" aria-label="The links from {card.source}" tabindex="0">
         <Origin trace={review.trace} question={review.ask(card)} is_editable={false}/>

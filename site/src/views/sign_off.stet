@@ -62,11 +62,11 @@ view SignatureForm(review: Review) {
 
   fn sign() {
     if @tidy_name.is_empty() { return }
-    desk.sign(review, @tidy_name)
+    await desk.sign(review, @tidy_name)
     Window.focus("signature")
   }
 
-  <form class="notice cleared" on.submit={sign()}>
+  <form class="notice cleared" on.submit={await sign()}>
     <Icon name={icons.circle_check}/>
     <b>"Not yet signed, and nothing blocks it."</b>
     <input

@@ -65,7 +65,7 @@ view Tools(review: Review) {
       aria-label="Undo"
       title="Undo"
       disabled={not desk.can_undo}
-      on.click={desk.step_back()}
+      on.click={await desk.step_back()}
     >
       <Icon name={icons.undo_2}/>
     </button>
@@ -74,7 +74,7 @@ view Tools(review: Review) {
       aria-label="Redo"
       title="Redo"
       disabled={not desk.can_redo}
-      on.click={desk.step_forward()}
+      on.click={await desk.step_forward()}
     >
       <Icon name={icons.redo_2}/>
     </button>
