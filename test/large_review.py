@@ -1,5 +1,5 @@
 #!/usr/bin/env python3
-"""Takes the built site through two reviews of 2,000 items in Chromium, and checks their figures.
+"""Takes the built site through three reviews of 2,000 items in Chromium, and checks their figures.
 
 It prints how long each step took, but doesn't judge that, since machines differ.
 """
@@ -45,6 +45,16 @@ IN_ONE_GO = {
     "reload": ["400 of 400", "400", "0", "400 of 400"],
 }
 
+# One tab can't save its second press of nearly 2,000 links, and another then saves a verdict.
+TWO_TABS = {
+    "fill the browser": ["1999 of 1999", "1999", "0", "0 of 0"],
+    "judge in another tab": ["2 of 1999", "1", "1", "0 of 0"],
+    "undo, and say no": ["1999 of 1999", "1999", "0", "0 of 0"],
+    "the other tab keeps it": ["2 of 1999", "1", "1", "0 of 0"],
+    "undo, and say yes": ["1 of 1999", "1", "0", "0 of 0"],
+    "the other tab loses it": ["1 of 1999", "1", "0", "0 of 0"],
+}
+
 results = queue.Queue()
 
 
@@ -81,7 +91,8 @@ def main():
     if not chromium:
         pathlib.Path(os.environ["SKIP_FILE"]).write_text("Chromium isn't installed.")
         return
-    for session, expected in [("cardByCard", CARD_BY_CARD), ("inOneGo", IN_ONE_GO)]:
+    sessions = {"cardByCard": CARD_BY_CARD, "inOneGo": IN_ONE_GO, "twoTabs": TWO_TABS}
+    for session, expected in sessions.items():
         steps = run_driver(chromium, session)
         for step in steps:
             print(f"{step['name']}: {step['ms']} ms, {step['figures']}")

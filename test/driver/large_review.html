@@ -3,7 +3,7 @@
 <!-- test/large_review.py opens this, and it posts back what the page showed after each step. -->
 <iframe src="/" width="1280" height="800"></iframe>
 <script type="module">
-  const frame = document.querySelector("iframe");
+  let frame = document.querySelector("iframe");
   const all = (selector) => [...frame.contentDocument.querySelectorAll(selector)];
   const pause = () => new Promise((resolve) => setTimeout(resolve));
 
@@ -34,6 +34,12 @@
       (await find(".verdict.needs_work")).click();
       await pause();
     }
+  }
+
+  async function reload() {
+    frame.contentWindow.location.reload();
+    await new Promise((resolve) => frame.addEventListener("load", resolve));
+    await find(".figures dd");
   }
 
   const steps = [];
@@ -109,15 +115,54 @@
       await find("dialog li", "DES-399");
     });
     await step("pass them all", () => click("Rule all 400 Unaffected"));
-    await step("reload", async () => {
-      frame.contentWindow.location.reload();
-      await new Promise((resolve) => frame.addEventListener("load", resolve));
-      await find(".figures dd");
+    await step("reload", reload);
+  }
+
+  // Each frame is a tab. The second press is too much for the browser to keep.
+  async function twoTabs() {
+    const [first, second] = [frame, frame.cloneNode()];
+    async function reword(wording) {
+      await click("Import wording");
+      await type("New wording", `REQ-0|${wording}`);
+      await click("Import 1 change");
+    }
+    async function passAll(count) {
+      await click(`All ${count} unaffected…`);
+      await click(`Rule all ${count} Unaffected`);
+    }
+    async function undo(answer) {
+      frame = first;
+      (await find('[aria-label="Undo"]')).click();
+      await find("dialog", "would lose the verdict on REQ-0 → DES-1.");
+      await click(answer);
+    }
+    async function reloadSecond() {
+      frame = second;
+      await reload();
+    }
+
+    await step("fill the browser", async () => {
+      const designs = rows(1999, (n) => `DES-${n}||${words.repeat(5).slice(0, 350)}|REQ-0`);
+      await type("Linked items", `REQ-0||${words}|\n${designs}`);
+      await click("Start the review");
+      await reword("Once.");
+      await passAll("1,999");
+      await reword("Twice.");
+      (await find(".verdict.unaffected")).click();
+      await passAll("1,998");
     });
+    await step("judge in another tab", async () => {
+      frame = document.body.appendChild(second);
+      await flag(1);
+    });
+    await step("undo, and say no", () => undo("Keep it"));
+    await step("the other tab keeps it", reloadSecond);
+    await step("undo, and say yes", () => undo("Replace it"));
+    await step("the other tab loses it", reloadSecond);
   }
 
   try {
-    await { cardByCard, inOneGo }[location.hash.slice(1)]();
+    await { cardByCard, inOneGo, twoTabs }[location.hash.slice(1)]();
   } catch (error) {
     steps.push({ name: error.message, ms: 0, figures: [] });
   }
