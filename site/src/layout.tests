@@ -1,5 +1,5 @@
 import test_tabs { BrowserTab, css, open_tab }
-import ./steps { begin_with, figures, go_to, judge_example, open_example, reword }
+import ./steps { begin_with, figures, go_to, judge_example, open_example, pump, reword }
 
 with test_tabs
 
@@ -49,4 +49,43 @@ test "a printed draft says that it's one, and has no controls" {
   expect not tab.is_visible("Print") and not tab.is_visible("Import wording")
   expect tab.is_visible(css(".history th button", text: "Verdict"))
   expect tab.is_visible("This is a draft. It can't be signed off until these are settled.")
+}
+
+// The width that's printed on, in CSS pixels, with Chromium's margins or with an inch on each side.
+table Paper       | width: Int {
+  letter          | 739
+  a4              | 716
+  a4_with_margins | 601
+}
+
+fn print_on(tab: BrowserTab, paper: Paper) {
+  tab.set_printing(true)
+  tab.resize(paper.width, 1000)
+}
+
+fn are_on(tab: BrowserTab, paper: Paper, selector: Str) -> Bool {
+  tab.bounding_boxes(css(selector)).all(box => box.x + box.width <= F64(paper.width) + 0.5)
+}
+
+const address = "https://docs.example.com/sites/PumpProgram/Shared%20Documents/Risk%20Management/Dosing/Bolus_Limit_Rationale_Rev_C.docx"
+
+test "a long web address in a reason leaves every column of the printed verdicts on the paper" {
+  set_time_limit(120s)
+  tab = begin_with(pump)
+  reword(tab, "REQ-1", "A bolus is no more than 25 mL.")
+  tab.paste("Reason", "See {address}")
+  tab.click("Unaffected")
+  reword(tab, "REQ-1", "No bolus is over 25 mL.")
+  tab.click("All 3 unaffected…")
+  tab.click("Rule all 3 Unaffected")
+  go_to(tab, "Report")
+  tab.type("Your name", "Ines")
+  tab.click("Sign off")
+  for paper in Paper.all {
+    print_on(tab, paper)
+    cells = tab.texts(css(".history td"))
+    expect cells.size == 20 and are_on(tab, paper, ".history td")
+    expect not tab.overflows_horizontally(css(".history td"))
+    expect cells[2] == "See {address}" and cells[4] == "Lapsed because REQ-1 changed"
+  }
 }
