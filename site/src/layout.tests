@@ -1,5 +1,5 @@
 import test_tabs { BrowserTab, css, open_tab }
-import ./steps { begin_with, figures, go_to, judge_example, open_example, pump, reword }
+import ./steps { begin_with, figures, go_to, judge_example, on_card, open_example, pump, reword }
 
 with test_tabs
 
@@ -87,5 +87,51 @@ test "a long web address in a reason leaves every column of the printed verdicts
     expect cells.size == 20 and are_on(tab, paper, ".history td")
     expect not tab.overflows_horizontally(css(".history td"))
     expect cells[2] == "See {address}" and cells[4] == "Lapsed because REQ-1 changed"
+  }
+}
+
+fn long(start: Str) -> Text { "{start}{"W".repeat(150)}" }
+
+// Every ID, wording, reason and name is too long for a line. There are findings, lapsed verdicts, a
+// new link and a removed safeguard. In the draft, both safeguards block sign-off.
+fn report_of_long_texts(is_signed: Bool) -> BrowserTab {
+  (top, design, guard, spare) = (long("REQ-"), long("DES-"), long("SG-1"), long("SG-2"))
+  middle: List<Text> = ["{design},,{long("Screen")},{top}", "{guard},,{long("Stop")},{design}"]
+  check = "{long("TST-")},,{long("Force")},{guard}"
+  tab = open_tab("/")
+  tab.paste("Linked items", (middle + ["{top},,Old,", check, "{spare},,Warn,{guard}"]).join("\n"))
+  tab.paste("Name of the review", long("Release"))
+  tab.click("Start the review")
+  for wording in ["New", "Newer"] {
+    tab.click("Import wording")
+    tab.paste("New wording", (middle + ["{top},,{long(wording)},", "{check} {design}"]).join("\n"))
+    tab.click(css("dialog [type=checkbox]"))
+    tab.click(css("dialog .primary"))
+    while tab.count(css(".question")) == 1 {
+      needs_work = not is_signed or on_card(tab).last() == design
+      tab.paste("Reason", long("Because"))
+      tab.press(if needs_work { "ctrl+enter" } else { "ctrl+." })
+    }
+  }
+
+  go_to(tab, "Report")
+  if is_signed {
+    tab.paste("Your name", long("Ines"))
+    tab.click("Sign off")
+  }
+
+  tab
+}
+
+test "however long its texts are, nothing in the printed report runs off the paper or is cut" {
+  set_time_limit(120s)
+  is_signed = each(false, true)
+  tab = report_of_long_texts(is_signed)
+  expect tab.count(css(".blockers li")) == if is_signed { 0 } else { 2 }
+  expect tab.count(css("#signature")) == if is_signed { 1 } else { 0 }
+  for paper in Paper.all {
+    print_on(tab, paper)
+    expect fits(tab) and are_on(tab, paper, ".report *")
+    expect not tab.overflows_horizontally(css(".report :is(section, li, p, h2, dd, th, td)"))
   }
 }
