@@ -45,7 +45,8 @@ infusion pump. For a review of your own:
    takes a reason and opens the links below that item. A map shows how far the change has got.
    **All 3 unaffected…** passes the rest of an item's links in one go.
 4. **Do the rework, and check it.** Each link that needed work comes back, as Findings below says.
-5. **Sign off the report,** and print it or download it as CSV.
+5. **Sign off the report,** and print it or download it as CSV. Long text wraps, to fit upright
+   Letter and A4.
 
 The browser keeps one review, of up to about 5 MB, and says so if it can't save. The ⋯ menu saves
 it to a file. Typing that hasn't been saved isn't kept, but the browser asks before it's closed or

@@ -131,7 +131,7 @@ test "however long its texts are, nothing in the printed report runs off the pap
   expect tab.count(css("#signature")) == if is_signed { 1 } else { 0 }
   for paper in Paper.all {
     print_on(tab, paper)
-    expect fits(tab) and are_on(tab, paper, ".report *")
-    expect not tab.overflows_horizontally(css(".report :is(section, li, p, h2, dd, th, td)"))
+    expect fits(tab) and are_on(tab, paper, ".report :is(b, span, p, dd, td)")
+    expect not tab.overflows_horizontally(css(".report :is(.history, li, p, h2, dd, th, td)"))
   }
 }

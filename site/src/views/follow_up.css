@@ -1,7 +1,6 @@
 .findings { margin: 0; padding: 0; list-style: none; }
 li { margin: 0; break-inside: avoid; }
 li + li { margin-top: 0.9rem; padding-top: 0.9rem; border-top: 1px solid var(--border); }
-.id { white-space: normal; overflow-wrap: anywhere; }
 
 dl {
   display: grid;
@@ -12,6 +11,6 @@ dl {
 }
 
 dt { margin: 0; color: var(--muted-foreground); font-size: 0.85rem; font-weight: 400; }
-dd { margin: 0; overflow-wrap: anywhere; }
+dd { margin: 0; }
 dd small { white-space: nowrap; }
 .given { margin-right: 0.25rem; font-weight: 600; white-space: pre-wrap; }
