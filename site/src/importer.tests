@@ -1,6 +1,6 @@
 import test_tabs { BrowserTab, css, open_tab }
 import ./example
-import ./steps { open_example, queued }
+import ./steps { begin_with, figures, open_example, pump, queued }
 
 with test_tabs
 
@@ -79,4 +79,19 @@ test "the whole set removes and relinks, and its safeguards are left without tes
     == ["TST-5 relinked Now follows DES-3. No longer follows SG-2.", "TST-7 removed"]
   tab.click("Import 4 changes")
   expect tab.texts(css(".node:has(.untested) .name")) == ["SG-2", "SG-3"]
+}
+
+const both_wordings = """
+  ID    | Wording                   | New wording
+  REQ-1 | A bolus is at most 25 mL. | A bolus is at most 10 mL.
+  REQ-2 | Every dose is logged.     |
+  """
+
+test "an import with both columns reads New wording where it's filled in" {
+  tab = begin_with(pump)
+  paste_wording(tab, both_wordings)
+  expect tab.texts(css(".preview .change")) == ["REQ-1 reworded"]
+    and tab.count(css(".ignored")) == 0
+  tab.click("Import 1 change")
+  expect figures(tab) == ["0 of 3", "0", "0", "1 of 1"]
 }
