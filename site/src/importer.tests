@@ -1,6 +1,6 @@
 import test_tabs { BrowserTab, css, open_tab }
 import ./example
-import ./steps { begin_with, figures, open_example, pump, queued }
+import ./steps { begin_with, figures, go_to, open_example, pump, queued }
 
 with test_tabs
 
@@ -94,4 +94,31 @@ test "an import with both columns reads New wording where it's filled in" {
     and tab.count(css(".ignored")) == 0
   tab.click("Import 1 change")
   expect figures(tab) == ["0 of 3", "0", "0", "1 of 1"]
+}
+
+test "in any order, a review begins with the old column, and an import then takes the new" {
+  (old_heading, is_new_first) = (each("Wording", "Description"), each(false, true))
+  lines: List<Text> = [
+    ("ID", old_heading, "New wording", "Follows"),
+    ("REQ-1", "One", "Uno", ""),
+    ("DES-1", "Two", "", "REQ-1"),
+  ].map(((id, was, now, follows)) => {
+    if is_new_first { "{id},{now},{was},{follows}" } else { "{id},{was},{now},{follows}" }
+  })
+
+  tab = open_tab("/")
+  tab.paste("Linked items", lines.join("\n"))
+  expect tab.texts(css(".ignored")) == ["These columns aren't read: New wording."]
+  tab.click("Start the review")
+  go_to(tab, "Items")
+  expect tab.texts(css("td .wording")) == ["One", "Two"]
+
+  paste_wording(tab, lines.join("\n").replace("Two", "Dos"))
+  expect tab.texts(css(".preview ins")) == ["Uno", "Dos"] and tab.count(css(".ignored")) == 0
+}
+
+test "New wording by itself is the wording, at the start too" {
+  tab = begin_with(["ID,New wording,Follows", "REQ-1,One,", "DES-1,Two,REQ-1"])
+  paste_wording(tab, "ID,New wording\nREQ-1,Uno")
+  expect tab.texts(css(".preview del, .preview ins")) == ["One", "Uno"]
 }
