@@ -70,6 +70,9 @@ removed items now make a circle. An older copy of this page can't read what this
   make the rows down to the next quote part of one wording.
 - **A range of links is refused,** as are any dashes or colons that stand alone after an ID on the
   same line of a cell. Before a line's IDs, a hyphen is a bullet, and by itself it means no links.
+- **With both Wording and New wording,** an import reads New wording wherever it isn't empty, and
+  Wording elsewhere. Starting a review reads Wording, and warns of the other. Text and Description
+  are other headings for Wording.
 
 ## Typing links
 

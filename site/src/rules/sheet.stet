@@ -5,12 +5,13 @@ import ./edits {
 }
 import ./trace { Id, Items, Kind, Trace }
 
-type Column = id | kind | wording | follows | other | unnamed
+type Column = id | kind | wording | new_wording | follows | other | unnamed
 
 table column_named(heading: Str) -> Column {
   "id" or "key" or "item" or "item id" => :id
   "kind" or "type" or "item type"      => :kind
-  "wording" or "new wording" or "text" or "description" => :wording
+  "wording" or "text" or "description" => :wording
+  "new wording"                        => :new_wording
   "follows" or "links" or "parent" or "parents" or "upstream" => :follows
   "traces to" or "depends on" or "implements" or "verifies" => :follows
   ""                                   => :unnamed
@@ -106,7 +107,8 @@ fn read_row(columns: [Column], cells: [Text], line: Int) -> Row fails Problem {
     cell = tidy_wording(csv.unescape_formula(cells.get(index) else ""))
     match column {
       :id => row.id = tidy_id(cell)
-      :wording => row.wording = cell
+      :wording if row.wording.is_empty() => row.wording = cell
+      :new_wording if not cell.is_empty() => row.wording = cell
       :follows => row.follows = Set.of((row.follows else []) + read_ids(cell, line)).keys()
       :kind if not cell.is_empty() => row.kind = kind_named(cell.lower_ascii()) else fail Problem {
         line,
@@ -120,12 +122,21 @@ fn read_row(columns: [Column], cells: [Text], line: Int) -> Row fails Problem {
 }
 
 // Returns none if the cells aren't headings. Only the links can be spread over several columns.
-fn read_headings(cells: [Text]) -> List<Column>? {
+fn read_headings(cells: [Text], is_import: Bool) -> List<Column>? {
   var columns = List<Column>()
   for cell in cells {
     column = column_named(cell.trim().lower_ascii())
     is_repeat = column is not (:follows | :unnamed) and columns.has(column)
     columns.push(if is_repeat { :other } else { column })
+  }
+
+  // A review begins with the items as they were before the change.
+  if columns.find(:new_wording) is some(index) {
+    if not columns.has(:wording) {
+      columns[index] = :wording
+    } else if not is_import {
+      columns[index] = :other
+    }
   }
 
   if columns.has(:id) and columns.has(:wording) { columns } else { none }
@@ -186,7 +197,7 @@ fn read_lines(text: Str, separator: csv.Separator) -> List<Line> {
   lines
 }
 
-pub fn read_sheet(text: Str) -> Sheet {
+pub fn read_sheet(text: Str, is_import: Bool = false) -> Sheet {
   separator = separator_of(text)
   lines = read_lines(text, separator) catch failure {
     problem = match failure {
@@ -201,7 +212,7 @@ pub fn read_sheet(text: Str) -> Sheet {
   }
 
   first = lines.first() else return Sheet {}
-  headings = read_headings(first.cells)
+  headings = read_headings(first.cells, is_import)
   columns = headings else usual_columns(lines)
   var sheet = Sheet {}, has_unnamed_text = false
   for index, column in columns {
