@@ -96,6 +96,16 @@ test "an import with both columns reads New wording where it's filled in" {
   expect figures(tab) == ["0 of 3", "0", "0", "1 of 1"]
 }
 
+test "a row from a Markdown table, with no headings, rewords its item and keeps its links" {
+  tab = begin_with(pump)
+  paste_wording(tab, both_wordings)
+  tab.click("Import 1 change")
+  paste_wording(tab, "| DES-1 | Design | The screen accepts up to 10 mL. |")
+  expect tab.texts(css(".preview .change")) == ["DES-1 reworded"]
+  tab.click("Import 1 change")
+  expect figures(tab) == ["0 of 5", "0", "0", "1 of 1"]
+}
+
 test "in any order, a review begins with the old column, and an import then takes the new" {
   (old_heading, is_new_first) = (each("Wording", "Description"), each(false, true))
   lines: List<Text> = [
