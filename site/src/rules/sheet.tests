@@ -248,7 +248,7 @@ test "a table changes links only if it has a column for them" (
   has_headings: Bool,
 ) {
   var text = ""
-  if has_headings or style == :markdown {
+  if has_headings {
     text.add(style.line(narrowed(width, ["ID", "Kind", "Wording", "Follows"])))
   }
 
@@ -261,6 +261,31 @@ test "a table changes links only if it has a column for them" (
   for id, item in small_items() {
     expect proposal.items[id].follows == if width == 4 { [] } else { item.follows }
   }
+}
+
+// A selection can miss the first bar or the last.
+type Selection = whole | after_first_bar | before_last_bar
+
+test "rows with outer bars and no headings read as they do without them" (
+  width: Width,
+  links: [Bool; 3],
+  selection: Selection,
+) {
+  var plain = "", barred = ""
+  for index, has_link in links {
+    follows = if has_link { " R1 " } else { " " }
+    cells = narrowed(width, [" D{index} ", " Design ", ` Low \| high `, follows])
+    plain.add(Style.bars.line(cells))
+    barred.add(Style.markdown.line(cells))
+  }
+
+  copied: Text = match selection {
+    :whole => barred
+    :after_first_bar => barred[1..]
+    :before_last_bar => barred[..barred.size - 2]
+  }
+
+  expect read_sheet(copied) == read_sheet(plain) and read_sheet(plain).rows.size == 3
 }
 
 test "headings alone don't remove every item" {
