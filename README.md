@@ -73,6 +73,8 @@ removed items now make a circle. An older copy of this page can't read what this
 - **With both Wording and New wording,** an import reads New wording wherever it isn't empty, and
   Wording elsewhere. Starting a review reads Wording, and warns of the other. Text and Description
   are other headings for Wording.
+- **Rows with no headings** have an ID and its wording, or else ID, Kind, Wording and perhaps Follows.
+  If any begins with a bar, they're from a Markdown table, and read as they do without its outer bars.
 
 ## Typing links
 

@@ -144,6 +144,16 @@ fn read_headings(cells: [Text], is_import: Bool) -> List<Column>? {
 
 data Line { number: Int, cells: List<Text> }
 
+// A Markdown table's outer bars make an empty cell at each end of a row. With no row that begins
+// with a bar, one at the end comes before an empty Follows cell instead.
+fn drop_outer_bars(edit lines: List<Line>) {
+  if not lines.any(line => line.cells[0].is_blank()) { return }
+  for edit line in lines {
+    if line.cells[0].is_blank() { _ = line.cells.remove(0) }
+    if line.cells[line.cells.size - 1].is_blank() { _ = line.cells.pop() }
+  }
+}
+
 // The columns of a table that has no headings. An empty Follows column would drop every link, so
 // there's only one if some row has a cell for it.
 fn usual_columns(lines: [Line]) -> List<Column> {
@@ -199,7 +209,7 @@ fn read_lines(text: Str, separator: csv.Separator) -> List<Line> {
 
 pub fn read_sheet(text: Str, is_import: Bool = false) -> Sheet {
   separator = separator_of(text)
-  lines = read_lines(text, separator) catch failure {
+  var lines = read_lines(text, separator) catch failure {
     problem = match failure {
       Problem(found) => found
       csv.ParseError(error) => Problem {
@@ -211,12 +221,13 @@ pub fn read_sheet(text: Str, is_import: Bool = false) -> Sheet {
     return Sheet { problems: [problem] }
   }
 
-  first = lines.first() else return Sheet {}
-  headings = read_headings(first.cells, is_import)
+  if lines.is_empty() { return Sheet {} }
+  headings = read_headings(lines[0].cells, is_import)
+  if headings is none and separator == '|' { drop_outer_bars(edit lines) }
   columns = headings else usual_columns(lines)
   var sheet = Sheet {}, has_unnamed_text = false
   for index, column in columns {
-    if column == :other { sheet.ignored_columns.push(first.cells[index].trim()) }
+    if column == :other { sheet.ignored_columns.push(lines[0].cells[index].trim()) }
   }
 
   for line in lines[if headings is none { 0 } else { 1 }..] {
