@@ -56,3 +56,14 @@ test "whatever is done to the lines, those with no mark are in both wordings, in
     expect is_in_order_within(unmarked, before) and is_in_order_within(unmarked, after)
   }
 }
+
+const spacing_note = "Only the spacing changed."
+
+test "a blank line that's added is pointed out on the card and in the report" {
+  tab = open_importer(["One.", "Two."])
+  offer(tab, ["One.", "", "Two."])
+  tab.click("Import 1 change")
+  expect tab.is_visible("REQ-1 → DES-1") and tab.has_text(css(".question"), spacing_note)
+  tab.click("Report")
+  expect tab.has_text(css(".report"), spacing_note)
+}
