@@ -67,3 +67,18 @@ test "a blank line that's added is pointed out on the card and in the report" {
   tab.click("Report")
   expect tab.has_text(css(".report"), spacing_note)
 }
+
+const gaps: List<Text> = [" ", "  ", "\t", "\u{a0}", "\n", " \n", "\n ", "\n\n", "\n \n", "\n\n\n"]
+
+test "every change has words marked, or else is said to be only in the spacing" {
+  set_time_limit(120s)
+  before = "One.{each(" ", "\n", "\n\n")}Two."
+  tab = open_importer([before])
+  for gap in gaps {
+    offer(tab, ["One.{gap}Two."])
+    expect tab.has_text(css("dialog"), spacing_note) == ("One.{gap}Two." != before)
+    offer(tab, ["One.{gap}Three."])
+    expect tab.has_text(css(".preview"), "Three") and tab.count(css(".preview ins")) > 0
+    expect not tab.has_text(css("dialog"), spacing_note)
+  }
+}
