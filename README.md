@@ -259,6 +259,8 @@ pass in one go, take back and sign.
 - **A table with no column for links leaves them alone,** and an empty Follows cell drops them. Text
   in a column that isn't read is warned of, or refused if its row is longer than the headings. In a
   table of bars, `\|` is a bar in the wording.
+- **A change of spacing alone is a rewording,** and reads "Only the spacing changed." wherever it's
+  marked. Beside a change of words, a blank line has no mark of its own.
 - **The order of an item's links means nothing,** so an import that only reorders them lapses no
   verdict and leaves a signature on.
 - Links can't run in a circle, even by way of a lost one. Only a test can follow a test, and an item

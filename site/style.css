@@ -47,6 +47,7 @@ h1, h2, h3, p { margin: 0; }
 .wording .prose-row { margin: 0; padding: 0; background: none; }
 .wording del { color: var(--destructive); background: var(--destructive-soft); text-decoration-thickness: 1px; }
 .wording ins { background: color-mix(in oklab, var(--success-mark) 22%, transparent); text-decoration-thickness: 1px; }
+.respaced { color: var(--changed); font-size: 0.85rem; font-weight: 550; }
 
 .wide-dialog { width: min(42rem, 100vw - 1.5rem); max-width: none; }
 .wide-dialog form { display: grid; grid-template-columns: minmax(0, 1fr); gap: 0.9rem; max-width: none; }

@@ -1,6 +1,7 @@
 // The small pieces that every screen shows an item with.
 import icons { Icon }
 import router
+import unicode
 import extra/diff_view
 import extra/prose_diff
 import ../place
@@ -47,6 +48,11 @@ fn paragraphs(text: Text?) -> List<prose_diff.Paragraph> {
   prose_diff.from_text(text else return [])
 }
 
+// The comparison has no mark for a blank line, and one on a space is easily missed.
+fn has_the_same_words(wording: Wording) -> Bool {
+  unicode.words(wording.before else "") == unicode.words(wording.now else "")
+}
+
 // An item's wording, with whatever has changed in it marked.
 pub view Marked(wording: Wording) {
   if wording.is_changed() {
@@ -56,6 +62,7 @@ pub view Marked(wording: Wording) {
       after={paragraphs(wording.now)}
       whole_text
     />
+    if has_the_same_words(wording) { <p class="respaced">"Only the spacing changed."</p> }
   } else {
     <p class="wording">{wording.now else ""}</p>
   }
