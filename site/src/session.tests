@@ -20,6 +20,8 @@ const after_a_rewording: Str = embed "rules/golden/signed_after_a_rewording.revi
 // And this one before a finding outlasted its verdict.
 const over_a_finding: Str = embed "rules/golden/signed_over_a_finding.review.json"
 
+const refusal = "That file can't be opened as a review."
+
 type Source = file | browser | other_tab
 
 fn open_from(source: Source, review: Str) -> BrowserTab {
@@ -101,6 +103,11 @@ test "a file whose wording was changed under its verdicts doesn't open" {
   )
   expect colleague.is_visible("That isn't a saved review, or it has been altered.")
   expect colleague.is_visible("Try the example")
+}
+
+test "an older file that's refused for its circle isn't said to be altered" {
+  tab = open_from(:file, over_a_removal.replace(`["REQ-1"]}}}`, `["REQ-1","SG-1"]}}}`))
+  expect tab.is_visible(refusal) and not tab.has_text(css("body"), "altered")
 }
 
 test "the downloaded items begin the next review" {
