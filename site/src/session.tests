@@ -101,13 +101,19 @@ test "a file whose wording was changed under its verdicts doesn't open" {
     colleague,
     tab.downloads()[0].text().replace(`"wording":"Enter a bolus`, `"wording":"Skip a bolus`),
   )
-  expect colleague.is_visible("That isn't a saved review, or it has been altered.")
+  expect colleague.is_visible(refusal)
   expect colleague.is_visible("Try the example")
 }
 
 test "an older file that's refused for its circle isn't said to be altered" {
   tab = open_from(:file, over_a_removal.replace(`["REQ-1"]}}}`, `["REQ-1","SG-1"]}}}`))
   expect tab.is_visible(refusal) and not tab.has_text(css("body"), "altered")
+}
+
+test "whatever is wrong with a file, it gets the same words, and nothing is kept" {
+  contents: Str = each("\{}", "", "ID,Wording", after_a_rewording[..100], `{"stet_version":99}`)
+  tab = open_from(:file, contents)
+  expect tab.is_visible(refusal) and tab.stored(:unsent, "review") is none
 }
 
 test "the downloaded items begin the next review" {
