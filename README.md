@@ -60,7 +60,8 @@ A review that an earlier version saved opens with all its verdicts and its recor
 findings from that record. An *Unaffected* that stands in it closes its link's finding, as Done or
 Not needed, even with no reason. If it was signed and now has a lost link waiting or a finding To
 check, it opens unsigned, and says why until it's signed again. It's refused if the links of its
-removed items now make a circle. An older copy of this page can't read what this one saves.
+removed items now make a circle. An older copy of this page can't read what this one saves. Any
+file that's refused gets "That file can't be opened as a review."
 
 ## Reading tables
 

@@ -39,7 +39,7 @@ pub action begin(review: Review) {
 pub fn read_file(file: File) -> Review? {
   review = read_review(await Files.read_text(file) else "")
   if review is none {
-    toasts.show("That isn't a saved review, or it has been altered.", kind: :error)
+    toasts.show("That file can't be opened as a review.", kind: :error)
   }
 
   review
