@@ -24,7 +24,8 @@ It's written in Stet, whose pages are experimental. It has only been tried in Ch
   safeguard's test. A safeguard that's moved is asked about through the link that it dropped.
 - **The record isn't an audit trail, and a signature is only a typed name.** There are no accounts.
   A verdict doesn't say who gave it, a signature that's taken off isn't recorded, and Undo erases
-  what it undoes. A carefully forged file would open.
+  what it undoes. A signed file is easy to alter: replace a wording throughout it in a text editor,
+  and it opens still signed.
 
 ## Using it
 
@@ -74,15 +75,16 @@ file that's refused gets "That file can't be opened as a review."
 - **With both Wording and New wording,** an import reads New wording wherever it isn't empty, and
   Wording elsewhere. Starting a review reads Wording, and warns of the other. Text and Description
   are other headings for Wording.
-- **Rows with no headings** have an ID and its wording, or else ID, Kind, Wording and perhaps Follows.
-  If any begins with a bar, they're from a Markdown table, and read as they do without its outer bars.
+- **Rows with no headings** have an ID and its wording, or else ID, Kind, Wording and perhaps
+  Follows. If any begins with a bar, they're from a Markdown table, and read as they do without its
+  outer bars.
 
 ## Typing links
 
 **While text is left in an item's Follows field, Save saves nothing, and says why.** Enter on whole
-IDs, one or several, adds exactly those, unless she has moved to another suggestion. A removed item's
-ID counts, as it does in a table. Any other text is a search, where Enter picks the marked
-suggestion if there is one.
+IDs, one or several, adds exactly those, unless she has moved to another suggestion. A removed
+item's ID counts, as it does in a table. Any other text is a search, where Enter picks the marked
+suggestion if there is one. So REQ-9 finds REQ-90, if there's no REQ-9.
 
 ## Two tabs
 
@@ -142,6 +144,33 @@ item, in the queue's order. The reason is optional, and begins as what she had t
 - **Cancel** changes nothing, and the card keeps her typing. A press discards what she had typed on
   the cards that it judges.
 - **If another tab changes the links,** the dialog shows them as they now are, and says so.
+
+## Known limits
+
+Reviews of the page found these, and they've been left as they are. REVIEWS.md says more of each.
+
+- **"Traces to" is read as Follows,** as are Links, Parent, Upstream, Depends on, Implements and
+  Verifies. If such a column points down, its links are taken backwards with no warning, and a
+  changed requirement reaches nothing.
+- **Of several files that are dropped together, only the first is read,** with no warning.
+- **A failed save's notice doesn't return once it's dismissed,** though later changes fail too, and
+  the report may read "Signed off". The browser still asks before a reload.
+- **A small review can fill the browser,** since each verdict keeps all that its card showed. One of
+  191 items did, with 40 requirements above one design and 150 tests below it.
+- **A verdict is slow if one item has many links on both sides.** With 500 above and 1,000 below,
+  each took 5 to 8 s. With 300 on each side, it took under a second.
+- **A pasted cell can lose quote marks.** One that begins with `'+`, `'-`, `'=` or `'@` may lose the
+  apostrophe, and one that's wholly in double quotes loses those, even in a table of bars.
+- **The downloads put an apostrophe before what a spreadsheet might run,** such as "-20 °C" or each
+  line of a list of dashes, even under "as seen". The page reads them back without it.
+- **The items download can't always start the next review.** It's refused if an item still follows
+  one that was removed.
+- **Remove doesn't say beforehand** that verdicts will lapse, or that the signature will come off.
+- **Restore brings back the wording that the review began with,** and not the latest.
+- **Passing links in one go doesn't warn of typing on their other cards,** and Undo doesn't bring
+  that back.
+- **Ctrl+Z does nothing straight after a verdict that was given by its key,** since the caret is in
+  the next card's reason. The Undo button works.
 
 ## The rules that it keeps
 
@@ -243,7 +272,8 @@ follows a test. The forecast in an edit's dialog checks that the edit keeps ever
 - The order of the queue and of a card, and the cause that's given for a lapse.
 - That *Still needs work* keeps the reason, which items a change has reached, which read "Reworked",
   and the forecast.
-- Reading tables, the marked words, the map, the figures, the report and the downloads.
+- Reading tables, what's typed in Follows, the marked words, the map, the figures, the report and
+  the downloads.
 - Undo, saving, leaving the page, asking before pasted items are replaced, two tabs at once, a
   phone's screen, printing, and a review of 2,000 items.
 
