@@ -15,11 +15,13 @@ claim before desk.erase() { dialog.confirm returned true }
 claim before desk.open(_) { desk.is_taken returned false or dialog.confirm returned true }
 
 // Nor may any change replace what another tab has saved, and this one hasn't heard of.
-claim before desk.save(_) {
+claim before desk.save(_) { may_replace() }
+claim before Storage.set(_) { may_replace() }
+claim never uses Storage.set except [desk.save, desk.erase]
+
+spec fn may_replace() -> Bool {
   desk.unheard_text returned none or dialog.confirm(title: desk.replace_question) returned true
 }
-
-claim never uses Storage.set except [desk.save, desk.erase]
 
 view Page() {
   <div on.keydown={await keys.press(event)}>
