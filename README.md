@@ -147,8 +147,6 @@ item, in the queue's order. The reason is optional, and begins as what she had t
 
 ## Known limits
 
-Reviews of the page found these, and they've been left as they are. REVIEWS.md says more of each.
-
 - **"Traces to" is read as Follows,** as are Links, Parent, Upstream, Depends on, Implements and
   Verifies. If such a column points down, its links are taken backwards with no warning, and a
   changed requirement reaches nothing.
@@ -171,6 +169,7 @@ Reviews of the page found these, and they've been left as they are. REVIEWS.md s
   that back.
 - **Ctrl+Z does nothing straight after a verdict that was given by its key,** since the caret is in
   the next card's reason. The Undo button works.
+- **A report that nearly fills its last sheet can print a blank one after it.**
 
 ## The rules that it keeps
 
