@@ -1,5 +1,5 @@
 import test_tabs { css, open_tab, role }
-import ./steps { flag, go_to, on_card, open_example, open_item, queued, reword }
+import ./steps { flag, go_to, import_changes, on_card, open_example, open_item, queued, reword }
 
 with test_tabs
 
@@ -38,9 +38,7 @@ test "going back to the original wording closes an edit's links" {
 
 test "going back to the original links leaves no original to go back to" {
   tab = open_example()
-  tab.click("Import wording")
-  tab.paste("New wording", "ID,Wording,Follows\nDES-2,Finer steps,REQ-2")
-  tab.click("Import 1 change")
+  import_changes(tab, 1, "ID,Wording,Follows\nDES-2,Finer steps,REQ-2")
   open_item(tab, "DES-2")
   tab.click("Use the original")
   tab.click("Save")

@@ -1,17 +1,14 @@
 import test_tabs { BrowserTab, css, role, wait }
 import ./steps {
-  begin_with, can_sign, downloaded_rows, figures, first_pass, flag, go_to, limits, open_item,
-  queued, remove, reword, take_back,
+  begin_with, can_sign, downloaded_rows, figures, first_pass, flag, go_to, import_changes, limits,
+  map_statuses, open_item, queued, remove, reword, sign, take_back,
 }
 
 with test_tabs
 
-fn offered(tab: BrowserTab) -> List<Text> { tab.texts(css(".verdict strong")) }
+fn verdict_buttons(tab: BrowserTab) -> List<Text> { tab.texts(css(".verdict strong")) }
 
 fn to_check(tab: BrowserTab) -> List<Text> { tab.texts(css(".asked-for, .since")) }
-
-// What each item reads on the map.
-fn statuses(tab: BrowserTab) -> List<Text> { tab.texts(css(".node .standing")) }
 
 // The first pass, and then the design is reworked.
 fn reworked() -> BrowserTab {
@@ -24,10 +21,10 @@ test "a card marks what was done since the latest Needs work, and offers Done on
   tab = reworked()
   expect to_check(tab) == ["Accept 10 mL", "DES-1 has been reworded since then."]
   expect tab.texts(css(".to-check del, .to-check ins")) == ["25", "10"]
-  expect offered(tab) == ["Done", "Still needs work"]
+  expect verdict_buttons(tab) == ["Done", "Still needs work"]
   tab.click("DES-1 → SG-1")
   expect to_check(tab) == ["Cut at 11 mL", "Nothing has changed in SG-1 since then."]
-  expect offered(tab) == ["Not needed", "Still needs work"]
+  expect verdict_buttons(tab) == ["Not needed", "Still needs work"]
 }
 
 test "Still needs work keeps the reason unless she types another" {
@@ -60,7 +57,7 @@ test "a Done that's taken back leaves its finding to check" {
   tab = reworked()
   tab.click("Done")
   take_back(tab, "REQ-1", "DES-1")
-  expect to_check(tab)[0] == "Accept 10 mL" and offered(tab)[0] == "Done"
+  expect to_check(tab)[0] == "Accept 10 mL" and verdict_buttons(tab)[0] == "Done"
 }
 
 test "a finding keeps its link in the queue when the change no longer comes to it" {
@@ -77,7 +74,7 @@ test "a finding keeps its link in the queue when the change no longer comes to i
   expect tab.texts(css("#question")) == ["Does TST-1 still need work?"]
   tab.type("Reason", "The cut-off stays")
   tab.click("Not needed")
-  expect statuses(tab) == ["Changed", "Reworked", "Cleared", "Cleared"]
+  expect map_statuses(tab) == ["Changed", "Reworked", "Cleared", "Cleared"]
   expect figures(tab) == ["3 of 3", "3", "0", "1 of 1"] and can_sign(tab)
   expect tab.texts(css(".spread")) == ["Reached DES-1.", "Stopped at SG-1."]
 }
@@ -93,7 +90,7 @@ test "doing the rework keeps the rework list, with every finding to check" {
   expect queued(tab) == ["REQ-1 → DES-1", "DES-1 → SG-1", "SG-1 → TST-1"]
   expect figures(tab) == ["0 of 3", "0", "3", "0 of 1"]
   tab.click("SG-1 → TST-1")
-  expect offered(tab)[0] == "Not needed"
+  expect verdict_buttons(tab)[0] == "Not needed"
 
   go_to(tab, "Report")
   expect tab.texts(css(".rework .id, .rework .reason span, .rework .state")) == [
@@ -110,7 +107,7 @@ test "doing the rework keeps the rework list, with every finding to check" {
 }
 
 // Goes to the report, and reads each finding's link and state.
-fn listed(tab: BrowserTab) -> List<Text> {
+fn reported_findings(tab: BrowserTab) -> List<Text> {
   go_to(tab, "Report")
   tab.texts(css(".findings li > p"))
 }
@@ -126,12 +123,11 @@ fn all_done() -> BrowserTab {
   expect tab.texts(css(".reason span, .rework .state"))
     == ["Cut at 11 mL", "Open", "Check 11.5 mL", "Open"]
 
-  tab.click("Import wording")
-  tab.paste(
-    "New wording",
+  import_changes(
+    tab,
+    2,
     "SG-1 | The motor is cut at 11 mL.\nTST-1 | Force the motor on. It's cut by 11.5 mL.",
   )
-  tab.click("Import 2 changes")
   wait(1m)
   tab.click("Done")
   tab.type("Reason", "Read it through")
@@ -142,7 +138,7 @@ fn all_done() -> BrowserTab {
 test "the report and its download show what was found, what was done, and the check" {
   tab = all_done()
   expect figures(tab) == ["3 of 3", "3", "0", "1 of 1"] and can_sign(tab)
-  expect listed(tab) == ["REQ-1 → DES-1 Done", "DES-1 → SG-1 Done", "SG-1 → TST-1 Done"]
+  expect reported_findings(tab) == ["REQ-1 → DES-1 Done", "DES-1 → SG-1 Done", "SG-1 → TST-1 Done"]
   expect tab.texts(css(".findings .wording"))[..4] == [
     "The screen accepts up to 25 mL.", "The screen accepts up to 10 mL.",
     "The motor is cut at 26 mL.", "The motor is cut at 11 mL.",
@@ -171,7 +167,7 @@ test "the report and its download show what was found, what was done, and the ch
 
 test "reworked items say so, and the change that reached them didn't stop there" {
   tab = all_done()
-  expect statuses(tab) == ["Changed", "Reworked", "Reworked", "Reworked"]
+  expect map_statuses(tab) == ["Changed", "Reworked", "Reworked", "Reworked"]
   go_to(tab, "Items")
   expect tab.texts(css("tbody tr > :nth-child(5)"))
     == ["Changed", "Reworked", "Reworked", "Reworked"]
@@ -187,21 +183,20 @@ test "reworked items say so, and the change that reached them didn't stop there"
 test "work that's undone after signing is to check again, and can't be called Done" {
   tab = all_done()
   go_to(tab, "Report")
-  tab.type("Your name", "Ines")
-  tab.click("Sign off")
+  sign(tab, "Ines")
   reword(tab, "TST-1", "Force the motor on. It's cut by 26.5 mL.")
   expect figures(tab) == ["2 of 3", "2", "1", "0 of 1"] and to_check(tab)[0] == "Check 11.5 mL"
-  expect offered(tab) == ["Not needed", "Still needs work"]
-  expect listed(tab)[2] == "SG-1 → TST-1 To check" and tab.count(css("#signature")) == 0
+  expect verdict_buttons(tab) == ["Not needed", "Still needs work"]
+  expect reported_findings(tab)[2] == "SG-1 → TST-1 To check" and tab.count(css("#signature")) == 0
 }
 
 test "taking back a link's only Needs work ends its finding, and leaves those beneath to check" {
   tab = first_pass()
   take_back(tab, "REQ-1", "DES-1")
-  expect offered(tab) == ["Unaffected", "Needs work"] and to_check(tab).is_empty()
+  expect verdict_buttons(tab) == ["Unaffected", "Needs work"] and to_check(tab).is_empty()
   tab.click("Unaffected")
   expect figures(tab) == ["1 of 3", "1", "2", "0 of 1"]
-  expect listed(tab) == ["DES-1 → SG-1 To check", "SG-1 → TST-1 To check"]
+  expect reported_findings(tab) == ["DES-1 → SG-1 To check", "SG-1 → TST-1 To check"]
 }
 
 test "taking back a second Needs work leaves the finding as the first one had it" {
@@ -210,19 +205,17 @@ test "taking back a second Needs work leaves the finding as the first one had it
   tab.type("Reason", "12 is too much")
   tab.click("Still needs work")
   reasons = css(".findings li:first-child .given")
-  expect listed(tab).size == 3 and tab.texts(reasons) == ["Accept 10 mL", "12 is too much"]
+  expect reported_findings(tab).size == 3
+    and tab.texts(reasons) == ["Accept 10 mL", "12 is too much"]
   expect tab.texts(css(".reason span"))[0] == "12 is too much"
 
   take_back(tab, "REQ-1", "DES-1")
-  expect to_check(tab)[0] == "Accept 10 mL" and offered(tab)[0] == "Done"
-  expect listed(tab)[0] == "REQ-1 → DES-1 To check" and tab.texts(reasons) == ["Accept 10 mL"]
+  expect to_check(tab)[0] == "Accept 10 mL" and verdict_buttons(tab)[0] == "Done"
+  expect reported_findings(tab)[0] == "REQ-1 → DES-1 To check"
+    and tab.texts(reasons) == ["Accept 10 mL"]
 }
 
-fn add_second_test(tab: BrowserTab) {
-  tab.click("Import wording")
-  tab.paste("New wording", "TST-2 | Test | Try it. | SG-1")
-  tab.click("Import 1 change")
-}
+fn add_second_test(tab: BrowserTab) { import_changes(tab, 1, "TST-2 | Test | Try it. | SG-1") }
 
 test "a finding on an added test is taken out with it, and is to check if it's added again" {
   tab = begin_with(limits)
@@ -230,10 +223,10 @@ test "a finding on an added test is taken out with it, and is to check if it's a
   flag(tab, "Too vague")
   remove(tab, "TST-2")
   expect queued(tab).is_empty() and can_sign(tab) and tab.count(css(".rework li")) == 0
-  expect listed(tab) == ["SG-1 → TST-2 Taken out"]
+  expect reported_findings(tab) == ["SG-1 → TST-2 Taken out"]
   expect tab.texts(css(".findings dd")) == ["Too vague Mar 1, 2027, 9:00 AM", "Try it.", "Removed"]
 
   add_second_test(tab)
-  expect offered(tab)[0] == "Not needed" and figures(tab) == ["0 of 1", "0", "1", "1 of 1"]
-  expect listed(tab) == ["SG-1 → TST-2 To check"]
+  expect verdict_buttons(tab)[0] == "Not needed" and figures(tab) == ["0 of 1", "0", "1", "1 of 1"]
+  expect reported_findings(tab) == ["SG-1 → TST-2 To check"]
 }

@@ -1,7 +1,8 @@
 // Typing in the Follows field of an item's dialog.
 import test_tabs { BrowserTab, css }
-import ./rules/review_file { read_review }
-import ./steps { begin_with, figures, go_to, open_item, pump, queued, remove, reword }
+import ./steps {
+  begin_with, figures, go_to, kept, kept_review, open_item, pump, queued, remove, reword,
+}
 
 with test_tabs
 
@@ -9,9 +10,7 @@ const field = "#follows"
 
 // The item's links as the browser keeps them, or none if it doesn't keep the item.
 fn saved_links(tab: BrowserTab, id: Str) -> List<Text>? {
-  kept = tab.stored(:unsent, "review") else panic("the review is kept")
-  review = read_review(kept[`{"review":`.size..kept.size - 1]) else panic("it can be read")
-  review.trace.now.get(id)?.follows
+  kept_review(tab).trace.now.get(id)?.follows
 }
 
 fn is_told(tab: BrowserTab, typed: Str) -> Bool {
@@ -96,7 +95,7 @@ test "whatever is typed in Follows, exactly that is saved, or nothing is and she
   remove(tab, "REQ-3")
   open_item(tab, "DES-1")
   tab.type("Wording", "A new screen")
-  kept = tab.stored(:unsent, "review")
+  before = kept(tab)
   tab.type(css(field), typed.text)
   if ending != :enter { tab.press("tab") }
   if ending != :save { tab.press_in(css(field), "enter") }
@@ -104,6 +103,6 @@ test "whatever is typed in Follows, exactly that is saved, or nothing is and she
   if ending != :save and typed.links is some(links) {
     expect tab.count(css("dialog")) == 0 and saved_links(tab, "DES-1")?.join(" ") == links
   } else {
-    expect tab.count(css("dialog .problems li")) == 1 and tab.stored(:unsent, "review") == kept
+    expect tab.count(css("dialog .problems li")) == 1 and kept(tab) == before
   }
 }

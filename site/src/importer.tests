@@ -1,18 +1,16 @@
-import test_tabs { BrowserTab, css, open_tab }
+import test_tabs { css, open_tab }
 import ./example
-import ./steps { begin_with, figures, go_to, open_example, pump, queued }
+import ./steps {
+  begin_with, figures, go_to, import_changes, mark_as_whole_set, open_example, paste_import, pump,
+  queued,
+}
 
 with test_tabs
-
-fn paste_wording(tab: BrowserTab, text: Str) {
-  tab.click("Import wording")
-  tab.paste("New wording", text)
-}
 
 test "an import shows what differs from the present wording, and then queues it" {
   tab = open_example()
   tab.click("Unaffected")
-  paste_wording(tab, """
+  paste_import(tab, """
     REQ-1\tThe pump shall limit a single bolus dose to 10 mL, or to 1 mL for a child.
     REQ-3\tThe pump shall record every dose that it gives.
     req-4\tThe pump shall run for six hours on its battery.
@@ -27,22 +25,21 @@ test "an import shows what differs from the present wording, and then queues it"
 
 test "importing the same wording twice changes nothing" {
   tab = open_example()
-  paste_wording(tab, "REQ-4,Six hours.")
-  tab.click("Import 1 change")
-  paste_wording(tab, "REQ-4,Six hours.")
+  import_changes(tab, 1, "REQ-4,Six hours.")
+  paste_import(tab, "REQ-4,Six hours.")
   expect tab.is_visible("This is the wording that the review already has.")
     and tab.is_disabled("Import")
 }
 
 test "rows with a kind, no headings and no links keep the links that they have" {
   tab = open_example()
-  paste_wording(tab, "SG-1 | Safeguard | The motor is cut at 11 mL.")
+  paste_import(tab, "SG-1 | Safeguard | The motor is cut at 11 mL.")
   expect tab.texts(css(".preview .change")) == ["SG-1 reworded"]
 }
 
 test "an ID with a word processor's hyphen isn't added beside the item that it means" {
   tab = open_example()
-  paste_wording(tab, "REQ\u{2011}4,Six hours.")
+  paste_import(tab, "REQ\u{2011}4,Six hours.")
   expect tab.texts(css(".problems li"))
     == ["Line 1: REQ\u{2011}4 looks like REQ-4, but has other characters in it. Type it again."]
   expect tab.is_disabled("Import")
@@ -51,7 +48,7 @@ test "an ID with a word processor's hyphen isn't added beside the item that it m
 test "a quote that takes in other rows stops an import, and a new review" {
   table_text = "REQ-1||Warn.|\nDES-1||\"Low|REQ-1\nSG-1||Buzz.|REQ-1\nDES-2||At least 5\"|REQ-1"
   (tab, fresh) = (open_example(), open_tab("/", browser: "fresh"))
-  paste_wording(tab, table_text)
+  paste_import(tab, table_text)
   fresh.paste("Linked items", table_text)
   expect tab.is_disabled("Import") and fresh.is_disabled("Start the review")
   for shown in [tab, fresh] {
@@ -63,7 +60,7 @@ test "a quote that takes in other rows stops an import, and a new review" {
 
 test "one bad row stops the whole import" {
   tab = open_example()
-  paste_wording(tab, "ID,Kind,Wording\nREQ-4,,Six hours.\nSG-1,Design,Not a safeguard now.")
+  paste_import(tab, "ID,Kind,Wording\nREQ-4,,Six hours.\nSG-1,Design,Not a safeguard now.")
   expect tab.texts(css(".problems li"))
     == ["Line 3: SG-1 is a safeguard, and can't become a design."]
   expect tab.is_disabled("Import")
@@ -73,8 +70,8 @@ test "the whole set removes and relinks, and its safeguards are left without tes
   tab = open_example()
   lines =
     example.items.replace("| SG-2", "| DES-3").lines().filter(line => not line.starts_with("TST-7"))
-  paste_wording(tab, lines.join("\n"))
-  tab.click("This is the whole set, so remove any item that it leaves out")
+  paste_import(tab, lines.join("\n"))
+  mark_as_whole_set(tab)
   expect tab.texts(css(".preview .change"))[2..]
     == ["TST-5 relinked Now follows DES-3. No longer follows SG-2.", "TST-7 removed"]
   tab.click("Import 4 changes")
@@ -89,7 +86,7 @@ const both_wordings = """
 
 test "an import with both columns reads New wording where it's filled in" {
   tab = begin_with(pump)
-  paste_wording(tab, both_wordings)
+  paste_import(tab, both_wordings)
   expect tab.texts(css(".preview .change")) == ["REQ-1 reworded"]
     and tab.count(css(".ignored")) == 0
   tab.click("Import 1 change")
@@ -98,9 +95,8 @@ test "an import with both columns reads New wording where it's filled in" {
 
 test "a row from a Markdown table, with no headings, rewords its item and keeps its links" {
   tab = begin_with(pump)
-  paste_wording(tab, both_wordings)
-  tab.click("Import 1 change")
-  paste_wording(tab, "| DES-1 | Design | The screen accepts up to 10 mL. |")
+  import_changes(tab, 1, both_wordings)
+  paste_import(tab, "| DES-1 | Design | The screen accepts up to 10 mL. |")
   expect tab.texts(css(".preview .change")) == ["DES-1 reworded"]
   tab.click("Import 1 change")
   expect figures(tab) == ["0 of 5", "0", "0", "1 of 1"]
@@ -123,12 +119,12 @@ test "in any order, a review begins with the old column, and an import then take
   go_to(tab, "Items")
   expect tab.texts(css("td .wording")) == ["One", "Two"]
 
-  paste_wording(tab, lines.join("\n").replace("Two", "Dos"))
+  paste_import(tab, lines.join("\n").replace("Two", "Dos"))
   expect tab.texts(css(".preview ins")) == ["Uno", "Dos"] and tab.count(css(".ignored")) == 0
 }
 
 test "New wording by itself is the wording, at the start too" {
   tab = begin_with(["ID,New wording,Follows", "REQ-1,One,", "DES-1,Two,REQ-1"])
-  paste_wording(tab, "ID,New wording\nREQ-1,Uno")
+  paste_import(tab, "ID,New wording\nREQ-1,Uno")
   expect tab.texts(css(".preview del, .preview ins")) == ["One", "Uno"]
 }

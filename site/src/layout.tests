@@ -1,5 +1,8 @@
 import test_tabs { BrowserTab, css, open_tab }
-import ./steps { begin_with, figures, go_to, judge_example, on_card, open_example, pump, reword }
+import ./steps {
+  begin_with, figures, go_to, import_whole_set, judge_example, on_card, open_example, pump, reword,
+  sign,
+}
 
 with test_tabs
 
@@ -79,8 +82,7 @@ test "a long web address in a reason leaves every column of the printed verdicts
   tab.click("All 3 unaffected…")
   tab.click("Rule all 3 Unaffected")
   go_to(tab, "Report")
-  tab.type("Your name", "Ines")
-  tab.click("Sign off")
+  sign(tab, "Ines")
   for paper in Paper.all {
     print_on(tab, paper)
     cells = tab.texts(css(".history td"))
@@ -103,10 +105,7 @@ fn report_of_long_texts(is_signed: Bool) -> BrowserTab {
   tab.paste("Name of the review", long("Release"))
   tab.click("Start the review")
   for wording in ["New", "Newer"] {
-    tab.click("Import wording")
-    tab.paste("New wording", (middle + ["{top},,{long(wording)},", "{check} {design}"]).join("\n"))
-    tab.click(css("dialog [type=checkbox]"))
-    tab.click(css("dialog .primary"))
+    _ = import_whole_set(tab, middle + ["{top},,{long(wording)},", "{check} {design}"])
     while tab.count(css(".question")) == 1 {
       needs_work = not is_signed or on_card(tab).last() == design
       tab.paste("Reason", long("Because"))

@@ -1,5 +1,5 @@
 import test_tabs { BrowserTab, open_tab }
-import ./steps { go_to, open_example }
+import ./steps { go_to, open_example, open_import }
 
 with test_tabs
 
@@ -48,7 +48,7 @@ fn open_field(field: Field) -> BrowserTab {
       go_to(tab, "Items")
       tab.click("Add an item")
     }
-    :new_wording => tab.click("Import wording")
+    :new_wording => open_import(tab)
   }
 
   tab

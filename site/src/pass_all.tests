@@ -1,16 +1,17 @@
 import test_tabs { BrowserTab, css, open_tab, role, wait }
 import ./steps {
-  begin_with, can_sign, downloaded_rows, figures, flag, pump, queued, remove, reword, take_back,
+  begin_with, can_sign, downloaded_rows, figures, flag, import_changes, kept, map_statuses, pump,
+  queued, remove, reword, set_kept, take_back,
 }
 
 with test_tabs
 
 const reason_field = "Reason for them all"
 
-fn offered(tab: BrowserTab) -> List<Text> { tab.texts(css(".pass-all")) }
+fn pass_all_button(tab: BrowserTab) -> List<Text> { tab.texts(css(".pass-all")) }
 
 // The lower items in the dialog.
-fn listed(tab: BrowserTab) -> List<Text> { tab.texts(css("dialog li .id")) }
+fn items_to_pass(tab: BrowserTab) -> List<Text> { tab.texts(css("dialog li .id")) }
 
 fn respelled() -> BrowserTab {
   tab = begin_with(pump)
@@ -73,15 +74,16 @@ test "one Undo takes back the whole press, and one Redo brings it back" {
 test "each verdict of a press is taken back, or lapses, by itself" {
   tab = all_passed()
   take_back(tab, "REQ-1", "DES-2")
-  expect figures(tab) == ["2 of 3", "2", "0", "1 of 1"] and offered(tab).is_empty()
+  expect figures(tab) == ["2 of 3", "2", "0", "1 of 1"] and pass_all_button(tab).is_empty()
   reword(tab, "DES-3", "The log has each bolus and its time.")
-  expect figures(tab) == ["1 of 3", "1", "0", "1 of 1"] and offered(tab) == ["All 2 unaffected…"]
+  expect figures(tab) == ["1 of 3", "1", "0", "1 of 1"]
+    and pass_all_button(tab) == ["All 2 unaffected…"]
 }
 
 test "a press leaves a Needs work standing, and the links that it opened waiting" {
   tab = tightened()
   tab.click("All 2 unaffected…")
-  expect listed(tab) == ["DES-2", "DES-3"]
+  expect items_to_pass(tab) == ["DES-2", "DES-3"]
   tab.click("Rule all 2 Unaffected")
   expect figures(tab) == ["3 of 5", "2", "1", "1 of 1"] and tab.is_focused(css("#question"))
   expect queued(tab) == ["DES-1 → SG-1", "DES-1 → TST-1"]
@@ -95,7 +97,7 @@ test "further down, the dialog shows what led there, and its verdicts lapse with
   wait(1s)
   tab.click("All 2 unaffected…")
   expect tab.texts(css("dialog .id")) == ["REQ-1", "DES-1", "SG-1", "TST-1"]
-  expect listed(tab) == ["SG-1", "TST-1"]
+  expect items_to_pass(tab) == ["SG-1", "TST-1"]
   expect tab.texts(css("dialog del, dialog ins, dialog .carried"))
     == ["25", "10", "DES-1 needs work: Accept 10 mL"]
   tab.click("Rule all 2 Unaffected")
@@ -110,7 +112,8 @@ test "a press takes in the links that were put off, and none from another item" 
   tab.click("Later")
   tab.type("Reason", "Same limit")
   tab.click("All 3 unaffected…")
-  expect listed(tab) == ["DES-2", "DES-3", "DES-1"] and tab.value(reason_field) == "Same limit"
+  expect items_to_pass(tab) == ["DES-2", "DES-3", "DES-1"]
+    and tab.value(reason_field) == "Same limit"
   tab.type(reason_field, "A second thought")
   tab.click("Cancel")
   expect queued(tab).size == 4 and tab.value("Reason") == "Same limit"
@@ -119,7 +122,7 @@ test "a press takes in the links that were put off, and none from another item" 
   expect tab.value(reason_field) == "Same limit"
   tab.click("Rule all 3 Unaffected")
   expect figures(tab) == ["3 of 4", "2", "0", "1 of 1"] and queued(tab) == ["REQ-2 → DES-3"]
-  expect tab.texts(css(".node .standing")).count(status => status == "Waiting") == 1
+  expect map_statuses(tab).count(status => status == "Waiting") == 1
 
   // The links come back in their own order, with nothing typed.
   tab.click("Undo")
@@ -134,7 +137,7 @@ test "the keys judge nothing behind the dialog, and Escape asks before it loses 
   tab.press("ctrl+.")
   tab.press("enter")
   tab.press("escape")
-  expect listed(tab).is_empty() and queued(tab).size == 3
+  expect items_to_pass(tab).is_empty() and queued(tab).size == 3
 
   tab.click("All 3 unaffected…")
   tab.type(reason_field, "Same limit")
@@ -155,7 +158,7 @@ test "a finding to check is left out of a press, and stays on the rework list" {
   tab.type("Reason", "Ask Ola")
   tab.click(card)
   tab.click("All 2 unaffected…")
-  expect listed(tab) == ["DES-2", "DES-3"]
+  expect items_to_pass(tab) == ["DES-2", "DES-3"]
   expect tab.texts(css(".left-out"))
     == ["This leaves out DES-1. A finding that's To check is answered on its own card."]
   tab.click("Rule all 2 Unaffected")
@@ -171,27 +174,22 @@ test "there's no button if findings leave only one link to pass" {
   expect queued(tab).size == 3
   for link in queued(tab) {
     tab.click(link)
-    expect offered(tab).is_empty()
+    expect pass_all_button(tab).is_empty()
   }
 }
 
 test "the dialog shows what has become of each link, since a press accepts that" {
   tab = begin_with(pump)
   remove(tab, "SG-1")
-  tab.click("Import wording")
-  tab.paste(
-    "New wording",
-    """
+  import_changes(tab, 3, """
       ID    | Kind   | Wording                         | Follows
       DES-1 | Design | The screen accepts up to 10 mL. | REQ-1
       TST-1 | Test   | Enter 10.1 mL. It's refused.    |
       TST-2 | Test   | Force the motor on. It's cut.   | DES-1
-      """,
-  )
-  tab.click("Import 3 changes")
+      """)
   expect queued(tab)[..3] == ["DES-1 → TST-1", "DES-1 → SG-1", "DES-1 → TST-2"]
   tab.click("All 3 unaffected…")
-  expect listed(tab) == ["TST-1", "SG-1", "TST-2"]
+  expect items_to_pass(tab) == ["TST-1", "SG-1", "TST-2"]
   expect tab.texts(css("dialog li .badge, dialog li ins")) == ["reworded", "10.1", "removed"]
   expect tab.texts(css("dialog li > p")) == [
     "The link from DES-1 to TST-1 was dropped.",
@@ -210,28 +208,28 @@ test "the dialog follows another tab's verdicts, and says so" {
   expect alerts(tab).is_empty()
   other = open_tab("/")
   flag(other, "Say it the same way")
-  expect listed(tab) == ["DES-2", "DES-3"]
+  expect items_to_pass(tab) == ["DES-2", "DES-3"]
   expect alerts(tab) == ["Another tab has changed these links. Please read them again."]
 
   other.click("All 2 unaffected…")
   other.click("Rule all 2 Unaffected")
-  expect listed(tab).is_empty() and tab.is_disabled("Rule Unaffected")
+  expect items_to_pass(tab).is_empty() and tab.is_disabled("Rule Unaffected")
 }
 
 test "a press gives no verdict if this tab hadn't heard of a change to one of its links" {
   is_judged = each(false, true)
   other = respelled()
   tab = open_tab("/", browser: "second")
-  tab.store(:unsent, "review", other.stored(:unsent, "review") else "")
+  set_kept(tab, kept(other))
   tab.click("All 3 unaffected…")
   tab.type(reason_field, "Same limit")
   other.click("REQ-1 → DES-3")
   if is_judged { flag(other, "Log the limit") } else { reword(other, "DES-3", "The log is full.") }
-  newer = other.stored(:unsent, "review") else ""
-  tab.store(:unsent, "review", newer, is_heard: false)
+  newer = kept(other)
+  set_kept(tab, newer, is_heard: false)
 
   tab.click("Rule all 3 Unaffected")
-  expect tab.stored(:unsent, "review") == newer and tab.value(reason_field) == "Same limit"
+  expect kept(tab) == newer and tab.value(reason_field) == "Same limit"
   expect alerts(tab)
     == ["Another tab has changed these links. Please read them again. Your press gave no verdicts."]
   tab.click("Rule all {if is_judged { 2 } else { 3 }} Unaffected")

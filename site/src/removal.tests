@@ -1,19 +1,10 @@
 import test_tabs { BrowserTab, css, role }
 import ./steps {
-  begin_with, can_sign, chain, downloaded_rows, figures, flag, go_to, queued, remove, reword,
+  begin_with, can_sign, chain, downloaded_rows, figures, flag, go_to, import_changes,
+  import_whole_set, queued, remove, reword,
 }
 
 with test_tabs
-
-// Returns the forecast.
-fn import_whole_set(tab: BrowserTab, lines: [Text]) -> List<Text> {
-  tab.click("Import wording")
-  tab.paste("New wording", lines.join("\n"))
-  tab.click("This is the whole set, so remove any item that it leaves out")
-  forecast = tab.texts(css(".forecast"))
-  tab.click(css("dialog .primary"))
-  forecast
-}
 
 test "removing a safeguard doesn't get round the removal of its only test" {
   tab = begin_with(chain)
@@ -73,15 +64,10 @@ test "a reworded requirement's only design takes a verdict when it's removed" {
 
 test "a safeguard that's moved is asked about through the link that it dropped" {
   tab = begin_with(chain)
-  tab.click("Import wording")
-  tab.paste(
-    "New wording",
-    """
+  import_changes(tab, 2, """
       DES-2 | Design    | The pump refuses more than 25 mL. | REQ-1
       SG-1  | Safeguard | The motor is cut at 26 mL.        | DES-2
-      """,
-  )
-  tab.click("Import 2 changes")
+      """)
   expect queued(tab).sorted() == ["DES-1 → SG-1", "DES-2 → SG-1"]
   expect tab.count(css(".loss")) == 0
   tab.click("DES-1 → SG-1")
@@ -185,9 +171,7 @@ test "the rework list and the downloads have a removed item, marked, with its wo
 
 test "the report follows a dropped link's change down, once it's ruled to need work" {
   tab = begin_with(chain)
-  tab.click("Import wording")
-  tab.paste("New wording", "ID,Wording,Follows\nDES-1,The screen accepts up to 25 mL.,")
-  tab.click("Import 1 change")
+  import_changes(tab, 1, "ID,Wording,Follows\nDES-1,The screen accepts up to 25 mL.,")
   go_to(tab, "Report")
   expect tab.texts(css(".lost, .spread")) == ["Lost the link REQ-1 → DES-1: Waiting"]
 

@@ -1,5 +1,8 @@
 import test_tabs { BrowserTab, css, role, wait }
-import ./steps { downloaded_rows, flag, go_to, judge_example, open_example, open_item, reword }
+import ./steps {
+  downloaded_rows, flag, go_to, judge_example, kept, open_example, open_item, reword, set_kept,
+  sign,
+}
 
 with test_tabs
 
@@ -8,8 +11,7 @@ fn signed() -> BrowserTab {
   for _ in 0..4 { tab.click("Unaffected") }
   tab.click("Read the report and sign off")
   expect tab.is_disabled("Sign off")
-  tab.type("Your name", " Ines Vidal ")
-  tab.click("Sign off")
+  sign(tab, " Ines Vidal ")
   tab
 }
 
@@ -60,14 +62,14 @@ test "a signature outlasts a reload" {
 test "a signature isn't put on a change that another tab made as she signed" {
   tab = open_example()
   for _ in 0..4 { tab.click("Unaffected") }
-  shown = tab.stored(:unsent, "review") else panic("the review is kept")
+  shown = kept(tab) else panic("the review is kept")
   reword(tab, "TST-6", "Give no doses.")
-  changed = tab.stored(:unsent, "review") else panic("the review is kept")
+  changed = kept(tab) else panic("the review is kept")
 
-  tab.store(:unsent, "review", shown)
+  set_kept(tab, shown)
   go_to(tab, "Report")
   tab.type("Your name", "Ines")
-  tab.store(:unsent, "review", changed, is_heard: false)
+  set_kept(tab, changed, is_heard: false)
   tab.click("Sign off")
   expect tab.count(css("#signature")) == 0
   expect tab.is_visible("The review changed while you were reading it. Please read it again.")
@@ -141,8 +143,7 @@ test "the downloaded rework list says whether it has been signed" {
   go_to(tab, "Report")
   tab.click(role(:button, "Rework list"))
   expect downloaded_rows(tab)[1][6..] == ["Not yet signed", "Open"]
-  tab.type("Your name", "Ines")
-  tab.click("Sign off")
+  sign(tab, "Ines")
   tab.click(role(:button, "Rework list"))
   expect downloaded_rows(tab)[1][6..] == ["Signed off by Ines", "Open"]
 }

@@ -2,8 +2,8 @@ import json
 import test_tabs { BrowserTab, css, open_tab }
 import ./rules/trace { Item, Items, Trace }
 import ./steps {
-  begin_with, chain, figures, go_to, judge_example, open_example, pick, queued, restart_example,
-  reword,
+  begin_with, chain, figures, go_to, judge_example, keep_review, kept, open_example, pick, queued,
+  restart_example, reword, set_kept, sign,
 }
 
 with test_tabs
@@ -28,7 +28,7 @@ fn open_from(source: Source, review: Str) -> BrowserTab {
   tab = open_tab("/")
   match source {
     :file => open_saved(tab, review)
-    :browser | :other_tab => tab.store(:unsent, "review", `{"review":` + review + "}")
+    :browser | :other_tab => keep_review(tab, review)
   }
 
   if source == :browser { tab.reload() }
@@ -45,8 +45,7 @@ test "a review that was signed over a removal opens unsigned, and says why until
   tab.reload()
   tab.click("Read the report and sign off")
   expect tab.count(css("#signature")) == 0 and tab.count(css(".outdated")) == 1
-  tab.type("Your name", "Ola")
-  tab.click("Sign off")
+  sign(tab, "Ola")
   expect tab.count(css("#signature")) == 1 and tab.count(css(".outdated")) == 0
 }
 
@@ -113,7 +112,7 @@ test "an older file that's refused for its circle isn't said to be altered" {
 test "whatever is wrong with a file, it gets the same words, and nothing is kept" {
   contents: Str = each("\{}", "", "ID,Wording", after_a_rewording[..100], `{"stet_version":99}`)
   tab = open_from(:file, contents)
-  expect tab.is_visible(refusal) and tab.stored(:unsent, "review") is none
+  expect tab.is_visible(refusal) and kept(tab) is none
 }
 
 test "the downloaded items begin the next review" {
@@ -174,7 +173,7 @@ test "whatever a tab was doing, it shows a new review as a new tab would" {
 
 test "a kept review that can't be read is reported" {
   tab = open_tab("/")
-  tab.store(:unsent, "review", `{"review":7}`)
+  set_kept(tab, `{"review":7}`)
   tab.reload()
   expect tab.has_text(css(".pitch [role=alert]"), "can't be read")
 }
@@ -182,11 +181,11 @@ test "a kept review that can't be read is reported" {
 test "a kept review whose links run in a circle can't be read" {
   tab = begin_with(["DES-1,,One,", "DES-2,,Two,DES-1", "DES-3,,Three,DES-2"])
   reword(tab, "DES-1", "New")
-  circular = (tab.stored(:unsent, "review") else panic("the review is kept")).replace(
+  circular = (kept(tab) else panic("the review is kept")).replace(
     `"New","follows":[]`,
     `"New","follows":["DES-3"]`,
   )
-  tab.store(:unsent, "review", circular)
+  set_kept(tab, circular)
   tab.reload()
   expect tab.count(css(".question")) == 0
   expect tab.has_text(css(".pitch [role=alert]"), "can't be read")
@@ -225,10 +224,10 @@ test "wherever a review comes from, it opens just when its links can be followed
 
 test "a kept review that can't be read is replaced only after a yes, and can be saved first" {
   tab = open_tab("/")
-  tab.store(:unsent, "review", `{"review":7}`)
+  set_kept(tab, `{"review":7}`)
   tab.reload()
   tab.click("Try the example")
-  expect tab.stored(:unsent, "review") == `{"review":7}`
+  expect kept(tab) == `{"review":7}`
   tab.click("Cancel")
   tab.click("Save what was kept")
   expect tab.downloads()[0].text() == `{"review":7}`
@@ -242,7 +241,7 @@ test "starting a review doesn't replace one that this tab hadn't heard of" {
   other = open_example()
   other.click("Unaffected")
   tab = open_tab("/", browser: "second")
-  tab.store(:unsent, "review", other.stored(:unsent, "review") else "", is_heard: false)
+  set_kept(tab, kept(other), is_heard: false)
   tab.click("Try the example")
   expect figures(tab)[0] == "1 of 4"
   tab.click("Cancel")
@@ -253,9 +252,9 @@ test "the example replaces pasted items only after a yes" {
   tab = open_tab("/")
   tab.paste("Linked items", chain.join("\n"))
   tab.click("Try the example")
-  expect tab.stored(:unsent, "review") is none
+  expect kept(tab) is none
   tab.click("Keep them")
-  expect tab.value("Linked items") == chain.join("\n") and tab.stored(:unsent, "review") is none
+  expect tab.value("Linked items") == chain.join("\n") and kept(tab) is none
 
   tab.click("Try the example")
   tab.click("Discard")
@@ -277,8 +276,8 @@ test "opening a review asks about each thing that it would lose, and any no lose
   (opener, is_kept) = (each(Opener.all), each(false, true))
   pasted = if opener == :own_items or each(false, true) { chain.join("\n") } else { " " }
   tab = open_tab("/")
-  if is_kept { tab.store(:unsent, "review", `{"review":7}`) }
-  kept = tab.stored(:unsent, "review")
+  if is_kept { set_kept(tab, `{"review":7}`) }
+  before = kept(tab)
   tab.paste("Linked items", pasted)
   tab.type("Name of the review", "Release 2.5")
 
@@ -290,7 +289,7 @@ test "opening a review asks about each thing that it would lose, and any no lose
     for (yes, _) in answers[..place] { tab.click(yes) }
     tab.click(no)
     expect tab.value("Linked items") == pasted and tab.value("Name of the review") == "Release 2.5"
-    expect tab.stored(:unsent, "review") == kept
+    expect kept(tab) == before
   }
 
   open_by(tab, opener)

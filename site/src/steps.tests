@@ -1,6 +1,8 @@
 // The steps and readings that the page tests share.
 import csv
 import test_tabs { BrowserTab, css, open_tab }
+import ./rules/review { Review }
+import ./rules/review_file { read_review }
 
 pub fn open_example() -> BrowserTab {
   tab = open_tab("/")
@@ -85,6 +87,36 @@ pub fn take_back(tab: BrowserTab, source: Str, target: Str) {
   go_to(tab, "Queue")
 }
 
+pub fn open_import(tab: BrowserTab) { tab.click("Import wording") }
+
+// Leaves the dialog open, with its preview.
+pub fn paste_import(tab: BrowserTab, text: Str) {
+  open_import(tab)
+  tab.paste("New wording", text)
+}
+
+// Replaces the text in the open dialog.
+pub fn retype_import(tab: BrowserTab, text: Str) { tab.type("New wording", text) }
+
+pub fn mark_as_whole_set(tab: BrowserTab) {
+  tab.click("This is the whole set, so remove any item that it leaves out")
+}
+
+// Fails unless the button counts this many changes.
+pub fn import_changes(tab: BrowserTab, count: Int, text: Str) {
+  paste_import(tab, text)
+  tab.click("Import {count.with_noun("change")}")
+}
+
+// Returns the forecast.
+pub fn import_whole_set(tab: BrowserTab, lines: [Text]) -> List<Text> {
+  paste_import(tab, lines.join("\n"))
+  mark_as_whole_set(tab)
+  forecast = tab.texts(css(".forecast"))
+  tab.click(css("dialog .primary"))
+  forecast
+}
+
 // The same four items, with a test that has a limit of its own.
 pub const limits: List<Text> =
   chain[..4] + ["TST-1 | Test | Force the motor on. It's cut by 26.5 mL. | SG-1"]
@@ -99,11 +131,40 @@ pub fn first_pass() -> BrowserTab {
 
 pub fn figures(tab: BrowserTab) -> List<Text> { tab.texts(css(".figures dd")) }
 
+// What each item reads on the map.
+pub fn map_statuses(tab: BrowserTab) -> List<Text> { tab.texts(css(".node .standing")) }
+
 // Goes to the report, and looks for the button.
 pub fn can_sign(tab: BrowserTab) -> Bool {
   go_to(tab, "Report")
   tab.is_visible("Sign off")
 }
+
+// The tab has to be on the report.
+pub fn sign(tab: BrowserTab, name: Str) {
+  tab.type("Your name", name)
+  tab.click("Sign off")
+}
+
+const storage_key = "review"
+
+// The browser keeps a review's file between this and a closing brace.
+const kept_prefix = `{"review":`
+
+// The text that the browser keeps.
+pub fn kept(tab: BrowserTab) -> Text? { tab.stored(:unsent, storage_key) }
+
+// Puts other text in its place, as another tab would.
+pub fn set_kept(tab: BrowserTab, text: Str?, is_heard: Bool = true) {
+  tab.store(:unsent, storage_key, text, is_heard)
+}
+
+pub fn kept_review(tab: BrowserTab) -> Review {
+  text = kept(tab) else panic("the review is kept")
+  read_review(text[kept_prefix.size..text.size - 1]) else panic("it can be read")
+}
+
+pub fn keep_review(tab: BrowserTab, file: Str) { set_kept(tab, kept_prefix + file + "}") }
 
 pub fn downloaded_rows(tab: BrowserTab) -> List<List<Text>> {
   csv.rows((tab.downloads().last() else panic("nothing was downloaded")).text(), ',')

@@ -1,11 +1,12 @@
 // What a tab may do to another's work once its own save has failed.
 import random
 import test_tabs { BrowserTab, css, open_tab }
-import ./steps { begin_with, figures, flag, go_to, open_item, pick, pump, restart_example, reword }
+import ./steps {
+  begin_with, figures, flag, go_to, import_changes, kept, open_item, paste_import, pick, pump,
+  restart_example, reword, set_kept,
+}
 
 with test_tabs
-
-fn kept(tab: BrowserTab) -> Text? { tab.stored(:unsent, "review") }
 
 fn is_asking(tab: BrowserTab) -> Bool { tab.is_visible("Replace what another tab has saved?") }
 
@@ -77,7 +78,7 @@ test "a tab that missed another's save builds on it, and can't undo past it" {
   tab.click("Unaffected")
   judged = kept(tab)
   tab.click("Undo")
-  tab.store(:unsent, "review", judged, is_heard: false)
+  set_kept(tab, judged, is_heard: false)
   tab.click("REQ-1 → DES-2")
   tab.click("Unaffected")
   expect figures(tab)[0] == "2 of 3"
@@ -117,10 +118,7 @@ fn about_to(change: Change) -> BrowserTab {
       open_item(tab, "DES-1")
       tab.type("Wording", "Up to 10 mL.")
     }
-    :import_wording => {
-      tab.click("Import wording")
-      tab.paste("New wording", "REQ-2,Each dose is logged.")
-    }
+    :import_wording => paste_import(tab, "REQ-2,Each dose is logged.")
     :remove_item => open_item(tab, "TST-1")
     :take_back => open_item(tab, "DES-1")
     :sign => {
@@ -191,11 +189,7 @@ test "whatever two tabs do, neither saves over what it hasn't shown, except afte
     if tab.texts(css("main")) == watcher.texts(css("main")) { known[who].add(before) }
     tab.set_storage_full(dice.below(3) == 0)
     match step {
-      :reword => {
-        tab.click("Import wording")
-        tab.paste("New wording", "REQ-1,Wording {number}")
-        tab.click("Import 1 change")
-      }
+      :reword => import_changes(tab, 1, "REQ-1,Wording {number}")
       :undo => tab.press_in("More", "ctrl+z")
       :redo => tab.press_in("More", "ctrl+shift+z")
       :reload => tab.reload()
