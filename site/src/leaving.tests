@@ -1,4 +1,5 @@
-import test_tabs { BrowserTab, open_tab }
+// Work that hasn't been saved, and leaving the page over it.
+import test_tabs { BrowserTab, css, open_tab }
 import ./steps { go_to, open_example, open_import }
 
 with test_tabs
@@ -7,6 +8,13 @@ with test_tabs
 fn asks_at_reload(tab: BrowserTab) -> Bool {
   tab.reload()
   tab.browser_messages() == ["Leave site?"]
+}
+
+test "a verdict that can't be saved isn't lost in silence" {
+  tab = open_example()
+  tab.set_storage_full(true)
+  tab.click("Unaffected")
+  expect tab.has_text(css("body"), "Your changes couldn't be saved on this device.")
 }
 
 test "a reload asks first while a verdict hasn't been saved" {

@@ -1,6 +1,6 @@
 // The steps and readings that the page tests share.
 import csv
-import test_tabs { BrowserTab, css, open_tab }
+import test_tabs { BrowserTab, TestFile, css, open_tab }
 import ./rules/review { Review }
 import ./rules/review_file { read_review }
 
@@ -164,10 +164,43 @@ pub fn kept_review(tab: BrowserTab) -> Review {
   read_review(text[kept_prefix.size..text.size - 1]) else panic("it can be read")
 }
 
-pub fn keep_review(tab: BrowserTab, file: Str) { set_kept(tab, kept_prefix + file + "}") }
+fn keep_review(tab: BrowserTab, file: Str) { set_kept(tab, kept_prefix + file + "}") }
+
+pub fn open_saved(tab: BrowserTab, contents: Str) {
+  tab.add_file("pump.json", "application/json", contents.bytes)
+  tab.type(css("input[accept='.json']"), "pump.json")
+}
+
+// The ways in which a saved review can come to a tab.
+pub type Source = file | browser | other_tab
+
+pub fn open_from(source: Source, review: Str) -> BrowserTab {
+  tab = open_tab("/")
+  match source {
+    :file => open_saved(tab, review)
+    :browser | :other_tab => keep_review(tab, review)
+  }
+
+  if source == :browser { tab.reload() }
+  tab
+}
+
+pub fn is_file_refused(tab: BrowserTab) -> Bool {
+  tab.is_visible("That file can't be opened as a review.")
+}
+
+// Returns the file's text.
+pub fn save_to_file(tab: BrowserTab) -> Text {
+  pick(tab, "Save the review to a file")
+  last_download(tab).text()
+}
+
+pub fn last_download(tab: BrowserTab) -> TestFile {
+  tab.downloads().last() else panic("nothing was downloaded")
+}
 
 pub fn downloaded_rows(tab: BrowserTab) -> List<List<Text>> {
-  csv.rows((tab.downloads().last() else panic("nothing was downloaded")).text(), ',')
+  csv.rows(last_download(tab).text(), ',')
 }
 
 // Works through the example's queue. REQ-1's change runs down to SG-1's only test, and REQ-2's

@@ -1,14 +1,6 @@
 import ./fixtures { link, relink, review_of, reword, rule, small_items }
+import ./golden_files { after_a_rewording, first_release, over_a_finding, over_a_removal }
 import ./review { Signature }
-
-const first_release: Str = embed "golden/first_release.review.json"
-
-// These two were saved before lost links took a verdict.
-const over_a_removal: Str = embed "golden/signed_over_a_removal.review.json"
-const after_a_rewording: Str = embed "golden/signed_after_a_rewording.review.json"
-
-// And this one before a finding outlasted its verdict.
-const over_a_finding: Str = embed "golden/signed_over_a_finding.review.json"
 
 // A verdict is read only if its card would be put the same way today. So a change to what's on a
 // card, or to its order, would leave the reviews that people have kept unreadable.
