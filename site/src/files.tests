@@ -27,7 +27,7 @@ test "a file whose wording was changed under its verdicts doesn't open" {
   expect colleague.is_visible("Try the example")
 }
 
-test "whatever is wrong with a file, it gets the same words, and nothing is kept" {
+test "every file that can't be opened is refused in the same words, and nothing is kept" {
   contents: Str = each("\{}", "", "ID,Wording", after_a_rewording[..100], `{"stet_version":99}`)
   tab = open_from(:file, contents)
   expect is_file_refused(tab) and kept(tab) is none

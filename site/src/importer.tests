@@ -66,7 +66,7 @@ test "one bad row stops the whole import" {
   expect tab.is_disabled("Import")
 }
 
-test "the whole set removes and relinks, and its safeguards are left without tests" {
+test "importing the whole set removes and relinks, and can leave safeguards without tests" {
   tab = open_example()
   lines =
     example.items.replace("| SG-2", "| DES-3").lines().filter(line => not line.starts_with("TST-7"))
@@ -84,7 +84,7 @@ const both_wordings = """
   REQ-2 | Every dose is logged.     |
   """
 
-test "an import with both columns reads New wording where it's filled in" {
+test "an import with Wording and New wording reads New wording where it's filled in" {
   tab = begin_with(pump)
   paste_import(tab, both_wordings)
   expect tab.texts(css(".preview .change")) == ["REQ-1 reworded"]
@@ -102,7 +102,7 @@ test "a row from a Markdown table, with no headings, rewords its item and keeps 
   expect figures(tab) == ["0 of 5", "0", "0", "1 of 1"]
 }
 
-test "in any order, a review begins with the old column, and an import then takes the new" {
+test "a review begins with Wording and an import takes New wording, whichever column is first" {
   (old_heading, is_new_first) = (each("Wording", "Description"), each(false, true))
   lines: List<Text> = [
     ("ID", old_heading, "New wording", "Follows"),
@@ -123,7 +123,7 @@ test "in any order, a review begins with the old column, and an import then take
   expect tab.texts(css(".preview ins")) == ["Uno", "Dos"] and tab.count(css(".ignored")) == 0
 }
 
-test "New wording by itself is the wording, at the start too" {
+test "New wording with no Wording column is read both at the start and on import" {
   tab = begin_with(["ID,New wording,Follows", "REQ-1,One,", "DES-1,Two,REQ-1"])
   paste_import(tab, "ID,New wording\nREQ-1,Uno")
   expect tab.texts(css(".preview del, .preview ins")) == ["One", "Uno"]

@@ -7,7 +7,7 @@ fn column(tab: BrowserTab, number: Int) -> List<Text> {
   tab.texts(css("tbody tr > :nth-child({number})"))
 }
 
-test "the table lists each item with its links and its status" {
+test "the Items table lists each item with its links and its status" {
   tab = open_example()
   flag(tab, "Lower the limit")
   go_to(tab, "Items")
@@ -20,7 +20,7 @@ test "the table lists each item with its links and its status" {
   expect column(tab, 5) == ["Changed", "Needs work", "Waiting", "Waiting", "Not reached"]
 }
 
-test "the table marks just the safeguard that has no valid test" {
+test "the Items table marks just the safeguard that has no valid test" {
   tab = open_example()
   judge_example(tab)
   go_to(tab, "Items")

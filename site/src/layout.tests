@@ -25,7 +25,7 @@ test "every screen fits a phone" {
   expect tab.is_visible("Still needs work") and fits(tab)
 }
 
-test "on a phone, the dialog's reason and buttons stay in reach below hundreds of links" {
+test "on a phone, the reason and buttons for passing hundreds of links stay in reach" {
   set_time_limit(120s)
   designs = List.filled_by(200, n => "DES-{n} | Design | It takes the dose as it's given. | REQ-1")
   tab = begin_with(["REQ-1 | Requirement | A bolus is at most 25 mL. |"] + designs)

@@ -39,7 +39,7 @@ fn is_in_order_within(lines: [Text], wording: [Text]) -> Bool {
   lines == wording.filter(line => lines.has(line))
 }
 
-test "whatever is done to the lines, those with no mark are in both wordings, in the same order" {
+test "the lines with no mark in a rewording are in both wordings, in the same order" {
   set_time_limit(120s)
   before = procedure[..each(1..=procedure.size)]
   tab = begin_with_wording(before)

@@ -35,7 +35,7 @@ fn tightened() -> BrowserTab {
   tab
 }
 
-test "the dialog marks the change, and lists each lower item's ID, kind and wording" {
+test "the dialog for passing links marks the change, and lists each item's ID, kind and wording" {
   tab = respelled()
   tab.click("All 3 unaffected…")
   expect tab.texts(css("dialog del")) == ["at most"]
@@ -47,7 +47,7 @@ test "the dialog marks the change, and lists each lower item's ID, kind and word
   ]
 }
 
-test "a press gives each link a verdict of its own, with one reason and one time" {
+test "passing links in one go gives each a verdict of its own, with one reason and one time" {
   tab = all_passed()
   expect figures(tab) == ["3 of 3", "3", "0", "1 of 1"] and tab.is_focused(css("#question"))
   expect can_sign(tab) and tab.count(css(".history tbody tr")) == 3
@@ -62,7 +62,7 @@ test "a press gives each link a verdict of its own, with one reason and one time
   expect rows.all(row => row[0] == rows[0][0])
 }
 
-test "one Undo takes back the whole press, and one Redo brings it back" {
+test "one Undo takes back all the links passed in one go, and one Redo brings them back" {
   tab = all_passed()
   tab.click("Undo")
   expect figures(tab) == ["0 of 3", "0", "0", "1 of 1"]
@@ -71,7 +71,7 @@ test "one Undo takes back the whole press, and one Redo brings it back" {
   expect figures(tab) == ["3 of 3", "3", "0", "1 of 1"]
 }
 
-test "each verdict of a press is taken back, or lapses, by itself" {
+test "each link that was passed in one go is taken back, or lapses, by itself" {
   tab = all_passed()
   take_back(tab, "REQ-1", "DES-2")
   expect figures(tab) == ["2 of 3", "2", "0", "1 of 1"] and pass_all_button(tab).is_empty()
@@ -80,7 +80,7 @@ test "each verdict of a press is taken back, or lapses, by itself" {
     and pass_all_button(tab) == ["All 2 unaffected…"]
 }
 
-test "a press leaves a Needs work standing, and the links that it opened waiting" {
+test "passing links in one go leaves a Needs work standing, and the links it opened waiting" {
   tab = tightened()
   tab.click("All 2 unaffected…")
   expect items_to_pass(tab) == ["DES-2", "DES-3"]
@@ -90,7 +90,7 @@ test "a press leaves a Needs work standing, and the links that it opened waiting
   expect not can_sign(tab) and tab.texts(css(".rework .id")) == ["DES-1"]
 }
 
-test "further down, the dialog shows what led there, and its verdicts lapse with that" {
+test "passing links below a Needs work shows that verdict, and the passes lapse with it" {
   tab = tightened()
   tab.click("All 2 unaffected…")
   tab.click("Rule all 2 Unaffected")
@@ -106,7 +106,7 @@ test "further down, the dialog shows what led there, and its verdicts lapse with
   expect figures(tab) == ["2 of 3", "2", "0", "1 of 1"]
 }
 
-test "a press takes in the links that were put off, and none from another item" {
+test "passing links in one go takes in those that were put off, and none from another item" {
   tab = respelled()
   reword(tab, "REQ-2", "Each dose is logged.")
   tab.click("Later")
@@ -131,7 +131,7 @@ test "a press takes in the links that were put off, and none from another item" 
   expect tab.value("Reason") == ""
 }
 
-test "the keys judge nothing behind the dialog, and Escape asks before it loses a reason" {
+test "no key judges behind the dialog for passing links, and Escape asks before losing a reason" {
   tab = respelled()
   tab.click("All 3 unaffected…")
   tab.press("ctrl+.")
@@ -146,7 +146,7 @@ test "the keys judge nothing behind the dialog, and Escape asks before it loses 
   expect tab.value(reason_field) == "Same limit"
 }
 
-test "a finding to check is left out of a press, and stays on the rework list" {
+test "passing links in one go leaves out a finding to check, which stays on the rework list" {
   (is_reworked, card) = (each(false, true), each("REQ-1 → DES-1", "REQ-1 → DES-2"))
   tab = tightened()
   if is_reworked {
@@ -167,7 +167,7 @@ test "a finding to check is left out of a press, and stays on the rework list" {
     and tab.texts(css(".rework .id, .rework .state")) == ["DES-1", "To check"]
 }
 
-test "there's no button if findings leave only one link to pass" {
+test "a card doesn't offer to pass links in one go if findings leave only one to pass" {
   tab = tightened()
   flag(tab, "Finer steps")
   reword(tab, "REQ-1", "A bolus is no more than 10 mL.")
@@ -178,7 +178,7 @@ test "there's no button if findings leave only one link to pass" {
   }
 }
 
-test "the dialog shows what has become of each link, since a press accepts that" {
+test "the dialog for passing links shows what has become of each, since passing accepts that" {
   tab = begin_with(pump)
   remove(tab, "SG-1")
   import_changes(tab, 3, """
@@ -202,7 +202,7 @@ test "the dialog shows what has become of each link, since a press accepts that"
 
 fn alerts(tab: BrowserTab) -> List<Text> { tab.texts(css("dialog [role=alert]")) }
 
-test "the dialog follows another tab's verdicts, and says so" {
+test "the dialog for passing links follows another tab's verdicts, and says so" {
   tab = respelled()
   tab.click("All 3 unaffected…")
   expect alerts(tab).is_empty()
@@ -216,7 +216,7 @@ test "the dialog follows another tab's verdicts, and says so" {
   expect items_to_pass(tab).is_empty() and tab.is_disabled("Rule Unaffected")
 }
 
-test "a press gives no verdict if this tab hadn't heard of a change to one of its links" {
+test "passing links in one go gives no verdict if this tab hadn't heard of a change to one" {
   is_judged = each(false, true)
   other = respelled()
   tab = open_tab("/", browser: "second")

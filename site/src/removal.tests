@@ -128,7 +128,7 @@ test "every screen marks a removed safeguard that still blocks" {
     == ["Not covered", "It was removed, and its loss hasn't been accepted."]
 }
 
-test "the block is lifted by taking the verdict back, and accepting the loss" {
+test "a removed safeguard stops blocking once its Needs work is taken back and its loss accepted" {
   tab = with_safeguard_missed()
   tab.click("Take back Needs work on DES-1 → SG-1")
   for _ in 0..2 { tab.click("Unaffected") }
@@ -141,7 +141,7 @@ test "a removed safeguard's buttons fit a phone" {
   expect not tab.overflows_horizontally(css(".blockers li"))
 }
 
-test "the block is lifted by restoring the safeguard, which then needs its test" {
+test "a removed safeguard that's restored blocks again until it has its test" {
   tab = with_safeguard_missed()
   tab.click("Restore SG-1")
   tab.click("Restore")

@@ -34,7 +34,7 @@ test "after a failed save, Undo asks before it erases another tab's verdict" {
   expect figures(other) == ["2 of 3", "1", "1", "1 of 1"] and figures(tab)[0] == "3 of 3"
 }
 
-test "and before it erases another review" {
+test "after a failed save, Undo asks before it erases a review that another tab began" {
   (tab, other) = (with_unsaved_press(), open_tab("/"))
   restart_example(other)
   other.click("Unaffected")
@@ -46,14 +46,14 @@ test "and before it erases another review" {
   expect figures(other)[0] == "1 of 4" and figures(tab)[0] == "3 of 3"
 }
 
-test "if no other tab has saved, Undo takes back the press unasked" {
+test "after a failed save, Undo isn't asked about if no other tab has saved" {
   tab = with_unsaved_press()
   before = kept(tab)
   tab.click("Undo")
   expect not is_asking(tab) and figures(tab)[0] == "1 of 3" and kept(tab) == before
 }
 
-test "a yes covers only what the dialog said" {
+test "Replace it asks again if the other tab saved more while the dialog was open" {
   (tab, other) = (with_unsaved_press(), open_tab("/"))
   flag(other, "Finer steps")
   tab.click("Undo")
@@ -64,7 +64,7 @@ test "a yes covers only what the dialog said" {
   expect tab.has_text(css("dialog"), "the verdict on REQ-1 → DES-2 and the change to REQ-2.")
 }
 
-test "nothing is asked if the other tab only erased the review" {
+test "after a failed save, nothing is asked if the other tab only erased the review" {
   (tab, other) = (with_unsaved_press(), open_tab("/"))
   pick(other, "Start another review")
   other.click("Erase it")
@@ -152,7 +152,7 @@ fn make(tab: BrowserTab, change: Change) {
   }
 }
 
-test "every change asks first, a no leaves both tabs as they were, and a yes makes the change" {
+test "every change asks before it replaces another tab's work, and is made only after a yes" {
   set_time_limit(120s)
   change = each(Change.all)
   (tab, other) = (about_to(change), open_tab("/"))

@@ -23,7 +23,7 @@ test "a row changes just what it gives" {
   expect summary(proposal.items) == ["D1 reworded + -", "T1 relinked +R1 -D1", "TC-9 added +S1 -"]
 }
 
-test "the whole set removes what it leaves out" {
+test "importing the whole set removes what it leaves out" {
   rows = ["R1", "R2", "D1", "S1", "T1"].map(id => Row { id, wording: small_items()[id].wording })
   expect summary(propose(small(), rows, others: :remove).items) == ["T2 removed + -"]
 }

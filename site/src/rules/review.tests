@@ -109,7 +109,7 @@ test "passing links in one go is the same as passing each on its card" {
 
 type Overtaking = reworded | reworded_above | passed | flagged | found | closed
 
-test "a press gives no verdict if any of its links has been overtaken" {
+test "passing links in one go gives no verdict if any of them has been overtaken" {
   (start, seen) = at_the_fork()
   var review = copy start
   match each(Overtaking.all) {

@@ -63,7 +63,7 @@ test "links that repeat, lead nowhere or run in a circle are refused in a file" 
   }
 }
 
-test "so is a link to nothing among the items that the review began with" {
+test "a file is refused for a link to nothing among the items that its review began with" {
   var items = small_items()
   items["R1"].follows = ["R9"]
   var review = Review("Broken", items)

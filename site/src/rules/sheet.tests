@@ -19,7 +19,7 @@ test "a Markdown table is read" {
   expect summary(text) == ["S1/safeguard/Stop, now/"]
 }
 
-test "headings can be left out" {
+test "a table is read without its headings" {
   expect summary("R1\tOne, two, three, four") == ["R1/?/One, two, three, four/?"]
   expect summary("R1,req,Top\nD1,design,\"A, b\",R1")
     == ["R1/requirement/Top/", "D1/design/A, b/R1"]
@@ -95,7 +95,7 @@ test "a bar that's escaped in a Markdown table stays in the wording" {
     == ["R1/?/Low | high/?", "R2/?/If |error| > 5/?"]
 }
 
-test "any other backslash is kept" {
+test "a backslash is kept, unless it escapes a bar in a table of bars" {
   expect summary(`R1 | Log to C:\1\0\\ \| D:\`) == [`R1/?/Log to C:\1\0\\ | D:\/?`]
   expect summary(`R1,Match a\|b`) == [`R1/?/Match a\|b/?`]
 }
@@ -232,7 +232,7 @@ test "a cell of links is read whole, unless a mark comes after an ID on one of i
   }
 }
 
-test "a word processor's dash gets the same advice" {
+test "a range with a word processor's dash is refused, with the advice to list each ID" {
   expect links_from("REQ-1 {each("–", "—", "\u{2212}")} REQ-3").ends_with("List each ID instead.")
 }
 
