@@ -1,6 +1,8 @@
 import test_tabs { css, open_tab }
 import ./example
-import ./steps { figures, judge_example, on_card, open_example, remove }
+import ./steps {
+  begin_with, figures, go_to, import_changes, judge_example, on_card, open_example, pump, remove,
+}
 
 with test_tabs
 
@@ -59,4 +61,25 @@ test "removing a safeguard's only test blocks the end, though no change came nea
   tab.click("Restore TST-7")
   tab.click("Restore")
   expect tab.is_visible("The change goes no further")
+}
+
+test "ten safeguards with no valid test are listed, and the rest are counted" {
+  tab = begin_with(["REQ-1,,A rule,"] + List.filled_by(12, n => "SG-{n + 1},,A guard,REQ-1"))
+  expect tab.texts(css(".blockers b")) == List.filled_by(10, n => "SG-{n + 1} has no valid test.")
+  expect tab.texts(css(".blockers li"))[10..] == ["And 2 more."]
+}
+
+test "relinking a safeguard's only test covers it again, and lapses the verdict on the loss" {
+  tab = begin_with(pump)
+  import_changes(tab, 1, "ID,Wording,Follows\nTST-2,Force the motor on. It's cut.,")
+  tab.click("Unaffected")
+  expect tab.texts(css(".blockers p"))
+    == ["SG-1 has no valid test. TST-2 is no longer linked to it."]
+  expect figures(tab) == ["1 of 1", "1", "0", "0 of 1"]
+
+  for button in ["Relink TST-2", "Use the original", "Save"] { tab.click(button) }
+  expect figures(tab) == ["0 of 0", "0", "0", "1 of 1"]
+  go_to(tab, "Report")
+  expect tab.texts(css(".history td:is(:first-child, :last-child)"))
+    == ["SG-1 → TST-2", "Lapsed because the link changed"]
 }

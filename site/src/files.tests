@@ -1,9 +1,9 @@
 // Saving a review or its items to a file, and opening that.
-import test_tabs { open_tab }
-import ./rules/golden_files { after_a_rewording }
+import test_tabs { css, open_tab, role }
+import ./rules/golden_files { after_a_rewording, after_rework }
 import ./steps {
-  figures, go_to, is_file_refused, judge_example, kept, open_example, open_from, open_saved, pick,
-  save_to_file,
+  begin_with, figures, flag, go_to, is_file_refused, judge_example, kept, open_example, open_from,
+  open_saved, pick, pump, reword, save_to_file, sign,
 }
 
 with test_tabs
@@ -44,4 +44,34 @@ test "the downloaded items begin the next review" {
   go_to(tab, "Items")
   expect tab.is_visible("Release 2.5")
   expect tab.is_visible("The pump shall sound an alarm within 15 seconds of a blocked line.")
+}
+
+const signed_figures: List<Text> = ["5 of 5", "5", "0", "1 of 1"]
+
+test "a review with no name is called Change review, and so are its downloads and its file" {
+  tab = begin_with(pump)
+  reword(tab, "REQ-1", "A bolus is at most 10 mL.")
+  flag(tab, "Accept 10 mL")
+  reword(tab, "DES-1", "The screen accepts up to 10 mL.")
+  tab.click("Done")
+  for _ in 0..4 { tab.click("Unaffected") }
+  go_to(tab, "Report")
+  sign(tab, "Ines")
+  expect tab.texts(css("h1")) == ["Change review"] and figures(tab) == signed_figures
+
+  for sheet in ["Rework list", "Findings", "Verdicts"] { tab.click(role(:button, sheet)) }
+  _ = save_to_file(tab)
+  expect tab.downloads().map(file => file.name) == [
+    "Change review - rework.csv",
+    "Change review - findings.csv",
+    "Change review - verdicts.csv",
+    "Change review.review.json",
+  ]
+}
+
+test "a file of today's version opens signed, and is saved again as the same text" {
+  tab = open_from(:file, after_rework)
+  tab.click("Read the signed report")
+  expect tab.has_text(css("#signature"), "Signed off by Ines") and figures(tab) == signed_figures
+  expect save_to_file(tab) == after_rework
 }

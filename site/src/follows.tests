@@ -69,6 +69,15 @@ test "Enter on a whole ID adds that item, and Enter on another suggestion adds t
   expect saved_links(tab, "DES-1") == ["REQ-5", if has_moved { "REQ-120" } else { "REQ-1" }]
 }
 
+test "Enter on text that's no whole ID picks the marked suggestion" {
+  tab = begin_with(["REQ-1,,One,", "REQ-90,,Ninety,", "DES-1,,The screen,REQ-1"])
+  open_item(tab, "DES-1")
+  tab.type(css(field), "REQ-9")
+  tab.press("enter")
+  tab.click("Save")
+  expect saved_links(tab, "DES-1") == ["REQ-1", "REQ-90"]
+}
+
 // Each ID here begins one that's listed before it, and so would be suggested first.
 const shadowed: List<Text> = [
   "REQ-10,,Ten,", "REQ-20,,Twenty,", "REQ-30,,Thirty,", "DES-10,,Unlike REQ-2,", "REQ-1,,One,",

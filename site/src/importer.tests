@@ -1,8 +1,8 @@
 import test_tabs { css, open_tab }
 import ./example
 import ./steps {
-  begin_with, figures, go_to, import_changes, mark_as_whole_set, open_example, paste_import, pump,
-  queued,
+  begin_with, figures, go_to, import_changes, kept_review, mark_as_whole_set, open_example,
+  paste_import, pump, queued,
 }
 
 with test_tabs
@@ -127,4 +127,23 @@ test "New wording with no Wording column is read both at the start and on import
   tab = begin_with(["ID,New wording,Follows", "REQ-1,One,", "DES-1,Two,REQ-1"])
   paste_import(tab, "ID,New wording\nREQ-1,Uno")
   expect tab.texts(css(".preview del, .preview ins")) == ["One", "Uno"]
+}
+
+test "a second column of wording isn't read, and any text under New wording is" {
+  tab = open_tab("/")
+  tab.paste("Linked items", "ID,Wording,Text,Follows\nREQ-1,One,Uno,\nDES-1,Two,Dos,REQ-1")
+  expect tab.texts(css(".ignored")) == ["These columns aren't read: Text."]
+  tab.click("Start the review")
+  expect kept_review(tab).trace.now.map((_, item) => item.wording) == ["One", "Two"]
+
+  import_changes(tab, 1, "ID,Wording,New wording\nREQ-1,One,-")
+  expect kept_review(tab).trace.now["REQ-1"].wording == "-"
+}
+
+test "an import lists a hundred of its changes, and its button counts them all" {
+  tab = begin_with(["REQ-1,,A rule,"] + List.filled_by(12, n => "SG-{n + 1},,A guard,REQ-1"))
+  paste_import(tab, List.filled_by(101, n => "DES-{n + 1},A design").join("\n"))
+  expect tab.texts(css(".preview .change")) == List.filled_by(100, n => "DES-{n + 1} added")
+  expect tab.texts(css(".preview > li"))[100..] == ["And 1 more."]
+  expect tab.is_visible("Import 101 changes")
 }

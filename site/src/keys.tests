@@ -1,5 +1,5 @@
 import test_tabs { css, open_tab }
-import ./steps { figures, flag, go_to, on_card, open_example, queued, reword }
+import ./steps { begin_with, figures, flag, go_to, on_card, open_example, pump, queued, reword }
 
 with test_tabs
 
@@ -13,6 +13,17 @@ test "the queue can be worked from the keyboard, with the caret kept in the reas
   tab.press("ctrl+.")
   tab.press("ctrl+.")
   expect figures(tab)[..3] == ["3 of 6", "1", "1"]
+}
+
+test "the focus goes to the next heading after a click, and to the next reason after a key" {
+  tab = begin_with(pump)
+  reword(tab, "REQ-1", "A bolus is at most 10 mL.")
+  tab.click("Unaffected")
+  expect tab.is_focused(css("h2", text: "Does this change reach DES-2?"))
+  tab.press("ctrl+.")
+  expect tab.is_focused("Reason") and on_card(tab) == ["REQ-1", "DES-3"]
+  tab.press("ctrl+.")
+  expect tab.is_focused(css("h2", text: "The change goes no further"))
 }
 
 test "a key that's held judges one link" {

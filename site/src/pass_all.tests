@@ -167,6 +167,17 @@ test "passing links in one go leaves out a finding to check, which stays on the 
     and tab.texts(css(".rework .id, .rework .state")) == ["DES-1", "To check"]
 }
 
+test "the dialog for passing links names up to three that it leaves out, and counts any more" {
+  (count, named) = each((3, "DES-1, DES-2, and DES-3"), (4, "4 items"))
+  tab = begin_with(["REQ-1,,A rule,"] + List.filled_by(6, n => "DES-{n + 1},,A design,REQ-1"))
+  reword(tab, "REQ-1", "A new rule")
+  for _ in 0..count { flag(tab, "Follow it") }
+  reword(tab, "REQ-1", "A newer rule")
+  tab.click("All {6 - count} unaffected…")
+  expect tab.texts(css(".left-out"))
+    == ["This leaves out {named}. A finding that's To check is answered on its own card."]
+}
+
 test "a card doesn't offer to pass links in one go if findings leave only one to pass" {
   tab = tightened()
   flag(tab, "Finer steps")

@@ -1,5 +1,5 @@
 import test_tabs { css, open_tab }
-import ./steps { flag, on_card, open_example, queued, reword }
+import ./steps { begin_with, flag, on_card, open_example, queued, reword }
 
 with test_tabs
 
@@ -27,6 +27,14 @@ test "needs work opens the links that its button names, and they show its reason
   tab.click("DES-1 → SG-1")
   expect on_card(tab) == ["REQ-1", "DES-1", "SG-1"]
   expect tab.texts(css(".carried")) == ["DES-1 needs work: Lower the limit"]
+}
+
+test "Needs work names up to three items that it carries on to, and counts any more" {
+  (count, named) = each((3, "TST-1, TST-2, and TST-3"), (4, "4 items"))
+  tests = List.filled_by(count, n => "TST-{n + 1},,A test,DES-1")
+  tab = begin_with(["REQ-1,,A rule,", "DES-1,,A design,REQ-1"] + tests)
+  reword(tab, "REQ-1", "A new rule")
+  expect tab.texts(css(".verdict.needs_work small")) == ["Carries on to {named}"]
 }
 
 test "a card three links down draws all the wording that its verdict will cover" {

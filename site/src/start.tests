@@ -37,3 +37,17 @@ test "a dropped file fills the field, unless it isn't text" {
   tab.drop_files(css(".paste"), ["items.csv"])
   expect not tab.is_disabled("Start the review") and tab.count(css(".paste [role=alert]")) == 0
 }
+
+test "six of a table's problems are listed, and the rest are counted" {
+  tab = open_tab("/")
+  tab.paste("Linked items", List.filled_by(8, n => "REQ-{n + 1},").join("\n"))
+  expect tab.texts(css(".problems li"))
+    == List.filled_by(6, n => "Line {n + 1}: REQ-{n + 1} has no wording.") + ["And 2 more."]
+}
+
+test "a dash that isn't a hyphen is no bullet in Follows, and its row is refused" {
+  tab = open_tab("/")
+  tab.paste("Linked items", "REQ-1,,One,\nDES-1,,Two,– REQ-1")
+  expect tab.texts(css(".problems li")) == ["Line 2: DES-1 follows –, but there's no such item."]
+  expect tab.is_disabled("Start the review")
+}

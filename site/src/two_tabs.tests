@@ -64,6 +64,54 @@ test "Replace it asks again if the other tab saved more while the dialog was ope
   expect tab.has_text(css("dialog"), "the verdict on REQ-1 → DES-2 and the change to REQ-2.")
 }
 
+test "Replace it holds while saves go on failing, until another tab saves again" {
+  tab = begin_with(pump)
+  reword(tab, "REQ-1", "A bolus is at most 10 mL.")
+  other = open_tab("/")
+  tab.set_storage_full(true)
+  tab.click("Unaffected")
+  tab.set_storage_full(false)
+  flag(other, "Accept 10 mL")
+  theirs = kept(other)
+
+  tab.set_storage_full(true)
+  tab.click("Unaffected")
+  tab.click("Replace it")
+  expect figures(tab)[0] == "2 of 3" and kept(tab) == theirs
+  tab.click("Unaffected")
+  expect not is_asking(tab) and figures(tab)[0] == "3 of 3" and kept(tab) == theirs
+
+  tab.set_storage_full(false)
+  set_kept(tab, `{"review":7}`)
+  tab.click("Undo")
+  expect is_asking(tab)
+  expect tab.has_text(css("dialog"), "Going on would lose a review that this tab can't read.")
+}
+
+test "an edit or an import is refused, and says why, if an unheard save makes its row a bad one" {
+  is_import = each(false, true)
+  tab = begin_with(pump)
+  import_changes(tab, 1, "REQ-3,A new rule")
+  with_rule = kept(tab)
+  import_changes(tab, 1, "DES-4,,A new design,REQ-3")
+  with_design = kept(tab)
+  set_kept(tab, with_rule)
+  if is_import {
+    paste_import(tab, "DES-4,Test,A test,REQ-3")
+  } else {
+    go_to(tab, "Items")
+    tab.click("Add an item")
+    for (field, text) in [("ID", "DES-4"), ("Kind", "Test"), ("Wording", "A test")] {
+      tab.type(field, text)
+    }
+  }
+
+  set_kept(tab, with_design, is_heard: false)
+  tab.click(css("dialog .primary"))
+  expect kept(tab) == with_design and tab.count(css("dialog")) == 1
+  expect tab.has_text(css(".toast"), "DES-4 is a design, and can't become a test.")
+}
+
 test "after a failed save, nothing is asked if the other tab only erased the review" {
   (tab, other) = (with_unsaved_press(), open_tab("/"))
   pick(other, "Start another review")

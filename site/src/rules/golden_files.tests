@@ -8,3 +8,6 @@ pub const after_a_rewording: Str = embed "golden/signed_after_a_rewording.review
 
 // And this one before a finding outlasted its verdict.
 pub const over_a_finding: Str = embed "golden/signed_over_a_finding.review.json"
+
+// This one is version 3, which the page still writes.
+pub const after_rework: Str = embed "golden/signed_after_rework.review.json"
