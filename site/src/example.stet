@@ -35,7 +35,7 @@ const new_wording = """
 // The pump, just after two of its requirements were tightened.
 pub fn review() -> Review {
   var pump = Review("Infusion pump, release 2.4", read_sheet(items).propose(Trace {}).items)
-  pump.revise(read_sheet(new_wording, is_import: true).propose(pump.trace).items)
+  pump.revise(read_sheet(new_wording, purpose: :new_wording).propose(pump.trace).items)
   pump
 }
 

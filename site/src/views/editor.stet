@@ -7,8 +7,8 @@ import ../desk
 import ../place
 import ../rules/changes { forecast }
 import ../rules/edits { Problem, Row, propose, tidy_id, tidy_wording }
+import ../rules/id_list { read_ids }
 import ../rules/review { Review }
-import ../rules/sheet { read_ids }
 import ../rules/trace { Id, Item, Kind, Trace, Wording }
 import ./parts { AskBeforeLeaving, ItemBadge, KindIcon, Marked, arrow }
 import ./paste { Problems }

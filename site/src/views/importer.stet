@@ -21,7 +21,7 @@ pub view Importer(review: Review) {
   var text = ""
   var is_whole_set = false
   live others: Others = if @is_whole_set { :remove } else { :keep }
-  live sheet = read_sheet(@text, is_import: true)
+  live sheet = read_sheet(@text, purpose: :new_wording)
   live proposal = @sheet.propose(review.trace, @others)
   live differences = changes(Trace { before: review.trace.now, now: @proposal.items })
   live is_ready = @proposal.problems.is_empty() and not @differences.is_empty()
