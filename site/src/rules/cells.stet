@@ -94,6 +94,6 @@ pub fn drop_outer_bars(edit lines: List<Line>) {
   if not lines.any(line => line.cells[0].is_blank()) { return }
   for edit line in lines {
     if line.cells[0].is_blank() { _ = line.cells.remove(0) }
-    if line.cells[line.cells.size - 1].is_blank() { _ = line.cells.pop() }
+    if line.cells.last() is some(last) and last.is_blank() { _ = line.cells.pop() }
   }
 }

@@ -288,6 +288,14 @@ test "rows with outer bars and no headings read as they do without them" (
   expect read_sheet(copied) == read_sheet(plain) and read_sheet(plain).rows.size == 3
 }
 
+test "a line of unseen space among rows with outer bars is refused, as it is without them" {
+  space = each("\t", "\u{a0}")
+  sheet = read_sheet("| REQ-1 | One |\n{space}\n| REQ-2 | Two |")
+  expect sheet == read_sheet("REQ-1 | One\n{space}\nREQ-2 | Two")
+  expect sheet.propose(Trace {}).problems.map(problem => problem.words())
+    == ["Line 2: The ID is missing."]
+}
+
 test "headings alone don't remove every item" {
   trace = Trace { before: small_items(), now: small_items() }
   expect read_sheet("ID,Wording").propose(trace, :remove).problems.size == 1
