@@ -3,7 +3,9 @@ import ./edits { Problem, id_separators, is_dash, tidy_id }
 import ./trace { Id }
 
 // Any kind of dash counts here, since a range that went unnoticed would lose the links inside it.
-fn may_mean_a_range(word: Str) -> Bool { word.chars.all(letter => letter == ':' or is_dash(letter)) }
+fn may_mean_a_range(word: Str) -> Bool {
+  word.chars.all(letter => letter == ':' or is_dash(letter))
+}
 
 // This is stricter, since a bullet is skipped with no warning. Any other dash before the IDs is
 // taken for an ID, and so is refused as an item that doesn't exist.

@@ -7,7 +7,8 @@ import ./findings {
 }
 import ./grounds
 import ./lapses { Lapse, is_among, settle }
-import ./outcome { Status, is_complete, waiting_links }
+import ./older_reviews { ReviewV2 }
+import ./outcome { Status, is_complete }
 import ./questions { Question, Ruling, Verdict, Verdicts, has_ruling, is_asked, is_open, stands }
 import ./trace { Id, Items, Link, Trace, keeps_kinds }
 import ./trails { every_step_is_true, standing_verdicts_are_well_built }
@@ -69,109 +70,7 @@ pub Review is Json {
   is_saved = true
   version = 3
 
-  fn upgrade(take old: ReviewV2) -> Review { with_findings(old) }
-}
-
-// A review that was saved before a finding outlasted its verdict.
-type ReviewV2 {
-  title: Text,
-  trace: Trace,
-  verdicts: Verdicts,
-  lapses: List<Lapse>,
-  signature: Signature? = none,
-  outdated_signature: Signature? = none,
-}
-  claim every link, verdict in @verdicts { stands(@trace, @verdicts, link, verdict) }
-  claim every link, _ in @verdicts { is_open(@trace, @verdicts, link) }
-  claim every link, verdict in @verdicts { not verdict.question.has_step(link) }
-  claim every _, verdict in @verdicts { has_its_reason(verdict.ruling, verdict.reason) }
-  claim every lapse in @lapses { has_its_reason(lapse.verdict.ruling, lapse.verdict.reason) }
-  claim if @signature is not none { is_complete(@trace, @verdicts, Set()) }
-  claim every id, item in @trace.now {
-    not @trace.before.has(id) or item.kind == @trace.before[id].kind
-  }
-
-pub ReviewV2 is Json {
-  version = 2
-
-  fn upgrade(take old: ReviewV1) -> ReviewV2 { upgraded(old) }
-}
-
-fn with_findings(take was: ReviewV2) -> Review {
-  claim identical(result.verdicts, old was.verdicts) and identical(result.lapses, old was.lapses)
-  claim identical(result.trace, old was.trace) and result.title == old was.title
-  claim if old was.signature is none or result.is_complete() {
-    result.signature == old was.signature
-      and result.outdated_signature == old was.outdated_signature
-  } else {
-    result.signature is none and result.outdated_signature == old was.signature
-  }
-
-  ReviewV2 { title, trace, verdicts, lapses, signature, outdated_signature } = take was
-  remembered = remembered_links(lapses)
-  if signature is not none and not is_complete(trace, verdicts, remembered) {
-    return Review {
-      title,
-      trace,
-      verdicts,
-      lapses,
-      remembered,
-      outdated_signature: signature,
-      oversight: :finding,
-    }
-  }
-
-  is_unchecked = remembered.keys().any(link => trace.has_link(link) and not verdicts.has(link))
-  oversight: Oversight? = if outdated_signature is none {
-    none
-  } else if is_unchecked {
-    :both
-  } else {
-    :lost_link
-  }
-
-  Review { title, trace, verdicts, lapses, remembered, signature, outdated_signature, oversight }
-}
-
-// A review that was saved before lost links took a verdict.
-type ReviewV1 {
-  title: Text,
-  trace: Trace,
-  verdicts: Verdicts,
-  lapses: List<Lapse>,
-  signature: Signature? = none,
-}
-  claim every link, verdict in @verdicts { stands(@trace, @verdicts, link, verdict) }
-  claim every link, _ in @verdicts { is_open(@trace, @verdicts, link) }
-  claim every link, verdict in @verdicts { not verdict.question.has_step(link) }
-  claim every _, verdict in @verdicts { has_its_reason(verdict.ruling, verdict.reason) }
-  claim every lapse in @lapses { has_its_reason(lapse.verdict.ruling, lapse.verdict.reason) }
-  claim if @signature is not none {
-    is_complete(@trace, @verdicts, Set())
-      or waiting_links(@trace, @verdicts, Set()).any(link => @trace.is_lost(link))
-  }
-  claim every id, item in @trace.now {
-    not @trace.before.has(id) or item.kind == @trace.before[id].kind
-  }
-
-pub ReviewV1 is Json
-
-fn upgraded(take was: ReviewV1) -> ReviewV2 {
-  claim identical(result.verdicts, old was.verdicts) and identical(result.lapses, old was.lapses)
-  claim identical(result.trace, old was.trace) and result.title == old was.title
-  claim (result.signature, result.outdated_signature)
-    == if is_complete(result.trace, result.verdicts, Set()) {
-      (old was.signature, none)
-    } else {
-      (none, old was.signature)
-    }
-
-  ReviewV1 { title, trace, verdicts, lapses, signature } = take was
-  if is_complete(trace, verdicts, Set()) {
-    return ReviewV2 { title, trace, verdicts, lapses, signature }
-  }
-
-  ReviewV2 { title, trace, verdicts, lapses, outdated_signature: signature }
+  fn upgrade(take old: ReviewV2) -> Review { version_2_to_3(old) }
 }
 
 // The record is only ever added to, and a verdict that stops standing is added, word for word.
@@ -495,4 +394,41 @@ pub fn Review.sign(edit self, seen: Review, signature: Signature) {
 
 pub fn Review.latest_lapse(self, link: Link) -> Lapse? {
   @lapses.last_where(lapse => lapse.verdict.question.link == link)
+}
+
+// The last step by which an older review is opened. The rest is in older_reviews.stet.
+fn version_2_to_3(take was: ReviewV2) -> Review {
+  claim identical(result.verdicts, old was.verdicts) and identical(result.lapses, old was.lapses)
+  claim identical(result.trace, old was.trace) and result.title == old was.title
+  claim if old was.signature is none or result.is_complete() {
+    result.signature == old was.signature
+      and result.outdated_signature == old was.outdated_signature
+  } else {
+    result.signature is none and result.outdated_signature == old was.signature
+  }
+
+  ReviewV2 { title, trace, verdicts, lapses, signature, outdated_signature } = was
+  remembered = remembered_links(lapses)
+  if signature is not none and not is_complete(trace, verdicts, remembered) {
+    return Review {
+      title,
+      trace,
+      verdicts,
+      lapses,
+      remembered,
+      outdated_signature: signature,
+      oversight: :finding,
+    }
+  }
+
+  is_unchecked = remembered.keys().any(link => trace.has_link(link) and not verdicts.has(link))
+  oversight: Oversight? = if outdated_signature is none {
+    none
+  } else if is_unchecked {
+    :both
+  } else {
+    :lost_link
+  }
+
+  Review { title, trace, verdicts, lapses, remembered, signature, outdated_signature, oversight }
 }
