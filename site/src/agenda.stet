@@ -45,9 +45,9 @@ pub fn set_draft(link: Link, reason: Str) {
 }
 
 // Gives a verdict with the reason that she has typed. Returns false if it isn't given.
-pub fn judge(seen: Question, recalled: Verdict?, ruling: Ruling) -> Bool {
-  reason = reason_to_give(ruling, tidy_wording(draft(seen.link)), recalled)
-  is_given = await desk.judge(seen, recalled, ruling, reason) catch refusal {
+pub fn judge(seen: Question, latest_needs_work: Verdict?, ruling: Ruling) -> Bool {
+  reason = reason_to_give(ruling, tidy_wording(draft(seen.link)), latest_needs_work)
+  is_given = await desk.judge(seen, latest_needs_work, ruling, reason) catch refusal {
     @refused = (seen.link, refusal)
     return false
   }

@@ -134,10 +134,10 @@ pub fn step_forward() {
   if @history.redo(edit value) { save(value) }
 }
 
-pub fn judge(seen: Question, recalled: Verdict?, ruling: Ruling, reason: Str) -> Bool
+pub fn judge(seen: Question, latest_needs_work: Verdict?, ruling: Ruling, reason: Str) -> Bool
     fails Refusal {
   now = Clock.now()
-  await change(it => it.judge(seen, ruling, reason, now, recalled))
+  await change(it => it.judge(seen, ruling, reason, now, latest_needs_work))
 }
 
 pub fn pass_all(source: Str, seen: [Question], reason: Str) -> Bool fails Refusal {

@@ -1,11 +1,13 @@
 import test_tabs { css, open_tab, role }
-import ./steps { flag, go_to, import_changes, on_card, open_example, open_item, queued, reword }
+import ./steps {
+  go_to, import_changes, on_card, open_example, open_item, queued, reword, rule_needs_work,
+}
 
 with test_tabs
 
 test "rewording a judged item says what will lapse, and then brings its link back" {
   tab = open_example()
-  flag(tab, "Lower the limit")
+  rule_needs_work(tab, "Lower the limit")
   tab.click("DES-1 → TST-1")
   tab.click("Unaffected")
   open_item(tab, "DES-1")
@@ -96,7 +98,7 @@ test "Escape asks before it throws away what was typed" {
 
 test "a verdict that's taken back closes the links that it opened" {
   tab = open_example()
-  flag(tab, "Lower the limit")
+  rule_needs_work(tab, "Lower the limit")
   tab.click("DES-1, Needs work")
   tab.click("Take back REQ-1 → DES-1")
   tab.click("Cancel")

@@ -2,8 +2,8 @@
 import test_tabs { css, open_tab, role }
 import ./rules/golden_files { after_a_rewording, after_rework }
 import ./steps {
-  begin_with, figures, flag, go_to, is_file_refused, judge_example, kept, open_example, open_from,
-  open_saved, pick, pump, reword, save_to_file, sign,
+  begin_with, figures, go_to, is_file_refused, judge_example, kept, open_example, open_from,
+  open_saved, pick, pump, reword, rule_needs_work, save_to_file, sign,
 }
 
 with test_tabs
@@ -51,7 +51,7 @@ const signed_figures: List<Text> = ["5 of 5", "5", "0", "1 of 1"]
 test "a review with no name is called Change review, and so are its downloads and its file" {
   tab = begin_with(pump)
   reword(tab, "REQ-1", "A bolus is at most 10 mL.")
-  flag(tab, "Accept 10 mL")
+  rule_needs_work(tab, "Accept 10 mL")
   reword(tab, "DES-1", "The screen accepts up to 10 mL.")
   tab.click("Done")
   for _ in 0..4 { tab.click("Unaffected") }

@@ -1,7 +1,7 @@
 import test_tabs { BrowserTab, css, role, wait }
 import ./steps {
-  begin_with, can_sign, downloaded_rows, figures, first_pass, flag, go_to, import_changes, limits,
-  map_statuses, open_item, queued, remove, reword, sign, take_back,
+  begin_with, can_sign, downloaded_rows, figures, first_pass, go_to, import_changes, limits,
+  map_statuses, open_item, queued, remove, reword, rule_needs_work, sign, take_back,
 }
 
 with test_tabs
@@ -220,7 +220,7 @@ fn add_second_test(tab: BrowserTab) { import_changes(tab, 1, "TST-2 | Test | Try
 test "a finding on an added test is taken out with it, and is to check if it's added again" {
   tab = begin_with(limits)
   add_second_test(tab)
-  flag(tab, "Too vague")
+  rule_needs_work(tab, "Too vague")
   remove(tab, "TST-2")
   expect queued(tab).is_empty() and can_sign(tab) and tab.count(css(".rework li")) == 0
   expect reported_findings(tab) == ["SG-1 → TST-2 Taken out"]

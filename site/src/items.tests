@@ -1,5 +1,5 @@
 import test_tabs { BrowserTab, css, wait }
-import ./steps { flag, go_to, judge_example, open_example }
+import ./steps { go_to, judge_example, open_example, rule_needs_work }
 
 with test_tabs
 
@@ -9,7 +9,7 @@ fn column(tab: BrowserTab, number: Int) -> List<Text> {
 
 test "the Items table lists each item with its links and its status" {
   tab = open_example()
-  flag(tab, "Lower the limit")
+  rule_needs_work(tab, "Lower the limit")
   go_to(tab, "Items")
   expect column(tab, 1).size == 19 and tab.texts(css("tbody del")) == ["25", "30"]
   tab.type(css("input[type=search]"), "bolus")

@@ -1,5 +1,7 @@
 import test_tabs { css, open_tab }
-import ./steps { begin_with, figures, flag, go_to, on_card, open_example, pump, queued, reword }
+import ./steps {
+  begin_with, figures, go_to, on_card, open_example, pump, queued, reword, rule_needs_work,
+}
 
 with test_tabs
 
@@ -52,7 +54,7 @@ test "the keys judge nothing while the card is out of sight" {
 test "Undo takes back an edit along with the lapses that it caused" {
   tab = open_example()
   expect tab.is_disabled("Undo")
-  flag(tab, "Lower the limit")
+  rule_needs_work(tab, "Lower the limit")
   reword(tab, "REQ-1", "A slip")
   expect figures(tab)[0] == "0 of 4"
   tab.click("Undo")

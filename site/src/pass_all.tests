@@ -1,7 +1,7 @@
 import test_tabs { BrowserTab, css, open_tab, role, wait }
 import ./steps {
-  begin_with, can_sign, downloaded_rows, figures, flag, import_changes, kept, map_statuses, pump,
-  queued, remove, reword, set_kept, take_back,
+  begin_with, can_sign, downloaded_rows, figures, import_changes, kept, map_statuses, pump, queued,
+  remove, reword, rule_needs_work, set_kept, take_back,
 }
 
 with test_tabs
@@ -31,7 +31,7 @@ fn all_passed() -> BrowserTab {
 fn tightened() -> BrowserTab {
   tab = begin_with(pump)
   reword(tab, "REQ-1", "A bolus is at most 10 mL.")
-  flag(tab, "Accept 10 mL")
+  rule_needs_work(tab, "Accept 10 mL")
   tab
 }
 
@@ -171,7 +171,7 @@ test "the dialog for passing links names up to three that it leaves out, and cou
   (count, named) = each((3, "DES-1, DES-2, and DES-3"), (4, "4 items"))
   tab = begin_with(["REQ-1,,A rule,"] + List.filled_by(6, n => "DES-{n + 1},,A design,REQ-1"))
   reword(tab, "REQ-1", "A new rule")
-  for _ in 0..count { flag(tab, "Follow it") }
+  for _ in 0..count { rule_needs_work(tab, "Follow it") }
   reword(tab, "REQ-1", "A newer rule")
   tab.click("All {6 - count} unaffected…")
   expect tab.texts(css(".left-out"))
@@ -180,7 +180,7 @@ test "the dialog for passing links names up to three that it leaves out, and cou
 
 test "a card doesn't offer to pass links in one go if findings leave only one to pass" {
   tab = tightened()
-  flag(tab, "Finer steps")
+  rule_needs_work(tab, "Finer steps")
   reword(tab, "REQ-1", "A bolus is no more than 10 mL.")
   expect queued(tab).size == 3
   for link in queued(tab) {
@@ -218,7 +218,7 @@ test "the dialog for passing links follows another tab's verdicts, and says so" 
   tab.click("All 3 unaffected…")
   expect alerts(tab).is_empty()
   other = open_tab("/")
-  flag(other, "Say it the same way")
+  rule_needs_work(other, "Say it the same way")
   expect items_to_pass(tab) == ["DES-2", "DES-3"]
   expect alerts(tab) == ["Another tab has changed these links. Please read them again."]
 
@@ -235,7 +235,12 @@ test "passing links in one go gives no verdict if this tab hadn't heard of a cha
   tab.click("All 3 unaffected…")
   tab.type(reason_field, "Same limit")
   other.click("REQ-1 → DES-3")
-  if is_judged { flag(other, "Log the limit") } else { reword(other, "DES-3", "The log is full.") }
+  if is_judged {
+    rule_needs_work(other, "Log the limit")
+  } else {
+    reword(other, "DES-3", "The log is full.")
+  }
+
   newer = kept(other)
   set_kept(tab, newer, is_heard: false)
 

@@ -1,5 +1,5 @@
 import test_tabs { css, open_tab }
-import ./steps { begin_with, flag, on_card, open_example, queued, reword }
+import ./steps { begin_with, on_card, open_example, queued, reword, rule_needs_work }
 
 with test_tabs
 
@@ -21,7 +21,7 @@ test "unaffected opens nothing" {
 test "needs work opens the links that its button names, and they show its reason" {
   tab = open_example()
   expect tab.is_visible("Carries on to SG-1 and TST-1")
-  flag(tab, "Lower the limit")
+  rule_needs_work(tab, "Lower the limit")
   expect queued(tab)[3..] == ["DES-1 → SG-1", "DES-1 → TST-1"]
   expect tab.value("Reason") == ""
   tab.click("DES-1 → SG-1")
@@ -39,9 +39,9 @@ test "Needs work names up to three items that it carries on to, and counts any m
 
 test "a card three links down draws all the wording that its verdict will cover" {
   tab = open_example()
-  flag(tab, "Lower the limit")
+  rule_needs_work(tab, "Lower the limit")
   tab.click("DES-1 → SG-1")
-  flag(tab, "Cut it sooner")
+  rule_needs_work(tab, "Cut it sooner")
   tab.click("SG-1 → TST-2")
   expect on_card(tab) == ["REQ-1", "DES-1", "SG-1", "TST-2"]
 
@@ -58,7 +58,7 @@ test "a card three links down draws all the wording that its verdict will cover"
 
 test "needs work is refused without a reason" {
   tab = open_example()
-  flag(tab, "  ")
+  rule_needs_work(tab, "  ")
   expect tab.texts(css(".question [role=alert]"))
     == ["Say what has to be done. It goes on the rework list."]
   expect tab.is_focused("Reason") and queued(tab).size == 4
@@ -82,12 +82,12 @@ test "a link that's put off goes to the back, and keeps its half-typed reason" {
 test "a second reason to rework an item brings back the links below it" {
   tab = open_example()
   tab.click("REQ-1 → DES-2")
-  flag(tab, "Finer steps")
+  rule_needs_work(tab, "Finer steps")
   tab.click("DES-2 → TST-3")
   tab.type("Reason", "Same weight")
   tab.click("Unaffected")
   tab.click("REQ-2 → DES-2")
-  flag(tab, "Halt sooner")
+  rule_needs_work(tab, "Halt sooner")
   tab.click("DES-2 → TST-3")
   expect tab.has_text(
     css(".asked-again"),
@@ -108,13 +108,13 @@ test "verdicts outlast a reload, and two tabs add to the same review" {
 
 test "the Queue tab counts the waiting links" {
   tab = open_example()
-  flag(tab, "Lower the limit")
+  rule_needs_work(tab, "Lower the limit")
   expect tab.texts(css("[role=tab] .badge")) == ["5"]
 }
 
 test "a link that comes back doesn't have its old reason typed in already" {
   tab = open_example()
-  flag(tab, "Lower the limit")
+  rule_needs_work(tab, "Lower the limit")
   reword(tab, "DES-1", "Up to 10 mL.")
   expect on_card(tab) == ["REQ-1", "DES-1"] and tab.value("Reason") == ""
 }

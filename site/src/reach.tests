@@ -1,5 +1,5 @@
 import test_tabs { BrowserTab, css }
-import ./steps { flag, open_example }
+import ./steps { open_example, rule_needs_work }
 
 with test_tabs
 
@@ -13,10 +13,10 @@ fn draws(tab: BrowserTab, class: Str, links: [Str]) -> Bool {
 
 test "the map colors each item and link as it stands" {
   tab = open_example()
-  flag(tab, "Lower the limit")
+  rule_needs_work(tab, "Lower the limit")
   for _ in 0..2 { tab.click("Unaffected") }
   tab.click("DES-1 → SG-1")
-  flag(tab, "Cut it sooner")
+  rule_needs_work(tab, "Cut it sooner")
 
   expect nodes(tab, "changed") == ["REQ-1", "REQ-2"]
   expect nodes(tab, "needs_work") == ["DES-1", "SG-1"]

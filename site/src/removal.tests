@@ -1,7 +1,7 @@
 import test_tabs { BrowserTab, css, role }
 import ./steps {
-  begin_with, can_sign, chain, downloaded_rows, figures, flag, go_to, import_changes,
-  import_whole_set, queued, remove, reword,
+  begin_with, can_sign, chain, downloaded_rows, figures, go_to, import_changes, import_whole_set,
+  queued, remove, reword, rule_needs_work,
 }
 
 with test_tabs
@@ -36,7 +36,7 @@ test "a safeguard that an import leaves out is counted until its loss is accepte
 test "a removed safeguard that needs work blocks sign-off until it's restored and checked" {
   tab = begin_with(chain)
   _ = import_whole_set(tab, chain[..3])
-  flag(tab, "Keep the cut-off")
+  rule_needs_work(tab, "Keep the cut-off")
   tab.click("Unaffected")
   expect figures(tab) == ["2 of 2", "0", "1", "0 of 1"] and not can_sign(tab)
 
@@ -57,7 +57,7 @@ test "a reworded requirement's only design takes a verdict when it's removed" {
   reword(tab, "REQ-1", "A bolus is at most 10 mL.")
   remove(tab, "DES-1")
   expect queued(tab) == ["REQ-1 → DES-1"]
-  flag(tab, "Design the new limit")
+  rule_needs_work(tab, "Design the new limit")
   expect figures(tab) == ["1 of 1", "0", "1", "0 of 0"] and can_sign(tab)
   expect tab.texts(css(".spread"))[0] == "Reached DES-1."
 }
@@ -108,7 +108,7 @@ test "a removed safeguard's card says how its block is lifted" {
 fn with_safeguard_missed() -> BrowserTab {
   tab = begin_with(chain)
   _ = import_whole_set(tab, chain[..3])
-  flag(tab, "Keep the cut-off")
+  rule_needs_work(tab, "Keep the cut-off")
   tab.click("Unaffected")
   tab
 }
@@ -176,8 +176,8 @@ test "the report follows a dropped link's change down, once it's ruled to need w
   expect tab.texts(css(".lost, .spread")) == ["Lost the link REQ-1 → DES-1: Waiting"]
 
   go_to(tab, "Queue")
-  flag(tab, "Find it a requirement")
-  flag(tab, "Check the limit")
+  rule_needs_work(tab, "Find it a requirement")
+  rule_needs_work(tab, "Check the limit")
   go_to(tab, "Report")
   expect tab.texts(css(".lost, .spread"))
     == ["Lost the link REQ-1 → DES-1: Needs work", "Reached SG-1. Still to judge: TST-1."]

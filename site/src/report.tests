@@ -1,7 +1,7 @@
 import test_tabs { BrowserTab, css, role, wait }
 import ./steps {
-  downloaded_rows, flag, go_to, judge_example, kept, open_example, open_item, reword, set_kept,
-  sign,
+  downloaded_rows, go_to, judge_example, kept, open_example, open_item, reword, rule_needs_work,
+  set_kept, sign,
 }
 
 with test_tabs
@@ -42,8 +42,8 @@ test "the rework list gives each item's reasons, and where they came from" {
 test "an item with two reasons is listed once, and a draft says what's still to judge" {
   tab = open_example()
   tab.click("Unaffected")
-  flag(tab, "Finer steps")
-  flag(tab, "Halt sooner")
+  rule_needs_work(tab, "Finer steps")
+  rule_needs_work(tab, "Halt sooner")
   go_to(tab, "Report")
   expect tab.texts(css(".rework .id")) == ["DES-2"]
   expect tab.texts(css(".reason span")) == ["Finer steps", "Halt sooner"]
@@ -91,7 +91,7 @@ test "an edit after signing warns, and then takes the signature off" {
 
 test "the record keeps a lapsed verdict, with the wording that it saw" {
   tab = open_example()
-  flag(tab, "Lower the limit")
+  rule_needs_work(tab, "Lower the limit")
   tab.click("Unaffected")
   reword(tab, "DES-1", "Up to 10 mL")
   go_to(tab, "Report")
@@ -138,7 +138,7 @@ test "the record is in the order of the verdicts, whichever of them has lapsed" 
 
 test "the downloaded rework list says whether it has been signed" {
   tab = open_example()
-  flag(tab, "Lower the limit")
+  rule_needs_work(tab, "Lower the limit")
   for _ in 0..5 { tab.click("Unaffected") }
   go_to(tab, "Report")
   tab.click(role(:button, "Rework list"))

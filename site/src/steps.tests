@@ -43,7 +43,7 @@ pub fn queued(tab: BrowserTab) -> List<Text> { tab.texts(css(".up-next li")) }
 // The IDs on the card, from the top of the trail down to the item in question.
 pub fn on_card(tab: BrowserTab) -> List<Text> { tab.texts(css(".passage .id")) }
 
-pub fn flag(tab: BrowserTab, reason: Str) {
+pub fn rule_needs_work(tab: BrowserTab, reason: Str) {
   tab.type("Reason", reason)
   tab.click("Needs work")
 }
@@ -125,7 +125,7 @@ pub const limits: List<Text> =
 pub fn first_pass() -> BrowserTab {
   tab = begin_with(limits)
   reword(tab, "REQ-1", "A bolus is at most 10 mL.")
-  for reason in ["Accept 10 mL", "Cut at 11 mL", "Check 11.5 mL"] { flag(tab, reason) }
+  for reason in ["Accept 10 mL", "Cut at 11 mL", "Check 11.5 mL"] { rule_needs_work(tab, reason) }
   tab
 }
 
@@ -206,11 +206,11 @@ pub fn downloaded_rows(tab: BrowserTab) -> List<List<Text>> {
 // Works through the example's queue. REQ-1's change runs down to SG-1's only test, and REQ-2's
 // stops after one design.
 pub fn judge_example(tab: BrowserTab) {
-  flag(tab, "Lower the limit")               // DES-1
+  rule_needs_work(tab, "Lower the limit")    // DES-1
   for _ in 0..2 { tab.click("Unaffected") }  // DES-2, from each requirement
-  flag(tab, "Read more often")               // DES-3
-  flag(tab, "Cut it sooner")                 // SG-1
+  rule_needs_work(tab, "Read more often")    // DES-3
+  rule_needs_work(tab, "Cut it sooner")      // SG-1
   tab.type("Reason", "Still refused")
   for _ in 0..3 { tab.click("Unaffected") }  // TST-1, SG-2 and TST-4
-  flag(tab, "Expect 11 mL")                  // TST-2
+  rule_needs_work(tab, "Expect 11 mL")       // TST-2
 }

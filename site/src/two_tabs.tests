@@ -2,8 +2,8 @@
 import random
 import test_tabs { BrowserTab, css, open_tab }
 import ./steps {
-  begin_with, figures, flag, go_to, import_changes, kept, open_item, paste_import, pick, pump,
-  restart_example, reword, set_kept,
+  begin_with, figures, go_to, import_changes, kept, open_item, paste_import, pick, pump,
+  restart_example, reword, rule_needs_work, set_kept,
 }
 
 with test_tabs
@@ -25,7 +25,7 @@ fn with_unsaved_press() -> BrowserTab {
 test "after a failed save, Undo asks before it erases another tab's verdict" {
   (tab, other) = (with_unsaved_press(), open_tab("/"))
   expect figures(other)[0] == "1 of 3"
-  flag(other, "Finer steps")
+  rule_needs_work(other, "Finer steps")
   tab.click("Undo")
   expect figures(other) == ["2 of 3", "1", "1", "1 of 1"]
   expect tab.has_text(css("dialog"), "would lose the verdict on REQ-1 → DES-2.")
@@ -55,7 +55,7 @@ test "after a failed save, Undo isn't asked about if no other tab has saved" {
 
 test "Replace it asks again if the other tab saved more while the dialog was open" {
   (tab, other) = (with_unsaved_press(), open_tab("/"))
-  flag(other, "Finer steps")
+  rule_needs_work(other, "Finer steps")
   tab.click("Undo")
   reword(other, "REQ-2", "Each dose is logged.")
   theirs = kept(other)
@@ -71,7 +71,7 @@ test "Replace it holds while saves go on failing, until another tab saves again"
   tab.set_storage_full(true)
   tab.click("Unaffected")
   tab.set_storage_full(false)
-  flag(other, "Accept 10 mL")
+  rule_needs_work(other, "Accept 10 mL")
   theirs = kept(other)
 
   tab.set_storage_full(true)
@@ -205,7 +205,7 @@ test "every change asks before it replaces another tab's work, and is made only 
   change = each(Change.all)
   (tab, other) = (about_to(change), open_tab("/"))
   if change == :open { other.click("Try the example") }
-  flag(other, "Accept 10 mL")
+  rule_needs_work(other, "Accept 10 mL")
   (theirs, mine) = (kept(other), tab.screen())
   make(tab, change)
   expect kept(other) == theirs and is_asking(tab)

@@ -28,7 +28,7 @@
     await pause();
   }
 
-  async function flag(count) {
+  async function ruleNeedsWork(count) {
     for (let n = 0; n < count; n++) {
       await type("Reason", "It has to be done twice now.");
       (await find(".verdict.needs_work")).click();
@@ -70,7 +70,7 @@
       await type("New wording", rows(50, (n) => `REQ-${n}|${words} Twice.`));
       await click("Import 50 changes");
     });
-    await step("judge 100 links", () => flag(100));
+    await step("judge 100 links", () => ruleNeedsWork(100));
     await step("report", () => click("Report"));
     await step("remove 1,000 items", async () => {
       await click("Import wording");
@@ -87,7 +87,7 @@
       await type("New wording", rows(400, (n) => family(n, n < 200 ? `${words} Again.` : words)));
       await click("Import 1,200 changes");
     });
-    await step("judge 300 links", () => flag(300));
+    await step("judge 300 links", () => ruleNeedsWork(300));
     await step("rework 200 designs", async () => {
       await click("Import wording");
       await type("New wording", rows(200, (n) => `DES-${n}|${words} Again.`));
@@ -153,7 +153,7 @@
     });
     await step("judge in another tab", async () => {
       frame = document.body.appendChild(second);
-      await flag(1);
+      await ruleNeedsWork(1);
     });
     await step("undo, and say no", () => undo("Keep it"));
     await step("the other tab keeps it", reloadSecond);

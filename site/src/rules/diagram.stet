@@ -1,5 +1,5 @@
 // Lays out the map: a column for each kind of item, and a line for each link.
-import ./outcome { Status, uncovered_safeguards }
+import ./outcome { Status }
 import ./review { Review }
 import ./summary { status_label }
 import ./trace { Id, Kind, Link, LinkState, Trace }
@@ -159,7 +159,7 @@ pub fn lay_out(review: Review, current: Link? = none) -> Diagram {
 
   Diagram {
     nodes,
-    // The open links go last, so that they're drawn on top.
+    // The links that a change has opened go last, so that they're drawn on top.
     edges: edges.sorted_by(edge => edge.flow != :quiet),
     width: column_left(Kind.all.size) - gap / 2,
     height: top + rows * row_height,

@@ -6,7 +6,7 @@ fn state(review: Review, source: Str, target: Str) -> State? {
 }
 
 // R1's change is ruled to need work at D1, and then at S1.
-fn flagged() -> Review {
+fn with_two_findings() -> Review {
   var review = review_of(["R1"])
   rule(edit review, "R1", "D1", :needs_work)
   rule(edit review, "D1", "S1", :needs_work)
@@ -14,7 +14,7 @@ fn flagged() -> Review {
 }
 
 test "a finding is open while its verdict stands, and to check once that lapses" {
-  var review = flagged()
+  var review = with_two_findings()
   rule(edit review, "D1", "T1", :unaffected)
   expect state(review, "R1", "D1") == :open and state(review, "D1", "T1") is none
   reword(edit review, "D1", "New screen")
@@ -23,7 +23,7 @@ test "a finding is open while its verdict stands, and to check once that lapses"
 }
 
 test "a Needs work that's taken back leaves no finding, but those beneath it stay" {
-  var review = flagged()
+  var review = with_two_findings()
   review.withdraw(link("R1", "D1"))
   expect state(review, "R1", "D1") is none and state(review, "D1", "S1") == :to_check
 }
@@ -31,7 +31,7 @@ test "a Needs work that's taken back leaves no finding, but those beneath it sta
 type Work = reworded | removed | unlinked | put_back | other_link | source_reworded
 
 test "only a difference in the lower item or the link closes a finding as Done" {
-  var review = flagged()
+  var review = with_two_findings()
   work = each(Work.all)
   reword(edit review, "R1", "At most 5 mL")
   match work {
@@ -56,7 +56,7 @@ test "only a difference in the lower item or the link closes a finding as Done" 
 }
 
 test "work is measured from the latest Needs work, and not from the first" {
-  var review = flagged()
+  var review = with_two_findings()
   reword(edit review, "D1", "New screen")
   rule(edit review, "R1", "D1", :needs_work)
   reword(edit review, "R1", "At most 5 mL")
@@ -75,18 +75,19 @@ test "a finding on an added link is taken out with it, and to check when it retu
 }
 
 test "a verdict is refused if the finding on its card has changed, though the wording hasn't" {
-  var review = flagged()
+  var review = with_two_findings()
   reword(edit review, "D1", "New screen")
-  (seen, recalled) = (review.ask(link("R1", "D1")), review.recall(link("R1", "D1")))
+  (seen, latest_needs_work) =
+    (review.ask(link("R1", "D1")), review.latest_needs_work(link("R1", "D1")))
   reword(edit review, "D1", "Newer screen")
   rule(edit review, "R1", "D1", :needs_work)
   reword(edit review, "D1", "New screen")
   expect review.ask(link("R1", "D1")) == seen
-  expect review.judge(seen, :done, "", Clock.now(), recalled) fails Refusal.out_of_date
+  expect review.judge(seen, :done, "", Clock.now(), latest_needs_work) fails Refusal.out_of_date
 }
 
 test "a card says each thing that has been done since the latest Needs work" {
-  var review = flagged()
+  var review = with_two_findings()
   before = review.ask(link("R1", "D1"))
   relink(edit review, "D1", ["R2"])
   unlinked = review.ask(link("R1", "D1"))
@@ -104,7 +105,7 @@ test "a card says each thing that has been done since the latest Needs work" {
 }
 
 test "a finding to check opens no other link, until it's ruled to need work still" {
-  var review = flagged()
+  var review = with_two_findings()
   reword(edit review, "R1", "At most 25 mL")
   expect review.waiting_links() == [link("R1", "D1"), link("D1", "S1")]
   expect review.status("S1") == :waiting and not review.is_complete()

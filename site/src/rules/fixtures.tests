@@ -50,6 +50,7 @@ pub fn remove(edit review: Review, id: Str) {
 }
 
 pub fn rule(edit review: Review, source: Str, target: Str, ruling: Ruling) {
-  (question, recalled) = (review.ask(link(source, target)), review.recall(link(source, target)))
-  review.judge(question, ruling, "Because of {source}", Clock.now(), recalled)
+  (question, latest_needs_work) =
+    (review.ask(link(source, target)), review.latest_needs_work(link(source, target)))
+  review.judge(question, ruling, "Because of {source}", Clock.now(), latest_needs_work)
 }

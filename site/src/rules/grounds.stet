@@ -1,17 +1,18 @@
 // Lemmas that say what a verdict's standing depends on, and so what can't disturb it. None of this
 // runs.
-import ./findings { has_lapsed_flag }
+import ./findings { remembers_link }
 import ./lapses { Lapse, all_come_from, all_stand, is_among, none_falls_needlessly }
 import ./trails {
-  a_flag_is_higher, are_well_built, depth, is_built_on, no_step_is_missing, none_rests_on_itself,
+  a_needs_work_is_higher, depth, is_built_on, no_step_is_missing, none_rests_on_itself,
   standing_verdicts_are_well_built,
 }
 import ./questions {
-  is_flag, Verdict, Verdicts, ask, flags, has_ruling, is_open, needs_work, stands,
+  Verdict, Verdicts, ask, has_ruling, is_needs_work_against, is_opened_by_change, needs_work,
+  needs_work_against, stands,
 }
 import ./trace { Id, Link, Trace, keeps_kinds }
 
-pub spec fn has_same_flags(trace: Trace, was: Verdicts, now: Verdicts, id: Id) -> Bool {
+pub spec fn has_same_needs_work(trace: Trace, was: Verdicts, now: Verdicts, id: Id) -> Bool {
   every above: Link {
     if above.target == id
         and trace.has_link(above)
@@ -36,7 +37,7 @@ proof fn same_verdicts_are_found(links: [Link], was: Verdicts, now: Verdicts) {
   if links.size > 0 { same_verdicts_are_found(links[..links.size - 1], was, now) }
 }
 
-// Only the items on its card, and the flags against its source, bear on a verdict.
+// Only the items on its card, and each Needs work against its source, bear on a verdict.
 pub proof fn still_stands(
   was_trace: Trace,
   was: Verdicts,
@@ -47,13 +48,16 @@ pub proof fn still_stands(
 ) {
   require stands(was_trace, was, link, verdict)
   require verdict.question.is_untouched(was_trace, trace)
-  require has_same_flags(was_trace, was, now, link.source)
+  require has_same_needs_work(was_trace, was, now, link.source)
   claim stands(trace, now, link, verdict)
 
   prove identical(was_trace.links_into(link.source), trace.links_into(link.source))
 
   same_verdicts_are_found(trace.links_into(link.source), was, now)
-  prove identical(flags(was_trace, was, link.source), flags(trace, now, link.source))
+  prove identical(
+    needs_work_against(was_trace, was, link.source),
+    needs_work_against(trace, now, link.source),
+  )
   prove ask(was_trace, was, link).trail.size == ask(trace, now, link).trail.size
   prove every i in 0..verdict.question.trail.size {
     ask(was_trace, was, link).trail[i] == ask(trace, now, link).trail[i]
@@ -82,7 +86,7 @@ spec fn Upset.spares(self, link: Link, verdict: Verdict) -> Bool {
     and identical(@changed.get(link), some(verdict))
     and verdict.question.is_untouched(@was_trace, @trace)
     and every id: Id {
-      if verdict.question.comes_through(id) { has_same_flags(@was_trace, @was, @changed, id) }
+      if verdict.question.comes_through(id) { has_same_needs_work(@was_trace, @was, @changed, id) }
     }
 }
 
@@ -98,18 +102,20 @@ proof fn a_spared_verdict_lasts(upset: Upset, link: Link, verdict: Verdict) {
   prove question.link == link and is_built_on(upset.was_trace, upset.was, question)
   still_stands(upset.was_trace, upset.was, upset.trace, upset.changed, link, verdict)
   prove every above: Link {
-    if is_flag(upset.trace, upset.changed, above, link.source) { upset.settled.has(above) }
+    if is_needs_work_against(upset.trace, upset.changed, above, link.source) {
+      upset.settled.has(above)
+    }
   } by {
-    prove is_flag(upset.was_trace, upset.was, above, link.source)
-    spec flag = upset.was[above]
-    prove every step in flag.question.trail { question.has_step(step.link) }
+    prove is_needs_work_against(upset.was_trace, upset.was, above, link.source)
+    spec higher = upset.was[above]
+    prove every step in higher.question.trail { question.has_step(step.link) }
     prove every id: Id {
-      if flag.question.comes_through(id) { question.comes_through(id) }
+      if higher.question.comes_through(id) { question.comes_through(id) }
     }
 
     // This is why the induction ends.
-    a_flag_is_higher(upset.was_trace, upset.was, question, above)
-    a_spared_verdict_lasts(upset, above, flag)
+    a_needs_work_is_higher(upset.was_trace, upset.was, question, above)
+    a_spared_verdict_lasts(upset, above, higher)
   }
 }
 
@@ -151,7 +157,7 @@ pub proof fn a_verdict_spares_other_cards(
   }
 }
 
-// Only a flag bears on another verdict, so adding any number of the other kinds lapses none.
+// Only a Needs work bears on another verdict, so adding any number of the other kinds lapses none.
 pub proof fn passing_spares_every_card(
   trace: Trace,
   was: Verdicts,
@@ -198,7 +204,7 @@ pub proof fn taking_back_spares_other_cards(
 }
 
 // A card shows all that could open its link.
-proof fn the_same_card_is_as_open(
+proof fn the_same_card_is_opened_alike(
   was_trace: Trace,
   was: Verdicts,
   trace: Trace,
@@ -207,29 +213,29 @@ proof fn the_same_card_is_as_open(
 ) {
   require was_trace.has_link(link) and trace.has_link(link) and keeps_kinds(was_trace, trace.now)
   require ask(was_trace, was, link) == ask(trace, now, link)
-  claim is_open(was_trace, was, link) == is_open(trace, now, link)
+  claim is_opened_by_change(was_trace, was, link) == is_opened_by_change(trace, now, link)
 
-  a_flag_leaves_a_trail(was_trace, was, link)
-  a_flag_leaves_a_trail(trace, now, link)
+  a_needs_work_leaves_a_trail(was_trace, was, link)
+  a_needs_work_leaves_a_trail(trace, now, link)
   prove was_trace.is_changed(link.source) == trace.is_changed(link.source)
   prove was_trace.is_changed(link.target) == trace.is_changed(link.target)
 }
 
-proof fn a_flag_leaves_a_trail(trace: Trace, verdicts: Verdicts, link: Link) {
+proof fn a_needs_work_leaves_a_trail(trace: Trace, verdicts: Verdicts, link: Link) {
   require ask(trace, verdicts, link) returns _
   claim needs_work(trace, verdicts, link.source) == (ask(trace, verdicts, link).trail.size > 0)
 
   if needs_work(trace, verdicts, link.source) {
-    prove any above, flag in verdicts {
-      is_flag(trace, verdicts, above, link.source)
-        and ask(trace, verdicts, link).has_step(flag.question.link)
+    prove any above, verdict in verdicts {
+      is_needs_work_against(trace, verdicts, above, link.source)
+        and ask(trace, verdicts, link).has_step(verdict.question.link)
     }
   }
 }
 
-// So a verdict that's left standing is on a link that's as open as it was. `answered` is what was
-// there to be left, which is `was` with any new verdict.
-pub proof fn standing_links_stay_open(
+// So a verdict that's left standing is on a link that's opened just if it was before. `answered` is
+// what was there to be left, which is `was` with any new verdict.
+pub proof fn standing_links_stay_opened(
   was_trace: Trace,
   was: Verdicts,
   answered: Verdicts,
@@ -240,9 +246,9 @@ pub proof fn standing_links_stay_open(
   require every link, verdict in answered { stands(was_trace, was, link, verdict) }
   require every link, verdict in settled { answered.get(link) == verdict }
   claim every link, _ in settled {
-    is_open(was_trace, was, link) == is_open(trace, settled, link)
+    is_opened_by_change(was_trace, was, link) == is_opened_by_change(trace, settled, link)
   } by {
-    the_same_card_is_as_open(was_trace, was, trace, settled, link)
+    the_same_card_is_opened_alike(was_trace, was, trace, settled, link)
   }
 }
 
@@ -263,11 +269,11 @@ pub proof fn lapsing_keeps_findings(
   require all_come_from(record[earlier.size..], was)
   require every lapse in record[earlier.size..] { lapse.cause != :withdrawn }
   claim every link: Link {
-    if has_lapsed_flag(earlier, link) { has_lapsed_flag(record, link) }
+    if remembers_link(earlier, link) { remembers_link(record, link) }
   }
 
   claim every link: Link {
-    (has_ruling(was, link, :needs_work) or has_lapsed_flag(earlier, link))
-      == (has_ruling(settled, link, :needs_work) or has_lapsed_flag(record, link))
+    (has_ruling(was, link, :needs_work) or remembers_link(earlier, link))
+      == (has_ruling(settled, link, :needs_work) or remembers_link(record, link))
   }
 }

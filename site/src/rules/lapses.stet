@@ -1,7 +1,7 @@
 // Takes away the verdicts that no longer stand, and records why.
 import json { Json }
-import ./grounds { has_same_flags, still_stands }
-import ./questions { Verdict, Verdicts, is_flag, stands }
+import ./grounds { has_same_needs_work, still_stands }
+import ./questions { Verdict, Verdicts, is_needs_work_against, stands }
 import ./trace { Id, Link, Trace }
 
 pub type Cause = reworded(Id) | relinked | reasons_changed | withdrawn
@@ -33,12 +33,12 @@ pub spec fn all_stand(trace: Trace, verdicts: Verdicts) -> Bool {
   every link, verdict in verdicts { stands(trace, verdicts, link, verdict) }
 }
 
-// It didn't stand, or else a flag against its source has gone.
+// It didn't stand, or else a Needs work against its source has gone.
 pub spec fn had_to_fall(trace: Trace, was: Verdicts, now: Verdicts, link: Link) -> Bool {
   was.get(link) is some(verdict)
     and stands(trace, was, link, verdict) returns _
     and (not stands(trace, was, link, verdict) or any above, _ in was {
-      is_flag(trace, was, above, link.source) and not now.has(above)
+      is_needs_work_against(trace, was, above, link.source) and not now.has(above)
     })
 }
 
@@ -138,7 +138,7 @@ proof fn falls_for_a_reason(trace: Trace, was: Verdicts, now: Verdicts, link: Li
   require stands(trace, was, link, now[link]) returns _
   claim had_to_fall(trace, was, now, link)
 
-  if stands(trace, was, link, now[link]) and has_same_flags(trace, was, now, link.source) {
+  if stands(trace, was, link, now[link]) and has_same_needs_work(trace, was, now, link.source) {
     still_stands(trace, was, trace, now, link, now[link])
   }
 }

@@ -4,8 +4,7 @@ import random { Rng }
 import ./edits { Others, Problem, Row }
 import ./fixtures { link, reword, rule, small_items }
 import ./order { queue }
-import ./outcome { is_complete, uncovered_safeguards }
-import ./plain { Given, Model, Raised }
+import ./plain { Given, Model, NeedsWork }
 import ./questions { Ruling }
 import ./record { entries }
 import ./review { Refusal, Review, Signature }
@@ -33,18 +32,24 @@ fn Pair.remove(edit self, id: Str) {
   @model.remove(id)
 }
 
-fn Pair.judge(edit self, place: Int, is_flag: Bool) {
+fn Pair.judge(edit self, place: Int, needs_work: Bool) {
   waiting = @model.waiting()
   if waiting.is_empty() { return }
   chosen = waiting[place % waiting.size]
-  (seen, recalled) = (@review.ask(chosen), @review.recall(chosen))
+  (seen, latest_needs_work) = (@review.ask(chosen), @review.latest_needs_work(chosen))
   for other in Ruling.all.filter(each => each != :needs_work and each != @model.passing(chosen)) {
-    expect @review.judge(seen, other, "No", Clock.now(), recalled) fails Refusal.out_of_date
+    expect @review.judge(
+      seen,
+      other,
+      "No",
+      Clock.now(),
+      latest_needs_work,
+    ) fails Refusal.out_of_date
   }
 
-  ruling: Ruling = if is_flag { :needs_work } else { @model.passing(chosen) }
+  ruling: Ruling = if needs_work { :needs_work } else { @model.passing(chosen) }
   @verdict_count += 1
-  @review.judge(seen, ruling, "{@verdict_count}", Moment.from_ms(@verdict_count), recalled)
+  @review.judge(seen, ruling, "{@verdict_count}", Moment.from_ms(@verdict_count), latest_needs_work)
   @model.judge(chosen, Given { ruling, reason: "{@verdict_count}" })
 }
 
@@ -129,7 +134,7 @@ fn Pair.compare_findings(self) {
   expect found.size == @model.findings.size
   for finding in found {
     expect finding.state == @model.state(finding.link)
-    expect @model.findings[finding.link] == finding.raised.map(verdict => Raised {
+    expect @model.findings[finding.link] == finding.needs_work.map(verdict => NeedsWork {
       reason: verdict.reason,
       wording: verdict.question.target.now,
       was_linked: verdict.question.state != :dropped,
@@ -188,7 +193,7 @@ table Turn   | weight: F64 {
   import_all | 1.0
   pass       | 4.0
   pass_all   | 2.0
-  flag       | 12.0
+  needs_work | 12.0
   withdraw   | 1.0
   finish     | 1.0
   sign       | 2.0
@@ -214,12 +219,12 @@ fn Pair.take_turn(edit self, edit rng: Rng, turn: Turn) {
       rows = kept.map(each => Row { id: each, wording: @model.items[each].wording })
       @apply(rows + [Row { id, wording: any_wording }], others: :remove)
     }
-    :pass => @judge(rng.below(99), is_flag: false)
+    :pass => @judge(rng.below(99), needs_work: false)
     :pass_all => @pass_all(rng.below(99))
-    :flag => @judge(rng.below(99), is_flag: true)
+    :needs_work => @judge(rng.below(99), needs_work: true)
     :withdraw => @withdraw(rng.choice(@model.standing.keys()) else link(id, other))
     :finish => {
-      for _ in @model.waiting() { @judge(0, is_flag: false) }
+      for _ in @model.waiting() { @judge(0, needs_work: false) }
       @sign()
     }
     :sign => @sign()
@@ -244,8 +249,8 @@ type Place = Int where 0 <= it < 4
 
 type Move =
   | reword(Name, wording: Place)
-  | judge(Place, is_flag: Bool)
-  | flag_next
+  | judge(Place, needs_work: Bool)
+  | next_needs_work
   | pass_all(Place)
   | withdraw(Place)
 
@@ -261,8 +266,8 @@ test "the small trace agrees with the plain model" (first: Name, moves: List<Mov
   for move in moves {
     match move {
       :reword(name, version) => pair.reword(name, version)
-      :judge(place, is_flag) => pair.judge(place, is_flag)
-      :flag_next => pair.judge(0, is_flag: true)
+      :judge(place, needs_work) => pair.judge(place, needs_work)
+      :next_needs_work => pair.judge(0, needs_work: true)
       :pass_all(place) => pair.pass_all(place)
       :withdraw(place) => pair.withdraw(pair.model.links()[place])
     }
@@ -272,12 +277,12 @@ test "the small trace agrees with the plain model" (first: Name, moves: List<Mov
   }
 }
 
-test "working down the queue asks each link at most once" (edited: List<Name>, flags: [Bool; 5]) {
+test "working down the queue asks each link at most once" (edited: List<Name>, answers: [Bool; 5]) {
   var review = Review("Model", small_items())
   for name in edited { reword(edit review, name.name.upper_ascii(), "Reworded") }
-  for is_flag in flags {
+  for needs_work in answers {
     next = queue(review).first() else break
-    rule(edit review, next.source, next.target, if is_flag { :needs_work } else { :unaffected })
+    rule(edit review, next.source, next.target, if needs_work { :needs_work } else { :unaffected })
   }
 
   expect queue(review).is_empty() and review.lapses.is_empty()

@@ -4,7 +4,7 @@
 import json { Json }
 import ./lapses { Lapse }
 import ./outcome { is_complete, waiting_links }
-import ./questions { Verdicts, is_open, stands }
+import ./questions { Verdicts, is_opened_by_change, stands }
 import ./review { Signature, has_its_reason }
 import ./trace { Trace }
 
@@ -17,7 +17,7 @@ type ReviewV1 {
   signature: Signature? = none,
 }
   claim every link, verdict in @verdicts { stands(@trace, @verdicts, link, verdict) }
-  claim every link, _ in @verdicts { is_open(@trace, @verdicts, link) }
+  claim every link, _ in @verdicts { is_opened_by_change(@trace, @verdicts, link) }
   claim every link, verdict in @verdicts { not verdict.question.has_step(link) }
   claim every _, verdict in @verdicts { has_its_reason(verdict.ruling, verdict.reason) }
   claim every lapse in @lapses { has_its_reason(lapse.verdict.ruling, lapse.verdict.reason) }
@@ -41,7 +41,7 @@ pub type ReviewV2 {
   pub readonly outdated_signature: Signature? = none,
 }
   claim every link, verdict in @verdicts { stands(@trace, @verdicts, link, verdict) }
-  claim every link, _ in @verdicts { is_open(@trace, @verdicts, link) }
+  claim every link, _ in @verdicts { is_opened_by_change(@trace, @verdicts, link) }
   claim every link, verdict in @verdicts { not verdict.question.has_step(link) }
   claim every _, verdict in @verdicts { has_its_reason(verdict.ruling, verdict.reason) }
   claim every lapse in @lapses { has_its_reason(lapse.verdict.ruling, lapse.verdict.reason) }

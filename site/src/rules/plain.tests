@@ -9,7 +9,7 @@ import ./trace { Id, Item, Items, Kind, Link }
 pub data Given { ruling: Ruling, reason: Text }
 
 // A Needs work, with the lower item's wording then, and whether the link was there.
-pub data Raised { reason: Text, wording: Text?, was_linked: Bool }
+pub data NeedsWork { reason: Text, wording: Text?, was_linked: Bool }
 
 pub data Model {
   began: Items,
@@ -18,7 +18,7 @@ pub data Model {
   // The reason of each verdict that has gone, and whether it was taken back by hand.
   lapsed: List<(Text, Bool)> = [],
   is_signed: Bool = false,
-  findings: Map<Link, List<Raised>> = Map(),
+  findings: Map<Link, List<NeedsWork>> = Map(),
   // For each verdict's reason, the items whose changes had led to it when it was given.
   origins: Map<Text, List<Id>> = Map(),
 }
@@ -34,18 +34,18 @@ fn Model.is_edited(self, id: Str) -> Bool { @began.get(id)?.wording != @items.ge
 fn Model.is_a(self, id: Str, kind: Kind) -> Bool { @items.get(id)?.kind == kind }
 
 // The links that are ruled to need work, and lead to this item.
-pub fn Model.flags(self, id: Str) -> List<Link> {
+pub fn Model.needs_work_against(self, id: Str) -> List<Link> {
   @standing.keys().filter(link => link.target == id and @standing[link].ruling == :needs_work)
 }
 
 // Those, and the ones that lead to them, all the way up.
 pub fn Model.trail(self, id: Str) -> Set<Link> {
-  Set.of(@flags(id).flat_map(link => @trail(link.source).keys() + [link]))
+  Set.of(@needs_work_against(id).flat_map(link => @trail(link.source).keys() + [link]))
 }
 
-fn Model.is_open(self, link: Link) -> Bool {
+fn Model.is_opened_by_change(self, link: Link) -> Bool {
   if not links_in(@items).has(link) { return true }
-  if @is_edited(link.source) or not @flags(link.source).is_empty() { return true }
+  if @is_edited(link.source) or not @needs_work_against(link.source).is_empty() { return true }
   @is_a(link.source, :safeguard)
     and @is_a(link.target, :test)
     and (@is_edited(link.target) or not links_in(@began).has(link))
@@ -72,12 +72,13 @@ pub fn Model.passing(self, link: Link) -> Ruling {
 }
 
 pub fn Model.waiting(self) -> List<Link> {
-  @links().filter(link => (@is_open(link) or @findings.has(link)) and not @standing.has(link))
+  @links()
+    .filter(link => (@is_opened_by_change(link) or @findings.has(link)) and not @standing.has(link))
 }
 
 pub fn Model.status(self, id: Str) -> Status {
   if not @items.has(id) { return :removed }
-  if not @flags(id).is_empty() { return :needs_work }
+  if not @needs_work_against(id).is_empty() { return :needs_work }
   if @waiting().any(link => link.target == id) { return :waiting }
   if @standing.any((link, _) => link.target == id) { return :cleared }
   if @is_edited(id) { :changed } else { :not_reached }
@@ -90,9 +91,9 @@ pub fn Model.is_reworked(self, id: Str) -> Bool {
 // The other items that this one's change has reached.
 pub fn Model.reached(self, id: Id) -> Set<Id> {
   var reached = Set<Id>()
-  for link, raised in @findings {
+  for link, needs_work in @findings {
     if link.target == id or @state(link) is not some(:open | :to_check | :done) { continue }
-    var reasons = raised.map(each => each.reason)
+    var reasons = needs_work.map(each => each.reason)
     if @standing.get(link) is some(given) { reasons.push(given.reason) }
     if reasons.any(reason => @origins[reason].has(id)) { reached.add(link.target) }
   }
@@ -102,7 +103,7 @@ pub fn Model.reached(self, id: Id) -> Set<Id> {
 
 // The item is edited, or has lost a link that's ruled to need work.
 pub fn Model.is_spreading(self, id: Str) -> Bool {
-  @is_edited(id) or @flags(id).any(link => not links_in(@items).has(link))
+  @is_edited(id) or @needs_work_against(id).any(link => not links_in(@items).has(link))
 }
 
 pub fn Model.uncovered(self) -> List<Id> {
@@ -125,7 +126,7 @@ pub fn Model.forget(edit self, link: Link, is_by_hand: Bool = false) {
   @lapsed.push((given.reason, is_by_hand))
   if given.ruling != :needs_work { return }
   if is_by_hand { _ = @findings[link].pop() }
-  @findings.retain((_, raised) => not raised.is_empty())
+  @findings.retain((_, needs_work) => not needs_work.is_empty())
   @forget_below(link.target)
 }
 
@@ -140,7 +141,7 @@ pub fn Model.judge(edit self, link: Link, given: Given) {
   @standing[link] = given
   if given.ruling != :needs_work { return }
   (wording, was_linked) = (@items.get(link.target)?.wording, links_in(@items).has(link))
-  @findings.get_or_insert(link, []).push(Raised { reason: given.reason, wording, was_linked })
+  @findings.get_or_insert(link, []).push(NeedsWork { reason: given.reason, wording, was_linked })
   @forget_below(link.target)
 }
 

@@ -2,10 +2,7 @@
 // verdicts, so that they don't share a mistake with the functions that they check.
 import ./findings { passing_ruling }
 import ./lapses { Lapse }
-import ./outcome {
-  is_complete, is_uncovered, is_untested_safeguard, is_valid_test, uncovered_safeguards,
-  waiting_links,
-}
+import ./outcome { is_uncovered, is_untested_safeguard, is_valid_test }
 import ./questions { needs_work }
 import ./review { Review }
 import ./summary { rework_ids }
@@ -295,7 +292,7 @@ pub proof fn done_only_when_something_was_done(review: Review, link: Link, lates
   }
 
   // And that's what the card offers.
-  claim passing_ruling(review.ask(link), review.recall(link))
+  claim passing_ruling(review.ask(link), review.latest_needs_work(link))
     == if differs { :done } else { :not_needed }
 }
 
@@ -306,7 +303,7 @@ pub proof fn a_press_takes_the_links_that_offer_unaffected(review: Review, link:
       and not review.verdicts.has(link)
       and not was_found(review, link))
   claim if review.is_passable(link) {
-    passing_ruling(review.ask(link), review.recall(link)) == :unaffected
+    passing_ruling(review.ask(link), review.latest_needs_work(link)) == :unaffected
   }
 
   a_change_spreads_only_through_rework(review, link.source, link.target)

@@ -50,8 +50,8 @@ pub fn is_unproven_test(trace: Trace, link: Link) -> Bool {
     and (trace.is_changed(link.target) or trace.link_state(link) == :added)
 }
 
-// An open link is one that a change has come to.
-pub fn is_open(trace: Trace, verdicts: Verdicts, link: Link) -> Bool {
+// A change has come to this link. That has nothing to do with whether it has an Open finding.
+pub fn is_opened_by_change(trace: Trace, verdicts: Verdicts, link: Link) -> Bool {
   trace.has_link(link)
     and (trace.is_changed(link.source)
       or needs_work(trace, verdicts, link.source)
@@ -59,27 +59,29 @@ pub fn is_open(trace: Trace, verdicts: Verdicts, link: Link) -> Bool {
       or is_unproven_test(trace, link))
 }
 
-// An open link has to have a verdict, and so does one that's remembered for its finding.
+// A link that's opened has to have a verdict, and so does one that's remembered for its finding.
 pub fn is_asked(trace: Trace, verdicts: Verdicts, remembered: Set<Link>, link: Link) -> Bool {
-  is_open(trace, verdicts, link) or (remembered.has(link) and trace.has_link(link))
+  is_opened_by_change(trace, verdicts, link) or (remembered.has(link) and trace.has_link(link))
 }
 
 pub fn is_waiting(trace: Trace, verdicts: Verdicts, remembered: Set<Link>, link: Link) -> Bool {
   not verdicts.has(link) and is_asked(trace, verdicts, remembered, link)
 }
 
-pub spec fn is_flag(trace: Trace, verdicts: Verdicts, link: Link, id: Str) -> Bool {
+pub spec fn is_needs_work_against(trace: Trace, verdicts: Verdicts, link: Link, id: Str) -> Bool {
   link.target == id and trace.has_link(link) and has_ruling(verdicts, link, :needs_work)
 }
 
-// A flag is a standing verdict of Needs work. These are the ones against this item.
-pub fn flags(trace: Trace, verdicts: Verdicts, id: Str) -> List<Verdict> {
+// Each Needs work that stands on a link into this item.
+pub fn needs_work_against(trace: Trace, verdicts: Verdicts, id: Str) -> List<Verdict> {
   claim every link, verdict in verdicts {
-    if is_flag(trace, verdicts, link, id) { result.has(verdict) }
+    if is_needs_work_against(trace, verdicts, link, id) { result.has(verdict) }
   }
 
   claim every found in result {
-    any link, verdict in verdicts { is_flag(trace, verdicts, link, id) and verdict == found }
+    any link, verdict in verdicts {
+      is_needs_work_against(trace, verdicts, link, id) and verdict == found
+    }
   }
 
   trace.links_into(id)
@@ -113,21 +115,21 @@ pub spec fn Verdict.gives_reason(self, link: Link, reason: Text) -> Bool {
     or any step in @question.trail { step.link == link and step.reason == reason }
 }
 
-// Each link that carried a change to these flags, with its reason. A link comes after those that
+// Each link that carried a change to these verdicts, with its reason. A link comes after those that
 // opened it, and only once, however many paths it's on.
 fn reasons_behind(found: [Verdict]) -> Map<Link, Text> {
-  claim every flag in found {
+  claim every verdict in found {
     every link: Link {
-      if flag.carries(link) { result.has(link) }
+      if verdict.carries(link) { result.has(link) }
     }
   }
 
   claim every link, reason in result {
-    any flag in found { flag.gives_reason(link, reason) }
+    any verdict in found { verdict.gives_reason(link, reason) }
   }
 
   var reasons = Map<Link, Text>()
-  for at, flag in found {
+  for at, verdict in found {
     invariant every done in found[..at] {
       every link: Link {
         if done.carries(link) { reasons.has(link) }
@@ -135,9 +137,9 @@ fn reasons_behind(found: [Verdict]) -> Map<Link, Text> {
     }
 
     spec earlier = reasons
-    for place, step in flag.question.trail {
+    for place, step in verdict.question.trail {
       invariant every link, _ in earlier { reasons.has(link) }
-      invariant every done in flag.question.trail[..place] { reasons.has(done.link) }
+      invariant every done in verdict.question.trail[..place] { reasons.has(done.link) }
       invariant every link, reason in reasons {
         any each in found { each.gives_reason(link, reason) }
       }
@@ -145,7 +147,7 @@ fn reasons_behind(found: [Verdict]) -> Map<Link, Text> {
       reasons[step.link] = step.reason
     }
 
-    reasons[flag.question.link] = flag.reason
+    reasons[verdict.question.link] = verdict.reason
   }
 
   reasons
@@ -157,17 +159,18 @@ pub fn ask(trace: Trace, verdicts: Verdicts, link: Link) -> Question {
   claim result.link == link
 
   // The trail is made of the verdicts that say that the source needs work, and of their trails.
-  claim every above, flag in verdicts {
+  claim every above, verdict in verdicts {
     every step: Link {
-      if is_flag(trace, verdicts, above, link.source) and flag.carries(step) {
+      if is_needs_work_against(trace, verdicts, above, link.source) and verdict.carries(step) {
         result.has_step(step)
       }
     }
   }
 
   claim every step in result.trail {
-    any above, flag in verdicts {
-      is_flag(trace, verdicts, above, link.source) and flag.gives_reason(step.link, step.reason)
+    any above, verdict in verdicts {
+      is_needs_work_against(trace, verdicts, above, link.source)
+        and verdict.gives_reason(step.link, step.reason)
     }
   }
 
@@ -176,11 +179,12 @@ pub fn ask(trace: Trace, verdicts: Verdicts, link: Link) -> Question {
     state: trace.link_state(link),
     source: trace.wording(link.source),
     target: trace.wording(link.target),
-    trail: reasons_behind(flags(trace, verdicts, link.source)).map((earlier, reason) => Step {
-      link: earlier,
-      source: trace.wording(earlier.source),
-      reason,
-    }),
+    trail: reasons_behind(needs_work_against(trace, verdicts, link.source))
+      .map((earlier, reason) => Step {
+        link: earlier,
+        source: trace.wording(earlier.source),
+        reason,
+      }),
   }
 }
 

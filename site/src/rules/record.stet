@@ -77,7 +77,7 @@ pub fn findings_csv(review: Review) -> Text {
       finding.link.source,
       finding.link.target,
       finding.state.label,
-      finding.raised.map(flag => "{flag.at} {flag.reason}").join("\n"),
+      finding.needs_work.map(verdict => "{verdict.at} {verdict.reason}").join("\n"),
       finding.first().question.target.now else "",
       review.trace.wording(finding.link.target).now else "",
     ]

@@ -45,7 +45,7 @@ test "a finding is downloaded with each reason and its time, and its first and p
       ruling,
       reason,
       Moment.from_ms(day * 86_400_000),
-      review.recall(on),
+      review.latest_needs_work(on),
     )
   }
 

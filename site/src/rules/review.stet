@@ -3,13 +3,15 @@ import json { Json }
 import unicode
 import ./edits { Others, Row, propose, without }
 import ./findings {
-  Finding, finding_on, has_lapsed_flag, latest_flag, passing_ruling, remembered_links,
+  Finding, finding_on, latest_needs_work, passing_ruling, remembered_links, remembers_link,
 }
 import ./grounds
 import ./lapses { Lapse, is_among, settle }
 import ./older_reviews { ReviewV2 }
 import ./outcome { Status, is_complete }
-import ./questions { Question, Ruling, Verdict, Verdicts, has_ruling, is_asked, is_open, stands }
+import ./questions {
+  Question, Ruling, Verdict, Verdicts, has_ruling, is_asked, is_opened_by_change, stands,
+}
 import ./trace { Id, Items, Link, Trace, keeps_kinds }
 import ./trails { every_step_is_true, standing_verdicts_are_well_built }
 
@@ -128,7 +130,17 @@ pub fn Review.waiting_links(self) -> List<Link> {
 
 pub fn Review.ask(self, link: Link) -> Question { questions.ask(@trace, @verdicts, link) }
 
-pub fn Review.recall(self, link: Link) -> Verdict? { latest_flag(@lapses, link) }
+pub fn Review.latest_needs_work(self, link: Link) -> Verdict? { latest_needs_work(@lapses, link) }
+
+pub fn Review.needs_work_against(self, id: Str) -> List<Verdict> {
+  claim every link, verdict in @verdicts {
+    result.has(verdict) == (link.target == id and verdict.ruling == :needs_work)
+  }
+
+  claim every verdict in result { @verdicts.get(verdict.question.link) == verdict }
+
+  questions.needs_work_against(@trace, @verdicts, id)
+}
 
 pub fn Review.status(self, id: Str) -> Status { outcome.status(@trace, @verdicts, @remembered, id) }
 
@@ -153,7 +165,7 @@ pub fn Review.revise(edit self, take items: Items) {
   @lapses.append(settle(@trace, edit @verdicts))
   @remembered = remembered_links(@lapses)
   proof grounds.an_edit_spares_other_cards(old @trace, @trace, old @verdicts, @verdicts)
-  proof grounds.standing_links_stay_open(
+  proof grounds.standing_links_stay_opened(
     old @trace,
     old @verdicts,
     old @verdicts,
@@ -180,20 +192,20 @@ pub fn Review.remove(edit self, id: Str) {
   @revise(without(@trace, id))
 }
 
-// `seen` and `recalled` are the question and the finding that were on the reviewer's screen, which
-// another tab may have overtaken.
+// `seen` and `latest_needs_work` are the question and the finding that were on the reviewer's
+// screen, which another tab may have overtaken.
 pub fn Review.judge(
   edit self,
   seen: Question,
   ruling: Ruling,
   reason: Str,
   at: Moment,
-  recalled: Verdict? = none,
+  latest_needs_work: Verdict? = none,
 ) {
   spec is_current = old @is_waiting(seen.link)
     and seen == old @ask(seen.link)
-    and recalled == old @recall(seen.link)
-  spec is_offered = ruling == :needs_work or ruling == passing_ruling(seen, recalled)
+    and latest_needs_work == old @latest_needs_work(seen.link)
+  spec is_offered = ruling == :needs_work or ruling == passing_ruling(seen, latest_needs_work)
   claim succeeds == (is_current and is_offered and has_its_reason(ruling, reason))
   claim if fails { identical(self, old self) }
   claim identical(@trace, old @trace)
@@ -216,8 +228,11 @@ pub fn Review.judge(
   }
 
   if not @is_waiting(seen.link) or seen != @ask(seen.link) { fail Refusal.out_of_date }
-  if recalled != @recall(seen.link) { fail Refusal.out_of_date }
-  if ruling != :needs_work and ruling != passing_ruling(seen, recalled) { fail Refusal.out_of_date }
+  if latest_needs_work != @latest_needs_work(seen.link) { fail Refusal.out_of_date }
+  if ruling != :needs_work and ruling != passing_ruling(seen, latest_needs_work) {
+    fail Refusal.out_of_date
+  }
+
   if not has_its_reason(ruling, reason) {
     fail if ruling == :needs_work { Refusal.no_reason } else { Refusal.unexplained }
   }
@@ -230,7 +245,7 @@ pub fn Review.judge(
   @lapses.append(settle(@trace, edit @verdicts))
   @remembered = remembered_links(@lapses)
   proof grounds.a_verdict_spares_other_cards(@trace, old @verdicts, changed, @verdicts, seen.link)
-  proof grounds.standing_links_stay_open(@trace, old @verdicts, changed, @trace, @verdicts)
+  proof grounds.standing_links_stay_opened(@trace, old @verdicts, changed, @trace, @verdicts)
   proof grounds.lapsing_keeps_findings(changed, @verdicts, old @lapses, @lapses)
   prove every link in old @remembered { @remembered.has(link) }
   prove every link, _ in changed { is_asked(@trace, old @verdicts, old @remembered, link) }
@@ -295,7 +310,7 @@ pub fn Review.pass_all(edit self, source: Str, seen: [Question], reason: Str, at
   spec changed = @verdicts
   @lapses.append(settle(@trace, edit @verdicts))
   proof grounds.passing_spares_every_card(@trace, old @verdicts, changed, @verdicts)
-  proof grounds.standing_links_stay_open(@trace, old @verdicts, changed, @trace, @verdicts)
+  proof grounds.standing_links_stay_opened(@trace, old @verdicts, changed, @trace, @verdicts)
   prove @verdicts == changed
   prove identical(@lapses, old @lapses)
   prove every link, _ in @verdicts { is_asked(@trace, old @verdicts, @remembered, link) }
@@ -357,23 +372,24 @@ pub fn Review.withdraw(edit self, link: Link) {
   prove @verdicts.size == (old @verdicts).size - 1
   spec recorded = @lapses
   prove every other: Link {
-    has_lapsed_flag(recorded, other) == has_lapsed_flag(old @lapses, other)
+    remembers_link(recorded, other) == remembers_link(old @lapses, other)
   }
 
   spec changed = @verdicts
   @lapses.append(settle(@trace, edit @verdicts))
   @remembered = remembered_links(@lapses)
   proof grounds.taking_back_spares_other_cards(@trace, old @verdicts, changed, @verdicts, link)
-  proof grounds.standing_links_stay_open(@trace, old @verdicts, changed, @trace, @verdicts)
+  proof grounds.standing_links_stay_opened(@trace, old @verdicts, changed, @trace, @verdicts)
   proof grounds.lapsing_keeps_findings(changed, @verdicts, recorded, @lapses)
   prove every other: Link {
-    (old @remembered).has(other) == has_lapsed_flag(recorded, other)
+    (old @remembered).has(other) == remembers_link(recorded, other)
   }
 
-  prove every other: Link { @remembered.has(other) == has_lapsed_flag(@lapses, other) }
+  prove every other: Link { @remembered.has(other) == remembers_link(@lapses, other) }
   prove every other, _ in @verdicts { is_asked(@trace, @verdicts, @remembered, other) } by {
     prove is_asked(@trace, old @verdicts, old @remembered, other)
-    prove is_open(@trace, old @verdicts, other) == is_open(@trace, @verdicts, other)
+    prove is_opened_by_change(@trace, old @verdicts, other)
+      == is_opened_by_change(@trace, @verdicts, other)
   }
 }
 

@@ -68,7 +68,7 @@ test "a link that's added and then dropped leaves nothing to judge, but its verd
   expect causes(review) == ["the link changed"] and review.lapses[0].verdict.ruling == :needs_work
 }
 
-test "a link that's asked a third time recalls its second verdict" {
+test "a link that's asked a third time shows its second verdict" {
   var review = review_of(["R1"])
   rule(edit review, "R1", "D1", :unaffected)
   reword(edit review, "D1", "New screen")
@@ -107,7 +107,7 @@ test "passing links in one go is the same as passing each on its card" {
   expect together == apart and together.is_complete()
 }
 
-type Overtaking = reworded | reworded_above | passed | flagged | found | closed
+type Overtaking = reworded | reworded_above | passed | needs_work | found | closed
 
 test "passing links in one go gives no verdict if any of them has been overtaken" {
   (start, seen) = at_the_fork()
@@ -116,7 +116,7 @@ test "passing links in one go gives no verdict if any of them has been overtaken
     :reworded => reword(edit review, "T1", "Enter 21 mL")
     :reworded_above => reword(edit review, "R1", "At most 5 mL")
     :passed => rule(edit review, "D1", "T1", :unaffected)
-    :flagged => rule(edit review, "D1", "T1", :needs_work)
+    :needs_work => rule(edit review, "D1", "T1", :needs_work)
     :closed => review.withdraw(link("R1", "D1"))
     :found => {
       rule(edit review, "D1", "T1", :needs_work)

@@ -1,4 +1,4 @@
-import ./fixtures { link, relink, review_of, reword, rule, small_items }
+import ./fixtures { link, relink, review_of, rule, small_items }
 import ./golden_files { after_a_rewording, first_release, over_a_finding, over_a_removal }
 import ./review { Signature }
 

@@ -1,8 +1,8 @@
 // The lists and figures that a review comes down to.
 import ./findings { Finding }
 import ./order { places }
-import ./outcome { is_missed_safeguard, is_uncovered, is_valid_test, waiting_links }
-import ./questions { Question, Verdict, flags, has_ruling }
+import ./outcome { is_missed_safeguard, is_uncovered, is_valid_test }
+import ./questions { Question, Verdict, has_ruling }
 import ./review { Review }
 import ./trace { Id, Link, Trace, lists }
 
@@ -14,11 +14,11 @@ pub fn all_findings(review: Review) -> List<Finding> {
     }
   }
 
-  first_raised = review.verdicts.keys().filter(
+  only_standing = review.verdicts.keys().filter(
     link => has_ruling(review.verdicts, link, :needs_work) and not review.remembered.has(link)
   )
   placed = places(review.trace)
-  links = (review.remembered.keys() + first_raised).sorted_by(
+  links = (review.remembered.keys() + only_standing).sorted_by(
     link => placed.get(link.target) else placed.size
   )
   prove every link: Link {
@@ -63,16 +63,6 @@ pub fn rework_on(review: Review, id: Str) -> List<Finding> {
     .filter(finding => finding.state is (:open | :to_check))
 }
 
-pub fn reasons_for(review: Review, id: Str) -> List<Verdict> {
-  claim every link, verdict in review.verdicts {
-    result.has(verdict) == (link.target == id and verdict.ruling == :needs_work)
-  }
-
-  claim every verdict in result { review.verdicts.get(verdict.question.link) == verdict }
-
-  flags(review.trace, review.verdicts, id)
-}
-
 // The items whose edits led to this question. An item that had lost a link is one.
 fn origins_of(question: Question, was_lost: fn(Link) -> Bool) -> List<Id> {
   var found = Set<Id>()
@@ -88,8 +78,8 @@ fn origins_of(question: Question, was_lost: fn(Link) -> Bool) -> List<Id> {
 
 // A step doesn't say whether its link was lost, but the verdict that it showed does.
 fn was_lost(review: Review, link: Link, at: Moment) -> Bool {
-  if review.verdicts.get(link) is some(flag) and flag.at <= at {
-    return flag.question.state == :dropped
+  if review.verdicts.get(link) is some(verdict) and verdict.at <= at {
+    return verdict.question.state == :dropped
   }
 
   review.lapses.last_where(lapse => lapse.verdict.question.link == link and lapse.verdict.at <= at)
@@ -145,17 +135,17 @@ fn questions_passed(review: Review) -> List<Question> {
 // Losing a link is a change that goes on down only if it's ruled to need work.
 fn is_spreading(review: Review, id: Str) -> Bool {
   review.trace.is_changed(id)
-    or reasons_for(review, id).any(verdict => review.trace.is_lost(verdict.question.link))
+    or review.needs_work_against(id).any(verdict => review.trace.is_lost(verdict.question.link))
 }
 
 pub fn spreads(review: Review) -> Map<Id, Spread> {
   trace = review.trace
-  flagged = reached_by_origin(review)
-  passed = targets_by_origin(trace, questions_passed(review))
-  unasked = targets_by_origin(trace, review.waiting_links().map(link => review.ask(link)))
-  Map.of(trace.ids().filter(id => flagged.has(id) or is_spreading(review, id)), id => {
-    (reached, waiting) = (flagged.get(id)?.keys() else [], unasked.get(id)?.keys() else [])
-    stopped_at = (passed.get(id)?.keys() else []).filter(
+  reached_by = reached_by_origin(review)
+  passed_by = targets_by_origin(trace, questions_passed(review))
+  waiting_by = targets_by_origin(trace, review.waiting_links().map(link => review.ask(link)))
+  Map.of(trace.ids().filter(id => reached_by.has(id) or is_spreading(review, id)), id => {
+    (reached, waiting) = (reached_by.get(id)?.keys() else [], waiting_by.get(id)?.keys() else [])
+    stopped_at = (passed_by.get(id)?.keys() else []).filter(
       target => not reached.has(target) and not waiting.has(target)
     )
     (id, Spread { reached, stopped_at, waiting })

@@ -12,7 +12,7 @@ test "each edit's spread counts only the verdicts that it led to" {
     == Spread { reached: ["D1", "S1"], stopped_at: ["T1"], waiting: ["T2"] }
   expect spreads(review)["R2"] == Spread { reached: [], stopped_at: ["D1"], waiting: [] }
   expect rework_ids(review) == ["D1", "S1"]
-  expect reasons_for(review, "D1").map(verdict => verdict.reason) == ["Because of R1"]
+  expect review.needs_work_against("D1").map(verdict => verdict.reason) == ["Because of R1"]
 }
 
 test "a safeguard's coverage says what became of its test" {

@@ -1,6 +1,6 @@
 // Lemmas about the trails of standing verdicts. None of this runs.
 import ./lapses { all_stand }
-import ./questions { Question, Verdicts, ask, has_ruling, is_flag }
+import ./questions { Question, Verdicts, has_ruling, is_needs_work_against }
 import ./trace { Id, Link, Trace }
 
 pub spec fn none_rests_on_itself(verdicts: Verdicts) -> Bool {
@@ -12,19 +12,20 @@ pub spec fn depth(verdicts: Verdicts, question: Question) -> Int {
   verdicts.keys().count(link => question.has_step(link))
 }
 
-// The question's trail is made of the flags against its source, and of their trails.
+// The question's trail is made of each Needs work against its source, and of their trails.
 pub spec fn is_built_on(trace: Trace, verdicts: Verdicts, question: Question) -> Bool {
-  (every above, flag in verdicts {
+  (every above, verdict in verdicts {
     every step: Link {
-      if is_flag(trace, verdicts, above, question.link.source) and flag.carries(step) {
+      if is_needs_work_against(trace, verdicts, above, question.link.source)
+          and verdict.carries(step) {
         question.has_step(step)
       }
     }
   })
     and every step in question.trail {
-      any above, flag in verdicts {
-        is_flag(trace, verdicts, above, question.link.source)
-          and flag.gives_reason(step.link, step.reason)
+      any above, verdict in verdicts {
+        is_needs_work_against(trace, verdicts, above, question.link.source)
+          and verdict.gives_reason(step.link, step.reason)
       }
     }
 }
@@ -43,9 +44,14 @@ pub proof fn standing_verdicts_are_well_built(trace: Trace, verdicts: Verdicts) 
   claim are_well_built(trace, verdicts)
 }
 
-pub proof fn a_flag_is_higher(trace: Trace, verdicts: Verdicts, question: Question, above: Link) {
+pub proof fn a_needs_work_is_higher(
+  trace: Trace,
+  verdicts: Verdicts,
+  question: Question,
+  above: Link,
+) {
   require are_well_built(trace, verdicts) and is_built_on(trace, verdicts, question)
-  require is_flag(trace, verdicts, above, question.link.source)
+  require is_needs_work_against(trace, verdicts, above, question.link.source)
   claim 0 <= depth(verdicts, verdicts[above].question) < depth(verdicts, question)
 }
 
@@ -64,19 +70,20 @@ pub proof fn every_step_is_true(trace: Trace, verdicts: Verdicts, question: Ques
   claim every step in question.trail { is_true_step(verdicts, question, step.link, step.reason) }
   decreases depth(verdicts, question)
 
-  prove every above, flag in verdicts {
-    if is_flag(trace, verdicts, above, question.link.source) {
-      is_true_step(verdicts, question, above, flag.reason) and every step in flag.question.trail {
-        is_true_step(verdicts, question, step.link, step.reason)
-      }
+  prove every above, verdict in verdicts {
+    if is_needs_work_against(trace, verdicts, above, question.link.source) {
+      is_true_step(verdicts, question, above, verdict.reason)
+        and every step in verdict.question.trail {
+          is_true_step(verdicts, question, step.link, step.reason)
+        }
     }
   } by {
     // This is why the induction ends.
-    a_flag_is_higher(trace, verdicts, question, above)
-    every_step_is_true(trace, verdicts, flag.question)
-    prove every step in flag.question.trail { question.has_step(step.link) }
+    a_needs_work_is_higher(trace, verdicts, question, above)
+    every_step_is_true(trace, verdicts, verdict.question)
+    prove every step in verdict.question.trail { question.has_step(step.link) }
     prove every id: Id {
-      if flag.question.comes_through(id) { question.comes_through(id) }
+      if verdict.question.comes_through(id) { question.comes_through(id) }
     }
   }
 }
@@ -116,13 +123,14 @@ pub proof fn a_card_runs_downhill(
   claim (places.get(id) else 0) <= (places.get(question.link.source) else 0)
   decreases depth(verdicts, question)
 
-  prove every above, flag in verdicts {
-    if is_flag(trace, verdicts, above, question.link.source) and flag.question.comes_through(id) {
+  prove every above, verdict in verdicts {
+    if is_needs_work_against(trace, verdicts, above, question.link.source)
+        and verdict.question.comes_through(id) {
       (places.get(id) else 0) <= (places.get(question.link.source) else 0)
     }
   } by {
     // This is why the induction ends.
-    a_flag_is_higher(trace, verdicts, question, above)
-    a_card_runs_downhill(trace, verdicts, flag.question, places, id)
+    a_needs_work_is_higher(trace, verdicts, question, above)
+    a_card_runs_downhill(trace, verdicts, verdict.question, places, id)
   }
 }

@@ -3,7 +3,7 @@ import icons { Icon }
 import ../desk
 import ../place
 import ../rules/review { Review }
-import ../rules/summary { Coverage, coverage, reasons_for }
+import ../rules/summary { Coverage, coverage }
 import ../rules/trace { Id }
 import ./parts { arrow }
 
@@ -33,7 +33,7 @@ view Removed(review: Review, id: Str) {
     </p>
     <div class="row">
       <button class="small" on.click={place.open(:item(id))}>"Restore {id}"</button>
-      for link in reasons_for(review, id).map(verdict => verdict.question.link) key link {
+      for link in review.needs_work_against(id).map(verdict => verdict.question.link) key link {
         <button class="small" on.click={await desk.withdraw(link)}>
           "Take back Needs work on {arrow(link)}"
         </button>

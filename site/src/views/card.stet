@@ -6,14 +6,17 @@ import ../agenda
 import ../place
 import ../rules/findings { passing_ruling, work_since }
 import ../rules/lapses { Lapse }
-import ../rules/questions { Question, Ruling, Verdict, is_open, is_unproven_test }
+import ../rules/questions { Question, Ruling, Verdict, is_opened_by_change, is_unproven_test }
 import ../rules/review { Refusal, Review }
 import ../rules/trace { Trace, Wording }
 import ./parts { EditButton, KindIcon, Marked }
 
 fn heading(review: Review, question: Question) -> Text {
   (trace, source, target) = (review.trace, question.link.source, question.link.target)
-  if not is_open(trace, review.verdicts, question.link) { return "Does {target} still need work?" }
+  if not is_opened_by_change(trace, review.verdicts, question.link) {
+    return "Does {target} still need work?"
+  }
+
   if question.target.is_removed() { return "Does removing {target} leave work to do?" }
   if is_unproven_test(trace, question.link) and question.state != :dropped {
     return "Does {target} need work to check {source}?"
@@ -22,8 +25,8 @@ fn heading(review: Review, question: Question) -> Text {
   "Does this change reach {target}?"
 }
 
-pub fn flag_label(recalled: Verdict?) -> Str {
-  if recalled is none { "Needs work" } else { "Still needs work" }
+pub fn needs_work_label(latest_needs_work: Verdict?) -> Str {
+  if latest_needs_work is none { "Needs work" } else { "Still needs work" }
 }
 
 table reason_hint(offered: Ruling) -> Str {
@@ -49,13 +52,13 @@ fn consequence(trace: Trace, target: Str) -> Text {
 
 pub view Card(review: Review, link: trace.Link) {
   live question = review.ask(link)
-  live recalled = review.recall(link)
-  live passing = passing_ruling(@question, @recalled)
+  live latest_needs_work = review.latest_needs_work(link)
+  live passing = passing_ruling(@question, @latest_needs_work)
   live passable_count = agenda.passable(review, link.source).size
   live refusal: Refusal? = if agenda.refused is some((at, why)) and at == link { why } else { none }
 
   fn judge(ruling: Ruling) {
-    is_given = await agenda.judge(@question, @recalled, ruling)
+    is_given = await agenda.judge(@question, @latest_needs_work, ruling)
     Window.focus(if is_given { "question" } else { "reason" })
   }
 
@@ -69,7 +72,7 @@ pub view Card(review: Review, link: trace.Link) {
     if review.latest_lapse(link) is some(lapse) { <AskedAgain lapse={lapse}/> }
     <Loss trace={review.trace} question={@question} passing={@passing}/>
     <Chain trace={review.trace} question={@question}/>
-    if @recalled is some(flag) { <ToCheck flag={flag} question={@question}/> }
+    if @latest_needs_work is some(verdict) { <ToCheck needs_work={verdict} question={@question}/> }
     <footer>
       <textarea
         id="reason"
@@ -92,10 +95,10 @@ pub view Card(review: Review, link: trace.Link) {
       </button>
       <button
         class="verdict needs_work"
-        aria-label={flag_label(@recalled)}
+        aria-label={needs_work_label(@latest_needs_work)}
         on.click={await judge(:needs_work)}
       >
-        <strong><Icon name={icons.wrench}/>{flag_label(@recalled)}</strong>
+        <strong><Icon name={icons.wrench}/>{needs_work_label(@latest_needs_work)}</strong>
         <small>{consequence(review.trace, link.target)}</small>
       </button>
       if @passable_count > 1 {
@@ -140,17 +143,17 @@ pub view Loss(trace: Trace, question: Question, passing: Ruling) {
 }
 
 // The finding that's to be checked, and what has been done since its latest Needs work.
-view ToCheck(flag: Verdict, question: Question) {
+view ToCheck(needs_work: Verdict, question: Question) {
   live since = Wording {
     id: question.link.target,
-    before: flag.question.target.now,
+    before: needs_work.question.target.now,
     now: question.target.now,
   }
 
   <section class="to-check">
     <h3>"The finding to check"</h3>
-    <p class="asked-for">{flag.reason}</p>
-    <p class="since">{work_since(flag.question, question)}</p>
+    <p class="asked-for">{needs_work.reason}</p>
+    <p class="since">{work_since(needs_work.question, question)}</p>
     if @since.is_changed() { <Marked wording={@since}/> }
   </section>
 }

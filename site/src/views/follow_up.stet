@@ -21,7 +21,7 @@ view Entry(finding: Finding, wording: Text?) {
   <li>
     <p><b class="id">{arrow(finding.link)}</b>" "<StateBadge state={finding.state}/></p>
     <dl>
-      for number, flag in finding.raised key number { <Given verdict={flag}/> }
+      for number, verdict in finding.needs_work key number { <Given verdict={verdict}/> }
       <Worded label="When first raised" wording={finding.first().question.target.now}/>
       <Worded label="Now" wording={wording}/>
       if finding.closing is some(closing) { <Given verdict={closing}/> }

@@ -7,15 +7,15 @@ import ../place
 import ../rules/findings { passing_ruling }
 import ../rules/review { Review }
 import ../rules/trace { Link }
-import ./card { flag_label }
+import ./card { needs_work_label }
 
-type Action = pass | flag | undo | redo | help
+type Action = pass | needs_work | undo | redo | help
 
 // A verdict takes a chord. With a plain letter, a reason that was typed outside its field would
 // rule on links that she hadn't read.
 const commands: List<Command<Action>> = [
   Command { id: :pass, label: "Unaffected, Done or Not needed", keys: "mod+." },
-  Command { id: :flag, label: "Needs work, or Still needs work", keys: "mod+enter" },
+  Command { id: :needs_work, label: "Needs work, or Still needs work", keys: "mod+enter" },
   Command { id: :undo, label: "Undo", keys: "mod+z" },
   Command { id: :redo, label: "Redo", keys: "mod+shift+z" },
   Command { id: :help, label: "Show these keys", keys: "?" },
@@ -29,29 +29,32 @@ fn action_for(key: KeyEvent) -> Action? { @listener.press(key, commands) }
 pub fn press(key: KeyEvent) {
   if desk.review is none { return }
   match action_for(key) else return {
-    :pass => if not key.repeat { await judge(is_flag: false) }
-    :flag => if not key.repeat { await judge(is_flag: true) }
+    :pass => if not key.repeat { await judge(needs_work: false) }
+    :needs_work => if not key.repeat { await judge(needs_work: true) }
     :undo => await desk.step_back()
     :redo => await desk.step_forward()
     :help => place.open(:keys)
   }
 }
 
-fn judge(is_flag: Bool) {
+fn judge(needs_work: Bool) {
   if place.screen != :queue { return }
   (review, link) = (desk.review else return, agenda.current else return)
-  (seen, recalled) = (review.ask(link), review.recall(link))
+  (seen, latest_needs_work) = (review.ask(link), review.latest_needs_work(link))
   _ = await agenda.judge(
     seen,
-    recalled,
-    if is_flag { :needs_work } else { passing_ruling(seen, recalled) },
+    latest_needs_work,
+    if needs_work { :needs_work } else { passing_ruling(seen, latest_needs_work) },
   )
   Window.focus(if agenda.current is none { "question" } else { "reason" })
 }
 
 pub view VerdictKeys(review: Review, link: Link) {
-  live recalled = review.recall(link)
-  live labels = [passing_ruling(review.ask(link), @recalled).label, flag_label(@recalled)]
+  live latest_needs_work = review.latest_needs_work(link)
+  live labels = [
+    passing_ruling(review.ask(link), @latest_needs_work).label,
+    needs_work_label(@latest_needs_work),
+  ]
 
   <p class="muted wide-only keys">
     for index, command in commands[..2] key command.label {
