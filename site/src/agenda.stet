@@ -6,6 +6,7 @@ import ./rules/order
 import ./rules/questions { Question, Ruling, Verdict }
 import ./rules/review { Refusal, Review }
 import ./rules/trace { Link }
+import ./updates { Result }
 
 var chosen: Link? = none
 var postponed = List<Link>()
@@ -47,13 +48,13 @@ pub fn set_draft(link: Link, reason: Str) {
 // Gives a verdict with the reason that she has typed. Returns false if it isn't given.
 pub fn judge(seen: Question, latest_needs_work: Verdict?, ruling: Ruling) -> Bool {
   reason = reason_to_give(ruling, tidy_wording(draft(seen.link)), latest_needs_work)
-  is_given = await desk.judge(seen, latest_needs_work, ruling, reason) catch refusal {
+  result = await updates.judge(seen, latest_needs_work, ruling, reason) catch refusal {
     @refused = (seen.link, refusal)
     return false
   }
 
-  if is_given { move_on(Set.of([seen.link])) }
-  is_given
+  if result == :made { move_on(Set.of([seen.link])) }
+  result == :made
 }
 
 // The links from this item that one press would rule Unaffected, in the queue's order.
@@ -61,10 +62,10 @@ pub fn passable(review: Review, source: Str) -> List<Link> {
   @queue.filter(link => link.source == source and review.is_passable(link))
 }
 
-pub fn pass_all(source: Str, seen: [Question], typed: Str) -> Bool fails Refusal {
-  are_given = await desk.pass_all(source, seen, tidy_wording(typed))
-  if are_given { move_on(Set.of(seen.map(question => question.link))) }
-  are_given
+pub fn pass_all(source: Str, seen: [Question], typed: Str) -> Result fails Refusal {
+  result = await updates.pass_all(source, seen, tidy_wording(typed))
+  if result == :made { move_on(Set.of(seen.map(question => question.link))) }
+  result
 }
 
 fn move_on(judged: Set<Link>) {

@@ -7,6 +7,7 @@ import ./desk
 import ./place
 import ./rules/review { Review }
 import ./rules/review_file { read_review, write_review }
+import ./updates
 
 // Another tab may be the one that erases the review, or begins the next.
 task start_over {
@@ -28,10 +29,10 @@ pub action begin(review: Review) {
       is_destructive: true,
     )
     if not is_sure { return }
-    await desk.erase()
+    await updates.erase()
   }
 
-  await desk.open(review)
+  await updates.open(review)
   Window.focus("question")
 }
 
@@ -62,5 +63,5 @@ pub action ask_to_close() {
     accept: "Erase it",
     is_destructive: true,
   )
-  if is_sure { await desk.erase() }
+  if is_sure { await updates.erase() }
 }

@@ -1,8 +1,4 @@
-// Lists what differs between two sets of items, for an import's preview and for the report, and
-// between two reviews.
-import locale
-import ./questions { Verdict }
-import ./record { entries }
+// Lists what differs between two sets of items, for an import's preview and for the report.
 import ./review { Review }
 import ./trace { Id, Items, Link, Trace, Wording, keeps_kinds }
 
@@ -48,43 +44,4 @@ pub fn forecast(review: Review, items: Items) -> Text {
 
   if review.signature != next.signature { sentences.push("The sign-off will be taken off.") }
   sentences.join(" ")
-}
-
-// The verdicts in the record that weren't taken back.
-fn verdicts_given(review: Review) -> Set<Verdict> {
-  Set.of(entries(review).filter(entry => entry.lapse != :withdrawn).map(entry => entry.verdict))
-}
-
-fn links_judged_only_in(these: Set<Verdict>, those: Set<Verdict>) -> List<Text> {
-  links = these.keys().filter(verdict => not those.has(verdict)).map(only => only.question.link)
-  links.map(link => "{link.source} → {link.target}")
-}
-
-// What has been done to make one review of another, to tell the reviewer before she replaces it.
-pub fn work_done(earlier: Review?, now: Review) -> Text {
-  given = verdicts_given(now)
-  whole = "the review “{now.title}”, with {given.size.with_noun("verdict", "verdicts")}"
-  was = earlier else return whole
-  if was.title != now.title or was.trace.before != now.trace.before { return whole }
-
-  given_before = verdicts_given(was)
-  edits = changes(Trace { before: was.trace.now, now: now.trace.now })
-  var parts = List<Text>()
-  for (lead, names, noun) in [
-    ("the verdict on", links_judged_only_in(given, given_before), "verdicts"),
-    ("the taking back of", links_judged_only_in(given_before, given), "verdicts taken back"),
-    ("the change to", edits.map(change => change.wording.id), "changed items"),
-  ] {
-    if names.size > 3 {
-      parts.push("{names.size.with_commas()} {noun}")
-    } else {
-      parts.append(names.map(name => "{lead} {name}"))
-    }
-  }
-
-  if now.signature is some(signature) and signature != was.signature {
-    parts.push("the sign-off by {signature.name}")
-  }
-
-  if parts.is_empty() { whole } else { locale.list(parts) }
 }

@@ -1,6 +1,4 @@
-import messages
-import ./fixtures { link, relink, review_of, reword, rule, small_items }
-import ./review { Signature }
+import ./fixtures { link, relink, review_of, reword, rule }
 
 test "an item that has only lost a link is listed" {
   var review = review_of([])
@@ -29,20 +27,4 @@ test "a forecast counts a finding that comes back, and not one that's to check a
   linked = copy review.trace.now
   relink(edit review, "T1", ["D1"])
   expect forecast(review, linked) == "1 link will join the queue. 1 finding will become To check."
-}
-
-test "the work done has each verdict, edit and sign-off" with Intl = messages.English {} {
-  var was = review_of(["R1", "R2"])
-  rule(edit was, "R1", "D1", :unaffected)
-  var now = copy was
-  rule(edit now, "R2", "D1", :unaffected)
-  now.sign(copy now, Signature { name: "Ines", at: Clock.now() })
-  expect work_done(was, now) == "the verdict on R2 → D1 and the sign-off by Ines"
-  now.withdraw(link("R1", "D1"))
-  reword(edit now, "R2", "Alarm in 5 s")
-  expect work_done(was, now)
-    == "the verdict on R2 → D1, the taking back of R1 → D1, and the change to R2"
-  expect work_done(review_of([]), review_of(["R1", "R2", "D1", "S1"])) == "4 changed items"
-  expect work_done(each(none, some(Review("Other", small_items()))), was)
-    == "the review “Small”, with 1 verdict"
 }

@@ -1,10 +1,10 @@
 // The safeguards that block sign-off, each with the ways to lift its block.
 import icons { Icon }
-import ../desk
 import ../place
 import ../rules/review { Review }
 import ../rules/summary { Coverage, coverage }
 import ../rules/trace { Id }
+import ../updates
 import ./parts { arrow }
 
 const most_shown = 10
@@ -34,7 +34,7 @@ view Removed(review: Review, id: Str) {
     <div class="row">
       <button class="small" on.click={place.open(:item(id))}>"Restore {id}"</button>
       for link in review.needs_work_against(id).map(verdict => verdict.question.link) key link {
-        <button class="small" on.click={await desk.withdraw(link)}>
+        <button class="small" on.click={await updates.withdraw(link)}>
           "Take back Needs work on {arrow(link)}"
         </button>
       }

@@ -3,13 +3,13 @@ import text_search
 import widgets/combobox
 import widgets/dialog
 import widgets/toasts
-import ../desk
 import ../place
 import ../rules/changes { forecast }
 import ../rules/edits { Problem, Row, propose, tidy_id, tidy_wording }
 import ../rules/id_list { read_ids }
 import ../rules/review { Review }
 import ../rules/trace { Id, Item, Kind, Trace, Wording }
+import ../updates
 import ./parts { AskBeforeLeaving, ItemBadge, KindIcon, Marked, arrow }
 import ./paste { Problems }
 
@@ -44,11 +44,17 @@ pub view Editor(review: Review, id: Id?, saved: Item) {
 
   fn save() {
     @shows_problems = true
-    if @obstacles.is_empty() and await desk.apply([@row]) { place.close() }
+    if not @obstacles.is_empty() { return }
+    result = await updates.apply([@row]) catch problem {
+      toasts.show(problem.words(), kind: :error)
+      return
+    }
+
+    if result == :made { place.close() }
   }
 
   fn remove() {
-    if not await desk.remove(@row.id) { return }
+    if await updates.remove(@row.id) == :called_off { return }
     toasts.show("{@row.id} was removed.")
     place.close()
   }
@@ -208,7 +214,7 @@ view VerdictsOn(review: Review, id: Str) {
           type="button"
           class="link"
           aria-label="Take back {arrow(link)}"
-          on.click={await desk.withdraw(link)}
+          on.click={await updates.withdraw(link)}
         >
           "Take back"
         </button>

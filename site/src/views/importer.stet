@@ -1,12 +1,13 @@
 // The dialog that takes new wording for many items at once, and shows what it would change.
 import widgets/dialog
-import ../desk
+import widgets/toasts
 import ../place
 import ../rules/changes { Change, changes, forecast }
 import ../rules/edits { Others }
 import ../rules/review { Review }
 import ../rules/sheet { read_sheet }
 import ../rules/trace { Trace }
+import ../updates
 import ./parts { AskBeforeLeaving, ChangeSummary }
 import ./paste { IgnoredColumns, PasteField, Problems }
 
@@ -27,7 +28,13 @@ pub view Importer(review: Review) {
   live is_ready = @proposal.problems.is_empty() and not @differences.is_empty()
 
   fn take_it() {
-    if not @is_ready or not await desk.apply(@sheet.rows, @others) { return }
+    if not @is_ready { return }
+    result = await updates.apply(@sheet.rows, @others) catch problem {
+      toasts.show(problem.words(), kind: :error)
+      return
+    }
+
+    if result == :called_off { return }
     place.close()
     place.show(:queue)
   }

@@ -7,6 +7,7 @@ import ../place
 import ../rules/findings { passing_ruling }
 import ../rules/review { Review }
 import ../rules/trace { Link }
+import ../updates
 import ./card { needs_work_label }
 
 type Action = pass | needs_work | undo | redo | help
@@ -31,8 +32,8 @@ pub fn press(key: KeyEvent) {
   match action_for(key) else return {
     :pass => if not key.repeat { await judge(needs_work: false) }
     :needs_work => if not key.repeat { await judge(needs_work: true) }
-    :undo => await desk.step_back()
-    :redo => await desk.step_forward()
+    :undo => await updates.step(:back)
+    :redo => await updates.step(:forward)
     :help => place.open(:keys)
   }
 }

@@ -18,12 +18,12 @@ pub view PassAll(review: Review, card: Link) {
   live has_typed = @reason != agenda.draft(card)
 
   fn pass() {
-    are_given = await agenda.pass_all(card.source, @seen, @reason) catch _ {
+    result = await agenda.pass_all(card.source, @seen, @reason) catch _ {
       @was_refused = true
       return
     }
 
-    if not are_given { return }
+    if result == :called_off { return }
     place.close()
     Window.focus("question")
   }

@@ -1,11 +1,12 @@
 // Says what keeps the review from being complete, or else takes the reviewer's signature.
 import icons { Icon }
 import locale
+import widgets/toasts
 import ../agenda
-import ../desk
 import ../place
 import ../rules/edits { tidy_wording }
 import ../rules/review { Review }
+import ../updates
 import ./blockers { Blockers }
 
 pub view SignOff(review: Review) {
@@ -62,7 +63,10 @@ view SignatureForm(review: Review) {
 
   fn sign() {
     if @tidy_name.is_empty() { return }
-    await desk.sign(review, @tidy_name)
+    await updates.sign(review, @tidy_name) catch refusal {
+      toasts.show(refusal.message, kind: :error)
+    }
+
     Window.focus("signature")
   }
 

@@ -11,6 +11,8 @@ import ../rules/review { Review }
 import ../rules/sheet { write_items }
 import ../rules/trace { Item }
 import ../session
+import ../undo_steps
+import ../updates
 import ./editor { Editor }
 import ./importer { Importer }
 import ./items { ItemTable }
@@ -64,8 +66,8 @@ view Tools(review: Review) {
       class="ghost icon"
       aria-label="Undo"
       title="Undo"
-      disabled={not desk.can_undo}
-      on.click={await desk.step_back()}
+      disabled={not undo_steps.can_step(:back)}
+      on.click={await updates.step(:back)}
     >
       <Icon name={icons.undo_2}/>
     </button>
@@ -73,8 +75,8 @@ view Tools(review: Review) {
       class="ghost icon"
       aria-label="Redo"
       title="Redo"
-      disabled={not desk.can_redo}
-      on.click={await desk.step_forward()}
+      disabled={not undo_steps.can_step(:forward)}
+      on.click={await updates.step(:forward)}
     >
       <Icon name={icons.redo_2}/>
     </button>
