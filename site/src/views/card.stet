@@ -50,17 +50,30 @@ fn consequence(trace: Trace, target: Str) -> Text {
   "Carries on to {locale.list(followers)}"
 }
 
+// A card offers Needs work, and one verdict that lets its item pass.
+pub type Answer = pass | needs_work
+
+pub type Input = click | key
+
+// After a key the caret stays in the reason for as long as there's a card, so that she can go on
+// typing. After a click it goes there only if the verdict wasn't given.
+pub fn judge(seen: Question, latest_needs_work: Verdict?, answer: Answer, input: Input) {
+  ruling: Ruling = match answer {
+    :pass => passing_ruling(seen, latest_needs_work)
+    :needs_work => :needs_work
+  }
+
+  is_given = await agenda.judge(seen, latest_needs_work, ruling)
+  goes_to_reason = if input == :key { agenda.current is not none } else { not is_given }
+  Window.focus(if goes_to_reason { "reason" } else { "question" })
+}
+
 pub view Card(review: Review, link: trace.Link) {
   live question = review.ask(link)
   live latest_needs_work = review.latest_needs_work(link)
   live passing = passing_ruling(@question, @latest_needs_work)
   live passable_count = agenda.passable(review, link.source).size
   live refusal: Refusal? = if agenda.refused is some((at, why)) and at == link { why } else { none }
-
-  fn judge(ruling: Ruling) {
-    is_given = await agenda.judge(@question, @latest_needs_work, ruling)
-    Window.focus(if is_given { "question" } else { "reason" })
-  }
 
   <article class="question" aria-labelledby="question">
     <header>
@@ -88,7 +101,7 @@ pub view Card(review: Review, link: trace.Link) {
       <button
         class="verdict unaffected"
         aria-label={@passing.label}
-        on.click={await judge(@passing)}
+        on.click={await judge(@question, @latest_needs_work, :pass, :click)}
       >
         <strong><Icon name={icons.check}/>{@passing.label}</strong>
         <small>{acceptance(@question, @passing)}</small>
@@ -96,7 +109,7 @@ pub view Card(review: Review, link: trace.Link) {
       <button
         class="verdict needs_work"
         aria-label={needs_work_label(@latest_needs_work)}
-        on.click={await judge(:needs_work)}
+        on.click={await judge(@question, @latest_needs_work, :needs_work, :click)}
       >
         <strong><Icon name={icons.wrench}/>{needs_work_label(@latest_needs_work)}</strong>
         <small>{consequence(review.trace, link.target)}</small>

@@ -8,7 +8,7 @@ import ../rules/findings { passing_ruling }
 import ../rules/review { Review }
 import ../rules/trace { Link }
 import ../updates
-import ./card { needs_work_label }
+import ./card { Answer, judge, needs_work_label }
 
 type Action = pass | needs_work | undo | redo | help
 
@@ -30,24 +30,19 @@ fn action_for(key: KeyEvent) -> Action? { @listener.press(key, commands) }
 pub fn press(key: KeyEvent) {
   if desk.review is none { return }
   match action_for(key) else return {
-    :pass => if not key.repeat { await judge(needs_work: false) }
-    :needs_work => if not key.repeat { await judge(needs_work: true) }
+    :pass => await answer_card(key, :pass)
+    :needs_work => await answer_card(key, :needs_work)
     :undo => await updates.step(:back)
     :redo => await updates.step(:forward)
     :help => place.open(:keys)
   }
 }
 
-fn judge(needs_work: Bool) {
-  if place.screen != :queue { return }
+// A key that's held, or pressed while the card is out of sight, would rule on an unread link.
+fn answer_card(key: KeyEvent, answer: Answer) {
+  if key.repeat or place.screen != :queue { return }
   (review, link) = (desk.review else return, agenda.current else return)
-  (seen, latest_needs_work) = (review.ask(link), review.latest_needs_work(link))
-  _ = await agenda.judge(
-    seen,
-    latest_needs_work,
-    if needs_work { :needs_work } else { passing_ruling(seen, latest_needs_work) },
-  )
-  Window.focus(if agenda.current is none { "question" } else { "reason" })
+  await judge(review.ask(link), review.latest_needs_work(link), answer, :key)
 }
 
 pub view VerdictKeys(review: Review, link: Link) {
