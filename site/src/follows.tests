@@ -69,6 +69,22 @@ test "Enter on a whole ID adds that item, and Enter on another suggestion adds t
   expect saved_links(tab, "DES-1") == ["REQ-5", if has_moved { "REQ-120" } else { "REQ-1" }]
 }
 
+test "a range that's left in Follows is told apart from other text" {
+  (typed, advice) = each(
+    ("REQ-1 - REQ-2", "“-” after REQ-1 may mean a range. List each ID instead."),
+    (
+      "log",
+      "Press Enter there on the IDs of items in this review, pick a suggestion, or clear it.",
+    ),
+  )
+  tab = begin_with(pump)
+  open_item(tab, "DES-2")
+  tab.type(css(field), typed)
+  tab.press("tab")
+  tab.click("Save")
+  expect tab.texts(css(".problems li")) == ["“{typed}” in Follows isn't a link yet. {advice}"]
+}
+
 test "Enter on text that's no whole ID picks the marked suggestion" {
   tab = begin_with(["REQ-1,,One,", "REQ-90,,Ninety,", "DES-1,,The screen,REQ-1"])
   open_item(tab, "DES-1")

@@ -3,15 +3,6 @@ header h2 { margin: 0; overflow-wrap: anywhere; }
 
 .identity { display: grid; grid-template-columns: 1fr 1fr; gap: 0.75rem; }
 .comparison { --wording-size: 1rem; padding: 0.5rem 0.75rem; border-radius: 8px; background: var(--muted); }
-.follows { display: grid; gap: 0.4rem; }
-
-.suggestion {
-  max-width: min(26rem, 55vw);
-  overflow: hidden;
-  color: var(--muted-foreground);
-  text-overflow: ellipsis;
-  white-space: nowrap;
-}
 
 .verdicts { display: grid; gap: 0.4rem; margin: 0; padding: 0; list-style: none; outline: none; }
 .verdicts:empty { display: none; }

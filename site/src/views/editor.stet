@@ -1,27 +1,33 @@
 // The dialog in which one item is reworded, relinked, added or removed.
-import text_search
-import widgets/combobox
 import widgets/dialog
 import widgets/toasts
 import ../place
 import ../rules/changes { forecast }
-import ../rules/edits { Problem, Row, propose, tidy_id, tidy_wording }
-import ../rules/id_list { read_ids }
+import ../rules/edits { Problem, Proposal, Row, propose, tidy_id, tidy_wording }
 import ../rules/review { Review }
 import ../rules/trace { Id, Item, Kind, Trace, Wording }
 import ../updates
+import ./follows { Follows, read_typing }
 import ./parts { AskBeforeLeaving, ItemBadge, KindIcon, Marked, arrow }
 import ./paste { Problems }
 
-const most_suggestions = 30
+// A row with an ID that's taken would reword that item, when she means to add one.
+fn propose_row(trace: Trace, row: Row, is_new: Bool) -> Proposal {
+  if is_new and trace.item(row.id) is not none {
+    taken = Problem { message: "{row.id} is already taken." }
+    return Proposal { items: Map(), problems: [taken] }
+  }
 
-// `id` is none for an item that's being added, and `saved` is what the fields begin with.
-pub view Editor(review: Review, id: Id?, saved: Item) {
+  propose(trace, [row])
+}
+
+// `id` is none for an item that's being added, and `initial` is what the fields begin with.
+pub view Editor(review: Review, id: Id?, initial: Item) {
   var typed_id = ""
-  var chosen_kind: Kind? = if saved.kind == :test { :test } else { none }
-  var start = saved
-  var draft = saved
-  var search = ""
+  var chosen_kind: Kind? = if initial.kind == :test { :test } else { none }
+  var opened_with = initial
+  var draft = initial
+  var follows_text = ""
   var shows_problems = false
   live row = Row {
     id: id else tidy_id(@typed_id),
@@ -30,21 +36,18 @@ pub view Editor(review: Review, id: Id?, saved: Item) {
     follows: @draft.follows,
   }
 
-  live proposal = propose(review.trace, [@row])
-  live problems = if id is none and review.trace.item(@row.id) is not none {
-    [Problem { message: "{@row.id} is already taken." }]
-  } else {
-    @proposal.problems
-  }
-
-  live obstacles = @problems + left_in_follows(@search)
+  live typing = read_typing(review.trace, @follows_text)
+  live proposal = propose_row(review.trace, @row, is_new: id is none)
+  live problems = @proposal.problems + @typing.problems()
+  live current: Item? = if id is some(known) { review.trace.item(known) } else { none }
   live original: Item? = review.trace.before.get(id else "")
   live is_removed = id is some(known) and not review.trace.now.has(known)
-  live has_typed = @draft != @start or not @typed_id.is_empty() or not @search.is_blank()
+  live has_typed =
+    @draft != @opened_with or not @typed_id.is_empty() or not @follows_text.is_blank()
 
   fn save() {
     @shows_problems = true
-    if not @obstacles.is_empty() { return }
+    if not @problems.is_empty() { return }
     result = await updates.apply([@row]) catch problem {
       toasts.show(problem.words(), kind: :error)
       return
@@ -67,14 +70,14 @@ pub view Editor(review: Review, id: Id?, saved: Item) {
   >
     <form on.submit={await save()}>
       <header>
-        if id is not none { <KindIcon kind={saved.kind}/> }
+        if id is not none { <KindIcon kind={initial.kind}/> }
         <h2 id="editor">{id else "A new item"}</h2>
         if id is some(known) { <ItemBadge review={review} id={known}/> }
       </header>
-      if saved != @start {
+      if @current is some(item) and item != @opened_with {
         <p class="overtaken warning" role="alert">
           "Another tab has changed this item, and saving would replace that. It now reads: "
-          <q>{saved.wording}</q>
+          <q>{item.wording}</q>
         </p>
       }
       if id is none { <Identity id={edit @typed_id} kind={edit @chosen_kind}/> }
@@ -92,13 +95,14 @@ pub view Editor(review: Review, id: Id?, saved: Item) {
         trace={review.trace}
         id={@row.id}
         follows={edit @draft.follows}
-        search={edit @search}
+        typing={@typing}
+        on.type={@follows_text = value}
       />
       if id is some(known) { <VerdictsOn review={review} id={known}/> }
-      if @problems.is_empty() {
+      if @proposal.problems.is_empty() {
         <p class="forecast" role="status">{forecast(review, @proposal.items)}</p>
       }
-      if @shows_problems { <Problems problems={@obstacles}/> }
+      if @shows_problems { <Problems problems={@problems}/> }
       <footer>
         if id is not none and not @is_removed {
           <button type="button" class="ghost danger" on.click={await remove()}>"Remove"</button>
@@ -125,81 +129,6 @@ view Identity(edit id: Text, edit kind: Kind?) {
         for choice in Kind.all { <option value={choice.name}>{choice.label}</option> }
       </select>
     </label>
-  </div>
-}
-
-fn options(ids: [Id]) -> List<combobox.Option> {
-  ids.map(id => combobox.Option { value: id, label: id })
-}
-
-fn left_in_follows(typed: Str) -> List<Problem> {
-  if typed.is_blank() { return [] }
-  var advice =
-    "Press Enter there on the IDs of items in this review, pick a suggestion, or clear it."
-  _ = read_ids(typed) catch range { advice = range.message }
-  [Problem { message: "“{typed.trim()}” in Follows isn't a link yet. {advice}" }]
-}
-
-// The IDs that were typed, or none of them unless each is an item's.
-fn whole_ids(trace: Trace, typed: Str) -> List<Id> {
-  ids = read_ids(typed) catch _ { return [] }
-  if ids.all(id => trace.item(id) is not none) { ids } else { [] }
-}
-
-// The value of the suggestion that stands for the whole IDs in its label. It's no item's ID, so the
-// list doesn't leave it out when that item is already chosen.
-const as_typed = ""
-
-view Follows(trace: Trace, id: Str, edit follows: List<Id>, edit search: Text) {
-  var times_cleared = 0
-  live typed = whole_ids(trace, @search)
-  live matches = trace.now.keys().filter(other => {
-    other != id
-      and not @typed.has(other)
-      and text_search.contains("{other} {trace.now[other].wording}", @search)
-  })
-
-  // Enter picks the first suggestion, unless she has moved to another.
-  live first: List<combobox.Option> = if @typed.is_empty() {
-    []
-  } else {
-    [combobox.Option { value: as_typed, label: @typed.join(", ") }]
-  }
-
-  fn choose(chosen: [combobox.Option]) {
-    ids: List<Id> = chosen.flat_map(option => {
-      if option.value == as_typed { whole_ids(trace, option.label) } else { [option.value] }
-    })
-
-    @follows = Set.of(ids).keys()
-  }
-
-  // Enter only gets this far while the list is closed. A new key empties the field.
-  fn enter(key: KeyEvent) {
-    if @typed.is_empty() or not key.in_text_field { return }
-    key.prevent_default()
-    choose(options(@follows) + @first)
-    @search = ""
-    @times_cleared += 1
-    Window.focus("follows")
-  }
-
-  <div class="follows" on.keydown.enter={enter(event)}>
-    <label for="follows">"Follows"</label>
-    <combobox.MultiSelect
-      key={@times_cleared}
-      id="follows"
-      placeholder="Find an item that this one depends on"
-      chosen={options(@follows)}
-      options={@first + options(@matches[..min(@matches.size, most_suggestions)])}
-      on.search={@search = value}
-      on.change={choose(value)}
-    >
-      view row(option) {
-        <b class="id">{option.label}</b>
-        <span class="suggestion">{trace.now.get(option.label)?.wording else ""}</span>
-      }
-    </combobox.MultiSelect>
   </div>
 }
 

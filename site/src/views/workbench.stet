@@ -104,20 +104,20 @@ view Tools(review: Review) {
 view OverlayFor(review: Review, overlay: place.Overlay) {
   match overlay {
     :item(id) => if review.trace.item(id) is some(item) {
-      <Editor review={review} id={id} saved={item}/>
+      <Editor review={review} id={id} initial={item}/>
     }
     :new_wording => <Importer review={review}/>
     :new_test(safeguard) => <Editor
       review={review}
       id={none}
-      saved={Item { kind: :test, wording: "", follows: [safeguard] }}
+      initial={Item { kind: :test, wording: "", follows: [safeguard] }}
     />
     :pass_all(card) => <PassAll review={review} card={card}/>
     :keys => <keys.KeySheet/>
     :new_item => <Editor
       review={review}
       id={none}
-      saved={Item { kind: :requirement, wording: "" }}
+      initial={Item { kind: :requirement, wording: "" }}
     />
   }
 }
