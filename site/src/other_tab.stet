@@ -4,6 +4,7 @@ import locale
 import widgets/dialog
 import ./desk { Saved, read_saved }
 import ./rules/changes { changes }
+import ./rules/naming { named_or_counted }
 import ./rules/questions { Verdict }
 import ./rules/record { entries }
 import ./rules/review { Review }
@@ -59,11 +60,8 @@ fn unheard_changes(earlier: Review?, now: Review) -> Text {
     ("the taking back of", links_judged_only_in(given_before, given), "verdicts taken back"),
     ("the change to", edits.map(change => change.wording.id), "changed items"),
   ] {
-    if names.size > 3 {
-      parts.push("{names.size.with_commas()} {noun}")
-    } else {
-      parts.append(names.map(name => "{lead} {name}"))
-    }
+    counted = "{names.size.with_commas()} {noun}"
+    parts.append(named_or_counted(names.map(name => "{lead} {name}"), counted))
   }
 
   if now.signature is some(signature) and signature != was.signature {

@@ -5,7 +5,7 @@ import ../rules/review { Review }
 import ../rules/summary { Coverage, coverage }
 import ../rules/trace { Id }
 import ../updates
-import ./parts { arrow }
+import ./parts { AndMore, arrow }
 
 const most_shown = 10
 
@@ -20,7 +20,7 @@ pub view Blockers(review: Review, uncovered: [Id]) {
         <Untested covered={coverage(review, id)}/>
       }
     }
-    if uncovered.size > most_shown { <li>"And {uncovered.size - most_shown} more."</li> }
+    <AndMore class="more" total={uncovered.size} most_shown={most_shown}/>
   </ul>
 }
 

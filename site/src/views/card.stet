@@ -6,6 +6,7 @@ import ../agenda
 import ../place
 import ../rules/findings { passing_ruling, work_since }
 import ../rules/lapses { Lapse }
+import ../rules/naming { named_or_counted }
 import ../rules/questions { Question, Ruling, Verdict, is_opened_by_change, is_unproven_test }
 import ../rules/review { Refusal, Review }
 import ../rules/trace { Trace, Wording }
@@ -46,8 +47,8 @@ fn acceptance(question: Question, ruling: Ruling) -> Str {
 fn consequence(trace: Trace, target: Str) -> Text {
   followers = trace.links().filter(link => link.source == target).map(link => link.target)
   if followers.is_empty() { return "Goes on the rework list" }
-  if followers.size > 3 { return "Carries on to {followers.size} items" }
-  "Carries on to {locale.list(followers)}"
+  counted = "{followers.size} items"
+  "Carries on to {locale.list(named_or_counted(followers, counted))}"
 }
 
 // A card offers Needs work, and one verdict that lets its item pass.

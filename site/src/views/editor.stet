@@ -8,7 +8,7 @@ import ../rules/review { Review }
 import ../rules/trace { Id, Item, Kind, Trace, Wording }
 import ../updates
 import ./follows { Follows, read_typing }
-import ./parts { AskBeforeLeaving, ItemBadge, KindIcon, Marked, arrow }
+import ./parts { AskBeforeLeaving, ItemBadge, KindIcon, Marked, RulingBadge, arrow }
 import ./paste { Problems }
 
 // A row with an ID that's taken would reword that item, when she means to add one.
@@ -137,7 +137,7 @@ view VerdictsOn(review: Review, id: Str) {
     for link in review.trace.links_into(id) key link {
       verdict = review.verdicts.get(link) else continue
       <li>
-        <span class="badge {verdict.ruling.name}">{verdict.ruling.label}</span>
+        <RulingBadge ruling={verdict.ruling}/>
         <span><b class="id">{arrow(link)}</b>" {verdict.reason}"</span>
         <button
           type="button"

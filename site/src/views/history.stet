@@ -5,7 +5,7 @@ import extra/data_table
 import ../rules/questions { Ruling }
 import ../rules/record { entries }
 import ../rules/review { Review }
-import ./parts { arrow }
+import ./parts { RulingBadge, arrow }
 
 data Line is fields.Fields {
   number: Int,
@@ -54,9 +54,7 @@ pub view History(review: Review) {
     view cell(line, field) {
       match field {
         "link" => <b>{line.link}</b>
-        "ruling" => <span class="badge {line.ruling.name}" class.lapsed={line.has_lapsed}>
-          {line.ruling.label}
-        </span>
+        "ruling" => <RulingBadge ruling={line.ruling} class.lapsed={line.has_lapsed}/>
         "at" => <span class="muted">{locale.date_time(line.at)}</span>
         else => "{@table.cell_text(line, field)}"
       }

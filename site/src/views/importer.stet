@@ -8,7 +8,7 @@ import ../rules/review { Review }
 import ../rules/sheet { read_sheet }
 import ../rules/trace { Trace }
 import ../updates
-import ./parts { AskBeforeLeaving, ChangeSummary }
+import ./parts { AndMore, AskBeforeLeaving, ChangeSummary }
 import ./paste { IgnoredColumns, PasteField, Problems }
 
 const hint = """
@@ -87,9 +87,7 @@ view Preview(differences: [Change]) {
       for change in differences[..min(differences.size, most_changes_shown)] key change.wording.id {
         <li><ChangeSummary change={change}/></li>
       }
-      if differences.size > most_changes_shown {
-        <li>"And {differences.size - most_changes_shown} more."</li>
-      }
+      <AndMore class="more" total={differences.size} most_shown={most_changes_shown}/>
     </ul>
   }
 }

@@ -8,6 +8,7 @@ import ../place
 import ../rules/changes { Change }
 import ../rules/findings { State }
 import ../rules/outcome { Status }
+import ../rules/questions { Ruling }
 import ../rules/review { Review }
 import ../rules/summary { status_label }
 import ../rules/trace { Kind, Link, Wording }
@@ -29,6 +30,15 @@ pub view ItemBadge(review: Review, id: Str) {
 
 pub view StateBadge(state: State) {
   <span class="badge state {state.name}">{state.label}</span>
+}
+
+pub view RulingBadge(ruling: Ruling, ...span) {
+  <span class="badge {ruling.name}" ...>{ruling.label}</span>
+}
+
+// The last line of a list that's cut short. Give it a class for the list's styles to reach it.
+pub view AndMore(total: Int, most_shown: Int, ...li) {
+  if total > most_shown { <li ...>"And {total - most_shown} more."</li> }
 }
 
 // Why a safeguard with this status blocks sign-off.

@@ -3,6 +3,7 @@ import locale
 import widgets/dialog
 import ../agenda
 import ../place
+import ../rules/naming { named_or_counted }
 import ../rules/questions { Question }
 import ../rules/review { Review }
 import ../rules/trace { Link, Trace }
@@ -79,11 +80,7 @@ view LeftOut(review: Review, source: Str) {
 
   if targets.is_empty() { return }
 
-  named: Text = if targets.size > 3 {
-    "{targets.size.with_commas()} items"
-  } else {
-    locale.list(targets)
-  }
+  named = locale.list(named_or_counted(targets, "{targets.size.with_commas()} items"))
 
   <p class="left-out">
     "This leaves out {named}. A finding that's To check is answered on its own card."

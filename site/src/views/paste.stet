@@ -4,6 +4,7 @@ import locale
 import uploads
 import ../rules/edits { Problem }
 import ../rules/sheet { Sheet }
+import ./parts { AndMore }
 
 const most_problems_shown = 6
 
@@ -53,9 +54,7 @@ pub view Problems(problems: [Problem]) {
     for index, problem in problems[..min(problems.size, most_problems_shown)] key index {
       <li>{problem.words()}</li>
     }
-    if problems.size > most_problems_shown {
-      <li>"And {problems.size - most_problems_shown} more."</li>
-    }
+    <AndMore total={problems.size} most_shown={most_problems_shown}/>
   </ul>
 }
 

@@ -10,7 +10,8 @@ import ./figures { Figures }
 import ./follow_up { FollowUp }
 import ./history { History }
 import ./parts {
-  ChangeSummary, EditButton, KindIcon, Marked, StateBadge, StatusBadge, arrow, shortfall,
+  ChangeSummary, EditButton, KindIcon, Marked, RulingBadge, StateBadge, StatusBadge, arrow,
+  shortfall,
 }
 import ./sign_off { SignOff }
 
@@ -129,7 +130,7 @@ view LostLinks(review: Review, id: Str) {
     <p class="lost">
       "Lost the link {arrow(link)}: "
       if review.verdicts.get(link) is some(verdict) {
-        <span class="badge {verdict.ruling.name}">{verdict.ruling.label}</span>
+        <RulingBadge ruling={verdict.ruling}/>
       } else {
         <StatusBadge status={:waiting}/>
       }
